@@ -1,0 +1,20 @@
+// Places, sources and times that several files of tests use.
+import time
+import ./sky { Place, Position }
+
+pub const parkes = Place { latitude: -32.9984, longitude: 148.2635, elevation_limit: 30.25 }
+
+pub const vela = Position { ra: "08:35:20.6", dec: "-45:10:35" }
+pub const south_pole = Position { ra: "00:00:00", dec: "-90:00:00" }
+pub const polaris = Position { ra: "02:31:49", dec: "+89:15:51" }
+
+pub fn moment(text: Str) -> Moment { time.parse(text) else panic("not a time") }
+
+// The position at these minutes of right ascension and whole degrees of declination.
+pub fn position(ra_minutes: Int, dec: Int) -> Position {
+  minutes = ra_minutes.floor_mod(24 * 60)
+  Position { ra: "{minutes / 60}:{(minutes % 60).zero_pad(2)}:00", dec: "{dec}:00:00" }
+}
+
+pub type RaMinutes = Int where 0 <= it < 1440
+pub type DecDegrees = Int where -90 <= it <= 90

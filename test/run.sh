@@ -1,0 +1,3 @@
+#!/bin/sh
+set -e
+"$PROGRAM" --help | grep -q usage
