@@ -1,5 +1,6 @@
 // Places, sources and times that several files of tests use.
 import time
+import ./mount { Mount }
 import ./sky { Place, Position }
 
 pub const parkes = Place { latitude: -32.9984, longitude: 148.2635, elevation_limit: 30.25 }
@@ -18,3 +19,6 @@ pub fn position(ra_minutes: Int, dec: Int) -> Position {
 
 pub type RaMinutes = Int where 0 <= it < 1440
 pub type DecDegrees = Int where -90 <= it <= 90
+
+// 24 degrees a minute in azimuth, and 12 in elevation.
+pub const parkes_mount = Mount { azimuth_rate: 24_000, elevation_rate: 12_000, settle: 10s }
