@@ -1,0 +1,77 @@
+// The last word on whether a recording may start. It goes by what has really happened, so the rules
+// hold however wrong or out of date the plan is.
+import ./mount { Mount, Scan, Stance }
+import ./sky { Direction }
+
+// A recording that has ended, and where the dish was pointing at each end of it.
+data Finished { start: Moment, end: Moment, first: Direction, last: Direction }
+
+pub type Dish {
+  pub readonly mount: Mount,
+  pub readonly stance: Stance,
+  pub readonly recording: Scan? = none,
+  history: ProofOnly<List<Finished>> = proof_only([]),
+}
+  // No two recordings overlap.
+  claim every j in 0..@history.size {
+    every i in 0..j { @history[i].end < @history[j].start }
+  }
+
+  // Each had time for the turn from where the one before it ended.
+  claim every i in 1..@history.size {
+    left_time_to_turn(@mount, @history[i - 1], @history[i].start, @history[i].first)
+  }
+
+  // The same goes for the one that's running.
+  claim if @recording is some(scan) { @mount.has_time_to_turn(@stance, scan) }
+  claim every past in @history { past.start <= past.end <= @stance.free_at }
+  claim if @history.last() is some(past) and @stance.pointing is some(pointing) {
+    pointing == past.last
+  }
+
+// A direction below the horizon only comes of a recorder that outlived its source.
+spec fn left_time_to_turn(mount: Mount, past: Finished, start: Moment, first: Direction) -> Bool {
+  start - past.end >= mount.turn_time(past.last, first)
+    or past.last.elevation < 0
+    or first.elevation < 0
+}
+
+pub fn Dish.new(mount: Mount, now: Moment) -> Dish {
+  Dish { mount, stance: Stance { free_at: now } }
+}
+
+// Turning time counts from here, and not from the end of the last recording.
+pub fn Dish.begin_turn(edit self, now: Moment) {
+  require @recording is none
+
+  @stance.free_at = max(@stance.free_at, now)
+}
+
+// Call this when the dish is left alone, or a turn is given up. It may then end up anywhere.
+pub fn Dish.forget_pointing(edit self) {
+  require @recording is none
+
+  @stance.pointing = none
+}
+
+// Returns false if a recording is running, or if the dish hasn't had time to turn.
+pub fn Dish.begin_recording(edit self, scan: Scan) -> Bool {
+  claim result == (old @recording is none and @mount.has_time_to_turn(old @stance, scan))
+  claim if result { identical(@recording, some(scan)) }
+
+  if @recording is not none or not @mount.has_time_to_turn(@stance, scan) { return false }
+  @recording = scan
+  true
+}
+
+// Call this only once the recorder is gone. That may be well before or after the scan's end.
+pub fn Dish.end_recording(edit self, now: Moment) {
+  claim @recording is none and @stance.free_at >= now
+
+  scan = @recording else panic("nothing is being recorded")
+  end = max(now, scan.start)
+  last = scan.track.direction(end)
+  @history = proof_only(@history + [Finished { start: scan.start, end, first: scan.first, last }])
+  @stance = Stance { free_at: end, pointing: last }
+  @recording = none
+}
