@@ -1,6 +1,8 @@
 // Places, sources and times that several files of tests use.
+import json
 import time
 import ./mount { Mount }
+import ./site { Site, Source }
 import ./sky { Place, Position }
 
 pub const parkes = Place { latitude: -32.9984, longitude: 148.2635, elevation_limit: 30.25 }
@@ -22,3 +24,11 @@ pub type DecDegrees = Int where -90 <= it <= 90
 
 // 24 degrees a minute in azimuth, and 12 in elevation.
 pub const parkes_mount = Mount { azimuth_rate: 24_000, elevation_rate: 12_000, settle: 10s }
+
+pub const parkes_json: Str = embed "../parkes.json"
+
+pub fn parkes_site() -> Site {
+  json.try_decode<Site>(parkes_json) else panic("it's a site file")
+}
+
+pub fn source_at(at: Position) -> Source { Source { name: "target", ra: at.ra, dec: at.dec } }

@@ -1,5 +1,6 @@
 // Where a source is in the sky, and when it's above the dish's limit. The formulas are from
 // chapters 12, 13 and 21 of Meeus, "Astronomical Algorithms".
+import json { Json }
 
 // The time that the sky takes to turn once, which is 3 min 56 s short of a day.
 pub const sidereal_day = 86_164_090_500us
@@ -23,6 +24,7 @@ pub type Limit = F64 where 0.0 <= it <= 89.0, "must be from 0 to 89 degrees"
 
 // Where the dish is, and the lowest elevation that it may point at.
 pub data Place { latitude: Latitude, longitude: Longitude, elevation_limit: Limit }
+pub Place is Json
 
 // Directions are in thousandths of a degree, and an azimuth is counted from north through east.
 pub type Azimuth = Int where 0 <= it < 360_000
