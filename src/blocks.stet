@@ -1,0 +1,100 @@
+// Fits one observation between two scans of a reference source.
+import ./mount { Mount, Scan, Stance }
+import ./site { Seconds, Site, Source }
+import ./sky { Track }
+
+// The scans of one observation. Both reference scans are of the same source.
+pub data Block { reference: Source, before: Scan, target: Scan, after: Scan }
+
+// Free time on the dish. The target has to be finished by `deadline`, and the dish has to be left
+// time to turn to `next`.
+pub data Opening { stance: Stance, not_before: Moment, deadline: Moment, next: Scan? = none }
+
+data Reference { source: Source, track: Track }
+
+// A site, with the tracks of its reference sources around one date.
+pub type Fitter { site: Site, pub readonly mount: Mount, references: List<Reference> }
+
+// If a turn is too long for the allowed gap, the search moves on by at least this much.
+const search_step = 1m
+
+pub fn Fitter.new(site: Site, date: Moment) -> Fitter {
+  references =
+    site.references.map(source => Reference { source, track: source.track(site.place, date) })
+  Fitter { site, mount: site.mount(), references }
+}
+
+// Whether the dish can get to each scan of a block in turn.
+pub fn Block.is_reachable(self, mount: Mount, stance: Stance) -> Bool {
+  mount.has_time_to_turn(stance, @before)
+    and mount.has_time_to_turn(@before.stance_after(), @target)
+    and mount.has_time_to_turn(@target.stance_after(), @after)
+}
+
+pub spec fn Block.fits(self, mount: Mount, opening: Opening) -> Bool {
+  @is_reachable(mount, opening.stance)
+    and if opening.next is some(next) { mount.has_time_to_turn(@after.stance_after(), next) }
+}
+
+// Returns the block that ends first, whichever reference source that takes.
+pub fn Fitter.fit(self, target: Track, seconds: Seconds, opening: Opening) -> Block? {
+  claim if result is some(block) { block.fits(@mount, opening) }
+
+  var best: Block? = none
+  for reference in @references {
+    invariant if best is some(block) { block.fits(@mount, opening) }
+
+    deadline = min(opening.deadline, best?.after.end else opening.deadline)
+    block = @fit_with(reference, target, seconds, Opening { ..opening, deadline }) else continue
+    if best is some(earlier) and earlier.after.end <= block.after.end { continue }
+    best = block
+  }
+
+  best
+}
+
+fn Fitter.fit_with(
+  self,
+  reference: Reference,
+  track: Track,
+  seconds: Seconds,
+  opening: Opening,
+) -> Block? {
+  claim if result is some(block) { block.fits(@mount, opening) }
+
+  reference_length = @site.scan_length(@site.reference_seconds)
+  target_length = @site.scan_length(seconds)
+  var start = opening.not_before
+  loop {
+    before = try @mount.first_scan(opening.stance, reference.track, reference_length, start)
+    target = try @mount.first_scan(before.stance_after(), track, target_length, before.end)
+    if target.end > opening.deadline { return none }
+
+    // If the dish would have to wait for the target to rise, the first scan can be later. The turn
+    // changes as the sky does, so this gets close to the rise before it goes by the exact one.
+    rise = (try track.next_window(before.end, target_length)).start
+    idle = rise - before.end - @mount.turn_time(before.last, track.direction(rise))
+    if idle > 0s {
+      close = rise - reference_length - @mount.longest_turn()
+      start = if close > before.start { close } else { before.start + idle }
+      continue
+    }
+
+    after = try @mount.first_scan(target.stance_after(), reference.track, reference_length, start)
+
+    // A recorder that keeps good time ends before its scan does, and its gap begins then.
+    first_gap = target.start - (before.start + 1s * @site.reference_seconds)
+    second_gap = after.start - (target.start + 1s * seconds)
+    excess = max(first_gap, second_gap) - @site.allowed_gap()
+    if excess > 0s {
+      start = before.start + max(excess, search_step)
+      continue
+    }
+
+    if opening.next is some(next) and not @mount.has_time_to_turn(after.stance_after(), next) {
+      return none
+    }
+
+    return Block { reference: reference.source, before, target, after }
+  }
+}
