@@ -1,0 +1,98 @@
+// Plans the next day or two. The target that sets soonest takes the earliest time that it can use,
+// then the one that sets next takes the earliest that's left, and so on.
+import ./blocks { Block, Fitter, Opening }
+import ./mount { Mount, Stance }
+import ./site { Seconds, Site }
+import ./sky { Track, Window }
+
+// An observation that wants time on the dish.
+pub data Candidate { id: Int, track: Track, seconds: Seconds, not_before: Moment }
+
+// `sets` is the end of the pass that the block is in.
+pub data Entry { id: Int, block: Block, sets: Moment }
+
+// The entries are in order of time, and the dish begins at `stance`.
+pub type Plan { mount: Mount, pub readonly stance: Stance, pub readonly entries: List<Entry> = [] }
+  // There's time for every turn.
+  claim every i in 0..@entries.size {
+    @entries[i].block.is_reachable(@mount, stance_before(@stance, @entries, i))
+  }
+
+  // No two observations overlap.
+  claim every j in 0..@entries.size {
+    every i in 0..j { @entries[i].block.after.end < @entries[j].block.before.start }
+  }
+
+// One pass of a candidate's target above the limit.
+data Chance { candidate: Candidate, window: Window }
+
+// How long after its pass begins a target may start. It only limits those that never set.
+const horizon = 48h
+
+fn stance_before(first: Stance, entries: [Entry], index: Int) -> Stance {
+  if index == 0 { first } else { entries[index - 1].block.after.stance_after() }
+}
+
+// A candidate is left out if neither its current pass nor the next one has room for it.
+pub fn Plan.new(site: Site, stance: Stance, candidates: [Candidate]) -> Plan {
+  fitter = Fitter.new(site, stance.free_at)
+  var chances = candidates.flat_map(candidate => chances_of(site, candidate, stance.free_at))
+  chances.sort_by(chance => (chance.window.set, chance.candidate.id))
+
+  var plan = Plan { mount: fitter.mount, stance }, placed = Set<Int>()
+  for chance in chances {
+    if not placed.has(chance.candidate.id) and plan.place(site, fitter, chance) {
+      placed.add(chance.candidate.id)
+    }
+  }
+
+  plan
+}
+
+fn chances_of(site: Site, candidate: Candidate, now: Moment) -> List<Chance> {
+  length = site.scan_length(candidate.seconds)
+  window = candidate.track.next_window(max(now, candidate.not_before), length) else return []
+  var chances: List<Chance> = [Chance { candidate, window }]
+  if window.set - window.start < horizon
+      and candidate.track.next_window(window.set, length) is some(next) {
+    chances.push(Chance { candidate, window: next })
+  }
+
+  chances
+}
+
+// Puts the observation in the first opening that it fits. Returns false if there's none.
+fn Plan.place(edit self, site: Site, fitter: Fitter, chance: Chance) -> Bool {
+  proved require fitter.mount == @mount
+  claim @mount == old @mount
+
+  Chance { candidate, window } = chance
+  length = site.scan_length(candidate.seconds)
+  reference_length = site.scan_length(site.reference_seconds)
+
+  // The first reference scan can be made while the target is still rising.
+  not_before = max(candidate.not_before, window.start - reference_length - site.allowed_gap())
+  latest = min(window.set, window.start + horizon + length)
+
+  for index in 0..=@entries.size {
+    stance = stance_before(@stance, @entries, index)
+    if stance.free_at > latest { break }
+    next = @entries.get(index)?.block.before
+    deadline = if next is some(scan) { min(latest, scan.start - reference_length) } else { latest }
+    if max(stance.free_at, not_before) + reference_length + length > deadline { continue }
+
+    opening = Opening { stance, not_before, deadline, next }
+    block = fitter.fit(candidate.track, candidate.seconds, opening) else continue
+    @entries.insert(index, Entry { id: candidate.id, block, sets: window.set })
+    return true
+  }
+
+  false
+}
+
+// When to begin the turn to the first block. It's as late as is safe, so that the dish stays free
+// for whatever is submitted meanwhile.
+pub fn Plan.first_turn_at(self) -> Moment? {
+  first = try @entries.first()
+  max(@stance.free_at, first.block.before.start - @mount.longest_turn())
+}

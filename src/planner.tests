@@ -1,0 +1,107 @@
+import ./samples {
+  DecDegrees, RaMinutes, moment, parkes, parkes_site, polaris, position, south_pole,
+}
+import ./sky { Position }
+
+// The sidereal time at Parkes is about 07:00.
+fn now() -> Moment { moment("2027-01-07T14:00:00Z") }
+
+fn candidate(id: Int, target: Position, minutes: Int) -> Candidate {
+  Candidate {
+    id,
+    track: Track.new(parkes, target, now()),
+    seconds: minutes * 60,
+    not_before: now(),
+  }
+}
+
+fn plan_of(candidates: [Candidate]) -> Plan {
+  Plan.new(parkes_site(), Stance { free_at: now() }, candidates)
+}
+
+fn order(plan: Plan) -> List<Int> { plan.entries.map(entry => entry.id) }
+
+test "of the targets that are up, the one that sets soonest goes first" {
+  plan = plan_of([
+    candidate(1, south_pole, 20),
+    candidate(2, position(8 * 60, -45), 20),
+    candidate(3, position(4 * 60, -45), 20),
+    candidate(4, position(6 * 60, -45), 20),
+  ])
+  expect order(plan) == [3, 4, 2, 1]
+}
+
+test "a tie goes to the earlier request" {
+  target = position(6 * 60, -45)
+  expect order(plan_of([candidate(2, target, 20), candidate(1, target, 20)])) == [1, 2]
+}
+
+test "a long observation doesn't block a short pass that's about to begin, but a short one may go first" {
+  brief = candidate(3, position(9 * 60, 25), 60)
+  plan = plan_of([candidate(1, position(9 * 60, -60), 150), candidate(2, south_pole, 10), brief])
+  expect order(plan) == [2, 3, 1]
+  expect plan.entries[2].block.after.end < now() + 8h
+}
+
+test "what doesn't fit in today's pass goes in tomorrow's, and the rest is left for later" {
+  brief = position(9 * 60, 25)
+  plan = plan_of([candidate(1, brief, 90), candidate(2, brief, 90), candidate(3, brief, 90)])
+  expect order(plan) == [1, 2]
+  expect plan.entries[1].sets - plan.entries[0].sets == sky.sidereal_day
+}
+
+test "nothing is planned for no requests, or for a target that never rises" {
+  expect plan_of([]).first_turn_at() is none
+  expect order(plan_of([candidate(1, polaris, 1)])).is_empty()
+}
+
+test "an observation that's held back lets others go first" {
+  held = Candidate { ..candidate(1, position(5 * 60, -45), 20), not_before: now() + 1h }
+  plan = plan_of([held, candidate(2, position(8 * 60, -45), 20)])
+  expect order(plan) == [2, 1] and plan.entries[1].block.before.start >= now() + 1h
+}
+
+test "the dish doesn't turn until it has to" {
+  plan = plan_of([candidate(1, position(18 * 60, -45), 20)])
+  expect plan.first_turn_at() == plan.entries[0].block.before.start - 460s
+  expect plan_of([candidate(1, south_pole, 20)]).first_turn_at() == now()
+}
+
+fn candidates_for(requests: [(RaMinutes, DecDegrees, u8)]) -> List<Candidate> {
+  var candidates = List<Candidate>()
+  for id, (ra, dec, minutes) in requests {
+    candidates.push(candidate(id, position(ra, dec), Int(minutes) + 1))
+  }
+
+  candidates
+}
+
+test "no target loses its place to one that sets later" (
+  requests: List<(RaMinutes, DecDegrees, u8)>,
+) {
+  candidates = candidates_for(requests.first_items(12))
+  entries = plan_of(candidates).entries
+  for entry in entries {
+    later = entries.filter(other => other.sets > entry.sets).map(other => other.id)
+    without_later = plan_of(candidates.filter(each => not later.has(each.id)))
+    same = without_later.entries.first_where(other => other.id == entry.id)
+    expect same?.block.target.start == entry.block.target.start
+  }
+}
+
+test "each observation is planned once at most, in a pass of its own target" (
+  requests: List<(RaMinutes, DecDegrees, u8)>,
+) {
+  candidates = candidates_for(requests)
+  plan = plan_of(candidates)
+  expect Set.of(order(plan)).size == plan.entries.size
+  for entry in plan.entries {
+    wanted = candidates[entry.id]
+    scan = entry.block.target
+    expect scan.end - scan.start > 1s * wanted.seconds and scan.end <= entry.sets
+    expect wanted.track.is_up_throughout(scan.start, scan.end)
+  }
+
+  // The dish isn't left idle if anything could be observed.
+  expect plan.entries.is_empty() == candidates.all(each => plan_of([each]).entries.is_empty())
+}
