@@ -2,6 +2,7 @@
 import json
 import time
 import ./mount { Mount }
+import ./observations { Request }
 import ./site { Site, Source }
 import ./sky { Place, Position }
 
@@ -32,3 +33,7 @@ pub fn parkes_site() -> Site {
 }
 
 pub fn source_at(at: Position) -> Source { Source { name: "target", ra: at.ra, dec: at.dec } }
+
+pub fn request_for(target: Position, seconds: Int, program: Str = "record") -> Request {
+  Request { target: source_at(target), seconds, command: [program] }
+}

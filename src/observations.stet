@@ -1,0 +1,109 @@
+// What was asked for and what came of it, as it's saved and as it's sent to clients.
+import json { Json }
+import ./site { AttemptLimit, CommandLine, Seconds, Source }
+
+pub data Request { target: Source, seconds: Seconds, command: CommandLine }
+pub Request is Json
+
+// How a command ended.
+pub type Outcome =
+  | succeeded
+  | exited(Int)
+  | killed(Int)
+  | overran
+  | left_processes
+  | stopped
+  | not_started(Text)
+
+pub data Recording { start: Moment, end: Moment, outcome: Outcome }
+
+// An attempt is counted once its first reference scan has succeeded. A fault before that says
+// nothing about the request. `target` is none if it was never seen to end, and `after` has each try
+// at the second scan.
+pub data Attempt {
+  reference: Source,
+  allowed_gap_seconds: Seconds,
+  before: Recording,
+  target: Recording? = none,
+  after: List<Recording> = [],
+}
+
+pub data Setback { at: Moment, reason: Text }
+
+// It keeps the limits that it was made under, so that editing the site file doesn't rewrite the
+// past. `user` is the id of whoever submitted it.
+pub data Observation {
+  id: Int,
+  request: Request,
+  user: Int,
+  submitted: Moment,
+  max_attempts: AttemptLimit,
+  attempts: List<Attempt> = [],
+  last_setback: Setback? = none,
+  is_canceled: Bool = false,
+}
+
+pub Observation is Json { is_saved = true }
+
+// Only the daemon knows which observation is `running`, so `Observation.state` never returns that.
+pub type State = waiting | running | calibrated | uncalibrated | failed | canceled
+
+pub fn Outcome.describe(self) -> Text {
+  match self {
+    :succeeded => "succeeded"
+    :exited(code) => "exited with code {code}"
+    :killed(signal) => "was killed by signal {signal}"
+    :overran => "ran out of time"
+    :left_processes => "left processes running"
+    :stopped => "was stopped"
+    :not_started(reason) => "couldn't start: {reason}"
+  }
+}
+
+fn Attempt.are_within_gap(self, earlier: Recording, later: Recording) -> Bool {
+  0s <= later.start - earlier.end <= 1s * @allowed_gap_seconds
+}
+
+pub fn Attempt.has_data(self) -> Bool { @target?.outcome == :succeeded }
+
+pub fn Attempt.is_calibrated(self) -> Bool {
+  claim result == is_bracketed(self)
+
+  target = @target else return false
+  @has_data()
+    and @before.outcome is :succeeded
+    and @are_within_gap(@before, target)
+    and @after.any(scan => scan.outcome is :succeeded and @are_within_gap(target, scan))
+}
+
+// The spec's rule, in terms that share nothing with the code.
+spec fn is_bracketed(attempt: Attempt) -> Bool {
+  target = attempt.target else return false
+  gap = attempt.allowed_gap_seconds * 1_000_000
+  target.outcome is :succeeded
+    and attempt.before.outcome is :succeeded
+    and target.start.micros() - gap <= attempt.before.end.micros() <= target.start.micros()
+    and any after in attempt.after {
+      after.outcome is :succeeded
+        and target.end.micros() <= after.start.micros() <= target.end.micros() + gap
+    }
+}
+
+pub fn Observation.state(self) -> State {
+  // Scans from different attempts never add up to a calibration.
+  claim (result is :calibrated) == any attempt in @attempts { is_bracketed(attempt) }
+
+  // Nothing is given up on early, and nothing is tried forever.
+  claim if result is :failed | :uncalibrated { @attempts.size >= @max_attempts }
+  claim if result is :waiting { @attempts.size < @max_attempts and not @is_canceled }
+
+  if @attempts.any(attempt => attempt.is_calibrated()) { return :calibrated }
+  if @is_canceled { return :canceled }
+  if @attempts.size < @max_attempts { return :waiting }
+  if @attempts.any(attempt => attempt.has_data()) { :uncalibrated } else { :failed }
+}
+
+// What the data is called after a restart is what it was called before.
+pub proof fn reads_back(observation: Observation) {
+  claim json.try_decode<Observation>(json.encode(observation)) == observation
+}
