@@ -1,0 +1,75 @@
+// All the observations, and which of them may be planned.
+import ./mount { Stance }
+import ./observations { Observation, Request }
+import ./planner { Candidate, Plan }
+import ./site { Site }
+
+// It keeps planning quick, and it's far more than a dish can observe in the days that are planned.
+pub const max_waiting = 1000
+
+pub table Refusal | message: Str {
+  never_rises     | "the target never rises above the dish's limit"
+  sets_too_soon   | "the target doesn't stay above the dish's limit for that long"
+  no_reference    | "no reference source can be scanned within the allowed gap on both sides of it"
+  too_many        | "too many observations are waiting"
+  unknown         | "there's no such observation"
+  finished        | "that observation has already finished"
+}
+
+pub type Book {
+  pub readonly observations: Map<Int, Observation> = Map(),
+  // When each observation that has had a setback may be tried again.
+  holds: Map<Int, Moment> = Map(),
+  last_id: Int = 0,
+}
+
+pub fn Book.of(observations: [Observation]) -> Book {
+  var book = Book {}
+  for observation in observations { book.put(observation) }
+  book
+}
+
+// Adds an observation, or replaces the one that has its id.
+pub fn Book.put(edit self, take observation: Observation) {
+  id = observation.id
+  @last_id = max(@last_id, id)
+  @observations[id] = observation
+}
+
+// Returns what a request would become. It isn't in the book until it has been saved and `put`.
+pub fn Book.draft(self, site: Site, request: Request, user: Int, now: Moment) -> Observation {
+  track = request.target.track(site.place, now)
+  if track.next_window(now, 0s) is none { fail Refusal.never_rises }
+  if track.next_window(now, site.scan_length(request.seconds)) is none {
+    fail Refusal.sets_too_soon
+  }
+
+  // If it doesn't fit on an empty dish, it never will.
+  id = @last_id + 1
+  alone = Candidate { id, track, seconds: request.seconds, not_before: now }
+  if Plan.new(site, Stance { free_at: now }, [alone]).entries.is_empty() {
+    fail Refusal.no_reference
+  }
+
+  if @observations.count((_, each) => each.state() is :waiting) >= max_waiting {
+    fail Refusal.too_many
+  }
+
+  Observation { id, request, user, submitted: now, max_attempts: site.max_attempts }
+}
+
+pub fn Book.hold(edit self, id: Int, until: Moment) { @holds[id] = until }
+
+pub fn Book.clear_holds(edit self) { @holds.clear() }
+
+pub fn Book.candidates(self, site: Site, now: Moment) -> List<Candidate> {
+  var candidates = List<Candidate>()
+  for id, observation in @observations {
+    if observation.state() is not :waiting { continue }
+    track = observation.request.target.track(site.place, now)
+    not_before = @holds.get(id) else now
+    candidates.push(Candidate { id, track, seconds: observation.request.seconds, not_before })
+  }
+
+  candidates
+}

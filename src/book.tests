@@ -1,0 +1,44 @@
+import ./samples { moment, parkes_site, polaris, position, request_for, source_at, vela }
+
+fn now() -> Moment { moment("2027-01-07T14:00:00Z") }
+
+fn vela_in(book: Book) -> Observation {
+  book.draft(parkes_site(), request_for(vela, 600), 0, now())
+}
+
+test "a request that could never be observed is refused, with the reason" {
+  book = Book {}
+  site = parkes_site()
+  expect book.draft(site, request_for(polaris, 60), 0, now()) fails :never_rises
+  expect book.draft(site, request_for(vela, 12 * 3600), 0, now()) fails :sets_too_soon
+
+  opposite = Site { ..site, references: [source_at(position(20 * 60, 0))] }
+  expect book.draft(opposite, request_for(vela, 60), 0, now()) fails :no_reference
+}
+
+test "a target that's down, or about to set, is accepted for its next pass" {
+  at = now() + 30m * each(0..48)
+  expect Book {}.draft(parkes_site(), request_for(vela, 3600), 0, at).id == 1
+}
+
+test "ids go on from the highest that was saved" {
+  first = vela_in(Book {})
+  expect vela_in(Book.of([Observation { ..first, id: 7 }, first])).id == 8
+}
+
+test "only waiting observations are planned, or count toward the quota" {
+  first = vela_in(Book {})
+  var book = Book {}
+  for id in 1..=max_waiting { book.put(Observation { ..first, id }) }
+  expect vela_in(book) fails :too_many
+
+  book.put(Observation { ..first, is_canceled: true })
+  expect vela_in(book).id == max_waiting + 1
+  expect book.candidates(parkes_site(), now()).first()?.id == 2
+}
+
+test "a hold delays a candidate" {
+  var book = Book.of([vela_in(Book {})])
+  book.hold(1, now() + 1m)
+  expect book.candidates(parkes_site(), now())[0].not_before == now() + 1m
+}
