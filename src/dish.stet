@@ -40,11 +40,11 @@ pub fn Dish.new(mount: Mount, now: Moment) -> Dish {
   Dish { mount, stance: Stance { free_at: now } }
 }
 
-// Turning time counts from here, and not from the end of the last recording.
-pub fn Dish.begin_turn(edit self, now: Moment) {
+// Says that no turn begins before this, so the time until then doesn't count as turning time.
+pub fn Dish.hold_until(edit self, moment: Moment) {
   require @recording is none
 
-  @stance.free_at = max(@stance.free_at, now)
+  @stance.free_at = max(@stance.free_at, moment)
 }
 
 // Call this when the dish is left alone, or a turn is given up. It may then end up anywhere.

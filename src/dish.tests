@@ -33,7 +33,7 @@ test "a recorder that overruns keeps the dish, and turning time counts from its 
 test "a turn that begins late ends late" {
   var dish = dish_recording_vela()
   dish.end_recording(midnight() + 5m)
-  dish.begin_turn(midnight() + 7m)
+  dish.hold_until(midnight() + 7m)
   expect not dish.begin_recording(scan_of(south_pole, 9m))
   expect dish.begin_recording(scan_of(south_pole, 11m))
 }

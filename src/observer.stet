@@ -1,0 +1,245 @@
+// Carries out the plan, one turn and one recording at a time. It's told the time and how each
+// command ended, and says what to do next. Each scan is timed from when the last one really ended.
+import ./blocks { Block }
+import ./book { Book }
+import ./dish { Dish }
+import ./mount { Scan, Stance }
+import ./observations { Attempt, Observation, Outcome, Recording, Setback }
+import ./planner { Plan }
+import ./site { CommandLine, Seconds, Site, Source }
+
+pub table Role | title: Str {
+  before       | "the first reference scan"
+  target       | "the target's recording"
+  after        | "the second reference scan"
+}
+
+// One scan of an observation, and the command that records it.
+pub data Step {
+  id: Int,
+  attempt: Int,
+  role: Role,
+  source: Source,
+  seconds: Seconds,
+  command: CommandLine,
+  scan: Scan,
+}
+
+// After `turn` or `record`, `command_ended` has to be called once.
+pub type Action =
+  | save(Observation)
+  | turn(Step, deadline: Moment)
+  | record(Step)
+  | wait(until: Moment)
+
+type Phase = ready | turning | turned | recording(since: Moment)
+
+// The block that the dish is working on. The scan for `role` may start from `earliest` to `latest`.
+data Job {
+  id: Int,
+  block: Block,
+  role: Role,
+  earliest: Moment,
+  latest: Moment,
+  phase: Phase = :ready,
+}
+
+pub type Observer {
+  pub readonly site: Site,
+  pub readonly book: Book,
+  dish: Dish,
+  job: Job? = none,
+  // It's dropped at every change, and made again when it's needed.
+  plan: Plan? = none,
+  unsaved: List<Int> = [],
+}
+
+// How late a block may start. After that it's planned again.
+const max_lateness = 1m
+
+// An old plan is made again, since it may have left something out that now has room.
+const plan_lifetime = 1h
+
+pub fn Observer.new(site: Site, book: Book, now: Moment) -> Observer {
+  Observer { site, book, dish: Dish.new(site.mount(), now) }
+}
+
+// Takes up an observation that has been saved.
+pub fn Observer.put(edit self, observation: Observation) {
+  @book.put(observation)
+  @plan = none
+}
+
+// Call this again after each action, with the time as it is by then.
+pub fn Observer.next_action(edit self, now: Moment) -> Action {
+  // A recording starts only on a dish that's free and has had time to turn, and only if its source
+  // is up from this very moment until the recorder would be killed.
+  claim if result is :record(step) {
+    old @dish.recording is none
+      and old @dish.mount.has_time_to_turn(old @dish.stance, step.scan)
+      and identical(@dish.recording, some(step.scan))
+      and step.scan.start == now
+      and step.scan.track.is_up_throughout(now, now + @site.scan_length(step.seconds))
+  }
+
+  if @unsaved.pop() is some(id) { return :save(@observation(id)) }
+  job = copy @job else return :wait(@begin_job(now))
+  match job.phase {
+    :ready => @begin_turn(job, now)
+    :turned => @begin_recording(job, now)
+    :turning | :recording(_) => :wait(now + forever)
+  }
+}
+
+fn Observer.observation(self, id: Int) -> Observation {
+  @book.observations.get(id) else panic("no observation is ever removed")
+}
+
+fn Observer.change(edit self, id: Int, change: fn(edit Observation)) {
+  var observation = @observation(id)
+  change(edit observation)
+  @book.put(observation)
+  @unsaved.push_unique(id)
+}
+
+// The plan for what comes after the current job.
+pub fn Observer.current_plan(edit self, now: Moment) -> Plan {
+  if @plan is some(plan) and now < plan.stance.free_at + plan_lifetime { return plan }
+
+  last = if @job is some(job) { job.block.after.stance_after() } else { @dish.stance }
+  candidates = @book.candidates(@site, now).filter(candidate => candidate.id != @job?.id)
+  plan = Plan.new(@site, Stance { ..last, free_at: max(last.free_at, now) }, candidates)
+  @plan = plan
+  plan
+}
+
+// Takes on the plan's first block if its turn is due. Returns when to look again.
+fn Observer.begin_job(edit self, now: Moment) -> Moment {
+  plan = @current_plan(now)
+  due = plan.first_turn_at() else now + forever
+  if now < due {
+    @dish.forget_pointing()
+    return min(due, plan.stance.free_at + plan_lifetime)
+  }
+
+  first = plan.entries[0]
+  start = first.block.before.start
+  @job = Job {
+    id: first.id,
+    block: first.block,
+    role: :before,
+    earliest: start,
+    latest: start + max_lateness,
+  }
+
+  @plan = none
+  now
+}
+
+// Returns the job's next step, or none if that can't start in time.
+fn Observer.next_step(self, job: Job, now: Moment) -> Step? {
+  observation = @observation(job.id)
+  request = observation.request
+  (source, seconds, command, track) = if job.role is :target {
+    (request.target, request.seconds, request.command, job.block.target.track)
+  } else {
+    (job.block.reference, @site.reference_seconds, @site.reference_command, job.block.before.track)
+  }
+
+  length = @site.scan_length(seconds)
+  scan = try @dish.mount.first_scan(@dish.stance, track, length, max(now, job.earliest))
+  if scan.start > job.latest { return none }
+  attempt = observation.attempts.size + if job.role is :before { 1 } else { 0 }
+  Step { id: job.id, attempt, role: job.role, source, seconds, command, scan }
+}
+
+fn Observer.begin_turn(edit self, job: Job, now: Moment) -> Action {
+  @dish.hold_until(now)
+  step = @next_step(job, now) else return @miss(job, now)
+  @job = Job { ..job, phase: :turning }
+  :turn(step, deadline: job.latest)
+}
+
+fn Observer.begin_recording(edit self, job: Job, now: Moment) -> Action {
+  step = @next_step(job, now) else return @miss(job, now)
+  if step.scan.start != now { return :wait(step.scan.start) }
+  if not @dish.begin_recording(step.scan) { panic("the step was timed by the dish's own stance") }
+  @job = Job { ..job, phase: :recording(now) }
+  :record(step)
+}
+
+fn Observer.miss(edit self, job: Job, now: Moment) -> Action {
+  @dish.forget_pointing()
+  @give_up(job, "{job.role.title} couldn't start in time", now)
+  :wait(now)
+}
+
+// Ends the job, and lets the others have the dish before this observation is tried again.
+fn Observer.give_up(edit self, job: Job, reason: Str, now: Moment) {
+  @change(job.id, observation => observation.last_setback = Setback { at: now, reason })
+  @book.hold(job.id, now + 1s * @site.retry_seconds)
+  @job = none
+  @plan = none
+}
+
+// The command ended no sooner than `end`, and was gone by `now`.
+pub fn Observer.command_ended(edit self, outcome: Outcome, end: Moment, now: Moment) {
+  job = copy @job else panic("every command belongs to a job")
+  match job.phase {
+    :turning => @turn_ended(job, outcome, now)
+    :recording(start) => {
+      @dish.end_recording(now)
+      @recording_ended(job, Recording { start, end, outcome }, now)
+    }
+    :ready | :turned => panic("no command is running")
+  }
+}
+
+fn Observer.turn_ended(edit self, job: Job, outcome: Outcome, now: Moment) {
+  if outcome is :succeeded {
+    @job = Job { ..job, phase: :turned }
+    return
+  }
+
+  // The fault is probably the dish's, so it would be no use to try another observation at once.
+  @dish.forget_pointing()
+  @dish.hold_until(now + 1s * @site.retry_seconds)
+  @give_up(job, "the turn to {job.role.title} {outcome.describe()}", now)
+}
+
+fn Observer.recording_ended(edit self, job: Job, recording: Recording, now: Moment) {
+  allowed_gap_seconds = @site.allowed_gap_seconds
+  has_succeeded = recording.outcome is :succeeded
+  @change(job.id, observation => {
+    last = observation.attempts.size - 1
+    match job.role {
+      :before => if has_succeeded {
+        reference = job.block.reference
+        observation.attempts.push(Attempt { reference, allowed_gap_seconds, before: recording })
+      }
+      :target => observation.attempts[last].target = recording
+      :after => observation.attempts[last].after.push(recording)
+    }
+  })
+
+  next = Job { ..job, earliest: now, latest: recording.end + @site.allowed_gap(), phase: :ready }
+  if has_succeeded {
+    @job = match job.role {
+      :before => Job { ..next, role: :target }
+      :target => Job { ..next, role: :after }
+      :after => none
+    }
+
+    @plan = none
+  } else if job.role is :after and @may_scan_again(job) {
+    // Another try may still save the data. The gap goes on counting from the target's end.
+    @job = Job { ..job, phase: :ready }
+  } else {
+    @give_up(job, "{job.role.title} {recording.outcome.describe()}", now)
+  }
+}
+
+fn Observer.may_scan_again(self, job: Job) -> Bool {
+  observation = @observation(job.id)
+  observation.attempts.last() is some(attempt) and attempt.after.size < observation.max_attempts
+}

@@ -1,0 +1,184 @@
+import ./samples { DecDegrees, RaMinutes, moment, parkes, parkes_site, position, request_for, vela }
+import ./sky { Position }
+
+// What one command does.
+type Behavior = works | breaks | ends_early | is_slow | hangs
+
+data Made { step: Step, end: Moment }
+
+// Plays the daemon and its commands. Those that come after the listed behaviors work.
+type Night {
+  observer: Observer,
+  now: Moment,
+  recorders: List<Behavior> = [],
+  turns: List<Behavior> = [],
+  made: List<Made> = [],
+  saved: Map<Int, Observation> = Map(),
+}
+
+fn night_with(
+  targets: [Position],
+  recorders: List<Behavior> = [],
+  site: Site = parkes_site(),
+) -> Night {
+  now = moment("2027-01-07T14:00:00Z")
+  var night = Night { observer: Observer.new(site, Book.of([]), now), now, recorders }
+  for target in targets { night.submit(target) }
+  night
+}
+
+fn Night.submit(edit self, target: Position) {
+  observation = @observer.book.draft(@observer.site, request_for(target, 600), 0, @now) catch _ {
+    return
+  }
+
+  @saved[observation.id] = observation
+  @observer.put(observation)
+}
+
+fn Night.play(edit self, behavior: Behavior, usual: Duration, limit: Duration) {
+  (time, outcome): (Duration, Outcome) = match behavior {
+    :works => (usual, :succeeded)
+    :breaks => (usual / 2, :exited(1))
+    :ends_early => (0s, :succeeded)
+    :is_slow => (limit, :succeeded)
+    :hangs => (limit, :overran)
+  }
+
+  @now += time
+  @observer.command_ended(outcome, @now, @now)
+}
+
+fn next_of(edit behaviors: List<Behavior>) -> Behavior {
+  if behaviors.is_empty() { :works } else { behaviors.remove(0) }
+}
+
+fn Night.run_for(edit self, time: Duration) {
+  end = @now + time
+  while @now < end {
+    match @observer.next_action(@now) {
+      :save(observation) => @saved[observation.id] = observation
+      :wait(until) => @now = min(until + 1ms, end)
+      :turn(_, deadline) => @play(next_of(edit @turns), 1s, deadline - @now)
+      :record(step) => {
+        @play(next_of(edit @recorders), 1s * step.seconds, step.scan.end - @now)
+        @made.push(Made { step, end: @now })
+      }
+    }
+  }
+}
+
+fn Night.story(self) -> Text {
+  @made.map(made => "{made.step.id}:{made.step.role.name}").join(" ")
+}
+
+fn early() -> Position { position(6 * 60, -45) }
+
+test "each observation is bracketed, and the one that sets first goes first" {
+  var night = night_with([vela, early()])
+  night.run_for(2h)
+  expect night.story() == "2:before 2:target 2:after 1:before 1:target 1:after"
+  expect night.saved[1].state() == :calibrated and night.saved[2].state() == :calibrated
+  expect night.made[0].step.command[0] == "sh" and night.made[1].step.command == ["record"]
+}
+
+test "a failed recorder gives up the rest of its block, and is tried again" {
+  var night = night_with([vela], [:works, each(:breaks, :hangs)])
+  night.run_for(2h)
+  expect night.story() == "1:before 1:target 1:before 1:target 1:after"
+  expect night.made.map(made => made.step.attempt) == [1, 1, 2, 2, 2]
+  expect night.saved[1].state() == :calibrated
+  expect night.made[2].step.scan.start - night.made[1].end < 5m
+}
+
+test "others use the dish while a failed observation is held back" {
+  site = Site { ..parkes_site(), retry_seconds: 1800 }
+  var night = night_with([early(), vela], [:works, :breaks], site)
+  night.run_for(2h)
+  expect night.story() == "1:before 1:target 2:before 2:target 2:after 1:before 1:target 1:after"
+}
+
+test "an observation fails after its last attempt" {
+  var night = night_with([vela], [:works, :breaks, :works, :breaks, :works, :breaks])
+  night.run_for(48h)
+  expect night.made.size == 6 and night.saved[1].state() == :failed
+  expect night.saved[1].last_setback?.reason == "the target's recording exited with code 1"
+}
+
+test "a failed first scan or turn costs no attempt, and the target isn't recorded without it" {
+  var night = night_with([vela], [:breaks, :breaks, :hangs])
+  night.turns = [:breaks, :hangs, :breaks]
+  night.run_for(2h)
+  expect night.story() == "1:before 1:before 1:before 1:before 1:target 1:after"
+  expect night.saved[1].attempts.size == 1 and night.saved[1].state() == :calibrated
+}
+
+test "a failed second scan is tried again while the gap allows" {
+  var night = night_with([vela], [:works, :works, :breaks])
+  night.run_for(2h)
+  expect night.story() == "1:before 1:target 1:after 1:after"
+  expect night.saved[1].state() == :calibrated
+}
+
+test "once the gap has passed, the data stays uncalibrated" {
+  site = Site { ..parkes_site(), allowed_gap_seconds: 200, max_attempts: each(1, 2) }
+  var night = night_with([vela], [:works, :works, :hangs], site)
+  night.run_for(2h)
+  expect night.story().starts_with("1:before 1:target 1:after")
+  expect night.saved[1].attempts[0].after.size == 1
+  expect night.saved[1].state() == if site.max_attempts == 1 { :uncalibrated } else { :calibrated }
+}
+
+test "the second scan follows a target that ended early" {
+  var night = night_with([vela], [:works, :ends_early])
+  night.run_for(2h)
+  expect night.saved[1].attempts.size == 1 and night.saved[1].state() == :calibrated
+}
+
+test "a block whose time has gone by is planned again" {
+  var night = night_with([position(14 * 60, -45)])
+  night.run_for(1m)
+  night.now += 14h
+  night.run_for(1h)
+  expect night.story() == ""
+  night.run_for(24h)
+  expect night.saved[1].state() == :calibrated
+}
+
+// Worked out afresh from the rates in parkes.json.
+fn least_turn(from: sky.Direction, to: sky.Direction) -> Duration {
+  apart = (from.azimuth - to.azimuth).abs()
+  10s
+    + max(1s * min(apart, 360_000 - apart) / 400, 1s * (from.elevation - to.elevation).abs() / 200)
+}
+
+test "whatever the commands do, the rules hold and every observation is finished" (
+  targets: List<(RaMinutes, DecDegrees)>,
+  recorders: List<Behavior>,
+  turns: List<Behavior>,
+) {
+  var night = night_with([], recorders)
+  night.turns = turns
+  for (ra, dec) in targets.first_items(8) {
+    night.submit(position(ra, dec))
+    night.run_for(7m)
+  }
+
+  night.run_for(24h * (2 + recorders.size + turns.size))
+  for index, made in night.made {
+    start = made.step.scan.start
+    track = made.step.source.track(parkes, start)
+    expect track.direction(start).elevation > 30_250
+      and track.direction(made.end).elevation > 30_250
+    if night.made.get(index - 1) is some(last) {
+      from = last.step.source.track(parkes, last.end).direction(last.end)
+      expect start - last.end >= least_turn(from, track.direction(start))
+    }
+  }
+
+  for id, observation in night.saved {
+    expect observation == night.observer.book.observations[id]
+    expect observation.state() is :calibrated | :uncalibrated | :failed
+    expect night.made.count(made => made.step.id == id and made.step.role is :target) <= 3
+  }
+}
