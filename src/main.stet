@@ -1,9 +1,71 @@
 import cli
+import io
+import settings
+import system
+import ./client
+import ./daemon
+import ./observations { Request }
+import ./protocol { Message }
+import ./site { CommandLine, Name, Site, Source }
+import ./sky { Declination, RightAscension }
 
 // Starts a radio telescope's recording commands when their targets are high enough.
-data Options is cli.Cli {}
+data Options {
+  socket: cli.File?,  // the daemon's socket, in place of $STARTIME_SOCKET
+  command: Subcommand,
+}
+
+type Subcommand =
+  | serve(Serve)                          // run the daemon
+  | submit(command: CommandLine, Submit)  // ask for an observation, and print its id
+  | status                                // list the observations
+
+data Serve {
+  site: cli.File,  // the file that describes the dish
+  data: cli.File,  // where to keep the observations and what they record
+}
+
+data Submit {
+  name: Name,          // what to call the target
+  ra: RightAscension,  // its J2000 right ascension
+  dec: Declination,    // its J2000 declination
+  duration: Length,    // how long to record it, such as 30m
+}
+
+type Length = Duration
+  where 1s <= it <= 24h and it.round_down(1s) == it, "must be whole seconds, from 1s to 24h"
+
+Options is cli.Cli { socket as "--socket PATH", command as "COMMAND" }
+Serve is cli.Cli { site as "--site FILE", data as "--data FOLDER" }
+
+Submit is cli.Cli {
+  name as "--name NAME", ra as "--ra HH:MM:SS", dec as "--dec DD:MM:SS"
+}
+
+fn ask(socket: Path, message: Message) { io.write_stdout(client.ask(socket, message)) }
+
+fn run(command: Subcommand, socket: Path) {
+  match command {
+    :serve(serve) =>
+      daemon.serve(settings.json_file<Site>(serve.site.path()), serve.data.path(), socket)
+    :submit(words, submit) => {
+      target = Source { name: submit.name, ra: submit.ra, dec: submit.dec }
+      ask(socket, :submit(Request { target, seconds: submit.duration.seconds(), command: words }))
+    }
+    :status => ask(socket, :status)
+  }
+}
 
 fn main() -> u8 {
-  _ = cli.read<Options>("startime") catch e { return cli.report(e) }
+  options = cli.read<Options>("startime") catch e { return cli.report(e) }
+  from_variable = settings.path("STARTIME_SOCKET") catch e { return settings.report(e) }
+  socket = options.socket?.path()
+    else from_variable
+    else return cli.report(cli.invalid("startime", "--socket or STARTIME_SOCKET is needed"))
+
+  run(options.command, socket) catch e {
+    return io.report(if e is settings.Invalid(_) { 2 } else { 1 }, "startime: {e}")
+  }
+
   0
 }

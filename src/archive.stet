@@ -1,0 +1,40 @@
+// The data folder. Each observation is a JSON file of its own, which is replaced whole.
+import error
+import io
+import json
+import ./observations { Observation }
+
+// While one exists, no other daemon can use the folder.
+pub type Archive { folder: Path, lock: io.Lock }
+
+pub fn Archive.open(folder: Path) -> Archive {
+  io.make_folders("{folder}/observations")
+  lock = io.lock("{folder}/daemon.lock", 0s) catch io.Error { reason: :busy, .. } {
+    fail error.other("another daemon is using {folder.display()}")
+  }
+
+  Archive { folder, lock }
+}
+
+// A damaged file is an error, since skipping it would forget an observation.
+pub fn Archive.load(self) -> List<Observation> {
+  var observations = List<Observation>()
+  for name in io.list_names("{@folder}/observations") {
+    id = name.strip_suffix(".json")?.to_int() else continue
+    saved = io.read("{@folder}/observations/{name}")
+    observation = json.decode_saved<Observation>(saved) catch e {
+      fail error.other("observations/{name} is damaged: {e}")
+    }
+
+    if observation.id != id { fail error.other("observations/{name} has another's id") }
+    observations.push(observation)
+  }
+
+  observations.sort_by(observation => observation.id)
+  observations
+}
+
+// It survives a power cut once this returns.
+pub fn Archive.save(self, observation: Observation) {
+  io.save("{@folder}/observations/{observation.id}.json", json.encode(observation) + "\n")
+}

@@ -1,0 +1,132 @@
+// These tests run the real main on a simulated machine, whose clock starts at 09:00 UTC on
+// 1 March 2027. Vela is then high in the east, and the reference source is beside it.
+import net
+import tasks
+import server/scenarios {
+  CommandResult, HostProcess, becomes_true, power_loss, read_file, run_command, set_disk_fault,
+  start_command, wait, write_file,
+}
+
+const site_file = """
+  \{"place": \{"latitude": -33, "longitude": 148.26, "elevation_limit": 30},
+   "azimuth_degrees_per_minute": 1080, "elevation_degrees_per_minute": 540, "settle_seconds": 2,
+   "references": [\{"name": "nearby", "ra": "08:00:00", "dec": "-50:00:00"}],
+   "turn_command": ["turn"], "reference_command": ["scan"], "reference_seconds": 5,
+   "allowed_gap_seconds": 30, "overrun_seconds": 2, "stop_seconds": 1,
+   "max_attempts": 2, "retry_seconds": 10}
+  """
+
+const vela = "--name Vela --ra 08:35:20.6 --dec -45:10:35"
+
+with scenarios
+
+fn start_daemon() -> HostProcess {
+  process = start_command("serve --site site.json --data kept")
+  expect becomes_true(5s, () => process.stderr().contains("listening"))
+  process
+}
+
+fn with_daemon(scene: fn(HostProcess)) {
+  files: List<(Str, [u8])> = [("site.json", site_file)]
+  scenarios.run(
+    main,
+    autostart: false,
+    settings: ["STARTIME_SOCKET=dish.sock"],
+    files: files,
+    () => { scene(start_daemon()) },
+  )
+}
+
+fn submit(target: Str = vela, program: Str = "record") -> CommandResult {
+  run_command("submit {target} --duration 20s -- {program} --band L")
+}
+
+// Returns an observation's line in the status, with single spaces.
+fn status_of(id: Int) -> Text {
+  result = run_command("status")
+  line = result.stdout.lines().first_where(each => each.starts_with("{id} ")) else return ""
+  line.words().list().join(" ")
+}
+
+// Sends the pieces with a pause after each, as a client in another language might.
+fn send_raw(pieces: [Str]) -> Text {
+  scenarios.main_host().run_function(() => {
+    connection = net.connect_at("dish.sock") catch e { panic("{e}") }
+    for piece in pieces {
+      connection.add(piece) catch e { panic("{e}") }
+      wait(100ms)
+    }
+
+    reply = connection.next() catch e { panic("{e}") }
+    (reply else []).utf8_lossy()
+  })
+}
+
+test "a submitted observation is listed" {
+  with_daemon(_ => {
+    expect submit() == CommandResult { stdout: "1\n" }
+    expect run_command("status").stdout.starts_with("ID  TARGET  STATE")
+    expect status_of(1) == "1 Vela waiting 0"
+  })
+}
+
+test "a request that's wrong or impossible is refused, with the reason" {
+  with_daemon(_ => {
+    refusal = "startime: the target never rises above the dish's limit\n"
+    expect submit("--name Polaris --ra 02:31:49 --dec +89:15:51")
+      == CommandResult { exit_code: 1, stderr: refusal }
+    expect submit("--name Vela --ra 128.8 --dec -45:10:35").stderr.contains("must be HH:MM:SS")
+    expect submit(program: "./record").exit_code == 2
+    expect run_command("submit {vela} --duration 1.5s -- record").exit_code == 2
+    expect status_of(1) == ""
+  })
+}
+
+test "the socket takes a message in pieces, and survives bad ones" {
+  with_daemon(_ => {
+    expect send_raw([`{"type":`, `"status"}`, "\n"])
+      == `{"type":"observations","observations":[]}` + "\n"
+    expect send_raw(["hello\n"]).starts_with(`{"type":"refused"`)
+    expect send_raw([" ".repeat(70_000)]).contains("too long")
+    expect submit().stdout == "1\n"
+  })
+}
+
+test "astronomers who submit at the same time each get an id of their own" {
+  with_daemon(_ => simulate(only: [], () => {
+    ids = tasks.map_index(4, _ => submit().stdout)
+    expect ids.sorted() == ["1\n", "2\n", "3\n", "4\n"]
+  }))
+}
+
+test "an accepted observation outlasts a power cut" {
+  with_daemon(_ => {
+    expect submit().stdout == "1\n"
+    power_loss()
+    scenarios.main_host().start()
+    expect run_command("status").stderr.contains("can't reach the daemon")
+    _ = start_daemon()
+    expect status_of(1).starts_with("1 Vela") and submit().stdout == "2\n"
+  })
+}
+
+test "a request that can't be saved is refused" {
+  with_daemon(_ => {
+    set_disk_fault(:full)
+    expect submit().stderr.contains("couldn't be saved")
+    set_disk_fault(:ok)
+    expect status_of(1) == "" and submit().stdout == "1\n"
+  })
+}
+
+test "the daemon won't start beside another, or on a bad file" {
+  with_daemon(first => {
+    expect run_command("serve --site site.json --data kept").stderr.contains("another daemon")
+    expect run_command("serve --site site.json --data other").stderr.contains("can't listen")
+    expect run_command("serve --site missing.json --data other").exit_code == 2
+
+    first.signal(:kill)
+    write_file("kept/observations/1.json", "\{")
+    expect run_command("serve --site site.json --data kept").stderr.contains("is damaged")
+  })
+}
