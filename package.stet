@@ -6,3 +6,6 @@ limits src/main.stet
   may connect to $--socket, $STARTIME_SOCKET
   may listen on $--socket, $STARTIME_SOCKET
   may edit $--data
+  // Astronomers choose their own recording commands.
+  may run anything
+  only src/commands may use programs

@@ -1,25 +1,65 @@
 // The event loop, which owns all the daemon's state.
 import io
+import system
 import tasks
 import ./archive { Archive }
 import ./book { Book, Refusal }
+import ./commands { Commands }
 import ./control { Call, Control }
 import ./observations { Observation }
 import ./observer { Observer }
 import ./protocol { Id, Reason, Reply, Summaries, Summary }
 import ./site { Site }
 
-type Daemon { archive: Archive, control: Control, observer: Observer }
+type Daemon { archive: Archive, control: Control, commands: Commands, observer: Observer }
+
+// The longest that the loop goes without reading the clock.
+const longest_wait = 10s
 
 pub fn serve(site: Site, folder: Path, socket: Path) {
   archive = Archive.open(folder)
   observer = Observer.new(site, Book.of(archive.load()), Clock.now())
-  var daemon = Daemon { archive, control: Control.listen(socket, site.socket_group), observer }
+  commands = Commands.new(folder, site.stop_time())
+  control = Control.listen(socket, site.socket_group)
+  var daemon = Daemon { archive, control, commands, observer }
   Log.line("listening at {socket.display()}")
   while not tasks.is_canceled() {
-    daemon.control.wait()
+    daemon.wait(daemon.act())
+    daemon.notice_ending()
     daemon.answer_calls()
   }
+}
+
+// Does all that's due, and returns when there will be more. If a save fails, so does the daemon,
+// since it mustn't record what it can't account for.
+fn Daemon.act(edit self) -> Moment {
+  loop {
+    match @observer.next_action(Clock.now()) {
+      :save(observation) => @archive.save(observation)
+      :log(line) => Log.line(system.unquoted_line(line))
+      :turn(step, deadline) => @commands.start_turn(@observer.site.turn_command, step, deadline)
+      :record(step) => @commands.start_recording(step)
+      :wait(until) => return until
+    }
+  }
+}
+
+fn Daemon.wait(edit self, until: Moment) {
+  longest = if @commands.is_running() { commands.check_interval } else { longest_wait }
+  limit = min(until - Clock.now(), longest)
+  edit control = @control
+  tasks.cancel_when_with(
+    edit @commands,
+    () => {
+      _ = tasks.race(() => control.wait(), () => tasks.sleep(limit))
+    },
+    (edit running) => running.wait(),
+  )
+}
+
+fn Daemon.notice_ending(edit self) {
+  ending = @commands.next_ending() else return
+  @observer.command_ended(ending, Clock.now())
 }
 
 fn Daemon.answer_calls(edit self) {
@@ -52,17 +92,17 @@ fn Daemon.answer(edit self, call: Call) -> Reply {
       :accepted(Id { id: observation.id })
     }
     :status => {
-      observations = @observer.book.observations.map((_, observation) => summary_of(observation))
+      observations = @observer.book.observations.map((_, observation) => @summary_of(observation))
       :observations(Summaries { observations })
     }
   }
 }
 
-fn summary_of(observation: Observation) -> Summary {
+fn Daemon.summary_of(self, observation: Observation) -> Summary {
   Summary {
     id: observation.id,
     name: observation.request.target.name,
-    state: observation.state(),
+    state: @observer.state_of(observation),
     attempts: observation.attempts.size,
     note: observation.last_setback?.reason,
   }

@@ -1,5 +1,7 @@
 // These tests run the real main on a simulated machine, whose clock starts at 09:00 UTC on
 // 1 March 2027. Vela is then high in the east, and the reference source is beside it.
+import exec { Script }
+import io
 import net
 import tasks
 import server/scenarios {
@@ -33,7 +35,12 @@ fn with_daemon(scene: fn(HostProcess)) {
     autostart: false,
     settings: ["STARTIME_SOCKET=dish.sock"],
     files: files,
-    () => { scene(start_daemon()) },
+    () => {
+      Exec.register("turn", Script { steps: [:sleep(1s)] })
+      Exec.register("scan", Script { steps: [:sleep(5s)] })
+      Exec.register("record", Script { steps: [:stdout("recording\n"), :sleep(20s)] })
+      scene(start_daemon())
+    },
   )
 }
 
@@ -66,7 +73,7 @@ test "a submitted observation is listed" {
   with_daemon(_ => {
     expect submit() == CommandResult { stdout: "1\n" }
     expect run_command("status").stdout.starts_with("ID  TARGET  STATE")
-    expect status_of(1) == "1 Vela waiting 0"
+    expect status_of(1) == "1 Vela running 0"
   })
 }
 
@@ -128,5 +135,82 @@ test "the daemon won't start beside another, or on a bad file" {
     first.signal(:kill)
     write_file("kept/observations/1.json", "\{")
     expect run_command("serve --site site.json --data kept").stderr.contains("is damaged")
+  })
+}
+
+fn programs_started() -> Text { Exec.calls.map(call => call[0]).join(" ") }
+
+fn variable(call: Int, name: Str) -> Text {
+  setting = Exec.start_settings[call].settings.first_where(each => each.name == name)
+  "{(setting else panic("it isn't set")).value}"
+}
+
+test "an observation is run between two reference scans" {
+  with_daemon(_ => {
+    _ = submit()
+    wait(1m)
+    expect status_of(1) == "1 Vela calibrated 1"
+    expect programs_started() == "turn scan turn record turn scan"
+    expect Exec.calls[3] == ["record", "--band", "L"]
+    expect variable(1, "STARTIME_NAME") == "nearby" and variable(3, "STARTIME_DEC") == "-45:10:35"
+    expect variable(3, "STARTIME_SECONDS") == "20" and variable(5, "STARTIME_SCAN") == "after"
+    expect read_file("kept/recordings/1-1/target.log") == "recording\n"
+  })
+}
+
+test "a target that's down waits for its rising" {
+  with_daemon(_ => {
+    _ = submit("--name late --ra 10:50:00 --dec -45:00:00")  // It rises at about 09:07.
+    wait(3m)
+    expect status_of(1) == "1 late waiting 0" and programs_started() == ""
+    expect becomes_true(15m, () => Exec.calls.size == 4)
+    expect variable(3, "STARTIME_ELEVATION").starts_with("30.05")
+  })
+}
+
+test "a recorder that fails is run again, in a new folder" {
+  with_daemon(_ => {
+    Exec.register_once("record", Script { code: 3 })
+    _ = submit()
+    wait(2m)
+    expect status_of(1) == "1 Vela calibrated 2 the target's recording exited with code 3"
+    expect read_file("kept/recordings/1-2/target.log") == "recording\n"
+  })
+}
+
+test "a recorder that hangs is killed, and the others go on" {
+  with_daemon(_ => {
+    Exec.register("hang", Script { steps: [:sleep(24h)], ignores_signals: true })
+    _ = submit(program: "hang")
+    _ = submit()
+    wait(4m)
+    expect status_of(1) == "1 Vela failed 2 the target's recording ran out of time"
+    expect status_of(2) == "2 Vela calibrated 1" and Exec.signals.has(:kill)
+  })
+}
+
+test "a recorder that's missing fails only its own observation" {
+  with_daemon(_ => {
+    Exec.only_scripts = true
+    _ = submit(program: "absent")
+    _ = submit()
+    wait(3m)
+    expect status_of(1).starts_with("1 Vela failed 2 the target's recording couldn't start")
+    expect status_of(2) == "2 Vela calibrated 1"
+  })
+}
+
+test "nothing starts while another process has the dish" {
+  with_daemon(_ => {
+    scenarios.main_host().run_function(() => {
+      _lock = io.lock("kept/dish.lock") catch e { panic("{e}") }
+      _ = submit()
+      wait(1m)
+      expect programs_started() == ""
+        and status_of(1).ends_with("another process still has the dish")
+    })
+
+    wait(2m)
+    expect status_of(1).starts_with("1 Vela calibrated 1")
   })
 }

@@ -4,7 +4,7 @@ import ./blocks { Block }
 import ./book { Book }
 import ./dish { Dish }
 import ./mount { Scan, Stance }
-import ./observations { Attempt, Observation, Outcome, Recording, Setback }
+import ./observations { Attempt, Observation, Outcome, Recording, Setback, State }
 import ./planner { Plan }
 import ./site { CommandLine, Seconds, Site, Source }
 
@@ -28,11 +28,12 @@ pub data Step {
 // After `turn` or `record`, `command_ended` has to be called once.
 pub type Action =
   | save(Observation)
+  | log(Text)
   | turn(Step, deadline: Moment)
   | record(Step)
   | wait(until: Moment)
 
-type Phase = ready | turning | turned | recording(since: Moment)
+type Phase = ready | turning | turned | recording
 
 // The block that the dish is working on. The scan for `role` may start from `earliest` to `latest`.
 data Job {
@@ -52,6 +53,7 @@ pub type Observer {
   // It's dropped at every change, and made again when it's needed.
   plan: Plan? = none,
   unsaved: List<Int> = [],
+  unlogged: Deque<Text> = Deque(),
 }
 
 // How late a block may start. After that it's planned again.
@@ -70,6 +72,10 @@ pub fn Observer.put(edit self, observation: Observation) {
   @plan = none
 }
 
+pub fn Observer.state_of(self, observation: Observation) -> State {
+  if @job?.id == observation.id { :running } else { observation.state() }
+}
+
 // Call this again after each action, with the time as it is by then.
 pub fn Observer.next_action(edit self, now: Moment) -> Action {
   // A recording starts only on a dish that's free and has had time to turn, and only if its source
@@ -83,11 +89,12 @@ pub fn Observer.next_action(edit self, now: Moment) -> Action {
   }
 
   if @unsaved.pop() is some(id) { return :save(@observation(id)) }
+  if @unlogged.pop_front() is some(line) { return :log(line) }
   job = copy @job else return :wait(@begin_job(now))
   match job.phase {
     :ready => @begin_turn(job, now)
     :turned => @begin_recording(job, now)
-    :turning | :recording(_) => :wait(now + forever)
+    :turning | :recording => :wait(now + forever)
   }
 }
 
@@ -157,6 +164,7 @@ fn Observer.begin_turn(edit self, job: Job, now: Moment) -> Action {
   @dish.hold_until(now)
   step = @next_step(job, now) else return @miss(job, now)
   @job = Job { ..job, phase: :turning }
+  @unlogged.push_back("{job.id}: turning to {step.source.name}, to record at {step.scan.start}")
   :turn(step, deadline: job.latest)
 }
 
@@ -164,7 +172,8 @@ fn Observer.begin_recording(edit self, job: Job, now: Moment) -> Action {
   step = @next_step(job, now) else return @miss(job, now)
   if step.scan.start != now { return :wait(step.scan.start) }
   if not @dish.begin_recording(step.scan) { panic("the step was timed by the dish's own stance") }
-  @job = Job { ..job, phase: :recording(now) }
+  @job = Job { ..job, phase: :recording }
+  @unlogged.push_back("{job.id}: started {job.role.title} at {now}")
   :record(step)
 }
 
@@ -177,19 +186,19 @@ fn Observer.miss(edit self, job: Job, now: Moment) -> Action {
 // Ends the job, and lets the others have the dish before this observation is tried again.
 fn Observer.give_up(edit self, job: Job, reason: Str, now: Moment) {
   @change(job.id, observation => observation.last_setback = Setback { at: now, reason })
+  @unlogged.push_back("{job.id}: {reason}, so it's {@observation(job.id).state().name}")
   @book.hold(job.id, now + 1s * @site.retry_seconds)
   @job = none
   @plan = none
 }
 
-// The command ended no sooner than `end`, and was gone by `now`.
-pub fn Observer.command_ended(edit self, outcome: Outcome, end: Moment, now: Moment) {
+pub fn Observer.command_ended(edit self, ending: Recording, now: Moment) {
   job = copy @job else panic("every command belongs to a job")
   match job.phase {
-    :turning => @turn_ended(job, outcome, now)
-    :recording(start) => {
+    :turning => @turn_ended(job, ending.outcome, now)
+    :recording => {
       @dish.end_recording(now)
-      @recording_ended(job, Recording { start, end, outcome }, now)
+      @recording_ended(job, ending, now)
     }
     :ready | :turned => panic("no command is running")
   }
@@ -222,6 +231,7 @@ fn Observer.recording_ended(edit self, job: Job, recording: Recording, now: Mome
     }
   })
 
+  report = "{job.role.title} {recording.outcome.describe()}"
   next = Job { ..job, earliest: now, latest: recording.end + @site.allowed_gap(), phase: :ready }
   if has_succeeded {
     @job = match job.role {
@@ -231,11 +241,13 @@ fn Observer.recording_ended(edit self, job: Job, recording: Recording, now: Mome
     }
 
     @plan = none
+    @unlogged.push_back("{job.id}: {report}")
   } else if job.role is :after and @may_scan_again(job) {
     // Another try may still save the data. The gap goes on counting from the target's end.
     @job = Job { ..job, phase: :ready }
+    @unlogged.push_back("{job.id}: {report}")
   } else {
-    @give_up(job, "{job.role.title} {recording.outcome.describe()}", now)
+    @give_up(job, report, now)
   }
 }
 

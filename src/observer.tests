@@ -45,8 +45,9 @@ fn Night.play(edit self, behavior: Behavior, usual: Duration, limit: Duration) {
     :hangs => (limit, :overran)
   }
 
+  ending = Recording { start: @now, end: @now + time, outcome }
   @now += time
-  @observer.command_ended(outcome, @now, @now)
+  @observer.command_ended(ending, @now)
 }
 
 fn next_of(edit behaviors: List<Behavior>) -> Behavior {
@@ -58,6 +59,7 @@ fn Night.run_for(edit self, time: Duration) {
   while @now < end {
     match @observer.next_action(@now) {
       :save(observation) => @saved[observation.id] = observation
+      :log(_) => {}
       :wait(until) => @now = min(until + 1ms, end)
       :turn(_, deadline) => @play(next_of(edit @turns), 1s, deadline - @now)
       :record(step) => {

@@ -1,0 +1,144 @@
+// Runs the turning and recording commands, one at a time.
+import children { Children }
+import error
+import exec
+import io
+import system
+import ./observations { Outcome, Recording }
+import ./observer { Step }
+import ./site { CommandLine }
+
+// The loop has to call `next_ending` at least this often while a command runs.
+pub const check_interval = 1s
+
+// `seen` is the last time that the command wasn't known to have ended.
+data Running { start: Moment, seen: Moment }
+
+pub type Commands {
+  folder: Path,
+  stop_time: Duration,
+  processes: Children<Int> = Children<Int>.new(0),
+  running: Running? = none,
+  // The end of a command for which no process was started.
+  ending: Recording? = none,
+}
+
+const only_key = 0
+
+pub fn Commands.new(folder: Path, stop_time: Duration) -> Commands {
+  Commands { folder, stop_time }
+}
+
+pub fn Commands.is_running(self) -> Bool { @running is not none }
+
+// A site with no turning command still needs a free dish before its turning time begins.
+pub fn Commands.start_turn(edit self, command: CommandLine?, step: Step, deadline: Moment) {
+  if command is some(words) { return @start(words, "turn", step, deadline) }
+  _ = @lock_dish() catch e { return @end_at_once(:not_started("{e}")) }
+  @end_at_once(:succeeded)
+}
+
+pub fn Commands.start_recording(edit self, step: Step) {
+  @start(step.command, step.role.name, step, step.scan.end - @stop_time)
+}
+
+fn Commands.end_at_once(edit self, outcome: Outcome) {
+  now = Clock.now()
+  @ending = Recording { start: now, end: now, outcome }
+}
+
+// The command gets SIGTERM at `deadline`, and SIGKILL if it's still there `stop_time` later.
+fn Commands.start(edit self, command: CommandLine, log_name: Str, step: Step, deadline: Moment) {
+  started = @spawn(command, log_name, step) catch e { return @end_at_once(:not_started("{e}")) }
+  now = Clock.now()
+  if not @processes.add(only_key, started, deadline - now, exec.StopOptions { grace: @stop_time }) {
+    panic("the observer runs one command at a time")
+  }
+
+  @running = Running { start: now, seen: now }
+}
+
+// Each command inherits this lock. So if one outlives the daemon, or is stuck in a driver and can't
+// be killed, the kernel keeps the next one from starting.
+fn Commands.lock_dish(self) -> io.File {
+  file = io.open_to_write("{@folder}/dish.lock", durable: false)
+  file.lock(0s) catch io.Error { reason: :busy, .. } {
+    fail error.other("another process still has the dish")
+  }
+
+  file
+}
+
+fn Commands.spawn(self, command: CommandLine, log_name: Str, step: Step) -> exec.StartResult {
+  lock = @lock_dish()
+  :ok(held) = take Exec.from_file(lock.handle, 0) else fail error.other("can't pass on the lock")
+
+  // Each attempt has a folder of its own, so that a retry doesn't overwrite earlier data.
+  folder: Path = "{@folder}/recordings/{step.id}-{step.attempt}"
+  io.make_folders(folder, durable: false)
+  log: Path = "{folder}/{log_name}.log"
+  options = exec.Start {
+    folder,
+    output: :file(log, :append),
+    error: :file(log, :append),
+    extra_fds: [held.id()],
+    // It has ended only when all that it started has. What's left after a second is killed.
+    group: :tree(1s),
+    settings: variables_for(step),
+    overrides: exec.any_start(),
+  }
+
+  exec.start(exec.any_program(command[0], command[1..]), options)
+}
+
+fn degrees(thousandths: Int) -> Text { (F64(thousandths) / 1000.0).to_fixed(3) }
+
+fn variables_for(step: Step) -> List<exec.EnvVar> {
+  [
+    exec.any_env("STARTIME_ID", "{step.id}"),
+    exec.any_env("STARTIME_ATTEMPT", "{step.attempt}"),
+    exec.any_env("STARTIME_SCAN", step.role.name),
+    exec.any_env("STARTIME_NAME", step.source.name),
+    exec.any_env("STARTIME_RA", step.source.ra),
+    exec.any_env("STARTIME_DEC", step.source.dec),
+    exec.any_env("STARTIME_SECONDS", "{step.seconds}"),
+    exec.any_env("STARTIME_START", "{step.scan.start}"),
+    exec.any_env("STARTIME_AZIMUTH", degrees(step.scan.first.azimuth)),
+    exec.any_env("STARTIME_ELEVATION", degrees(step.scan.first.elevation)),
+  ]
+}
+
+// Waits for the command to end, and enforces its deadline meanwhile.
+pub fn Commands.wait(edit self) {
+  if @ending is none { @processes.wait() }
+}
+
+// Call this straight after `wait`.
+pub fn Commands.next_ending(edit self) -> Recording? {
+  if @ending.take() is some(ending) { return ending }
+  edit running = @running else return none
+  now = Clock.now()
+  some(:exited(_, result)) = @processes.next() else {
+    running.seen = now
+    return none
+  }
+
+  // If the daemon was held up, the command may have ended long ago. Taking the earlier time means
+  // that a gap after it is never made to look shorter than it was.
+  end = min(now, running.seen + check_interval)
+  ending = Recording { start: running.start, end, outcome: outcome_of(result) }
+  @running = none
+  ending
+}
+
+fn outcome_of(result: exec.RunResult) -> Outcome {
+  match result.status {
+    :exited(0) => if result.complete { :succeeded } else { :left_processes }
+    :exited(code) => :exited(code)
+    :killed(signal) => :killed(signal)
+    :timed_out => :overran
+    :canceled | :needs_terminal | :too_large => :stopped
+    :not_runnable => :not_started("it isn't a program")
+    :failed(cause) => :not_started("{cause}")
+  }
+}
