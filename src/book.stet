@@ -29,6 +29,8 @@ pub fn Book.of(observations: [Observation]) -> Book {
   book
 }
 
+pub fn Book.get(self, id: Int) -> Observation { @observations.get(id) else fail Refusal.unknown }
+
 // Adds an observation, or replaces the one that has its id.
 pub fn Book.put(edit self, take observation: Observation) {
   id = observation.id

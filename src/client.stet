@@ -5,8 +5,10 @@ import net
 import streams
 import system
 import tasks
+import time
 import unicode
-import ./protocol { Message, Reply, Summary }
+import ./observations { Recording }
+import ./protocol { Message, Reply, Report, Summary, Timetable }
 
 // Sends a message, and returns the reply as text for a person. Fails if the daemon refuses it.
 pub fn ask(socket: Path, message: Message) -> Text {
@@ -21,6 +23,8 @@ pub fn ask(socket: Path, message: Message) -> Text {
   match reply {
     :accepted(accepted) => "{accepted.id}\n"
     :observations(all) => status_table(all.observations)
+    :observation(report) => history(report)
+    :plan(timetable) => plan_table(timetable)
     :refused(refusal) => fail error.other(system.unquoted_line(refusal.reason))
   }
 }
@@ -39,4 +43,54 @@ fn status_table(summaries: [Summary]) -> Text {
   }
 
   unicode.format_table(rows, [])
+}
+
+fn to_second(moment: Moment) -> Text { time.format(moment.round_down(1s)) }
+
+fn plan_table(timetable: Timetable) -> Text {
+  var rows: List<List<Text>> = [["ID", "TARGET", "REFERENCE", "START", "ON TARGET", "END"]]
+  for each in timetable.blocks {
+    times = [each.start, each.target_start, each.end].map(moment => to_second(moment))
+    rows.push(["{each.id}", each.name, each.reference] + times)
+  }
+
+  var text = unicode.format_table(rows, [])
+  if not timetable.unplanned.is_empty() {
+    text += "No room yet for: {timetable.unplanned.map(id => "{id}").join(" ")}\n"
+  }
+
+  text
+}
+
+fn recording_row(attempt: Int, role: Str, source: Str, recording: Recording) -> List<Text> {
+  outcome = recording.outcome.describe()
+  ["{attempt}", role, source, to_second(recording.start), to_second(recording.end), outcome]
+}
+
+fn history(report: Report) -> Text {
+  observation = report.observation
+  target = observation.request.target
+  var text = "{observation.id}: {target.name} at {target.ra} {target.dec} is {report.state.name}\n"
+  if report.calibrated_attempt is some(number) {
+    text += "Its calibrated data is in recordings/{observation.id}-{number}\n"
+  }
+
+  if observation.last_setback is some(setback) {
+    text += "Last setback, at {to_second(setback.at)}: {setback.reason}\n"
+  }
+
+  var rows: List<List<Text>> = [["ATTEMPT", "SCAN", "SOURCE", "START", "END", "OUTCOME"]]
+  for index, attempt in observation.attempts {
+    reference = attempt.reference.name
+    rows.push(recording_row(index + 1, "before", reference, attempt.before))
+    if attempt.target is some(scan) {
+      rows.push(recording_row(index + 1, "target", target.name, scan))
+    }
+
+    for scan in attempt.after {
+      rows.push(recording_row(index + 1, "after", reference, scan))
+    }
+  }
+
+  if observation.attempts.is_empty() { text } else { text + unicode.format_table(rows, []) }
 }

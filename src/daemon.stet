@@ -6,9 +6,9 @@ import ./archive { Archive }
 import ./book { Book, Refusal }
 import ./commands { Commands }
 import ./control { Call, Control }
-import ./observations { Observation }
 import ./observer { Observer }
-import ./protocol { Id, Reason, Reply, Summaries, Summary }
+import ./protocol { Id, Reason, Reply }
+import ./reports
 import ./site { Site }
 
 type Daemon { archive: Archive, control: Control, commands: Commands, observer: Observer }
@@ -91,19 +91,8 @@ fn Daemon.answer(edit self, call: Call) -> Reply {
       Log.line("{observation.id}: user {call.user} submitted {request.target.name}")
       :accepted(Id { id: observation.id })
     }
-    :status => {
-      observations = @observer.book.observations.map((_, observation) => @summary_of(observation))
-      :observations(Summaries { observations })
-    }
-  }
-}
-
-fn Daemon.summary_of(self, observation: Observation) -> Summary {
-  Summary {
-    id: observation.id,
-    name: observation.request.target.name,
-    state: @observer.state_of(observation),
-    attempts: observation.attempts.size,
-    note: observation.last_setback?.reason,
+    :status => :observations(reports.summaries(@observer))
+    :show(asked) => :observation(reports.report(@observer, asked.id))
+    :plan => :plan(reports.timetable(edit @observer, Clock.now()))
   }
 }

@@ -5,7 +5,7 @@ import system
 import ./client
 import ./daemon
 import ./observations { Request }
-import ./protocol { Message }
+import ./protocol { Id, Message }
 import ./site { CommandLine, Name, Site, Source }
 import ./sky { Declination, RightAscension }
 
@@ -19,6 +19,8 @@ type Subcommand =
   | serve(Serve)                          // run the daemon
   | submit(command: CommandLine, Submit)  // ask for an observation, and print its id
   | status                                // list the observations
+  | show(id: Int)                         // print what has come of one observation
+  | plan                                  // print the timetable
 
 data Serve {
   site: cli.File,  // the file that describes the dish
@@ -53,6 +55,8 @@ fn run(command: Subcommand, socket: Path) {
       ask(socket, :submit(Request { target, seconds: submit.duration.seconds(), command: words }))
     }
     :status => ask(socket, :status)
+    :show(id) => ask(socket, :show(Id { id }))
+    :plan => ask(socket, :plan)
   }
 }
 

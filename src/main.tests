@@ -214,3 +214,31 @@ test "nothing starts while another process has the dish" {
     expect status_of(1).starts_with("1 Vela calibrated 1")
   })
 }
+
+fn first_column(table: Str) -> List<Text> { table.lines().map(line => copy line.cut(' ').0) }
+
+test "the plan has the running observation, and then those that set soonest" {
+  with_daemon(_ => {
+    _ = submit()
+    _ = submit("--name east --ra 07:00:00 --dec -45:00:00")
+    _ = submit("--name west --ra 02:00:00 --dec -45:00:00")
+    plan = run_command("plan").stdout
+    expect first_column(plan) == ["ID", "1", "3", "2"]
+    expect plan.lines()[1].starts_with("1   Vela    nearby     2027-03-01T09:00:1")
+  })
+}
+
+test "an observation's history says which attempt is calibrated" {
+  with_daemon(_ => {
+    Exec.register_once("record", Script { code: 3 })
+    _ = submit()
+    wait(2m)
+    lines = run_command("show 1").stdout.lines().map(line => copy line)
+    expect lines[0] == "1: Vela at 08:35:20.6 -45:10:35 is calibrated"
+    expect lines[1] == "Its calibrated data is in recordings/1-2"
+    expect first_column(lines[3..].join("\n")) == ["ATTEMPT", "1", "1", "2", "2", "2"]
+    expect lines[5].ends_with("exited with code 3")
+    expect run_command("show 2")
+      == CommandResult { exit_code: 1, stderr: "startime: there's no such observation\n" }
+  })
+}

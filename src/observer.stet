@@ -110,7 +110,7 @@ fn Observer.change(edit self, id: Int, change: fn(edit Observation)) {
 }
 
 // The plan for what comes after the current job.
-pub fn Observer.current_plan(edit self, now: Moment) -> Plan {
+fn Observer.current_plan(edit self, now: Moment) -> Plan {
   if @plan is some(plan) and now < plan.stance.free_at + plan_lifetime { return plan }
 
   last = if @job is some(job) { job.block.after.stance_after() } else { @dish.stance }
@@ -118,6 +118,13 @@ pub fn Observer.current_plan(edit self, now: Moment) -> Plan {
   plan = Plan.new(@site, Stance { ..last, free_at: max(last.free_at, now) }, candidates)
   @plan = plan
   plan
+}
+
+// The current job as it was planned, and then the rest, each with its observation's id.
+pub fn Observer.blocks_ahead(edit self, now: Moment) -> List<(Int, Block)> {
+  var ahead = @current_plan(now).entries.map(entry => (entry.id, entry.block))
+  if @job is some(job) { ahead.insert(0, (job.id, job.block)) }
+  ahead
 }
 
 // Takes on the plan's first block if its turn is due. Returns when to look again.

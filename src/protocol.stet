@@ -1,13 +1,19 @@
 // What goes over the socket. A client sends one line of JSON, and gets one back.
 import json { Json }
-import ./observations { Request, State }
+import ./observations { Observation, Request, State }
 
 pub const max_message_bytes = 64 << 10
 
-pub type Message = submit(Request) | status
+pub type Message = submit(Request) | status | show(Id) | plan
 pub Message is Json { tag = :member("type") }
 
-pub type Reply = accepted(Id) | observations(Summaries) | refused(Reason)
+pub type Reply =
+  | accepted(Id)
+  | observations(Summaries)
+  | observation(Report)
+  | plan(Timetable)
+  | refused(Reason)
+
 pub Reply is Json { tag = :member("type") }
 
 pub data Id { id: Int }
@@ -16,3 +22,19 @@ pub data Summaries { observations: List<Summary> }
 
 // `note` is its last setback, if it has had one.
 pub data Summary { id: Int, name: Text, state: State, attempts: Int, note: Text? }
+
+// `calibrated_attempt` counts from 1, as the folders of recordings do.
+pub data Report { state: State, calibrated_attempt: Int?, observation: Observation }
+
+// `unplanned` has the ids of those that are waiting, and have no room in their next two passes.
+pub data Timetable { blocks: List<Booking>, unplanned: List<Int> }
+
+// The block runs from `start` to `end`, and the target's own scan begins at `target_start`.
+pub data Booking {
+  id: Int,
+  name: Text,
+  reference: Text,
+  start: Moment,
+  target_start: Moment,
+  end: Moment,
+}
