@@ -25,6 +25,7 @@ pub fn ask(socket: Path, message: Message) -> Text {
     :observations(all) => status_table(all.observations)
     :observation(report) => history(report)
     :plan(timetable) => plan_table(timetable)
+    :canceled(_) => ""
     :refused(refusal) => fail error.other(system.unquoted_line(refusal.reason))
   }
 }

@@ -108,6 +108,8 @@ fn variables_for(step: Step) -> List<exec.EnvVar> {
   ]
 }
 
+pub fn Commands.stop(edit self) { @processes.stop(only_key) }
+
 // Waits for the command to end, and enforces its deadline meanwhile.
 pub fn Commands.wait(edit self) {
   if @ending is none { @processes.wait() }

@@ -39,6 +39,7 @@ fn Daemon.act(edit self) -> Moment {
       :log(line) => Log.line(system.unquoted_line(line))
       :turn(step, deadline) => @commands.start_turn(@observer.site.turn_command, step, deadline)
       :record(step) => @commands.start_recording(step)
+      :stop => @commands.stop()
       :wait(until) => return until
     }
   }
@@ -90,6 +91,15 @@ fn Daemon.answer(edit self, call: Call) -> Reply {
       @observer.put(observation)
       Log.line("{observation.id}: user {call.user} submitted {request.target.name}")
       :accepted(Id { id: observation.id })
+    }
+    :cancel(asked) => {
+      var observation = @observer.book.get(asked.id)
+      if @observer.state_of(observation) is not :waiting | :running { fail Refusal.finished }
+      observation.is_canceled = true
+      @archive.save(observation)
+      @observer.put(observation)
+      Log.line("{asked.id}: user {call.user} canceled it")
+      :canceled(asked)
     }
     :status => :observations(reports.summaries(@observer))
     :show(asked) => :observation(reports.report(@observer, asked.id))

@@ -21,6 +21,7 @@ type Subcommand =
   | status                                // list the observations
   | show(id: Int)                         // print what has come of one observation
   | plan                                  // print the timetable
+  | cancel(id: Int)                       // withdraw an observation, and stop it if it's running
 
 data Serve {
   site: cli.File,  // the file that describes the dish
@@ -57,6 +58,7 @@ fn run(command: Subcommand, socket: Path) {
     :status => ask(socket, :status)
     :show(id) => ask(socket, :show(Id { id }))
     :plan => ask(socket, :plan)
+    :cancel(id) => ask(socket, :cancel(Id { id }))
   }
 }
 

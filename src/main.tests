@@ -242,3 +242,28 @@ test "an observation's history says which attempt is calibrated" {
       == CommandResult { exit_code: 1, stderr: "startime: there's no such observation\n" }
   })
 }
+
+test "an observation that's canceled at any point gives up the dish, and isn't run again" {
+  with_daemon(_ => {
+    _ = submit()
+    _ = submit()
+    wait(each(0s, 5s, 14s, 18s, 30s, 42s))
+    expect run_command("cancel 1") == CommandResult {}
+    started = Exec.calls.size
+    wait(2m)
+    expect status_of(1).starts_with("1 Vela canceled") and status_of(2) == "2 Vela calibrated 1"
+    expect Exec.calls.size == started + 6 and variable(started, "STARTIME_ID") == "2"
+    expect run_command("cancel {each(1, 2)}").stderr.contains("has already finished")
+  })
+}
+
+test "canceling one that's waiting leaves the running one alone" {
+  with_daemon(_ => {
+    _ = submit()
+    _ = submit()
+    wait(25s)
+    expect run_command("cancel 2") == CommandResult {}
+    wait(2m)
+    expect status_of(1) == "1 Vela calibrated 1" and status_of(2) == "2 Vela canceled 0"
+  })
+}

@@ -25,12 +25,13 @@ pub data Step {
   scan: Scan,
 }
 
-// After `turn` or `record`, `command_ended` has to be called once.
+// After `turn` or `record`, `command_ended` has to be called once, even if `stop` comes first.
 pub type Action =
   | save(Observation)
   | log(Text)
   | turn(Step, deadline: Moment)
   | record(Step)
+  | stop
   | wait(until: Moment)
 
 type Phase = ready | turning | turned | recording
@@ -43,6 +44,9 @@ data Job {
   earliest: Moment,
   latest: Moment,
   phase: Phase = :ready,
+  // Why the job is being given up. It goes on until its command has ended.
+  interruption: Text? = none,
+  is_stopping: Bool = false,
 }
 
 pub type Observer {
@@ -70,6 +74,11 @@ pub fn Observer.new(site: Site, book: Book, now: Moment) -> Observer {
 pub fn Observer.put(edit self, observation: Observation) {
   @book.put(observation)
   @plan = none
+  if observation.is_canceled and @job?.id == observation.id { @interrupt("it was canceled") }
+}
+
+fn Observer.interrupt(edit self, reason: Str) {
+  if edit @job is some(job) and job.interruption is none { job.interruption = reason }
 }
 
 pub fn Observer.state_of(self, observation: Observation) -> State {
@@ -91,6 +100,7 @@ pub fn Observer.next_action(edit self, now: Moment) -> Action {
   if @unsaved.pop() is some(id) { return :save(@observation(id)) }
   if @unlogged.pop_front() is some(line) { return :log(line) }
   job = copy @job else return :wait(@begin_job(now))
+  if job.interruption is some(reason) { return @wind_down(job, reason, now) }
   match job.phase {
     :ready => @begin_turn(job, now)
     :turned => @begin_recording(job, now)
@@ -184,6 +194,18 @@ fn Observer.begin_recording(edit self, job: Job, now: Moment) -> Action {
   :record(step)
 }
 
+fn Observer.wind_down(edit self, job: Job, reason: Str, now: Moment) -> Action {
+  if job.phase is :ready | :turned {
+    @dish.forget_pointing()
+    @give_up(job, reason, now)
+    return :wait(now)
+  }
+
+  if job.is_stopping { return :wait(now + forever) }
+  @job = Job { ..job, is_stopping: true }
+  :stop
+}
+
 fn Observer.miss(edit self, job: Job, now: Moment) -> Action {
   @dish.forget_pointing()
   @give_up(job, "{job.role.title} couldn't start in time", now)
@@ -205,14 +227,15 @@ pub fn Observer.command_ended(edit self, ending: Recording, now: Moment) {
     :turning => @turn_ended(job, ending.outcome, now)
     :recording => {
       @dish.end_recording(now)
-      @recording_ended(job, ending, now)
+      outcome = if job.interruption is none { ending.outcome } else { :stopped }
+      @recording_ended(job, Recording { ..ending, outcome }, now)
     }
     :ready | :turned => panic("no command is running")
   }
 }
 
 fn Observer.turn_ended(edit self, job: Job, outcome: Outcome, now: Moment) {
-  if outcome is :succeeded {
+  if outcome is :succeeded or job.interruption is not none {
     @job = Job { ..job, phase: :turned }
     return
   }
@@ -249,6 +272,8 @@ fn Observer.recording_ended(edit self, job: Job, recording: Recording, now: Mome
 
     @plan = none
     @unlogged.push_back("{job.id}: {report}")
+  } else if job.interruption is some(reason) {
+    @give_up(job, reason, now)
   } else if job.role is :after and @may_scan_again(job) {
     // Another try may still save the data. The gap goes on counting from the target's end.
     @job = Job { ..job, phase: :ready }

@@ -60,6 +60,7 @@ fn Night.run_for(edit self, time: Duration) {
     match @observer.next_action(@now) {
       :save(observation) => @saved[observation.id] = observation
       :log(_) => {}
+      :stop => panic("no command is running between actions")
       :wait(until) => @now = min(until + 1ms, end)
       :turn(_, deadline) => @play(next_of(edit @turns), 1s, deadline - @now)
       :record(step) => {

@@ -4,7 +4,7 @@ import ./observations { Observation, Request, State }
 
 pub const max_message_bytes = 64 << 10
 
-pub type Message = submit(Request) | status | show(Id) | plan
+pub type Message = submit(Request) | status | show(Id) | plan | cancel(Id)
 pub Message is Json { tag = :member("type") }
 
 pub type Reply =
@@ -12,6 +12,7 @@ pub type Reply =
   | observations(Summaries)
   | observation(Report)
   | plan(Timetable)
+  | canceled(Id)
   | refused(Reason)
 
 pub Reply is Json { tag = :member("type") }
