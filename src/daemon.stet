@@ -1,7 +1,9 @@
 // The event loop, which owns all the daemon's state.
 import io
+import sockets { SignalQueue }
 import system
 import tasks
+import unix
 import ./archive { Archive }
 import ./book { Book, Refusal }
 import ./commands { Commands }
@@ -16,17 +18,27 @@ type Daemon { archive: Archive, control: Control, commands: Commands, observer: 
 // The longest that the loop goes without reading the clock.
 const longest_wait = 10s
 
+// Runs until it's told to stop. It then stops the command that's running, and saves how far it got.
 pub fn serve(site: Site, folder: Path, socket: Path) {
   archive = Archive.open(folder)
   observer = Observer.new(site, Book.of(archive.load()), Clock.now())
   commands = Commands.new(folder, site.stop_time())
   control = Control.listen(socket, site.socket_group)
   var daemon = Daemon { archive, control, commands, observer }
-  Log.line("listening at {socket.display()}")
-  while not tasks.is_canceled() {
-    daemon.wait(daemon.act())
-    daemon.notice_ending()
-    daemon.answer_calls()
+  sockets.receive_signals([:term, :int, :hup], signals => {
+    Log.line("listening at {socket.display()}")
+    daemon.run(signals)
+  })
+}
+
+fn Daemon.run(edit self, signals: SignalQueue) {
+  loop {
+    until = @act()
+    if @observer.is_closed() { return }
+    signal = @wait(until, signals)
+    @notice_ending()
+    @answer_calls()
+    if signal is not none { @observer.close() }
   }
 }
 
@@ -45,15 +57,13 @@ fn Daemon.act(edit self) -> Moment {
   }
 }
 
-fn Daemon.wait(edit self, until: Moment) {
+fn Daemon.wait(edit self, until: Moment, signals: SignalQueue) -> unix.SignalKind? {
   longest = if @commands.is_running() { commands.check_interval } else { longest_wait }
-  limit = min(until - Clock.now(), longest)
+  limit = (until - Clock.now()).clamp(0s, longest)
   edit control = @control
   tasks.cancel_when_with(
     edit @commands,
-    () => {
-      _ = tasks.race(() => control.wait(), () => tasks.sleep(limit))
-    },
+    () => tasks.race(() => control.wait(), () => signals.next(limit)).1,
     (edit running) => running.wait(),
   )
 }

@@ -267,3 +267,45 @@ test "canceling one that's waiting leaves the running one alone" {
     expect status_of(1) == "1 Vela calibrated 1" and status_of(2) == "2 Vela canceled 0"
   })
 }
+
+test "SIGTERM stops the recorder, and the next daemon makes the observation again" {
+  with_daemon(first => {
+    _ = submit()
+    wait(25s)
+    first.signal(:term)
+    expect first.wait_for_exit(2s) == 0 and Exec.signals.has(:term)
+    _ = start_daemon()
+    wait(1m)
+    expect status_of(1) == "1 Vela calibrated 2 the daemon was stopped"
+    expect run_command("show 1").stdout.lines()[5].ends_with("was stopped")
+  })
+}
+
+test "an idle daemon stops at once" {
+  with_daemon(process => {
+    process.signal(each(:term, :int, :hup))
+    expect process.wait_for_exit(100ms) == 0
+  })
+}
+
+test "after a kill at any point, the observation is made from its start" {
+  with_daemon(first => {
+    _ = submit()
+    wait(each(5s, 14s, 18s, 30s, 42s))
+    first.signal(:kill)
+    started = Exec.calls.size
+    _ = start_daemon()
+    wait(1m)
+    expect status_of(1).starts_with("1 Vela calibrated") and Exec.calls.size == started + 6
+  })
+}
+
+test "a daemon that can't save what it has done stops before it records any more" {
+  with_daemon(process => {
+    _ = submit()
+    wait(14s)
+    set_disk_fault(:full)
+    expect process.wait_for_exit(10s) == 1 and programs_started() == "turn scan"
+    set_disk_fault(:ok)
+  })
+}

@@ -56,6 +56,7 @@ pub type Observer {
   job: Job? = none,
   // It's dropped at every change, and made again when it's needed.
   plan: Plan? = none,
+  is_closing: Bool = false,
   unsaved: List<Int> = [],
   unlogged: Deque<Text> = Deque(),
 }
@@ -80,6 +81,14 @@ pub fn Observer.put(edit self, observation: Observation) {
 fn Observer.interrupt(edit self, reason: Str) {
   if edit @job is some(job) and job.interruption is none { job.interruption = reason }
 }
+
+// Gives up the current job, and takes on no more.
+pub fn Observer.close(edit self) {
+  @is_closing = true
+  @interrupt("the daemon was stopped")
+}
+
+pub fn Observer.is_closed(self) -> Bool { @is_closing and @job is none and @unsaved.is_empty() }
 
 pub fn Observer.state_of(self, observation: Observation) -> State {
   if @job?.id == observation.id { :running } else { observation.state() }
@@ -139,6 +148,7 @@ pub fn Observer.blocks_ahead(edit self, now: Moment) -> List<(Int, Block)> {
 
 // Takes on the plan's first block if its turn is due. Returns when to look again.
 fn Observer.begin_job(edit self, now: Moment) -> Moment {
+  if @is_closing { return now }
   plan = @current_plan(now)
   due = plan.first_turn_at() else now + forever
   if now < due {
