@@ -6,6 +6,7 @@ import tasks
 import unix
 import ./archive { Archive }
 import ./book { Book, Refusal }
+import ./clock_watch { ClockWatch }
 import ./commands { Commands }
 import ./control { Call, Control }
 import ./observer { Observer }
@@ -13,7 +14,13 @@ import ./protocol { Id, Reason, Reply }
 import ./reports
 import ./site { Site }
 
-type Daemon { archive: Archive, control: Control, commands: Commands, observer: Observer }
+type Daemon {
+  archive: Archive,
+  control: Control,
+  commands: Commands,
+  observer: Observer,
+  clock: ClockWatch,
+}
 
 // The longest that the loop goes without reading the clock.
 const longest_wait = 10s
@@ -21,10 +28,11 @@ const longest_wait = 10s
 // Runs until it's told to stop. It then stops the command that's running, and saves how far it got.
 pub fn serve(site: Site, folder: Path, socket: Path) {
   archive = Archive.open(folder)
+  clock = ClockWatch.new()
   observer = Observer.new(site, Book.of(archive.load()), Clock.now())
   commands = Commands.new(folder, site.stop_time())
   control = Control.listen(socket, site.socket_group)
-  var daemon = Daemon { archive, control, commands, observer }
+  var daemon = Daemon { archive, control, commands, observer, clock }
   sockets.receive_signals([:term, :int, :hup], signals => {
     Log.line("listening at {socket.display()}")
     daemon.run(signals)
@@ -42,11 +50,18 @@ fn Daemon.run(edit self, signals: SignalQueue) {
   }
 }
 
+fn Daemon.now(edit self) -> Moment {
+  (now, has_jumped) = @clock.read()
+  if has_jumped { @observer.clock_jumped() }
+  now
+}
+
 // Does all that's due, and returns when there will be more. If a save fails, so does the daemon,
 // since it mustn't record what it can't account for.
 fn Daemon.act(edit self) -> Moment {
   loop {
-    match @observer.next_action(Clock.now()) {
+    now = @now()
+    match @observer.next_action(now) {
       :save(observation) => @archive.save(observation)
       :log(line) => Log.line(system.unquoted_line(line))
       :turn(step, deadline) => @commands.start_turn(@observer.site.turn_command, step, deadline)
@@ -59,7 +74,7 @@ fn Daemon.act(edit self) -> Moment {
 
 fn Daemon.wait(edit self, until: Moment, signals: SignalQueue) -> unix.SignalKind? {
   longest = if @commands.is_running() { commands.check_interval } else { longest_wait }
-  limit = (until - Clock.now()).clamp(0s, longest)
+  limit = (until - @now()).clamp(0s, longest)
   edit control = @control
   tasks.cancel_when_with(
     edit @commands,
@@ -70,7 +85,8 @@ fn Daemon.wait(edit self, until: Moment, signals: SignalQueue) -> unix.SignalKin
 
 fn Daemon.notice_ending(edit self) {
   ending = @commands.next_ending() else return
-  @observer.command_ended(ending, Clock.now())
+  now = @now()
+  @observer.command_ended(ending, now)
 }
 
 fn Daemon.answer_calls(edit self) {

@@ -2,11 +2,13 @@
 // 1 March 2027. Vela is then high in the east, and the reference source is beside it.
 import exec { Script }
 import io
+import json
 import net
 import tasks
+import ./observations { Observation }
 import server/scenarios {
-  CommandResult, HostProcess, becomes_true, power_loss, read_file, run_command, set_disk_fault,
-  start_command, wait, write_file,
+  CommandResult, HostProcess, becomes_true, move_clock, power_loss, read_file, run_command,
+  set_disk_fault, start_command, wait, write_file,
 }
 
 const site_file = """
@@ -110,7 +112,6 @@ test "an accepted observation outlasts a power cut" {
   with_daemon(_ => {
     expect submit().stdout == "1\n"
     power_loss()
-    scenarios.main_host().start()
     expect run_command("status").stderr.contains("can't reach the daemon")
     _ = start_daemon()
     expect status_of(1).starts_with("1 Vela") and submit().stdout == "2\n"
@@ -307,5 +308,60 @@ test "a daemon that can't save what it has done stops before it records any more
     set_disk_fault(:full)
     expect process.wait_for_exit(10s) == 1 and programs_started() == "turn scan"
     set_disk_fault(:ok)
+  })
+}
+
+test "a jump of the clock spoils the attempt that it falls in" {
+  with_daemon(_ => {
+    _ = submit()
+    wait(each(18s, 30s, 42s))
+    move_clock(each(-1h, 1s, 1h))
+    wait(80s)
+    expect status_of(1) == "1 Vela calibrated 2 the clock jumped"
+  })
+}
+
+test "a recording stops if the clock jumps to when its target has set" {
+  with_daemon(_ => {
+    _ = submit()
+    wait(25s)
+    move_clock(12h)
+    expect becomes_true(2s, () => Exec.signals.has(:term))
+    wait(2m)
+    expect status_of(1).starts_with("1 Vela waiting 1")
+      and programs_started() == "turn scan turn record"
+  })
+}
+
+test "a waiting observation starts if the clock jumps to when its target is up" {
+  with_daemon(_ => {
+    _ = submit("--name late --ra 12:00:00 --dec -45:00:00")
+    wait(1m)
+    move_clock(3h)
+    wait(70s)
+    expect status_of(1) == "1 late calibrated 1"
+  })
+}
+
+test "whatever fails, an accepted observation is finished, and is calibrated only if it was bracketed" {
+  with_daemon(_ => {
+    var reply = CommandResult {}
+    simulate(() => {
+      reply = submit()
+      wait(50s)
+    })
+
+    scenarios.main_host().kill()
+    _ = start_daemon()
+    wait(2m)
+    if reply.exit_code != 0 { return }
+    saved = read_file("kept/observations/1.json") else panic("it was accepted")
+    observation = json.decode_saved<Observation>(saved) catch e { panic("{e}") }
+    expect observation.state() is not :waiting
+    expect Exec.calls.count(call => call[0] == "record") <= 2
+    if observation.state() is :calibrated {
+      // The turn to the second scan may be repeated, if that scan couldn't start.
+      expect programs_started().replace("turn ", "").contains("scan record scan")
+    }
   })
 }

@@ -57,6 +57,7 @@ pub type Observer {
   // It's dropped at every change, and made again when it's needed.
   plan: Plan? = none,
   is_closing: Bool = false,
+  has_clock_jumped: Bool = false,
   unsaved: List<Int> = [],
   unlogged: Deque<Text> = Deque(),
 }
@@ -80,6 +81,13 @@ pub fn Observer.put(edit self, observation: Observation) {
 
 fn Observer.interrupt(edit self, reason: Str) {
   if edit @job is some(job) and job.interruption is none { job.interruption = reason }
+}
+
+// After a jump, the source may not be up, and no gap or turn can be measured across it.
+pub fn Observer.clock_jumped(edit self) {
+  @has_clock_jumped = true
+  @unlogged.push_back("the clock jumped, so everything is planned again")
+  @interrupt("the clock jumped")
 }
 
 // Gives up the current job, and takes on no more.
@@ -149,6 +157,12 @@ pub fn Observer.blocks_ahead(edit self, now: Moment) -> List<(Int, Block)> {
 // Takes on the plan's first block if its turn is due. Returns when to look again.
 fn Observer.begin_job(edit self, now: Moment) -> Moment {
   if @is_closing { return now }
+  if replace(edit @has_clock_jumped, false) {
+    @dish = Dish.new(@site.mount(), now)
+    @book.clear_holds()
+    @plan = none
+  }
+
   plan = @current_plan(now)
   due = plan.first_turn_at() else now + forever
   if now < due {
