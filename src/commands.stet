@@ -49,13 +49,14 @@ fn Commands.end_at_once(edit self, outcome: Outcome) {
 
 // The command gets SIGTERM at `deadline`, and SIGKILL if it's still there `stop_time` later.
 fn Commands.start(edit self, command: CommandLine, log_name: Str, step: Step, deadline: Moment) {
+  seen = Clock.now()
   started = @spawn(command, log_name, step) catch e { return @end_at_once(:not_started("{e}")) }
   now = Clock.now()
   if not @processes.add(only_key, started, deadline - now, exec.StopOptions { grace: @stop_time }) {
     panic("the observer runs one command at a time")
   }
 
-  @running = Running { start: now, seen: now }
+  @running = Running { start: now, seen }
 }
 
 // Each command inherits this lock. So if one outlives the daemon, or is stuck in a driver and can't
