@@ -36,5 +36,7 @@ pub fn Archive.load(self) -> List<Observation> {
 
 // It survives a power cut once this returns.
 pub fn Archive.save(self, observation: Observation) {
+  claim if succeeds { io.save returned _ }
+
   io.save("{@folder}/observations/{observation.id}.json", json.encode(observation) + "\n")
 }

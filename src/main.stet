@@ -3,11 +3,18 @@ import io
 import settings
 import system
 import ./client
+import ./commands
 import ./daemon
 import ./observations { Request }
+import ./observer
 import ./protocol { Id, Message }
 import ./site { CommandLine, Name, Site, Source }
 import ./sky { Declination, RightAscension }
+
+// A recorder is started only on the observer's latest word, which is where the rules are kept.
+claim before commands.Commands.start_recording(_, _) {
+  last observer.Observer.next_action returned :record(_)
+}
 
 // Starts a radio telescope's recording commands when their targets are high enough.
 data Options {
