@@ -20,6 +20,8 @@ pub type Book {
   pub readonly observations: Map<Int, Observation> = Map(),
   // When each observation that has had a setback may be tried again.
   holds: Map<Int, Moment> = Map(),
+  // How often each has failed to get through its first reference scan, since any last did.
+  false_starts: Map<Int, Int> = Map(),
   last_id: Int = 0,
 }
 
@@ -64,13 +66,22 @@ pub fn Book.hold(edit self, id: Int, until: Moment) { @holds[id] = until }
 
 pub fn Book.clear_holds(edit self) { @holds.clear() }
 
+pub fn Book.count_false_start(edit self, id: Int) { @false_starts.increment(id) }
+
+pub fn Book.clear_false_starts(edit self) { @false_starts.clear() }
+
 pub fn Book.candidates(self, site: Site, now: Moment) -> List<Candidate> {
   var candidates = List<Candidate>()
   for id, observation in @observations {
     if observation.state() is not :waiting { continue }
     track = observation.request.target.track(site.place, now)
     not_before = @holds.get(id) else now
-    candidates.push(Candidate { id, track, seconds: observation.request.seconds, not_before })
+
+    // A false start costs no attempt, so without this one bad reference could keep the dish all
+    // night.
+    demotion = (@false_starts.get(id) else 0) / observation.max_attempts
+    seconds = observation.request.seconds
+    candidates.push(Candidate { id, track, seconds, not_before, demotion })
   }
 
   candidates

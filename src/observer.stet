@@ -241,6 +241,7 @@ fn Observer.give_up(edit self, job: Job, reason: Str, now: Moment) {
   @change(job.id, observation => observation.last_setback = Setback { at: now, reason })
   @unlogged.push_back("{job.id}: {reason}, so it's {@observation(job.id).state().name}")
   @book.hold(job.id, now + 1s * @site.retry_seconds)
+  if job.role is :before { @book.count_false_start(job.id) }
   @job = none
   @plan = none
 }
@@ -288,6 +289,7 @@ fn Observer.recording_ended(edit self, job: Job, recording: Recording, now: Mome
   report = "{job.role.title} {recording.outcome.describe()}"
   next = Job { ..job, earliest: now, latest: recording.end + @site.allowed_gap(), phase: :ready }
   if has_succeeded {
+    if job.role is :before { @book.clear_false_starts() }
     @job = match job.role {
       :before => Job { ..next, role: :target }
       :target => Job { ..next, role: :after }

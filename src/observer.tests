@@ -116,6 +116,20 @@ test "a failed first scan or turn costs no attempt, and the target isn't recorde
   expect night.saved[1].attempts.size == 1 and night.saved[1].state() == :calibrated
 }
 
+test "an observation whose first scan keeps failing lets the others go first" {
+  var night = night_with([early(), vela], [:breaks, :breaks, :breaks])
+  night.run_for(2h)
+  expect night.story()
+    == "1:before 1:before 1:before 2:before 2:target 2:after 1:before 1:target 1:after"
+}
+
+test "so does one that the dish keeps failing to turn for" {
+  var night = night_with([early(), vela])
+  night.turns = [:breaks, :breaks, :breaks]
+  night.run_for(2h)
+  expect night.story() == "2:before 2:target 2:after 1:before 1:target 1:after"
+}
+
 test "a failed second scan is tried again while the gap allows" {
   var night = night_with([vela], [:works, :works, :breaks])
   night.run_for(2h)

@@ -5,8 +5,15 @@ import ./mount { Mount, Stance }
 import ./site { Seconds, Site }
 import ./sky { Track, Window }
 
-// An observation that wants time on the dish.
-pub data Candidate { id: Int, track: Track, seconds: Seconds, not_before: Moment }
+// An observation that wants time on the dish. It chooses after all those that have a lower
+// `demotion`, whenever they set.
+pub data Candidate {
+  id: Int,
+  track: Track,
+  seconds: Seconds,
+  not_before: Moment,
+  demotion: Int = 0,
+}
 
 // `sets` is the end of the pass that the block is in.
 pub data Entry { id: Int, block: Block, sets: Moment }
@@ -37,7 +44,7 @@ fn stance_before(first: Stance, entries: [Entry], index: Int) -> Stance {
 pub fn Plan.new(site: Site, stance: Stance, candidates: [Candidate]) -> Plan {
   fitter = Fitter.new(site, stance.free_at)
   var chances = candidates.flat_map(candidate => chances_of(site, candidate, stance.free_at))
-  chances.sort_by(chance => (chance.window.set, chance.candidate.id))
+  chances.sort_by(chance => (chance.candidate.demotion, chance.window.set, chance.candidate.id))
 
   var plan = Plan { mount: fitter.mount, stance }, placed = Set<Int>()
   for chance in chances {
