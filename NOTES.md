@@ -11,5 +11,24 @@
 2. Two recordings never overlap, even across a crash of the daemon.
 3. The dish always gets its turning time between two recordings.
 4. Data counts as calibrated only when both of its reference scans succeeded within the allowed gap.
-5. A target never loses its place to one that sets later.
+5. In the plan, a target doesn't lose its place to one that sets later, unless it keeps failing to start.
 6. An observation that was accepted isn't forgotten, and a recorder that fails doesn't hold up the others.
+
+## Other rules
+- A source has to be 0.05° above the limit. That covers what the astronomy leaves out, and a clock that's two seconds off.
+- Once the dish begins to turn for an observation, a more urgent one doesn't interrupt it.
+- Targets that set together go in the order they were submitted. One that never sets gets the time that the others leave.
+- The plan covers each target's current or next pass, and the one after. What has no room there keeps waiting.
+- Each observation has two scans of its own, of the one reference source that lets it finish soonest.
+- After a start, an idle spell or a failed turn, the dish could be anywhere, so it's given time for the longest turn.
+- A request is refused if it couldn't be observed even on an empty dish, or if 1,000 are waiting. It may last from 1 second to 24 hours, and its message may have 64 KiB.
+- A command's program has to be an absolute path or a name in the daemon's PATH. There's no shell.
+- A recorder that exits with 0 has succeeded, even if it's early. The next scan then moves up.
+- If the target's recorder fails, the second scan is skipped, and the observation is planned again from its start.
+- A failed second scan is repeated while the gap allows, up to `max_attempts` scans in all. If none succeeds, the whole observation is tried again, and the earlier data is kept.
+- An attempt counts once its first reference scan has succeeded, even if a restart or a jump of the clock then spoils it. An attempt is never resumed.
+- Failures before that point are retried without limit. After each `max_attempts` of them, the observation goes behind the others, until any first scan succeeds.
+- A failed turn rests the whole dish for `retry_seconds`. A turn fails if it would make the first scan over a minute late, or break a gap.
+- If the clock jumps by over a quarter of a second, or the machine sleeps, the running observation is stopped and everything is planned again.
+- If a request can't be saved, it's refused. If a scan's result can't be saved, the daemon exits with 1, and so does one that finds a damaged file when it starts.
+- The site file is read only at the start. An observation keeps the `max_attempts` that it was submitted under, and an attempt keeps its allowed gap.

@@ -1,3 +1,70 @@
 # startime
 
-A daemon that starts a radio telescope's recording commands when their targets are high enough. It's being built from SPEC.md.
+A Linux daemon that starts a radio telescope's recording commands when their targets are high enough. It puts a scan of a reference source before and after each observation, leaves time for the dish to turn, favors the targets that set soonest, and replans when a recorder fails.
+
+## Running it
+
+Build it with `stet build`, which writes tmp/main, and put that in your PATH as `startime`. parkes.json is a sample site whose commands only print and sleep.
+
+    export STARTIME_SOCKET=dish.sock
+    startime serve --site parkes.json --data data &
+
+Once it says that it's listening:
+
+    startime submit --name Vela --ra 08:35:20.6 --dec -45:10:35 --duration 30m -- sh -c 'sleep $STARTIME_SECONDS'
+    startime plan        # the timetable, in UTC
+    startime status      # every observation, and its state
+    startime show 1      # each scan of one observation
+    startime cancel 1
+
+Positions are J2000. An observation is `waiting` or `running`, and ends as `calibrated`, `uncalibrated` (it has data, but not both scans), `failed` or `canceled`. SIGTERM stops the daemon, and the next one takes up what's left.
+
+**Commands run as the daemon's user,** so give it an account of its own. Only that user and `socket_group` can connect.
+
+## The site file
+
+| Field | What it is |
+|-|-|
+| `place` | `latitude`, `longitude` (east) and `elevation_limit`, in degrees |
+| `azimuth_degrees_per_minute`, `elevation_degrees_per_minute` | How fast each drive turns |
+| `settle_seconds` | Added to every turn |
+| `turn_command` | Optional. It points the dish before each scan, and leaves it tracking |
+| `references` | The reference sources, each with a `name`, `ra` and `dec` |
+| `reference_command`, `reference_seconds` | How one is scanned, and for how long |
+| `allowed_gap_seconds` | The most that may pass between an observation and each of its scans |
+| `overrun_seconds` (10) | How late a recorder may end before it gets SIGTERM |
+| `stop_seconds` (5) | How long after that it gets SIGKILL |
+| `max_attempts` (3) | How many times an observation is tried |
+| `retry_seconds` (60) | The pause before it's tried again |
+| `socket_group` | Optional. The number of the group that may use the socket |
+
+## Commands
+
+A recorder should record for `$STARTIME_SECONDS`, and then exit with 0 and leave nothing running. Every command also gets these variables:
+
+| Variable | Value |
+|-|-|
+| `STARTIME_ID`, `STARTIME_ATTEMPT` | The observation, and which attempt this is |
+| `STARTIME_SCAN` | `before`, `target` or `after` |
+| `STARTIME_NAME`, `STARTIME_RA`, `STARTIME_DEC` | The source |
+| `STARTIME_START`, `STARTIME_AZIMUTH`, `STARTIME_ELEVATION` | When the scan begins, and where the source is then |
+
+It runs in `recordings/ID-ATTEMPT/` under the data folder, where its output is logged. `observations/ID.json` has each observation's history.
+
+## The socket
+
+Send one line of JSON, and read one back. The `type` is `submit`, `status`, `plan`, `show` or `cancel`, and the last two take an `id`. src/protocol.stet has the replies.
+
+    {"type":"submit","target":{"name":"Vela","ra":"08:35:20.6","dec":"-45:10:35"},"seconds":1800,"command":["record"]}
+    {"type":"accepted","id":1}
+
+## What's proved
+
+- **Above the limit.** Every scan, planned or started, lies wholly between a rising of its source and the next setting, overrun included. That's checked whenever a scan is made, and the check is proved to leave out no moment. Working out the risings, settings and directions is only tested, against published examples and a second method.
+- **No overlap, and time to turn.** No plan has two scans that overlap, or too little time between them for both drives and for settling. Whatever the plan says, a recorder is started only once the last is known to have ended and that time has passed. Noticing that a recorder has ended, and killing one that overruns, are only tested, and so is starting afresh after a restart or a jump of the clock. Each command also holds a kernel lock, which is checked at every start.
+- **Calibration.** Data is called calibrated exactly when its recording and both reference scans of the same attempt succeeded, with each gap within the limit. Taking down their times and outcomes is only tested.
+- **Saving.** An observation is reported as accepted only after it has been saved, and its JSON reads back unchanged.
+
+The rest is only tested: that observations get planned and run at all, their order, retries, canceling, and the socket. The tests use simulated time with kills, power cuts and disk faults, and the scripts in test/ use real processes and a full queue.
+
+The daemon enforces deadlines itself, so while it's suspended or stuck on a disk, a recorder can overrun. The next one still waits for it. Nothing here replaces the dish's own limit switches.
