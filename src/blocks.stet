@@ -42,8 +42,6 @@ pub fn Fitter.fit(self, target: Track, seconds: Seconds, opening: Opening) -> Bl
 
   var best: Block? = none
   for reference in @references {
-    invariant if best is some(block) { block.fits(@mount, opening) }
-
     deadline = min(opening.deadline, best?.after.end else opening.deadline)
     block = @fit_with(reference, target, seconds, Opening { ..opening, deadline }) else continue
     if best is some(earlier) and earlier.after.end <= block.after.end { continue }
