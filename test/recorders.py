@@ -1,5 +1,6 @@
 #!/usr/bin/env python3
 """Runs the built daemon with real recorders, signals and time. The cases run side by side."""
+import fcntl
 import os
 import signal
 import socket
@@ -55,6 +56,15 @@ def is_gone(pid):
     return not os.path.exists(f"/proc/{pid}/fd/0")
 
 
+def is_dish_locked(daemon):
+    with open(f"{daemon.folder}/dish.lock") as file:
+        try:
+            fcntl.flock(file, fcntl.LOCK_EX | fcntl.LOCK_NB)
+        except BlockingIOError:
+            return True
+    return False
+
+
 def recordings_are_bracketed_and_leave_turning_time():
     daemon = Daemon("two", {**SITE, "turn_command": ["sh", "-c", "echo $STARTIME_NAME"]})
     assert stat.S_IMODE(os.stat(daemon.socket).st_mode) == 0o600
@@ -96,9 +106,11 @@ def no_recorder_outlives_the_daemon(how):
     daemon = Daemon(how.name, site)
     id = submit(daemon, f"test $STARTIME_ATTEMPT = 2 && exit; {STUBBORN}", seconds=60)
     pid = stubborn_pid(daemon)
+    assert is_dish_locked(daemon)
     daemon.process.send_signal(how)
     assert daemon.process.wait(30) == (0 if how == signal.SIGTERM else -how)
-    wait_for(lambda: is_gone(pid), 10)
+    wait_for(lambda: not is_dish_locked(daemon), 10)
+    assert is_gone(pid)
 
     daemon = Daemon(how.name, site)
     assert finished(daemon, id)["calibrated_attempt"] == 2
