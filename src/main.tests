@@ -5,6 +5,7 @@ import io
 import json
 import net
 import tasks
+import time
 import ./observations { Observation }
 import server/scenarios {
   CommandResult, HostProcess, becomes_true, move_clock, power_loss, read_file, run_command,
@@ -187,6 +188,35 @@ test "a recorder that hangs is killed, and the others go on" {
     wait(4m)
     expect status_of(1) == "1 Vela failed 2 the target's recording ran out of time"
     expect status_of(2) == "2 Vela calibrated 1" and Exec.signals.has(:kill)
+  })
+}
+
+// Waits for the command with this index to start, and returns when its scan begins.
+fn scan_start(call: Int) -> Moment {
+  expect becomes_true(1m, () => Exec.calls.size > call)
+  time.parse(variable(call, "STARTIME_START")) else panic("it's a time")
+}
+
+fn wait_until(moment: Moment) { wait(moment - Clock.now()) }
+
+test "a stubborn recorder is killed by the end of its scan, even if it's canceled meanwhile" {
+  with_daemon(_ => {
+    (program, call, length) = each(("scan", 1, 5s), ("record", 3, 20s))
+    Exec.register_once(program, Script { steps: [:sleep(24h)], ignores_signals: true })
+    _ = submit()
+
+    // The site allows 2 s to overrun, and then 1 s to stop.
+    due = scan_start(call) + length
+    wait_until(due + 1990ms)
+    expect Exec.signals.is_empty()
+    wait_until(due + 2010ms)
+    expect Exec.signals.has(:term)
+    wait_until(due + 2500ms)
+    if each(false, true) { expect run_command("cancel 1") == CommandResult {} }
+    wait_until(due + 2990ms)
+    expect not Exec.signals.has(:kill)
+    wait_until(due + 3010ms)
+    expect Exec.signals.has(:kill)
   })
 }
 
