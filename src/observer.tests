@@ -2,9 +2,12 @@ import ./samples { DecDegrees, RaMinutes, moment, parkes, parkes_site, position,
 import ./sky { Position }
 
 // What one command does.
-type Behavior = works | breaks | ends_early | is_slow | hangs
+type Behavior = works | breaks | ends_early | is_slow | hangs | is_canceled
 
-data Made { step: Step, end: Moment }
+// The dish is on its last source if that was recorded, and it has been left there since.
+data Turn { began: Moment, is_from_last_source: Bool }
+
+data Made { step: Step, end: Moment, turn: Turn }
 
 // Plays the daemon and its commands. Those that come after the listed behaviors work.
 type Night {
@@ -12,7 +15,11 @@ type Night {
   now: Moment,
   recorders: List<Behavior> = [],
   turns: List<Behavior> = [],
+  // How long each save takes.
+  save_time: Duration = 0s,
   made: List<Made> = [],
+  // The latest turn, until a recording follows it.
+  turn: Turn? = none,
   saved: Map<Int, Observation> = Map(),
 }
 
@@ -36,18 +43,33 @@ fn Night.submit(edit self, target: Position) {
   @observer.put(observation)
 }
 
-fn Night.play(edit self, behavior: Behavior, usual: Duration, limit: Duration) {
+fn Night.play(edit self, step: Step, behavior: Behavior, usual: Duration, limit: Duration) {
   (time, outcome): (Duration, Outcome) = match behavior {
     :works => (usual, :succeeded)
     :breaks => (usual / 2, :exited(1))
     :ends_early => (0s, :succeeded)
     :is_slow => (limit, :succeeded)
     :hangs => (limit, :overran)
+    :is_canceled => (usual / 2, :stopped)
   }
 
   ending = Recording { start: @now, end: @now + time, outcome }
   @now += time
+  if behavior is :is_canceled { @cancel(step.id) }
   @observer.command_ended(ending, @now)
+}
+
+// Cancels the observation whose command is running.
+fn Night.cancel(edit self, id: Int) {
+  @saved[id].is_canceled = true
+  @observer.put(@saved[id])
+  var action = @observer.next_action(@now)
+  while action is :log(_) { action = @observer.next_action(@now) }
+  expect action is :stop
+}
+
+fn Night.begin_turn(edit self) {
+  @turn = Turn { began: @now, is_from_last_source: @turn is none and not @made.is_empty() }
 }
 
 fn next_of(edit behaviors: List<Behavior>) -> Behavior {
@@ -58,14 +80,21 @@ fn Night.run_for(edit self, time: Duration) {
   end = @now + time
   while @now < end {
     match @observer.next_action(@now) {
-      :save(observation) => @saved[observation.id] = observation
+      :save(observation) => {
+        @saved[observation.id] = observation
+        @now += @save_time
+      }
       :log(_) => {}
       :stop => panic("no command is running between actions")
       :wait(until) => @now = min(until + 1ms, end)
-      :turn(_, deadline) => @play(next_of(edit @turns), 1s, deadline - @now)
+      :turn(step, deadline) => {
+        @begin_turn()
+        @play(step, next_of(edit @turns), 1s, deadline - @now)
+      }
       :record(step) => {
-        @play(next_of(edit @recorders), 1s * step.seconds, step.scan.end - @now)
-        @made.push(Made { step, end: @now })
+        turn = @turn.take() else panic("every recording follows a turn")
+        @play(step, next_of(edit @recorders), 1s * step.seconds, step.scan.end - @now)
+        @made.push(Made { step, end: @now, turn })
       }
     }
   }
@@ -162,11 +191,38 @@ test "a block whose time has gone by is planned again" {
   expect night.saved[1].state() == :calibrated
 }
 
-// Worked out afresh from the rates in parkes.json.
-fn least_turn(from: sky.Direction, to: sky.Direction) -> Duration {
+// The time to turn between two recordings, worked out afresh from the rates in parkes.json.
+fn least_turn(last: Made, next: Made) -> Duration {
+  start = next.step.scan.start
+  from = last.step.source.track(parkes, last.end).direction(last.end)
+  to = next.step.source.track(parkes, start).direction(start)
   apart = (from.azimuth - to.azimuth).abs()
   10s
     + max(1s * min(apart, 360_000 - apart) / 400, 1s * (from.elevation - to.elevation).abs() / 200)
+}
+
+// Half a circle in azimuth, and the time to settle.
+const longest_turn = 7m + 30s + 10s
+
+fn Made.turning_time(self) -> Duration { @step.scan.start - @turn.began }
+
+test "a turn from the last source is timed from there" {
+  var night = night_with([vela])
+  night.run_for(2h)
+  expect night.made[0].turning_time() >= longest_turn
+  for index in 1..=2 {
+    made = night.made[index]
+    expect least_turn(night.made[index - 1], made) <= made.turning_time() < longest_turn
+  }
+}
+
+test "after a turn that failed or was canceled, the dish could be anywhere" {
+  // The save outlasts the dish's rest, so the next turn begins without an idle spell.
+  var night = night_with([early(), vela], site: Site { ..parkes_site(), retry_seconds: 1 })
+  night.save_time = 2s
+  night.turns = [:works, each(:breaks, :is_canceled)]
+  night.run_for(2h)
+  expect night.made[1].step.role is :before and night.made[1].turning_time() >= longest_turn
 }
 
 test "whatever the commands do, the rules hold and every observation is finished" (
@@ -188,14 +244,16 @@ test "whatever the commands do, the rules hold and every observation is finished
     expect track.direction(start).elevation > 30_250
       and track.direction(made.end).elevation > 30_250
     if night.made.get(index - 1) is some(last) {
-      from = last.step.source.track(parkes, last.end).direction(last.end)
-      expect start - last.end >= least_turn(from, track.direction(start))
+      needed = least_turn(last, made)
+      expect start - last.end >= needed and made.turning_time() >= needed
     }
+
+    if not made.turn.is_from_last_source { expect made.turning_time() >= longest_turn }
   }
 
   for id, observation in night.saved {
     expect observation == night.observer.book.observations[id]
-    expect observation.state() is :calibrated | :uncalibrated | :failed
+    expect (observation.state() is :calibrated | :uncalibrated | :failed) != observation.is_canceled
     expect night.made.count(made => made.step.id == id and made.step.role is :target) <= 3
   }
 }
