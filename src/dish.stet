@@ -6,10 +6,16 @@ import ./sky { Direction }
 // A recording that has ended, and where the dish was pointing at each end of it.
 data Finished { start: Moment, end: Moment, first: Direction, last: Direction }
 
+// How long the dish may stand idle before it's no longer known where it points. Its last source
+// moves by 0.04° in that time.
+const max_idle = 10s
+
 pub type Dish {
   pub readonly mount: Mount,
   pub readonly stance: Stance,
   pub readonly recording: Scan? = none,
+  // When the dish was last known to be on its source.
+  on_source_at: Moment,
   history: ProofOnly<List<Finished>> = proof_only([]),
 }
   // No two recordings overlap.
@@ -37,7 +43,7 @@ spec fn left_time_to_turn(mount: Mount, past: Finished, start: Moment, first: Di
 }
 
 pub fn Dish.new(mount: Mount, now: Moment) -> Dish {
-  Dish { mount, stance: Stance { free_at: now } }
+  Dish { mount, stance: Stance { free_at: now }, on_source_at: now }
 }
 
 // Says that no turn begins before this, so the time until then doesn't count as turning time.
@@ -45,6 +51,7 @@ pub fn Dish.hold_until(edit self, moment: Moment) {
   require @recording is none
 
   @stance.free_at = max(@stance.free_at, moment)
+  if @stance.free_at - @on_source_at > max_idle { @stance.pointing = none }
 }
 
 // Call this when the dish is left alone, or a turn is given up. It may then end up anywhere.
@@ -74,4 +81,7 @@ pub fn Dish.end_recording(edit self, now: Moment) {
   @history = proof_only(@history + [Finished { start: scan.start, end, first: scan.first, last }])
   @stance = Stance { free_at: end, pointing: last }
   @recording = none
+
+  // Once its scan is over, the source may set, and the dish can't follow it there.
+  @on_source_at = min(end, scan.end)
 }

@@ -163,6 +163,7 @@ fn Observer.begin_job(edit self, now: Moment) -> Moment {
     @plan = none
   }
 
+  @dish.hold_until(now)
   plan = @current_plan(now)
   due = plan.first_turn_at() else now + forever
   if now < due {

@@ -4,7 +4,7 @@ import ./sky { Position }
 // What one command does.
 type Behavior = works | breaks | ends_early | is_slow | hangs | is_canceled
 
-// The dish is on its last source if that was recorded, and it has been left there since.
+// The dish is on its last source if that was recorded, a moment ago, with no turn since.
 data Turn { began: Moment, is_from_last_source: Bool }
 
 data Made { step: Step, end: Moment, turn: Turn }
@@ -69,7 +69,8 @@ fn Night.cancel(edit self, id: Int) {
 }
 
 fn Night.begin_turn(edit self) {
-  @turn = Turn { began: @now, is_from_last_source: @turn is none and not @made.is_empty() }
+  is_fresh = @made.last() is some(last) and @now - last.end <= 10s
+  @turn = Turn { began: @now, is_from_last_source: @turn is none and is_fresh }
 }
 
 fn next_of(edit behaviors: List<Behavior>) -> Behavior {
@@ -225,12 +226,24 @@ test "after a turn that failed or was canceled, the dish could be anywhere" {
   expect night.made[1].step.role is :before and night.made[1].turning_time() >= longest_turn
 }
 
+test "so could one that stood idle while the daemon was held up" {
+  var night = night_with([vela, early()])
+  night.save_time = each(11s, 1m)
+  night.run_for(3h)
+  expect night.story() == "2:before 2:target 2:after 1:before 1:target 1:after"
+  expect night.made.all(made => made.turning_time() >= longest_turn)
+}
+
+type SaveSeconds = Int where 0 <= it <= 15
+
 test "whatever the commands do, the rules hold and every observation is finished" (
   targets: List<(RaMinutes, DecDegrees)>,
   recorders: List<Behavior>,
   turns: List<Behavior>,
+  save_seconds: SaveSeconds,
 ) {
   var night = night_with([], recorders)
+  night.save_time = 1s * save_seconds
   night.turns = turns
   for (ra, dec) in targets.first_items(8) {
     night.submit(position(ra, dec))
