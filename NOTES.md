@@ -28,6 +28,7 @@
 - A failed second scan is repeated while the gap allows, up to `max_attempts` scans in all. If none succeeds, the whole observation is tried again, and the earlier data is kept.
 - An attempt counts once its first reference scan has succeeded, even if a restart or a jump of the clock then spoils it. An attempt is never resumed.
 - Failures before that point are retried without limit. After each `max_attempts` of them, the observation goes behind the others, until any first scan succeeds.
+- Turning time counts from when the turning command really started.
 - A failed turn rests the whole dish for `retry_seconds`. A turn fails if it would make the first scan over a minute late, or break a gap.
 - If the clock jumps by over a quarter of a second, or the machine sleeps, the running observation is stopped and everything is planned again.
 - If a request can't be saved, it's refused. If a scan's result can't be saved, the daemon exits with 1, and so does one that finds a damaged file when it starts.

@@ -341,6 +341,20 @@ test "a daemon that can't save what it has done stops before it records any more
   })
 }
 
+test "a turn that a stuck disk holds up still gets all of its time" {
+  with_daemon(_ => {
+    write_file("kept/dish.lock", "")
+    set_disk_fault(:stalled("kept/dish.lock"))
+    _ = submit()
+    wait(8s)
+    set_disk_fault(:ok)
+    turn_began = Clock.now()
+
+    // The longest turn takes 10 s, and 2 s to settle.
+    expect scan_start(1) - turn_began >= 12s
+  })
+}
+
 test "a jump of the clock spoils the attempt that it falls in" {
   with_daemon(_ => {
     _ = submit()

@@ -250,7 +250,7 @@ fn Observer.give_up(edit self, job: Job, reason: Str, now: Moment) {
 pub fn Observer.command_ended(edit self, ending: Recording, now: Moment) {
   job = copy @job else panic("every command belongs to a job")
   match job.phase {
-    :turning => @turn_ended(job, ending.outcome, now)
+    :turning => @turn_ended(job, ending, now)
     :recording => {
       @dish.end_recording(now)
       outcome = if job.interruption is none { ending.outcome } else { :stopped }
@@ -260,8 +260,10 @@ pub fn Observer.command_ended(edit self, ending: Recording, now: Moment) {
   }
 }
 
-fn Observer.turn_ended(edit self, job: Job, outcome: Outcome, now: Moment) {
-  if outcome is :succeeded or job.interruption is not none {
+fn Observer.turn_ended(edit self, job: Job, turn: Recording, now: Moment) {
+  if turn.outcome is :succeeded or job.interruption is not none {
+    // The command may have started late, and may return while the dish is still moving.
+    @dish.hold_until(turn.start)
     @job = Job { ..job, phase: :turned }
     return
   }
@@ -269,7 +271,7 @@ fn Observer.turn_ended(edit self, job: Job, outcome: Outcome, now: Moment) {
   // The fault is probably the dish's, so it would be no use to try another observation at once.
   @dish.forget_pointing()
   @dish.hold_until(now + 1s * @site.retry_seconds)
-  @give_up(job, "the turn to {job.role.title} {outcome.describe()}", now)
+  @give_up(job, "the turn to {job.role.title} {turn.outcome.describe()}", now)
 }
 
 fn Observer.recording_ended(edit self, job: Job, recording: Recording, now: Moment) {
