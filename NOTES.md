@@ -23,6 +23,7 @@
 - After a start, an idle spell, or a turn that failed or was given up, the dish could be anywhere, so it's given time for the longest turn. That includes a daemon that's held up for over 10 seconds between a scan and the next turn.
 - A request is refused if it couldn't be observed even on an empty dish, or if 1,000 are waiting. It may last from 1 second to 24 hours, and its message may have 64 KiB.
 - A command's program has to be an absolute path or a name in the daemon's PATH. There's no shell.
+- A command that's held up until it would be due for SIGTERM isn't started, and counts as failed.
 - A recorder that exits with 0 has succeeded, even if it's early. The next scan then moves up.
 - If the target's recorder fails, the second scan is skipped, and the observation is planned again from its start.
 - A failed second scan is repeated while the gap allows, up to `max_attempts` scans in all. If none succeeds, the whole observation is tried again, and the earlier data is kept.

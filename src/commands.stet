@@ -50,7 +50,10 @@ fn Commands.end_at_once(edit self, outcome: Outcome) {
 // The command gets SIGTERM at `deadline`, and SIGKILL if it's still there `stop_time` later.
 fn Commands.start(edit self, command: CommandLine, log_name: Str, step: Step, deadline: Moment) {
   seen = Clock.now()
-  started = @spawn(command, log_name, step) catch e { return @end_at_once(:not_started("{e}")) }
+  started = @spawn(command, log_name, step, deadline) catch e {
+    return @end_at_once(:not_started("{e}"))
+  }
+
   now = Clock.now()
   if not @processes.add(only_key, started, deadline - now, exec.StopOptions { grace: @stop_time }) {
     panic("the observer runs one command at a time")
@@ -70,7 +73,13 @@ fn Commands.lock_dish(self) -> io.File {
   file
 }
 
-fn Commands.spawn(self, command: CommandLine, log_name: Str, step: Step) -> exec.StartResult {
+fn Commands.spawn(
+  self,
+  command: CommandLine,
+  log_name: Str,
+  step: Step,
+  deadline: Moment,
+) -> exec.StartResult {
   lock = @lock_dish()
   :ok(held) = take Exec.from_file(lock.handle, 0) else fail error.other("can't pass on the lock")
 
@@ -89,6 +98,8 @@ fn Commands.spawn(self, command: CommandLine, log_name: Str, step: Step) -> exec
     overrides: exec.any_start(),
   }
 
+  // The disk may have held this up for so long that the source has set.
+  if Clock.now() > deadline { fail error.other("its time had run out") }
   exec.start(exec.any_program(command[0], command[1..]), options)
 }
 

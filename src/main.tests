@@ -355,6 +355,21 @@ test "a turn that a stuck disk holds up still gets all of its time" {
   })
 }
 
+test "a recorder that a stuck disk holds up isn't started once its scan is over" {
+  with_daemon(_ => {
+    _ = submit()
+    wait_until(scan_start(2) - 500ms)  // The dish has turned, and is settling on the target.
+    set_disk_fault(:stalled("kept/dish.lock"))
+    wait(30s)
+    set_disk_fault(:ok)
+    wait(5s)
+    expect programs_started() == "turn scan turn turn"  // The last is for the next attempt.
+    wait(2m)
+    expect status_of(1)
+      == "1 Vela calibrated 2 the target's recording couldn't start: its time had run out"
+  })
+}
+
 test "a jump of the clock spoils the attempt that it falls in" {
   with_daemon(_ => {
     _ = submit()
