@@ -26,6 +26,8 @@ pub fn Fitter.new(site: Site, date: Moment) -> Fitter {
 
 // Whether the dish can get to each scan of a block in turn.
 pub fn Block.is_reachable(self, mount: Mount, stance: Stance) -> Bool {
+  claim if result { stance.free_at < @before.start < @after.end }
+
   mount.has_time_to_turn(stance, @before)
     and mount.has_time_to_turn(@before.stance_after(), @target)
     and mount.has_time_to_turn(@target.stance_after(), @after)

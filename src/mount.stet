@@ -21,11 +21,14 @@ pub type Scan {
   pub readonly last: Direction,
 }
   claim @start < @end and @track.is_up_throughout(@start, @end)
+  claim @first == @track.direction(@start) and @last == @track.direction(@end)
 
 // Returns none unless the source is above the limit for all of that time.
 pub fn Scan.of(track: Track, start: Moment, end: Moment) -> Scan? {
   claim (result is not none) == (start < end and track.is_up_throughout(start, end))
-  claim if result is some(scan) { scan.start == start and scan.end == end }
+  claim if result is some(scan) {
+    identical(scan.track, track) and scan.start == start and scan.end == end
+  }
 
   if start >= end or not track.is_up_throughout(start, end) { return none }
   Scan { track, start, end, first: track.direction(start), last: track.direction(end) }
@@ -88,6 +91,9 @@ pub fn Mount.first_scan(
   not_before: Moment,
 ) -> Scan? {
   claim if result is some(scan) { @has_time_to_turn(stance, scan) }
+  claim if result is some(scan) {
+    identical(scan.track, track) and scan.end == scan.start + length and scan.start >= not_before
+  }
 
   // The source moves while the dish turns, so this takes a few rounds. Each one allows a longer
   // turn than the last, and there's a limit to how long a turn can be.

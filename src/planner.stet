@@ -90,6 +90,10 @@ fn Plan.place(edit self, site: Site, fitter: Fitter, chance: Chance) -> Bool {
 
     opening = Opening { stance, not_before, deadline, next }
     block = fitter.fit(candidate.track, candidate.seconds, opening) else continue
+
+    // The block comes after all those before the opening, and before all the rest.
+    prove every i in 0..index { @entries[i].block.after.end < block.before.start }
+    prove every j in index..@entries.size { block.after.end < @entries[j].block.before.start }
     @entries.insert(index, Entry { id: candidate.id, block, sets: window.set })
     return true
   }

@@ -52,7 +52,14 @@ fn is_command_line(words: [Text]) -> Bool {
 }
 
 pub fn Source.track(self, place: Place, date: Moment) -> Track {
+  claim @has_track(place, result)
+
   Track.new(place, Position { ra: @ra, dec: @dec }, date)
+}
+
+// Whether a track is the one that the astronomy gives for this source, from this place.
+pub spec fn Source.has_track(self, place: Place, track: Track) -> Bool {
+  identical(track, Track.new(place, Position { ra: @ra, dec: @dec }, track.date))
 }
 
 // Rounding down errs toward a longer turn.
@@ -60,7 +67,21 @@ fn rate_of(degrees_per_minute: DriveRate) -> mount.Rate {
   (degrees_per_minute * 1000.0).to_int(1, 100_000_000) else panic("a DriveRate is in range")
 }
 
+// A rate is never faster than the file's, and is less than a thousandth of a degree a minute
+// slower.
+spec fn is_rate_of(rate: mount.Rate, degrees_per_minute: DriveRate) -> Bool {
+  F64(rate) <= degrees_per_minute * 1000.0 < F64(rate) + 1.0
+}
+
+pub spec fn Site.has_mount(self, of_dish: Mount) -> Bool {
+  is_rate_of(of_dish.azimuth_rate, @azimuth_degrees_per_minute)
+    and is_rate_of(of_dish.elevation_rate, @elevation_degrees_per_minute)
+    and of_dish.settle.micros() == @settle_seconds * 1_000_000
+}
+
 pub fn Site.mount(self) -> Mount {
+  claim @has_mount(result)
+
   Mount {
     azimuth_rate: rate_of(@azimuth_degrees_per_minute),
     elevation_rate: rate_of(@elevation_degrees_per_minute),
@@ -76,6 +97,7 @@ pub fn Site.stop_time(self) -> Duration { 1s * @stop_seconds }
 // The time to set aside for a recording. A recorder that has to be killed is gone by the end of it.
 pub fn Site.scan_length(self, seconds: Seconds) -> Duration {
   claim result > 1s * seconds
+  claim result.micros() == (seconds + @overrun_seconds + @stop_seconds) * 1_000_000
 
   1s * (seconds + @overrun_seconds) + @stop_time()
 }

@@ -36,9 +36,14 @@ type Visibility =
   | always_up
   | daily(rise: Moment, up_for: Duration)  // `rise` is any one of its risings.
 
-// A source's path across the sky of one place. It's accurate for weeks around the date it's made
-// for.
-pub type Track { latitude: F64, declination: F64, transit: Moment, visibility: Visibility }
+// A source's path across the sky of one place. It's accurate for weeks around `date`.
+pub type Track {
+  pub readonly date: Moment,
+  latitude: F64,
+  declination: F64,
+  transit: Moment,
+  visibility: Visibility,
+}
 
 // What's left of one pass above the limit. A source that never sets has the last Moment as `set`.
 pub data Window { start: Moment, set: Moment }
@@ -108,6 +113,8 @@ fn time_for_sky_to_turn(degrees: F64) -> Duration {
 }
 
 pub fn Track.new(place: Place, position: Position, date: Moment) -> Track {
+  claim result.date == date
+
   track_of(place, precess(position.degrees(), date), date)
 }
 
@@ -130,7 +137,7 @@ fn track_of(place: Place, of_date: Equatorial, date: Moment) -> Track {
     :daily(rise: transit - half, up_for: half * 2)
   }
 
-  Track { latitude, declination, transit, visibility }
+  Track { date, latitude, declination, transit, visibility }
 }
 
 fn thousandths(radians: F64) -> Int {
@@ -184,6 +191,8 @@ pub fn Track.is_up_throughout(self, start: Moment, end: Moment) -> Bool {
 // Returns the first window from `not_before` on that's at least `length` long, or none if the
 // source is never up for that long.
 pub fn Track.next_window(self, not_before: Moment, length: Duration) -> Window? {
+  claim if result is some(window) { window.start >= not_before }
+
   match @visibility {
     :always_down => none
     :always_up => Window { start: not_before, set: not_before + forever }
