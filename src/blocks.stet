@@ -12,13 +12,21 @@ pub data Opening { stance: Stance, not_before: Moment, deadline: Moment, next: S
 
 data Reference { source: Source, track: Track }
 
+spec fn Reference.is_at(self, site: Site) -> Bool {
+  site.references.has(@source) and @source.has_track(site.place, @track)
+}
+
 // A site, with the tracks of its reference sources around one date.
-pub type Fitter { site: Site, pub readonly mount: Mount, references: List<Reference> }
+pub type Fitter { pub readonly site: Site, pub readonly mount: Mount, references: List<Reference> }
+  claim @site.has_mount(@mount)
+  claim every reference in @references { reference.is_at(@site) }
 
 // If a turn is too long for the allowed gap, the search moves on by at least this much.
 const search_step = 1m
 
 pub fn Fitter.new(site: Site, date: Moment) -> Fitter {
+  claim identical(result.site, site)
+
   references =
     site.references.map(source => Reference { source, track: source.track(site.place, date) })
   Fitter { site, mount: site.mount(), references }
@@ -38,9 +46,24 @@ pub spec fn Block.fits(self, mount: Mount, opening: Opening) -> Bool {
     and if opening.next is some(next) { mount.has_time_to_turn(@after.stance_after(), next) }
 }
 
+// Whether a block has room for a recording of this length, between scans of one of the site's
+// reference sources. Each gap counts from when a recorder that keeps good time would end.
+pub spec fn Block.brackets(self, site: Site, seconds: Seconds) -> Bool {
+  gap = 1s * site.allowed_gap_seconds
+  site.references.has(@reference)
+    and site.is_scan_of(@before, @reference, site.reference_seconds)
+    and site.has_room_for(@target, seconds)
+    and site.is_scan_of(@after, @reference, site.reference_seconds)
+    and @target.start - @before.start <= 1s * site.reference_seconds + gap
+    and @after.start - @target.start <= 1s * seconds + gap
+}
+
 // Returns the block that ends first, whichever reference source that takes.
 pub fn Fitter.fit(self, target: Track, seconds: Seconds, opening: Opening) -> Block? {
   claim if result is some(block) { block.fits(@mount, opening) }
+  claim if result is some(block) {
+    identical(block.target.track, target) and block.brackets(@site, seconds)
+  }
 
   var best: Block? = none
   for reference in @references {
@@ -60,7 +83,11 @@ fn Fitter.fit_with(
   seconds: Seconds,
   opening: Opening,
 ) -> Block? {
+  proved require reference.is_at(@site)
   claim if result is some(block) { block.fits(@mount, opening) }
+  claim if result is some(block) {
+    identical(block.target.track, track) and block.brackets(@site, seconds)
+  }
 
   reference_length = @site.scan_length(@site.reference_seconds)
   target_length = @site.scan_length(seconds)

@@ -18,8 +18,19 @@ pub data Candidate {
 // `sets` is the end of the pass that the block is in.
 pub data Entry { id: Int, block: Block, sets: Moment }
 
+// Whether an entry has a candidate's own target and length, between reference scans.
+pub spec fn Entry.is_for(self, site: Site, candidate: Candidate) -> Bool {
+  @id == candidate.id
+    and identical(@block.target.track, candidate.track)
+    and @block.brackets(site, candidate.seconds)
+}
+
 // The entries are in order of time, and the dish begins at `stance`.
-pub type Plan { mount: Mount, pub readonly stance: Stance, pub readonly entries: List<Entry> = [] }
+pub type Plan {
+  pub readonly mount: Mount,
+  pub readonly stance: Stance,
+  pub readonly entries: List<Entry> = [],
+}
   // There's time for every turn.
   claim every i in 0..@entries.size {
     @entries[i].block.is_reachable(@mount, stance_before(@stance, @entries, i))
@@ -42,12 +53,25 @@ fn stance_before(first: Stance, entries: [Entry], index: Int) -> Stance {
 
 // A candidate is left out if neither its current pass nor the next one has room for it.
 pub fn Plan.new(site: Site, stance: Stance, candidates: [Candidate]) -> Plan {
+  claim site.has_mount(result.mount) and result.stance == stance
+  claim every entry in result.entries {
+    any candidate in candidates { entry.is_for(site, candidate) }
+  }
+
   fitter = Fitter.new(site, stance.free_at)
   var chances = candidates.flat_map(candidate => chances_of(site, candidate, stance.free_at))
   chances.sort_by(chance => (chance.candidate.demotion, chance.window.set, chance.candidate.id))
 
   var plan = Plan { mount: fitter.mount, stance }, placed = Set<Int>()
+  prove every chance in chances {
+    any candidate in candidates { identical(chance.candidate, candidate) }
+  }
+
   for chance in chances {
+    invariant every entry in plan.entries {
+      any candidate in candidates { entry.is_for(site, candidate) }
+    }
+
     if not placed.has(chance.candidate.id) and plan.place(site, fitter, chance) {
       placed.add(chance.candidate.id)
     }
@@ -57,6 +81,8 @@ pub fn Plan.new(site: Site, stance: Stance, candidates: [Candidate]) -> Plan {
 }
 
 fn chances_of(site: Site, candidate: Candidate, now: Moment) -> List<Chance> {
+  claim every chance in result { identical(chance.candidate, candidate) }
+
   length = site.scan_length(candidate.seconds)
   window = candidate.track.next_window(max(now, candidate.not_before), length) else return []
   var chances: List<Chance> = [Chance { candidate, window }]
@@ -70,8 +96,18 @@ fn chances_of(site: Site, candidate: Candidate, now: Moment) -> List<Chance> {
 
 // Puts the observation in the first opening that it fits. Returns false if there's none.
 fn Plan.place(edit self, site: Site, fitter: Fitter, chance: Chance) -> Bool {
-  proved require fitter.mount == @mount
-  claim @mount == old @mount
+  proved require fitter.mount == @mount and identical(fitter.site, site)
+  claim @mount == old @mount and @stance == old @stance
+
+  // It adds one entry at most, and those that were placed earlier keep their times.
+  claim if result {
+    any at, entry in @entries {
+      entry.is_for(site, chance.candidate)
+        and identical(@entries[..at] + @entries[at + 1..], old @entries)
+    }
+  } else {
+    identical(@entries, old @entries)
+  }
 
   Chance { candidate, window } = chance
   length = site.scan_length(candidate.seconds)

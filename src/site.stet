@@ -1,6 +1,6 @@
 // The site file, in which the operator describes the dish and how it's calibrated.
 import json { Json }
-import ./mount { Mount }
+import ./mount { Mount, Scan }
 import ./sky { Declination, Place, Position, RightAscension, Track }
 
 pub type Name = Text
@@ -93,6 +93,15 @@ pub fn Site.allowed_gap(self) -> Duration { 1s * @allowed_gap_seconds }
 
 // How long a command has between SIGTERM and SIGKILL.
 pub fn Site.stop_time(self) -> Duration { 1s * @stop_seconds }
+
+// Whether a scan is of this source, and lasts for a recording, its overrun and the time to stop it.
+pub spec fn Site.is_scan_of(self, scan: Scan, source: Source, seconds: Seconds) -> Bool {
+  source.has_track(@place, scan.track) and @has_room_for(scan, seconds)
+}
+
+pub spec fn Site.has_room_for(self, scan: Scan, seconds: Seconds) -> Bool {
+  scan.end == scan.start + 1s * (seconds + @overrun_seconds + @stop_seconds)
+}
 
 // The time to set aside for a recording. A recorder that has to be killed is gone by the end of it.
 pub fn Site.scan_length(self, seconds: Seconds) -> Duration {
