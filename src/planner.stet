@@ -44,6 +44,11 @@ pub type Plan {
 // One pass of a candidate's target above the limit.
 data Chance { candidate: Candidate, window: Window }
 
+spec fn Chance.may_choose_before(self, other: Chance) -> Bool {
+  @candidate.demotion < other.candidate.demotion
+    or (@candidate.demotion == other.candidate.demotion and @window.set <= other.window.set)
+}
+
 // How long after its pass begins a target may start. It only limits those that never set.
 const horizon = 48h
 
@@ -58,6 +63,11 @@ pub fn Plan.new(site: Site, stance: Stance, candidates: [Candidate]) -> Plan {
     any candidate in candidates { entry.is_for(site, candidate) }
   }
 
+  // No target is given its time after one that sets later, unless it has been demoted further.
+  claim before Plan.place(_, _, _, later) {
+    every Plan.place(_, _, _, earlier) returned _ { earlier.may_choose_before(later) }
+  }
+
   fitter = Fitter.new(site, stance.free_at)
   var chances = candidates.flat_map(candidate => chances_of(site, candidate, stance.free_at))
   chances.sort_by(chance => (chance.candidate.demotion, chance.window.set, chance.candidate.id))
@@ -67,7 +77,15 @@ pub fn Plan.new(site: Site, stance: Stance, candidates: [Candidate]) -> Plan {
     any candidate in candidates { identical(chance.candidate, candidate) }
   }
 
-  for chance in chances {
+  prove every j in 0..chances.size {
+    every i in 0..j { chances[i].may_choose_before(chances[j]) }
+  }
+
+  for at, chance in chances {
+    invariant every Plan.place(_, _, _, earlier) returned _ {
+      every j in at..chances.size { earlier.may_choose_before(chances[j]) }
+    }
+
     invariant every entry in plan.entries {
       any candidate in candidates { entry.is_for(site, candidate) }
     }
