@@ -24,8 +24,16 @@ pub type Book {
   false_starts: Map<Int, Int> = Map(),
   last_id: Int = 0,
 }
+  claim every id, observation in @observations { observation.id == id and id <= @last_id }
+
+  // No observation is ever forgotten.
+  claim every method {
+    every id, _ in old @observations { @observations.has(id) }
+  }
 
 pub fn Book.of(observations: [Observation]) -> Book {
+  claim every observation in observations { result.observations.has(observation.id) }
+
   var book = Book {}
   for observation in observations { book.put(observation) }
   book
@@ -35,6 +43,11 @@ pub fn Book.get(self, id: Int) -> Observation { @observations.get(id) else fail 
 
 // Adds an observation, or replaces the one that has its id.
 pub fn Book.put(edit self, take observation: Observation) {
+  claim @observations.get(observation.id) == observation
+  claim every other: Int {
+    other == observation.id or @observations.get(other) == (old @observations).get(other)
+  }
+
   id = observation.id
   @last_id = max(@last_id, id)
   @observations[id] = observation
@@ -42,6 +55,12 @@ pub fn Book.put(edit self, take observation: Observation) {
 
 // Returns what a request would become. It isn't in the book until it has been saved and `put`.
 pub fn Book.draft(self, site: Site, request: Request, user: Int, now: Moment) -> Observation {
+  // Its id is new, so it takes the place of no other, here or on the disk.
+  claim if succeeds { not @observations.has(result.id) }
+  claim if succeeds {
+    result.request == request and result.attempts.is_empty() and result.state() is :waiting
+  }
+
   track = request.target.track(site.place, now)
   if track.next_window(now, 0s) is none { fail Refusal.never_rises }
   if track.next_window(now, site.scan_length(request.seconds)) is none {
@@ -70,7 +89,22 @@ pub fn Book.count_false_start(edit self, id: Int) { @false_starts.increment(id) 
 
 pub fn Book.clear_false_starts(edit self) { @false_starts.clear() }
 
+// Whether an observation is waiting, and a candidate has its target and its length.
+pub spec fn Book.wants(self, site: Site, candidate: Candidate) -> Bool {
+  observation = @observations.get(candidate.id) else return false
+  observation.state() is :waiting
+    and observation.request.target.has_track(site.place, candidate.track)
+    and candidate.seconds == observation.request.seconds
+}
+
 pub fn Book.candidates(self, site: Site, now: Moment) -> List<Candidate> {
+  claim every candidate in result { @wants(site, candidate) }
+  claim every id, observation in @observations {
+    if observation.state() is :waiting {
+      any candidate in result { candidate.id == id }
+    }
+  }
+
   var candidates = List<Candidate>()
   for id, observation in @observations {
     if observation.state() is not :waiting { continue }
