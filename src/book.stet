@@ -1,4 +1,5 @@
 // All the observations, and which of them may be planned.
+import ./blocks { Block }
 import ./mount { Stance }
 import ./observations { Observation, Request }
 import ./planner { Candidate, Plan }
@@ -95,6 +96,13 @@ pub spec fn Book.wants(self, site: Site, candidate: Candidate) -> Bool {
   observation.state() is :waiting
     and observation.request.target.has_track(site.place, candidate.track)
     and candidate.seconds == observation.request.seconds
+}
+
+// Whether a block has the target and the length of an observation, between reference scans.
+pub spec fn Book.has_block(self, site: Site, id: Int, block: Block) -> Bool {
+  observation = @observations.get(id) else return false
+  observation.request.target.has_track(site.place, block.target.track)
+    and block.brackets(site, observation.request.seconds)
 }
 
 pub fn Book.candidates(self, site: Site, now: Moment) -> List<Candidate> {

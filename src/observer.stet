@@ -61,6 +61,15 @@ pub type Observer {
   unsaved: List<Int> = [],
   unlogged: Deque<Text> = Deque(),
 }
+  // Turns are timed by the site file's rates.
+  claim @site.has_mount(@dish.mount)
+  claim every method { identical(@site, old @site) }
+
+  // Each block is for the request that it's booked under.
+  claim if @job is some(job) { @book.has_block(@site, job.id, job.block) }
+  claim if @plan is some(plan) {
+    every entry in plan.entries { @book.has_block(@site, entry.id, entry.block) }
+  }
 
 // How late a block may start. After that it's planned again.
 const max_lateness = 1m
@@ -74,6 +83,11 @@ pub fn Observer.new(site: Site, book: Book, now: Moment) -> Observer {
 
 // Takes up an observation that has been saved.
 pub fn Observer.put(edit self, observation: Observation) {
+  // One that's already here can only be canceled.
+  proved require if @book.observations.get(observation.id) is some(known) {
+    observation == Observation { ..known, is_canceled: true }
+  }
+
   @book.put(observation)
   @plan = none
   if observation.is_canceled and @job?.id == observation.id { @interrupt("it was canceled") }
@@ -102,6 +116,23 @@ pub fn Observer.state_of(self, observation: Observation) -> State {
   if @job?.id == observation.id { :running } else { observation.state() }
 }
 
+// Whether a step has the source, the length and the command that were asked for, and its scan
+// follows that very source.
+spec fn Observer.is_asked_for(self, step: Step) -> Bool {
+  observation = @book.observations.get(step.id) else return false
+  request = observation.request
+  @site.is_scan_of(step.scan, step.source, step.seconds)
+    and if step.role is :target {
+      step.source == request.target
+        and step.seconds == request.seconds
+        and step.command == request.command
+    } else {
+      @site.references.has(step.source)
+        and step.seconds == @site.reference_seconds
+        and step.command == @site.reference_command
+    }
+}
+
 // Call this again after each action, with the time as it is by then.
 pub fn Observer.next_action(edit self, now: Moment) -> Action {
   // A recording starts only on a dish that's free and has had time to turn, and only if its source
@@ -113,6 +144,8 @@ pub fn Observer.next_action(edit self, now: Moment) -> Action {
       and step.scan.start == now
       and step.scan.track.is_up_throughout(now, now + @site.scan_length(step.seconds))
   }
+
+  claim if result is :record(step) | :turn(step, _) { @is_asked_for(step) }
 
   if @unsaved.pop() is some(id) { return :save(@observation(id)) }
   if @unlogged.pop_front() is some(line) { return :log(line) }
@@ -129,15 +162,19 @@ fn Observer.observation(self, id: Int) -> Observation {
   @book.observations.get(id) else panic("no observation is ever removed")
 }
 
-fn Observer.change(edit self, id: Int, change: fn(edit Observation)) {
-  var observation = @observation(id)
-  change(edit observation)
+// Takes down what has happened to an observation, which is saved before anything else is done.
+fn Observer.update(edit self, observation: Observation) {
+  proved require @job is none
+
+  @plan = none
   @book.put(observation)
-  @unsaved.push_unique(id)
+  @unsaved.push_unique(observation.id)
 }
 
 // The plan for what comes after the current job.
 fn Observer.current_plan(edit self, now: Moment) -> Plan {
+  claim every entry in result.entries { @book.has_block(@site, entry.id, entry.block) }
+
   if @plan is some(plan) and now < plan.stance.free_at + plan_lifetime { return plan }
 
   last = if @job is some(job) { job.block.after.stance_after() } else { @dish.stance }
@@ -149,6 +186,8 @@ fn Observer.current_plan(edit self, now: Moment) -> Plan {
 
 // The current job as it was planned, and then the rest, each with its observation's id.
 pub fn Observer.blocks_ahead(edit self, now: Moment) -> List<(Int, Block)> {
+  claim every (id, block) in result { @book.has_block(@site, id, block) }
+
   var ahead = @current_plan(now).entries.map(entry => (entry.id, entry.block))
   if @job is some(job) { ahead.insert(0, (job.id, job.block)) }
   ahead
@@ -187,6 +226,9 @@ fn Observer.begin_job(edit self, now: Moment) -> Moment {
 
 // Returns the job's next step, or none if that can't start in time.
 fn Observer.next_step(self, job: Job, now: Moment) -> Step? {
+  proved require identical(@job, some(job))
+  claim if result is some(step) { @is_asked_for(step) }
+
   observation = @observation(job.id)
   request = observation.request
   (source, seconds, command, track) = if job.role is :target {
@@ -203,6 +245,8 @@ fn Observer.next_step(self, job: Job, now: Moment) -> Step? {
 }
 
 fn Observer.begin_turn(edit self, job: Job, now: Moment) -> Action {
+  proved require identical(@job, some(job))
+
   @dish.hold_until(now)
   step = @next_step(job, now) else return @miss(job, now)
   @job = Job { ..job, phase: :turning }
@@ -211,6 +255,8 @@ fn Observer.begin_turn(edit self, job: Job, now: Moment) -> Action {
 }
 
 fn Observer.begin_recording(edit self, job: Job, now: Moment) -> Action {
+  proved require identical(@job, some(job))
+
   step = @next_step(job, now) else return @miss(job, now)
   if step.scan.start != now { return :wait(step.scan.start) }
   if not @dish.begin_recording(step.scan) { panic("the step was timed by the dish's own stance") }
@@ -220,6 +266,8 @@ fn Observer.begin_recording(edit self, job: Job, now: Moment) -> Action {
 }
 
 fn Observer.wind_down(edit self, job: Job, reason: Str, now: Moment) -> Action {
+  proved require identical(@job, some(job))
+
   if job.phase is :ready | :turned {
     @dish.forget_pointing()
     @give_up(job, reason, now)
@@ -239,12 +287,11 @@ fn Observer.miss(edit self, job: Job, now: Moment) -> Action {
 
 // Ends the job, and lets the others have the dish before this observation is tried again.
 fn Observer.give_up(edit self, job: Job, reason: Str, now: Moment) {
-  @change(job.id, observation => observation.last_setback = Setback { at: now, reason })
+  @job = none
+  @update(Observation { ..@observation(job.id), last_setback: Setback { at: now, reason } })
   @unlogged.push_back("{job.id}: {reason}, so it's {@observation(job.id).state().name}")
   @book.hold(job.id, now + 1s * @site.retry_seconds)
   if job.role is :before { @book.count_false_start(job.id) }
-  @job = none
-  @plan = none
 }
 
 pub fn Observer.command_ended(edit self, ending: Recording, now: Moment) {
@@ -253,6 +300,7 @@ pub fn Observer.command_ended(edit self, ending: Recording, now: Moment) {
     :turning => @turn_ended(job, ending, now)
     :recording => {
       @dish.end_recording(now)
+      @job = none
       outcome = if job.interruption is none { ending.outcome } else { :stopped }
       @recording_ended(job, Recording { ..ending, outcome }, now)
     }
@@ -261,6 +309,8 @@ pub fn Observer.command_ended(edit self, ending: Recording, now: Moment) {
 }
 
 fn Observer.turn_ended(edit self, job: Job, turn: Recording, now: Moment) {
+  proved require identical(@job, some(job))
+
   if turn.outcome is :succeeded or job.interruption is not none {
     // The command may have started late, and may return while the dish is still moving.
     @dish.hold_until(turn.start)
@@ -275,19 +325,22 @@ fn Observer.turn_ended(edit self, job: Job, turn: Recording, now: Moment) {
 }
 
 fn Observer.recording_ended(edit self, job: Job, recording: Recording, now: Moment) {
+  proved require @job is none and @book.has_block(@site, job.id, job.block)
+
   allowed_gap_seconds = @site.allowed_gap_seconds
   has_succeeded = recording.outcome is :succeeded
-  @change(job.id, observation => {
-    last = observation.attempts.size - 1
-    match job.role {
-      :before => if has_succeeded {
-        reference = job.block.reference
-        observation.attempts.push(Attempt { reference, allowed_gap_seconds, before: recording })
-      }
-      :target => observation.attempts[last].target = recording
-      :after => observation.attempts[last].after.push(recording)
+  var observation = @observation(job.id)
+  last = observation.attempts.size - 1
+  match job.role {
+    :before => if has_succeeded {
+      reference = job.block.reference
+      observation.attempts.push(Attempt { reference, allowed_gap_seconds, before: recording })
     }
-  })
+    :target => observation.attempts[last].target = recording
+    :after => observation.attempts[last].after.push(recording)
+  }
+
+  @update(observation)
 
   report = "{job.role.title} {recording.outcome.describe()}"
   next = Job { ..job, earliest: now, latest: recording.end + @site.allowed_gap(), phase: :ready }
@@ -299,7 +352,6 @@ fn Observer.recording_ended(edit self, job: Job, recording: Recording, now: Mome
       :after => none
     }
 
-    @plan = none
     @unlogged.push_back("{job.id}: {report}")
   } else if job.interruption is some(reason) {
     @give_up(job, reason, now)
