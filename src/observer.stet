@@ -3,16 +3,11 @@
 import ./blocks { Block }
 import ./book { Book }
 import ./dish { Dish }
+import ./filing { Role, Slot }
 import ./mount { Scan, Stance }
-import ./observations { Attempt, Observation, Outcome, Recording, Setback, State }
+import ./observations { Observation, Outcome, Recording, Setback, State }
 import ./planner { Plan }
 import ./site { CommandLine, Seconds, Site, Source }
-
-pub table Role | title: Str {
-  before       | "the first reference scan"
-  target       | "the target's recording"
-  after        | "the second reference scan"
-}
 
 // One scan of an observation, and the command that records it.
 pub data Step {
@@ -71,11 +66,39 @@ pub type Observer {
     every entry in plan.entries { @book.has_block(@site, entry.id, entry.block) }
   }
 
+  claim if @job is some(job) {
+    filing.is_due(@book.observations[job.id].attempts, job.role, job.block.reference)
+  }
+
+  // A recorder keeps the dish and its slot until it has ended, and nothing else changes an attempt.
+  claim (@dish.recording is not none) == (@running() is not none)
+  claim every pub method except [command_ended] {
+    (old @running() is none or @running() == old @running())
+      and keeps_attempts(old @book, @book, none)
+  }
+
 // How late a block may start. After that it's planned again.
 const max_lateness = 1m
 
 // An old plan is made again, since it may have left something out that now has room.
 const plan_lifetime = 1h
+
+// The id and the slot of the recorder that's running.
+spec fn Observer.running(self) -> (Int, Slot)? {
+  job = @job else return none
+  observation = @book.observations.get(job.id) else return none
+  if job.phase is not :recording { return none }
+  (job.id, filing.next_slot(observation.attempts, job.role, job.block.reference))
+}
+
+// Whether each observation still has its request and its attempts, apart from the one with this id.
+spec fn keeps_attempts(was: Book, now: Book, apart_from: Int?) -> Bool {
+  every id, observation in was.observations {
+    now.observations.get(id) is some(kept)
+      and kept.request == observation.request
+      and (id == apart_from or kept.attempts == observation.attempts)
+  }
+}
 
 pub fn Observer.new(site: Site, book: Book, now: Moment) -> Observer {
   Observer { site, book, dish: Dish.new(site.mount(), now) }
@@ -147,6 +170,14 @@ pub fn Observer.next_action(edit self, now: Moment) -> Action {
 
   claim if result is :record(step) | :turn(step, _) { @is_asked_for(step) }
 
+  // The step's own numbers, which name its folder, are where it will be filed.
+  claim if result is :record(step) {
+    reference = if step.role is :target { none } else { some(step.source) }
+    @running() == (step.id, Slot { attempt: step.attempt, role: step.role, reference })
+  } else {
+    @running() == old @running()
+  }
+
   if @unsaved.pop() is some(id) { return :save(@observation(id)) }
   if @unlogged.pop_front() is some(line) { return :log(line) }
   job = copy @job else return :wait(@begin_job(now))
@@ -195,6 +226,8 @@ pub fn Observer.blocks_ahead(edit self, now: Moment) -> List<(Int, Block)> {
 
 // Takes on the plan's first block if its turn is due. Returns when to look again.
 fn Observer.begin_job(edit self, now: Moment) -> Moment {
+  proved require @job is none
+
   if @is_closing { return now }
   if replace(edit @has_clock_jumped, false) {
     @dish = Dish.new(@site.mount(), now)
@@ -245,7 +278,7 @@ fn Observer.next_step(self, job: Job, now: Moment) -> Step? {
 }
 
 fn Observer.begin_turn(edit self, job: Job, now: Moment) -> Action {
-  proved require identical(@job, some(job))
+  proved require identical(@job, some(job)) and job.phase is :ready
 
   @dish.hold_until(now)
   step = @next_step(job, now) else return @miss(job, now)
@@ -255,7 +288,7 @@ fn Observer.begin_turn(edit self, job: Job, now: Moment) -> Action {
 }
 
 fn Observer.begin_recording(edit self, job: Job, now: Moment) -> Action {
-  proved require identical(@job, some(job))
+  proved require identical(@job, some(job)) and job.phase is :turned
 
   step = @next_step(job, now) else return @miss(job, now)
   if step.scan.start != now { return :wait(step.scan.start) }
@@ -287,6 +320,8 @@ fn Observer.miss(edit self, job: Job, now: Moment) -> Action {
 
 // Ends the job, and lets the others have the dish before this observation is tried again.
 fn Observer.give_up(edit self, job: Job, reason: Str, now: Moment) {
+  proved require @dish.recording is none
+
   @job = none
   @update(Observation { ..@observation(job.id), last_setback: Setback { at: now, reason } })
   @unlogged.push_back("{job.id}: {reason}, so it's {@observation(job.id).state().name}")
@@ -295,6 +330,15 @@ fn Observer.give_up(edit self, job: Job, reason: Str, now: Moment) {
 }
 
 pub fn Observer.command_ended(edit self, ending: Recording, now: Moment) {
+  // A recording is filed as it ended, in the slot that it was started for. If its job was being
+  // given up, it hasn't succeeded, however it exited. A turn files nothing.
+  claim @running() is none and keeps_attempts(old @book, @book, (old @running())?.0)
+  claim if old @running() is some((id, slot)) {
+    outcome = if old @job?.interruption is none { ending.outcome } else { :stopped }
+    was = (old @book).observations[id].attempts
+    slot.has_gained(@site, Recording { ..ending, outcome }, was, @book.observations[id].attempts)
+  }
+
   job = copy @job else panic("every command belongs to a job")
   match job.phase {
     :turning => @turn_ended(job, ending, now)
@@ -309,7 +353,7 @@ pub fn Observer.command_ended(edit self, ending: Recording, now: Moment) {
 }
 
 fn Observer.turn_ended(edit self, job: Job, turn: Recording, now: Moment) {
-  proved require identical(@job, some(job))
+  proved require identical(@job, some(job)) and job.phase is :turning
 
   if turn.outcome is :succeeded or job.interruption is not none {
     // The command may have started late, and may return while the dish is still moving.
@@ -326,25 +370,15 @@ fn Observer.turn_ended(edit self, job: Job, turn: Recording, now: Moment) {
 
 fn Observer.recording_ended(edit self, job: Job, recording: Recording, now: Moment) {
   proved require @job is none and @book.has_block(@site, job.id, job.block)
+  proved require filing.is_due(@book.observations[job.id].attempts, job.role, job.block.reference)
 
-  allowed_gap_seconds = @site.allowed_gap_seconds
-  has_succeeded = recording.outcome is :succeeded
   var observation = @observation(job.id)
-  last = observation.attempts.size - 1
-  match job.role {
-    :before => if has_succeeded {
-      reference = job.block.reference
-      observation.attempts.push(Attempt { reference, allowed_gap_seconds, before: recording })
-    }
-    :target => observation.attempts[last].target = recording
-    :after => observation.attempts[last].after.push(recording)
-  }
-
+  filing.file(edit observation.attempts, @site, job.role, job.block.reference, recording)
   @update(observation)
 
   report = "{job.role.title} {recording.outcome.describe()}"
   next = Job { ..job, earliest: now, latest: recording.end + @site.allowed_gap(), phase: :ready }
-  if has_succeeded {
+  if recording.outcome is :succeeded {
     if job.role is :before { @book.clear_false_starts() }
     @job = match job.role {
       :before => Job { ..next, role: :target }

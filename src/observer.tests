@@ -234,6 +234,13 @@ test "so could one that stood idle while the daemon was held up" {
   expect night.made.all(made => made.turning_time() >= longest_turn)
 }
 
+fn filed_in(attempt: observations.Attempt) -> List<(Role, Moment, Moment)> {
+  var filed: List<(Role, Moment, Moment)> = [(:before, attempt.before.start, attempt.before.end)]
+  if attempt.target is some(scan) { filed.push((:target, scan.start, scan.end)) }
+  for scan in attempt.after { filed.push((:after, scan.start, scan.end)) }
+  filed
+}
+
 type SaveSeconds = Int where 0 <= it <= 15
 
 test "whatever the commands do, the rules hold and every observation is finished" (
@@ -267,6 +274,14 @@ test "whatever the commands do, the rules hold and every observation is finished
   for id, observation in night.saved {
     expect observation == night.observer.book.observations[id]
     expect (observation.state() is :calibrated | :uncalibrated | :failed) != observation.is_canceled
+    for index, attempt in observation.attempts {
+      // The folder has the data of these recorders, after that of any first scans that failed.
+      in_folder = night.made.filter(made => made.step.id == id and made.step.attempt == index + 1)
+      from = in_folder.find_last_where(made => made.step.role is :before) else panic("it began")
+      expect filed_in(attempt)
+        == in_folder[from..].map(made => (made.step.role, made.step.scan.start, made.end))
+    }
+
     expect night.made.count(made => made.step.id == id and made.step.role is :target) <= 3
   }
 }
