@@ -49,6 +49,7 @@ pub fn Dish.new(mount: Mount, now: Moment) -> Dish {
 // Says that no turn begins before this, so the time until then doesn't count as turning time.
 pub fn Dish.hold_until(edit self, moment: Moment) {
   require @recording is none
+  claim @stance.free_at >= moment
 
   @stance.free_at = max(@stance.free_at, moment)
   if @stance.free_at - @on_source_at > max_idle { @stance.pointing = none }
@@ -74,6 +75,7 @@ pub fn Dish.begin_recording(edit self, scan: Scan) -> Bool {
 // Call this only once the recorder is gone. That may be well before or after the scan's end.
 pub fn Dish.end_recording(edit self, now: Moment) {
   claim @recording is none and @stance.free_at >= now
+  claim old @recording is some(scan) and @stance.pointing == scan.track.direction(@stance.free_at)
 
   scan = @recording else panic("nothing is being recorded")
   end = max(now, scan.start)

@@ -70,6 +70,15 @@ pub type Observer {
     filing.is_due(@book.observations[job.id].attempts, job.role, job.block.reference)
   }
 
+  // One that's canceled is neither planned nor carried on with.
+  claim if @plan is some(plan) {
+    every entry in plan.entries { not @book.observations[entry.id].is_canceled }
+  }
+
+  claim if @job is some(job) and job.interruption is none {
+    not @book.observations[job.id].is_canceled
+  }
+
   // A recorder keeps the dish and its slot until it has ended, and nothing else changes an attempt.
   claim (@dish.recording is not none) == (@running() is not none)
   claim every pub method except [command_ended] {
@@ -77,11 +86,23 @@ pub type Observer {
       and keeps_attempts(old @book, @book, none)
   }
 
+  // A turn that doesn't lead to its recording may have left the dish anywhere.
+  claim every pub method {
+    if old @has_left_source() and not @has_left_source() and @running() is none {
+      @dish.stance.pointing is none
+    }
+  }
+
 // How late a block may start. After that it's planned again.
 const max_lateness = 1m
 
 // An old plan is made again, since it may have left something out that now has room.
 const plan_lifetime = 1h
+
+// Whether a turn has begun, and its recording hasn't.
+spec fn Observer.has_left_source(self) -> Bool {
+  @job is some(job) and job.phase is :turning | :turned
+}
 
 // The id and the slot of the recorder that's running.
 spec fn Observer.running(self) -> (Int, Slot)? {
@@ -111,9 +132,9 @@ pub fn Observer.put(edit self, observation: Observation) {
     observation == Observation { ..known, is_canceled: true }
   }
 
+  if observation.is_canceled and @job?.id == observation.id { @interrupt("it was canceled") }
   @book.put(observation)
   @plan = none
-  if observation.is_canceled and @job?.id == observation.id { @interrupt("it was canceled") }
 }
 
 fn Observer.interrupt(edit self, reason: Str) {
@@ -169,6 +190,11 @@ pub fn Observer.next_action(edit self, now: Moment) -> Action {
   }
 
   claim if result is :record(step) | :turn(step, _) { @is_asked_for(step) }
+  claim if result is :record(step) | :turn(step, _) { not @book.observations[step.id].is_canceled }
+
+  // The time before a turn doesn't count toward it, and no recording starts without one.
+  claim if result is :turn(_, _) { @has_left_source() and @dish.stance.free_at >= now }
+  claim if result is :record(_) { old @job is some(job) and job.phase is :turned }
 
   // The step's own numbers, which name its folder, are where it will be filed.
   claim if result is :record(step) {
@@ -204,7 +230,7 @@ fn Observer.update(edit self, observation: Observation) {
 
 // The plan for what comes after the current job.
 fn Observer.current_plan(edit self, now: Moment) -> Plan {
-  claim every entry in result.entries { @book.has_block(@site, entry.id, entry.block) }
+  claim identical(@plan, some(result))
 
   if @plan is some(plan) and now < plan.stance.free_at + plan_lifetime { return plan }
 
@@ -339,6 +365,12 @@ pub fn Observer.command_ended(edit self, ending: Recording, now: Moment) {
     slot.has_gained(@site, Recording { ..ending, outcome }, was, @book.observations[id].attempts)
   }
 
+  // A job gets past its turn only if that succeeded, and the turning time counts from its real
+  // start.
+  claim if @job is some(job) and job.phase is :turned and job.interruption is none {
+    ending.outcome is :succeeded and @dish.stance.free_at >= ending.start
+  }
+
   job = copy @job else panic("every command belongs to a job")
   match job.phase {
     :turning => @turn_ended(job, ending, now)
@@ -371,6 +403,11 @@ fn Observer.turn_ended(edit self, job: Job, turn: Recording, now: Moment) {
 fn Observer.recording_ended(edit self, job: Job, recording: Recording, now: Moment) {
   proved require @job is none and @book.has_block(@site, job.id, job.block)
   proved require filing.is_due(@book.observations[job.id].attempts, job.role, job.block.reference)
+  proved require if job.interruption is none {
+    not @book.observations[job.id].is_canceled
+  } else {
+    recording.outcome is :stopped
+  }
 
   var observation = @observation(job.id)
   filing.file(edit observation.attempts, @site, job.role, job.block.reference, recording)
