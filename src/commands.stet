@@ -14,9 +14,11 @@ pub const check_interval = 1s
 // `seen` is the last time that the command wasn't known to have ended.
 data Running { start: Moment, seen: Moment }
 
+pub type StopTime = Duration where it >= 0s
+
 pub type Commands {
   folder: Path,
-  stop_time: Duration,
+  stop_time: StopTime,
   processes: Children<Int> = Children<Int>.new(0),
   running: Running? = none,
   // The end of a command for which no process was started.
@@ -25,7 +27,7 @@ pub type Commands {
 
 const only_key = 0
 
-pub fn Commands.new(folder: Path, stop_time: Duration) -> Commands {
+pub fn Commands.new(folder: Path, stop_time: StopTime) -> Commands {
   Commands { folder, stop_time }
 }
 
@@ -39,6 +41,22 @@ pub fn Commands.start_turn(edit self, command: CommandLine?, step: Step, deadlin
 }
 
 pub fn Commands.start_recording(edit self, step: Step) {
+  // It runs the step's own command, under the dish's lock, and not once the scan is over.
+  claim before Commands.spawn(_, command, _, given, _) {
+    command == step.command and identical(given, step)
+  }
+
+  claim before exec.start(_, _) {
+    io.File.lock returned _ and last Clock.now returned now and now <= step.scan.end
+  }
+
+  // SIGKILL is due by the end of the scan, which is as long as the source is known to be up.
+  claim before Children<Int>.add(_, _, _, timeout, stop) {
+    last Clock.now returned now
+      and stop.grace is some(grace)
+      and now + timeout <= step.scan.end - grace
+  }
+
   @start(step.command, step.role.name, step, step.scan.end - @stop_time)
 }
 
@@ -145,9 +163,11 @@ pub fn Commands.next_ending(edit self) -> Recording? {
   ending
 }
 
-fn outcome_of(result: exec.RunResult) -> Outcome {
-  match result.status {
-    :exited(0) => if result.complete { :succeeded } else { :left_processes }
+fn outcome_of(ended: exec.RunResult) -> Outcome {
+  claim (result is :succeeded) == (ended.status is :exited(0) and ended.complete)
+
+  match ended.status {
+    :exited(0) => if ended.complete { :succeeded } else { :left_processes }
     :exited(code) => :exited(code)
     :killed(signal) => :killed(signal)
     :timed_out => :overran

@@ -1,4 +1,5 @@
 import cli
+import exec
 import io
 import settings
 import system
@@ -12,8 +13,15 @@ import ./site { CommandLine, Name, Site, Source }
 import ./sky { Declination, RightAscension }
 
 // A recorder is started only on the observer's latest word, which is where the rules are kept.
-claim before commands.Commands.start_recording(_, _) {
-  last observer.Observer.next_action returned :record(_)
+claim before commands.Commands.start_recording(_, step) {
+  last observer.Observer.next_action returned :record(allowed) and identical(step, allowed)
+}
+
+claim never uses exec.start except [commands.Commands.start_recording, commands.Commands.start_turn]
+
+// The observer hears that a command has ended only when it has, and just how it did.
+claim before observer.Observer.command_ended(_, ending, _) {
+  last commands.Commands.next_ending returned seen and seen == ending
 }
 
 // Starts a radio telescope's recording commands when their targets are high enough.
