@@ -36,7 +36,11 @@ pub fn Archive.load(self) -> List<Observation> {
 
 // It survives a power cut once this returns.
 pub fn Archive.save(self, observation: Observation) {
-  claim if succeeds { io.save returned _ }
+  claim if succeeds {
+    any io.save(_, contents, is_durable) returned _ {
+      is_durable and contents == json.encode(observation) + "\n"
+    }
+  }
 
   io.save("{@folder}/observations/{observation.id}.json", json.encode(observation) + "\n")
 }

@@ -107,7 +107,30 @@ fn Daemon.answer_calls(edit self) {
 fn Daemon.answer(edit self, call: Call) -> Reply {
   // Nobody is told that an observation is accepted until it's safe on the disk.
   claim if succeeds and result is :accepted(accepted) {
-    any Archive.save(_, saved) returned _ { saved.id == accepted.id }
+    call.message is :submit(request)
+      and not (old @observer).book.observations.has(accepted.id)
+      and any Archive.save(_, saved) returned _ {
+        saved.id == accepted.id
+          and saved.request == request
+          and @observer.book.observations.get(accepted.id) == saved
+      }
+  }
+
+  // Nor that it's canceled.
+  claim if succeeds and result is :canceled(canceled) {
+    any Archive.save(_, saved) returned _ {
+      saved.id == canceled.id
+        and saved.is_canceled
+        and @observer.book.observations.get(canceled.id) == saved
+    }
+  }
+
+  claim if call.message is :status {
+    succeeds and result is :observations(status) and reports.is_status(@observer, status)
+  }
+
+  claim if succeeds and call.message is :show(asked) {
+    result is :observation(shown) and reports.is_report(@observer, asked.id, shown)
   }
 
   match call.message {

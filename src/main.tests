@@ -274,6 +274,34 @@ test "an observation's history says which attempt is calibrated" {
   })
 }
 
+test "data whose second scans failed is shown as uncalibrated, with each scan in its place" {
+  with_daemon(_ => {
+    _ = submit()
+    for before in [1, 9] {
+      // The first scan has started, and both tries at the second will fail.
+      _ = scan_start(before)
+      for code in [4, 5] { Exec.register_once("scan", Script { code }) }
+    }
+
+    wait(2m)
+    expect status_of(1).starts_with("1 Vela uncalibrated 2")
+    lines = run_command("show 1").stdout.lines().map(line => copy line)
+    expect lines[0].ends_with("is uncalibrated") and lines[1].starts_with("Last setback")
+    expect lines.size == 3 + 8
+    for index, line in lines[3..] {
+      (scan, source, length, outcome) = [
+        ("before", "nearby", 5s, "succeeded"),
+        ("target", "Vela", 20s, "succeeded"),
+        ("after", "nearby", 0s, "exited with code 4"),
+        ("after", "nearby", 0s, "exited with code 5"),
+      ][index % 4]
+      start = scan_start(index * 2 + 1).round_down(1s)
+      times = "{time.format(start)} {time.format(start + length)}"
+      expect line.words().list().join(" ") == "{index / 4 + 1} {scan} {source} {times} {outcome}"
+    }
+  })
+}
+
 test "an observation that's canceled at any point gives up the dish, and isn't run again" {
   with_daemon(_ => {
     _ = submit()

@@ -156,7 +156,19 @@ pub fn Observer.close(edit self) {
 
 pub fn Observer.is_closed(self) -> Bool { @is_closing and @job is none and @unsaved.is_empty() }
 
+// Only the observation that has the dish is `running`. Any other has the state that its attempts
+// give.
+pub spec fn Observer.is_state_of(self, observation: Observation, state: State) -> Bool {
+  if @job is some(job) and job.id == observation.id {
+    state is :running
+  } else {
+    state == observation.state()
+  }
+}
+
 pub fn Observer.state_of(self, observation: Observation) -> State {
+  claim @is_state_of(observation, result)
+
   if @job?.id == observation.id { :running } else { observation.state() }
 }
 
