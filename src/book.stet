@@ -106,7 +106,7 @@ pub spec fn Book.has_block(self, site: Site, id: Int, block: Block) -> Bool {
 }
 
 pub fn Book.candidates(self, site: Site, now: Moment) -> List<Candidate> {
-  claim every candidate in result { @wants(site, candidate) }
+  claim every candidate in result { @wants(site, candidate) and candidate.track.date == now }
   claim every id, observation in @observations {
     if observation.state() is :waiting {
       any candidate in result { candidate.id == id }

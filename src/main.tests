@@ -31,8 +31,10 @@ fn start_daemon() -> HostProcess {
   process
 }
 
-fn with_daemon(scene: fn(HostProcess)) {
-  files: List<(Str, [u8])> = [("site.json", site_file)]
+fn with_daemon(scene: fn(HostProcess)) { with_site(site_file, scene) }
+
+fn with_site(site_text: Str, scene: fn(HostProcess)) {
+  files: List<(Str, [u8])> = [("site.json", site_text)]
   scenarios.run(
     main,
     autostart: false,
@@ -140,11 +142,28 @@ test "the daemon won't start beside another, or on a bad file" {
   })
 }
 
+test "nor on an observation's file under another's name, which the next request would replace" {
+  with_daemon(first => {
+    _ = submit()
+    first.signal(:kill)
+    write_file(
+      "kept/observations/2.json",
+      read_file("kept/observations/1.json") else panic("it was accepted"),
+    )
+    expect run_command("serve --site site.json --data kept").stderr.contains("has another's id")
+  })
+}
+
 fn programs_started() -> Text { Exec.calls.map(call => call[0]).join(" ") }
 
 fn variable(call: Int, name: Str) -> Text {
   setting = Exec.start_settings[call].settings.first_where(each => each.name == name)
   "{(setting else panic("it isn't set")).value}"
+}
+
+// A source moves by up to a quarter of a degree in a minute.
+fn is_about(text: Str, degrees: F64) -> Bool {
+  text.to_float() is some(found) and (found - degrees).abs() <= 0.25
 }
 
 test "an observation is run between two reference scans" {
@@ -157,6 +176,25 @@ test "an observation is run between two reference scans" {
     expect variable(1, "STARTIME_NAME") == "nearby" and variable(3, "STARTIME_DEC") == "-45:10:35"
     expect variable(3, "STARTIME_SECONDS") == "20" and variable(5, "STARTIME_SCAN") == "after"
     expect read_file("kept/recordings/1-1/target.log") == "recording\n"
+  })
+}
+
+test "each command is told its own source, and where that is" {
+  with_daemon(_ => {
+    _ = submit()
+    wait(1m)
+    for call in 0..6 {
+      // The directions at 09:00 were worked out with the astronomy in test/full_queue.py.
+      (ra, dec, azimuth, elevation) = if call / 2 == 1 {
+        ("08:35:20.6", "-45:10:35", 123.02, 52.24)
+      } else {
+        ("08:00:00", "-50:00:00", 132.95, 57.34)
+      }
+
+      expect variable(call, "STARTIME_RA") == ra and variable(call, "STARTIME_DEC") == dec
+      expect is_about(variable(call, "STARTIME_AZIMUTH"), azimuth)
+      expect is_about(variable(call, "STARTIME_ELEVATION"), elevation)
+    }
   })
 }
 
@@ -220,6 +258,20 @@ test "a stubborn recorder is killed by the end of its scan, even if it's cancele
   })
 }
 
+test "a turn that hangs is stopped once it would break the gap" {
+  with_daemon(_ => {
+    _ = submit()
+    first_end = scan_start(1) + 5s
+    Exec.register_once("turn", Script { steps: [:sleep(24h)] })
+    wait_until(first_end + 29s)
+    expect Exec.signals.is_empty()
+    wait_until(first_end + 31s)
+    expect Exec.signals.has(:term)
+    wait(2m)
+    expect status_of(1) == "1 Vela calibrated 2 the turn to the target's recording ran out of time"
+  })
+}
+
 test "a recorder that's missing fails only its own observation" {
   with_daemon(_ => {
     Exec.only_scripts = true
@@ -232,13 +284,17 @@ test "a recorder that's missing fails only its own observation" {
 }
 
 test "nothing starts while another process has the dish" {
-  with_daemon(_ => {
+  without_turns = site_file.replace(`"turn_command": ["turn"],`, "")
+  with_site(each(site_file, without_turns), _ => {
     scenarios.main_host().run_function(() => {
       _lock = io.lock("kept/dish.lock") catch e { panic("{e}") }
       _ = submit()
       wait(1m)
       expect programs_started() == ""
         and status_of(1).ends_with("another process still has the dish")
+
+      // That process may be recording, so even the turning time has to wait for the lock.
+      expect status_of(1).contains("the turn to")
     })
 
     wait(2m)
@@ -398,11 +454,26 @@ test "a recorder that a stuck disk holds up isn't started once its scan is over"
   })
 }
 
+test "a gap counts from a recorder's real end, even if the daemon is stuck on a disk just then" {
+  with_daemon(_ => {
+    _ = submit()
+    wait_until(scan_start(3) + 10s)
+    set_disk_fault(:stalled("kept/observations"))
+    _ = start_command("submit {vela} --duration 20s -- record")
+    wait(50s)
+    set_disk_fault(:ok)
+    wait(2s)
+
+    // The attempt is over, and the dish is already turning for the next.
+    expect status_of(1) == "1 Vela running 1 the second reference scan couldn't start in time"
+  })
+}
+
 test "a jump of the clock spoils the attempt that it falls in" {
   with_daemon(_ => {
     _ = submit()
     wait(each(18s, 30s, 42s))
-    move_clock(each(-1h, 1s, 1h))
+    move_clock(each(-1h, -300ms, 300ms, 1s, 1h))
     wait(80s)
     expect status_of(1) == "1 Vela calibrated 2 the clock jumped"
   })

@@ -160,6 +160,31 @@ test "so does one that the dish keeps failing to turn for" {
   expect night.story() == "2:before 2:target 2:after 1:before 1:target 1:after"
 }
 
+test "one that was sent to the back gets its place again once a first scan succeeds" {
+  var night = night_with([early(), position(7 * 60, -45), vela], [:breaks, :breaks, :breaks])
+  night.run_for(3h)
+  expect night.made.filter(made => made.step.role is :target).map(made => made.step.id) == [2, 1, 3]
+}
+
+test "a failed turn rests the whole dish" {
+  var night = night_with([early(), vela], site: Site { ..parkes_site(), retry_seconds: 1800 })
+  began = night.now
+  night.turns = [:breaks]
+  night.run_for(3h)
+  expect night.made[0].turn.began >= began + 30m
+}
+
+test "a clock that's set back doesn't prolong a hold" {
+  site = Site { ..parkes_site(), retry_seconds: 1800 }
+  var night = night_with([position(0, -90)], [:breaks], site)
+  night.run_for(15m)
+  expect night.story() == "1:before"
+  night.now -= 48h
+  night.observer.clock_jumped()
+  night.run_for(3h)
+  expect night.saved[1].state() == :calibrated
+}
+
 test "a failed second scan is tried again while the gap allows" {
   var night = night_with([vela], [:works, :works, :breaks])
   night.run_for(2h)
@@ -232,6 +257,7 @@ test "so could one that stood idle while the daemon was held up" {
   night.run_for(3h)
   expect night.story() == "2:before 2:target 2:after 1:before 1:target 1:after"
   expect night.made.all(made => made.turning_time() >= longest_turn)
+  expect night.saved.all((_, observation) => observation.last_setback is none)
 }
 
 fn filed_in(attempt: observations.Attempt) -> List<(Role, Moment, Moment)> {
