@@ -93,6 +93,13 @@ pub type Observer {
     }
   }
 
+  // Only the end of its command finishes a turn, and its turning time is never cut short afterward.
+  claim every pub method except [command_ended] {
+    if @has_turned() {
+      old @has_turned() and @dish.stance.free_at >= old @dish.stance.free_at
+    }
+  }
+
 // How late a block may start. After that it's planned again.
 const max_lateness = 1m
 
@@ -102,6 +109,11 @@ const plan_lifetime = 1h
 // Whether a turn has begun, and its recording hasn't.
 spec fn Observer.has_left_source(self) -> Bool {
   @job is some(job) and job.phase is :turning | :turned
+}
+
+// Whether a turn has succeeded, and its recording is still wanted.
+spec fn Observer.has_turned(self) -> Bool {
+  @job is some(job) and job.phase is :turned and job.interruption is none
 }
 
 // The id and the slot of the recorder that's running.
@@ -206,7 +218,7 @@ pub fn Observer.next_action(edit self, now: Moment) -> Action {
 
   // The time before a turn doesn't count toward it, and no recording starts without one.
   claim if result is :turn(_, _) { @has_left_source() and @dish.stance.free_at >= now }
-  claim if result is :record(_) { old @job is some(job) and job.phase is :turned }
+  claim if result is :record(_) { old @has_turned() }
 
   // The step's own numbers, which name its folder, are where it will be filed.
   claim if result is :record(step) {
@@ -379,7 +391,7 @@ pub fn Observer.command_ended(edit self, ending: Recording, now: Moment) {
 
   // A job gets past its turn only if that succeeded, and the turning time counts from its real
   // start.
-  claim if @job is some(job) and job.phase is :turned and job.interruption is none {
+  claim if @has_turned() {
     ending.outcome is :succeeded and @dish.stance.free_at >= ending.start
   }
 
