@@ -7,7 +7,7 @@
 - **Whose rights does a recording command have?** The daemon's. So everyone who may use the socket is trusted with that account, and may cancel anyone's observation.
 
 ## Rules that must always hold
-1. An observation is scheduled, and a recording is started, only if its source stays above the limit throughout.
+1. An observation is scheduled, and a recording is started, only if its source stays above the limit throughout. That includes the time to stop a recorder that overruns.
 2. Two recordings never overlap, even across a crash of the daemon.
 3. The dish always gets its turning time between two recordings.
 4. Data counts as calibrated only when both of its reference scans succeeded within the allowed gap.

@@ -60,11 +60,13 @@ Send one line of JSON, and read one back. The `type` is `submit`, `status`, `pla
 
 ## What's proved
 
-- **Above the limit.** Every scan, planned or started, lies wholly between a rising of its source and the next setting, overrun included. That's checked whenever a scan is made, and the check is proved to leave out no moment. Working out the risings, settings and directions is only tested, against published examples and a second method.
-- **No overlap, and time to turn.** No plan has two scans that overlap, or too little time between them for both drives and for settling. Whatever the plan says, a recorder is started only once the last is known to have ended and that time has passed. Noticing that a recorder has ended, and killing one that overruns, are only tested, and so is starting afresh after a restart or a jump of the clock. Each command also holds a kernel lock, which is checked at every start.
-- **Calibration.** Data is called calibrated exactly when its recording and both reference scans of the same attempt succeeded, with each gap within the limit. Taking down their times and outcomes is only tested.
-- **Saving.** An observation is reported as accepted only after it has been saved, and its JSON reads back unchanged.
+- **Above the limit.** Every scan, planned or started, lies wholly between a rising of its source and the next setting, with the time to overrun and to be stopped included. That's checked whenever a scan is made, and the check is proved to leave out no moment. The source is the one that's recorded, as seen from the site file's place. A recorder is launched only if the clock, read just before, isn't past its scan, and its SIGKILL is set for the scan's end at the latest. Working out the risings, settings and directions from a position is only tested, against published examples and a second method.
+- **What was asked for.** A planned block has its request's target and length, between two scans of one of the site's reference sources, and keeps both gaps if its recorders keep good time. Each recorder is given the source, length and command of its request, or the site's for a reference scan. Turning those into its arguments, variables and folder is only tested, and so are the times that `plan` prints. No command starts for a canceled observation.
+- **No overlap, and time to turn.** No plan has two scans that overlap, or too little time between them for both drives and for settling, at the site file's rates. Whatever the plan says, a recorder is started only once the last is known to have ended, a turn of its own has succeeded, and that time has passed since the turn began. After a turn that didn't lead to its recording, the next has time to come from anywhere above the horizon. Noticing that a command has ended, and killing one that overruns, are only tested, and so is starting afresh after a restart, an idle spell or a jump of the clock. Each command also holds a kernel lock, which is checked at every start.
+- **Calibration.** An attempt is calibrated exactly when its recording and both of its reference scans succeeded, with each gap within the limit. Each recording is filed under the observation, attempt and scan that it was started for, and is never changed afterward. A first scan that failed isn't filed. The daemon's replies to `status` and `show` have the state that follows from those, or `running` for the observation that has the dish. Measuring a command's times, sending the replies and printing them are only tested.
+- **Order.** Within a plan, targets are given their times in the order that their passes end, apart from those that keep failing to start, and none is moved for a later one. That each gets the earliest time that's left, or any time at all, is only tested.
+- **Saving.** An observation is reported as accepted or canceled only after that has been saved, and its JSON reads back unchanged. A new one never takes another's id, and a running daemon forgets none. Finding and loading the files at a restart is only tested, and so is saving each scan's result.
 
-The rest is only tested: that observations get planned and run at all, their order, retries, canceling, and the socket. The tests use simulated time with kills, power cuts and disk faults, and the scripts in test/ use real processes and a full queue.
+The proofs cover calls that return, so they don't rule out a panic. The rest is only tested: that observations get planned and run at all, retries, stopping a canceled recorder, reading the clock, and the socket. The tests use simulated time with kills, power cuts, and disks that fail or hang, and the scripts in test/ use real processes and a full queue.
 
-The daemon enforces deadlines itself, so while it's suspended or stuck on a disk, a recorder can overrun. The next one still waits for it. Nothing here replaces the dish's own limit switches.
+The daemon enforces deadlines itself, so while it's suspended or stuck on a disk, a recorder can overrun. The next one still waits for it, and a recorder that ends meanwhile is taken to have ended within a second of when it was last seen. Nothing here replaces the dish's own limit switches.
