@@ -1,5 +1,5 @@
 import ./samples { DecDegrees, RaMinutes, moment, parkes, parkes_site, position, request_for, vela }
-import ./sky { Position }
+import ./sky { Place, Position }
 
 // What one command does.
 type Behavior = works | breaks | ends_early | is_slow | hangs | is_canceled
@@ -34,11 +34,9 @@ fn night_with(
   night
 }
 
-fn Night.submit(edit self, target: Position) {
-  observation = @observer.book.draft(@observer.site, request_for(target, 600), 0, @now) catch _ {
-    return
-  }
-
+fn Night.submit(edit self, target: Position, seconds: Seconds = 600) {
+  request = request_for(target, seconds)
+  observation = @observer.book.draft(@observer.site, request, 0, @now) catch _ { return }
   @saved[observation.id] = observation
   @observer.put(observation)
 }
@@ -205,6 +203,24 @@ test "the second scan follows a target that ended early" {
   var night = night_with([vela], [:works, :ends_early])
   night.run_for(2h)
   expect night.saved[1].attempts.size == 1 and night.saved[1].state() == :calibrated
+}
+
+test "an observation that lasts until its reference source rises again is calibrated" {
+  var night = night_with([])
+  night.now = moment("2027-01-07T20:04:00Z")
+  night.submit(position(114, -88), 51_102)
+  night.run_for(120h)
+  expect night.story() == "1:before 1:target 1:after" and night.saved[1].state() == :calibrated
+}
+
+test "so is one that begins overhead, where a moment changes the turn by minutes" {
+  place = Place { ..parkes, elevation_limit: 25.0 }
+  site = Site { ..parkes_site(), place, allowed_gap_seconds: 302, overrun_seconds: 108 }
+  var night = night_with([], site: site)
+  night.now = moment("2027-01-07T16:24:00Z")
+  night.submit(position(673, -33), 4752)
+  night.run_for(48h)
+  expect night.story() == "1:before 1:target 1:after" and night.saved[1].state() == :calibrated
 }
 
 test "a block whose time has gone by is planned again" {
