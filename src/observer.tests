@@ -1,3 +1,4 @@
+import random
 import ./samples { DecDegrees, RaMinutes, moment, parkes, parkes_site, position, request_for, vela }
 import ./sky { Place, Position }
 
@@ -325,5 +326,35 @@ test "whatever the commands do, the rules hold and every observation is finished
     }
 
     expect night.made.count(made => made.step.id == id and made.step.role is :target) <= 3
+  }
+}
+
+// Somewhere like Parkes, with limits of its own.
+fn draw_site(edit rng: random.Rng) -> Site {
+  Site {
+    ..parkes_site(),
+    place: Place { ..parkes, elevation_limit: F64(5 + rng.below(30)) },
+    allowed_gap_seconds: 140 + rng.below(700),
+    overrun_seconds: 1 + rng.below(120),
+  }
+}
+
+// The cases come from a seed, since generated numbers are mostly small, and these need every size.
+test "if every command keeps good time, whatever is accepted is calibrated at its first try" (
+  seed: u32,
+) {
+  var rng = random.new(seed)
+  for _ in 0..5 {
+    var night = night_with([], site: draw_site(edit rng))
+    night.now += 1m * rng.below(1440)
+    for _ in 0..=rng.below(4) {
+      longest = if rng.below(3) == 0 { 3600 } else { 86_400 }
+      night.submit(position(rng.below(1440), rng.below(100) - 90), 1 + rng.below(longest))
+    }
+
+    night.run_for(48h * (1 + night.saved.size))
+    for _, observation in night.saved {
+      expect observation.last_setback is none and observation.state() == :calibrated
+    }
   }
 }
