@@ -20,6 +20,7 @@
 - Targets that set together go in the order they were submitted. One that never sets gets the time that the others leave.
 - The plan covers each target's current or next pass, and the one after. What has no room there keeps waiting.
 - Each observation has two scans of its own, of the one reference source that lets it finish soonest.
+- An observation is planned only where, if its recorders keep good time, each gap has `overrun_seconds + stop_seconds` to spare.
 - After a start, an idle spell, or a turn that failed or was given up, the dish could be anywhere, so it's given time for the longest turn. That includes a daemon that's held up for over 10 seconds between a scan and the next turn.
 - A request is refused if it couldn't be observed even on an empty dish, or if 1,000 are waiting. It may last from 1 second to 24 hours, and its message may have 64 KiB.
 - A command's program has to be an absolute path or a name in the daemon's PATH. There's no shell.

@@ -61,7 +61,7 @@ Send one line of JSON, and read one back. The `type` is `submit`, `status`, `pla
 ## What's proved
 
 - **Above the limit.** Every scan, planned or started, lies wholly between a rising of its source and the next setting, with the time to overrun and to be stopped included. That's checked whenever a scan is made, and the check is proved to leave out no moment. The source is the one that's recorded, as seen from the site file's place. A recorder is launched only if the clock, read just before, isn't past its scan, and its SIGKILL is set for the scan's end at the latest. Working out the risings, settings and directions from a position is only tested, against published examples and a second method.
-- **What was asked for.** A planned block has its request's target and length, between two scans of one of the site's reference sources, and keeps both gaps if its recorders keep good time. Each recorder is given the source, length and command of its request, or the site's for a reference scan. Turning those into its arguments, variables and folder is only tested, and so are the times that `plan` prints. No command starts for a canceled observation.
+- **What was asked for.** A planned block has its request's target and length, between two scans of one of the site's reference sources, and its planned times keep both gaps. Scans move up when recorders keep good time, and that the gaps are kept then is only tested. Each recorder is given the source, length and command of its request, or the site's for a reference scan. Turning those into its arguments, variables and folder is only tested, and so are the times that `plan` prints. No command starts for a canceled observation.
 - **No overlap, and time to turn.** No plan has two scans that overlap, or too little time between them for both drives and for settling, at the site file's rates. Whatever the plan says, a recorder is started only once the last is known to have ended, a turn of its own has succeeded, and that time has passed since the turn began. After a turn that didn't lead to its recording, the next has time to come from anywhere above the horizon. Noticing that a command has ended, and killing one that overruns, are only tested, and so is starting afresh after a restart, an idle spell or a jump of the clock. Each command also holds a kernel lock, which is checked at every start.
 - **Calibration.** An attempt is calibrated exactly when its recording and both of its reference scans succeeded, with each gap within the limit. Each recording is filed under the observation, attempt and scan that it was started for, and is never changed afterward. A first scan that failed isn't filed. The daemon's replies to `status` and `show` have the state that follows from those, or `running` for the observation that has the dish. Measuring a command's times, sending the replies and printing them are only tested.
 - **Order.** Within a plan, targets are given their times in the order that their passes end, apart from those that keep failing to start, and none is moved for a later one. That each gets the earliest time that's left, or any time at all, is only tested.

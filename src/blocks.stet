@@ -112,7 +112,8 @@ fn Fitter.fit_with(
     // A recorder that keeps good time ends before its scan does, and its gap begins then.
     first_gap = target.start - (before.start + 1s * @site.reference_seconds)
     second_gap = after.start - (target.start + 1s * seconds)
-    excess = max(first_gap, second_gap) - @site.allowed_gap()
+    needed_gap = try @gap_in_good_time(before, track, seconds)
+    excess = max(max(first_gap, second_gap), needed_gap) - @site.allowed_gap()
     if excess > 0s {
       start = before.start + max(excess, search_step)
       continue
@@ -124,4 +125,18 @@ fn Fitter.fit_with(
 
     return Block { reference: reference.source, before, target, after }
   }
+}
+
+// The gap that a block needs if its recorders keep good time. Each scan then moves up, but no
+// rising does, so the dish may wait longer than was planned, and it turns from other directions.
+// This leaves as much time to spare as a scan has, since no recorder is exact.
+fn Fitter.gap_in_good_time(self, before: Scan, track: Track, seconds: Seconds) -> Duration? {
+  length = @site.scan_length(seconds)
+  off_reference = before.stance_at(before.start + 1s * @site.reference_seconds)
+  target = try @mount.first_scan(off_reference, track, length, before.start)
+  off_target = target.stance_at(target.start + 1s * seconds)
+  after = try @mount.first_scan(off_target, before.track, before.end - before.start, target.start)
+
+  spare = length - 1s * seconds
+  max(target.start - off_reference.free_at, after.start - off_target.free_at) + spare
 }

@@ -41,6 +41,11 @@ pub proof fn never_below_the_limit(scan: Scan, at: Moment) {
 
 pub fn Scan.stance_after(self) -> Stance { Stance { free_at: @end, pointing: @last } }
 
+// Where the dish is left if the recorder ends at this moment.
+pub fn Scan.stance_at(self, end: Moment) -> Stance {
+  Stance { free_at: end, pointing: @track.direction(end) }
+}
+
 // Whether both drives can get from one direction to the other in this many seconds.
 spec fn Mount.can_reach(self, from: Direction, to: Direction, seconds: Int) -> Bool {
   clockwise = (to.azimuth - from.azimuth).floor_mod(360_000)
