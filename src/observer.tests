@@ -224,6 +224,16 @@ test "so is one that begins overhead, where a moment changes the turn by minutes
   expect night.story() == "1:before 1:target 1:after" and night.saved[1].state() == :calibrated
 }
 
+test "an observation that only fits for a few seconds each day is still made" {
+  place = Place { ..parkes, elevation_limit: 15.0 }
+  site = Site { ..parkes_site(), place, allowed_gap_seconds: 188, overrun_seconds: 81 }
+  var night = night_with([], site: site)
+  night.now = moment("2027-01-08T07:41:00Z")
+  night.submit(position(21 * 60 + 16, -34), 3366)
+  night.run_for(30h)
+  expect night.saved[1].state() == :calibrated
+}
+
 test "a block whose time has gone by is planned again" {
   var night = night_with([position(14 * 60, -45)])
   night.run_for(1m)

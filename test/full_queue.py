@@ -100,5 +100,31 @@ def fill(folder, longest):
     daemon.stop()
 
 
+def survey_one_field(folder):
+    """With a short gap, these only fit for part of each day, so most look for room in vain."""
+    site = {**SITE, "allowed_gap_seconds": 120}
+    daemon = Daemon(folder, site)
+    target = {"name": "survey", "ra": "06:00:00", "dec": "-88:00:00"}
+    assert daemon.call("submit", target=target, seconds=600, command=["true"])["id"] == 1
+    daemon.stop()
+
+    first = json.loads(daemon.read("observations/1.json"))
+    for id in range(2, 1001):
+        with open(f"{folder}/observations/{id}.json", "w") as file:
+            json.dump({**first, "id": id}, file)
+
+    daemon = Daemon(folder, site)
+    daemon.call("status")
+    began = time.monotonic()
+    for id in range(996, 1001):
+        daemon.call("cancel", id=id)
+        plan = daemon.call("plan")
+    each = (time.monotonic() - began) / 5
+    print(f"one field: planned {len(plan['blocks'])} in {each:.3f} s")
+    assert each < 1 and len(plan["blocks"]) >= 10
+    daemon.stop()
+
+
 fill("short", 60)
 fill("long", 4 * 3600)
+survey_one_field("field")
