@@ -1,3 +1,4 @@
+import random
 import ./samples { DecDegrees, RaMinutes, moment, parkes, parkes_site, position, source_at, vela }
 import ./sky { Position }
 
@@ -71,5 +72,56 @@ test "a block keeps both gaps, and its sources stay above the limit" (
       at = scan.start + (scan.end - scan.start) * part / 20
       expect scan.track.direction(at).elevation > 30_250
     }
+  }
+}
+
+// Plays a block from one start, with each recorder ending this late. Returns its last scan, or none
+// if the dish would be between two scans for longer than `most`.
+fn play(
+  site: Site,
+  tracks: [(Track, Seconds)],
+  start: Moment,
+  late: Duration,
+  most: Duration,
+) -> Scan? {
+  var stance = Stance { free_at: start - site.mount().longest_turn() }
+  var last: Scan? = none
+  for (track, seconds) in tracks {
+    scan = try site.mount().first_scan(stance, track, site.scan_length(seconds), start)
+    if last is not none and scan.start - stance.free_at > most { return none }
+    end = scan.start + 1s * seconds + late
+    stance = Stance { free_at: end, pointing: track.direction(end) }
+    last = scan
+  }
+
+  last
+}
+
+test "the search finds a block that ends as soon as any that's found by trying every start" (
+  seed: u32,
+) {
+  var rng = random.new(seed)
+  now = moment("2027-01-07T00:00:00Z") + 1m * rng.below(1440)
+  (ra, dec) = (rng.below(1440), -rng.below(90))
+  reference = position(ra + rng.below(240) - 120, -rng.below(90))
+  site = Site { ..with_one_reference(reference), allowed_gap_seconds: 40 + rng.below(200) }
+  seconds = 1 + rng.below(3600)
+  found = fit_from(site, now, position(ra, dec), seconds)
+
+  around = (Track.new(parkes, reference, now), site.reference_seconds)
+  tracks = [around, (Track.new(parkes, position(ra, dec), now), seconds), around]
+
+  // Turns are rounded to seconds, so this only counts a start that has one more to spare.
+  most = site.allowed_gap() - 15s - 1s
+  for offset in 0..86_400 by 20 {
+    start = now + site.mount().longest_turn() + 1s * offset
+    last = play(site, tracks, start, 15s, most) else continue
+    if play(site, tracks, start, 0s, most) is none { continue }
+
+    // One that's timed for its target's rising goes by the turn as it was a few minutes before.
+    block = found else panic("a block was passed over")
+    is_rising = not block.target.track.is_up_throughout(block.target.start - 10s, block.target.end)
+    expect block.after.end <= last.end + if is_rising { 10s } else { 2s }
+    return
   }
 }
