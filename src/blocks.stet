@@ -21,8 +21,8 @@ pub type Fitter { pub readonly site: Site, pub readonly mount: Mount, references
   claim @site.has_mount(@mount)
   claim every reference in @references { reference.is_at(@site) }
 
-// If a turn is too long for the allowed gap, the search moves on by at least this much.
-const search_step = 1m
+// If a gap is too long, the search moves on by at least this much.
+const search_step = 1s
 
 pub fn Fitter.new(site: Site, date: Moment) -> Fitter {
   claim identical(result.site, site)
@@ -109,13 +109,11 @@ fn Fitter.fit_with(
 
     after = try @mount.first_scan(target.stance_after(), reference.track, reference_length, start)
 
-    // A recorder that keeps good time ends before its scan does, and its gap begins then.
-    first_gap = target.start - (before.start + 1s * @site.reference_seconds)
-    second_gap = after.start - (target.start + 1s * seconds)
-    needed_gap = try @gap_in_good_time(before, track, seconds)
-    excess = max(max(first_gap, second_gap), needed_gap) - @site.allowed_gap()
-    if excess > 0s {
-      start = before.start + max(excess, search_step)
+    delay = @delay_for(before, target)
+      else @delay_for(target, after)
+      else @delay_in_good_time(before, target)
+    if delay is some(needed) {
+      start = before.start + needed
       continue
     }
 
@@ -127,16 +125,30 @@ fn Fitter.fit_with(
   }
 }
 
-// The gap that a block needs if its recorders keep good time. Each scan then moves up, but no
-// rising does, so the dish may wait longer than was planned, and it turns from other directions.
-// This leaves as much time to spare as a scan has, since no recorder is exact.
-fn Fitter.gap_in_good_time(self, before: Scan, track: Track, seconds: Seconds) -> Duration? {
-  length = @site.scan_length(seconds)
-  off_reference = before.stance_at(before.start + 1s * @site.reference_seconds)
-  target = try @mount.first_scan(off_reference, track, length, before.start)
-  off_target = target.stance_at(target.start + 1s * seconds)
-  after = try @mount.first_scan(off_target, before.track, before.end - before.start, target.start)
+// Returns none if one scan follows another within the gap. Otherwise it returns how much later they
+// would have to be, at the least, for the next source to have risen and be near enough.
+fn Fitter.delay_for(self, last: Scan, next: Scan) -> Duration? {
+  claim (result is none) == (next.start - last.end <= @site.longest_pause())
 
-  spare = length - 1s * seconds
-  max(target.start - off_reference.free_at, after.start - off_target.free_at) + spare
+  pause = @site.longest_pause()
+  due = last.end + pause
+  if next.start <= due { return none }
+
+  window = next.track.next_window(due, next.end - next.start) else panic("the scan is in one")
+  max(max(window.start - due, @mount.time_to_come_within(last, next.track, pause)), search_step)
+}
+
+// The same for both gaps, if the recorders keep good time. Each scan then moves up, but no rising
+// does, so the dish may wait longer than was planned, and it turns from other directions.
+fn Fitter.delay_in_good_time(self, before: Scan, target: Scan) -> Duration? {
+  first = before.cut_by(@site.spare_time())
+  moved_up = @next_like(target, first)
+  recorded = moved_up.cut_by(@site.spare_time())
+  @delay_for(first, moved_up) else @delay_for(recorded, @next_like(before, recorded))
+}
+
+// The first scan after `last` that has this one's source and length.
+fn Fitter.next_like(self, scan: Scan, last: Scan) -> Scan {
+  @mount.first_scan(last.stance_after(), scan.track, scan.end - scan.start, last.end)
+    else panic("the source is up for that long every day")
 }

@@ -41,9 +41,9 @@ pub proof fn never_below_the_limit(scan: Scan, at: Moment) {
 
 pub fn Scan.stance_after(self) -> Stance { Stance { free_at: @end, pointing: @last } }
 
-// Where the dish is left if the recorder ends at this moment.
-pub fn Scan.stance_at(self, end: Moment) -> Stance {
-  Stance { free_at: end, pointing: @track.direction(end) }
+// What's left of a scan if its recorder ends this much earlier.
+pub fn Scan.cut_by(self, time: Duration) -> Scan {
+  Scan.of(@track, @start, @end - time) else panic("some of it is left")
 }
 
 // Whether both drives can get from one direction to the other in this many seconds.
@@ -68,8 +68,28 @@ pub fn Mount.turn_time(self, from: Direction?, to: Direction) -> Duration {
   }
 
   known = from else return @longest_turn()
-  apart = (to.azimuth - known.azimuth).abs()
-  @time_to_move(min(apart, 360_000 - apart), (to.elevation - known.elevation).abs())
+  @time_to_move(azimuth_between(known, to), (to.elevation - known.elevation).abs())
+}
+
+fn azimuth_between(from: Direction, to: Direction) -> Int {
+  apart = (to.azimuth - from.azimuth).abs()
+  min(apart, 360_000 - apart)
+}
+
+// Returns how long the sky needs, at the least, before the dish could turn from the end of a scan
+// to another source in this time.
+pub fn Mount.time_to_come_within(self, scan: Scan, other: Track, turn: Duration) -> Duration {
+  (from, to) = (scan.last, other.direction(scan.end + turn))
+  seconds = (turn - @settle).seconds()
+  azimuth = F64(max(azimuth_between(from, to) - seconds * @azimuth_rate / 60, 0))
+  elevation = F64(max((to.elevation - from.elevation).abs() - seconds * @elevation_rate / 60, 0))
+
+  // One source or the other has to cover its share of what's too far.
+  share = scan.track.speed() / (scan.track.speed() + other.speed())
+  min(
+    scan.track.time_to_move(from, azimuth * share, elevation * share),
+    other.time_to_move(to, azimuth * (1.0 - share), elevation * (1.0 - share)),
+  )
 }
 
 pub fn Mount.longest_turn(self) -> Duration { @time_to_move(180_000, 90_000) }

@@ -94,6 +94,13 @@ pub fn Site.allowed_gap(self) -> Duration { 1s * @allowed_gap_seconds }
 // How long a command has between SIGTERM and SIGKILL.
 pub fn Site.stop_time(self) -> Duration { 1s * @stop_seconds }
 
+// How much longer a scan is than its recording.
+pub fn Site.spare_time(self) -> Duration { 1s * @overrun_seconds + @stop_time() }
+
+// The most that may be planned between two scans of a block. The gap can be longer by the spare
+// time, since it begins when the recorder ends.
+pub fn Site.longest_pause(self) -> Duration { @allowed_gap() - @spare_time() }
+
 // Whether a scan is of this source, and lasts for a recording, its overrun and the time to stop it.
 pub spec fn Site.is_scan_of(self, scan: Scan, source: Source, seconds: Seconds) -> Bool {
   source.has_track(@place, scan.track) and @has_room_for(scan, seconds)
@@ -108,5 +115,5 @@ pub fn Site.scan_length(self, seconds: Seconds) -> Duration {
   claim result > 1s * seconds
   claim result.micros() == (seconds + @overrun_seconds + @stop_seconds) * 1_000_000
 
-  1s * (seconds + @overrun_seconds) + @stop_time()
+  1s * seconds + @spare_time()
 }

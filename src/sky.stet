@@ -140,9 +140,11 @@ fn track_of(place: Place, of_date: Equatorial, date: Moment) -> Track {
   Track { date, latitude, declination, transit, visibility }
 }
 
-fn thousandths(radians: F64) -> Int {
-  (radians.to_degrees() * 1000.0).round().to_int() else panic("the angle is at most a full turn")
+fn thousandths(angle: F64) -> Int {
+  (angle.to_degrees() * 1000.0).round().to_int() else panic("the angle is at most a full turn")
 }
+
+fn radians(angle: F64) -> F64 { (angle / 1000.0).to_radians() }
 
 pub fn Track.direction(self, at: Moment) -> Direction {
   turns = F64(time_since_last(@transit, at).micros()) / F64(sidereal_day.micros())
@@ -157,6 +159,17 @@ pub fn Track.direction(self, at: Moment) -> Direction {
     azimuth: thousandths(east.atan2(north)).floor_mod(360_000),
     elevation: thousandths(up.atan2(east.hypot(north))),
   }
+}
+
+// How fast a source crosses the sky, as a part of the speed of one on the equator.
+pub fn Track.speed(self) -> F64 { @declination.cos() }
+
+// The least time in which a source could move from a direction by both of these angles, in
+// thousandths of a degree. Its azimuth can change faster the higher it is.
+pub fn Track.time_to_move(self, from: Direction, azimuth: F64, elevation: F64) -> Duration {
+  swing = (radians(F64(from.elevation)).cos() * radians(min(azimuth, 90_000.0)).sin()).asin()
+  degrees = max(swing, radians(elevation)).to_degrees()
+  time_for_sky_to_turn(min(degrees / @speed(), 360.0))
 }
 
 // How long before `at` something last happened, if it happens at `event` and every sidereal day.
