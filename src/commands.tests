@@ -1,0 +1,34 @@
+import exec { FakeExec, Script }
+import system { FakeDisk }
+import tasks
+import ./mount { Scan }
+import ./samples { parkes, source_at, south_pole }
+
+with Exec = FakeExec.new(), Fs, Disk, FileInfo, FileControl = FakeDisk.new()
+
+// Starts a recorder that takes this long, and has an hour.
+fn recording_for(length: Duration) -> Commands {
+  Exec.register("record", Script { steps: [:sleep(length)] })
+  now = Clock.now()
+  source = source_at(south_pole)
+  scan = Scan.of(source.track(parkes, now), now, now + 1h) else panic("it never sets")
+  step = Step { id: 1, attempt: 1, role: :target, source, seconds: 1, command: ["record"], scan }
+
+  io.make_folders("kept") catch e { panic("{e}") }
+  var commands = Commands.new("kept", 1s)
+  commands.start_recording(step)
+  commands
+}
+
+// One round of the daemon's loop, in which it's held up just after its wait.
+fn Commands.round(edit self, held_up: Duration = 0s) -> Recording? {
+  tasks.limit_waits(check_interval, () => @wait())
+  _ = tasks.sleep(held_up)
+  @next_ending()
+}
+
+test "a recorder that ends while the daemon is held up after a wait isn't dated late" {
+  var commands = recording_for(4s)
+  ending = commands.round(held_up: 15s) else commands.round() else panic("it has ended")
+  expect ending.end - ending.start <= 4s
+}
