@@ -1,4 +1,5 @@
 import exec { FakeExec, Script }
+import sim
 import system { FakeDisk }
 import tasks
 import ./mount { Scan }
@@ -31,4 +32,25 @@ test "a recorder that ends while the daemon is held up after a wait isn't dated 
   var commands = recording_for(4s)
   ending = commands.round(held_up: 15s) else commands.round() else panic("it has ended")
   expect ending.end - ending.start <= 4s
+}
+
+type Tenths = Int where 0 <= it <= 200
+
+test "wherever the daemon is held up, a recorder is never dated over a second late" (
+  length: Tenths,
+  stalls: List<(Tenths, Tenths)>,
+) {
+  sim.set_max_delay(0ms)
+  var commands = recording_for(100ms * length)
+  real_end = Clock.now() + 100ms * length
+  var round = 0
+  loop {
+    (before_wait, after_wait) = stalls.get(round) else (0, 0)
+    round += 1
+    _ = tasks.sleep(100ms * before_wait)
+    ending = commands.round(held_up: 100ms * after_wait) else continue
+    expect ending.outcome is :succeeded and ending.end <= real_end + 1s
+    if stalls.is_empty() { expect ending.end >= real_end - 10ms }
+    return
+  }
 }
