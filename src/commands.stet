@@ -11,7 +11,7 @@ import ./site { CommandLine }
 // The loop has to call `next_ending` at least this often while a command runs.
 pub const check_interval = 1s
 
-// `seen` is the last time that the command wasn't known to have ended.
+// `seen` is the last time at which the command is known not to have ended.
 data Running { start: Moment, seen: Moment }
 
 pub type StopTime = Duration where it >= 0s
@@ -145,18 +145,22 @@ pub fn Commands.wait(edit self) {
   if @ending is none { @processes.wait() }
 }
 
-// Call this straight after `wait`.
+// Returns how the command ended, if it has. It doesn't wait.
 pub fn Commands.next_ending(edit self) -> Recording? {
   if @ending.take() is some(ending) { return ending }
   edit running = @running else return none
   now = Clock.now()
   some(:exited(_, result)) = @processes.next() else {
-    running.seen = now
+    // The daemon may have been held up since its wait, so this looks again.
+    if @processes.child(only_key) is some(child) and not Exec.has_ended(child) {
+      running.seen = now
+    }
+
     return none
   }
 
   // If the daemon was held up, the command may have ended long ago. Taking the earlier time means
-  // that a gap after it is never made to look shorter than it was.
+  // that a gap after it never looks shorter than it was by more than `check_interval`.
   end = min(now, running.seen + check_interval)
   ending = Recording { start: running.start, end, outcome: outcome_of(result) }
   @running = none
