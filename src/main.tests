@@ -8,8 +8,8 @@ import tasks
 import time
 import ./observations { Observation }
 import server/scenarios {
-  CommandResult, HostProcess, becomes_true, move_clock, power_loss, read_file, run_command,
-  set_disk_fault, start_command, wait, write_file,
+  CommandResult, HostProcess, becomes_true, move_clock, power_loss, read_file, remove_file,
+  run_command, set_disk_fault, start_command, wait, write_file,
 }
 
 const site_file = """
@@ -151,6 +151,19 @@ test "nor on an observation's file under another's name, which the next request 
       read_file("kept/observations/1.json") else panic("it was accepted"),
     )
     expect run_command("serve --site site.json --data kept").stderr.contains("has another's id")
+  })
+}
+
+test "an observation whose file was taken away keeps its id, and so its data" {
+  with_daemon(first => {
+    _ = submit()
+    wait(1m)
+    first.signal(:kill)
+    remove_file("kept/observations/1.json")
+    _ = start_daemon()
+    expect submit().stdout == "2\n"
+    wait(1m)
+    expect read_file("kept/recordings/1-1/target.log") == "recording\n"
   })
 }
 
