@@ -167,6 +167,34 @@ test "an observation whose file was taken away keeps its id, and so its data" {
   })
 }
 
+type Chore = observe | restart | remove_newest | remove_oldest
+
+test "whichever files are taken away, no two observations record in one folder" (
+  chores: List<Chore>,
+) {
+  with_daemon(first => {
+    var process = first, kept = List<Int>(), used = Set<Int>()
+    for chore in chores.first_items(8) {
+      if chore is :observe {
+        id = submit().stdout.trim().to_int() else panic("it was accepted")
+        expect not used.has(id)
+        used.add(id)
+        kept.push(id)
+        wait(1m)
+        continue
+      }
+
+      process.signal(:kill)
+      if chore is not :restart and not kept.is_empty() {
+        id = kept.remove(if chore is :remove_oldest { 0 } else { kept.size - 1 })
+        remove_file("kept/observations/{id}.json")
+      }
+
+      process = start_daemon()
+    }
+  })
+}
+
 fn programs_started() -> Text { Exec.calls.map(call => call[0]).join(" ") }
 
 fn variable(call: Int, name: Str) -> Text {
