@@ -34,4 +34,6 @@
 - A failed turn rests the whole dish for `retry_seconds`. A turn fails if it would make the first scan over a minute late, or break a gap.
 - If the clock jumps by over a quarter of a second, or the machine sleeps, the running observation is stopped and everything is planned again.
 - If a request can't be saved, it's refused. If a scan's result can't be saved, the daemon exits with 1, and so does one that finds a damaged file when it starts.
+- An observation whose file is removed while no daemon runs is forgotten. Its id isn't given again while it has a folder of recordings.
+- The data folder may be a link, but nothing in it may lead out of it. The daemon won't start if `recordings` does.
 - The site file is read only at the start. An observation keeps the `max_attempts` that it was submitted under, and an attempt keeps its allowed gap.

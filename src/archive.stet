@@ -9,6 +9,7 @@ pub type Archive { folder: Path, lock: io.Lock }
 
 pub fn Archive.open(folder: Path) -> Archive {
   io.make_folders("{folder}/observations")
+  io.make_folders("{folder}/recordings")
   lock = io.lock("{folder}/daemon.lock", 0s) catch io.Error { reason: :busy, .. } {
     fail error.other("another daemon is using {folder.display()}")
   }
@@ -32,6 +33,11 @@ pub fn Archive.load(self) -> List<Observation> {
 
   observations.sort_by(observation => observation.id)
   observations
+}
+
+// The highest id that has a folder of recordings, which may outlast its observation's file.
+pub fn Archive.last_recorded_id(self) -> Int {
+  io.list_names("{@folder}/recordings").filter_map(name => name.cut('-').0.to_int()).max() else 0
 }
 
 // It survives a power cut once this returns.

@@ -32,10 +32,11 @@ pub type Book {
     every id, _ in old @observations { @observations.has(id) }
   }
 
-pub fn Book.of(observations: [Observation]) -> Book {
+// New ids come after those of the observations, and after `last_id`.
+pub fn Book.of(observations: [Observation], last_id: Int = 0) -> Book {
   claim every observation in observations { result.observations.has(observation.id) }
 
-  var book = Book {}
+  var book = Book { last_id }
   for observation in observations { book.put(observation) }
   book
 }

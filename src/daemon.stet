@@ -29,7 +29,8 @@ const longest_wait = 10s
 pub fn serve(site: Site, folder: Path, socket: Path) {
   archive = Archive.open(folder)
   clock = ClockWatch.new()
-  observer = Observer.new(site, Book.of(archive.load()), Clock.now())
+  saved = Book.of(archive.load(), archive.last_recorded_id())
+  observer = Observer.new(site, saved, Clock.now())
   commands = Commands.new(folder, site.stop_time())
   control = Control.listen(socket, site.socket_group)
   var daemon = Daemon { archive, control, commands, observer, clock }
