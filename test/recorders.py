@@ -1,6 +1,7 @@
 #!/usr/bin/env python3
 """Runs the built daemon with real recorders, signals and time. The cases run side by side."""
 import fcntl
+import json
 import os
 import signal
 import socket
@@ -130,7 +131,23 @@ def a_stalled_daemon_does_not_call_a_long_gap_short():
     daemon.stop()
 
 
-with ThreadPoolExecutor(6) as pool:
+def a_request_that_comes_with_sigterm_is_answered_if_it_is_carried_out():
+    daemon = Daemon("last", SITE)
+    target = {"name": "target", "ra": "06:00:00", "dec": "-70:00:00"}
+    request = {"type": "submit", "target": target, "seconds": 1, "command": ["true"]}
+    with socket.socket(socket.AF_UNIX) as connection:
+        connection.connect(daemon.socket)
+        daemon.call("status")  # It has now taken both connections.
+        daemon.process.send_signal(signal.SIGSTOP)
+        connection.sendall(json.dumps(request).encode() + b"\n")
+        daemon.process.terminate()
+        daemon.process.send_signal(signal.SIGCONT)
+        assert daemon.process.wait(30) == 0
+        if daemon.read("observations/1.json"):
+            assert connection.recv(100) == b'{"type":"accepted","id":1}\n'
+
+
+with ThreadPoolExecutor(7) as pool:
     cases = [
         pool.submit(recordings_are_bracketed_and_leave_turning_time),
         pool.submit(a_recorder_that_hangs_is_killed_with_all_that_it_started),
@@ -138,6 +155,7 @@ with ThreadPoolExecutor(6) as pool:
         pool.submit(no_recorder_outlives_the_daemon, signal.SIGTERM),
         pool.submit(no_recorder_outlives_the_daemon, signal.SIGKILL),
         pool.submit(a_stalled_daemon_does_not_call_a_long_gap_short),
+        pool.submit(a_request_that_comes_with_sigterm_is_answered_if_it_is_carried_out),
     ]
     for case in cases:
         case.result()
