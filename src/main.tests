@@ -4,6 +4,7 @@ import exec { Script }
 import io
 import json
 import net
+import sim
 import tasks
 import time
 import ./observations { Observation }
@@ -441,6 +442,25 @@ test "an idle daemon stops at once" {
   with_daemon(process => {
     process.signal(each(:term, :int, :hup))
     expect process.wait_for_exit(100ms) == 0
+  })
+}
+
+test "whenever SIGTERM comes, an astronomer has an id for each observation that was saved" {
+  with_daemon(process => {
+    late = "submit --name late --ra 12:00:00 --dec -45:00:00 --duration 20s -- record"
+    clients = simulate(only: [], () => {
+      started = List.filled_by(3, _ => start_command(late))
+      wait(1ms * Sim.below(30))
+      process.signal(:term)
+      expect process.wait_for_exit(1m) == 0
+      started
+    })
+
+    wait(1s)
+    for id in 1..=3 {
+      is_saved = read_file("kept/observations/{id}.json") is not none
+      expect is_saved == clients.any(client => client.stdout() == "{id}\n")
+    }
   })
 }
 
