@@ -1,9 +1,10 @@
-// The daemon's end of the socket. No call but `wait` waits for a client.
+// The daemon's end of the socket. Only `wait` and `finish` wait for a client.
 import conns { Conns }
 import error
 import json
 import net
 import sockets
+import tasks
 import ./protocol { Message, Reply, max_message_bytes }
 
 // A client's message, which is owed a reply.
@@ -97,4 +98,14 @@ pub fn Control.reply(edit self, client: Int, reply: Reply) {
   _ = @clients.send(client, json.encode(reply) + "\n")
   @clients.close(client)
   _ = @senders.swap_remove(client)
+}
+
+// Hangs up on those who are still sending, and gives the others a moment to take their replies.
+pub fn Control.finish(edit self) {
+  for client, _ in @senders { @clients.abort(client) }
+  tasks.limit_waits(1s, () => {
+    while not @clients.is_empty() and not tasks.is_canceled() {
+      if @clients.next() is none { @clients.wait() }
+    }
+  })
 }

@@ -36,7 +36,12 @@ pub fn serve(site: Site, folder: Path, socket: Path) {
   var daemon = Daemon { archive, control, commands, observer, clock }
   sockets.receive_signals([:term, :int, :hup], signals => {
     Log.line("listening at {socket.display()}")
-    daemon.run(signals)
+    daemon.run(signals) catch e {
+      daemon.control.finish()
+      fail e
+    }
+
+    daemon.control.finish()
   })
 }
 
