@@ -8,6 +8,8 @@ import sim
 import tasks
 import time
 import ./observations { Observation }
+import ./samples
+import ./sky
 import server/scenarios {
   CommandResult, HostProcess, becomes_true, move_clock, power_loss, read_file, remove_file,
   run_command, set_disk_fault, start_command, wait, write_file,
@@ -275,6 +277,17 @@ test "a recorder that hangs is killed, and the others go on" {
 fn scan_start(call: Int) -> Moment {
   expect becomes_true(1m, () => Exec.calls.size > call)
   time.parse(variable(call, "STARTIME_START")) else panic("it's a time")
+}
+
+test "a recorder is told where its source is as the scan begins" {
+  with_daemon(_ => {
+    _ = submit()
+    start = scan_start(3)
+    place = sky.Place { latitude: -33.0, longitude: 148.26, elevation_limit: 30.0 }
+    direction = sky.Track.new(place, samples.vela, start).direction(start)
+    expect variable(3, "STARTIME_AZIMUTH").replace(".", "") == "{direction.azimuth}"
+    expect variable(3, "STARTIME_ELEVATION").replace(".", "") == "{direction.elevation}"
+  })
 }
 
 fn wait_until(moment: Moment) { wait(moment - Clock.now()) }

@@ -234,6 +234,13 @@ test "an observation that only fits for a few seconds each day is still made" {
   expect night.saved[1].state() == :calibrated
 }
 
+test "a plan that's over an hour old is made again" {
+  var night = night_with([position(18 * 60, -45)])
+  night.run_for(1m)
+  night.now += 1h
+  expect night.observer.current_plan(night.now).stance.free_at == night.now
+}
+
 test "a block whose time has gone by is planned again" {
   var night = night_with([position(14 * 60, -45)])
   night.run_for(1m)
@@ -285,6 +292,15 @@ test "so could one that stood idle while the daemon was held up" {
   expect night.story() == "2:before 2:target 2:after 1:before 1:target 1:after"
   expect night.made.all(made => made.turning_time() >= longest_turn)
   expect night.saved.all((_, observation) => observation.last_setback is none)
+}
+
+test "and one that was left with nothing to do, however briefly" {
+  var night = night_with([vela])
+  while night.made.size < 3 { night.run_for(1s) }
+  night.run_for(5s)
+  night.submit(vela)
+  night.run_for(1h)
+  expect night.made[3].turning_time() >= longest_turn
 }
 
 fn filed_in(attempt: observations.Attempt) -> List<(Role, Moment, Moment)> {
