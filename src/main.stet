@@ -12,9 +12,13 @@ import ./protocol { Id, Message }
 import ./site { CommandLine, Name, Site, Source }
 import ./sky { Declination, RightAscension }
 
-// A recorder is started only on the observer's latest word, which is where the rules are kept.
+// A command is started only on the observer's latest word, which is where the rules are kept.
 claim before commands.Commands.start_recording(_, step) {
   last observer.Observer.next_action returned :record(allowed) and identical(step, allowed)
+}
+
+claim before commands.Commands.start_turn(_, _, step, _) {
+  last observer.Observer.next_action returned :turn(allowed, _) and identical(step, allowed)
 }
 
 claim never uses exec.start except [commands.Commands.start_recording, commands.Commands.start_turn]
