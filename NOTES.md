@@ -5,6 +5,12 @@
 - **What turns the dish?** The spec only says to allow time for it. Here the operator may name a command, which is run when each turn should begin.
 - **Can the dish always turn the short way round?** It's taken to have an azimuth and an elevation drive that move together, with no cable wrap and no blind spot overhead. A dish that has to unwind needs a slower azimuth rate in its site file.
 - **Whose rights does a recording command have?** The daemon's. So everyone who may use the socket is trusted with that account, and may cancel anyone's observation.
+- **May a scan that ends at once count?** Here exit code 0 is success, so three recorders that exit without recording give `calibrated`. The daemon could ask for a least length.
+- **Should a failed turn to the second scan be tried again?** Here the whole observation is repeated, even if it took hours and the gap had time left. A failed scan is tried again.
+- **May the dish be sent to a source that hasn't risen?** A turn begins early enough to arrive at the rising, when the source may be 2° under the sample site's limit. The turning command has to allow for that, and nothing parks the dish after its last scan.
+- **Should a repeated reference scan get a clean folder?** Here it finds the failed one's files. A command that won't overwrite them fails each time, and a first scan is retried without limit.
+- **Does a stalled daemon need a watchdog?** While it's suspended or stuck on a disk, nothing stops a recorder. One that ran past its scan and exited with 0 has succeeded, and `show` gives too early an end. A gap may also be up to a second longer than it's taken to be.
+- **Must a recorder be kept off the dish even if it escapes?** It can overlap the next if it has closed descriptor 3, which is the lock, and its `stet-exec` watcher is killed or can't kill it. Ruling that out takes a control group.
 
 ## Rules that must always hold
 1. An observation is scheduled, and a recording is started, only if its source stays above the limit throughout. That includes the time to stop a recorder that overruns.

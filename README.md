@@ -49,7 +49,7 @@ A recorder should record for `$STARTIME_SECONDS`, and then exit with 0 and leave
 | `STARTIME_NAME`, `STARTIME_RA`, `STARTIME_DEC` | The source |
 | `STARTIME_START`, `STARTIME_AZIMUTH`, `STARTIME_ELEVATION` | When the scan begins, and where the source is then |
 
-It runs in `recordings/ID-ATTEMPT/` under the data folder, where its output is logged. `observations/ID.json` has each observation's history.
+It runs in `recordings/ID-ATTEMPT/` under the data folder, where its output is logged. A reference scan that's repeated runs in the same folder, so it has to cope with the files of the one that failed. `observations/ID.json` has each observation's history.
 
 ## The socket
 
@@ -65,8 +65,8 @@ Send one line of JSON, and read one back. The `type` is `submit`, `status`, `pla
 - **No overlap, and time to turn.** No plan has two scans that overlap, or too little time between them for both drives and for settling, at the site file's rates. Whatever the plan says, a recorder is started only once the last is known to have ended, a turn of its own has succeeded, and that time has passed since the turn began. After a turn that didn't lead to its recording, the next has time to come from anywhere above the horizon. Noticing that a command has ended, and killing one that overruns, are only tested, and so is starting afresh after a restart, an idle spell or a jump of the clock. Each command also holds a kernel lock, which is checked at every start.
 - **Calibration.** An attempt is calibrated exactly when its recording and both of its reference scans succeeded, with each gap within the limit. Each recording is filed under the observation, attempt and scan that it was started for, and is never changed afterward. A first scan that failed isn't filed. The daemon's replies to `status` and `show` have the state that follows from those, or `running` for the observation that has the dish. Measuring a command's times, sending the replies and printing them are only tested.
 - **Order.** Within a plan, targets are given their times in the order that their passes end, apart from those that keep failing to start, and none is moved for a later one. That each gets the earliest time that's left, or any time at all, is only tested.
-- **Saving.** An observation is reported as accepted or canceled only after that has been saved, and its JSON reads back unchanged. A new one never takes another's id, and a running daemon forgets none. Finding and loading the files at a restart is only tested, and so is saving each scan's result.
+- **Saving.** An observation is reported as accepted or canceled only after that has been saved, and its JSON reads back unchanged. A new one never takes the id of one that the daemon has, and a running daemon forgets none. Finding and loading the files at a restart is only tested, and so are saving each scan's result and passing over ids that only have recordings left.
 
 The proofs cover calls that return, so they don't rule out a panic. The rest is only tested: that observations get planned and run at all, retries, stopping a canceled recorder, reading the clock, and the socket. The tests use simulated time with kills, power cuts, and disks that fail or hang, and the scripts in test/ use real processes and a full queue.
 
-The daemon enforces deadlines itself, so while it's suspended or stuck on a disk, a recorder can overrun. The next one still waits for it, and a recorder that ends meanwhile is taken to have ended within a second of when it was last seen. Nothing here replaces the dish's own limit switches.
+The daemon enforces deadlines itself, so while it's suspended or stuck on a disk, a recorder can overrun. The next one still waits for it, and a recorder that ends meanwhile is taken to have ended within a second of when it was last seen. A recorder should leave descriptor 3 open, in all that it starts: it's the lock that keeps the next one waiting if this one can't be killed. Nothing here replaces the dish's own limit switches.
