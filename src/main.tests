@@ -597,3 +597,72 @@ test "whatever fails, an accepted observation is finished, and is calibrated onl
     }
   })
 }
+
+// The sample site with quick drives, whose longest turn takes 3 s. Its sources never set.
+const polar_site = """
+  \{"place": \{"latitude": -32.9984, "longitude": 148.2635, "elevation_limit": 30.25},
+   "azimuth_degrees_per_minute": 5400, "elevation_degrees_per_minute": 2700, "settle_seconds": 1,
+   "references": [\{"name": "pole", "ra": "00:00:00", "dec": "-89:00:00"}],
+   "turn_command": ["point"], "reference_command": ["calibrate"], "reference_seconds": 2,
+   "allowed_gap_seconds": 20, "overrun_seconds": 1, "stop_seconds": 1, "retry_seconds": 2}
+  """
+
+fn lasting(time: Duration, code: Int = 0) -> Script { Script { steps: [:sleep(time)], code } }
+
+fn at_the_pole(site_text: Str, scene: fn(HostProcess)) {
+  with_site(site_text, process => {
+    Exec.register("point", Script {})
+    Exec.register("calibrate", lasting(2s))
+    scene(process)
+  })
+}
+
+fn submit_polar(recorder: Script = lasting(10s)) {
+  Exec.register("observe", recorder)
+  reply = run_command("submit --name polar --ra 02:00:00 --dec -88:00:00 --duration 10s -- observe")
+  expect reply.exit_code == 0
+}
+
+// The attempt, the scan and the outcome in each row of the first observation's history.
+fn outcomes() -> List<Text> {
+  shown = run_command("show 1").stdout
+  rows = shown.lines().map(line => line.words().list()).filter(row => row[0].to_int() is not none)
+  rows.map(row => "{row[0]} {row[1]} {row[5..].join(" ")}")
+}
+
+test "a target's recorder that exits with 0 too soon has failed" {
+  at_the_pole(polar_site, _ => {
+    submit_polar(lasting(each(0s, 8.5s)))
+    wait(2m)
+    expect status_of(1) == "1 polar failed 3 the target's recording ended early"
+    expect outcomes() == [1, 2, 3].flat_map(n => ["{n} before succeeded", "{n} target ended early"])
+  })
+}
+
+test "one that's only a little early has succeeded" {
+  at_the_pole(polar_site, _ => {
+    submit_polar(lasting(9.5s))
+    wait(1m)
+    expect status_of(1) == "1 polar calibrated 1"
+  })
+}
+
+test "a second scan that ends early is repeated" {
+  at_the_pole(polar_site, _ => {
+    for length in [2s, 0s] { Exec.register_once("calibrate", lasting(length)) }
+    submit_polar()
+    wait(1m)
+    expect status_of(1) == "1 polar calibrated 1"
+    expect outcomes()[2..] == ["1 after ended early", "1 after succeeded"]
+  })
+}
+
+test "the target isn't recorded after a first scan that ends early" {
+  at_the_pole(polar_site, _ => {
+    for _ in 0..100 { Exec.register_once("calibrate", Script {}) }
+    submit_polar()
+    wait(1m)
+    expect status_of(1).ends_with(" 0 the first reference scan ended early")
+    expect not programs_started().contains("observe")
+  })
+}
