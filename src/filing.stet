@@ -21,6 +21,16 @@ pub spec fn next_slot(attempts: [Attempt], role: Role, reference: Source) -> Slo
   }
 }
 
+// The latest recording that's filed in a slot.
+pub spec fn Slot.latest_in(self, attempts: [Attempt]) -> Recording? {
+  attempt = attempts.get(@attempt - 1) else return none
+  match @role {
+    :before => attempt.before
+    :target => attempt.target
+    :after => attempt.after.last()
+  }
+}
+
 // Whether the scan for a role is the one that comes next. A first scan begins a new attempt, and
 // the others go with that one.
 pub spec fn is_due(attempts: [Attempt], role: Role, reference: Source) -> Bool {

@@ -389,6 +389,15 @@ pub fn Observer.command_ended(edit self, ending: Recording, now: Moment) {
     slot.has_gained(@site, Recording { ..ending, outcome }, was, @book.observations[id].attempts)
   }
 
+  // Whatever is filed as a success ran for at least nine tenths of the time that was asked for.
+  claim if old @running() is some((id, slot)) {
+    Observation { request, attempts, .. } = @book.observations[id]
+    seconds = if slot.role is :target { request.seconds } else { @site.reference_seconds }
+    if slot.latest_in(attempts) is some(filed) and filed.outcome is :succeeded {
+      10 * (filed.end.micros() - filed.start.micros()) >= 9 * seconds * 1_000_000
+    }
+  }
+
   // A job gets past its turn only if that succeeded, and the turning time counts from its real
   // start.
   claim if @has_turned() {
