@@ -5,7 +5,6 @@
 - **What turns the dish?** The spec only says to allow time for it. Here the operator may name a command, which is run when each turn should begin.
 - **Can the dish always turn the short way round?** It's taken to have an azimuth and an elevation drive that move together, with no cable wrap and no blind spot overhead. A dish that has to unwind needs a slower azimuth rate in its site file.
 - **Whose rights does a recording command have?** The daemon's. So everyone who may use the socket is trusted with that account, and may cancel anyone's observation.
-- **May a scan that ends at once count?** Here exit code 0 is success, so three recorders that exit without recording give `calibrated`. The daemon could ask for a least length.
 - **Should a failed turn to the second scan be tried again?** Here the whole observation is repeated, even if it took hours and the gap had time left. A failed scan is tried again.
 - **May the dish be sent to a source that hasn't risen?** A turn begins early enough to arrive at the rising, when the source may be 2° under the sample site's limit. The turning command has to allow for that, and nothing parks the dish after its last scan.
 - **Should a repeated reference scan get a clean folder?** Here it finds the failed one's files. A command that won't overwrite them fails each time, and a first scan is retried without limit.
@@ -19,6 +18,7 @@
 4. Data counts as calibrated only when both of its reference scans succeeded within the allowed gap.
 5. In the plan, a target doesn't lose its place to one that sets later, unless it keeps failing to start.
 6. An observation that was accepted isn't forgotten, and a recorder that fails doesn't hold up the others.
+7. Data is calibrated only if each of its three recorders ran for at least nine tenths of its time, going by its saved start and end. Recordings that were saved before this rule keep their outcomes.
 
 ## Other rules
 - A source has to be 0.05° above the limit. That covers what the astronomy leaves out, and a clock that's two seconds off.
@@ -31,7 +31,7 @@
 - A request is refused if it couldn't be observed even on an empty dish, or if 1,000 are waiting. It may last from 1 second to 24 hours, and its message may have 64 KiB.
 - A command's program has to be an absolute path or a name in the daemon's PATH. There's no shell.
 - A command that's held up until it would be due for SIGTERM isn't started, and counts as failed.
-- A recorder that exits with 0 has succeeded, even if it's early. The next scan then moves up.
+- If a recorder succeeds before its time is up, the next scan moves up.
 - If the target's recorder fails, the second scan is skipped, and the observation is planned again from its start.
 - A failed second scan is repeated while the gap allows, up to `max_attempts` scans in all. If none succeeds, the whole observation is tried again, and the earlier data is kept.
 - An attempt counts once its first reference scan has succeeded, even if a restart or a jump of the clock then spoils it. An attempt is never resumed.

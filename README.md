@@ -40,7 +40,7 @@ Positions are J2000. An observation is `waiting` or `running`, and ends as `cali
 
 ## Commands
 
-A recorder should record for `$STARTIME_SECONDS`, and then exit with 0 and leave nothing running. Every command also gets these variables:
+A recorder should record for `$STARTIME_SECONDS`, and then exit with 0 and leave nothing running. If it exits with 0 before nine tenths of that time have passed, it has failed, and its outcome is `ended early`. That goes for the target and both reference scans, but not for a turn. Every command also gets these variables:
 
 | Variable | Value |
 |-|-|
@@ -69,4 +69,4 @@ Send one line of JSON, and read one back. The `type` is `submit`, `status`, `pla
 
 The proofs cover calls that return, so they don't rule out a panic. The rest is only tested: that observations get planned and run at all, retries, stopping a canceled recorder, reading the clock, and the socket. The tests use simulated time with kills, power cuts, and disks that fail or hang, and the scripts in test/ use real processes and a full queue.
 
-The daemon enforces deadlines itself, so while it's suspended or stuck on a disk, a recorder can overrun. The next one still waits for it, and a recorder that ends meanwhile is taken to have ended within a second of when it was last seen. A recorder should leave descriptor 3 open, in all that it starts: it's the lock that keeps the next one waiting if this one can't be killed. Nothing here replaces the dish's own limit switches.
+The daemon enforces deadlines itself, so while it's suspended or stuck on a disk, a recorder can overrun. The next one still waits for it, and a recorder that ends meanwhile is taken to have ended within a second of when it was last seen. The nine tenths go by the saved start and end, so only the time that the daemon knows of counts: a good recording can then be called `ended early`, and one that's up to a second too short can pass. A recorder should leave descriptor 3 open, in all that it starts: it's the lock that keeps the next one waiting if this one can't be killed. Nothing here replaces the dish's own limit switches.

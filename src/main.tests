@@ -530,8 +530,13 @@ test "a recorder that a stuck disk holds up isn't started once its scan is over"
 
 test "a gap counts from a recorder's real end, even if the daemon is stuck on a disk just then" {
   with_daemon(_ => {
+    // If it's stuck sooner, it doesn't know that the recorder ran for long enough.
+    (stuck_after, setback) = each(
+      (18.5s, "the second reference scan couldn't start in time"),
+      (10s, "the target's recording ended early"),
+    )
     _ = submit()
-    wait_until(scan_start(3) + 10s)
+    wait_until(scan_start(3) + stuck_after)
     set_disk_fault(:stalled("kept/observations"))
     _ = start_command("submit {vela} --duration 20s -- record")
     wait(50s)
@@ -539,7 +544,7 @@ test "a gap counts from a recorder's real end, even if the daemon is stuck on a 
     wait(2s)
 
     // The attempt is over, and the dish is already turning for the next.
-    expect status_of(1) == "1 Vela running 1 the second reference scan couldn't start in time"
+    expect status_of(1) == "1 Vela running 1 {setback}"
   })
 }
 
@@ -654,6 +659,23 @@ test "a second scan that ends early is repeated" {
     wait(1m)
     expect status_of(1) == "1 polar calibrated 1"
     expect outcomes()[2..] == ["1 after ended early", "1 after succeeded"]
+  })
+}
+
+test "a short recording that an earlier version saved keeps its outcome" {
+  at_the_pole(polar_site, first => {
+    first.signal(:kill)
+    at_once = `{"start":"2027-01-01T00:00:00Z","end":"2027-01-01T00:00:00Z","outcome":"succeeded"}`
+    source = `{"name":"polar","ra":"02:00:00","dec":"-88:00:00"}`
+    saved = """
+      \{"id":1,"request":\{"target":{source},"seconds":10,"command":["true"]},"user":0,
+       "submitted":"2027-01-01T00:00:00Z","max_attempts":3,"attempts":[\{"reference":{source},
+       "allowed_gap_seconds":20,"before":{at_once},"target":{at_once},"after":[{at_once}]}]}
+      """
+    write_file("kept/observations/1.json", saved)
+    _ = start_daemon()
+    expect status_of(1) == "1 polar calibrated 1"
+    expect outcomes() == ["1 before succeeded", "1 target succeeded", "1 after succeeded"]
   })
 }
 

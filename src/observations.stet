@@ -14,6 +14,7 @@ pub type Outcome =
   | left_processes
   | stopped
   | not_started(Text)
+  | ended_early
 
 pub data Recording { start: Moment, end: Moment, outcome: Outcome }
 
@@ -57,7 +58,15 @@ pub fn Outcome.describe(self) -> Text {
     :left_processes => "left processes running"
     :stopped => "was stopped"
     :not_started(reason) => "couldn't start: {reason}"
+    :ended_early => "ended early"
   }
+}
+
+// The outcome for a recorder that was asked for this many seconds. It's settled before the
+// recording is filed, so those that were saved under an older rule keep theirs.
+pub fn Recording.outcome_for(self, seconds: Seconds) -> Outcome {
+  is_short = @end - @start < 900ms * seconds
+  if @outcome is :succeeded and is_short { :ended_early } else { @outcome }
 }
 
 fn Attempt.are_within_gap(self, earlier: Recording, later: Recording) -> Bool {

@@ -381,11 +381,20 @@ fn Observer.give_up(edit self, job: Job, reason: Str, now: Moment) {
 
 pub fn Observer.command_ended(edit self, ending: Recording, now: Moment) {
   // A recording is filed as it ended, in the slot that it was started for. If its job was being
-  // given up, it hasn't succeeded, however it exited. A turn files nothing.
+  // given up, or it was short, it hasn't succeeded, however it exited. A turn files nothing.
   claim @running() is none and keeps_attempts(old @book, @book, (old @running())?.0)
   claim if old @running() is some((id, slot)) {
-    outcome = if old @job?.interruption is none { ending.outcome } else { :stopped }
-    was = (old @book).observations[id].attempts
+    Observation { request, attempts: was, .. } = (old @book).observations[id]
+    seconds = if slot.role is :target { request.seconds } else { @site.reference_seconds }
+    is_short = 10 * (ending.end.micros() - ending.start.micros()) < 9 * seconds * 1_000_000
+    outcome: Outcome = if old @job?.interruption is not none {
+      :stopped
+    } else if ending.outcome is :succeeded and is_short {
+      :ended_early
+    } else {
+      ending.outcome
+    }
+
     slot.has_gained(@site, Recording { ..ending, outcome }, was, @book.observations[id].attempts)
   }
 
@@ -410,7 +419,9 @@ pub fn Observer.command_ended(edit self, ending: Recording, now: Moment) {
     :recording => {
       @dish.end_recording(now)
       @job = none
-      outcome = if job.interruption is none { ending.outcome } else { :stopped }
+      request = @observation(job.id).request
+      seconds = if job.role is :target { request.seconds } else { @site.reference_seconds }
+      outcome = if job.interruption is none { ending.outcome_for(seconds) } else { :stopped }
       @recording_ended(job, Recording { ..ending, outcome }, now)
     }
     :ready | :turned => panic("no command is running")

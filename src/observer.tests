@@ -3,7 +3,7 @@ import ./samples { DecDegrees, RaMinutes, moment, parkes, parkes_site, position,
 import ./sky { Place, Position }
 
 // What one command does.
-type Behavior = works | breaks | ends_early | is_slow | hangs | is_canceled
+type Behavior = works | breaks | quits | is_quick | is_too_quick | is_slow | hangs | is_canceled
 
 // The dish is on its last source if that was recorded, a moment ago, with no turn since.
 data Turn { began: Moment, is_from_last_source: Bool }
@@ -46,7 +46,9 @@ fn Night.play(edit self, step: Step, behavior: Behavior, usual: Duration, limit:
   (time, outcome): (Duration, Outcome) = match behavior {
     :works => (usual, :succeeded)
     :breaks => (usual / 2, :exited(1))
-    :ends_early => (0s, :succeeded)
+    :quits => (0s, :succeeded)
+    :is_quick => (usual * 9 / 10, :succeeded)
+    :is_too_quick => (usual * 9 / 10 - 1us, :succeeded)
     :is_slow => (limit, :succeeded)
     :hangs => (limit, :overran)
     :is_canceled => (usual / 2, :stopped)
@@ -200,10 +202,22 @@ test "once the gap has passed, the data stays uncalibrated" {
   expect night.saved[1].state() == if site.max_attempts == 1 { :uncalibrated } else { :calibrated }
 }
 
-test "the second scan follows a target that ended early" {
-  var night = night_with([vela], [:works, :ends_early])
+test "nine tenths of a recorder's time is enough, and the next scan moves up" {
+  var night = night_with([vela], [:is_quick, :is_quick, :is_quick])
   night.run_for(2h)
   expect night.saved[1].attempts.size == 1 and night.saved[1].state() == :calibrated
+  expect night.story() == "1:before 1:target 1:after"
+  expect night.made[2].turn.began == night.made[1].end
+}
+
+test "any less is a failure of that scan" {
+  short = each(Behavior.quits, Behavior.is_too_quick)
+  var night = night_with([vela], [short, :works, short, :works, :works, short])
+  night.run_for(2h)
+  expect night.story() == "1:before 1:before 1:target 1:before 1:target 1:after 1:after"
+  attempts = night.saved[1].attempts
+  expect attempts[0].target?.outcome == :ended_early
+  expect attempts[1].after.map(scan => scan.outcome) == [:ended_early, :succeeded]
 }
 
 test "an observation that lasts until its reference source rises again is calibrated" {

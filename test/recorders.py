@@ -102,10 +102,17 @@ def a_recorder_that_goes_into_the_background_has_not_succeeded():
     daemon.stop()
 
 
+def a_recorder_that_quits_at_once_has_not_succeeded():
+    daemon = Daemon("quit", SITE)
+    report = finished(daemon, submit(daemon, "true", seconds=10))
+    assert report["state"] == "failed" and daemon.run("show", "1").endswith("ended early\n"), report
+    daemon.stop()
+
+
 def no_recorder_outlives_the_daemon(how):
     site = {**SITE, "max_attempts": 2}
     daemon = Daemon(how.name, site)
-    id = submit(daemon, f"test $STARTIME_ATTEMPT = 2 && exit; {STUBBORN}", seconds=60)
+    id = submit(daemon, f"test $STARTIME_ATTEMPT = 2 && exec sleep 10; {STUBBORN}", seconds=10)
     pid = stubborn_pid(daemon)
     assert is_dish_locked(daemon)
     daemon.process.send_signal(how)
@@ -120,9 +127,9 @@ def no_recorder_outlives_the_daemon(how):
 
 def a_stalled_daemon_does_not_call_a_long_gap_short():
     daemon = Daemon("stall", {**SITE, "allowed_gap_seconds": 8})
-    id = submit(daemon, RECORD, seconds=2)
+    id = submit(daemon, RECORD, seconds=10)
     wait_for(lambda: "target" in daemon.read("times"))
-    time.sleep(0.5)
+    time.sleep(9)  # By then it knows that the recorder has run for long enough.
     daemon.process.send_signal(signal.SIGSTOP)
     time.sleep(12)
     daemon.process.send_signal(signal.SIGCONT)
@@ -147,11 +154,12 @@ def a_request_that_comes_with_sigterm_is_answered_if_it_is_carried_out():
             assert connection.recv(100) == b'{"type":"accepted","id":1}\n'
 
 
-with ThreadPoolExecutor(7) as pool:
+with ThreadPoolExecutor(8) as pool:
     cases = [
         pool.submit(recordings_are_bracketed_and_leave_turning_time),
         pool.submit(a_recorder_that_hangs_is_killed_with_all_that_it_started),
         pool.submit(a_recorder_that_goes_into_the_background_has_not_succeeded),
+        pool.submit(a_recorder_that_quits_at_once_has_not_succeeded),
         pool.submit(no_recorder_outlives_the_daemon, signal.SIGTERM),
         pool.submit(no_recorder_outlives_the_daemon, signal.SIGKILL),
         pool.submit(a_stalled_daemon_does_not_call_a_long_gap_short),
