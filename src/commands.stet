@@ -67,8 +67,7 @@ fn Commands.end_at_once(edit self, outcome: Outcome) {
 
 // The command gets SIGTERM at `deadline`, and SIGKILL if it's still there `stop_time` later.
 fn Commands.start(edit self, command: CommandLine, log_name: Str, step: Step, deadline: Moment) {
-  seen = Clock.now()
-  started = @spawn(command, log_name, step, deadline) catch e {
+  (started, seen) = @spawn(command, log_name, step, deadline) catch e {
     return @end_at_once(:not_started("{e}"))
   }
 
@@ -91,13 +90,14 @@ fn Commands.lock_dish(self) -> io.File {
   file
 }
 
+// Also returns the time just before the command was started.
 fn Commands.spawn(
   self,
   command: CommandLine,
   log_name: Str,
   step: Step,
   deadline: Moment,
-) -> exec.StartResult {
+) -> (exec.StartResult, Moment) {
   lock = @lock_dish()
   :ok(held) = take Exec.from_file(lock.handle, 0) else fail error.other("can't pass on the lock")
 
@@ -117,8 +117,9 @@ fn Commands.spawn(
   }
 
   // The disk may have held this up for so long that the source has set.
-  if Clock.now() > deadline { fail error.other("its time had run out") }
-  exec.start(exec.any_program(command[0], command[1..]), options)
+  now = Clock.now()
+  if now > deadline { fail error.other("its time had run out") }
+  (exec.start(exec.any_program(command[0], command[1..]), options), now)
 }
 
 fn degrees(thousandths: Int) -> Text { (F64(thousandths) / 1000.0).to_fixed(3) }

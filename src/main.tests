@@ -662,6 +662,20 @@ test "a second scan that ends early is repeated" {
   })
 }
 
+test "a disk that holds up a recorder's start doesn't make it look short" {
+  with_daemon(_ => {
+    Exec.register("brief", lasting(950ms))
+    _ = run_command("submit {vela} --duration 1s -- brief")
+    start = scan_start(2)
+    wait_until(start - 500ms)
+    set_disk_fault(:stalled("kept/dish.lock"))
+    wait_until(start + 500ms)
+    set_disk_fault(:ok)
+    wait(1m)
+    expect status_of(1) == "1 Vela calibrated 1"
+  })
+}
+
 test "a short recording that an earlier version saved keeps its outcome" {
   at_the_pole(polar_site, first => {
     first.signal(:kill)
