@@ -702,3 +702,67 @@ test "the target isn't recorded after a first scan that ends early" {
     expect not programs_started().contains("observe")
   })
 }
+
+// The first two turns work, and then this many fail.
+fn fail_turns_to_second_scan(count: Int) {
+  for turn in 0..2 + count {
+    Exec.register_once("point", Script { code: if turn < 2 { 0 } else { 1 } })
+  }
+}
+
+test "a failed turn to the second scan is tried again, after a rest" {
+  at_the_pole(polar_site, _ => {
+    fail_turns_to_second_scan(1)
+    submit_polar()
+    failed_at = scan_start(3) + 10s
+    wait_until(failed_at + 1900ms)
+    expect status_of(1) == "1 polar running 1" and Exec.calls.size == 5
+    wait(1m)
+    expect status_of(1) == "1 polar calibrated 1"
+    expect programs_started() == "point calibrate point observe point point calibrate"
+    expect scan_start(6) - failed_at >= 5s
+    expect read_file("kept/recordings/1-1/after.log") is not none
+  })
+}
+
+test "if that turn always fails, each attempt has as many tries at it as there are attempts" {
+  at_the_pole(polar_site, _ => {
+    for _ in 0..3 { fail_turns_to_second_scan(3) }
+    submit_polar()
+    wait(3m)
+    expect status_of(1)
+      == "1 polar uncalibrated 3 the turn to the second reference scan exited with code 1"
+    expect programs_started() + " " == "point calibrate point observe point point point ".repeat(3)
+  })
+}
+
+test "if the gap has no room for another turn, the attempt is given up at once" {
+  at_the_pole(polar_site.replace(`"retry_seconds": 2`, `"retry_seconds": 30`), _ => {
+    fail_turns_to_second_scan(1)
+    submit_polar()
+    wait_until(scan_start(3) + 10.5s)
+    expect status_of(1).starts_with("1 polar waiting 1 the turn to the second reference scan")
+    wait(2m)
+    expect status_of(1).starts_with("1 polar calibrated 2")
+    expect outcomes()[..3] == ["1 before succeeded", "1 target succeeded", "2 before succeeded"]
+  })
+}
+
+test "the rest before another turn doesn't hold up a cancel or a stop" {
+  at_the_pole(polar_site.replace(`"retry_seconds": 2`, `"retry_seconds": 15`), process => {
+    fail_turns_to_second_scan(1)
+    submit_polar()
+    wait_until(scan_start(3) + 11s)
+    expect status_of(1) == "1 polar running 1"
+    if each(false, true) {
+      expect run_command("cancel 1") == CommandResult {}
+      expect status_of(1) == "1 polar canceled 1 it was canceled"
+    } else {
+      process.signal(:term)
+      expect process.wait_for_exit(100ms) == 0
+    }
+
+    wait(1m)
+    expect Exec.calls.size == 5
+  })
+}
