@@ -10,6 +10,8 @@ data Turn { began: Moment, is_from_last_source: Bool }
 
 data Made { step: Step, end: Moment, turn: Turn }
 
+data TurnRun { step: Step, start: Moment, end: Moment, behavior: Behavior }
+
 // Plays the daemon and its commands. Those that come after the listed behaviors work.
 type Night {
   observer: Observer,
@@ -19,6 +21,7 @@ type Night {
   // How long each save takes.
   save_time: Duration = 0s,
   made: List<Made> = [],
+  turns_run: List<TurnRun> = [],
   // The latest turn, until a recording follows it.
   turn: Turn? = none,
   saved: Map<Int, Observation> = Map(),
@@ -91,7 +94,9 @@ fn Night.run_for(edit self, time: Duration) {
       :wait(until) => @now = min(until + 1ms, end)
       :turn(step, deadline) => {
         @begin_turn()
-        @play(step, next_of(edit @turns), 1s, deadline - @now)
+        (start, behavior) = (@now, next_of(edit @turns))
+        @play(step, behavior, 1s, deadline - @now)
+        @turns_run.push(TurnRun { step, start, end: @now, behavior })
       }
       :record(step) => {
         turn = @turn.take() else panic("every recording follows a turn")
@@ -396,5 +401,66 @@ test "if every command keeps good time, whatever is accepted is calibrated at it
     for _, observation in night.saved {
       expect observation.last_setback is none and observation.state() == :calibrated
     }
+  }
+}
+
+// Whether there are tries and time left after a failed turn to the second scan.
+fn Night.may_turn_again(self, failed: TurnRun) -> Bool {
+  site = @observer.site
+  Step { id, attempt, source, .. } = failed.step
+  failures = @turns_run.count(turn => {
+    (turn.step.id, turn.step.attempt, turn.step.role) == (id, attempt, :after)
+      and turn.behavior is not :works
+      and turn.end <= failed.end
+  })
+
+  target = @saved[id].attempts[attempt - 1].target else panic("it came first")
+  arrival = failed.end + 1s * site.retry_seconds + longest_turn
+  length = 1s * (site.reference_seconds + site.overrun_seconds + site.stop_seconds)
+  window = source.track(site.place, arrival).next_window(arrival, length) else return false
+  failures < site.max_attempts and window.start < target.end + 1s * site.allowed_gap_seconds
+}
+
+test "whichever turns fail, a good recording is given up only for lack of tries or time" (
+  seed: u32,
+) {
+  var rng = random.new(seed)
+  site = Site {
+    ..draw_site(edit rng),
+    allowed_gap_seconds: 400 + rng.below(2000),
+    retry_seconds: 1 + rng.below(300),
+    max_attempts: 1 + rng.below(4),
+  }
+
+  var night = night_with([], site: site)
+  night.now += 1m * rng.below(1440)
+  night.recorders = List.filled_by(30, _ => if rng.below(4) == 0 { :breaks } else { :works })
+  night.turns = List.filled_by(60, _ => match rng.below(12) {
+    0 => :hangs
+    1..=4 => :breaks
+    else => :works
+  })
+
+  for _ in 0..6 {
+    night.submit(position(rng.below(1440), rng.below(70) - 90), 1 + rng.below(3600))
+  }
+
+  night.run_for(96h)
+  for index, turn in night.turns_run {
+    if turn.behavior is :works { continue }
+    next = night.turns_run.get(index + 1)
+    rested = turn.end + 1s * site.retry_seconds
+    if next is some(later) { expect later.start >= rested }
+
+    is_retried = next is some(later) and later.step.role is not :before
+    expect is_retried == (turn.step.role is :after and night.may_turn_again(turn))
+    if is_retried {
+      expect next?.step.id == turn.step.id and next?.start == rested + 1ms
+    }
+  }
+
+  for made in night.made {
+    expect made.step.scan.track.is_up_throughout(made.step.scan.start, made.end)
+    expect made.turn.is_from_last_source or made.turning_time() >= longest_turn
   }
 }
