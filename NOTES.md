@@ -5,7 +5,6 @@
 - **What turns the dish?** The spec only says to allow time for it. Here the operator may name a command, which is run when each turn should begin.
 - **Can the dish always turn the short way round?** It's taken to have an azimuth and an elevation drive that move together, with no cable wrap and no blind spot overhead. A dish that has to unwind needs a slower azimuth rate in its site file.
 - **Whose rights does a recording command have?** The daemon's. So everyone who may use the socket is trusted with that account, and may cancel anyone's observation.
-- **Should a failed turn to the second scan be tried again?** Here the whole observation is repeated, even if it took hours and the gap had time left. A failed scan is tried again.
 - **May the dish be sent to a source that hasn't risen?** A turn begins early enough to arrive at the rising, when the source may be 2° under the sample site's limit. The turning command has to allow for that, and nothing parks the dish after its last scan.
 - **Should a repeated reference scan get a clean folder?** Here it finds the failed one's files. A command that won't overwrite them fails each time, and a first scan is retried without limit.
 - **Does a stalled daemon need a watchdog?** While it's suspended or stuck on a disk, nothing stops a recorder. One that ran past its scan and exited with 0 has succeeded, and `show` gives too early an end. A gap may also be up to a second longer than it's taken to be.
@@ -14,7 +13,7 @@
 ## Rules that must always hold
 1. An observation is scheduled, and a recording is started, only if its source stays above the limit throughout. That includes the time to stop a recorder that overruns.
 2. Two recordings never overlap, even across a crash of the daemon.
-3. The dish always gets its turning time between two recordings.
+3. The dish always gets its turning time between two recordings. After a failed turn, that's the time for the longest turn.
 4. Data counts as calibrated only when both of its reference scans succeeded within the allowed gap.
 5. In the plan, a target doesn't lose its place to one that sets later, unless it keeps failing to start.
 6. An observation that was accepted isn't forgotten, and a recorder that fails doesn't hold up the others.
@@ -38,6 +37,8 @@
 - Failures before that point are retried without limit. After each `max_attempts` of them, the observation goes behind the others, until any first scan succeeds.
 - Turning time counts from when the turning command really started.
 - A failed turn rests the whole dish for `retry_seconds`. A turn fails if it would make the first scan over a minute late, or break a gap.
+- A failed turn to the second scan is tried again after that rest, and the observation keeps the dish and stays `running`. The attempt is given up once `max_attempts` of these turns have failed in it, or as soon as the scan couldn't start within the gap with its source up. They don't use up the scan's own tries. Any other failed turn has the observation planned again.
+- A cancel or a stop doesn't wait for the rest, but the next observation's turn does.
 - If the clock jumps by over a quarter of a second, or the machine sleeps, the running observation is stopped and everything is planned again.
 - If a request can't be saved, it's refused. If a scan's result can't be saved, the daemon exits with 1, and so does one that finds a damaged file when it starts.
 - An observation whose file is removed while no daemon runs is forgotten. Its id isn't given again while it has a folder of recordings.

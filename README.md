@@ -34,8 +34,8 @@ Positions are J2000. An observation is `waiting` or `running`, and ends as `cali
 | `allowed_gap_seconds` | The most that may pass between an observation and each of its scans |
 | `overrun_seconds` (10) | How late a recorder may end before it gets SIGTERM |
 | `stop_seconds` (5) | How long after that it gets SIGKILL |
-| `max_attempts` (3) | How many times an observation is tried |
-| `retry_seconds` (60) | The pause before it's tried again |
+| `max_attempts` (3) | How many times an observation is tried. Each attempt has as many tries at its second scan, and is given up after as many failed turns to that |
+| `retry_seconds` (60) | The pause before an observation is tried again, and the dish's rest after a failed turn |
 | `socket_group` | Optional. The number of the group that may use the socket |
 
 ## Commands

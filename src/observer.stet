@@ -39,6 +39,8 @@ data Job {
   earliest: Moment,
   latest: Moment,
   phase: Phase = :ready,
+  // Only a turn to the second scan can fail without ending the job.
+  failed_turns: Int = 0,
   // Why the job is being given up. It goes on until its command has ended.
   interruption: Text? = none,
   is_stopping: Bool = false,
@@ -220,6 +222,9 @@ pub fn Observer.next_action(edit self, now: Moment) -> Action {
   claim if result is :turn(_, _) { @has_left_source() and @dish.stance.free_at >= now }
   claim if result is :record(_) { old @has_turned() }
 
+  // No turn begins while the dish is resting.
+  claim if result is :turn(_, _) { now >= old @dish.stance.free_at }
+
   // The step's own numbers, which name its folder, are where it will be filed.
   claim if result is :record(step) {
     reference = if step.role is :target { none } else { some(step.source) }
@@ -330,6 +335,9 @@ fn Observer.next_step(self, job: Job, now: Moment) -> Step? {
 fn Observer.begin_turn(edit self, job: Job, now: Moment) -> Action {
   proved require identical(@job, some(job)) and job.phase is :ready
 
+  // The dish rests after a failed turn.
+  if now < @dish.stance.free_at { return :wait(@dish.stance.free_at) }
+
   @dish.hold_until(now)
   step = @next_step(job, now) else return @miss(job, now)
   @job = Job { ..job, phase: :turning }
@@ -413,6 +421,13 @@ pub fn Observer.command_ended(edit self, ending: Recording, now: Moment) {
     ending.outcome is :succeeded and @dish.stance.free_at >= ending.start
   }
 
+  // A turn that fails by itself rests the dish.
+  claim if old @has_left_source()
+      and old @job?.interruption is none
+      and ending.outcome is not :succeeded {
+    @dish.stance.free_at >= now + 1s * @site.retry_seconds
+  }
+
   job = copy @job else panic("every command belongs to a job")
   match job.phase {
     :turning => @turn_ended(job, ending, now)
@@ -441,7 +456,17 @@ fn Observer.turn_ended(edit self, job: Job, turn: Recording, now: Moment) {
   // The fault is probably the dish's, so it would be no use to try another observation at once.
   @dish.forget_pointing()
   @dish.hold_until(now + 1s * @site.retry_seconds)
-  @give_up(job, "the turn to {job.role.title} {turn.outcome.describe()}", now)
+
+  report = "the turn to {job.role.title} {turn.outcome.describe()}"
+  next = Job { ..job, phase: :ready, failed_turns: job.failed_turns + 1 }
+  @job = next
+  has_tries_left = next.failed_turns < @observation(job.id).max_attempts
+  if job.role is :after and has_tries_left and @next_step(next, now) is not none {
+    // Another turn may still save the data.
+    @unlogged.push_back("{job.id}: {report}")
+  } else {
+    @give_up(job, report, now)
+  }
 }
 
 fn Observer.recording_ended(edit self, job: Job, recording: Recording, now: Moment) {

@@ -198,6 +198,36 @@ test "a failed second scan is tried again while the gap allows" {
   expect night.saved[1].state() == :calibrated
 }
 
+test "the turns to the second scan and the scan itself each have their own tries" {
+  site = Site { ..parkes_site(), allowed_gap_seconds: 3600 }
+  var night = night_with([vela, vela], [:works, :works, :breaks, :breaks], site)
+  night.turns = [:works, :works, :breaks, :works, :breaks, :works]
+  night.run_for(4h)
+  expect night.story() == "1:before 1:target 1:after 1:after 1:after 2:before 2:target 2:after"
+  expect night.saved[1].state() == :calibrated
+}
+
+test "failed turns add up over an attempt's second scans" {
+  site = Site { ..parkes_site(), allowed_gap_seconds: 3600 }
+  var night = night_with([vela], [:works, :works, :breaks], site)
+  night.turns = [:works, :works, :breaks, :breaks, :works, :breaks]
+  night.run_for(4h)
+  expect night.story() == "1:before 1:target 1:after 1:before 1:target 1:after"
+}
+
+test "a turn isn't tried again if the reference source would have set" {
+  // It sets at 14:48, which leaves room for a rest of a minute but not of half an hour.
+  retry_seconds = each(60, 1800)
+  references = [samples.source_at(position(2 * 60 + 35, -45))]
+  site = Site { ..parkes_site(), references, allowed_gap_seconds: 3600, retry_seconds }
+  var night = night_with([early()], site: site)
+  night.turns = [:works, :works, :breaks]
+  while night.turns_run.size < 3 { night.run_for(1s) }
+  night.run_for(1s)
+  expect night.observer.state_of(night.saved[1])
+    == if retry_seconds == 60 { :running } else { :waiting }
+}
+
 test "once the gap has passed, the data stays uncalibrated" {
   site = Site { ..parkes_site(), allowed_gap_seconds: 200, max_attempts: each(1, 2) }
   var night = night_with([vela], [:works, :works, :hangs], site)
