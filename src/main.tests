@@ -766,3 +766,70 @@ test "the rest before another turn doesn't hold up a cancel or a stop" {
     expect Exec.calls.size == 5
   })
 }
+
+// Has the next reference scan print a line, and exit with this code after its time. Returns once
+// it has started, and checks that it's alone in the log that it should have.
+fn begin_try(scan: Str, number: Int, code: Int) -> Text {
+  line = "try at {Clock.now()}\n"
+  scans = Exec.calls.count(call => call[0] == "calibrate")
+  Exec.register_once("calibrate", Script { steps: [:stdout(line), :sleep(2s)], code })
+  expect becomes_true(1m, () => Exec.calls.count(call => call[0] == "calibrate") > scans)
+  wait(100ms)
+
+  folder = if number == 1 { "kept/recordings/1-1" } else { "kept/recordings/1-1/{scan}-{number}" }
+  expect Exec.start_settings.last()?.folder?.display() == folder
+  expect read_file("{folder}/{scan}.log") == line
+  "{folder}/{scan}.log"
+}
+
+// What else happens to a scan that doesn't succeed.
+type Mishap = nothing | turn_fails | name_is_taken | log_is_removed | stop | kill | power_cut
+
+test "whatever became of the earlier tries, a reference scan starts in a new folder" (
+  first_scans: List<Mishap>,
+  second_scans: List<Mishap>,
+) {
+  at_the_pole(
+    polar_site.replace(`"allowed_gap_seconds": 20`, `"allowed_gap_seconds": 60`),
+    first => {
+      var process = first
+      submit_polar()
+
+      // A restart would end the attempt that a second scan is in.
+      within_attempt = second_scans.filter(mishap => mishap is not :stop | :kill | :power_cut)
+      for (scan, mishaps) in [
+        ("before", first_scans.first_items(5)),
+        ("after", within_attempt.first_items(2)),
+      ] {
+        var number = 1
+        for mishap in mishaps {
+          log = begin_try(scan, number, code: 1)
+          number += 1
+          match mishap {
+            :nothing => {}
+            :turn_fails => Exec.register_once("point", Script { code: 1 })
+            :name_is_taken => {
+              write_file("kept/recordings/1-1/{scan}-{number + 8}", "")
+              number += 9
+            }
+            :log_is_removed => remove_file(log)
+            :stop => process.signal(:term)
+            :kill => process.signal(:kill)
+            :power_cut => power_loss()
+          }
+
+          if mishap is :stop | :kill | :power_cut {
+            wait(1s)
+            process = start_daemon()
+          }
+        }
+
+        _ = begin_try(scan, number, code: 0)
+      }
+
+      wait(5s)
+      expect status_of(1).starts_with("1 polar calibrated 1")
+      expect read_file("kept/recordings/1-1/target.log") is not none
+    },
+  )
+}
