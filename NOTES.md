@@ -6,7 +6,6 @@
 - **Can the dish always turn the short way round?** It's taken to have an azimuth and an elevation drive that move together, with no cable wrap and no blind spot overhead. A dish that has to unwind needs a slower azimuth rate in its site file.
 - **Whose rights does a recording command have?** The daemon's. So everyone who may use the socket is trusted with that account, and may cancel anyone's observation.
 - **May the dish be sent to a source that hasn't risen?** A turn begins early enough to arrive at the rising, when the source may be 2° under the sample site's limit. The turning command has to allow for that, and nothing parks the dish after its last scan.
-- **Should a repeated reference scan get a clean folder?** Here it finds the failed one's files. A command that won't overwrite them fails each time, and a first scan is retried without limit.
 - **Does a stalled daemon need a watchdog?** While it's suspended or stuck on a disk, nothing stops a recorder. One that ran past its scan and exited with 0 has succeeded, and `show` gives too early an end. A gap may also be up to a second longer than it's taken to be.
 - **Must a recorder be kept off the dish even if it escapes?** It can overlap the next if it has closed descriptor 3, which is the lock, and its `stet-exec` watcher is killed or can't kill it. Ruling that out takes a control group.
 
@@ -18,6 +17,7 @@
 5. In the plan, a target doesn't lose its place to one that sets later, unless it keeps failing to start.
 6. An observation that was accepted isn't forgotten, and a recorder that fails doesn't hold up the others.
 7. Data is calibrated only if each of its three recorders ran for at least nine tenths of its time, going by its saved start and end. Recordings that were saved before this rule keep their outcomes.
+8. A repeated reference scan never starts among the files of an earlier one.
 
 ## Other rules
 - A source has to be 0.05° above the limit. That covers what the astronomy leaves out, and a clock that's two seconds off.
@@ -33,6 +33,7 @@
 - If a recorder succeeds before its time is up, the next scan moves up.
 - If the target's recorder fails, the second scan is skipped, and the observation is planned again from its start.
 - A failed second scan is repeated while the gap allows, up to `max_attempts` scans in all. If none succeeds, the whole observation is tried again, and the earlier data is kept.
+- A reference scan is a repeat if one has failed in its place, even by not starting, and a first scan also is if `before.log` is already in the attempt's folder. A failed turn isn't a try. A repeat's number is above every one that's taken, so a stray `before-7` makes the next `before-8`.
 - An attempt counts once its first reference scan has succeeded, even if a restart or a jump of the clock then spoils it. An attempt is never resumed.
 - Failures before that point are retried without limit. After each `max_attempts` of them, the observation goes behind the others, until any first scan succeeds.
 - Turning time counts from when the turning command really started.

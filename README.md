@@ -49,7 +49,7 @@ A recorder should record for `$STARTIME_SECONDS`, and then exit with 0 and leave
 | `STARTIME_NAME`, `STARTIME_RA`, `STARTIME_DEC` | The source |
 | `STARTIME_START`, `STARTIME_AZIMUTH`, `STARTIME_ELEVATION` | When the scan begins, and where the source is then |
 
-It runs in `recordings/ID-ATTEMPT/` under the data folder, where its output is logged. A reference scan that's repeated runs in the same folder, so it has to cope with the files of the one that failed. `observations/ID.json` has each observation's history.
+It runs in `recordings/ID-ATTEMPT/` under the data folder, where its output is logged. A reference scan that's repeated runs in a new, empty folder inside that one, with its log: `before-2`, `before-3` and so on, or `after-2` and so on. The highest number holds the latest try, and nothing is moved or removed. Leave `before.log` to the daemon: after a crash, that's how it knows that a first scan was tried. `observations/ID.json` has each observation's history.
 
 ## The socket
 

@@ -2,6 +2,7 @@
 import children { Children }
 import error
 import exec
+import file_details
 import io
 import system
 import ./observations { Outcome, Recording }
@@ -13,6 +14,8 @@ pub const check_interval = 1s
 
 // `seen` is the last time at which the command is known not to have ended.
 data Running { start: Moment, seen: Moment }
+
+type Purpose = turn | record
 
 pub type StopTime = Duration where it >= 0s
 
@@ -35,7 +38,7 @@ pub fn Commands.is_running(self) -> Bool { @running is not none }
 
 // A site with no turning command still needs a free dish before its turning time begins.
 pub fn Commands.start_turn(edit self, command: CommandLine?, step: Step, deadline: Moment) {
-  if command is some(words) { return @start(words, "turn", step, deadline) }
+  if command is some(words) { return @start(words, :turn, step, deadline) }
   _ = @lock_dish() catch e { return @end_at_once(:not_started("{e}")) }
   @end_at_once(:succeeded)
 }
@@ -57,7 +60,7 @@ pub fn Commands.start_recording(edit self, step: Step) {
       and now + timeout <= step.scan.end - grace
   }
 
-  @start(step.command, step.role.name, step, step.scan.end - @stop_time)
+  @start(step.command, :record, step, step.scan.end - @stop_time)
 }
 
 fn Commands.end_at_once(edit self, outcome: Outcome) {
@@ -66,8 +69,8 @@ fn Commands.end_at_once(edit self, outcome: Outcome) {
 }
 
 // The command gets SIGTERM at `deadline`, and SIGKILL if it's still there `stop_time` later.
-fn Commands.start(edit self, command: CommandLine, log_name: Str, step: Step, deadline: Moment) {
-  (started, seen) = @spawn(command, log_name, step, deadline) catch e {
+fn Commands.start(edit self, command: CommandLine, purpose: Purpose, step: Step, deadline: Moment) {
+  (started, seen) = @spawn(command, purpose, step, deadline) catch e {
     return @end_at_once(:not_started("{e}"))
   }
 
@@ -90,20 +93,49 @@ fn Commands.lock_dish(self) -> io.File {
   file
 }
 
+// Returns where a command runs. Each attempt has a folder of its own, and a scan that's repeated
+// has a new one inside that, so that no retry meets earlier data.
+fn Commands.prepare_folder(self, purpose: Purpose, step: Step) -> Path {
+  folder: Path = "{@folder}/recordings/{step.id}-{step.attempt}"
+  is_first_scan = purpose is :record and step.role is :before
+  io.make_folders(folder, durable: is_first_scan)
+  if purpose is :record and step.failed_tries > 0 { return make_repeat_folder(folder, step) }
+
+  // If the daemon dies during a first scan, only the log tells the next one that it was tried. So
+  // the log has to outlast a power cut if the scan's data does.
+  if is_first_scan {
+    log: Path = "{folder}/before.log"
+    if io.exists(log) { return make_repeat_folder(folder, step) }
+    _ = io.open_to_write(log)
+  }
+
+  folder
+}
+
+// The first try counts as 1, and each repeat has a number above all that are there.
+fn make_repeat_folder(parent: Path, step: Step) -> Path {
+  prefix = "{step.role.name}-"
+  taken = io.list_names(parent).filter_map(name => name.strip_prefix(prefix)?.to_int())
+  highest = max(max(step.failed_tries, 1), taken.max() else 1)
+  number = highest.checked_add(1) else fail error.other("there's no number after {highest}")
+  folder: Path = "{parent}/{prefix}{number}"
+  file_details.make_folder(folder, 0x1ff)  // Mode 777, less the umask.
+  folder
+}
+
 // Also returns the time just before the command was started.
 fn Commands.spawn(
   self,
   command: CommandLine,
-  log_name: Str,
+  purpose: Purpose,
   step: Step,
   deadline: Moment,
 ) -> (exec.StartResult, Moment) {
   lock = @lock_dish()
   :ok(held) = take Exec.from_file(lock.handle, 0) else fail error.other("can't pass on the lock")
 
-  // Each attempt has a folder of its own, so that a retry doesn't overwrite earlier data.
-  folder: Path = "{@folder}/recordings/{step.id}-{step.attempt}"
-  io.make_folders(folder, durable: false)
+  folder = @prepare_folder(purpose, step)
+  log_name = if purpose is :turn { "turn" } else { step.role.name }
   log: Path = "{folder}/{log_name}.log"
   options = exec.Start {
     folder,

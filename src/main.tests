@@ -782,6 +782,30 @@ fn begin_try(scan: Str, number: Int, code: Int) -> Text {
   "{folder}/{scan}.log"
 }
 
+test "a new attempt's scans are first tries again, and turns stay in the attempt's folder" {
+  at_the_pole(polar_site, _ => {
+    for code in [1, 0, 1, 1, 1] { Exec.register_once("calibrate", lasting(2s, code)) }
+    submit_polar()
+    wait(2m)
+    folders = Exec.start_settings.map(start => start.folder?.display() else "")
+    scans = ["1-1", "1-1/before-2", "1-1", "1-1", "1-1/after-2", "1-1/after-3", "1-2", "1-2", "1-2"]
+    expect folders
+      == scans.flat_map(scan => [scan[..3], scan].map(name => "kept/recordings/{name}"))
+  })
+}
+
+test "the numbers go on from an earlier version's failed scan, and stop before they overflow" {
+  at_the_pole(polar_site, _ => {
+    write_file("kept/recordings/1-1/before.log", "old\n")
+    submit_polar()
+    _ = begin_try("before", 2, code: 1)
+    write_file("kept/recordings/1-1/before-{Int.max_value()}", "")
+    wait(30s)
+    expect status_of(1).ends_with("couldn't start: there's no number after {Int.max_value()}")
+    expect read_file("kept/recordings/1-1/before.log") == "old\n"
+  })
+}
+
 // What else happens to a scan that doesn't succeed.
 type Mishap = nothing | turn_fails | name_is_taken | log_is_removed | stop | kill | power_cut
 

@@ -40,6 +40,8 @@ pub data Observation {
   submitted: Moment,
   max_attempts: AttemptLimit,
   attempts: List<Attempt> = [],
+  // How many first scans have failed for the attempt that comes next.
+  failed_first_scans: Int = 0,
   last_setback: Setback? = none,
   is_canceled: Bool = false,
 }

@@ -14,6 +14,8 @@ pub data Step {
   id: Int,
   attempt: Int,
   role: Role,
+  // How often this scan is known to have failed in this attempt.
+  failed_tries: Int = 0,
   source: Source,
   seconds: Seconds,
   command: CommandLine,
@@ -329,7 +331,13 @@ fn Observer.next_step(self, job: Job, now: Moment) -> Step? {
   scan = try @dish.mount.first_scan(@dish.stance, track, length, max(now, job.earliest))
   if scan.start > job.latest { return none }
   attempt = observation.attempts.size + if job.role is :before { 1 } else { 0 }
-  Step { id: job.id, attempt, role: job.role, source, seconds, command, scan }
+  failed_tries = match job.role {
+    :before => observation.failed_first_scans
+    :target => 0
+    :after => observation.attempts[attempt - 1].after.size
+  }
+
+  Step { id: job.id, attempt, role: job.role, failed_tries, source, seconds, command, scan }
 }
 
 fn Observer.begin_turn(edit self, job: Job, now: Moment) -> Action {
@@ -480,6 +488,14 @@ fn Observer.recording_ended(edit self, job: Job, recording: Recording, now: Mome
 
   var observation = @observation(job.id)
   filing.file(edit observation.attempts, @site, job.role, job.block.reference, recording)
+  if job.role is :before {
+    observation.failed_first_scans = if recording.outcome is :succeeded {
+      0
+    } else {
+      observation.failed_first_scans + 1
+    }
+  }
+
   @update(observation)
 
   report = "{job.role.title} {recording.outcome.describe()}"
