@@ -1,13 +1,7 @@
 # Notes
 
 ## Open questions
-- **What does "the allowed gap" measure?** Here it's the time from the end of the first reference scan to the start of the observation, and again from the observation's end to the start of the second scan. It doesn't limit the time between the two scans, so a long observation isn't split.
-- **What turns the dish?** The spec only says to allow time for it. Here the operator may name a command, which is run when each turn should begin.
-- **Can the dish always turn the short way round?** It's taken to have an azimuth and an elevation drive that move together, with no cable wrap and no blind spot overhead. A dish that has to unwind needs a slower azimuth rate in its site file.
-- **Whose rights does a recording command have?** The daemon's. So everyone who may use the socket is trusted with that account, and may cancel anyone's observation.
-- **May the dish be sent to a source that hasn't risen?** A turn begins early enough to arrive at the rising, when the source may be 2° under the sample site's limit. The turning command has to allow for that, and nothing parks the dish after its last scan.
-- **Does a stalled daemon need a watchdog?** While it's suspended or stuck on a disk, nothing stops a recorder. One that ran past its scan and exited with 0 has succeeded, and `show` gives too early an end. A gap may also be up to a second longer than it's taken to be.
-- **Must a recorder be kept off the dish even if it escapes?** It can overlap the next if it has closed descriptor 3, which is the lock, and its `stet-exec` watcher is killed or can't kill it. Ruling that out takes a control group.
+None.
 
 ## Rules that must always hold
 1. An observation is scheduled, and a recording is started, only if its source stays above the limit throughout. That includes the time to stop a recorder that overruns.
