@@ -104,9 +104,9 @@ fn Commands.prepare_folder(self, purpose: Purpose, step: Step) -> Path {
   // If the daemon dies during a first scan, only the log tells the next one that it was tried. So
   // the log has to outlast a power cut if the scan's data does.
   if is_first_scan {
-    log: Path = "{folder}/before.log"
-    if io.exists(log) { return make_repeat_folder(folder, step) }
-    _ = io.open_to_write(log)
+    opened = io.Folder.open_to_edit(folder)
+    if opened.exists("before.log") { return make_repeat_folder(folder, step) }
+    _ = opened.open_to_write("before.log", mode: 0x180)  // Mode 600, like every other log.
   }
 
   folder

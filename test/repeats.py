@@ -1,6 +1,7 @@
 #!/usr/bin/env python3
 """Runs the built daemon with a reference command that won't overwrite its file."""
 import os
+import stat
 from concurrent.futures import ThreadPoolExecutor
 
 from harness import Daemon, wait_for
@@ -52,6 +53,7 @@ def check_first_attempt(daemon, tries):
     names = [os.path.relpath(f"{at}/{file}", top) for at, _, files in os.walk(top) for file in files]
     found = {name: daemon.read(f"recordings/1-1/{name}") for name in names}
     assert found == expected, found
+    assert {stat.S_IMODE(os.stat(f"{top}/{name}").st_mode) for name in names if name.endswith(".log")} == {0o600}
 
 
 def each_first_scan_has_its_own_folder_across_a_restart():
