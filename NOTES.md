@@ -8,20 +8,28 @@ None.
 2. Two recordings never overlap, even across a crash of the daemon.
 3. The dish always gets its turning time between two recordings. After a failed turn, that's the time for the longest turn.
 4. Data counts as calibrated only when both of its reference scans succeeded within the allowed gap.
-5. In the plan, a target doesn't lose its place to one that sets later, unless it keeps failing to start.
+5. In the plan, a target doesn't lose its place to one that sets later, unless it keeps failing to start, or the other is on its last day and it isn't. A pass counts as setting at `until`, if that's sooner.
 6. An observation that was accepted isn't forgotten, and a recorder that fails doesn't hold up the others.
 7. Data is calibrated only if each of its three recorders ran for at least nine tenths of its time, going by its saved start and end. Recordings that were saved before this rule keep their outcomes.
 8. A repeated reference scan never starts among the files of an earlier one.
+9. A target is never planned or recorded outside its dates. That includes its time to overrun and be stopped.
+10. A series is accepted whole or not at all, even across a crash, and each visit exists exactly once.
+11. Dates never cost an observation its height above the limit, its turning time or its allowed gaps.
+12. An observation that has ended because its `until` passed is never run again, whatever the clock says later.
 
 ## Other rules
 - A source has to be 0.05° above the limit. That covers what the astronomy leaves out, and a clock that's two seconds off.
 - Once the dish begins to turn for an observation, a more urgent one doesn't interrupt it.
 - Targets that set together go in the order they were submitted. One that never sets gets the time that the others leave.
-- The plan covers each target's current or next pass, and the one after. What has no room there keeps waiting.
+- The plan covers each target's first two passes in what's left of its dates, or the first 48 hours if it never sets. What has no room there keeps waiting, even if its dates have no room left, until its `until` has passed.
+- A target is planned to be over a tenth of a second before `until`, since no recorder starts on the very microsecond. So dates that are exactly as long as the recording and its time to overrun and be stopped are refused.
+- The plan is made again when an observation's last day begins. One that has no `until` has no last day.
 - Each observation has two scans of its own, of the one reference source that lets it finish soonest.
 - An observation is planned only where, if its recorders keep good time, each gap has `overrun_seconds + stop_seconds` to spare.
 - After a start, an idle spell, or a turn that failed or was given up, the dish could be anywhere, so it's given time for the longest turn. That includes a daemon that's held up for over 10 seconds between a scan and the next turn.
-- A request is refused if it couldn't be observed even on an empty dish, or if 1,000 are waiting. It may last from 1 second to 24 hours, and its message may have 64 KiB.
+- A request is refused if it couldn't be observed even on an empty dish, or if over 1,000 would be waiting, counting the one that's running if it has attempts left. It may last from 1 second to 24 hours, and its message may have 64 KiB.
+- A series whose first visit's dates have already passed is refused, like any visit that couldn't be observed. A `--times` outside 2 to 1,000, or an `--every` under a second, is bad usage.
+- `cancel --later` is saved whole before it's reported. If the disk fails or the daemon dies before that, some of the visits may be canceled at the next start, and repeating it cancels the rest.
 - A command's program has to be an absolute path or a name in the daemon's PATH. There's no shell.
 - A command that's held up until it would be due for SIGTERM isn't started, and counts as failed.
 - If a recorder succeeds before its time is up, the next scan moves up.
@@ -35,7 +43,7 @@ None.
 - A failed turn to the second scan is tried again after that rest, and the observation keeps the dish and stays `running`. The attempt is given up once `max_attempts` of these turns have failed in it, or as soon as the scan couldn't start within the gap with its source up. They don't use up the scan's own tries. Any other failed turn has the observation planned again.
 - A cancel or a stop doesn't wait for the rest, but the next observation's turn does.
 - If the clock jumps by over a quarter of a second, or the machine sleeps, the running observation is stopped and everything is planned again.
-- If a request can't be saved, it's refused. If a scan's result can't be saved, the daemon exits with 1, and so does one that finds a damaged file when it starts.
+- If a request can't be saved, it's refused. If a scan's result or an expiry can't be saved, the daemon exits with 1, and so does one that finds a damaged file when it starts.
 - An observation whose file is removed while no daemon runs is forgotten. Its id isn't given again while it has a folder of recordings.
 - The data folder may be a link, but nothing in it may lead out of it. The daemon won't start if `recordings` does.
 - The site file is read only at the start. An observation keeps the `max_attempts` that it was submitted under, and an attempt keeps its allowed gap.
