@@ -1,4 +1,5 @@
 // Fits one observation between two scans of a reference source.
+import ./dates { Dates }
 import ./mount { Mount, Scan, Stance }
 import ./site { Seconds, Site, Source }
 import ./sky { Track }
@@ -6,9 +7,15 @@ import ./sky { Track }
 // The scans of one observation. Both reference scans are of the same source.
 pub data Block { reference: Source, before: Scan, target: Scan, after: Scan }
 
-// Free time on the dish. The target has to be finished by `deadline`, and the dish has to be left
-// time to turn to `next`.
-pub data Opening { stance: Stance, not_before: Moment, deadline: Moment, next: Scan? = none }
+// Free time on the dish. The target has to be within `dates` and finished by `deadline`, and the
+// dish has to be left time to turn to `next`.
+pub data Opening {
+  stance: Stance,
+  not_before: Moment,
+  deadline: Moment,
+  next: Scan? = none,
+  dates: Dates = Dates {},
+}
 
 data Reference { source: Source, track: Track }
 
@@ -23,6 +30,9 @@ pub type Fitter { pub readonly site: Site, pub readonly mount: Mount, references
 
 // If a gap is too long, the search moves on by at least this much.
 const search_step = 1s
+
+// A recorder starts a moment after it's due. If its dates had no room for that, it never would.
+const start_margin = 100ms
 
 pub fn Fitter.new(site: Site, date: Moment) -> Fitter {
   claim identical(result.site, site)
@@ -43,6 +53,7 @@ pub fn Block.is_reachable(self, mount: Mount, stance: Stance) -> Bool {
 
 pub spec fn Block.fits(self, mount: Mount, opening: Opening) -> Bool {
   @is_reachable(mount, opening.stance)
+    and opening.dates.contain(@target)
     and if opening.next is some(next) { mount.has_time_to_turn(@after.stance_after(), next) }
 }
 
@@ -91,19 +102,26 @@ fn Fitter.fit_with(
 
   reference_length = @site.scan_length(@site.reference_seconds)
   target_length = @site.scan_length(seconds)
+  dates = opening.dates
   var start = opening.not_before
   loop {
     before = try @mount.first_scan(opening.stance, reference.track, reference_length, start)
-    target = try @mount.first_scan(before.stance_after(), track, target_length, before.end)
-    if target.end > opening.deadline { return none }
+    earliest = dates.start_from(before.end)
+    target = try @mount.first_scan(before.stance_after(), track, target_length, earliest)
+    if target.end > opening.deadline or not dates.last_until(target.end + start_margin) {
+      return none
+    }
 
-    // If the dish would have to wait for the target to rise, the first scan can be later. The turn
-    // changes as the sky does, so this gets close to the rise before it goes by the exact one.
-    rise = (try track.next_window(before.end, target_length)).start
+    // If the dish would have to wait for the target's rising or its dates, the first scan can be
+    // later. The turn changes as the sky does, so this gets close before it goes by the exact one.
+    rise = (try track.next_window(earliest, target_length)).start
     idle = rise - before.end - @mount.turn_time(before.last, track.direction(rise))
-    if idle > 0s {
+
+    // That can still overshoot by seconds, which dates may not have. So those close in by halves.
+    step = if dates.are_given() { (idle / 2).round_down(search_step) } else { idle }
+    if step > 0s {
       close = rise - reference_length - @mount.longest_turn()
-      start = if close > before.start { close } else { before.start + idle }
+      start = if close > before.start { close } else { before.start + step }
       continue
     }
 
@@ -111,7 +129,7 @@ fn Fitter.fit_with(
 
     delay = @delay_for(before, target)
       else @delay_for(target, after)
-      else @delay_in_good_time(before, target)
+      else @delay_in_good_time(before, target, dates)
     if delay is some(needed) {
       start = before.start + needed
       continue
@@ -139,16 +157,16 @@ fn Fitter.delay_for(self, last: Scan, next: Scan) -> Duration? {
 }
 
 // The same for both gaps, if the recorders keep good time. Each scan then moves up, but no rising
-// does, so the dish may wait longer than was planned, and it turns from other directions.
-fn Fitter.delay_in_good_time(self, before: Scan, target: Scan) -> Duration? {
+// or date does, so the dish may wait longer than was planned, and it turns from other directions.
+fn Fitter.delay_in_good_time(self, before: Scan, target: Scan, dates: Dates) -> Duration? {
   first = before.cut_by(@site.spare_time())
-  moved_up = @next_like(target, first)
+  moved_up = @next_like(target, first, dates.start_from(first.end))
   recorded = moved_up.cut_by(@site.spare_time())
-  @delay_for(first, moved_up) else @delay_for(recorded, @next_like(before, recorded))
+  @delay_for(first, moved_up) else @delay_for(recorded, @next_like(before, recorded, recorded.end))
 }
 
 // The first scan after `last` that has this one's source and length.
-fn Fitter.next_like(self, scan: Scan, last: Scan) -> Scan {
-  @mount.first_scan(last.stance_after(), scan.track, scan.end - scan.start, last.end)
+fn Fitter.next_like(self, scan: Scan, last: Scan, not_before: Moment) -> Scan {
+  @mount.first_scan(last.stance_after(), scan.track, scan.end - scan.start, not_before)
     else panic("the source is up for that long every day")
 }

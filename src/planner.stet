@@ -1,6 +1,7 @@
-// Plans the next day or two. The target that sets soonest takes the earliest time that it can use,
-// then the one that sets next takes the earliest that's left, and so on.
+// Plans each target's next two passes. The one that sets soonest takes the earliest time that it
+// can use, then the one that sets next takes the earliest that's left, and so on.
 import ./blocks { Block, Fitter, Opening }
+import ./dates { Dates }
 import ./mount { Mount, Stance }
 import ./site { Seconds, Site }
 import ./sky { Track, Window }
@@ -12,17 +13,19 @@ pub data Candidate {
   track: Track,
   seconds: Seconds,
   not_before: Moment,
+  dates: Dates = Dates {},
   demotion: Int = 0,
 }
 
 // `sets` is the end of the pass that the block is in.
 pub data Entry { id: Int, block: Block, sets: Moment }
 
-// Whether an entry has a candidate's own target and length, between reference scans.
+// Whether an entry has a candidate's own target, length and dates, between reference scans.
 pub spec fn Entry.is_for(self, site: Site, candidate: Candidate) -> Bool {
   @id == candidate.id
     and identical(@block.target.track, candidate.track)
     and @block.brackets(site, candidate.seconds)
+    and candidate.dates.contain(@block.target)
 }
 
 // The entries are in order of time, and the dish begins at `stance`.
@@ -41,7 +44,7 @@ pub type Plan {
     every i in 0..j { @entries[i].block.after.end < @entries[j].block.before.start }
   }
 
-// One pass of a candidate's target above the limit.
+// One pass of a candidate's target above the limit, or the part of it that's within its dates.
 data Chance { candidate: Candidate, window: Window }
 
 spec fn Chance.may_choose_before(self, other: Chance) -> Bool {
@@ -56,7 +59,7 @@ fn stance_before(first: Stance, entries: [Entry], index: Int) -> Stance {
   if index == 0 { first } else { entries[index - 1].block.after.stance_after() }
 }
 
-// A candidate is left out if neither its current pass nor the next one has room for it.
+// A candidate is left out if neither of the first two passes in its dates has room for it.
 pub fn Plan.new(site: Site, stance: Stance, candidates: [Candidate]) -> Plan {
   claim site.has_mount(result.mount) and result.stance == stance
   claim every entry in result.entries {
@@ -90,9 +93,17 @@ pub fn Plan.new(site: Site, stance: Stance, candidates: [Candidate]) -> Plan {
       any candidate in candidates { entry.is_for(site, candidate) }
     }
 
-    if not placed.has(chance.candidate.id) and plan.place(site, fitter, chance) {
-      placed.add(chance.candidate.id)
+    if placed.has(chance.candidate.id) { continue }
+
+    // A target that's far off needs the reference sources' tracks for its own date.
+    date = chance.candidate.track.date
+    is_placed = if date > stance.free_at {
+      plan.place(site, Fitter.new(site, date), chance)
+    } else {
+      plan.place(site, fitter, chance)
     }
+
+    if is_placed { placed.add(chance.candidate.id) }
   }
 
   plan
@@ -102,14 +113,20 @@ fn chances_of(site: Site, candidate: Candidate, now: Moment) -> List<Chance> {
   claim every chance in result { identical(chance.candidate, candidate) }
 
   length = site.scan_length(candidate.seconds)
-  window = candidate.track.next_window(max(now, candidate.not_before), length) else return []
+  window = candidate.next_pass(max(now, candidate.not_before), length) else return []
   var chances: List<Chance> = [Chance { candidate, window }]
-  if window.set - window.start < horizon
-      and candidate.track.next_window(window.set, length) is some(next) {
+  if window.set - window.start < horizon and candidate.next_pass(window.set, length) is some(next) {
     chances.push(Chance { candidate, window: next })
   }
 
   chances
+}
+
+// A pass counts as setting at `until`, if that's sooner.
+fn Candidate.next_pass(self, not_before: Moment, length: Duration) -> Window? {
+  window = try @track.next_window(@dates.start_from(not_before), length)
+  if not @dates.last_until(window.start + length) { return none }
+  Window { ..window, set: @dates.end_by(window.set) }
 }
 
 // Puts the observation in the first opening that it fits. Returns false if there's none.
@@ -142,7 +159,7 @@ fn Plan.place(edit self, site: Site, fitter: Fitter, chance: Chance) -> Bool {
     deadline = if next is some(scan) { min(latest, scan.start - reference_length) } else { latest }
     if max(stance.free_at, not_before) + reference_length + length > deadline { continue }
 
-    opening = Opening { stance, not_before, deadline, next }
+    opening = Opening { stance, not_before, deadline, next, dates: candidate.dates }
     block = fitter.fit(candidate.track, candidate.seconds, opening) else continue
 
     // The block comes after all those before the opening, and before all the rest.

@@ -1,3 +1,4 @@
+import random
 import ./samples {
   DecDegrees, RaMinutes, moment, parkes, parkes_site, polaris, position, south_pole,
 }
@@ -65,6 +66,70 @@ test "the dish doesn't turn until it has to" {
   plan = plan_of([candidate(1, position(18 * 60, -45), 20)])
   expect plan.first_turn_at() == plan.entries[0].block.before.start - 460s
   expect plan_of([candidate(1, south_pole, 20)]).first_turn_at() == now()
+}
+
+fn dated(id: Int, target: Position, minutes: Int, from: Duration?, until: Duration?) -> Candidate {
+  dates = Dates { from: from.map(time => now() + time), until: until.map(time => now() + time) }
+  Candidate { ..candidate(id, target, minutes), dates }
+}
+
+test "a target starts right at `from`, and its reference scans lie outside its dates" {
+  block = plan_of([dated(1, position(8 * 60, -45), 20, 1h, 1h + 20m + 16s)]).entries[0].block
+  expect block.target.start == now() + 1h
+  expect block.before.end < now() + 1h and block.after.start > now() + 1h + 20m + 16s
+}
+
+test "dates need room for the overrun and the stop, and a moment to start" {
+  spare = each(0s, 14s, 15s)
+  expect plan_of([dated(1, south_pole, 20, 1h, 1h + 20m + spare)]).entries.is_empty()
+}
+
+test "a pass counts as setting at `until`, if that's sooner" {
+  until = each(2h, 20h)
+  plan = plan_of([candidate(1, position(6 * 60, -45), 20), dated(2, south_pole, 20, none, until)])
+  expect order(plan) == if until == 2h { [2, 1] } else { [1, 2] }
+}
+
+test "the plan covers the first two passes in the dates, however far off" {
+  brief = position(9 * 60, 25)
+  from = sky.sidereal_day * 700
+  plan = plan_of([1, 2, 3].map(id => dated(id, brief, 90, from, none)))
+  expect order(plan) == [1, 2]
+  expect now() + from < plan.entries[0].sets < now() + from + 4h
+  expect plan.entries[1].sets - plan.entries[0].sets == sky.sidereal_day
+}
+
+test "whatever fits from some moment on also fits in dates that have one second more" (seed: u32) {
+  var rng = random.new(seed)
+  for _ in 0..20 {
+    (target, minutes) = (position(rng.below(1440), -rng.below(90)), 1 + rng.below(120))
+    from = 1h + 1s * rng.below(86_400)
+    open = plan_of([dated(1, target, minutes, from, none)]).entries.first() else continue
+    scan = open.block.target
+    expect scan.start >= now() + from
+
+    tight = plan_of([dated(1, target, minutes, from, scan.end + 1s - now())])
+    expect tight.entries[0].block.target.start == scan.start
+  }
+}
+
+test "on a free dish, a target that's up starts right at `from`, however the sky has moved" (
+  seed: u32,
+) {
+  var rng = random.new(seed)
+  reference = position(rng.below(1440), -rng.below(70))
+  site = Site { ..parkes_site(), references: [samples.source_at(reference)] }
+  for _ in 0..20 {
+    from = 1h + 1s * rng.below(86_400)
+    wanted = dated(1, position(rng.below(1440), -rng.below(90)), 10, from, none)
+    start = now() + from
+    are_up = wanted.track.is_up_throughout(start, start + 11m)
+      and Track.new(parkes, reference, now()).is_up_throughout(start - 15m, start + 25m)
+    if not are_up { continue }
+
+    plan = Plan.new(site, Stance { free_at: now() }, [wanted])
+    expect plan.entries[0].block.target.start == start
+  }
 }
 
 fn candidates_for(requests: [(RaMinutes, DecDegrees, u8)]) -> List<Candidate> {
