@@ -1,17 +1,27 @@
 // All the observations, and which of them may be planned.
 import ./blocks { Block }
+import ./dates { Dates }
 import ./mount { Stance }
 import ./observations { Observation, Request }
 import ./planner { Candidate, Plan }
 import ./site { Site }
+import ./sky { Track }
 
 // It keeps planning quick, and it's far more than a dish can observe in the days that are planned.
 pub const max_waiting = 1000
+
+const max_days_ahead = 730
+
+// A track is accurate for this long after its date.
+const track_lifetime = 24h * 28
 
 pub table Refusal | message: Str {
   never_rises     | "the target never rises above the dish's limit"
   sets_too_soon   | "the target doesn't stay above the dish's limit for that long"
   no_reference    | "no reference source can be scanned within the allowed gap on both sides of it"
+  ends_too_soon   | "`until` has to be after `from`"
+  too_far_ahead   | "no date may be over 730 days ahead"
+  outside_dates   | "it couldn't be observed within its dates, even on an empty dish"
   too_many        | "too many observations are waiting"
   unknown         | "there's no such observation"
   finished        | "that observation has already finished"
@@ -63,24 +73,53 @@ pub fn Book.draft(self, site: Site, request: Request, user: Int, now: Moment) ->
     result.request == request and result.attempts.is_empty() and result.state() is :waiting
   }
 
-  track = request.target.track(site.place, now)
-  if track.next_window(now, 0s) is none { fail Refusal.never_rises }
-  if track.next_window(now, site.scan_length(request.seconds)) is none {
-    fail Refusal.sets_too_soon
-  }
-
-  // If it doesn't fit on an empty dish, it never will.
-  id = @last_id + 1
-  alone = Candidate { id, track, seconds: request.seconds, not_before: now }
-  if Plan.new(site, Stance { free_at: now }, [alone]).entries.is_empty() {
-    fail Refusal.no_reference
-  }
-
+  if refusal_of_dates(request.dates(), now) is some(refusal) { fail refusal }
+  if refusal_on_empty_dish(site, request, now) is some(refusal) { fail refusal }
   if @observations.count((_, each) => each.state() is :waiting) >= max_waiting {
     fail Refusal.too_many
   }
 
-  Observation { id, request, user, submitted: now, max_attempts: site.max_attempts }
+  Observation { id: @last_id + 1, request, user, submitted: now, max_attempts: site.max_attempts }
+}
+
+fn refusal_of_dates(dates: Dates, now: Moment) -> Refusal? {
+  if dates.from is some(from) and dates.until is some(until) and until <= from {
+    return :ends_too_soon
+  }
+
+  last = dates.until else dates.from else now
+  if last > now + 24h * max_days_ahead { :too_far_ahead } else { none }
+}
+
+// If a request doesn't fit on an empty dish, it never will.
+fn refusal_on_empty_dish(site: Site, request: Request, now: Moment) -> Refusal? {
+  track = track_of(site, request, now)
+  if track.next_window(now, 0s) is none { return :never_rises }
+  if track.next_window(now, site.scan_length(request.seconds)) is none { return :sets_too_soon }
+
+  dates = request.dates()
+  alone = Candidate { id: 0, track, seconds: request.seconds, not_before: now, dates }
+  if fits_alone(site, alone, now) { return none }
+
+  endless = Candidate { ..alone, dates: Dates { ..dates, until: none } }
+  if dates.until is not none and fits_alone(site, endless, now) {
+    :outside_dates
+  } else {
+    :no_reference
+  }
+}
+
+fn fits_alone(site: Site, candidate: Candidate, now: Moment) -> Bool {
+  not Plan.new(site, Stance { free_at: now }, [candidate]).entries.is_empty()
+}
+
+// A track that's accurate for what's left of a request's dates. Its own date moves in steps, so
+// that requests for one target share a track, and so set together.
+fn track_of(site: Site, request: Request, now: Moment) -> Track {
+  claim request.target.has_track(site.place, result)
+
+  ahead = request.dates().start_from(now) - now
+  request.target.track(site.place, now + ahead.round_down(track_lifetime))
 }
 
 pub fn Book.hold(edit self, id: Int, until: Moment) { @holds[id] = until }
@@ -91,23 +130,33 @@ pub fn Book.count_false_start(edit self, id: Int) { @false_starts.increment(id) 
 
 pub fn Book.clear_false_starts(edit self) { @false_starts.clear() }
 
-// Whether an observation is waiting, and a candidate has its target and its length.
+// Whether an observation is waiting, and a candidate has its target, its length and its dates.
 pub spec fn Book.wants(self, site: Site, candidate: Candidate) -> Bool {
   observation = @observations.get(candidate.id) else return false
   observation.state() is :waiting
     and observation.request.target.has_track(site.place, candidate.track)
     and candidate.seconds == observation.request.seconds
+    and candidate.dates == observation.request.dates()
 }
 
-// Whether a block has the target and the length of an observation, between reference scans.
+// Whether a block has the target, the length and the dates of an observation, between reference
+// scans.
 pub spec fn Book.has_block(self, site: Site, id: Int, block: Block) -> Bool {
   observation = @observations.get(id) else return false
   observation.request.target.has_track(site.place, block.target.track)
     and block.brackets(site, observation.request.seconds)
+    and observation.request.dates().contain(block.target)
 }
 
 pub fn Book.candidates(self, site: Site, now: Moment) -> List<Candidate> {
-  claim every candidate in result { @wants(site, candidate) and candidate.track.date == now }
+  claim every candidate in result { @wants(site, candidate) }
+
+  // Each track is for now, or for less than four weeks before dates that are further off.
+  claim every candidate in result {
+    start = max(now, candidate.dates.from else now)
+    now <= candidate.track.date <= start and start - candidate.track.date < 24h * 28
+  }
+
   claim every id, observation in @observations {
     if observation.state() is :waiting {
       any candidate in result { candidate.id == id }
@@ -117,14 +166,15 @@ pub fn Book.candidates(self, site: Site, now: Moment) -> List<Candidate> {
   var candidates = List<Candidate>()
   for id, observation in @observations {
     if observation.state() is not :waiting { continue }
-    track = observation.request.target.track(site.place, now)
+    track = track_of(site, observation.request, now)
     not_before = @holds.get(id) else now
 
     // A false start costs no attempt, so without this one bad reference could keep the dish all
     // night.
     demotion = (@false_starts.get(id) else 0) / observation.max_attempts
     seconds = observation.request.seconds
-    candidates.push(Candidate { id, track, seconds, not_before, demotion })
+    dates = observation.request.dates()
+    candidates.push(Candidate { id, track, seconds, not_before, dates, demotion })
   }
 
   candidates

@@ -42,3 +42,44 @@ test "a hold delays a candidate" {
   book.hold(1, now() + 1m)
   expect book.candidates(parkes_site(), now())[0].not_before == now() + 1m
 }
+
+fn vela_between(from: Duration?, until: Duration?) -> Request {
+  Request {
+    ..request_for(vela, 600),
+    from: from.map(time => now() + time),
+    until: until.map(time => now() + time),
+  }
+}
+
+fn refusal_of(request: Request, site: Site = parkes_site()) -> Refusal? {
+  _ = Book {}.draft(site, request, 0, now()) catch e { return e }
+  none
+}
+
+test "dates have to be in order, and at most 730 days ahead" {
+  limit = 24h * 730
+  expect refusal_of(vela_between(1h, each(1h, 0s))) == :ends_too_soon
+  expect refusal_of(vela_between(limit + 1us, none)) == :too_far_ahead
+  expect refusal_of(vela_between(none, limit + 1us)) == :too_far_ahead
+  expect refusal_of(vela_between(limit, none)) is none
+  expect refusal_of(vela_between(-forever, limit)) is none
+}
+
+test "the dates are blamed only if the target could be observed after them" {
+  expect refusal_of(vela_between(none, each(-1h, 0s, 15m))) == :outside_dates
+  opposite = Site { ..parkes_site(), references: [source_at(position(20 * 60, 0))] }
+  expect refusal_of(vela_between(none, 15m), opposite) == :no_reference
+}
+
+test "requests for one target set together, though their dates begin at different times" {
+  first = vela_in(Book {})
+  var book = Book {}
+  for index, from in [20h, 12h, 16h, 8h] {
+    book.put(Observation { ..first, id: index + 1, request: vela_between(24h * 3 + from, none) })
+  }
+
+  candidates = book.candidates(parkes_site(), now())
+  plan = Plan.new(parkes_site(), Stance { free_at: now() }, candidates)
+  expect plan.entries.all(entry => entry.sets == plan.entries[0].sets)
+  expect plan.entries.map(entry => entry.id) == [1, 2, 3, 4]
+}

@@ -48,6 +48,9 @@ fn status_table(summaries: [Summary]) -> Text {
 
 fn to_second(moment: Moment) -> Text { time.format(moment.round_down(1s)) }
 
+// A date is shown the way that `submit` takes it, with no fraction.
+fn as_typed(date: Moment) -> Text { "{time.Timestamp.of(date.round_down(1s))}" }
+
 fn plan_table(timetable: Timetable) -> Text {
   var rows: List<List<Text>> = [["ID", "TARGET", "REFERENCE", "START", "ON TARGET", "END"]]
   for each in timetable.blocks {
@@ -72,6 +75,11 @@ fn history(report: Report) -> Text {
   observation = report.observation
   target = observation.request.target
   var text = "{observation.id}: {target.name} at {target.ra} {target.dec} is {report.state.name}\n"
+  var dates = ""
+  if observation.request.from is some(from) { dates += " from {as_typed(from)}" }
+  if observation.request.until is some(until) { dates += " until {as_typed(until)}" }
+  if not dates.is_empty() { text += "Its dates are{dates}\n" }
+
   if report.calibrated_attempt is some(number) {
     text += "Its calibrated data is in recordings/{observation.id}-{number}\n"
   }

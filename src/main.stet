@@ -52,6 +52,8 @@ data Submit {
   ra: RightAscension,  // its J2000 right ascension
   dec: Declination,    // its J2000 declination
   duration: Length,    // how long to record it, such as 30m
+  from: Moment?,       // the earliest that it may start, such as 2027-03-01T14:00:00Z
+  until: Moment?,      // when it has to be over
 }
 
 type Length = Duration
@@ -61,7 +63,11 @@ Options is cli.Cli { socket as "--socket PATH", command as "COMMAND" }
 Serve is cli.Cli { site as "--site FILE", data as "--data FOLDER" }
 
 Submit is cli.Cli {
-  name as "--name NAME", ra as "--ra HH:MM:SS", dec as "--dec DD:MM:SS"
+  name as "--name NAME",
+  ra as "--ra HH:MM:SS",
+  dec as "--dec DD:MM:SS",
+  from as "--from TIME",
+  until as "--until TIME"
 }
 
 fn ask(socket: Path, message: Message) { io.write_stdout(client.ask(socket, message)) }
@@ -72,7 +78,9 @@ fn run(command: Subcommand, socket: Path) {
       daemon.serve(settings.json_file<Site>(serve.site.path()), serve.data.path(), socket)
     :submit(words, submit) => {
       target = Source { name: submit.name, ra: submit.ra, dec: submit.dec }
-      ask(socket, :submit(Request { target, seconds: submit.duration.seconds(), command: words }))
+      seconds = submit.duration.seconds()
+      request = Request { target, seconds, command: words, from: submit.from, until: submit.until }
+      ask(socket, :submit(request))
     }
     :status => ask(socket, :status)
     :show(id) => ask(socket, :show(Id { id }))

@@ -8,7 +8,7 @@ import sim
 import tasks
 import time
 import ./observations { Observation }
-import ./samples
+import ./samples { moment }
 import ./sky
 import server/scenarios {
   CommandResult, HostProcess, becomes_true, move_clock, power_loss, read_file, remove_file,
@@ -856,4 +856,116 @@ test "whatever became of the earlier tries, a reference scan starts in a new fol
       expect read_file("kept/recordings/1-1/target.log") is not none
     },
   )
+}
+
+// Submits the polar target, and returns what's printed.
+fn submit_polar_with(options: Str, seconds: Int = 10) -> Text {
+  Exec.register("observe", lasting(1s * seconds))
+  target = "--name polar --ra 02:00:00 --dec -88:00:00"
+  run_command("submit {target} --duration {seconds}s {options} -- observe").stdout
+}
+
+fn saved_observation(id: Int) -> Observation {
+  saved = read_file("kept/observations/{id}.json") else panic("it was accepted")
+  json.decode_saved<Observation>(saved) catch e { panic("{e}") }
+}
+
+test "a target starts right at `from`, after its first scan" {
+  at_the_pole(polar_site, _ => {
+    from = Clock.now().round_down(1s) + 30s
+    expect submit_polar_with("--from {from}") == "1\n"
+    wait(1m)
+    expect status_of(1) == "1 polar calibrated 1"
+    attempt = saved_observation(1).attempts[0]
+    expect attempt.before.end < from
+    expect attempt.target is some(target) and from <= target.start <= from + 100ms
+  })
+}
+
+test "a target isn't started if a slow turn leaves it no time before `until`" {
+  at_the_pole(polar_site, _ => {
+    for time in [0s, 12s] { Exec.register_once("point", lasting(time)) }
+    _ = submit_polar_with("--until {Clock.now() + 25s}")
+    wait(20s)
+    expect status_of(1) == "1 polar waiting 1 the target's recording couldn't start in time"
+    expect programs_started() == "point calibrate point"
+  })
+}
+
+fn at_parkes(now: Str, scene: fn(HostProcess)) {
+  with_site(samples.parkes_json, process => {
+    move_clock(moment(now) - Clock.now())
+    scene(process)
+  })
+}
+
+const february = "2027-02-01T00:00:00Z"
+
+fn submit_vela(options: Str) -> CommandResult {
+  run_command("submit {vela} --duration 30m {options} -- record")
+}
+
+fn is_refused(result: CommandResult, reason: Str) -> Bool {
+  result.exit_code == 1 and result.stdout == "" and result.stderr.contains(reason)
+}
+
+// Whether the plan has an observation on target within a minute of this time.
+fn is_planned_at(id: Int, expected: Str) -> Bool {
+  plan = run_command("plan").stdout
+  line = plan.lines().first_where(each => each.starts_with("{id} ")) else return false
+  words = line.words().list()
+  -1m <= moment(words[words.size - 2]) - moment(expected) <= 1m
+}
+
+test "dates that can't be met are refused, and add nothing" {
+  at_parkes(february, _ => {
+    for (options, reason) in [
+      ("--from 2027-03-01T00:00:00Z --until 2027-03-01T06:00:00Z", "within its dates"),
+      ("--from 2027-03-01T10:00:00Z --until 2027-03-01T10:30:10Z", "within its dates"),
+      ("--from 2027-03-01T10:00:00Z --until 2027-03-01T21:00:00+11:00", "after `from`"),
+      ("--from 2029-03-01T00:00:00Z", "730 days"),
+    ] {
+      expect is_refused(submit_vela(options), reason)
+    }
+
+    expect submit_vela("--from 2027-03-01T10:00:00").exit_code == 2
+    expect submit_vela("--until 2027-03-01").exit_code == 2
+    expect status_of(1) == ""
+    expect submit_vela("--from 2027-03-01T10:00:00Z --until 2027-03-01T10:31:00Z").stdout == "1\n"
+    expect is_planned_at(1, "2027-03-01T10:00:00Z")
+  })
+}
+
+test "dates are shown in UTC" {
+  at_parkes(february, _ => {
+    (options, shown) = each(
+      ("--from 2027-03-01T11:00:00+11:00", "from 2027-03-01T00:00:00Z"),
+      ("--until 2027-03-01T00:00:00-03:30", "until 2027-03-01T03:30:00Z"),
+    )
+    _ = submit_vela(options)
+    expect run_command("show 1").stdout.lines()[1] == "Its dates are {shown}"
+  })
+}
+
+// Asks for Vela for 30 minutes over the socket, with these fields too.
+fn send_vela(fields: Str) -> Text {
+  target = `{"name":"Vela","ra":"08:35:20.6","dec":"-45:10:35"}`
+  head = `{"type":"submit","seconds":1800,"command":["record"],"target":`
+  send_raw(["{head}{target},{fields}}\n"])
+}
+
+test "the socket takes dates, under the same rules" {
+  at_parkes(february, _ => {
+    for fields in [
+      `"from":"2027-03-01T10:00:00"`,
+      `"from":1803895200`,
+      `"until":"2027-01-01T00:00:00Z"`,
+    ] {
+      expect send_vela(fields).starts_with(`{"type":"refused"`)
+    }
+
+    expect send_vela(`"from":"2027-03-01T21:00:00+11:00","until":"2027-03-01T10:31:00Z"`)
+      == `{"type":"accepted","id":1}` + "\n"
+    expect is_planned_at(1, "2027-03-01T10:00:00Z")
+  })
 }

@@ -1,9 +1,23 @@
 // What was asked for and what came of it, as it's saved and as it's sent to clients.
 import json { Json }
+import ./dates { Dates }
 import ./site { AttemptLimit, CommandLine, Seconds, Source }
 
-pub data Request { target: Source, seconds: Seconds, command: CommandLine }
+pub data Request {
+  target: Source,
+  seconds: Seconds,
+  command: CommandLine,
+  from: Moment? = none,
+  until: Moment? = none,
+}
+
 pub Request is Json
+
+pub fn Request.dates(self) -> Dates {
+  claim result.from == @from and result.until == @until
+
+  Dates { from: @from, until: @until }
+}
 
 // How a command ended.
 pub type Outcome =

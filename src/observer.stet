@@ -2,6 +2,7 @@
 // command ended, and says what to do next. Each scan is timed from when the last one really ended.
 import ./blocks { Block }
 import ./book { Book }
+import ./dates { Dates }
 import ./dish { Dish }
 import ./filing { Role, Slot }
 import ./mount { Scan, Stance }
@@ -189,7 +190,7 @@ pub fn Observer.state_of(self, observation: Observation) -> State {
 }
 
 // Whether a step has the source, the length and the command that were asked for, and its scan
-// follows that very source.
+// follows that very source. A target's scan also has to be within its dates.
 spec fn Observer.is_asked_for(self, step: Step) -> Bool {
   observation = @book.observations.get(step.id) else return false
   request = observation.request
@@ -198,6 +199,7 @@ spec fn Observer.is_asked_for(self, step: Step) -> Bool {
       step.source == request.target
         and step.seconds == request.seconds
         and step.command == request.command
+        and request.dates().contain(step.scan)
     } else {
       @site.references.has(step.source)
         and step.seconds == @site.reference_seconds
@@ -328,8 +330,10 @@ fn Observer.next_step(self, job: Job, now: Moment) -> Step? {
   }
 
   length = @site.scan_length(seconds)
-  scan = try @dish.mount.first_scan(@dish.stance, track, length, max(now, job.earliest))
-  if scan.start > job.latest { return none }
+  dates = if job.role is :target { request.dates() } else { Dates {} }
+  earliest = dates.start_from(max(now, job.earliest))
+  scan = try @dish.mount.first_scan(@dish.stance, track, length, earliest)
+  if scan.start > job.latest or not dates.last_until(scan.end) { return none }
   attempt = observation.attempts.size + if job.role is :before { 1 } else { 0 }
   failed_tries = match job.role {
     :before => observation.failed_first_scans
