@@ -157,6 +157,11 @@ pub fn Book.candidates(self, site: Site, now: Moment) -> List<Candidate> {
     now <= candidate.track.date <= start and start - candidate.track.date < 24h * 28
   }
 
+  claim every candidate in result {
+    start = max(now, candidate.dates.from else now)
+    candidate.is_on_last_day == (candidate.dates.until is some(until) and until - start <= 24h)
+  }
+
   claim every id, observation in @observations {
     if observation.state() is :waiting {
       any candidate in result { candidate.id == id }
@@ -174,7 +179,8 @@ pub fn Book.candidates(self, site: Site, now: Moment) -> List<Candidate> {
     demotion = (@false_starts.get(id) else 0) / observation.max_attempts
     seconds = observation.request.seconds
     dates = observation.request.dates()
-    candidates.push(Candidate { id, track, seconds, not_before, dates, demotion })
+    is_on_last_day = dates.are_on_last_day(now)
+    candidates.push(Candidate { id, track, seconds, not_before, dates, is_on_last_day, demotion })
   }
 
   candidates

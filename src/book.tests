@@ -83,3 +83,17 @@ test "requests for one target set together, though their dates begin at differen
   expect plan.entries.all(entry => entry.sets == plan.entries[0].sets)
   expect plan.entries.map(entry => entry.id) == [1, 2, 3, 4]
 }
+
+test "the last day is counted from now or `from`, whichever is later" {
+  (from, until, expected): (Duration?, Duration?, Bool) = each(
+    (none, none, false),
+    (1h, none, false),
+    (none, 24h, true),
+    (none, 24h + 1us, false),
+    (-100h, 24h, true),
+    (100h, 124h, true),
+    (100h, 124h + 1us, false),
+  )
+  book = Book.of([Observation { ..vela_in(Book {}), request: vela_between(from, until) }])
+  expect book.candidates(parkes_site(), now())[0].is_on_last_day == expected
+}

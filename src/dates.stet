@@ -18,3 +18,10 @@ pub fn Dates.start_from(self, moment: Moment) -> Moment { max(moment, @from else
 pub fn Dates.end_by(self, moment: Moment) -> Moment { min(moment, @until else moment) }
 
 pub fn Dates.last_until(self, moment: Moment) -> Bool { moment <= (@until else moment) }
+
+// When 24 hours are left until `until`.
+pub fn Dates.day_before_end(self) -> Moment? { (try @until) - 24h }
+
+pub fn Dates.are_on_last_day(self, now: Moment) -> Bool {
+  @day_before_end() is some(moment) and @start_from(now) >= moment
+}

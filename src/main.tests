@@ -894,6 +894,7 @@ test "a target isn't started if a slow turn leaves it no time before `until`" {
 
 fn at_parkes(now: Str, scene: fn(HostProcess)) {
   with_site(samples.parkes_json, process => {
+    Exec.register("sh", Script {})
     move_clock(moment(now) - Clock.now())
     scene(process)
   })
@@ -967,5 +968,22 @@ test "the socket takes dates, under the same rules" {
     expect send_vela(`"from":"2027-03-01T21:00:00+11:00","until":"2027-03-01T10:31:00Z"`)
       == `{"type":"accepted","id":1}` + "\n"
     expect is_planned_at(1, "2027-03-01T10:00:00Z")
+  })
+}
+
+test "an observation on its last day chooses its time before one that sets sooner" {
+  at_parkes("2027-03-01T12:00:00Z", _ => {
+    until = each("2027-03-01T17:30:00Z", "2027-03-03T00:00:00Z")
+    dates = "--from 2027-03-01T14:00:00Z --until {until}"
+    _ = run_command(
+      "submit --name J1125 --ra 11:25:55.2 --dec -60:14:07 --duration 3h {dates} -- record"
+    )
+    _ = run_command("submit {vela} --duration 4h -- record")
+    if until == "2027-03-01T17:30:00Z" {
+      expect is_planned_at(1, "2027-03-01T14:00:00Z") and is_planned_at(2, "2027-03-02T06:49:50Z")
+    } else {
+      plan = run_command("plan").stdout
+      expect first_column(plan) == ["ID", "2", "1"] and plan.lines()[1].count("2027-03-01T") == 3
+    }
   })
 }

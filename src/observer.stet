@@ -56,6 +56,8 @@ pub type Observer {
   job: Job? = none,
   // It's dropped at every change, and made again when it's needed.
   plan: Plan? = none,
+  // When the plan is out of date, even if nothing has changed.
+  replan_at: Moment,
   is_closing: Bool = false,
   has_clock_jumped: Bool = false,
   unsaved: List<Int> = [],
@@ -139,7 +141,7 @@ spec fn keeps_attempts(was: Book, now: Book, apart_from: Int?) -> Bool {
 }
 
 pub fn Observer.new(site: Site, book: Book, now: Moment) -> Observer {
-  Observer { site, book, dish: Dish.new(site.mount(), now) }
+  Observer { site, book, dish: Dish.new(site.mount(), now), replan_at: now }
 }
 
 // Takes up an observation that has been saved.
@@ -265,12 +267,17 @@ fn Observer.update(edit self, observation: Observation) {
 fn Observer.current_plan(edit self, now: Moment) -> Plan {
   claim identical(@plan, some(result))
 
-  if @plan is some(plan) and now < plan.stance.free_at + plan_lifetime { return plan }
+  if @plan is some(plan) and now < @replan_at { return plan }
 
   last = if @job is some(job) { job.block.after.stance_after() } else { @dish.stance }
   candidates = @book.candidates(@site, now).filter(candidate => candidate.id != @job?.id)
   plan = Plan.new(@site, Stance { ..last, free_at: max(last.free_at, now) }, candidates)
   @plan = plan
+
+  // The order changes whenever a last day begins.
+  later = candidates.filter(candidate => not candidate.is_on_last_day)
+  next_last_day = later.filter_map(candidate => candidate.dates.day_before_end()).min()
+  @replan_at = min(plan.stance.free_at + plan_lifetime, next_last_day else now + forever)
   plan
 }
 
@@ -299,7 +306,7 @@ fn Observer.begin_job(edit self, now: Moment) -> Moment {
   due = plan.first_turn_at() else now + forever
   if now < due {
     @dish.forget_pointing()
-    return min(due, plan.stance.free_at + plan_lifetime)
+    return min(due, @replan_at)
   }
 
   first = plan.entries[0]

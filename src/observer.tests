@@ -1,4 +1,5 @@
 import random
+import ./observations { Request }
 import ./samples { DecDegrees, RaMinutes, moment, parkes, parkes_site, position, request_for, vela }
 import ./sky { Place, Position }
 
@@ -39,7 +40,10 @@ fn night_with(
 }
 
 fn Night.submit(edit self, target: Position, seconds: Seconds = 600) {
-  request = request_for(target, seconds)
+  @submit_request(request_for(target, seconds))
+}
+
+fn Night.submit_request(edit self, request: Request) {
   observation = @observer.book.draft(@observer.site, request, 0, @now) catch _ { return }
   @saved[observation.id] = observation
   @observer.put(observation)
@@ -288,6 +292,28 @@ test "a plan that's over an hour old is made again" {
   night.run_for(1m)
   night.now += 1h
   expect night.observer.current_plan(night.now).stance.free_at == night.now
+}
+
+test "the plan is made again when a last day begins" {
+  // Both rise in about 45 minutes, and the first sets a little sooner.
+  var night = night_with([position(13 * 60, -45)])
+  begins = each(10m, 2h)
+  until = night.now + begins + 24h
+  night.submit_request(Request { ..request_for(position(13 * 60 + 1, -45), 600), until })
+  night.run_for(3h)
+  first = night.made[0].step
+
+  // The plan isn't yet old enough to be made again for that reason.
+  expect first.scan.start < moment("2027-01-07T15:00:00Z")
+  expect first.id == if begins == 10m { 2 } else { 1 }
+}
+
+test "one on its last day doesn't interrupt the one that has the dish" {
+  var night = night_with([vela])
+  night.run_for(1m)
+  night.submit_request(Request { ..request_for(early(), 600), until: night.now + 2h })
+  night.run_for(2h)
+  expect night.story() == "1:before 1:target 1:after 2:before 2:target 2:after"
 }
 
 test "a block whose time has gone by is planned again" {

@@ -1,5 +1,6 @@
 // Plans each target's next two passes. The one that sets soonest takes the earliest time that it
-// can use, then the one that sets next takes the earliest that's left, and so on.
+// can use, then the one that sets next takes the earliest that's left, and so on. Those that are on
+// the last day of their dates choose before the rest.
 import ./blocks { Block, Fitter, Opening }
 import ./dates { Dates }
 import ./mount { Mount, Stance }
@@ -7,13 +8,14 @@ import ./site { Seconds, Site }
 import ./sky { Track, Window }
 
 // An observation that wants time on the dish. It chooses after all those that have a lower
-// `demotion`, whenever they set.
+// `demotion`, whenever they set, and even if it's on its last day.
 pub data Candidate {
   id: Int,
   track: Track,
   seconds: Seconds,
   not_before: Moment,
   dates: Dates = Dates {},
+  is_on_last_day: Bool = false,
   demotion: Int = 0,
 }
 
@@ -48,8 +50,13 @@ pub type Plan {
 data Chance { candidate: Candidate, window: Window }
 
 spec fn Chance.may_choose_before(self, other: Chance) -> Bool {
-  @candidate.demotion < other.candidate.demotion
-    or (@candidate.demotion == other.candidate.demotion and @window.set <= other.window.set)
+  if @candidate.demotion != other.candidate.demotion {
+    @candidate.demotion < other.candidate.demotion
+  } else if @candidate.is_on_last_day != other.candidate.is_on_last_day {
+    @candidate.is_on_last_day
+  } else {
+    @window.set <= other.window.set
+  }
 }
 
 // How long after its pass begins a target may start. It only limits those that never set.
@@ -66,14 +73,18 @@ pub fn Plan.new(site: Site, stance: Stance, candidates: [Candidate]) -> Plan {
     any candidate in candidates { entry.is_for(site, candidate) }
   }
 
-  // No target is given its time after one that sets later, unless it has been demoted further.
+  // Among those that have been demoted equally, no target on its last day is given its time after
+  // one that isn't. Apart from that, none is given its time after one that sets later.
   claim before Plan.place(_, _, _, later) {
     every Plan.place(_, _, _, earlier) returned _ { earlier.may_choose_before(later) }
   }
 
   fitter = Fitter.new(site, stance.free_at)
   var chances = candidates.flat_map(candidate => chances_of(site, candidate, stance.free_at))
-  chances.sort_by(chance => (chance.candidate.demotion, chance.window.set, chance.candidate.id))
+  chances.sort_by(chance => {
+    candidate = chance.candidate
+    (candidate.demotion, not candidate.is_on_last_day, chance.window.set, candidate.id)
+  })
 
   var plan = Plan { mount: fitter.mount, stance }, placed = Set<Int>()
   prove every chance in chances {

@@ -90,6 +90,16 @@ test "a pass counts as setting at `until`, if that's sooner" {
   expect order(plan) == if until == 2h { [2, 1] } else { [1, 2] }
 }
 
+test "those on their last day go first, by their setting, unless they keep failing to start" {
+  urgent = [(2, 8), (3, 7)].map(((id, hour)) => {
+    Candidate { ..dated(id, position(hour * 60, -45), 20, none, 20h), is_on_last_day: true }
+  })
+
+  early = candidate(1, position(6 * 60, -45), 20)
+  expect order(plan_of([early, urgent[0], urgent[1]])) == [3, 2, 1]
+  expect order(plan_of([early, urgent[0], Candidate { ..urgent[1], demotion: 1 }])) == [2, 1, 3]
+}
+
 test "the plan covers the first two passes in the dates, however far off" {
   brief = position(9 * 60, 25)
   from = sky.sidereal_day * 700
