@@ -1,5 +1,6 @@
 // The data folder. Each observation is a JSON file of its own, which is replaced whole.
 import error
+import file_changes
 import io
 import json
 import ./observations { Observation }
@@ -49,4 +50,19 @@ pub fn Archive.save(self, observation: Observation) {
   }
 
   io.save("{@folder}/observations/{observation.id}.json", json.encode(observation) + "\n")
+}
+
+// The same for several, which share their waits for the disk. A failure may leave some unsaved.
+pub fn Archive.save_all(self, observations: [Observation]) {
+  if observations.is_empty() { return }
+  if observations is [only] { return @save(only) }
+
+  folder = io.Folder.open_to_edit("{@folder}/observations")
+  options = file_changes.SaveOptions { mode: 0o666 }  // Less the umask, as for `save`.
+  file_changes.save_many(
+    (edit batch) => for observation in observations {
+      contents = json.encode(observation) + "\n"
+      batch.stage(folder, "{observation.id}.json", options, add => add(contents))
+    }
+  )
 }

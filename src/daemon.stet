@@ -65,6 +65,7 @@ fn Daemon.now(edit self) -> Moment {
 // Does all that's due, and returns when there will be more. If a save fails, so does the daemon,
 // since it mustn't record what it can't account for.
 fn Daemon.act(edit self) -> Moment {
+  @expire()
   loop {
     now = @now()
     match @observer.next_action(now) {
@@ -73,8 +74,19 @@ fn Daemon.act(edit self) -> Moment {
       :turn(step, deadline) => @commands.start_turn(@observer.site.turn_command, step, deadline)
       :record(step) => @commands.start_recording(step)
       :stop => @commands.stop()
-      :wait(until) => return until
+      :wait(until) => return min(until, @observer.next_expiry() else until)
     }
+  }
+}
+
+// An expiry is saved before anyone hears of it, since it's final.
+fn Daemon.expire(edit self) {
+  now = @now()
+  expired = @observer.draft_expiries(now)
+  @archive.save_all(expired)
+  for observation in expired {
+    @observer.put(observation)
+    Log.line("{observation.id}: its dates have passed, so it's {observation.state().name}")
   }
 }
 
@@ -97,6 +109,7 @@ fn Daemon.notice_ending(edit self) {
 
 fn Daemon.answer_calls(edit self) {
   while @control.next_call() is some(call) {
+    @expire()
     reply: Reply = @answer(call) catch e {
       reason: Text = match e {
         Refusal(refusal) => refusal.message

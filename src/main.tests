@@ -987,3 +987,75 @@ test "an observation on its last day chooses its time before one that sets soone
     }
   })
 }
+
+test "data that has no time for another attempt is uncalibrated once `until` has passed" {
+  at_the_pole(polar_site, _ => {
+    Exec.register_once("calibrate", lasting(2s))
+    for _ in 0..3 { Exec.register_once("calibrate", Script { code: 1 }) }
+    began = Clock.now().round_down(1s)
+    _ = submit_polar_with("--until {began + 30s}")
+    wait_until(began + 27s)
+    expect status_of(1).starts_with("1 polar waiting 1")
+
+    // Nobody has to ask.
+    wait_until(began + 30.5s)
+    expect saved_observation(1).state() == :uncalibrated
+    expect status_of(1).starts_with("1 polar uncalibrated 1")
+  })
+}
+
+test "dates that pass while no daemon runs expire an observation, even if the clock is then set back" {
+  at_the_pole(polar_site, first => {
+    began = Clock.now().round_down(1s)
+    for _ in 0..each(1, 3) { _ = submit_polar_with("--until {began + 30s}") }
+    wait(1s)
+    first.signal(:term)
+    wait_until(began + 40s)
+    _ = start_daemon()
+    expect status_of(1) == "1 polar expired 0 the daemon was stopped"
+    expect is_refused(run_command("cancel 1"), "has already finished")
+    status = run_command("status").stdout
+
+    power_loss()
+    move_clock(-1h)
+    _ = start_daemon()
+    wait(1m)
+    expect run_command("status").stdout == status and not status.contains("waiting")
+    expect programs_started() == "point"
+  })
+}
+
+test "an observation isn't reported as waiting, or canceled, after a jump of the clock past `until`" {
+  at_the_pole(polar_site, _ => {
+    _ = submit_polar_with("--from {Clock.now() + 1h} --until {Clock.now() + 2h}")
+    move_clock(3h)
+    if each(false, true) {
+      expect is_refused(run_command("cancel 1"), "has already finished")
+    }
+
+    expect status_of(1) == "1 polar expired 0"
+  })
+}
+
+test "one that's running when `until` passes still gets its second scan, and each try at it" {
+  at_the_pole(polar_site, _ => {
+    last_code = each(0, 1)
+    for code in [0, 1, 1, last_code] { Exec.register_once("calibrate", lasting(2s, code)) }
+    from = Clock.now() + 30s
+    _ = submit_polar_with("--from {from} --until {from + 13s}")
+    wait_until(from + 15s)
+    expect status_of(1) == "1 polar running 1"
+    wait(1m)
+    state = if last_code == 0 { "calibrated" } else { "uncalibrated" }
+    expect status_of(1).starts_with("1 polar {state} 1") and outcomes().size == 5
+  })
+}
+
+test "an observation that ran out of attempts in its dates stays failed" {
+  at_the_pole(polar_site, _ => {
+    _ = submit_polar_with("--until {Clock.now() + 2m}")
+    Exec.register("observe", Script { code: 1 })
+    wait(3m)
+    expect status_of(1).starts_with("1 polar failed 3")
+  })
+}

@@ -58,12 +58,14 @@ pub data Observation {
   failed_first_scans: Int = 0,
   last_setback: Setback? = none,
   is_canceled: Bool = false,
+  // It was still waiting when its `until` passed. That's saved, since a clock can be set back.
+  is_expired: Bool = false,
 }
 
 pub Observation is Json { is_saved = true }
 
 // Only the daemon knows which observation is `running`, so `Observation.state` never returns that.
-pub type State = waiting | running | calibrated | uncalibrated | failed | canceled
+pub type State = waiting | running | calibrated | uncalibrated | failed | canceled | expired
 
 pub fn Outcome.describe(self) -> Text {
   match self {
@@ -119,13 +121,22 @@ pub fn Observation.state(self) -> State {
   claim (result is :calibrated) == any attempt in @attempts { is_bracketed(attempt) }
 
   // Nothing is given up on early, and nothing is tried forever.
-  claim if result is :failed | :uncalibrated { @attempts.size >= @max_attempts }
-  claim if result is :waiting { @attempts.size < @max_attempts and not @is_canceled }
+  claim if result is :failed { @attempts.size >= @max_attempts }
+  claim if result is :uncalibrated { @attempts.size >= @max_attempts or @is_expired }
+  claim if result is :waiting {
+    @attempts.size < @max_attempts and not @is_canceled and not @is_expired
+  }
+
+  // Data is never written off as expired.
+  claim if result is :expired {
+    @is_expired and every attempt in @attempts { attempt.target?.outcome != :succeeded }
+  }
 
   if @attempts.any(attempt => attempt.is_calibrated()) { return :calibrated }
   if @is_canceled { return :canceled }
-  if @attempts.size < @max_attempts { return :waiting }
-  if @attempts.any(attempt => attempt.has_data()) { :uncalibrated } else { :failed }
+  if @attempts.size < @max_attempts and not @is_expired { return :waiting }
+  if @attempts.any(attempt => attempt.has_data()) { return :uncalibrated }
+  if @is_expired { :expired } else { :failed }
 }
 
 // What the data is called after a restart is what it was called before.

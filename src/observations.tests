@@ -56,3 +56,11 @@ test "an observation waits until it's calibrated, canceled or out of attempts" {
   expect with_attempts([no_data, no_data]).state() == :failed
   expect Observation { ..with_attempts([no_data]), is_canceled: true }.state() == :canceled
 }
+
+test "one whose dates have passed is expired, or uncalibrated if it has data" {
+  no_data = Attempt { ..good(), target: recording(100, 101, :exited(1)), after: [] }
+  no_second_scan = Attempt { ..good(), after: [] }
+  (attempts, state): (List<Attempt>, State) =
+    each(([], :expired), ([no_data], :expired), ([no_second_scan], :uncalibrated))
+  expect Observation { ..with_attempts(attempts), is_expired: true }.state() == state
+}

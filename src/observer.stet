@@ -86,6 +86,13 @@ pub type Observer {
     not @book.observations[job.id].is_canceled
   }
 
+  // Nor is one that has expired, and that's final.
+  claim if @plan is some(plan) {
+    every entry in plan.entries { not @book.observations[entry.id].is_expired }
+  }
+
+  claim if @job is some(job) { not @book.observations[job.id].is_expired }
+
   // A recorder keeps the dish and its slot until it has ended, and nothing else changes an attempt.
   claim (@dish.recording is not none) == (@running() is not none)
   claim every pub method except [command_ended] {
@@ -131,11 +138,13 @@ spec fn Observer.running(self) -> (Int, Slot)? {
   (job.id, filing.next_slot(observation.attempts, job.role, job.block.reference))
 }
 
-// Whether each observation still has its request and its attempts, apart from the one with this id.
+// Whether each observation still has its request and any expiry, and all but the one with this id
+// still have their attempts.
 spec fn keeps_attempts(was: Book, now: Book, apart_from: Int?) -> Bool {
   every id, observation in was.observations {
     now.observations.get(id) is some(kept)
       and kept.request == observation.request
+      and (kept.is_expired or not observation.is_expired)
       and (id == apart_from or kept.attempts == observation.attempts)
   }
 }
@@ -146,14 +155,54 @@ pub fn Observer.new(site: Site, book: Book, now: Moment) -> Observer {
 
 // Takes up an observation that has been saved.
 pub fn Observer.put(edit self, observation: Observation) {
-  // One that's already here can only be canceled.
+  // One that's already here can only be canceled, or expire if it doesn't have the dish.
   proved require if @book.observations.get(observation.id) is some(known) {
     observation == Observation { ..known, is_canceled: true }
+      or (observation == Observation { ..known, is_expired: true } and not @has_dish(known.id))
   }
 
   if observation.is_canceled and @job?.id == observation.id { @interrupt("it was canceled") }
   @book.put(observation)
   @plan = none
+}
+
+pub spec fn Observer.has_dish(self, id: Int) -> Bool { @job is some(job) and job.id == id }
+
+// When an observation will expire, if it's still waiting by then.
+fn Observer.expiry_of(self, observation: Observation) -> Moment? {
+  until = try observation.request.until
+  if @state_of(observation) is :waiting { until } else { none }
+}
+
+pub fn Observer.next_expiry(self) -> Moment? {
+  @book.observations.filter_map((_, observation) => @expiry_of(observation)).min()
+}
+
+// Returns what those that are overdue would become. They still wait until they're saved and `put`.
+pub fn Observer.draft_expiries(self, now: Moment) -> List<Observation> {
+  claim every expired in result {
+    @book.observations.get(expired.id) is some(known)
+      and expired == Observation { ..known, is_expired: true }
+      and @is_overdue(known, now)
+  }
+
+  claim every id, known in @book.observations {
+    if @is_overdue(known, now) {
+      any expired in result { expired.id == id }
+    }
+  }
+
+  @book.observations.filter_map((_, observation) => {
+    is_due = @expiry_of(observation) is some(expiry) and expiry <= now
+    if is_due { Observation { ..observation, is_expired: true } } else { none }
+  })
+}
+
+pub spec fn Observer.is_overdue(self, observation: Observation, now: Moment) -> Bool {
+  observation.state() is :waiting
+    and not @has_dish(observation.id)
+    and observation.request.until is some(until)
+    and until <= now
 }
 
 fn Observer.interrupt(edit self, reason: Str) {
@@ -223,6 +272,7 @@ pub fn Observer.next_action(edit self, now: Moment) -> Action {
 
   claim if result is :record(step) | :turn(step, _) { @is_asked_for(step) }
   claim if result is :record(step) | :turn(step, _) { not @book.observations[step.id].is_canceled }
+  claim if result is :record(step) | :turn(step, _) { not @book.observations[step.id].is_expired }
 
   // The time before a turn doesn't count toward it, and no recording starts without one.
   claim if result is :turn(_, _) { @has_left_source() and @dish.stance.free_at >= now }

@@ -88,6 +88,11 @@ fn next_of(edit behaviors: List<Behavior>) -> Behavior {
 fn Night.run_for(edit self, time: Duration) {
   end = @now + time
   while @now < end {
+    for observation in @observer.draft_expiries(@now) {
+      @saved[observation.id] = observation
+      @observer.put(observation)
+    }
+
     match @observer.next_action(@now) {
       :save(observation) => {
         @saved[observation.id] = observation
