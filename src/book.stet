@@ -2,8 +2,9 @@
 import ./blocks { Block }
 import ./dates { Dates }
 import ./mount { Stance }
-import ./observations { Observation, Request }
+import ./observations { Observation, Request, Visit }
 import ./planner { Candidate, Plan }
+import ./series { Repeat }
 import ./site { Site }
 import ./sky { Track }
 
@@ -21,11 +22,15 @@ pub table Refusal | message: Str {
   no_reference    | "no reference source can be scanned within the allowed gap on both sides of it"
   ends_too_soon   | "`until` has to be after `from`"
   too_far_ahead   | "no date may be over 730 days ahead"
+  visits_overlap  | "a series' `until` can't be more than its interval after its `from`"
   outside_dates   | "it couldn't be observed within its dates, even on an empty dish"
   too_many        | "too many observations are waiting"
   unknown         | "there's no such observation"
   finished        | "that observation has already finished"
 }
+
+// The first visit of a series that couldn't be observed.
+pub data ImpossibleVisit { number: Int, refusal: Refusal }
 
 pub type Book {
   pub readonly observations: Map<Int, Observation> = Map(),
@@ -65,30 +70,86 @@ pub fn Book.put(edit self, take observation: Observation) {
   @observations[id] = observation
 }
 
-// Returns what a request would become. It isn't in the book until it has been saved and `put`.
-pub fn Book.draft(self, site: Site, request: Request, user: Int, now: Moment) -> Observation {
-  // Its id is new, so it takes the place of no other, here or on the disk.
-  claim if succeeds { not @observations.has(result.id) }
+// Returns what a request would become: one observation, or one for each visit. They aren't in the
+// book until they've been saved and `put`.
+pub fn Book.draft(
+  self,
+  site: Site,
+  request: Request,
+  user: Int,
+  now: Moment,
+  repeat: Repeat? = none,
+) -> List<Observation> {
+  // Each id is new, so it takes the place of no other, here or on the disk.
   claim if succeeds {
-    result.request == request and result.attempts.is_empty() and result.state() is :waiting
+    every observation in result { not @observations.has(observation.id) }
   }
 
-  if refusal_of_dates(request.dates(), now) is some(refusal) { fail refusal }
-  if refusal_on_empty_dish(site, request, now) is some(refusal) { fail refusal }
-  if @observations.count((_, each) => each.state() is :waiting) >= max_waiting {
-    fail Refusal.too_many
+  claim if succeeds { are_drafts_of(result, request, repeat, now) }
+  claim if succeeds { @waiting_count() + result.size <= 1000 }
+
+  requests = if repeat is some(series) { series.visits(request, now) } else { [request] }
+  for wanted in requests {
+    if refusal_of_dates(wanted.dates(), repeat, now) is some(refusal) { fail refusal }
   }
 
-  Observation { id: @last_id + 1, request, user, submitted: now, max_attempts: site.max_attempts }
+  for index, wanted in requests {
+    refusal = refusal_on_empty_dish(site, wanted, now) else continue
+    if repeat is none { fail refusal }
+    fail ImpossibleVisit { number: index + 1, refusal }
+  }
+
+  if @waiting_count() + requests.size > max_waiting { fail Refusal.too_many }
+
+  List.filled_by(requests.size, index => Observation {
+    id: @last_id + 1 + index,
+    request: requests[index],
+    user,
+    submitted: now,
+    max_attempts: site.max_attempts,
+    visit: repeat.map(series => Visit { number: index + 1, times: series.times }),
+  })
 }
 
-fn refusal_of_dates(dates: Dates, now: Moment) -> Refusal? {
-  if dates.from is some(from) and dates.until is some(until) and until <= from {
-    return :ends_too_soon
+// Whether there's one fresh observation for a request, or one for each of its visits, with
+// consecutive ids and each with its own dates.
+pub spec fn are_drafts_of(
+  drafts: [Observation],
+  request: Request,
+  repeat: Repeat?,
+  now: Moment,
+) -> Bool {
+  drafts.size == (repeat?.times else 1) and every index, draft in drafts {
+    draft.id == drafts[0].id + index
+      and draft.attempts.is_empty()
+      and draft.state() is :waiting
+      and match repeat {
+        none => draft.request == request and draft.visit is none
+        some(series) => {
+          interval = 1s * series.every_seconds
+          from = request.from else now
+          until = request.until else from + interval
+          shift = interval * index
+          draft.request == Request { ..request, from: from + shift, until: until + shift }
+            and draft.visit is some(visit)
+            and visit.number == index + 1
+            and visit.times == series.times
+        }
+      }
   }
+}
 
-  last = dates.until else dates.from else now
-  if last > now + 24h * max_days_ahead { :too_far_ahead } else { none }
+pub fn Book.waiting_count(self) -> Int {
+  @observations.count((_, each) => each.state() is :waiting)
+}
+
+fn refusal_of_dates(dates: Dates, repeat: Repeat?, now: Moment) -> Refusal? {
+  last = dates.start_from(dates.until else now)
+  if last > now + 24h * max_days_ahead { return :too_far_ahead }
+
+  length = (try dates.until) - (try dates.from)
+  if length <= 0s { return :ends_too_soon }
+  if length > (try repeat).interval() { :visits_overlap } else { none }
 }
 
 // If a request doesn't fit on an empty dish, it never will.

@@ -3,7 +3,7 @@ import ./samples { moment, parkes_site, polaris, position, request_for, source_a
 fn now() -> Moment { moment("2027-01-07T14:00:00Z") }
 
 fn vela_in(book: Book) -> Observation {
-  book.draft(parkes_site(), request_for(vela, 600), 0, now())
+  book.draft(parkes_site(), request_for(vela, 600), 0, now())[0]
 }
 
 test "a request that could never be observed is refused, with the reason" {
@@ -18,7 +18,7 @@ test "a request that could never be observed is refused, with the reason" {
 
 test "a target that's down, or about to set, is accepted for its next pass" {
   at = now() + 30m * each(0..48)
-  expect Book {}.draft(parkes_site(), request_for(vela, 3600), 0, at).id == 1
+  expect Book {}.draft(parkes_site(), request_for(vela, 3600), 0, at)[0].id == 1
 }
 
 test "ids go on from the highest that was saved" {
@@ -51,8 +51,14 @@ fn vela_between(from: Duration?, until: Duration?) -> Request {
   }
 }
 
-fn refusal_of(request: Request, site: Site = parkes_site()) -> Refusal? {
-  _ = Book {}.draft(site, request, 0, now()) catch e { return e }
+fn refusal_of(request: Request, site: Site = parkes_site(), repeat: Repeat? = none) -> Refusal? {
+  _ = Book {}.draft(site, request, 0, now(), repeat) catch e {
+    return match e {
+      Refusal(refusal) => refusal
+      ImpossibleVisit(visit) => visit.refusal
+    }
+  }
+
   none
 }
 
@@ -96,4 +102,30 @@ test "the last day is counted from now or `from`, whichever is later" {
   )
   book = Book.of([Observation { ..vela_in(Book {}), request: vela_between(from, until) }])
   expect book.candidates(parkes_site(), now())[0].is_on_last_day == expected
+}
+
+fn daily(times: Int) -> Repeat { Repeat { every_seconds: 86_400, times } }
+
+test "a series' dates may touch but not overlap, and its last may be 730 days ahead" {
+  expect refusal_of(vela_between(1h, 25h), repeat: daily(2)) is none
+  expect refusal_of(vela_between(1h, 25h + 1us), repeat: daily(2)) == :visits_overlap
+  expect refusal_of(vela_between(none, 25h), repeat: daily(2)) == :visits_overlap
+  expect refusal_of(vela_between(none, 0s), repeat: daily(2)) == :ends_too_soon
+  expect refusal_of(vela_between(none, none), repeat: daily(730)) is none
+  expect refusal_of(vela_between(1us, none), repeat: daily(730)) == :too_far_ahead
+
+  endless = Repeat { every_seconds: Int.max_value(), times: 1000 }
+  request = each(vela_between(none, none), vela_between(none, 2h), vela_between(-forever, 2h))
+  expect refusal_of(request, repeat: endless) == :too_far_ahead
+}
+
+test "a series may begin in the past, so long as its first visit can still be made" {
+  expect refusal_of(vela_between(-23h, none), repeat: daily(3)) is none
+  expect Book {}.draft(
+    parkes_site(),
+    vela_between(-24h, none),
+    0,
+    now(),
+    daily(3),
+  ) fails ImpossibleVisit { number: 1, refusal: :outside_dates }
 }

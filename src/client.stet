@@ -21,7 +21,10 @@ pub fn ask(socket: Path, message: Message) -> Text {
   }
 
   match reply {
-    :accepted(accepted) => "{accepted.id}\n"
+    :accepted(first) => {
+      count = if message is :submit(asked) { asked.times else 1 } else { 1 }
+      List.filled_by(count, index => "{first.id + index}\n").join("")
+    }
     :observations(all) => status_table(all.observations)
     :observation(report) => history(report)
     :plan(timetable) => plan_table(timetable)
@@ -75,6 +78,8 @@ fn history(report: Report) -> Text {
   observation = report.observation
   target = observation.request.target
   var text = "{observation.id}: {target.name} at {target.ra} {target.dec} is {report.state.name}\n"
+  if observation.visit is some(visit) { text += "It's visit {visit.number} of {visit.times}\n" }
+
   var dates = ""
   if observation.request.from is some(from) { dates += " from {as_typed(from)}" }
   if observation.request.until is some(until) { dates += " until {as_typed(until)}" }

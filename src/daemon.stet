@@ -5,7 +5,7 @@ import system
 import tasks
 import unix
 import ./archive { Archive }
-import ./book { Book, Refusal }
+import ./book { Book, ImpossibleVisit, Refusal }
 import ./clock_watch { ClockWatch }
 import ./commands { Commands }
 import ./control { Call, Control }
@@ -113,6 +113,7 @@ fn Daemon.answer_calls(edit self) {
     reply: Reply = @answer(call) catch e {
       reason: Text = match e {
         Refusal(refusal) => refusal.message
+        ImpossibleVisit(visit) => "visit {visit.number}: {visit.refusal.message}"
         io.Error(failure) => "it couldn't be saved, so it may not take effect: {failure}"
       }
 
@@ -124,14 +125,17 @@ fn Daemon.answer_calls(edit self) {
 }
 
 fn Daemon.answer(edit self, call: Call) -> Reply {
-  // Nobody is told that an observation is accepted until it's safe on the disk.
+  // Nobody is told that an observation is accepted until it's safe on the disk, with all of its
+  // series.
   claim if succeeds and result is :accepted(accepted) {
-    call.message is :submit(request)
-      and not (old @observer).book.observations.has(accepted.id)
-      and any Archive.save(_, saved) returned _ {
-        saved.id == accepted.id
-          and saved.request == request
-          and @observer.book.observations.get(accepted.id) == saved
+    call.message is :submit(asked)
+      and any Archive.save_all(_, saved) returned _ {
+        book.are_drafts_of(saved, asked.request.value, asked.repeat(), saved[0].submitted)
+          and saved[0].id == accepted.id
+          and every observation in saved {
+            not (old @observer).book.observations.has(observation.id)
+              and @observer.book.observations.get(observation.id) == observation
+          }
       }
   }
 
@@ -153,12 +157,16 @@ fn Daemon.answer(edit self, call: Call) -> Reply {
   }
 
   match call.message {
-    :submit(request) => {
-      observation = @observer.book.draft(@observer.site, request, call.user, Clock.now())
-      @archive.save(observation)
-      @observer.put(observation)
-      Log.line("{observation.id}: user {call.user} submitted {request.target.name}")
-      :accepted(Id { id: observation.id })
+    :submit(asked) => {
+      request = asked.request.value
+      drafts = @observer.book.draft(@observer.site, request, call.user, Clock.now(), asked.repeat())
+      @archive.save_all(drafts)
+      for observation in drafts {
+        @observer.put(observation)
+        Log.line("{observation.id}: user {call.user} submitted {request.target.name}")
+      }
+
+      :accepted(Id { id: drafts[0].id })
     }
     :cancel(asked) => {
       var observation = @observer.book.get(asked.id)

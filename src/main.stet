@@ -1,14 +1,16 @@
 import cli
 import exec
+import format
 import io
 import settings
 import system
 import ./client
 import ./commands
 import ./daemon
-import ./observations { Request }
+import ./observations { Request, Times }
 import ./observer
-import ./protocol { Id, Message }
+import ./protocol { Id, Message, Submission }
+import ./series
 import ./site { CommandLine, Name, Site, Source }
 import ./sky { Declination, RightAscension }
 
@@ -36,7 +38,7 @@ data Options {
 
 type Subcommand =
   | serve(Serve)                          // run the daemon
-  | submit(command: CommandLine, Submit)  // ask for an observation, and print its id
+  | submit(command: CommandLine, Submit)  // ask for an observation or a series, and print each id
   | status                                // list the observations
   | show(id: Int)                         // print what has come of one observation
   | plan                                  // print the timetable
@@ -54,7 +56,14 @@ data Submit {
   duration: Length,    // how long to record it, such as 30m
   from: Moment?,       // the earliest that it may start, such as 2027-03-01T14:00:00Z
   until: Moment?,      // when it has to be over
-}
+  // how much later each visit's dates are, such as 90m, 14d or 7sd (star days)
+  interval: Interval?,
+  times: Times?,  // how many visits to make
+} where (interval is none) == (times is none), "--every and --times go together"
+
+type Interval = Text
+  where series.interval_seconds(it) is not none,
+    "must be whole seconds, such as 90m or 14d, or whole star days, such as 7sd"
 
 type Length = Duration
   where 1s <= it <= 24h and it.round_down(1s) == it, "must be whole seconds, from 1s to 24h"
@@ -67,7 +76,9 @@ Submit is cli.Cli {
   ra as "--ra HH:MM:SS",
   dec as "--dec DD:MM:SS",
   from as "--from TIME",
-  until as "--until TIME"
+  until as "--until TIME",
+  interval as "--every LENGTH",
+  times as "--times N"
 }
 
 fn ask(socket: Path, message: Message) { io.write_stdout(client.ask(socket, message)) }
@@ -80,7 +91,14 @@ fn run(command: Subcommand, socket: Path) {
       target = Source { name: submit.name, ra: submit.ra, dec: submit.dec }
       seconds = submit.duration.seconds()
       request = Request { target, seconds, command: words, from: submit.from, until: submit.until }
-      ask(socket, :submit(request))
+      every_seconds = if submit.interval is some(text) {
+        series.interval_seconds(text)
+      } else {
+        none
+      }
+
+      asked = Submission { request: format.Flat(request), every_seconds, times: submit.times }
+      ask(socket, :submit(asked))
     }
     :status => ask(socket, :status)
     :show(id) => ask(socket, :show(Id { id }))

@@ -1059,3 +1059,97 @@ test "an observation that ran out of attempts in its dates stays failed" {
     expect status_of(1).starts_with("1 polar failed 3")
   })
 }
+
+// What `submit` prints for these ids.
+fn id_lines(first: Int, last: Int) -> Text {
+  List.filled_by(last - first + 1, index => "{first + index}\n").join("")
+}
+
+test "each visit keeps its dates, whatever became of the one before" {
+  at_the_pole(polar_site, first => {
+    began = Clock.now().round_down(1s)
+    dates = "--from {began + 15s} --until {began + 25s}"
+    expect submit_polar_with("{dates} --every 40s --times 3", seconds: 2) == "1\n2\n3\n"
+    wait_until(began + 40s)
+    first.signal(:kill)
+    wait_until(began + 70s)
+    _ = start_daemon()
+    wait(1m)
+    expect [1, 2, 3].map(id => status_of(id))
+      == ["1 polar calibrated 1", "2 polar expired 0", "3 polar calibrated 1"]
+    target = saved_observation(3).attempts[0].target else panic("it's calibrated")
+    expect began + 95s <= target.start <= began + 95.1s
+    expect run_command("show 3").stdout.contains("visit 3 of 3")
+  })
+}
+
+const week_of_vela = "--from 2027-03-01T11:00:00+11:00 --every 1sd --times 7"
+
+test "a visit every star day is planned at each rising" {
+  at_parkes(february, _ => {
+    expect submit_vela(week_of_vela).stdout == id_lines(1, 7)
+    for day in 1..=7 {
+      expect is_planned_at(day, "{moment("2027-03-01T06:53:46Z") + sky.sidereal_day * (day - 1)}")
+    }
+
+    expect is_planned_at(2, "2027-03-02T06:49:50Z") and is_planned_at(7, "2027-03-07T06:30:11Z")
+    expect run_command("show 2").stdout.lines()[1..]
+      == ["It's visit 2 of 7", "Its dates are from 2027-03-01T23:56:04Z until 2027-03-02T23:52:08Z"]
+  })
+}
+
+test "a series is refused for its first visit that couldn't be observed" {
+  at_parkes(february, _ => {
+    daily = "--from 2027-03-01T16:00:00Z --until 2027-03-01T17:00:00Z --every 1d"
+    expect is_refused(submit_vela("{daily} --times {each(14, 30)}"), "visit 14: ")
+    expect status_of(1) == ""
+    expect submit_vela("{daily} --times 13").stdout == id_lines(1, 13)
+    for day in 1..=13 {
+      expect is_planned_at(day, "2027-03-{day.zero_pad(2)}T16:00:00Z")
+    }
+  })
+}
+
+test "a series that's malformed is refused, at the command line and on the socket" {
+  at_parkes(february, _ => {
+    dates = "--from 2027-03-01T10:00:00Z --until 2027-03-01T13:00:00Z"
+    expect is_refused(submit_vela("{dates} --every 2h --times 2"), "more than its interval")
+    for options in ["--every 1d", "--times 2", "--every 1.5s --times 2", "--every 1d --times 1"] {
+      expect submit_vela(options).exit_code == 2
+    }
+
+    for fields in [
+      `"every_seconds":86400`,
+      `"times":2`,
+      `"every_seconds":0,"times":2`,
+      `"every_seconds":86400,"times":1`,
+      `"every_seconds":43200,"times":1001`,
+      `"every":86400`,
+    ] {
+      expect send_vela(fields).starts_with(`{"type":"refused"`)
+    }
+
+    expect status_of(1) == ""
+    expect send_vela(`"from":"2027-03-01T00:00:00Z","every_seconds":86400,"times":2`)
+      == `{"type":"accepted","id":1}` + "\n"
+    expect status_of(2) == "2 Vela waiting 0" and status_of(3) == ""
+  })
+}
+
+test "every visit counts among those that may wait" {
+  at_parkes(february, _ => {
+    series = "--from 2027-03-01T00:00:00Z --every 1sd"
+    expect submit_vela("{series} --times 500").stdout == id_lines(1, 500)
+    expect is_refused(submit_vela("{series} --times 501"), "too many")
+    expect submit_vela("{series} --times 500").stdout == id_lines(501, 1000)
+    expect is_refused(submit_vela(""), "too many")
+  })
+}
+
+test "series that are submitted at the same time each get ids that are consecutive" {
+  at_parkes(february, _ => simulate(only: [], () => {
+    replies =
+      tasks.map_index(3, _ => submit_vela("--from 2027-03-01T00:00:00Z --every 1d --times 3"))
+    expect replies.map(reply => reply.stdout).sorted().join("") == id_lines(1, 9)
+  }))
+}

@@ -45,6 +45,12 @@ pub data Attempt {
 
 pub data Setback { at: Moment, reason: Text }
 
+pub type Times = Int where 2 <= it <= 1000, "must be from 2 to 1,000"
+pub type VisitNumber = Int where 1 <= it <= 1000
+
+// An observation's place in a series, whose ids are consecutive.
+pub data Visit { number: VisitNumber, times: Times }
+
 // It keeps the limits that it was made under, so that editing the site file doesn't rewrite the
 // past. `user` is the id of whoever submitted it.
 pub data Observation {
@@ -53,6 +59,7 @@ pub data Observation {
   user: Int,
   submitted: Moment,
   max_attempts: AttemptLimit,
+  visit: Visit? = none,
   attempts: List<Attempt> = [],
   // How many first scans have failed for the attempt that comes next.
   failed_first_scans: Int = 0,

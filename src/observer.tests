@@ -1,6 +1,7 @@
 import random
 import ./observations { Request }
 import ./samples { DecDegrees, RaMinutes, moment, parkes, parkes_site, position, request_for, vela }
+import ./series { Repeat }
 import ./sky { Place, Position }
 
 // What one command does.
@@ -43,10 +44,12 @@ fn Night.submit(edit self, target: Position, seconds: Seconds = 600) {
   @submit_request(request_for(target, seconds))
 }
 
-fn Night.submit_request(edit self, request: Request) {
-  observation = @observer.book.draft(@observer.site, request, 0, @now) catch _ { return }
-  @saved[observation.id] = observation
-  @observer.put(observation)
+fn Night.submit_request(edit self, request: Request, repeat: Repeat? = none) {
+  drafts = @observer.book.draft(@observer.site, request, 0, @now, repeat) catch _ { return }
+  for observation in drafts {
+    @saved[observation.id] = observation
+    @observer.put(observation)
+  }
 }
 
 fn Night.play(edit self, step: Step, behavior: Behavior, usual: Duration, limit: Duration) {

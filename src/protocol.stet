@@ -1,10 +1,12 @@
 // What goes over the socket. A client sends one line of JSON, and gets one back.
+import format
 import json { Json }
-import ./observations { Observation, Request, State }
+import ./observations { Observation, Request, State, Times }
+import ./series { EverySeconds, Repeat }
 
 pub const max_message_bytes = 64 << 10
 
-pub type Message = submit(Request) | status | show(Id) | plan | cancel(Id)
+pub type Message = submit(Submission) | status | show(Id) | plan | cancel(Id)
 pub Message is Json { tag = :member("type") }
 
 pub type Reply =
@@ -17,6 +19,17 @@ pub type Reply =
 
 pub Reply is Json { tag = :member("type") }
 
+pub data Submission {
+  request: format.Flat<Request>,
+  every_seconds: EverySeconds? = none,
+  times: Times? = none,
+} where (every_seconds is none) == (times is none), "every_seconds and times go together"
+
+pub fn Submission.repeat(self) -> Repeat? {
+  Repeat { every_seconds: try @every_seconds, times: try @times }
+}
+
+// For a series that's accepted, it's the first visit's.
 pub data Id { id: Int }
 pub data Reason { reason: Text }
 pub data Summaries { observations: List<Summary> }
