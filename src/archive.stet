@@ -6,7 +6,24 @@ import json
 import ./observations { Observation }
 
 // While one exists, no other daemon can use the folder.
-pub type Archive { folder: Path, lock: io.Lock }
+pub type Archive {
+  folder: Path,
+  lock: io.Lock,
+  // A series that couldn't be saved, and may still have files.
+  abandoned: Ids? = none,
+}
+
+// The ids of a series. While its files are written, a marker says that they don't count yet.
+data Ids { first: Int, last: Int }
+
+fn Ids.marker(self) -> Text { "{@first}-{@last}.unfinished" }
+
+fn Ids.of_marker(name: Str) -> Ids? {
+  (first, last) = (try name.strip_suffix(".unfinished")).cut('-')
+  Ids { first: try first.to_int(), last: try (try last).to_int() }
+}
+
+fn id_of_file(name: Str) -> Int? { name.strip_suffix(".json")?.to_int() }
 
 pub fn Archive.open(folder: Path) -> Archive {
   io.make_folders("{folder}/observations")
@@ -15,14 +32,19 @@ pub fn Archive.open(folder: Path) -> Archive {
     fail error.other("another daemon is using {folder.display()}")
   }
 
-  Archive { folder, lock }
+  archive = Archive { folder, lock }
+  for name in io.list_names("{folder}/observations") {
+    if Ids.of_marker(name) is some(ids) { archive.discard(ids) }
+  }
+
+  archive
 }
 
 // A damaged file is an error, since skipping it would forget an observation.
 pub fn Archive.load(self) -> List<Observation> {
   var observations = List<Observation>()
   for name in io.list_names("{@folder}/observations") {
-    id = name.strip_suffix(".json")?.to_int() else continue
+    id = id_of_file(name) else continue
     saved = io.read("{@folder}/observations/{name}")
     observation = json.decode_saved<Observation>(saved) catch e {
       fail error.other("observations/{name} is damaged: {e}")
@@ -65,4 +87,53 @@ pub fn Archive.save_all(self, observations: [Observation]) {
       batch.stage(folder, "{observation.id}.json", options, add => add(contents))
     }
   )
+}
+
+// Saves new observations, whose ids are consecutive. Whatever fails, the next daemon finds all of
+// them or none, and it finds all once this returns.
+pub fn Archive.add(edit self, observations: [Observation]) {
+  claim if succeeds {
+    any Archive.save_all(_, saved) returned _ { saved == observations }
+  }
+
+  // These may have its ids.
+  @discard_abandoned()
+  [first, .., last] = observations else return @save_all(observations)
+
+  ids = Ids { first: first.id, last: last.id }
+  {
+    @mark(ids)
+    @save_all(observations)
+    @unmark(ids)
+  } catch e {
+    // If this fails too, it's tried again before the next request is saved.
+    @abandoned = ids
+    @discard_abandoned() catch _ {}
+    fail e
+  }
+}
+
+fn Archive.mark(self, ids: Ids) {
+  _ = io.open_to_write("{@folder}/observations/{ids.marker()}")
+}
+
+fn Archive.unmark(self, ids: Ids) { io.remove("{@folder}/observations/{ids.marker()}") }
+
+fn Archive.discard_abandoned(edit self) {
+  @discard(@abandoned else return)
+  @abandoned = none
+}
+
+// Removes the files of a series that was never accepted.
+fn Archive.discard(self, ids: Ids) {
+  // The marker may be gone, if it was its removal that failed.
+  @mark(ids)
+  for name in io.list_names("{@folder}/observations") {
+    if id_of_file(name) is some(id) and ids.first <= id <= ids.last {
+      io.remove("{@folder}/observations/{name}", durable: false)
+    }
+  }
+
+  io.sync("{@folder}/observations")
+  @unmark(ids)
 }

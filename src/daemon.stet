@@ -129,7 +129,7 @@ fn Daemon.answer(edit self, call: Call) -> Reply {
   // series.
   claim if succeeds and result is :accepted(accepted) {
     call.message is :submit(asked)
-      and any Archive.save_all(_, saved) returned _ {
+      and any Archive.add(_, saved) returned _ {
         book.are_drafts_of(saved, asked.request.value, asked.repeat(), saved[0].submitted)
           and saved[0].id == accepted.id
           and every observation in saved {
@@ -160,7 +160,7 @@ fn Daemon.answer(edit self, call: Call) -> Reply {
     :submit(asked) => {
       request = asked.request.value
       drafts = @observer.book.draft(@observer.site, request, call.user, Clock.now(), asked.repeat())
-      @archive.save_all(drafts)
+      @archive.add(drafts)
       for observation in drafts {
         @observer.put(observation)
         Log.line("{observation.id}: user {call.user} submitted {request.target.name}")

@@ -1153,3 +1153,70 @@ test "series that are submitted at the same time each get ids that are consecuti
     expect replies.map(reply => reply.stdout).sorted().join("") == id_lines(1, 9)
   }))
 }
+
+// Each observation's id, with its place if it's a visit.
+fn places() -> List<Text> {
+  ids = first_column(run_command("status").stdout)[1..].filter_map(word => word.to_int())
+  ids.map(id => match saved_observation(id).visit {
+    some(visit) => "{id}:{visit.number}/{visit.times}"
+    none => "{id}"
+  })
+}
+
+const next_month = "--from 2027-04-01T00:00:00Z"
+
+test "whatever fails, the next daemon has all of a series or none, and all if it was accepted" {
+  with_daemon(_ => {
+    _ = submit_vela("{next_month} --every 1sd --times 2")
+    reply = simulate(() => submit_vela("{next_month} --every 1sd --times 3"))
+    if each(false, true) { power_loss() } else { scenarios.main_host().kill() }
+    _ = start_daemon()
+
+    found = places().join(" ")
+    expect found == "1:1/2 2:2/2 3:1/3 4:2/3 5:3/3"
+      or (reply.exit_code != 0 and found == "1:1/2 2:2/2")
+  })
+}
+
+test "wherever the disk fails during a series, the next request isn't mixed up with it" {
+  with_daemon(_ => {
+    // It syncs the marker, each of the three files, their folder, and the marker's removal.
+    syncs = each(0..=6)
+    set_disk_fault(:error_after(syncs), optional: true)
+    is_accepted = submit_vela("{next_month} --every 1sd --times 3").exit_code == 0
+    expect is_accepted == (syncs == 6)
+    set_disk_fault(:ok)
+    expect submit_vela(next_month).stdout == if is_accepted { "4\n" } else { "1\n" }
+
+    power_loss()
+    _ = start_daemon()
+    expect places() == if is_accepted { ["1:1/3", "2:2/3", "3:3/3", "4"] } else { ["1"] }
+  })
+}
+
+test "whatever fails as a daemon clears away half of a series, the next one finishes that" {
+  with_daemon(first => {
+    for times in [2, 4] { _ = submit_vela("{next_month} --every 1sd --times {times}") }
+    first.signal(:kill)
+    remove_file("kept/observations/6.json")
+    write_file("kept/observations/3-6.unfinished", "")
+    simulate(() => {
+      _ = start_command("serve --site site.json --data kept")
+      wait(1s)
+    })
+
+    power_loss()
+    _ = start_daemon()
+    expect places() == ["1:1/2", "2:2/2"]
+  })
+}
+
+test "a visit whose file is taken away is forgotten, and the rest of its series isn't" {
+  with_daemon(first => {
+    _ = submit_vela("{next_month} --every 1sd --times 3")
+    first.signal(:kill)
+    remove_file("kept/observations/1.json")
+    _ = start_daemon()
+    expect places() == ["2:2/3", "3:3/3"]
+  })
+}
