@@ -27,6 +27,7 @@ pub table Refusal | message: Str {
   too_many        | "too many observations are waiting"
   unknown         | "there's no such observation"
   finished        | "that observation has already finished"
+  all_finished    | "that observation has already finished, and so have its later visits"
 }
 
 // The first visit of a series that couldn't be observed.

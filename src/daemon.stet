@@ -141,11 +141,14 @@ fn Daemon.answer(edit self, call: Call) -> Reply {
 
   // Nor that it's canceled.
   claim if succeeds and result is :canceled(canceled) {
-    any Archive.save(_, saved) returned _ {
-      saved.id == canceled.id
-        and saved.is_canceled
-        and @observer.book.observations.get(canceled.id) == saved
-    }
+    call.message is :cancel(asked)
+      and canceled.id == asked.id
+      and any Archive.save_all(_, saved) returned _ {
+        (old @observer).are_cancels_of(saved, asked.id, asked.later == true)
+          and every observation in saved {
+            @observer.book.observations.get(observation.id) == observation
+          }
+      }
   }
 
   claim if call.message is :status {
@@ -169,13 +172,14 @@ fn Daemon.answer(edit self, call: Call) -> Reply {
       :accepted(Id { id: drafts[0].id })
     }
     :cancel(asked) => {
-      var observation = @observer.book.get(asked.id)
-      if @observer.state_of(observation) is not :waiting | :running { fail Refusal.finished }
-      observation.is_canceled = true
-      @archive.save(observation)
-      @observer.put(observation)
-      Log.line("{asked.id}: user {call.user} canceled it")
-      :canceled(asked)
+      drafts = @observer.draft_cancels(asked.id, asked.later == true)
+      @archive.save_all(drafts)
+      for observation in drafts {
+        @observer.put(observation)
+        Log.line("{observation.id}: user {call.user} canceled it")
+      }
+
+      :canceled(Id { id: asked.id })
     }
     :status => :observations(reports.summaries(@observer))
     :show(asked) => :observation(reports.report(@observer, asked.id))

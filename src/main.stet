@@ -9,7 +9,7 @@ import ./commands
 import ./daemon
 import ./observations { Request, Times }
 import ./observer
-import ./protocol { Id, Message, Submission }
+import ./protocol { Id, Message, Submission, Withdrawal }
 import ./series
 import ./site { CommandLine, Name, Site, Source }
 import ./sky { Declination, RightAscension }
@@ -42,7 +42,7 @@ type Subcommand =
   | status                                // list the observations
   | show(id: Int)                         // print what has come of one observation
   | plan                                  // print the timetable
-  | cancel(id: Int)                       // withdraw an observation, and stop it if it's running
+  | cancel(id: Int, Cancel)               // withdraw an observation, and stop it if it's running
 
 data Serve {
   site: cli.File,  // the file that describes the dish
@@ -61,6 +61,10 @@ data Submit {
   times: Times?,  // how many visits to make
 } where (interval is none) == (times is none), "--every and --times go together"
 
+data Cancel {
+  later: Bool,  // also withdraw the later visits of its series
+}
+
 type Interval = Text
   where series.interval_seconds(it) is not none,
     "must be whole seconds, such as 90m or 14d, or whole star days, such as 7sd"
@@ -70,6 +74,7 @@ type Length = Duration
 
 Options is cli.Cli { socket as "--socket PATH", command as "COMMAND" }
 Serve is cli.Cli { site as "--site FILE", data as "--data FOLDER" }
+Cancel is cli.Cli
 
 Submit is cli.Cli {
   name as "--name NAME",
@@ -103,7 +108,8 @@ fn run(command: Subcommand, socket: Path) {
     :status => ask(socket, :status)
     :show(id) => ask(socket, :show(Id { id }))
     :plan => ask(socket, :plan)
-    :cancel(id) => ask(socket, :cancel(Id { id }))
+    :cancel(id, cancel) =>
+      ask(socket, :cancel(Withdrawal { id, later: if cancel.later { true } else { none } }))
   }
 }
 

@@ -1220,3 +1220,71 @@ test "a visit whose file is taken away is forgotten, and the rest of its series 
     expect places() == ["2:2/3", "3:3/3"]
   })
 }
+
+fn waiting_ids() -> Text {
+  lines = run_command("status").stdout.lines().map(line => copy line)
+  first_column(lines.filter(line => line.contains("waiting")).join("\n")).join(" ")
+}
+
+test "a visit is canceled alone, or with the later ones that haven't finished" {
+  at_parkes(february, _ => {
+    _ = submit_vela(week_of_vela)
+    expect run_command("cancel 2") == CommandResult {}
+    expect run_command("cancel 5 --later") == CommandResult {}
+    expect waiting_ids() == "1 3 4"
+
+    power_loss()
+    _ = start_daemon()
+    expect waiting_ids() == "1 3 4"
+    expect is_refused(run_command("cancel 5 --later"), "has already finished")
+    expect run_command("cancel 2 --later") == CommandResult {}
+    expect waiting_ids() == "1"
+  })
+}
+
+test "canceling later visits stops at the end of the series, even if its last ids were given again" {
+  with_daemon(first => {
+    _ = submit_vela("{next_month} --every 1sd --times 5")
+    first.signal(:kill)
+    for id in 3..=5 { remove_file("kept/observations/{id}.json") }
+    _ = start_daemon()
+    expect submit_vela("{next_month} --every 1sd --times 5").stdout == id_lines(3, 7)
+    expect send_raw([`{"type":"cancel","id":1,"later":true}`, "\n"])
+      == `{"type":"canceled","id":1}` + "\n"
+    expect send_raw([`{"type":"cancel","id":4,"later":false}`, "\n"]).contains("canceled")
+    expect waiting_ids() == "3 5 6 7"
+  })
+}
+
+test "outside a series, that's a plain cancel" {
+  with_daemon(_ => {
+    for _ in 0..2 { _ = submit_vela(next_month) }
+    expect run_command("cancel 1 --later") == CommandResult {} and waiting_ids() == "2"
+    expect run_command("cancel 1 --later") == run_command("cancel 1")
+    expect is_refused(run_command("cancel 3 --later"), "no such observation")
+  })
+}
+
+test "it stops a later visit that's running, and leaves one that's done as it is" {
+  at_the_pole(polar_site, _ => {
+    _ = submit_polar_with("--every 1m --times 3")
+    wait(65s)
+    expect status_of(2) == "2 polar running 1"
+    expect run_command("cancel 1 --later") == CommandResult {}
+    wait(2m)
+    expect [1, 2, 3].map(id => status_of(id))
+      == ["1 polar calibrated 1", "2 polar canceled 1 it was canceled", "3 polar canceled 0"]
+    expect not saved_observation(1).is_canceled and Exec.signals.has(:term)
+  })
+}
+
+test "whatever fails, the later visits stay canceled once that's reported, and none is lost" {
+  with_daemon(_ => {
+    _ = submit_vela("{next_month} --every 1sd --times 4")
+    reply = simulate(() => run_command("cancel 2 --later"))
+    power_loss()
+    _ = start_daemon()
+    if reply.exit_code != 0 { _ = run_command("cancel 2 --later") }
+    expect waiting_ids() == "1" and places().size == 4
+  })
+}

@@ -146,6 +146,15 @@ pub fn Observation.state(self) -> State {
   if @is_expired { :expired } else { :failed }
 }
 
+// Whether this is a later visit of the same series as another. The ids alone don't say, since those
+// of forgotten visits may have been given again.
+pub fn Observation.follows(self, other: Observation) -> Bool {
+  @visit is some(own)
+    and other.visit is some(earlier)
+    and own.number > earlier.number
+    and @id - own.number == other.id - earlier.number
+}
+
 // What the data is called after a restart is what it was called before.
 pub proof fn reads_back(observation: Observation) {
   claim json.try_decode<Observation>(json.encode(observation)) == observation

@@ -1,7 +1,7 @@
 // Carries out the plan, one turn and one recording at a time. It's told the time and how each
 // command ended, and says what to do next. Each scan is timed from when the last one really ended.
 import ./blocks { Block }
-import ./book { Book }
+import ./book { Book, Refusal }
 import ./dates { Dates }
 import ./dish { Dish }
 import ./filing { Role, Slot }
@@ -167,6 +167,63 @@ pub fn Observer.put(edit self, observation: Observation) {
 }
 
 pub spec fn Observer.has_dish(self, id: Int) -> Bool { @job is some(job) and job.id == id }
+
+// Returns what a cancel would change. That doesn't take effect until it's saved and `put`.
+pub fn Observer.draft_cancels(self, id: Int, with_later: Bool) -> List<Observation> {
+  claim if succeeds { @are_cancels_of(result, id, with_later) }
+
+  asked = @book.get(id)
+  canceled = @book.observations.filter_map((other_id, other) => {
+    is_meant = other_id == id or (with_later and other.follows(asked))
+    if is_meant and @state_of(other) is :waiting | :running {
+      Observation { ..other, is_canceled: true }
+    } else {
+      none
+    }
+  })
+
+  if canceled.is_empty() {
+    fail if with_later and asked.visit is not none {
+      Refusal.all_finished
+    } else {
+      Refusal.finished
+    }
+  }
+
+  canceled
+}
+
+// Whether a cancel covers an observation, which is one that it names and that hasn't finished.
+pub spec fn Observer.would_cancel(self, known: Observation, id: Int, with_later: Bool) -> Bool {
+  asked = @book.observations.get(id) else return false
+  is_later_visit = known.id > id
+    and known.visit is some(own)
+    and asked.visit is some(visit)
+    and known.id - id == own.number - visit.number
+
+  (known.id == id or (with_later and is_later_visit))
+    and (@has_dish(known.id) or known.state() is :waiting)
+}
+
+// Whether these are all that a cancel covers, and no others, and it covers something.
+pub spec fn Observer.are_cancels_of(
+  self,
+  drafts: [Observation],
+  id: Int,
+  with_later: Bool,
+) -> Bool {
+  not drafts.is_empty()
+    and every draft in drafts {
+      @book.observations.get(draft.id) is some(known)
+        and draft == Observation { ..known, is_canceled: true }
+        and @would_cancel(known, id, with_later)
+    }
+    and every other, known in @book.observations {
+      if @would_cancel(known, id, with_later) {
+        any draft in drafts { draft.id == other }
+      }
+    }
+}
 
 // When an observation will expire, if it's still waiting by then.
 fn Observer.expiry_of(self, observation: Observation) -> Moment? {

@@ -6,7 +6,7 @@ import ./series { EverySeconds, Repeat }
 
 pub const max_message_bytes = 64 << 10
 
-pub type Message = submit(Submission) | status | show(Id) | plan | cancel(Id)
+pub type Message = submit(Submission) | status | show(Id) | plan | cancel(Withdrawal)
 pub Message is Json { tag = :member("type") }
 
 pub type Reply =
@@ -28,6 +28,9 @@ pub data Submission {
 pub fn Submission.repeat(self) -> Repeat? {
   Repeat { every_seconds: try @every_seconds, times: try @times }
 }
+
+// A plain cancel leaves `later` out, so that a daemon from an earlier release still takes it.
+pub data Withdrawal { id: Int, later: Bool? = none }
 
 // For a series that's accepted, it's the first visit's.
 pub data Id { id: Int }
