@@ -393,6 +393,21 @@ fn filed_in(attempt: observations.Attempt) -> List<(Role, Moment, Moment)> {
   filed
 }
 
+fn Night.check_heights_and_turns(self) {
+  for index, made in @made {
+    start = made.step.scan.start
+    track = made.step.source.track(parkes, start)
+    expect track.direction(start).elevation > 30_250
+      and track.direction(made.end).elevation > 30_250
+    if @made.get(index - 1) is some(last) {
+      needed = least_turn(last, made)
+      expect start - last.end >= needed and made.turning_time() >= needed
+    }
+
+    if not made.turn.is_from_last_source { expect made.turning_time() >= longest_turn }
+  }
+}
+
 type SaveSeconds = Int where 0 <= it <= 15
 
 test "whatever the commands do, the rules hold and every observation is finished" (
@@ -410,19 +425,7 @@ test "whatever the commands do, the rules hold and every observation is finished
   }
 
   night.run_for(24h * (2 + recorders.size + turns.size))
-  for index, made in night.made {
-    start = made.step.scan.start
-    track = made.step.source.track(parkes, start)
-    expect track.direction(start).elevation > 30_250
-      and track.direction(made.end).elevation > 30_250
-    if night.made.get(index - 1) is some(last) {
-      needed = least_turn(last, made)
-      expect start - last.end >= needed and made.turning_time() >= needed
-    }
-
-    if not made.turn.is_from_last_source { expect made.turning_time() >= longest_turn }
-  }
-
+  night.check_heights_and_turns()
   for id, observation in night.saved {
     expect observation == night.observer.book.observations[id]
     expect (observation.state() is :calibrated | :uncalibrated | :failed) != observation.is_canceled
@@ -526,5 +529,73 @@ test "whichever turns fail, a good recording is given up only for lack of tries 
   for made in night.made {
     expect made.step.scan.track.is_up_throughout(made.step.scan.start, made.end)
     expect made.turn.is_from_last_source or made.turning_time() >= longest_turn
+  }
+}
+
+// Its dates have from a second to some hours to spare.
+fn Night.draw_dated(self, edit rng: random.Rng) -> Request {
+  seconds = 1 + rng.below(3600)
+  from = @now + 1s * (rng.below(30_000) - 1000)
+  spare = 1s * (1 + rng.below([3, 60, 3600, 40_000][rng.below(4)]))
+  Request {
+    ..request_for(position(rng.below(1440), -rng.below(90)), seconds),
+    from,
+    until: from + 1s * seconds + @observer.site.spare_time() + spare,
+  }
+}
+
+test "whatever the commands do, targets keep to their dates, and no other rule gives way" (
+  seed: u32,
+) {
+  var rng = random.new(seed)
+  var night = night_with([])
+  night.now += 1m * rng.below(1440)
+  night.save_time = 1s * rng.below(3)
+  behaviors = Behavior.all.list() + List.filled(12, Behavior.works)
+  night.recorders = List.filled_by(30, _ => behaviors[rng.below(behaviors.size)])
+  night.turns = List.filled_by(30, _ => behaviors[rng.below(behaviors.size)])
+  for _ in 0..16 {
+    repeat = if rng.below(3) == 0 { Repeat { every_seconds: 86_164, times: 2 } } else { none }
+    night.submit_request(night.draw_dated(edit rng), repeat)
+    night.run_for(7m)
+  }
+
+  night.run_for(72h)
+  night.check_heights_and_turns()
+  for made in night.made.filter(made => made.step.role is :target) {
+    request = night.saved[made.step.id].request
+    start = made.step.scan.start
+    expect request.from is some(from) and from <= start
+    expect request.until is some(until) and start + 1s * request.seconds + 15s <= until
+  }
+
+  for _, observation in night.saved { expect observation.state() is not :waiting }
+}
+
+test "on a free dish, whatever dates are accepted are met at the first try" (seed: u32) {
+  var rng = random.new(seed)
+  for _ in 0..20 {
+    var night = night_with([], site: draw_site(edit rng))
+    night.now += 1m * rng.below(1440)
+    night.submit_request(night.draw_dated(edit rng))
+    night.run_for(24h)
+    for _, observation in night.saved {
+      expect observation.last_setback is none and observation.state() == :calibrated
+    }
+  }
+}
+
+test "on a busy dish, whatever is begun within its dates is calibrated, if commands keep good time" (
+  seed: u32,
+) {
+  var rng = random.new(seed)
+  var night = night_with([], site: draw_site(edit rng))
+  night.now += 1m * rng.below(1440)
+  for _ in 0..30 { night.submit_request(night.draw_dated(edit rng)) }
+  planned = night.observer.blocks_ahead(night.now).size
+  night.run_for(24h)
+  expect night.made.is_empty() == (planned == 0)
+  for _, observation in night.saved {
+    expect observation.last_setback is none and observation.state() is :calibrated | :expired
   }
 }
