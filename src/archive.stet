@@ -134,6 +134,7 @@ fn Archive.discard(self, ids: Ids) {
     }
   }
 
+  _ = file_changes.remove_temps("{@folder}/observations")
   io.sync("{@folder}/observations")
   @unmark(ids)
 }

@@ -4,7 +4,7 @@ import json
 import os
 import random
 import time
-from datetime import datetime
+from datetime import datetime, timezone
 from math import asin, atan2, cos, degrees, pi, radians, sin
 
 from harness import Daemon
@@ -125,6 +125,38 @@ def survey_one_field(folder):
     daemon.stop()
 
 
+def monitor_for_two_years(folder):
+    """The longest series, with the longest command, and then every visit canceled."""
+    daemon = Daemon(folder, SITE)
+    every = 62_000
+    first = int(time.time()) + 730 * 86400 - 1000 * every
+    target = {"name": "Vela", "ra": "08:35:20.6", "dec": "-45:10:35"}
+    request = {"target": target, "seconds": 1800, "command": ["true", "x" * 65_000]}
+    dates = {"from": datetime.fromtimestamp(first, timezone.utc).isoformat(), "every_seconds": every, "times": 1000}
+    began = time.monotonic()
+    assert daemon.call("submit", **request, **dates) == {"type": "accepted", "id": 1}
+    accepted = time.monotonic()
+    plan = daemon.call("plan")
+    planned = time.monotonic()
+    assert [block["id"] for block in plan["blocks"]] == list(range(1, 1001))
+    check(plan, {id: request for id in range(1, 1001)})
+
+    for index, block in enumerate(plan["blocks"]):
+        start, on_target = first + index * every, datetime.fromisoformat(block["target_start"]).timestamp()
+        assert start <= on_target and on_target + 1800 + SLACK <= start + every, block
+        # Two years of precession would take up half of the margin, so it has to be allowed for.
+        assert direction(target, on_target)[1] > PLACE["elevation_limit"] + 0.04, block
+
+    checked = time.monotonic()
+    assert daemon.run("cancel", "1", "--later") == ""
+    print(f"a series: accepted in {accepted - began:.1f} s, planned in {planned - accepted:.3f} s,", end=" ")
+    print(f"and canceled in {time.monotonic() - checked:.1f} s")
+    assert planned - accepted < 5
+    assert {each["state"] for each in daemon.call("status")["observations"]} == {"canceled"}
+    daemon.stop()
+
+
 fill("short", 60)
 fill("long", 4 * 3600)
 survey_one_field("field")
+monitor_for_two_years("series")
