@@ -76,7 +76,12 @@ pub fn Archive.save(self, observation: Observation) {
 
 // The same for several, which share their waits for the disk. A failure may leave some unsaved.
 pub fn Archive.save_all(self, observations: [Observation]) {
-  if observations.is_empty() { return }
+  claim if succeeds and observations is [only] {
+    any Archive.save(_, saved) returned _ { saved == only }
+  }
+
+  claim if succeeds and observations.size > 1 { file_changes.save_many returned _ }
+
   if observations is [only] { return @save(only) }
 
   folder = io.Folder.open_to_edit("{@folder}/observations")
@@ -126,6 +131,9 @@ fn Archive.discard_abandoned(edit self) {
 
 // Removes the files of a series that was never accepted.
 fn Archive.discard(self, ids: Ids) {
+  // The marker stays until the files are gone for good.
+  claim before Archive.unmark(_, _) { io.sync returned _ }
+
   // The marker may be gone, if it was its removal that failed.
   @mark(ids)
   for name in io.list_names("{@folder}/observations") {

@@ -71,6 +71,25 @@ pub fn Book.put(edit self, take observation: Observation) {
   @observations[id] = observation
 }
 
+pub fn Book.put_all(edit self, observations: [Observation]) {
+  claim every observation in observations { @observations.has(observation.id) }
+  claim every id, kept in @observations {
+    observations.has(kept)
+      or ((old @observations).get(id) == kept and every other in observations { other.id != id })
+  }
+
+  for at, observation in observations {
+    invariant every done in observations[..at] { @observations.has(done.id) }
+    invariant every id, kept in @observations {
+      observations[..at].has(kept)
+        or ((old @observations).get(id) == kept
+          and every other in observations[..at] { other.id != id })
+    }
+
+    @put(observation)
+  }
+}
+
 // Returns what a request would become: one observation, or one for each visit. They aren't in the
 // book until they've been saved and `put`.
 pub fn Book.draft(
@@ -88,6 +107,9 @@ pub fn Book.draft(
 
   claim if succeeds { are_drafts_of(result, request, repeat, now) }
   claim if succeeds { @waiting_count() + result.size <= 1000 }
+  claim if succeeds {
+    every observation in result { is_timely(observation.request, now) }
+  }
 
   requests = if repeat is some(series) { series.visits(request, now) } else { [request] }
   for wanted in requests {
@@ -138,6 +160,14 @@ pub spec fn are_drafts_of(
         }
       }
   }
+}
+
+// Whether a request's dates are in order, and neither is over 730 days ahead.
+spec fn is_timely(request: Request, now: Moment) -> Bool {
+  limit = now.micros() + 730 * 86_400_000_000
+  (if request.from is some(from) { from.micros() <= limit })
+    and (if request.until is some(until) { until.micros() <= limit })
+    and (if request.from is some(from) and request.until is some(until) { from < until })
 }
 
 pub fn Book.waiting_count(self) -> Int {

@@ -79,13 +79,19 @@ fn Daemon.act(edit self) -> Moment {
   }
 }
 
-// An expiry is saved before anyone hears of it, since it's final.
 fn Daemon.expire(edit self) {
+  // An expiry is saved before anyone can hear of it, since it's final.
+  claim before Observer.put(_, given) {
+    any Archive.save_all(_, saved) returned _ { saved == given }
+  }
+
   now = @now()
   expired = @observer.draft_expiries(now)
+  if expired.is_empty() { return }
+
   @archive.save_all(expired)
+  @observer.put(expired)
   for observation in expired {
-    @observer.put(observation)
     Log.line("{observation.id}: its dates have passed, so it's {observation.state().name}")
   }
 }
@@ -164,8 +170,8 @@ fn Daemon.answer(edit self, call: Call) -> Reply {
       request = asked.request.value
       drafts = @observer.book.draft(@observer.site, request, call.user, Clock.now(), asked.repeat())
       @archive.add(drafts)
+      @observer.put(drafts)
       for observation in drafts {
-        @observer.put(observation)
         Log.line("{observation.id}: user {call.user} submitted {request.target.name}")
       }
 
@@ -174,10 +180,8 @@ fn Daemon.answer(edit self, call: Call) -> Reply {
     :cancel(asked) => {
       drafts = @observer.draft_cancels(asked.id, asked.later == true)
       @archive.save_all(drafts)
-      for observation in drafts {
-        @observer.put(observation)
-        Log.line("{observation.id}: user {call.user} canceled it")
-      }
+      @observer.put(drafts)
+      for observation in drafts { Log.line("{observation.id}: user {call.user} canceled it") }
 
       :canceled(Id { id: asked.id })
     }

@@ -3,7 +3,7 @@ import ./mount { Scan }
 
 pub data Dates { from: Moment? = none, until: Moment? = none }
 
-// The ticket's rule, in terms that share nothing with the code.
+// Whether all of a scan is within the dates, in terms that share nothing with the code.
 pub spec fn Dates.contain(self, scan: Scan) -> Bool {
   (if @from is some(from) { from.micros() <= scan.start.micros() })
     and (if @until is some(until) { scan.end.micros() <= until.micros() })

@@ -153,16 +153,25 @@ pub fn Observer.new(site: Site, book: Book, now: Moment) -> Observer {
   Observer { site, book, dish: Dish.new(site.mount(), now), replan_at: now }
 }
 
-// Takes up an observation that has been saved.
-pub fn Observer.put(edit self, observation: Observation) {
+// Takes up observations that have been saved.
+pub fn Observer.put(edit self, observations: [Observation]) {
   // One that's already here can only be canceled, or expire if it doesn't have the dish.
-  proved require if @book.observations.get(observation.id) is some(known) {
-    observation == Observation { ..known, is_canceled: true }
-      or (observation == Observation { ..known, is_expired: true } and not @has_dish(known.id))
+  proved require every observation in observations {
+    if @book.observations.get(observation.id) is some(known) {
+      observation == Observation { ..known, is_canceled: true }
+        or (observation == Observation { ..known, is_expired: true } and not @has_dish(known.id))
+    }
   }
 
-  if observation.is_canceled and @job?.id == observation.id { @interrupt("it was canceled") }
-  @book.put(observation)
+  claim every observation in observations {
+    @book.observations.get(observation.id) is some(kept) and observations.has(kept)
+  }
+
+  if observations.any(observation => observation.is_canceled and @job?.id == observation.id) {
+    @interrupt("it was canceled")
+  }
+
+  @book.put_all(observations)
   @plan = none
 }
 
@@ -382,9 +391,11 @@ fn Observer.current_plan(edit self, now: Moment) -> Plan {
   @plan = plan
 
   // The order changes whenever a last day begins.
-  later = candidates.filter(candidate => not candidate.is_on_last_day)
-  next_last_day = later.filter_map(candidate => candidate.dates.day_before_end()).min()
-  @replan_at = min(plan.stance.free_at + plan_lifetime, next_last_day else now + forever)
+  last_days = candidates.filter_map(candidate => {
+    if candidate.is_on_last_day { none } else { candidate.dates.day_before_end() }
+  })
+
+  @replan_at = min(plan.stance.free_at + plan_lifetime, last_days.min() else now + forever)
   plan
 }
 
@@ -598,6 +609,7 @@ fn Observer.turn_ended(edit self, job: Job, turn: Recording, now: Moment) {
 fn Observer.recording_ended(edit self, job: Job, recording: Recording, now: Moment) {
   proved require @job is none and @book.has_block(@site, job.id, job.block)
   proved require filing.is_due(@book.observations[job.id].attempts, job.role, job.block.reference)
+  proved require not @book.observations[job.id].is_expired
   proved require if job.interruption is none {
     not @book.observations[job.id].is_canceled
   } else {

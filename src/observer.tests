@@ -46,10 +46,12 @@ fn Night.submit(edit self, target: Position, seconds: Seconds = 600) {
 
 fn Night.submit_request(edit self, request: Request, repeat: Repeat? = none) {
   drafts = @observer.book.draft(@observer.site, request, 0, @now, repeat) catch _ { return }
-  for observation in drafts {
-    @saved[observation.id] = observation
-    @observer.put(observation)
-  }
+  @put(drafts)
+}
+
+fn Night.put(edit self, observations: [Observation]) {
+  for observation in observations { @saved[observation.id] = observation }
+  @observer.put(observations)
 }
 
 fn Night.play(edit self, step: Step, behavior: Behavior, usual: Duration, limit: Duration) {
@@ -73,7 +75,7 @@ fn Night.play(edit self, step: Step, behavior: Behavior, usual: Duration, limit:
 // Cancels the observation whose command is running.
 fn Night.cancel(edit self, id: Int) {
   @saved[id].is_canceled = true
-  @observer.put(@saved[id])
+  @observer.put([@saved[id]])
   var action = @observer.next_action(@now)
   while action is :log(_) { action = @observer.next_action(@now) }
   expect action is :stop
@@ -91,11 +93,8 @@ fn next_of(edit behaviors: List<Behavior>) -> Behavior {
 fn Night.run_for(edit self, time: Duration) {
   end = @now + time
   while @now < end {
-    for observation in @observer.draft_expiries(@now) {
-      @saved[observation.id] = observation
-      @observer.put(observation)
-    }
-
+    expired = @observer.draft_expiries(@now)
+    if not expired.is_empty() { @put(expired) }
     match @observer.next_action(@now) {
       :save(observation) => {
         @saved[observation.id] = observation
