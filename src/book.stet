@@ -79,7 +79,6 @@ pub fn Book.put_all(edit self, observations: [Observation]) {
   }
 
   for at, observation in observations {
-    invariant every done in observations[..at] { @observations.has(done.id) }
     invariant every id, kept in @observations {
       observations[..at].has(kept)
         or ((old @observations).get(id) == kept
