@@ -24,12 +24,13 @@ None.
 - The plan covers each target's first two passes in what's left of its dates, or the first 48 hours if it never sets. What has no room there keeps waiting, even if its dates have no room left, until its `until` has passed.
 - A target is planned to be over a tenth of a second before `until`, since no recorder starts on the very microsecond. So dates that are exactly as long as the recording and its time to overrun and be stopped are refused.
 - The plan is made again when an observation's last day begins. One that has no `until` has no last day.
-- Each observation has two scans of its own, of the one reference source that lets it finish soonest.
+- Each observation has two scans of its own, of the one reference source that lets it finish soonest, even if another would let it start nearer to `from`.
 - An observation is planned only where, if its recorders keep good time, each gap has `overrun_seconds + stop_seconds` to spare.
 - After a start, an idle spell, or a turn that failed or was given up, the dish could be anywhere, so it's given time for the longest turn. That includes a daemon that's held up for over 10 seconds between a scan and the next turn.
 - A request is refused if it couldn't be observed even on an empty dish, or if over 1,000 would be waiting, counting the one that's running if it has attempts left. It may last from 1 second to 24 hours, and its message may have 64 KiB.
+- `show` gives dates to the second, though any fraction counts.
 - A series whose first visit's dates have already passed is refused, like any visit that couldn't be observed. A `--times` outside 2 to 1,000, or an `--every` under a second, is bad usage.
-- `cancel --later` is saved whole before it's reported. If the disk fails or the daemon dies before that, some of the visits may be canceled at the next start, and repeating it cancels the rest.
+- `cancel --later` is reported only once all of it is saved. If the disk fails or the daemon dies before that, some of the visits may be canceled at the next start, and repeating it cancels the rest.
 - A command's program has to be an absolute path or a name in the daemon's PATH. There's no shell.
 - A command that's held up until it would be due for SIGTERM isn't started, and counts as failed.
 - If a recorder succeeds before its time is up, the next scan moves up.

@@ -17,9 +17,23 @@ Once it says that it's listening:
     startime show 1      # each scan of one observation
     startime cancel 1
 
-Positions are J2000. An observation is `waiting` or `running`, and ends as `calibrated`, `uncalibrated` (it has data, but not both scans), `failed` or `canceled`. SIGTERM stops the daemon, and the next one takes up what's left.
+Positions are J2000. An observation is `waiting` or `running`, and ends as `calibrated`, `uncalibrated` (it has data, but not both scans), `failed`, `canceled` or `expired`. SIGTERM stops the daemon, and the next one takes up what's left.
 
 **Commands run as the daemon's user,** so give it an account of its own. Only that user and `socket_group` can connect. Everyone who can is trusted with that account, and may cancel anyone's observation.
+
+## Dates and repeat visits
+
+    startime submit … --from 2027-03-01T14:00:00Z --until 2027-03-02T04:30:00+11:00 -- record
+    startime submit … --from 2027-03-01T00:00:00Z --every 1sd --times 7 -- record
+    startime cancel 5 --later   # visit 5, and the later ones of its series
+
+**Dates.** `--from` and `--until` are each optional, and need a zone. The target's recording starts at `from` or later, and is over by `until`, including its time to overrun and be stopped. Its reference scans may lie outside them. `plan` covers the first two passes in what's left of the dates, however far off, and `show` gives the dates in UTC. An observation that's still waiting when `until` has passed is `expired`, or `uncalibrated` if it has data, and that's final. One that's running still gets its second scan.
+
+**Order.** A pass counts as setting at `until`, if that's sooner. An observation is on its last day when 24 hours or less of its dates are left, counted from now or `from`, whichever is later. Those choose their times before all others, unless they keep failing to start. Nothing interrupts the one that has the dish.
+
+**Visits.** `--every` and `--times` go together, and ask for 2 to 1,000 visits. The interval is whole seconds, such as `90m` or `14d`, or whole star days of 86,164 seconds, such as `7sd`. The first visit has the given dates, where `from` defaults to now, and `until` to one interval after `from`. Each later visit's dates are one interval later. Each is an ordinary observation, and `submit` prints their ids, which are consecutive. `cancel --later` passes over visits that have finished, and is refused if that leaves none.
+
+**The whole request is refused** if `until` isn't after `from`, a date is over 730 days ahead, a series' dates are longer than its interval, it or any visit couldn't be observed within its dates on an empty dish, or over 1,000 would be waiting.
 
 ## The site file
 
@@ -49,7 +63,7 @@ A recorder should record for `$STARTIME_SECONDS`, and then exit with 0 and leave
 | `STARTIME_NAME`, `STARTIME_RA`, `STARTIME_DEC` | The source |
 | `STARTIME_START`, `STARTIME_AZIMUTH`, `STARTIME_ELEVATION` | When the scan begins, and where the source is then |
 
-It runs in `recordings/ID-ATTEMPT/` under the data folder, where its output is logged. A reference scan that's repeated runs in a new, empty folder inside that one, with its log: `before-2`, `before-3` and so on, or `after-2` and so on. The highest number holds the latest try, and nothing is moved or removed. Leave `before.log` to the daemon: after a crash, that's how it knows that a first scan was tried. `observations/ID.json` has each observation's history.
+It runs in `recordings/ID-ATTEMPT/` under the data folder, where its output is logged. A reference scan that's repeated runs in a new, empty folder inside that one, with its log: `before-2`, `before-3` and so on, or `after-2` and so on. The highest number holds the latest try, and nothing is moved or removed. Leave `before.log` to the daemon: after a crash, that's how it knows that a first scan was tried. `observations/ID.json` has each observation's history. A file such as `observations/8-14.unfinished` marks a series that's being saved. Leave it to the daemon, which removes those observations if it finds one at its start.
 
 ## The socket
 
@@ -58,21 +72,26 @@ Send one line of JSON, and read one back. The `type` is `submit`, `status`, `pla
     {"type":"submit","target":{"name":"Vela","ra":"08:35:20.6","dec":"-45:10:35"},"seconds":1800,"command":["record"]}
     {"type":"accepted","id":1}
 
+`submit` may also have `from`, `until`, and both of `every_seconds` and `times`, and its reply has the first id. `cancel` may have `"later":true`.
+
 ## Limits
 
 - **Turning is up to `turn_command`.** The dish is taken to have an azimuth and an elevation drive that move together, with no cable wrap and no blind spot overhead. A dish that has to unwind needs a slower azimuth rate in its site file.
 - **A turn may begin before its source has risen,** so as to arrive at the rising. At the sample site the source may then be 2° under the limit, and the command has to allow for that. Nothing parks the dish after its last scan, and nothing here replaces its own limit switches.
 - **There's no watchdog.** While the daemon is suspended or stuck on a disk, a recorder can overrun, and it has still succeeded if it exits with 0 and is known to have run for long enough. The next one waits for it.
-- **A daemon that's held up counts only the time that it knows of.** That includes the second or two that it may take to plan a full queue. A recorder that ends meanwhile is taken to have ended within a second of when it was last seen, and the nine tenths go by the saved start and end. So a good recording can be called `ended early`, and one that's up to a second too short can pass. A gap may be up to a second longer than it's taken to be.
+- **A daemon that's held up counts only the time that it knows of.** That includes the second or two that it may take to plan a full queue. Saving over 32 observations at once, as for a long series, also waits for all else that's being written to that disk. A recorder that ends meanwhile is taken to have ended within a second of when it was last seen, and the nine tenths go by the saved start and end. So a good recording can be called `ended early`, and one that's up to a second too short can pass. A gap may be up to a second longer than it's taken to be.
+- **Accepted dates aren't a booking.** Each request is only checked against an empty dish, so a visit can lose its time to others and expire. `plan` lists those that have no room.
 - **There's no control group.** A recorder should leave descriptor 3 open, in all that it starts: it's the lock that keeps the next one waiting if this one can't be killed. One that has closed it can overlap the next, if its `stet-exec` watcher is killed or can't kill it.
 
 ## What's proved
 
 - **Above the limit.** Every scan, planned or started, lies wholly between a rising of its source and the next setting, with the time to overrun and to be stopped included. That's checked whenever a scan is made, and the check is proved to leave out no moment. The source is the one that's recorded, as seen from the site file's place. A recorder is launched only if the clock, read just before, isn't past its scan, and its SIGKILL is set for the scan's end at the latest. Working out the risings, settings and directions from a position is only tested, against published examples and a second method.
 - **What was asked for.** A planned block has its request's target and length, between two scans of one of the site's reference sources, and its planned times keep both gaps. Scans move up when recorders keep good time, and that the gaps are kept then is only tested. Each recorder is given the source, length and command of its request, or the site's for a reference scan. Turning those into its arguments, variables and folder is only tested, and so are a repeated scan's new folder and the times that `plan` prints. No command starts for a canceled observation.
+- **Within its dates.** No target is planned or started unless its whole scan, with the time to overrun and to be stopped, lies within its dates. The other rules here hold whatever the dates are. That a target starts right at `from` on a free dish is only tested. The observations that are picked to expire are exactly those that are waiting, without the dish, once `until` has come, and that's saved before it takes effect. A running daemon never undoes it, or starts a command for one, and none that has data is called `expired`. Looking for them on time is only tested.
+- **Series.** An accepted series has as many visits as were asked for, with consecutive ids, and each has its own dates and place. No request is accepted with dates out of order or over 730 days ahead, or if over 1,000 would be waiting. The other refusals are only tested, and so are accepting what ought to be, and reading the command line. A cancel that's reported covers just the unfinished observations that it names, and all of them.
 - **No overlap, and time to turn.** No plan has two scans that overlap, or too little time between them for both drives and for settling, at the site file's rates. Whatever the plan says, a recorder is started only once the last is known to have ended, a turn of its own has succeeded, and that time has passed since the turn began. After a turn that didn't lead to its recording, the next has time to come from anywhere above the horizon. A failed turn sets a rest of `retry_seconds`, and no turn begins while one is set. Keeping that rest to its end, noticing that a command has ended, and killing one that overruns are only tested, and so is starting afresh after a restart, an idle spell or a jump of the clock. Each command also holds a kernel lock, which is checked at every start.
 - **Calibration.** An attempt is calibrated exactly when its recording and both of its reference scans succeeded, with each gap within the limit. No recording is filed as a success unless its start and end are at least nine tenths of its seconds apart, and one that lasts that long keeps the outcome of its command, unless it was being stopped. Each recording is filed under the observation, attempt and scan that it was started for, and is never changed afterward. A first scan that failed isn't filed. The daemon's replies to `status` and `show` have the state that follows from those, or `running` for the observation that has the dish. Measuring a command's times, sending the replies and printing them are only tested.
-- **Order.** Within a plan, targets are given their times in the order that their passes end, apart from those that keep failing to start, and none is moved for a later one. That each gets the earliest time that's left, or any time at all, is only tested.
-- **Saving.** An observation is reported as accepted or canceled only after that has been saved, and its JSON reads back unchanged. A new one never takes the id of one that the daemon has, and a running daemon forgets none. Finding and loading the files at a restart is only tested, and so are saving each scan's result and passing over ids that only have recordings left.
+- **Order.** Within a plan, targets are given their times in the order that their passes end, with those on their last day first and those that keep failing to start behind, and none is moved for a later one. Ending a pass at `until` is only tested, and so is planning again when a last day begins, and that each gets the earliest time that's left, or any time at all.
+- **Saving.** An observation is reported as accepted or canceled only after the call that saves it has succeeded, and its JSON reads back unchanged. For a single observation, that call is proved to write that JSON durably. What it writes for several is only tested, and so is that a series is found whole or not at all after a crash. A new one never takes the id of one that the daemon has, and a running daemon forgets none. Finding and loading the files at a restart is only tested, and so are saving each scan's result and passing over ids that only have recordings left.
 
 The proofs cover calls that return, so they don't rule out a panic. The rest is only tested: that observations get planned and run at all, retries of turns, scans and observations, stopping a canceled recorder, reading the clock, and the socket. The tests use simulated time with kills, power cuts, and disks that fail or hang, and the scripts in test/ use real processes and a full queue.
