@@ -8,7 +8,7 @@ None.
 2. Two recordings never overlap, even across a crash of the daemon.
 3. The dish always gets its turning time between two recordings. After a failed turn, that's the time for the longest turn.
 4. Data counts as calibrated only when both of its reference scans succeeded within the allowed gap.
-5. In the plan, a target doesn't lose its place to one that sets later, unless it keeps failing to start, or the other is on its last day and it isn't. A pass counts as setting at `until`, if that's sooner.
+5. In the plan, a target doesn't lose its place to one that sets later, unless it keeps failing to start, or the other is on its last day and it isn't. A pass ends when its target sinks through its `--above`, if it has one, and counts as setting at `until`, if that's sooner.
 6. An observation that was accepted isn't forgotten, and a recorder that fails doesn't hold up the others.
 7. Data is calibrated only if each of its three recorders ran for at least nine tenths of its time, going by its saved start and end. Recordings that were saved before this rule keep their outcomes.
 8. A repeated reference scan never starts among the files of an earlier one.
@@ -16,9 +16,12 @@ None.
 10. A series is accepted whole or not at all, even across a crash, and each visit exists exactly once.
 11. Dates never cost an observation its height above the limit, its turning time or its allowed gaps.
 12. An observation that has ended because its `until` passed is never run again, whatever the clock says later.
+13. A target is never planned or recorded lower than its request asked, even after a restart. That includes its time to overrun and be stopped.
+14. One observation's `--above` never changes the passes of another, even of the same target, or those of a reference source.
 
 ## Other rules
-- A source has to be 0.05° above the limit. That covers what the astronomy leaves out, and a clock that's two seconds off.
+- A source has to be 0.05° above the limit, and a target as far above its `--above`. That covers what the astronomy leaves out, and a clock that's two seconds off. So `--above` 89.95 or more is always refused.
+- An `--above` that's under the dish's limit is accepted, saved and shown, but the limit still holds (rule 1). If such a target is high enough for its request but not for the dish, the refusal names the dish's limit.
 - Once the dish begins to turn for an observation, a more urgent one doesn't interrupt it.
 - Targets that set together go in the order they were submitted. One that never sets gets the time that the others leave.
 - The plan covers each target's first two passes in what's left of its dates, or the first 48 hours if it never sets. What has no room there keeps waiting, even if its dates have no room left, until its `until` has passed.
