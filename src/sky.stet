@@ -22,6 +22,9 @@ pub type Latitude = F64 where -90.0 < it < 90.0, "must be between -90 and 90 deg
 pub type Longitude = F64 where -180.0 <= it <= 180.0, "must be from -180 to 180 degrees east"
 pub type Limit = F64 where 0.0 <= it <= 89.0, "must be from 0 to 89 degrees"
 
+// The elevation that a request wants its target to be above.
+pub type Above = F64 where 0.0 <= it <= 90.0, "must be from 0 to 90 degrees"
+
 // Where the dish is, and the lowest elevation that it may point at.
 pub data Place { latitude: Latitude, longitude: Longitude, elevation_limit: Limit }
 pub Place is Json
@@ -39,6 +42,8 @@ type Visibility =
 // A source's path across the sky of one place. It's accurate for weeks around `date`.
 pub type Track {
   pub readonly date: Moment,
+  // The elevation at which its passes begin and end, before the margin is added.
+  pub readonly limit: F64,
   latitude: F64,
   declination: F64,
   transit: Moment,
@@ -112,13 +117,15 @@ fn time_for_sky_to_turn(degrees: F64) -> Duration {
   Duration.from_float_seconds(seconds) else panic("the angle is at most a full turn")
 }
 
-pub fn Track.new(place: Place, position: Position, date: Moment) -> Track {
+// Its passes are above both the dish's limit and `above`.
+pub fn Track.new(place: Place, position: Position, date: Moment, above: Above? = none) -> Track {
   claim result.date == date
 
-  track_of(place, precess(position.degrees(), date), date)
+  track_of(place, precess(position.degrees(), date), date, above)
 }
 
-fn track_of(place: Place, of_date: Equatorial, date: Moment) -> Track {
+fn track_of(place: Place, of_date: Equatorial, date: Moment, above: Above? = none) -> Track {
+  limit = max(place.elevation_limit, above else place.elevation_limit)
   hour_angle = (sidereal_time(date) + place.longitude - of_date.ra).floor_mod(360.0)
   transit = date - time_for_sky_to_turn(hour_angle)
   latitude = place.latitude.to_radians()
@@ -127,8 +134,11 @@ fn track_of(place: Place, of_date: Equatorial, date: Moment) -> Track {
   // The sine of the elevation is `middle + swing * cos(hour angle)`.
   middle = latitude.sin() * declination.sin()
   swing = latitude.cos() * declination.cos()
-  needed = (place.elevation_limit + limit_margin).to_radians().sin() - middle
-  visibility: Visibility = if needed >= swing {
+  lowest = limit + limit_margin
+  needed = lowest.to_radians().sin() - middle
+
+  // The margin can take it past the zenith, where the sine falls again.
+  visibility: Visibility = if lowest >= 90.0 or needed >= swing {
     :always_down
   } else if needed <= -swing {
     :always_up
@@ -137,7 +147,7 @@ fn track_of(place: Place, of_date: Equatorial, date: Moment) -> Track {
     :daily(rise: transit - half, up_for: half * 2)
   }
 
-  Track { date, latitude, declination, transit, visibility }
+  Track { date, limit, latitude, declination, transit, visibility }
 }
 
 fn thousandths(angle: F64) -> Int {

@@ -1,3 +1,4 @@
+import random
 import ./samples { DecDegrees, RaMinutes, moment, parkes, polaris, position, south_pole, vela }
 
 fn is_near(found: F64?, expected: F64, tolerance: F64 = 0.00001) -> Bool {
@@ -104,4 +105,27 @@ test "a window is the whole time that the source is above the limit" (
   if window is some(open) and open.set < now + 48h {
     expect track.direction(open.set).elevation == 30_300
   }
+}
+
+test "a pass begins and ends at the elevation that's asked for, or at the limit if that's higher" (
+  seed: u32,
+) {
+  var rng = random.new(seed)
+  now = moment("2027-01-07T00:00:00Z") + 1m * rng.below(1440)
+  thousandths_asked = rng.below(90_001)
+  source = position(rng.below(1440), rng.below(120) - 90)
+  track = Track.new(parkes, source, now, F64(thousandths_asked) / 1000.0)
+  lowest = max(thousandths_asked, 30_250) + 50
+  for minutes in 0..1440 by 7 {
+    at = now + 1m * minutes
+    elevation = track.direction(at).elevation
+    expect if track.is_up_throughout(at, at) { elevation >= lowest } else { elevation <= lowest }
+  }
+}
+
+test "even a source that goes right overhead has no pass if the margin would be past the zenith" {
+  now = moment("2027-01-07T00:00:00Z")
+  overhead = Equatorial { ra: 0.0, dec: parkes.latitude }
+  expect track_of(parkes, overhead, now, 89.9).next_window(now, 20s) is not none
+  expect track_of(parkes, overhead, now, each(89.95, 89.97, 90.0)).next_window(now, 0s) is none
 }
