@@ -20,7 +20,7 @@ pub data Opening {
 data Reference { source: Source, track: Track }
 
 spec fn Reference.is_at(self, site: Site) -> Bool {
-  site.references.has(@source) and @source.has_track(site.place, @track)
+  site.references.has(@source) and @source.has_track(site.place, @track, none)
 }
 
 // A site, with the tracks of its reference sources around one date.

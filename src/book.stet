@@ -205,12 +205,12 @@ fn fits_alone(site: Site, candidate: Candidate, now: Moment) -> Bool {
 }
 
 // A track that's accurate for what's left of a request's dates. Its own date moves in steps, so
-// that requests for one target share a track, and so set together.
+// that requests for one target and elevation share a track, and so set together.
 fn track_of(site: Site, request: Request, now: Moment) -> Track {
-  claim request.target.has_track(site.place, result)
+  claim request.has_track(site.place, result)
 
   ahead = request.dates().start_from(now) - now
-  request.target.track(site.place, now + ahead.round_down(track_lifetime))
+  request.target.track(site.place, now + ahead.round_down(track_lifetime), request.above)
 }
 
 pub fn Book.hold(edit self, id: Int, until: Moment) { @holds[id] = until }
@@ -225,7 +225,7 @@ pub fn Book.clear_false_starts(edit self) { @false_starts.clear() }
 pub spec fn Book.wants(self, site: Site, candidate: Candidate) -> Bool {
   observation = @observations.get(candidate.id) else return false
   observation.state() is :waiting
-    and observation.request.target.has_track(site.place, candidate.track)
+    and observation.request.has_track(site.place, candidate.track)
     and candidate.seconds == observation.request.seconds
     and candidate.dates == observation.request.dates()
 }
@@ -234,7 +234,7 @@ pub spec fn Book.wants(self, site: Site, candidate: Candidate) -> Bool {
 // scans.
 pub spec fn Book.has_block(self, site: Site, id: Int, block: Block) -> Bool {
   observation = @observations.get(id) else return false
-  observation.request.target.has_track(site.place, block.target.track)
+  observation.request.has_track(site.place, block.target.track)
     and block.brackets(site, observation.request.seconds)
     and observation.request.dates().contain(block.target)
 }

@@ -85,6 +85,10 @@ fn history(report: Report) -> Text {
   if observation.request.until is some(until) { dates += " until {as_typed(until)}" }
   if not dates.is_empty() { text += "Its dates are{dates}\n" }
 
+  if observation.request.above is some(above) {
+    text += "Its target has to be above {above.without_exponent()} degrees\n"
+  }
+
   if report.calibrated_attempt is some(number) {
     text += "Its calibrated data is in recordings/{observation.id}-{number}\n"
   }

@@ -12,7 +12,7 @@ import ./observer
 import ./protocol { Id, Message, Submission, Withdrawal }
 import ./series
 import ./site { CommandLine, Name, Site, Source }
-import ./sky { Declination, RightAscension }
+import ./sky { Above, Declination, RightAscension }
 
 // A command is started only on the observer's latest word, which is where the rules are kept.
 claim before commands.Commands.start_recording(_, step) {
@@ -54,6 +54,7 @@ data Submit {
   ra: RightAscension,  // its J2000 right ascension
   dec: Declination,    // its J2000 declination
   duration: Length,    // how long to record it, such as 30m
+  above: Above?,       // the elevation that it has to be above, from 0 to 90
   from: Moment?,       // the earliest that it may start, such as 2027-03-01T14:00:00Z
   until: Moment?,      // when it has to be over
   // how much later each visit's dates are, such as 90m, 14d or 7sd (star days)
@@ -80,6 +81,7 @@ Submit is cli.Cli {
   name as "--name NAME",
   ra as "--ra HH:MM:SS",
   dec as "--dec DD:MM:SS",
+  above as "--above DEGREES",
   from as "--from TIME",
   until as "--until TIME",
   interval as "--every LENGTH",
@@ -94,8 +96,15 @@ fn run(command: Subcommand, socket: Path) {
       daemon.serve(settings.json_file<Site>(serve.site.path()), serve.data.path(), socket)
     :submit(words, submit) => {
       target = Source { name: submit.name, ra: submit.ra, dec: submit.dec }
-      seconds = submit.duration.seconds()
-      request = Request { target, seconds, command: words, from: submit.from, until: submit.until }
+      request = Request {
+        target,
+        seconds: submit.duration.seconds(),
+        command: words,
+        from: submit.from,
+        until: submit.until,
+        above: submit.above,
+      }
+
       every_seconds = if submit.interval is some(text) {
         series.interval_seconds(text)
       } else {

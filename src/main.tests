@@ -25,6 +25,7 @@ const site_file = """
   """
 
 const vela = "--name Vela --ra 08:35:20.6 --dec -45:10:35"
+const polar = "--name polar --ra 02:00:00 --dec -88:00:00"
 
 with scenarios
 
@@ -861,8 +862,7 @@ test "whatever became of the earlier tries, a reference scan starts in a new fol
 // Submits the polar target, and returns what's printed.
 fn submit_polar_with(options: Str, seconds: Int = 10) -> Text {
   Exec.register("observe", lasting(1s * seconds))
-  target = "--name polar --ra 02:00:00 --dec -88:00:00"
-  run_command("submit {target} --duration {seconds}s {options} -- observe").stdout
+  run_command("submit {polar} --duration {seconds}s {options} -- observe").stdout
 }
 
 fn saved_observation(id: Int) -> Observation {
@@ -910,12 +910,12 @@ fn is_refused(result: CommandResult, reason: Str) -> Bool {
   result.exit_code == 1 and result.stdout == "" and result.stderr.contains(reason)
 }
 
-// Whether the plan has an observation on target within a minute of this time.
-fn is_planned_at(id: Int, expected: Str) -> Bool {
+// Whether the plan has an observation on target at about this time.
+fn is_planned_at(id: Int, expected: Str, tolerance: Duration = 1m) -> Bool {
   plan = run_command("plan").stdout
   line = plan.lines().first_where(each => each.starts_with("{id} ")) else return false
   words = line.words().list()
-  -1m <= moment(words[words.size - 2]) - moment(expected) <= 1m
+  -tolerance <= moment(words[words.size - 2]) - moment(expected) <= tolerance
 }
 
 test "dates that can't be met are refused, and add nothing" {
@@ -1286,5 +1286,139 @@ test "whatever fails, the later visits stay canceled once that's reported, and n
     _ = start_daemon()
     if reply.exit_code != 0 { _ = run_command("cancel 2 --later") }
     expect waiting_ids() == "1" and places().size == 4
+  })
+}
+
+const from_march = "--from 2027-03-01T00:00:00Z"
+
+test "a target is planned as it climbs through the elevation asked for, even after a restart" {
+  at_parkes(february, first => {
+    expect submit_vela("{from_march} --above 55").stdout == "1\n"
+    if each(false, true) {
+      first.signal(:kill)
+      _ = start_daemon()
+    }
+
+    expect is_planned_at(1, "2027-03-01T09:16:02Z")
+    expect run_command("show 1").stdout.lines()[2] == "Its target has to be above 55 degrees"
+  })
+}
+
+test "with no elevation, or one that's under the dish's limit, it's planned as it rises" {
+  at_parkes(february, _ => {
+    option = each("", "--above 0", "--above 20", "--above 30.25")
+    _ = submit_vela("{from_march} {option}")
+    expect is_planned_at(1, "2027-03-01T06:53:46Z")
+    expect run_command("show 1").stdout.contains("above") == (option != "")
+  })
+}
+
+test "each visit of a series has the elevation" {
+  at_parkes(february, _ => {
+    expect submit_vela("{from_march} --every 1sd --times 3 --above 60.5").stdout == id_lines(1, 3)
+    expect is_planned_at(1, "2027-03-01T09:47:36Z") and is_planned_at(2, "2027-03-02T09:43:40Z")
+    expect is_planned_at(3, "2027-03-03T09:39:44Z")
+    expect run_command("show 3").stdout.contains("above 60.5 degrees")
+  })
+}
+
+test "an elevation is a number from 0 to 90, at the command line and on the socket" {
+  at_parkes(february, _ => {
+    for degrees in ["91", "90.001", "-1", "high", "nan", "inf", "55d", "55:30:00"] {
+      expect submit_vela("--above {degrees}").exit_code == 2
+    }
+
+    for degrees in ["91", "90.001", "-1", "1e999", `"55"`, "true"] {
+      expect send_vela(`"above":` + degrees).starts_with(`{"type":"refused"`)
+    }
+
+    expect status_of(1) == ""
+    expect send_vela(`"from":"2027-03-01T00:00:00Z","above":55`)
+      == `{"type":"accepted","id":1}` + "\n"
+    expect is_planned_at(1, "2027-03-01T09:16:02Z")
+  })
+}
+
+test "an elevation is shown as it was asked for, with all of its fraction" {
+  at_parkes(february, _ => {
+    (typed, shown) = each(
+      ("55.0", "55"),
+      ("60.123456789012", "60.123456789012"),
+      ("0.00000001", "0.00000001"),
+      ("-0", "0"),
+    )
+    _ = submit_vela("--above {typed}")
+    expect run_command("show 1").stdout.contains("above {shown} degrees")
+  })
+}
+
+test "a target has to be high enough within its dates" {
+  at_parkes(february, _ => {
+    from = "--from 2027-03-01T08:00:00Z"
+    refused = submit_vela("{from} --until 2027-03-01T09:30:00Z --above 55")
+    expect is_refused(refused, "within its dates") and status_of(1) == ""
+
+    (options, expected) = each(
+      ("--until 2027-03-01T09:30:00Z", "2027-03-01T08:00:00Z"),
+      ("--until 2027-03-01T10:00:00Z --above 55", "2027-03-01T09:16:02Z"),
+    )
+    expect submit_vela("{from} {options}").stdout == "1\n" and is_planned_at(1, expected)
+  })
+}
+
+// Asks for a target for this long, with these options too.
+fn submit_for(target: Str, duration: Str, options: Str) -> CommandResult {
+  run_command("submit {target} --duration {duration} {options} -- record")
+}
+
+test "two observations of one target each have their own passes, and the order goes by those" {
+  at_parkes(february, _ => {
+    for option in ["", "--above 65"] {
+      _ = submit_for(vela, "1h", "--from 2027-03-01T12:00:00Z {option}")
+    }
+
+    expect is_planned_at(2, "2027-03-01T12:00:00Z") and is_planned_at(1, "2027-03-01T13:19:34Z")
+  })
+}
+
+test "the plan covers the first two passes above the elevation" {
+  at_parkes(february, _ => {
+    for _ in 0..3 { _ = submit_for(vela, "80m", "{from_march} --above 75") }
+    expect is_planned_at(1, "2027-03-01T11:22:48Z") and is_planned_at(2, "2027-03-02T11:18:52Z")
+    expect run_command("plan").stdout.ends_with("No room yet for: 3\n")
+  })
+}
+
+test "a target that never sets has passes above an elevation" {
+  at_parkes(february, _ => {
+    options = "--from 2027-03-01T12:00:00Z --above 34"
+    expect is_refused(submit_for(polar, "9h", options), "doesn't stay above")
+    expect submit_for(polar, "30m", options).stdout == "1\n"
+    expect is_planned_at(1, "2027-03-02T01:22:00Z", 3m)
+  })
+}
+
+test "an attempt that has no room left in its pass waits for the next one" {
+  at_the_pole(polar_site, _ => {
+    began = moment("2027-03-01T12:48:00Z")
+    move_clock(began - Clock.now())
+    Exec.register("record", lasting(100s, code: 1))
+    _ = submit_for(vela, "2m", "--above 75")
+    wait_until(began + 4m)
+    expect status_of(1) == "1 Vela waiting 1 the target's recording exited with code 1"
+    expect saved_observation(1).attempts[0].target is some(target) and target.start <= began + 15s
+    expect is_planned_at(1, "2027-03-02T11:18:52Z")
+  })
+}
+
+test "a target isn't started if a slow turn leaves it no time before it sinks too low" {
+  at_the_pole(polar_site, _ => {
+    // The pass ends at 12:51:06.
+    move_clock(moment("2027-03-01T12:48:46Z") - Clock.now())
+    for time in [0s, 15s] { Exec.register_once("point", lasting(time)) }
+    _ = submit_for(vela, "2m", "--above 75")
+    wait(1m)
+    expect status_of(1) == "1 Vela waiting 1 the target's recording couldn't start in time"
+    expect programs_started() == "point calibrate point"
   })
 }

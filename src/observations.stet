@@ -2,6 +2,7 @@
 import json { Json }
 import ./dates { Dates }
 import ./site { AttemptLimit, CommandLine, Seconds, Source }
+import ./sky { Above, Place, Track }
 
 pub data Request {
   target: Source,
@@ -9,6 +10,7 @@ pub data Request {
   command: CommandLine,
   from: Moment? = none,
   until: Moment? = none,
+  above: Above? = none,
 }
 
 pub Request is Json
@@ -17,6 +19,11 @@ pub fn Request.dates(self) -> Dates {
   claim result.from == @from and result.until == @until
 
   Dates { from: @from, until: @until }
+}
+
+// Whether a track is of this request's target, with the passes that this request asks for.
+pub spec fn Request.has_track(self, place: Place, track: Track) -> Bool {
+  @target.has_track(place, track, @above)
 }
 
 // How a command ended.

@@ -307,18 +307,20 @@ pub fn Observer.state_of(self, observation: Observation) -> State {
 }
 
 // Whether a step has the source, the length and the command that were asked for, and its scan
-// follows that very source. A target's scan also has to be within its dates.
+// follows that very source. A target's scan also has to be within its dates, and high enough.
 spec fn Observer.is_asked_for(self, step: Step) -> Bool {
   observation = @book.observations.get(step.id) else return false
   request = observation.request
-  @site.is_scan_of(step.scan, step.source, step.seconds)
+  @site.has_room_for(step.scan, step.seconds)
     and if step.role is :target {
       step.source == request.target
+        and request.has_track(@site.place, step.scan.track)
         and step.seconds == request.seconds
         and step.command == request.command
         and request.dates().contain(step.scan)
     } else {
       @site.references.has(step.source)
+        and step.source.has_track(@site.place, step.scan.track, none)
         and step.seconds == @site.reference_seconds
         and step.command == @site.reference_command
     }

@@ -1,7 +1,7 @@
 // The site file, in which the operator describes the dish and how it's calibrated.
 import json { Json }
 import ./mount { Mount, Scan }
-import ./sky { Declination, Place, Position, RightAscension, Track }
+import ./sky { Above, Declination, Place, Position, RightAscension, Track }
 
 pub type Name = Text
   where 1 <= it.size <= 100 and not it.chars.any(c => c.is_unsafe_to_print()),
@@ -51,15 +51,16 @@ fn is_command_line(words: [Text]) -> Bool {
   is_findable and not words.any(word => word.has(0))
 }
 
-pub fn Source.track(self, place: Place, date: Moment) -> Track {
-  claim @has_track(place, result)
+pub fn Source.track(self, place: Place, date: Moment, above: Above? = none) -> Track {
+  claim @has_track(place, result, above)
 
-  Track.new(place, Position { ra: @ra, dec: @dec }, date)
+  Track.new(place, Position { ra: @ra, dec: @dec }, date, above)
 }
 
-// Whether a track is the one that the astronomy gives for this source, from this place.
-pub spec fn Source.has_track(self, place: Place, track: Track) -> Bool {
-  identical(track, Track.new(place, Position { ra: @ra, dec: @dec }, track.date))
+// Whether a track is the one that the astronomy gives for this source, from this place. Only a
+// target has an `above`.
+pub spec fn Source.has_track(self, place: Place, track: Track, above: Above?) -> Bool {
+  identical(track, Track.new(place, Position { ra: @ra, dec: @dec }, track.date, above))
 }
 
 // Rounding down errs toward a longer turn.
@@ -101,9 +102,10 @@ pub fn Site.spare_time(self) -> Duration { 1s * @overrun_seconds + @stop_time() 
 // time, since it begins when the recorder ends.
 pub fn Site.longest_pause(self) -> Duration { @allowed_gap() - @spare_time() }
 
-// Whether a scan is of this source, and lasts for a recording, its overrun and the time to stop it.
+// Whether a scan is of this reference source, and lasts for a recording, its overrun and the time
+// to stop it.
 pub spec fn Site.is_scan_of(self, scan: Scan, source: Source, seconds: Seconds) -> Bool {
-  source.has_track(@place, scan.track) and @has_room_for(scan, seconds)
+  source.has_track(@place, scan.track, none) and @has_room_for(scan, seconds)
 }
 
 pub spec fn Site.has_room_for(self, scan: Scan, seconds: Seconds) -> Bool {
