@@ -6,7 +6,7 @@ import ./observations { Observation, Request, Visit }
 import ./planner { Candidate, Plan }
 import ./series { Repeat }
 import ./site { Site }
-import ./sky { Track }
+import ./sky { Above, Place, Track }
 
 // It keeps planning quick, and it's far more than a dish can observe in the days that are planned.
 pub const max_waiting = 1000
@@ -16,18 +16,37 @@ const max_days_ahead = 730
 // A track is accurate for this long after its date.
 const track_lifetime = 24h * 28
 
-pub table Refusal | message: Str {
-  never_rises     | "the target never rises above the dish's limit"
-  sets_too_soon   | "the target doesn't stay above the dish's limit for that long"
-  no_reference    | "no reference source can be scanned within the allowed gap on both sides of it"
-  ends_too_soon   | "`until` has to be after `from`"
-  too_far_ahead   | "no date may be over 730 days ahead"
-  visits_overlap  | "a series' `until` can't be more than its interval after its `from`"
-  outside_dates   | "it couldn't be observed within its dates, even on an empty dish"
-  too_many        | "too many observations are waiting"
-  unknown         | "there's no such observation"
-  finished        | "that observation has already finished"
-  all_finished    | "that observation has already finished, and so have its later visits"
+pub type Refusal =
+  | never_rises
+  | sets_too_soon
+  | never_that_high(Above)
+  | sinks_too_soon(Above)
+  | no_reference
+  | ends_too_soon
+  | too_far_ahead
+  | visits_overlap
+  | outside_dates
+  | too_many
+  | unknown
+  | finished
+  | all_finished
+
+pub fn Refusal.message(self) -> Text {
+  match self {
+    :never_rises => "the target never rises above the dish's limit"
+    :sets_too_soon => "the target doesn't stay above the dish's limit for that long"
+    :never_that_high(above) => "the target never gets above {sky.in_degrees(above)}"
+    :sinks_too_soon(above) => "the target doesn't stay above {sky.in_degrees(above)} for that long"
+    :no_reference => "no reference source can be scanned within the allowed gap on both sides of it"
+    :ends_too_soon => "`until` has to be after `from`"
+    :too_far_ahead => "no date may be over 730 days ahead"
+    :visits_overlap => "a series' `until` can't be more than its interval after its `from`"
+    :outside_dates => "it couldn't be observed within its dates, even on an empty dish"
+    :too_many => "too many observations are waiting"
+    :unknown => "there's no such observation"
+    :finished => "that observation has already finished"
+    :all_finished => "that observation has already finished, and so have its later visits"
+  }
 }
 
 // The first visit of a series that couldn't be observed.
@@ -185,8 +204,16 @@ fn refusal_of_dates(dates: Dates, repeat: Repeat?, now: Moment) -> Refusal? {
 // If a request doesn't fit on an empty dish, it never will.
 fn refusal_on_empty_dish(site: Site, request: Request, now: Moment) -> Refusal? {
   track = track_of(site, request, now)
+  length = site.scan_length(request.seconds)
+  if request.above is some(above) {
+    // This leaves out the dish's limit, which has its own refusals if it's the higher of the two.
+    asked = request.target.track(Place { ..site.place, elevation_limit: 0.0 }, track.date, above)
+    if asked.next_window(now, 0s) is none { return :never_that_high(above) }
+    if asked.next_window(now, length) is none { return :sinks_too_soon(above) }
+  }
+
   if track.next_window(now, 0s) is none { return :never_rises }
-  if track.next_window(now, site.scan_length(request.seconds)) is none { return :sets_too_soon }
+  if track.next_window(now, length) is none { return :sets_too_soon }
 
   dates = request.dates()
   alone = Candidate { id: 0, track, seconds: request.seconds, not_before: now, dates }

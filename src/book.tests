@@ -129,3 +129,16 @@ test "a series may begin in the past, so long as its first visit can still be ma
     daily(3),
   ) fails ImpossibleVisit { number: 1, refusal: :outside_dates }
 }
+
+test "under the dish's limit, the elevation asked for is blamed only if it isn't met" {
+  // This one gets to 20 degrees, and Vela is above the limit for 10 hours and above 20 for 12.
+  low = position(0, 37)
+  (target, hours, above, expected): (sky.Position, Int, Above, Refusal) = each(
+    (low, 1, 25.0, :never_that_high(25.0)),
+    (low, 1, 10.0, :never_rises),
+    (polaris, 1, 0.0, :never_that_high(0.0)),
+    (vela, 13, 20.0, :sinks_too_soon(20.0)),
+    (vela, 11, 20.0, :sets_too_soon),
+  )
+  expect refusal_of(Request { ..request_for(target, hours * 3600), above }) == expected
+}

@@ -9,6 +9,7 @@ import time
 import unicode
 import ./observations { Recording }
 import ./protocol { Message, Reply, Report, Summary, Timetable }
+import ./sky
 
 // Sends a message, and returns the reply as text for a person. Fails if the daemon refuses it.
 pub fn ask(socket: Path, message: Message) -> Text {
@@ -86,7 +87,7 @@ fn history(report: Report) -> Text {
   if not dates.is_empty() { text += "Its dates are{dates}\n" }
 
   if observation.request.above is some(above) {
-    text += "Its target has to be above {above.without_exponent()} degrees\n"
+    text += "Its target has to be above {sky.in_degrees(above)}\n"
   }
 
   if report.calibrated_attempt is some(number) {

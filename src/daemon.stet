@@ -118,8 +118,8 @@ fn Daemon.answer_calls(edit self) {
     @expire()
     reply: Reply = @answer(call) catch e {
       reason: Text = match e {
-        Refusal(refusal) => refusal.message
-        ImpossibleVisit(visit) => "visit {visit.number}: {visit.refusal.message}"
+        Refusal(refusal) => refusal.message()
+        ImpossibleVisit(visit) => "visit {visit.number}: {visit.refusal.message()}"
         io.Error(failure) => "it couldn't be saved, so it may not take effect: {failure}"
       }
 

@@ -1381,6 +1381,21 @@ test "two observations of one target each have their own passes, and the order g
   })
 }
 
+test "a target that isn't high enough for long enough is refused, with the degrees asked for" {
+  at_parkes(february, _ => {
+    for (duration, options, reason) in [
+      ("90m", "--above 75", "the target doesn't stay above 75 degrees for that long"),
+      ("30m", "--above 80", "the target never gets above 80 degrees"),
+      ("30m", "--above 90", "the target never gets above 90 degrees"),
+      ("30m", "--above 77.9 --every 1sd --times 2", "visit 1: the target never gets above 77.9 "),
+    ] {
+      expect is_refused(submit_for(vela, duration, "{from_march} {options}"), reason)
+    }
+
+    expect status_of(1) == ""
+  })
+}
+
 test "the plan covers the first two passes above the elevation" {
   at_parkes(february, _ => {
     for _ in 0..3 { _ = submit_for(vela, "80m", "{from_march} --above 75") }
@@ -1392,7 +1407,7 @@ test "the plan covers the first two passes above the elevation" {
 test "a target that never sets has passes above an elevation" {
   at_parkes(february, _ => {
     options = "--from 2027-03-01T12:00:00Z --above 34"
-    expect is_refused(submit_for(polar, "9h", options), "doesn't stay above")
+    expect is_refused(submit_for(polar, "9h", options), "doesn't stay above 34 degrees")
     expect submit_for(polar, "30m", options).stdout == "1\n"
     expect is_planned_at(1, "2027-03-02T01:22:00Z", 3m)
   })

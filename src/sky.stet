@@ -25,6 +25,8 @@ pub type Limit = F64 where 0.0 <= it <= 89.0, "must be from 0 to 89 degrees"
 // The elevation that a request wants its target to be above.
 pub type Above = F64 where 0.0 <= it <= 90.0, "must be from 0 to 90 degrees"
 
+pub fn in_degrees(above: Above) -> Text { "{above.without_exponent()} degrees" }
+
 // Where the dish is, and the lowest elevation that it may point at.
 pub data Place { latitude: Latitude, longitude: Longitude, elevation_limit: Limit }
 pub Place is Json
