@@ -118,7 +118,14 @@ fn Fitter.fit_with(
     idle = rise - before.end - @mount.turn_time(before.last, track.direction(rise))
 
     // That can still overshoot by seconds, which dates may not have. So those close in by halves.
-    step = if dates.are_given() { (idle / 2).round_down(search_step) } else { idle }
+    var step = if dates.are_given() { (idle / 2).round_down(search_step) } else { idle }
+
+    // A pass above a chosen elevation may be brief, so no step is taken that would miss its start.
+    is_raised = track.limit > @site.place.elevation_limit
+    while is_raised and step > 0s and @would_be_late(before, step, track, rise) {
+      step = (step / 2).round_down(search_step)
+    }
+
     if step > 0s {
       close = rise - reference_length - @mount.longest_turn()
       start = if close > before.start { close } else { before.start + step }
@@ -141,6 +148,14 @@ fn Fitter.fit_with(
 
     return Block { reference: reference.source, before, target, after }
   }
+}
+
+// Whether the dish would get to a target after it's due, if the first scan were this much later.
+// Near the zenith, the turn can be longer after a recorder that keeps good time and so ends sooner.
+fn Fitter.would_be_late(self, before: Scan, delay: Duration, target: Track, due: Moment) -> Bool {
+  [before.end + delay, before.end + delay - @site.spare_time()].any(end => {
+    end + @mount.turn_time(before.track.direction(end), target.direction(due)) > due
+  })
 }
 
 // Returns none if one scan follows another within the gap. Otherwise it returns how much later they

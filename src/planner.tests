@@ -142,6 +142,39 @@ test "on a free dish, a target that's up starts right at `from`, however the sky
   }
 }
 
+test "on a free dish, a target starts as it climbs through its elevation, with no second to spare" (
+  seed: u32,
+) {
+  var rng = random.new(seed)
+  reference = position(rng.below(1440), -rng.below(70))
+  site = Site { ..parkes_site(), references: [samples.source_at(reference)] }
+  for _ in 0..50 {
+    target = position(rng.below(1440), -rng.below(90))
+    track = Track.new(parkes, target, now(), F64(31 + rng.below(59)))
+    pass = track.next_window(now(), 1m) else continue
+    is_reference_up =
+      Track.new(parkes, reference, now()).is_up_throughout(pass.start - 15m, pass.set + 15m)
+    if pass.start < now() + 1h or not is_reference_up { continue }
+
+    seconds = (pass.set - pass.start).seconds() - 15
+    wanted = Candidate { id: 1, track, seconds, not_before: now() }
+    plan = Plan.new(site, Stance { free_at: now() }, [wanted])
+    expect plan.entries.first()?.block.target.start == pass.start
+  }
+}
+
+test "so does one whose reference source goes right overhead just before that" {
+  site = Site { ..parkes_site(), references: [samples.source_at(position(3 * 60 + 39, -33))] }
+  for tenths in 740..=755 {
+    track = Track.new(parkes, position(4 * 60 + 3, -19), now(), F64(tenths) / 10.0)
+    pass = track.next_window(now(), 1m) else panic("it gets to 76 degrees")
+    seconds = (pass.set - pass.start).seconds() - 15
+    wanted = Candidate { id: 1, track, seconds, not_before: now() }
+    plan = Plan.new(site, Stance { free_at: now() }, [wanted])
+    expect plan.entries.first()?.block.target.start == pass.start
+  }
+}
+
 fn candidates_for(requests: [(RaMinutes, DecDegrees, u8)]) -> List<Candidate> {
   var candidates = List<Candidate>()
   for id, (ra, dec, minutes) in requests {
