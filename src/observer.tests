@@ -598,3 +598,65 @@ test "on a busy dish, whatever is begun within its dates is calibrated, if comma
     expect observation.last_setback is none and observation.state() is :calibrated | :expired
   }
 }
+
+// It fills some or nearly all of a pass above an elevation, if its target has one.
+fn Night.draw_raised(self, edit rng: random.Rng, target: Position) -> Request {
+  site = @observer.site
+  above = F64(rng.below(900)) / 10.0
+  track = sky.Track.new(site.place, target, @now, above)
+  pass = track.next_window(track.next_window(@now, 0s)?.set else @now, 1s)
+  longest = min(pass.map(window => window.set - window.start) else 0s, 8h) - site.spare_time()
+  seconds = longest.seconds() - 1 - rng.below([3, 60, 3600, 20_000][rng.below(4)])
+  Request { ..request_for(target, max(seconds, 1)), above }
+}
+
+test "whatever the commands do, no target is recorded lower than it asked, even after a restart" (
+  seed: u32,
+) {
+  var rng = random.new(seed)
+  var night = night_with([])
+  night.now += 1m * rng.below(1440)
+  night.save_time = 1s * rng.below(3)
+  behaviors = Behavior.all.list() + List.filled(12, Behavior.works)
+  night.recorders = List.filled_by(30, _ => behaviors[rng.below(behaviors.size)])
+  night.turns = List.filled_by(30, _ => behaviors[rng.below(behaviors.size)])
+
+  // Several requests share each target.
+  targets = List.filled_by(3, _ => position(rng.below(1440), -rng.below(90)))
+  for _ in 0..12 {
+    night.submit_request(night.draw_raised(edit rng, targets[rng.below(3)]))
+    night.run_for(7m)
+  }
+
+  night.run_for(1h * rng.below(24))
+  night.observer = Observer.new(parkes_site(), Book.of(night.saved.values()), night.now)
+  night.run_for(72h)
+  night.check_heights_and_turns()
+  for made in night.made.filter(made => made.step.role is :target) {
+    request = night.saved[made.step.id].request
+    start = made.step.scan.start
+    track = request.target.track(parkes, start)
+    for part in 0..=20 {
+      elevation = track.direction(start + (1s * request.seconds + 15s) * part / 20).elevation
+      expect request.above is some(above) and F64(elevation) / 1000.0 > above + 0.04
+    }
+  }
+}
+
+test "if commands keep good time, whatever elevation is accepted is met at the first try" (
+  seed: u32,
+) {
+  var rng = random.new(seed)
+  for _ in 0..5 {
+    var night = night_with([], site: draw_site(edit rng))
+    night.now += 1m * rng.below(1440)
+    for _ in 0..=rng.below(4) {
+      night.submit_request(night.draw_raised(edit rng, position(rng.below(1440), -rng.below(90))))
+    }
+
+    night.run_for(48h * (1 + night.saved.size))
+    for _, observation in night.saved {
+      expect observation.last_setback is none and observation.state() == :calibrated
+    }
+  }
+}
