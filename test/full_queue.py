@@ -56,6 +56,10 @@ def check(plan, requests):
         off_target = on_target + request["seconds"] + SLACK
         scans += [(reference, start, start + length), (request["target"], on_target, off_target)]
         scans.append((reference, end - length, end))
+        if "above" in request:
+            for part in range(21):
+                at = on_target + (off_target - on_target) * part / 20
+                assert direction(request["target"], at)[1] > request["above"] + 0.04, block
         for gap in (on_target - start - length, end - length - off_target):
             assert gap + SLACK <= SITE["allowed_gap_seconds"] + 0.001, block
 
@@ -70,7 +74,7 @@ def check(plan, requests):
         assert start - end >= turn_time(here, there) - error - 0.05, (one, other)
 
 
-def fill(folder, longest):
+def fill(folder, longest, with_above=False):
     daemon = Daemon(folder, SITE)
     choose = random.Random(longest)
     requests = {}
@@ -79,6 +83,8 @@ def fill(folder, longest):
         ra = f"{choose.randrange(24)}:{choose.randrange(60):02}:00"
         target = {"name": "survey", "ra": ra, "dec": f"{choose.randint(-89, 30)}:30:00"}
         request = {"target": target, "seconds": choose.randint(1, longest), "command": ["true"]}
+        if with_above:
+            request["above"] = choose.uniform(0, 90)
         reply = daemon.call("submit", **request)
         if reply["type"] == "accepted":
             requests[reply["id"]] = request
@@ -90,7 +96,7 @@ def fill(folder, longest):
     daemon.call("cancel", id=1000)
     plan = daemon.call("plan")
     planned = time.monotonic()
-    print(f"up to {longest} s each: filled in {filled - began:.1f} s,", end=" ")
+    print(f"{folder}, up to {longest} s each: filled in {filled - began:.1f} s,", end=" ")
     print(f"and planned {len(plan['blocks'])} in {planned - filled:.3f} s")
     assert planned - filled < 5
     assert sorted([block["id"] for block in plan["blocks"]] + plan["unplanned"]) == list(range(1, 1000))
@@ -125,13 +131,13 @@ def survey_one_field(folder):
     daemon.stop()
 
 
-def monitor_for_two_years(folder):
+def monitor_for_two_years(folder, **options):
     """The longest series, with the longest command, and then every visit canceled."""
     daemon = Daemon(folder, SITE)
     every = 62_000
     first = int(time.time()) + 730 * 86400 - 1000 * every
     target = {"name": "Vela", "ra": "08:35:20.6", "dec": "-45:10:35"}
-    request = {"target": target, "seconds": 1800, "command": ["true", "x" * 65_000]}
+    request = {"target": target, "seconds": 1800, "command": ["true", "x" * 65_000], **options}
     dates = {"from": datetime.fromtimestamp(first, timezone.utc).isoformat(), "every_seconds": every, "times": 1000}
     began = time.monotonic()
     assert daemon.call("submit", **request, **dates) == {"type": "accepted", "id": 1}
@@ -149,7 +155,7 @@ def monitor_for_two_years(folder):
 
     checked = time.monotonic()
     assert daemon.run("cancel", "1", "--later") == ""
-    print(f"a series: accepted in {accepted - began:.1f} s, planned in {planned - accepted:.3f} s,", end=" ")
+    print(f"{folder}: accepted in {accepted - began:.1f} s, planned in {planned - accepted:.3f} s,", end=" ")
     print(f"and canceled in {time.monotonic() - checked:.1f} s")
     assert planned - accepted < 5
     assert {each["state"] for each in daemon.call("status")["observations"]} == {"canceled"}
@@ -158,5 +164,7 @@ def monitor_for_two_years(folder):
 
 fill("short", 60)
 fill("long", 4 * 3600)
+fill("high", 600, with_above=True)
 survey_one_field("field")
 monitor_for_two_years("series")
+monitor_for_two_years("high-series", above=35.5)
