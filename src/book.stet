@@ -80,9 +80,9 @@ pub fn Book.get(self, id: Int) -> Observation { @observations.get(id) else fail 
 
 // Adds an observation, or replaces the one that has its id.
 pub fn Book.put(edit self, take observation: Observation) {
-  claim @observations.get(observation.id) == observation
+  claim identical(@observations.get(observation.id), some(observation))
   claim every other: Int {
-    other == observation.id or @observations.get(other) == (old @observations).get(other)
+    other == observation.id or identical(@observations.get(other), (old @observations).get(other))
   }
 
   id = observation.id
@@ -93,14 +93,15 @@ pub fn Book.put(edit self, take observation: Observation) {
 pub fn Book.put_all(edit self, observations: [Observation]) {
   claim every observation in observations { @observations.has(observation.id) }
   claim every id, kept in @observations {
-    observations.has(kept)
-      or ((old @observations).get(id) == kept and every other in observations { other.id != id })
+    (any given in observations { identical(given, kept) })
+      or (identical((old @observations).get(id), some(kept))
+        and every other in observations { other.id != id })
   }
 
   for at, observation in observations {
     invariant every id, kept in @observations {
-      observations[..at].has(kept)
-        or ((old @observations).get(id) == kept
+      (any given in observations[..at] { identical(given, kept) })
+        or (identical((old @observations).get(id), some(kept))
           and every other in observations[..at] { other.id != id })
     }
 

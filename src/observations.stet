@@ -23,7 +23,12 @@ pub fn Request.dates(self) -> Dates {
 
 // Whether a track is of this request's target, with the passes that this request asks for.
 pub spec fn Request.has_track(self, place: Place, track: Track) -> Bool {
-  @target.has_track(place, track, @above)
+  @target.has_track(place, track, @above) and @is_high_enough(place, track)
+}
+
+// Whether a track's passes are no lower than the dish's limit, or than this request asked.
+pub spec fn Request.is_high_enough(self, place: Place, track: Track) -> Bool {
+  track.limit >= place.elevation_limit and if @above is some(above) { track.limit >= above }
 }
 
 // How a command ended.

@@ -143,7 +143,7 @@ spec fn Observer.running(self) -> (Int, Slot)? {
 spec fn keeps_attempts(was: Book, now: Book, apart_from: Int?) -> Bool {
   every id, observation in was.observations {
     now.observations.get(id) is some(kept)
-      and kept.request == observation.request
+      and identical(kept.request, observation.request)
       and (kept.is_expired or not observation.is_expired)
       and (id == apart_from or kept.attempts == observation.attempts)
   }
@@ -158,8 +158,9 @@ pub fn Observer.put(edit self, observations: [Observation]) {
   // One that's already here can only be canceled, or expire if it doesn't have the dish.
   proved require every observation in observations {
     if @book.observations.get(observation.id) is some(known) {
-      observation == Observation { ..known, is_canceled: true }
-        or (observation == Observation { ..known, is_expired: true } and not @has_dish(known.id))
+      identical(observation, Observation { ..known, is_canceled: true })
+        or (identical(observation, Observation { ..known, is_expired: true })
+          and not @has_dish(known.id))
     }
   }
 
@@ -224,7 +225,7 @@ pub spec fn Observer.are_cancels_of(
   not drafts.is_empty()
     and every draft in drafts {
       @book.observations.get(draft.id) is some(known)
-        and draft == Observation { ..known, is_canceled: true }
+        and identical(draft, Observation { ..known, is_canceled: true })
         and @would_cancel(known, id, with_later)
     }
     and every other, known in @book.observations {
@@ -248,7 +249,7 @@ pub fn Observer.next_expiry(self) -> Moment? {
 pub fn Observer.draft_expiries(self, now: Moment) -> List<Observation> {
   claim every expired in result {
     @book.observations.get(expired.id) is some(known)
-      and expired == Observation { ..known, is_expired: true }
+      and identical(expired, Observation { ..known, is_expired: true })
       and @is_overdue(known, now)
   }
 
@@ -342,6 +343,11 @@ pub fn Observer.next_action(edit self, now: Moment) -> Action {
   claim if result is :record(step) | :turn(step, _) { not @book.observations[step.id].is_canceled }
   claim if result is :record(step) | :turn(step, _) { not @book.observations[step.id].is_expired }
 
+  // No target is recorded lower than it asked, and asking never takes one under the dish's limit.
+  claim if result is :record(step) and step.role is :target {
+    @book.observations[step.id].request.is_high_enough(@site.place, step.scan.track)
+  }
+
   // The time before a turn doesn't count toward it, and no recording starts without one.
   claim if result is :turn(_, _) { @has_left_source() and @dish.stance.free_at >= now }
   claim if result is :record(_) { old @has_turned() }
@@ -404,6 +410,9 @@ fn Observer.current_plan(edit self, now: Moment) -> Plan {
 // The current job as it was planned, and then the rest, each with its observation's id.
 pub fn Observer.blocks_ahead(edit self, now: Moment) -> List<(Int, Block)> {
   claim every (id, block) in result { @book.has_block(@site, id, block) }
+  claim every (id, block) in result {
+    @book.observations[id].request.is_high_enough(@site.place, block.target.track)
+  }
 
   var ahead = @current_plan(now).entries.map(entry => (entry.id, entry.block))
   if @job is some(job) { ahead.insert(0, (job.id, job.block)) }

@@ -122,6 +122,8 @@ fn time_for_sky_to_turn(degrees: F64) -> Duration {
 // Its passes are above both the dish's limit and `above`.
 pub fn Track.new(place: Place, position: Position, date: Moment, above: Above? = none) -> Track {
   claim result.date == date
+  claim result.limit >= place.elevation_limit and if above is some(asked) { result.limit >= asked }
+  claim result.limit == place.elevation_limit or result.limit == above
 
   track_of(place, precess(position.degrees(), date), date, above)
 }
