@@ -98,15 +98,7 @@ pub fn Book.put_all(edit self, observations: [Observation]) {
         and every other in observations { other.id != id })
   }
 
-  for at, observation in observations {
-    invariant every id, kept in @observations {
-      (any given in observations[..at] { identical(given, kept) })
-        or (identical((old @observations).get(id), some(kept))
-          and every other in observations[..at] { other.id != id })
-    }
-
-    @put(observation)
-  }
+  for observation in observations { @put(observation) }
 }
 
 // Returns what a request would become: one observation, or one for each visit. They aren't in the
