@@ -35,6 +35,14 @@ Positions are J2000. An observation is `waiting` or `running`, and ends as `cali
 
 **The whole request is refused** if `until` isn't after `from`, a date is over 730 days ahead, a series' dates are longer than its interval, it or any visit couldn't be observed within its dates on an empty dish, or over 1,000 would be waiting.
 
+## Choosing the elevation
+
+    startime submit … --above 55 -- record
+
+`--above` takes degrees from 0 to 90, with any fraction. For that observation, a pass begins when the target climbs through that elevation and ends when it sinks through it, with the usual margin of 0.05°. In every attempt, the target's whole recording lies within one such pass, including its time to overrun and be stopped, and on a free dish it starts as the pass begins. The plan's order and its two passes go by these passes. It goes together with dates, each visit of a series has it, and `show` gives it. It doesn't apply to reference scans, and it never lowers the dish's own limit.
+
+The request is refused if the target never gets that high, doesn't stay that high for long enough, or couldn't be observed that high within its dates on an empty dish.
+
 ## The site file
 
 | Field | What it is |
@@ -72,7 +80,7 @@ Send one line of JSON, and read one back. The `type` is `submit`, `status`, `pla
     {"type":"submit","target":{"name":"Vela","ra":"08:35:20.6","dec":"-45:10:35"},"seconds":1800,"command":["record"]}
     {"type":"accepted","id":1}
 
-`submit` may also have `from`, `until`, and both of `every_seconds` and `times`, and its reply has the first id. `cancel` may have `"later":true`.
+`submit` may also have the number `above`, `from`, `until`, and both of `every_seconds` and `times`, and its reply has the first id. `cancel` may have `"later":true`.
 
 ## Limits
 
@@ -86,6 +94,7 @@ Send one line of JSON, and read one back. The `type` is `submit`, `status`, `pla
 ## What's proved
 
 - **Above the limit.** Every scan, planned or started, lies wholly between a rising of its source and the next setting, with the time to overrun and to be stopped included. That's checked whenever a scan is made, and the check is proved to leave out no moment. The source is the one that's recorded, as seen from the site file's place. A recorder is launched only if the clock, read just before, isn't past its scan, and its SIGKILL is set for the scan's end at the latest. Working out the risings, settings and directions from a position is only tested, against published examples and a second method.
+- **As high as was asked.** A target's scan is planned and started only within a pass that's worked out for its own request: for its `--above`, or for the dish's limit if that's higher or it has none. A reference scan's pass is always for the dish's limit. Each visit of a series has the request's `--above`, and it reads back unchanged from its JSON. Working out when a target crosses an elevation is only tested, and so are starting right as the pass begins, and the refusals.
 - **What was asked for.** A planned block has its request's target and length, between two scans of one of the site's reference sources, and its planned times keep both gaps. Scans move up when recorders keep good time, and that the gaps are kept then is only tested. Each recorder is given the source, length and command of its request, or the site's for a reference scan. Turning those into its arguments, variables and folder is only tested, and so are a repeated scan's new folder and the times that `plan` prints. No command starts for a canceled observation.
 - **Within its dates.** No target is planned or started unless its whole scan, with the time to overrun and to be stopped, lies within its dates. The other rules here hold whatever the dates are. That a target starts right at `from` on a free dish is only tested. The observations that are picked to expire are exactly those that are waiting, without the dish, once `until` has come, and that's saved before it takes effect. A running daemon never undoes it, or starts a command for one, and none that has data is called `expired`. Looking for them on time is only tested.
 - **Series.** An accepted series has as many visits as were asked for, with consecutive ids, and each has its own dates and place. No request is accepted with dates out of order or over 730 days ahead, or if over 1,000 would be waiting. The other refusals are only tested, and so are accepting what ought to be, and reading the command line. A cancel that's reported covers just the unfinished observations that it names, and all of them.
