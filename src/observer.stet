@@ -593,6 +593,7 @@ pub fn Observer.command_ended(edit self, ending: Recording, now: Moment) {
 
 fn Observer.turn_ended(edit self, job: Job, turn: Recording, now: Moment) {
   proved require identical(@job, some(job)) and job.phase is :turning
+  claim keeps_attempts(old @book, @book, none)
 
   if turn.outcome is :succeeded or job.interruption is not none {
     // The command may have started late, and may return while the dish is still moving.
