@@ -93,14 +93,33 @@ Send one line of JSON, and read one back. The `type` is `submit`, `status`, `pla
 
 ## What's proved
 
-- **Above the limit.** Every scan, planned or started, lies wholly between a rising of its source and the next setting, with the time to overrun and to be stopped included. That's checked whenever a scan is made, and the check is proved to leave out no moment. The source is the one that's recorded, as seen from the site file's place. A recorder is launched only if the clock, read just before, isn't past its scan, and its SIGKILL is set for the scan's end at the latest. Working out the risings, settings and directions from a position is only tested, against published examples and a second method.
-- **As high as was asked.** A target's scan is planned and started only within a pass that's worked out for its own request: for its `--above`, or for the dish's limit if that's higher or it has none. A reference scan's pass is always for the dish's limit. Each visit of a series has the request's `--above`, and it reads back unchanged from its JSON. Working out when a target crosses an elevation is only tested, and so are starting right as the pass begins, and the refusals.
-- **What was asked for.** A planned block has its request's target and length, between two scans of one of the site's reference sources, and its planned times keep both gaps. Scans move up when recorders keep good time, and that the gaps are kept then is only tested. Each recorder is given the source, length and command of its request, or the site's for a reference scan. Turning those into its arguments, variables and folder is only tested, and so are a repeated scan's new folder and the times that `plan` prints. No command starts for a canceled observation.
-- **Within its dates.** No target is planned or started unless its whole scan, with the time to overrun and to be stopped, lies within its dates. The other rules here hold whatever the dates are. That a target starts right at `from` on a free dish is only tested. The observations that are picked to expire are exactly those that are waiting, without the dish, once `until` has come, and that's saved before it takes effect. A running daemon never undoes it, or starts a command for one, and none that has data is called `expired`. Looking for them on time is only tested.
-- **Series.** An accepted series has as many visits as were asked for, with consecutive ids, and each has its own dates and place. No request is accepted with dates out of order or over 730 days ahead, or if over 1,000 would be waiting. The other refusals are only tested, and so are accepting what ought to be, and reading the command line. A cancel that's reported covers just the unfinished observations that it names, and all of them.
-- **No overlap, and time to turn.** No plan has two scans that overlap, or too little time between them for both drives and for settling, at the site file's rates. Whatever the plan says, a recorder is started only once the last is known to have ended, a turn of its own has succeeded, and that time has passed since the turn began. After a turn that didn't lead to its recording, the next has time to come from anywhere above the horizon. A failed turn sets a rest of `retry_seconds`, and no turn begins while one is set. Keeping that rest to its end, noticing that a command has ended, and killing one that overruns are only tested, and so is starting afresh after a restart, an idle spell or a jump of the clock. Each command also holds a kernel lock, which is checked at every start.
-- **Calibration.** An attempt is calibrated exactly when its recording and both of its reference scans succeeded, with each gap within the limit. No recording is filed as a success unless its start and end are at least nine tenths of its seconds apart, and one that lasts that long keeps the outcome of its command, unless it was being stopped. Each recording is filed under the observation, attempt and scan that it was started for, and is never changed afterward. A first scan that failed isn't filed. The daemon's replies to `status` and `show` have the state that follows from those, or `running` for the observation that has the dish. Measuring a command's times, sending the replies and printing them are only tested.
-- **Order.** Within a plan, targets are given their times in the order that their passes end, with those on their last day first and those that keep failing to start behind, and none is moved for a later one. Ending a pass at `until` is only tested, and so is planning again when a last day begins, and that each gets the earliest time that's left, or any time at all.
-- **Saving.** An observation is reported as accepted or canceled only after the call that saves it has succeeded, and its JSON reads back unchanged. For a single observation, that call is proved to write that JSON durably. What it writes for several is only tested, and so is that a series is found whole or not at all after a crash. A new one never takes the id of one that the daemon has, and a running daemon forgets none. Finding and loading the files at a restart is only tested, and so are saving each scan's result and passing over ids that only have recordings left.
+**The astronomy is only tested,** against published examples and a second method. That's where a source is on a given date, and when it rises, sets or crosses an elevation, with the 0.05° margin. The rules below take its answers as right.
 
-The proofs cover calls that return, so they don't rule out a panic. The rest is only tested: that observations get planned and run at all, retries of turns, scans and observations, stopping a canceled recorder, reading the clock, and the socket. The tests use simulated time with kills, power cuts, and disks that fail or hang, and the scripts in test/ use real processes and a full queue.
+A *scan* is the time set aside for one recording, including its time to overrun and be stopped.
+
+- **Above the limit.** Every scan, planned or started, lies wholly between a rising of its own source and the next setting, at the site file's place. That's checked whenever a scan is made, and the check is proved to leave out no moment. No recorder is launched once the clock is past its scan, and its SIGKILL is set for the scan's end at the latest.
+- **As high as was asked.** A target's scan lies within one pass above its own `--above`, or above the dish's limit if that's higher or it has none. Reference scans go by the dish's limit alone.
+- **Within its dates.** A target's scan, planned or started, lies wholly within its dates. The other rules here hold whatever the dates are.
+- **What was asked for.** A planned observation has its request's target and length, between two scans of one of the site's reference sources, and its planned times keep both gaps. Each recorder is given the source, length and command of its request, or the site's for a reference scan. Turning those into its arguments, variables and folder is only tested. So is keeping the gaps when a recorder ends on time and the next scan moves up.
+- **No overlap.** No two scans in a plan overlap. Whatever the plan says, a recorder is started only once the last is known to have ended. A kernel lock is also checked at every start.
+- **Time to turn.** A plan leaves time between scans for both drives and for settling, at the site file's rates. Which direction a planned turn starts from is only tested. Whatever the plan says, a recorder is started only once its own turn has succeeded, and the turning time has passed since that began. After a turn that didn't lead to its recording, the next has time to come from anywhere above the horizon. That the same goes after a restart, an idle spell or a jump of the clock is only tested.
+- **Rest.** A failed turn sets a rest of `retry_seconds`, and no turn begins while one is set. That nothing cuts it short is only tested.
+- **Calibration.** An attempt is calibrated exactly when its recording and both of its reference scans succeeded, with each gap within the limit. A recording has succeeded only if its saved start and end are at least nine tenths of its time apart. One that lasts that long gets its command's outcome, unless it was being stopped.
+- **History.** Each recording is filed under the observation, attempt and scan that it was started for, and is never changed afterward. A first scan that failed isn't filed. The daemon answers `status` and `show` with the state that follows from that history, or `running` for the observation that has the dish.
+- **Order.** Within one plan, targets choose their times in the order that their passes end, and none is moved for one that chooses later. Those on their last day go first, and those that keep failing to start go behind. Only the sorting and the last day are proved: which moment a pass counts as ending at, and which observations keep failing, are only tested. The next plan may give different times.
+- **Series.** An accepted series has as many visits as were asked for, with consecutive ids. Each has its own dates, and the rest of the request, including `--above`.
+- **Refusals.** No request is accepted with dates out of order or over 730 days ahead, or if it would take the count of those waiting over 1,000. Counting them is only tested, and so are the other refusals.
+- **Canceling.** A cancel that's reported covers all the unfinished observations that it names, and no others. No command starts for a canceled observation.
+- **Expiry.** Whenever the daemon looks, it expires exactly those observations that are still waiting once `until` has come, and saves that first. A running daemon never undoes an expiry, or starts a command for an expired observation. None that has data is called `expired`.
+- **Saving.** An observation is reported as accepted or canceled only after it has been saved, and its JSON reads back unchanged. A new one never takes the id of one that the daemon has, and a running daemon forgets none. Saving a single observation is proved to write its JSON durably. The file's name is only tested, and so are saving several at once, and saving each scan's result.
+
+**Nothing proves that a request that fits is accepted, or that one that's accepted is planned and run.** Nor is it proved that a target gets the earliest time that's left, such as right at `from` or as its pass begins. These are only tested, and REVIEWS.md has cases where they fail.
+
+These are only tested too:
+- Reading the command line, the socket and the clock, and sending and printing replies, including the times in `plan`.
+- Noticing that a command has ended, measuring its times, and stopping one that overruns or is canceled.
+- Retrying turns, scans and observations, and giving a repeated scan a new folder.
+- Looking for expiries on time, and planning again when a last day begins.
+- Restarting: loading the files, finding a series whole or not at all, and passing over ids that only have recordings left.
+
+The proofs don't rule out a panic. The tests use simulated time with kills, power cuts, and disks that fail or hang, and the scripts in test/ use real processes and a full queue.
