@@ -1,5 +1,39 @@
 # Reviews
 
+## 2027-01-07, a second look
+
+One more bug, in long recordings. This looked where the review below didn't, and didn't try its two bugs again.
+
+### Bug
+
+**A long recording that fits an empty dish is refused, or planned hours late.** At the unchanged sample site, on 2027-01-07:
+
+    startime submit --name x --ra 02:00:00 --dec -88:00:00 --duration 13h \
+      --from 2027-03-01T13:35:00Z --until 2027-03-02T12:00:00Z -- record
+
+- Right answer: it's accepted, and on target at 13:35:00, since README.md refuses only what couldn't be observed on an empty dish. 0407-658 can be scanned at 13:24:00, and again at 02:37:00 on 2 March. Those gaps are 540 and 120 seconds of the 600 allowed, and both have time for the turn.
+- What it did: "it couldn't be observed within its dates, even on an empty dish". Without `--until`, it's on target at 04:08:26 on 2 March, 14½ hours late. From 13:30:00 it's on time.
+- It needs no dates. `--ra 16:38:00 --dec -76:35:00 --duration 12h` is refused with "no reference source can be scanned within the allowed gap on both sides of it". Yet on 8 January, 0407-658 can be scanned at 16:55:15, the target from 17:06:35, and 0407-658 again at 05:09:00, with gaps of 560 and 145 seconds. With `--ra 16:30:00` it's accepted.
+- Both of these timetables pass `check` in test/full_queue.py, which has its own astronomy.
+- It's rare. Of 50,354 drawn requests at the sample site, 42 were wrongly refused, and 63 ended over a minute later than they could have. Those that I looked at lasted 12 hours or more, and their `from` or rising came a few minutes after a reference source had set. It's commoner with a longer `allowed_gap_seconds`.
+
+### For the owner to decide
+
+Each of these follows a rule in NOTES.md or README.md, and can cost an astronomer an observation.
+
+- **Should a fault of the dish count against the most urgent observation?** At the sample site, I submitted Vela for 30m until two hours ahead, and then 02:00:00 -88:00:00 for 4h with no dates. `plan` had room for both. The turning command failed for the first 150 seconds, whatever the source. After three failed turns Vela went behind, and the other took the dish until over two hours past Vela's `until`, leaving it with 0 attempts.
+- **Should another reference source be tried when one keeps failing?** On a fast site with two sources that never set, the scan of one always failed. An observation tried that one 25 times, never tried the other, and expired. With only the other listed, it's calibrated. Such failures also take time from others, though rule 6 says that they don't: on a simulated night at the sample site, with 0407-658 failing, 59 failed scans kept an observation that uses Hydra A from being made that night.
+- **Should a restart just after a good recording lose its calibration?** I stopped the daemon during the turn to the second scan, and started it at once, with nearly all of the gap left. No second scan was made, and with no time left for another attempt, it ended `uncalibrated`. A change to the site file needs such a restart.
+- **Should those in `socket_group` be able to read their recorder's log?** Every log has mode 600, whatever the umask, so only the daemon's account can. README.md doesn't say so.
+
+### What was tried
+
+- 121,563 drawn requests of up to 24 hours on the built daemon, each compared with a separate search of every start, five seconds apart. They used the sample site, and it with other gaps and fewer reference sources.
+- 12 daemons for 400 seconds each, with 222 kills and stops at drawn moments, among cancels, series, failing turns, and real recorders that fail or hang. By the recorders' own times, none overlapped, met an earlier try's files or started after a cancel, and no data was wrongly called calibrated.
+- 3,000 simulated queues in which turns take their full time, and recorders end up to 10 seconds late, or as early. All 69,214 observations were calibrated at their first try.
+- Up to 32 callers asking without a pause, while a recorder overran and during SIGTERM: neither stop was late. Full queues with up to 500 reference sources, and on slow dishes, and a history of 100,000 observations: nothing took over 1.2 seconds.
+- Misspelled fields on the socket and in the site file, odd times and lengths, and arguments that aren't UTF-8. A recorder's variables, descriptors and signals, `nohup`, and a file in the socket's place.
+
 ## 2027-01-07, after `--above`
 
 Two bugs, both at the edge of what fits. Nothing was seen that overlapped, lost saved data, panicked, or was planned too low.
