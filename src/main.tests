@@ -1437,3 +1437,17 @@ test "a target isn't started if a slow turn leaves it no time before it sinks to
     expect programs_started() == "point calibrate point"
   })
 }
+
+test "a short fault of the dish doesn't cost the most urgent observation its place" {
+  at_the_pole(polar_site, _ => {
+    for _ in 0..each(3, 10) { Exec.register_once("point", Script { code: 1 }) }
+    _ = submit_polar_with("--until {Clock.now() + 70s}")
+    Exec.register("record", lasting(60s))
+    _ = submit_for(polar, "60s", "")
+    wait(3m)
+    expect status_of(1).starts_with("1 polar calibrated 1")
+    expect status_of(2).starts_with("2 polar calibrated 1")
+    expect programs_started().replace("point ", "")
+      == "calibrate observe calibrate calibrate record calibrate"
+  })
+}

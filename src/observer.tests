@@ -1,11 +1,16 @@
 import random
 import ./observations { Request }
-import ./samples { DecDegrees, RaMinutes, moment, parkes, parkes_site, position, request_for, vela }
+import ./samples {
+  DecDegrees, RaMinutes, moment, near_pole, parkes, parkes_site, position, request_for, vela,
+}
 import ./series { Repeat }
 import ./sky { Place, Position }
 
 // What one command does.
 type Behavior = works | breaks | quits | is_quick | is_too_quick | is_slow | hangs | is_canceled
+
+// Commands that fail every time.
+type Fault = turns_for(Int)
 
 // The dish is on its last source if that was recorded, a moment ago, with no turn since.
 data Turn { began: Moment, is_from_last_source: Bool }
@@ -20,6 +25,7 @@ type Night {
   now: Moment,
   recorders: List<Behavior> = [],
   turns: List<Behavior> = [],
+  faults: List<Fault> = [],
   // How long each save takes.
   save_time: Duration = 0s,
   made: List<Made> = [],
@@ -105,7 +111,8 @@ fn Night.run_for(edit self, time: Duration) {
       :wait(until) => @now = min(until + 1ms, end)
       :turn(step, deadline) => {
         @begin_turn()
-        (start, behavior) = (@now, next_of(edit @turns))
+        is_faulty = @faults.has(:turns_for(step.id))
+        (start, behavior) = (@now, if is_faulty { :breaks } else { next_of(edit @turns) })
         @play(step, behavior, 1s, deadline - @now)
         @turns_run.push(TurnRun { step, start, end: @now, behavior })
       }
@@ -181,6 +188,36 @@ test "one that was sent to the back gets its place again once a first scan succe
   var night = night_with([early(), position(7 * 60, -45), vela], [:breaks, :breaks, :breaks])
   night.run_for(3h)
   expect night.made.filter(made => made.step.role is :target).map(made => made.step.id) == [2, 1, 3]
+}
+
+// The sample site with quick drives, whose longest turn takes 3 s. Its source never sets.
+fn fast_site() -> Site {
+  Site {
+    ..parkes_site(),
+    azimuth_degrees_per_minute: 5400.0,
+    elevation_degrees_per_minute: 2700.0,
+    settle_seconds: 1,
+    references: [Source { name: "A", ra: "00:00:00", dec: "-89:00:00" }],
+    reference_seconds: 2,
+    allowed_gap_seconds: 20,
+    overrun_seconds: 1,
+    stop_seconds: 1,
+    retry_seconds: 2,
+  }
+}
+
+test "one that the dish can never turn for gets one more try, and then the others go on" {
+  var night = night_with([], site: fast_site())
+  began = night.now
+  night.faults = [:turns_for(1)]
+  night.submit_request(Request { ..request_for(near_pole, 10), until: began + 70s })
+  night.submit(near_pole, 60)
+  night.run_for(2m)
+  expect night.turns_run.map(turn => turn.step.id) == [1, 1, 1, 2, 1, 2, 2, 2]
+  expect night.story() == "2:before 2:target 2:after"
+    and night.made[1].step.scan.start < began + 30s
+  expect night.saved[1].state() == :expired and night.saved[1].attempts.is_empty()
+  expect night.saved[2].state() == :calibrated and night.saved[2].last_setback is none
 }
 
 test "a failed turn rests the whole dish" {

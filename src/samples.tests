@@ -10,6 +10,7 @@ pub const parkes = Place { latitude: -32.9984, longitude: 148.2635, elevation_li
 
 pub const vela = Position { ra: "08:35:20.6", dec: "-45:10:35" }
 pub const south_pole = Position { ra: "00:00:00", dec: "-90:00:00" }
+pub const near_pole = Position { ra: "02:00:00", dec: "-88:00:00" }
 pub const polaris = Position { ra: "02:31:49", dec: "+89:15:51" }
 
 pub fn moment(text: Str) -> Moment { time.parse(text) else panic("not a time") }
