@@ -129,6 +129,11 @@ fn Night.story(self) -> Text {
   @made.map(made => "{made.step.id}:{made.step.role.name}").join(" ")
 }
 
+// Whose target each recording was of.
+fn Night.targets(self) -> List<Int> {
+  @made.filter(made => made.step.role is :target).map(made => made.step.id)
+}
+
 fn early() -> Position { position(6 * 60, -45) }
 
 test "each observation is bracketed, and the one that sets first goes first" {
@@ -187,7 +192,7 @@ test "so does one that the dish keeps failing to turn for" {
 test "one that was sent to the back gets its place again once a first scan succeeds" {
   var night = night_with([early(), position(7 * 60, -45), vela], [:breaks, :breaks, :breaks])
   night.run_for(3h)
-  expect night.made.filter(made => made.step.role is :target).map(made => made.step.id) == [2, 1, 3]
+  expect night.targets() == [2, 1, 3]
 }
 
 // The sample site with quick drives, whose longest turn takes 3 s. Its source never sets.
@@ -218,6 +223,24 @@ test "one that the dish can never turn for gets one more try, and then the other
     and night.made[1].step.scan.start < began + 30s
   expect night.saved[1].state() == :expired and night.saved[1].attempts.is_empty()
   expect night.saved[2].state() == :calibrated and night.saved[2].last_setback is none
+}
+
+test "however long the dish is down, those that it can turn for are recorded in order of urgency" (
+  seed: u32,
+) {
+  var rng = random.new(seed)
+  var night = night_with([], site: Site { ..fast_site(), max_attempts: 1 + rng.below(4) })
+  night.turns = List.filled(rng.below(40), Behavior.breaks)
+  var possible = List<(Moment, Int)>()
+  for id in 1..=2 + rng.below(4) {
+    until = night.now + 15m + 1s * rng.below(300)
+    night.submit_request(Request { ..request_for(near_pole, 1 + rng.below(60)), until })
+    if rng.below(4) == 0 { night.faults.push(:turns_for(id)) } else { possible.push((until, id)) }
+  }
+
+  night.run_for(21m)
+  expect night.targets() == possible.sorted().map(((_, id)) => id)
+  for (_, id) in possible { expect night.saved[id].state() == :calibrated }
 }
 
 test "a failed turn rests the whole dish" {
