@@ -18,11 +18,12 @@ None.
 12. An observation that has ended because its `until` passed is never run again, whatever the clock says later.
 13. A target is never planned or recorded lower than its request asked, even after a restart. That includes its time to overrun and be stopped.
 14. One observation's `--above` never changes the passes of another, even of the same target, or those of a reference source.
+15. An observation that can never start doesn't keep the others from starting.
 
 ## Other rules
 - A source has to be 0.05° above the limit, and a target as far above its `--above`. That covers what the astronomy leaves out, and a clock that's two seconds off. So `--above` 89.95 or more is always refused.
 - An `--above` that's under the dish's limit is accepted, saved and shown, but the limit still holds (rule 1). If such a target is high enough for its request but not for the dish, the refusal names the dish's limit.
-- Once the dish begins to turn for an observation, a more urgent one doesn't interrupt it.
+- Once the dish begins to turn for an observation, a more urgent one doesn't interrupt it, unless that turn gives it its place back.
 - Targets that set together go in the order they were submitted. One that never sets gets the time that the others leave.
 - The plan covers each target's first two passes in what's left of its dates, or the first 48 hours if it never sets. What has no room there keeps waiting, even if its dates have no room left, until its `until` has passed.
 - A target is planned to be over a tenth of a second before `until`, since no recorder starts on the very microsecond. So dates that are exactly as long as the recording and its time to overrun and be stopped are refused.
@@ -42,6 +43,8 @@ None.
 - A reference scan is a repeat if one has failed in its place, even by not starting, and a first scan also is if `before.log` is already in the attempt's folder. A failed turn isn't a try. A repeat's number is above every one that's taken, so a stray `before-7` makes the next `before-8`.
 - An attempt counts once its first reference scan has succeeded, even if a restart or a jump of the clock then spoils it. An attempt is never resumed.
 - Failures before that point are retried without limit. After each `max_attempts` of them, the observation goes behind the others, until any first scan succeeds.
+- An observation is behind "for failed turns alone" if all of those failures were turns. One failed first scan, or one jump of the clock in its turn or scan, rules that out. If its one more try fails, it's behind again at once.
+- The observation that the dish has just turned for makes way only if the one with its place back chooses before it, and would take some of its time. That's no setback or failure of its own.
 - Turning time counts from when the turning command really started.
 - A failed turn rests the whole dish for `retry_seconds`. A turn fails if it would make the first scan over a minute late, or break a gap.
 - A failed turn to the second scan is tried again after that rest, and the observation keeps the dish and stays `running`. The attempt is given up once `max_attempts` of these turns have failed in it, or as soon as the scan couldn't start within the gap with its source up. They don't use up the scan's own tries. Any other failed turn has the observation planned again.

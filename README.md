@@ -29,7 +29,9 @@ Positions are J2000. An observation is `waiting` or `running`, and ends as `cali
 
 **Dates.** `--from` and `--until` are each optional, and need a zone. The target's recording starts at `from` or later, and is over by `until`, including its time to overrun and be stopped. Its reference scans may lie outside them. `plan` covers the first two passes in what's left of the dates, however far off, and `show` gives the dates in UTC. An observation that's still waiting when `until` has passed is `expired`, or `uncalibrated` if it has data, and that's final. One that's running still gets its second scan.
 
-**Order.** A pass counts as setting at `until`, if that's sooner. An observation is on its last day when 24 hours or less of its dates are left, counted from now or `from`, whichever is later. Those choose their times before all others, unless they keep failing to start. Nothing interrupts the one that has the dish.
+**Order.** A pass counts as setting at `until`, if that's sooner. An observation is on its last day when 24 hours or less of its dates are left, counted from now or `from`, whichever is later. Those choose their times before all others, unless they keep failing to start. Nothing interrupts an observation once its first scan has begun.
+
+**Failing to start.** A failed first scan, or turn to one, costs no attempt, but an observation goes behind the others after `max_attempts` of them, until any first scan succeeds. When a turn succeeds, each that's behind for failed turns alone gets its place back for one more try, even though the dish has just turned for another, which loses no attempt by it. Each gets this once until a first scan next succeeds.
 
 **Visits.** `--every` and `--times` go together, and ask for 2 to 1,000 visits. The interval is whole seconds, such as `90m` or `14d`, or whole star days of 86,164 seconds, such as `7sd`. The first visit has the given dates, where `from` defaults to now, and `until` to one interval after `from`. Each later visit's dates are one interval later. Each is an ordinary observation, and `submit` prints their ids, which are consecutive. `cancel --later` passes over visits that have finished, and is refused if that leaves none.
 

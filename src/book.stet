@@ -5,7 +5,7 @@ import ./mount { Stance }
 import ./observations { Observation, Request, Visit }
 import ./planner { Candidate, Plan }
 import ./series { Repeat }
-import ./site { Site }
+import ./site { AttemptLimit, Site }
 import ./sky { Above, Place, Track }
 
 // It keeps planning quick, and it's far more than a dish can observe in the days that are planned.
@@ -52,12 +52,26 @@ pub fn Refusal.message(self) -> Text {
 // The first visit of a series that couldn't be observed.
 pub data ImpossibleVisit { number: Int, refusal: Refusal }
 
+// Why an observation didn't get through its first reference scan.
+pub type FalseStart = failed_turn | failed_scan | interrupted
+
+// One more try in its own place, for an observation that's behind for failed turns alone.
+type Reprieve = available | granted | gone
+
+data FalseStarts { count: Int = 0, reprieve: Reprieve = :available }
+
+// A false start costs no attempt, so without this one that can never start could keep the dish all
+// night.
+fn FalseStarts.demotion(self, max_attempts: AttemptLimit) -> Int {
+  if @reprieve is :granted { 0 } else { @count / max_attempts }
+}
+
 pub type Book {
   pub readonly observations: Map<Int, Observation> = Map(),
   // When each observation that has had a setback may be tried again.
   holds: Map<Int, Moment> = Map(),
   // How often each has failed to get through its first reference scan, since any last did.
-  false_starts: Map<Int, Int> = Map(),
+  false_starts: Map<Int, FalseStarts> = Map(),
   last_id: Int = 0,
 }
   claim every id, observation in @observations { observation.id == id and id <= @last_id }
@@ -237,7 +251,24 @@ pub fn Book.hold(edit self, id: Int, until: Moment) { @holds[id] = until }
 
 pub fn Book.clear_holds(edit self) { @holds.clear() }
 
-pub fn Book.count_false_start(edit self, id: Int) { @false_starts.increment(id) }
+pub fn Book.count_false_start(edit self, id: Int, cause: FalseStart) {
+  edit starts = @false_starts.get_or_insert(id, FalseStarts {})
+  starts.count += 1
+  if cause is not :failed_turn or starts.reprieve is :granted { starts.reprieve = :gone }
+}
+
+// Call this when a turn has succeeded. Returns the observations that get their places back.
+pub fn Book.grant_reprieves(edit self) -> Set<Int> {
+  var granted = Set<Int>()
+  for id, edit starts in @false_starts {
+    if starts.reprieve is :available and starts.demotion(@observations[id].max_attempts) > 0 {
+      starts.reprieve = :granted
+      granted.add(id)
+    }
+  }
+
+  granted
+}
 
 pub fn Book.clear_false_starts(edit self) { @false_starts.clear() }
 
@@ -284,10 +315,7 @@ pub fn Book.candidates(self, site: Site, now: Moment) -> List<Candidate> {
     if observation.state() is not :waiting { continue }
     track = track_of(site, observation.request, now)
     not_before = @holds.get(id) else now
-
-    // A false start costs no attempt, so without this one bad reference could keep the dish all
-    // night.
-    demotion = (@false_starts.get(id) else 0) / observation.max_attempts
+    demotion = @false_starts.get(id)?.demotion(observation.max_attempts) else 0
     seconds = observation.request.seconds
     dates = observation.request.dates()
     is_on_last_day = dates.are_on_last_day(now)

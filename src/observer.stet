@@ -1,7 +1,7 @@
 // Carries out the plan, one turn and one recording at a time. It's told the time and how each
 // command ended, and says what to do next. Each scan is timed from when the last one really ended.
 import ./blocks { Block }
-import ./book { Book, Refusal }
+import ./book { Book, FalseStart, Refusal }
 import ./dates { Dates }
 import ./dish { Dish }
 import ./filing { Role, Slot }
@@ -47,6 +47,17 @@ data Job {
   // Why the job is being given up. It goes on until its command has ended.
   interruption: Text? = none,
   is_stopping: Bool = false,
+}
+
+// What it comes to if the job is given up at its first scan. One that has turned and then can't
+// start in time counts as having failed to turn.
+fn Job.false_start(self) -> FalseStart {
+  if @interruption is not none { return :interrupted }
+  match @phase {
+    :ready => :interrupted
+    :turning | :turned => :failed_turn
+    :recording => :failed_scan
+  }
 }
 
 pub type Observer {
@@ -532,7 +543,7 @@ fn Observer.give_up(edit self, job: Job, reason: Str, now: Moment) {
   @update(Observation { ..@observation(job.id), last_setback: Setback { at: now, reason } })
   @unlogged.push_back("{job.id}: {reason}, so it's {@observation(job.id).state().name}")
   @book.hold(job.id, now + 1s * @site.retry_seconds)
-  if job.role is :before { @book.count_false_start(job.id) }
+  if job.role is :before { @book.count_false_start(job.id, job.false_start()) }
 }
 
 pub fn Observer.command_ended(edit self, ending: Recording, now: Moment) {
@@ -599,6 +610,7 @@ fn Observer.turn_ended(edit self, job: Job, turn: Recording, now: Moment) {
     // The command may have started late, and may return while the dish is still moving.
     @dish.hold_until(turn.start)
     @job = Job { ..job, phase: :turned }
+    if turn.outcome is :succeeded { @give_places_back(job, now) }
     return
   }
 
@@ -616,6 +628,24 @@ fn Observer.turn_ended(edit self, job: Job, turn: Recording, now: Moment) {
   } else {
     @give_up(job, report, now)
   }
+}
+
+// The dish can turn again, so the turns that failed may have been its own fault. If an observation
+// that went behind for them would have had this job's time, the job makes way, with no setback.
+fn Observer.give_places_back(edit self, job: Job, now: Moment) {
+  proved require @dish.recording is none
+
+  reprieved = @book.grant_reprieves()
+  if reprieved.is_empty() { return }
+
+  @plan = none
+  if job.role is not :before or job.interruption is not none { return }
+
+  rivals = planner.rivals_for(@site, now, @book.candidates(@site, now), job.id, job.block)
+  rival = rivals.first_where(id => reprieved.has(id)) else return
+  @dish.forget_pointing()
+  @job = none
+  @unlogged.push_back("{job.id}: the dish turns again, so {rival} has its place back")
 }
 
 fn Observer.recording_ended(edit self, job: Job, recording: Recording, now: Moment) {

@@ -182,9 +182,9 @@ test "an observation whose first scan keeps failing lets the others go first" {
     == "1:before 1:before 1:before 2:before 2:target 2:after 1:before 1:target 1:after"
 }
 
-test "so does one that the dish keeps failing to turn for" {
+test "so does one that the dish keeps failing to turn for, even at its one more try" {
   var night = night_with([early(), vela])
-  night.turns = [:breaks, :breaks, :breaks]
+  night.turns = [:breaks, :breaks, :breaks, :works, :breaks]
   night.run_for(2h)
   expect night.story() == "2:before 2:target 2:after 1:before 1:target 1:after"
 }
@@ -241,6 +241,48 @@ test "however long the dish is down, those that it can turn for are recorded in 
   night.run_for(21m)
   expect night.targets() == possible.sorted().map(((_, id)) => id)
   for (_, id) in possible { expect night.saved[id].state() == :calibrated }
+}
+
+test "one that's behind gets its place back only if none of its first scans failed" {
+  var night = night_with([early(), vela])
+  has_scan_failed = each(false, true)
+  night.turns = [if has_scan_failed { :works } else { :breaks }, :breaks, :breaks]
+  if has_scan_failed { night.recorders = [:breaks] }
+  night.run_for(2h)
+  expect night.targets() == if has_scan_failed { [2, 1] } else { [1, 2] }
+  expect night.saved[2].last_setback is none
+  night.check_heights_and_turns()
+}
+
+test "the dish isn't taken away for one whose place is later, or that no longer has room" {
+  var night = night_with([], site: fast_site())
+  has_room = each(false, true)
+  until = night.now + if has_room { 10m } else { 28s }
+  night.submit_request(Request { ..request_for(near_pole, 10), until })
+  night.turns = [:breaks, :breaks, :breaks]
+  night.run_for(6s)
+
+  // This one has no time for a second turn.
+  night.submit_request(Request { ..request_for(near_pole, 20), until: night.now + 33s })
+  night.run_for(5m)
+  expect night.turns_run[..6].map(turn => turn.step.id) == [1, 1, 1, 2, 2, 2]
+  expect night.targets() == if has_room { [2, 1] } else { [2] }
+}
+
+test "nor for one that has been submitted since the turn began" {
+  var night = night_with([], site: fast_site())
+  night.submit(near_pole, 10)
+  night.turns = [:breaks, :breaks, :breaks]
+  night.run_for(6s)
+  night.submit_request(Request { ..request_for(near_pole, 10), until: night.now + 10m })
+  night.now += 2s
+  while night.observer.next_action(night.now) is not :turn(_, _) {}
+  night.begin_turn()
+  night.submit_request(Request { ..request_for(near_pole, 10), until: night.now + 5m })
+  turn = Recording { start: night.now, end: night.now, outcome: :succeeded }
+  night.observer.command_ended(turn, night.now)
+  night.run_for(5m)
+  expect night.targets() == [2, 3, 1]
 }
 
 test "a failed turn rests the whole dish" {

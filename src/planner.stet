@@ -19,6 +19,11 @@ pub data Candidate {
   demotion: Int = 0,
 }
 
+// The lower this is, the sooner a candidate chooses its time in a pass that ends at `sets`.
+fn Candidate.rank(self, sets: Moment) -> (Int, Bool, Moment, Int) {
+  (@demotion, not @is_on_last_day, sets, @id)
+}
+
 // `sets` is the end of the pass that the block is in.
 pub data Entry { id: Int, block: Block, sets: Moment }
 
@@ -81,10 +86,7 @@ pub fn Plan.new(site: Site, stance: Stance, candidates: [Candidate]) -> Plan {
 
   fitter = Fitter.new(site, stance.free_at)
   var chances = candidates.flat_map(candidate => chances_of(site, candidate, stance.free_at))
-  chances.sort_by(chance => {
-    candidate = chance.candidate
-    (candidate.demotion, not candidate.is_on_last_day, chance.window.set, candidate.id)
-  })
+  chances.sort_by(chance => chance.candidate.rank(chance.window.set))
 
   var plan = Plan { mount: fitter.mount, stance }, placed = Set<Int>()
   prove every chance in chances {
@@ -188,4 +190,23 @@ fn Plan.place(edit self, site: Site, fitter: Fitter, chance: Chance) -> Bool {
 pub fn Plan.first_turn_at(self) -> Moment? {
   first = try @entries.first()
   max(@stance.free_at, first.block.before.start - @mount.longest_turn())
+}
+
+// Returns the candidates that would choose before the one with this id, and take some of the time
+// that its block needs, if the dish were free from now.
+pub fn rivals_for(
+  site: Site,
+  now: Moment,
+  candidates: [Candidate],
+  id: Int,
+  block: Block,
+) -> List<Int> {
+  by_id = Map.of(candidates, candidate => (candidate.id, candidate))
+  pass = by_id[id].next_pass(block.target.start, 0s) else return []
+  rank = by_id[id].rank(pass.set)
+  plan = Plan.new(site, Stance { free_at: now }, candidates)
+  plan.entries.filter_map(entry => {
+    can_follow = plan.mount.has_time_to_turn(block.after.stance_after(), entry.block.before)
+    if by_id[entry.id].rank(entry.sets) < rank and not can_follow { entry.id } else { none }
+  })
 }
