@@ -7,10 +7,19 @@ import ./series { Repeat }
 import ./sky { Place, Position }
 
 // What one command does.
-type Behavior = works | breaks | quits | is_quick | is_too_quick | is_slow | hangs | is_canceled
+type Behavior =
+  | works
+  | breaks
+  | breaks_at_once
+  | quits
+  | is_quick
+  | is_too_quick
+  | is_slow
+  | hangs
+  | is_canceled
 
 // Commands that fail every time.
-type Fault = turns_for(Int)
+type Fault = turns_for(Int) | turns_to(Text) | scans_of(Text)
 
 // The dish is on its last source if that was recorded, a moment ago, with no turn since.
 data Turn { began: Moment, is_from_last_source: Bool }
@@ -64,6 +73,7 @@ fn Night.play(edit self, step: Step, behavior: Behavior, usual: Duration, limit:
   (time, outcome): (Duration, Outcome) = match behavior {
     :works => (usual, :succeeded)
     :breaks => (usual / 2, :exited(1))
+    :breaks_at_once => (0s, :exited(1))
     :quits => (0s, :succeeded)
     :is_quick => (usual * 9 / 10, :succeeded)
     :is_too_quick => (usual * 9 / 10 - 1us, :succeeded)
@@ -111,14 +121,16 @@ fn Night.run_for(edit self, time: Duration) {
       :wait(until) => @now = min(until + 1ms, end)
       :turn(step, deadline) => {
         @begin_turn()
-        is_faulty = @faults.has(:turns_for(step.id))
+        is_faulty = @faults.has(:turns_for(step.id)) or @faults.has(:turns_to(step.source.name))
         (start, behavior) = (@now, if is_faulty { :breaks } else { next_of(edit @turns) })
         @play(step, behavior, 1s, deadline - @now)
         @turns_run.push(TurnRun { step, start, end: @now, behavior })
       }
       :record(step) => {
         turn = @turn.take() else panic("every recording follows a turn")
-        @play(step, next_of(edit @recorders), 1s * step.seconds, step.scan.end - @now)
+        is_faulty = @faults.has(:scans_of(step.source.name))
+        behavior = if is_faulty { Behavior.breaks_at_once } else { next_of(edit @recorders) }
+        @play(step, behavior, 1s * step.seconds, step.scan.end - @now)
         @made.push(Made { step, end: @now, turn })
       }
     }
@@ -283,6 +295,39 @@ test "nor for one that has been submitted since the turn began" {
   night.observer.command_ended(turn, night.now)
   night.run_for(5m)
   expect night.targets() == [2, 3, 1]
+}
+
+// The source of each recording.
+fn Night.sources(self) -> List<Text> { @made.map(made => made.step.source.name) }
+
+test "a reference source that fails is swapped for another" {
+  b = Source { name: "B", ra: "12:00:00", dec: "-89:00:00" }
+  var night = night_with([], site: Site { ..fast_site(), references: fast_site().references + [b] })
+  (bad, good) = each(("A", "B"), ("B", "A"))
+  night.faults = [each(Fault.scans_of(bad), Fault.turns_to(bad))]
+  night.submit_request(Request { ..request_for(near_pole, 5), until: night.now + 60s })
+  night.run_for(2m)
+  expect night.saved[1].state() == :calibrated and night.saved[1].attempts.size == 1
+  expect night.sources().last_items(3) == [good, "target", good] and night.made.size <= 4
+}
+
+test "but an observation doesn't wait hours for another source to rise" {
+  var night = night_with([])
+  night.now = moment("2027-02-01T00:00:00Z")
+  always_fails = each(false, true)
+  if always_fails { night.faults = [:scans_of("0407-658")] }
+  if not always_fails { night.recorders = [:breaks_at_once] }
+  night.submit_request(Request {
+    ..request_for(near_pole, 1800),
+    from: moment("2027-03-01T06:00:00Z"),
+  })
+
+  night.run_for(24h * 29)
+
+  (source, latest) = if always_fails { ("Hydra A", "09:00") } else { ("0407-658", "06:15") }
+  [attempt] = night.saved[1].attempts else panic("it takes one attempt")
+  expect attempt.is_calibrated() and attempt.reference.name == source
+  expect attempt.target is some(target) and target.start <= moment("2027-03-01T{latest}:00Z")
 }
 
 test "a failed turn rests the whole dish" {
