@@ -330,6 +330,52 @@ test "but an observation doesn't wait hours for another source to rise" {
   expect attempt.target is some(target) and target.start <= moment("2027-03-01T{latest}:00Z")
 }
 
+// How often a source has failed in a first scan or the turn to one, if only `faults` fail.
+fn Night.failures_of(self, name: Str) -> Int {
+  if @faults.has(:turns_to(name)) {
+    @turns_run.count(turn => turn.step.source.name == name)
+  } else if @faults.has(:scans_of(name)) {
+    @sources().count(source => source == name)
+  } else {
+    0
+  }
+}
+
+test "whichever sources fail, the next try uses the least failed of those that finish soon enough" (
+  seed: u32,
+) {
+  var rng = random.new(seed)
+  references = List.filled_by(2 + rng.below(5), index => {
+    Source { ..samples.source_at(position(rng.below(1440), -rng.below(80))), name: "{index}" }
+  })
+
+  site = Site { ..parkes_site(), references, allowed_gap_seconds: 200 + rng.below(1500) }
+  var night = night_with([position(rng.below(1440), -40 - rng.below(50))], site: site)
+  for source in references {
+    if rng.below(5) == 0 { continue }
+    night.faults.push(
+      if rng.below(2) == 0 { :turns_to(source.name) } else { :scans_of(source.name) }
+    )
+  }
+
+  for _ in 0..300 {
+    night.run_for(5m)
+    if night.observer.job is not none { continue }
+
+    night.observer.plan = none
+    plan = night.observer.current_plan(night.now)
+    wanted = night.observer.book.candidates(site, night.now)
+    blocks = references.filter_map(source => {
+      Plan.new(Site { ..site, references: [source] }, plan.stance, wanted).entries.first()?.block
+    })
+
+    soonest = blocks.map(block => block.after.end).min() else return
+    in_time = blocks.filter(block => block.after.end - soonest <= 2s * site.allowed_gap_seconds)
+    best = in_time.min_by(block => (night.failures_of(block.reference.name), block.after.end))
+    expect plan.entries[0].block.reference == best?.reference
+  }
+}
+
 test "a failed turn rests the whole dish" {
   var night = night_with([early(), vela], site: Site { ..parkes_site(), retry_seconds: 1800 })
   began = night.now
