@@ -19,6 +19,7 @@ None.
 13. A target is never planned or recorded lower than its request asked, even after a restart. That includes its time to overrun and be stopped.
 14. One observation's `--above` never changes the passes of another, even of the same target, or those of a reference source.
 15. An observation that can never start doesn't keep the others from starting.
+16. Swapping sources or places never costs a recording its height, its turning time or its allowed gaps.
 
 ## Other rules
 - A source has to be 0.05° above the limit, and a target as far above its `--above`. That covers what the astronomy leaves out, and a clock that's two seconds off. So `--above` 89.95 or more is always refused.
@@ -28,7 +29,8 @@ None.
 - The plan covers each target's first two passes in what's left of its dates, or the first 48 hours if it never sets. What has no room there keeps waiting, even if its dates have no room left, until its `until` has passed.
 - A target is planned to be over a tenth of a second before `until`, since no recorder starts on the very microsecond. So dates that are exactly as long as the recording and its time to overrun and be stopped are refused.
 - The plan is made again when an observation's last day begins. One that has no `until` has no last day.
-- Each observation has two scans of its own, of the one reference source that lets it finish soonest, even if another would let it start nearer to `from`.
+- Each observation has two scans of its own, of one reference source. One that has failed it less is looked for only in the same pass of its target, though in any free time there.
+- A cancel, a stop or a jump of the clock isn't a failure of the source, and nor is a failed second scan. The counts last until a restart, even if the source has worked since.
 - An observation is planned only where, if its recorders keep good time, each gap has `overrun_seconds + stop_seconds` to spare.
 - After a start, an idle spell, or a turn that failed or was given up, the dish could be anywhere, so it's given time for the longest turn. That includes a daemon that's held up for over 10 seconds between a scan and the next turn.
 - A request is refused if it couldn't be observed even on an empty dish, or if over 1,000 would be waiting, counting the one that's running if it has attempts left. It may last from 1 second to 24 hours, and its message may have 64 KiB.

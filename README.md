@@ -31,6 +31,8 @@ Positions are J2000. An observation is `waiting` or `running`, and ends as `cali
 
 **Order.** A pass counts as setting at `until`, if that's sooner. An observation is on its last day when 24 hours or less of its dates are left, counted from now or `from`, whichever is later. Those choose their times before all others, unless they keep failing to start. Nothing interrupts an observation once its first scan has begun.
 
+**Choosing the reference source.** The daemon counts how often each source has failed an observation, in a first scan or the turn to one. It uses the source that has failed it least, among those that let it finish at most twice the allowed gap later than the soonest does, so it never waits hours for another to rise. A restart forgets the counts. Apart from that, the source that finishes soonest wins, even if the target then starts minutes after `from`, or minutes into its pass.
+
 **Failing to start.** A failed first scan, or turn to one, costs no attempt, but an observation goes behind the others after `max_attempts` of them, until any first scan succeeds. When a turn succeeds, each that's behind for failed turns alone gets its place back for one more try, even though the dish has just turned for another, which loses no attempt by it. Each gets this once until a first scan next succeeds.
 
 **Visits.** `--every` and `--times` go together, and ask for 2 to 1,000 visits. The interval is whole seconds, such as `90m` or `14d`, or whole star days of 86,164 seconds, such as `7sd`. The first visit has the given dates, where `from` defaults to now, and `until` to one interval after `from`. Each later visit's dates are one interval later. Each is an ordinary observation, and `submit` prints their ids, which are consecutive. `cancel --later` passes over visits that have finished, and is refused if that leaves none.
@@ -41,7 +43,7 @@ Positions are J2000. An observation is `waiting` or `running`, and ends as `cali
 
     startime submit … --above 55 -- record
 
-`--above` takes degrees from 0 to 90, with any fraction. For that observation, a pass begins when the target climbs through that elevation and ends when it sinks through it, with the usual margin of 0.05°. In every attempt, the target's whole recording lies within one such pass, including its time to overrun and be stopped, and on a free dish it starts as the pass begins. The plan's order and its two passes go by these passes. It goes together with dates, each visit of a series has it, and `show` gives it. It doesn't apply to reference scans, and it never lowers the dish's own limit.
+`--above` takes degrees from 0 to 90, with any fraction. For that observation, a pass begins when the target climbs through that elevation and ends when it sinks through it, with the usual margin of 0.05°. In every attempt, the target's whole recording lies within one such pass, including its time to overrun and be stopped, and on a free dish it starts as the pass begins, if its reference source allows. The plan's order and its two passes go by these passes. It goes together with dates, each visit of a series has it, and `show` gives it. It doesn't apply to reference scans, and it never lowers the dish's own limit.
 
 The request is refused if the target never gets that high, doesn't stay that high for long enough, or couldn't be observed that high within its dates on an empty dish.
 

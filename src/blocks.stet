@@ -42,6 +42,13 @@ pub fn Fitter.new(site: Site, date: Moment) -> Fitter {
   Fitter { site, mount: site.mount(), references }
 }
 
+// The same fitter, with only some of its reference sources.
+pub fn Fitter.only(self, is_wanted: fn(Source) -> Bool) -> Fitter {
+  claim identical(result.site, @site) and result.mount == @mount
+
+  Fitter { ..self, references: @references.filter(reference => is_wanted(reference.source)) }
+}
+
 // Whether the dish can get to each scan of a block in turn.
 pub fn Block.is_reachable(self, mount: Mount, stance: Stance) -> Bool {
   claim if result { stance.free_at < @before.start < @after.end }

@@ -5,7 +5,7 @@ import ./mount { Stance }
 import ./observations { Observation, Request, Visit }
 import ./planner { Candidate, Plan }
 import ./series { Repeat }
-import ./site { AttemptLimit, Site }
+import ./site { AttemptLimit, Site, Source }
 import ./sky { Above, Place, Track }
 
 // It keeps planning quick, and it's far more than a dish can observe in the days that are planned.
@@ -72,6 +72,8 @@ pub type Book {
   holds: Map<Int, Moment> = Map(),
   // How often each has failed to get through its first reference scan, since any last did.
   false_starts: Map<Int, FalseStarts> = Map(),
+  // How often each reference source has failed each, in a first scan or the turn to one.
+  source_failures: Map<Int, Map<Source, Int>> = Map(),
   last_id: Int = 0,
 }
   claim every id, observation in @observations { observation.id == id and id <= @last_id }
@@ -251,7 +253,11 @@ pub fn Book.hold(edit self, id: Int, until: Moment) { @holds[id] = until }
 
 pub fn Book.clear_holds(edit self) { @holds.clear() }
 
-pub fn Book.count_false_start(edit self, id: Int, cause: FalseStart) {
+pub fn Book.count_false_start(edit self, id: Int, reference: Source, cause: FalseStart) {
+  if cause is not :interrupted {
+    @source_failures.get_or_insert(id, Map()).increment(reference)
+  }
+
   edit starts = @false_starts.get_or_insert(id, FalseStarts {})
   starts.count += 1
   if cause is not :failed_turn or starts.reprieve is :granted { starts.reprieve = :gone }
@@ -319,7 +325,17 @@ pub fn Book.candidates(self, site: Site, now: Moment) -> List<Candidate> {
     seconds = observation.request.seconds
     dates = observation.request.dates()
     is_on_last_day = dates.are_on_last_day(now)
-    candidates.push(Candidate { id, track, seconds, not_before, dates, is_on_last_day, demotion })
+    source_failures = @source_failures.get(id) else Map()
+    candidates.push(Candidate {
+      id,
+      track,
+      seconds,
+      not_before,
+      dates,
+      is_on_last_day,
+      demotion,
+      source_failures,
+    })
   }
 
   candidates

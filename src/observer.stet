@@ -543,7 +543,9 @@ fn Observer.give_up(edit self, job: Job, reason: Str, now: Moment) {
   @update(Observation { ..@observation(job.id), last_setback: Setback { at: now, reason } })
   @unlogged.push_back("{job.id}: {reason}, so it's {@observation(job.id).state().name}")
   @book.hold(job.id, now + 1s * @site.retry_seconds)
-  if job.role is :before { @book.count_false_start(job.id, job.false_start()) }
+  if job.role is :before {
+    @book.count_false_start(job.id, job.block.reference, job.false_start())
+  }
 }
 
 pub fn Observer.command_ended(edit self, ending: Recording, now: Moment) {

@@ -4,7 +4,7 @@
 import ./blocks { Block, Fitter, Opening }
 import ./dates { Dates }
 import ./mount { Mount, Stance }
-import ./site { Seconds, Site }
+import ./site { Seconds, Site, Source }
 import ./sky { Track, Window }
 
 // An observation that wants time on the dish. It chooses after all those that have a lower
@@ -17,6 +17,17 @@ pub data Candidate {
   dates: Dates = Dates {},
   is_on_last_day: Bool = false,
   demotion: Int = 0,
+  // How often each reference source has failed it, in a first scan or the turn to one.
+  source_failures: Map<Source, Int> = Map(),
+}
+
+fn Candidate.failures_of(self, source: Source) -> Int { @source_failures.get(source) else 0 }
+
+// Whether a block has a candidate's own target, length and dates, between reference scans.
+pub spec fn Candidate.has_block(self, site: Site, block: Block) -> Bool {
+  identical(block.target.track, @track)
+    and block.brackets(site, @seconds)
+    and @dates.contain(block.target)
 }
 
 // The lower this is, the sooner a candidate chooses its time in a pass that ends at `sets`.
@@ -27,12 +38,8 @@ fn Candidate.rank(self, sets: Moment) -> (Int, Bool, Moment, Int) {
 // `sets` is the end of the pass that the block is in.
 pub data Entry { id: Int, block: Block, sets: Moment }
 
-// Whether an entry has a candidate's own target, length and dates, between reference scans.
 pub spec fn Entry.is_for(self, site: Site, candidate: Candidate) -> Bool {
-  @id == candidate.id
-    and identical(@block.target.track, candidate.track)
-    and @block.brackets(site, candidate.seconds)
-    and candidate.dates.contain(@block.target)
+  @id == candidate.id and candidate.has_block(site, @block)
 }
 
 // The entries are in order of time, and the dish begins at `stance`.
@@ -63,6 +70,9 @@ spec fn Chance.may_choose_before(self, other: Chance) -> Bool {
     @window.set <= other.window.set
   }
 }
+
+// A block, and the index that it would have among a plan's entries.
+data Room { index: Int, block: Block }
 
 // How long after its pass begins a target may start. It only limits those that never set.
 const horizon = 48h
@@ -142,7 +152,7 @@ fn Candidate.next_pass(self, not_before: Moment, length: Duration) -> Window? {
   Window { ..window, set: @dates.end_by(window.set) }
 }
 
-// Puts the observation in the first opening that it fits. Returns false if there's none.
+// Returns false if the pass has no room for the observation.
 fn Plan.place(edit self, site: Site, fitter: Fitter, chance: Chance) -> Bool {
   proved require fitter.mount == @mount and identical(fitter.site, site)
   claim @mount == old @mount and @stance == old @stance
@@ -156,6 +166,52 @@ fn Plan.place(edit self, site: Site, fitter: Fitter, chance: Chance) -> Bool {
   } else {
     identical(@entries, old @entries)
   }
+
+  room = @best_room(site, fitter, chance) else return false
+  Room { index, block } = room
+
+  // The block comes after all those before the opening, and before all the rest.
+  prove every i in 0..index { @entries[i].block.after.end < block.before.start }
+  prove every j in index..@entries.size { block.after.end < @entries[j].block.before.start }
+  @entries.insert(index, Entry { id: chance.candidate.id, block, sets: chance.window.set })
+  true
+}
+
+// Whether a room has a candidate's own block, with time to turn to it and from it.
+spec fn Plan.has_room(self, site: Site, candidate: Candidate, room: Room) -> Bool {
+  Room { index, block } = room
+  0 <= index <= @entries.size
+    and block.is_reachable(@mount, stance_before(@stance, @entries, index))
+    and (if @entries.get(index) is some(next) {
+      @mount.has_time_to_turn(block.after.stance_after(), next.block.before)
+    })
+    and candidate.has_block(site, block)
+}
+
+// It uses the reference source that has failed the candidate least, of those that finish at most
+// twice the allowed gap after the soonest. Among equals, it's the one that finishes first.
+fn Plan.best_room(self, site: Site, fitter: Fitter, chance: Chance) -> Room? {
+  proved require fitter.mount == @mount and identical(fitter.site, site)
+  claim if result is some(room) { @has_room(site, chance.candidate, room) }
+
+  candidate = chance.candidate
+  var best = try @first_room(site, fitter, chance)
+  limit = best.block.after.end + site.allowed_gap() * 2
+  loop {
+    failures = candidate.failures_of(best.block.reference)
+    if failures == 0 { return best }
+
+    better = fitter.only(source => candidate.failures_of(source) < failures)
+    room = @first_room(site, better, chance) else return best
+    if room.block.after.end > limit { return best }
+    best = room
+  }
+}
+
+// The block that ends soonest, in the first opening that has room for one.
+fn Plan.first_room(self, site: Site, fitter: Fitter, chance: Chance) -> Room? {
+  proved require fitter.mount == @mount and identical(fitter.site, site)
+  claim if result is some(room) { @has_room(site, chance.candidate, room) }
 
   Chance { candidate, window } = chance
   length = site.scan_length(candidate.seconds)
@@ -174,15 +230,10 @@ fn Plan.place(edit self, site: Site, fitter: Fitter, chance: Chance) -> Bool {
 
     opening = Opening { stance, not_before, deadline, next, dates: candidate.dates }
     block = fitter.fit(candidate.track, candidate.seconds, opening) else continue
-
-    // The block comes after all those before the opening, and before all the rest.
-    prove every i in 0..index { @entries[i].block.after.end < block.before.start }
-    prove every j in index..@entries.size { block.after.end < @entries[j].block.before.start }
-    @entries.insert(index, Entry { id: candidate.id, block, sets: window.set })
-    return true
+    return Room { index, block }
   }
 
-  false
+  none
 }
 
 // When to begin the turn to the first block. It's as late as is safe, so that the dish stays free

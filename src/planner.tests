@@ -175,6 +175,21 @@ test "so does one whose reference source goes right overhead just before that" {
   }
 }
 
+test "a source that has failed less is used even if it only fits after the next observation" {
+  target = position(5 * 60, -60)
+  (near, far) = (samples.source_at(target), samples.source_at(position(5 * 60, -52)))
+  site = Site { ..parkes_site(), references: [near, far] }
+
+  // Before the urgent one, there's just room with the near source. After a long one, the far source
+  // would be over twice the gap late.
+  minutes = each(1, 20)
+  urgent = dated(1, target, minutes, 21m, 21m + 1m * minutes + 16s)
+  other = Candidate { ..candidate(2, target, 5), source_failures: Map.of_pairs([(near, 1)]) }
+  plan = Plan.new(site, Stance { free_at: now() }, [urgent, other])
+  expect plan.entries.map(entry => (entry.id, entry.block.reference))
+    == if minutes == 1 { [(1, near), (2, far)] } else { [(2, near), (1, near)] }
+}
+
 fn candidates_for(requests: [(RaMinutes, DecDegrees, u8)]) -> List<Candidate> {
   var candidates = List<Candidate>()
   for id, (ra, dec, minutes) in requests {
