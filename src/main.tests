@@ -892,8 +892,10 @@ test "a target isn't started if a slow turn leaves it no time before `until`" {
   })
 }
 
-fn at_parkes(now: Str, scene: fn(HostProcess)) {
-  with_site(samples.parkes_json, process => {
+fn at_parkes(now: Str, scene: fn(HostProcess)) { at_site(samples.parkes_json, now, scene) }
+
+fn at_site(site_text: Str, now: Str, scene: fn(HostProcess)) {
+  with_site(site_text, process => {
     Exec.register("sh", Script {})
     move_clock(moment(now) - Clock.now())
     scene(process)
@@ -1449,5 +1451,34 @@ test "a short fault of the dish doesn't cost the most urgent observation its pla
     expect status_of(2).starts_with("2 polar calibrated 1")
     expect programs_started().replace("point ", "")
       == "calibrate observe calibrate calibrate record calibrate"
+  })
+}
+
+test "a long recording starts at `from`, though its reference source has set by then" {
+  at_parkes(february, _ => {
+    until = each("--until 2027-03-02T12:00:00Z", "")
+    expect submit_for(polar, "13h", "--from 2027-03-01T13:35:00Z {until}").stdout == "1\n"
+    expect is_planned_at(1, "2027-03-01T13:35:00Z", 0s)
+    expect run_command("plan").stdout.contains("0407-658")
+  })
+}
+
+test "so does one as it rises" {
+  at_parkes(february, _ => {
+    expect submit_for("--name long --ra 16:38:00 --dec -76:35:00", "12h", "").stdout == "1\n"
+    expect is_planned_at(1, "2027-02-01T15:32:25Z")
+  })
+}
+
+test "a long recording is accepted if a slow dish can only just reach its reference source" {
+  slow_site = """
+    \{"place": \{"latitude": -16.15, "longitude": 113.79, "elevation_limit": 12},
+     "azimuth_degrees_per_minute": 10, "elevation_degrees_per_minute": 12, "settle_seconds": 1,
+     "references": [\{"name": "only", "ra": "20:12:36.8", "dec": "-01:43:10.0"}],
+     "reference_command": ["scan"], "reference_seconds": 600, "allowed_gap_seconds": 600}
+    """
+  at_site(slow_site, february, _ => {
+    expect submit_for("--name long --ra 16:11:02.8 --dec -17:32:16.7", "4h", "").stdout == "1\n"
+    expect is_planned_at(1, "2027-02-01T23:47:55Z", 10m)
   })
 }
