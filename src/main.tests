@@ -9,6 +9,7 @@ import tasks
 import time
 import ./observations { Observation }
 import ./samples { moment }
+import ./site { Site, Source }
 import ./sky
 import server/scenarios {
   CommandResult, HostProcess, becomes_true, move_clock, power_loss, read_file, remove_file,
@@ -1480,5 +1481,18 @@ test "a long recording is accepted if a slow dish can only just reach its refere
   at_site(slow_site, february, _ => {
     expect submit_for("--name long --ra 16:11:02.8 --dec -17:32:16.7", "4h", "").stdout == "1\n"
     expect is_planned_at(1, "2027-02-01T23:47:55Z", 10m)
+  })
+}
+
+test "a target starts at `from`, though its reference source goes overhead just before" {
+  overhead = Source { name: "overhead", ra: "06:00:00", dec: "-33:00:00" }
+  at_site(json.encode(Site { ..samples.parkes_site(), references: [overhead] }), february, _ => {
+    (target, from, until) = each(
+      (vela, "2027-03-01T09:35:00Z", "--until 2027-03-01T09:47:00Z"),
+      (vela, "2027-03-01T09:35:00Z", ""),
+      ("--name high --ra 06:43:00 --dec -33:00:00", "2027-03-01T09:34:00Z", ""),
+    )
+    expect submit_for(target, "10m", "--from {from} {until}").stdout == "1\n"
+    expect is_planned_at(1, from, 0s)
   })
 }
