@@ -5,6 +5,7 @@ import ./samples {
 }
 import ./series { Repeat }
 import ./sky { Place, Position }
+import ./timetables
 
 // What one command does.
 type Behavior =
@@ -850,6 +851,25 @@ test "if commands keep good time, whatever elevation is accepted is met at the f
     night.run_for(48h * (1 + night.saved.size))
     for _, observation in night.saved {
       expect observation.last_setback is none and observation.state() == :calibrated
+    }
+  }
+}
+
+test "whatever timetable fits an empty dish, its request is accepted, and observed no later" (
+  seed: u32,
+) {
+  var rng = random.new(seed)
+  for _ in 0..20 {
+    timetable = timetables.draw(edit rng, night_with([]).now)
+    (site, start) = (timetable.site, timetable.start)
+    until = start + site.scan_length(timetable.request.seconds) + 1s
+    for dates in [Dates {}, Dates { from: start }, Dates { until }, Dates { from: start, until }] {
+      var night = night_with([], site: site)
+      night.submit_request(Request { ..timetable.request, from: dates.from, until: dates.until })
+      expect night.saved.size == 1
+      night.run_for(until + 2h - night.now)
+      expect night.saved[1].last_setback is none and night.saved[1].state() == :calibrated
+      expect night.made[1].step.scan.start <= start + 100ms
     }
   }
 }
