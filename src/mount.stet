@@ -92,6 +92,27 @@ pub fn Mount.time_to_come_within(self, scan: Scan, other: Track, turn: Duration)
   )
 }
 
+// A turn to or from a source needs more time than it's allowed. Allowing more moves that end of the
+// turn along the source's track, which may shorten it, and by minutes near the zenith. Returns the
+// next whole number of seconds that could be enough.
+pub fn Mount.next_allowance(
+  self,
+  track: Track,
+  direction: Direction,
+  allowed: Duration,
+  needed: Duration,
+) -> Duration {
+  var step = needed - allowed
+  while step > 1s {
+    (azimuth, elevation) = track.most_movement(direction, step)
+    least = needed - (@time_to_move(azimuth, elevation) - @settle)
+    if least - allowed >= max(step / 2, 1s) { return min(least, allowed + step).round_down(1s) }
+    step = step / 2
+  }
+
+  allowed.round_down(1s) + 1s
+}
+
 pub fn Mount.longest_turn(self) -> Duration { @time_to_move(180_000, 90_000) }
 
 fn Mount.time_to_move(self, azimuth: Int, elevation: Int) -> Duration {
@@ -124,9 +145,15 @@ pub fn Mount.first_scan(
   // turn than the last, and there's a limit to how long a turn can be.
   var start = max(not_before, stance.free_at)
   loop {
-    window = try track.next_window(start, length)
-    scan = try Scan.of(track, window.start, window.start + length)
-    if @has_time_to_turn(stance, scan) { return scan }
-    start = stance.free_at + @turn_time(stance.pointing, scan.first)
+    start = (try track.next_window(start, length)).start
+    direction = track.direction(start)
+    (allowed, needed) = (start - stance.free_at, @turn_time(stance.pointing, direction))
+    if allowed >= needed { return Scan.of(track, start, start + length) }
+    start = stance.free_at
+      + if stance.pointing is none {
+        needed
+      } else {
+        @next_allowance(track, direction, allowed, needed)
+      }
   }
 }

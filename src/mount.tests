@@ -1,3 +1,4 @@
+import random
 import ./samples { DecDegrees, RaMinutes, moment, parkes, parkes_mount, polaris, position, vela }
 
 fn toward(azimuth: Int, elevation: Int) -> Direction {
@@ -47,5 +48,23 @@ test "a scan is found whenever its source is up for long enough" (
   if scan is some(found) {
     expect found.end - found.start == length and found.start < now + 25h
     expect found.first.elevation >= 30_300 and found.last.elevation >= 30_300
+  }
+}
+
+test "no scan could start a second sooner than the first, even of a source that goes overhead" (
+  seed: u32,
+) {
+  var rng = random.new(seed)
+  now = moment("2027-01-07T14:00:00Z")  // A right ascension of 07:00 is on the meridian.
+  for _ in 0..20 {
+    track = Track.new(parkes, position(6 * 60 + 50 + rng.below(30), -31 - rng.below(5)), now)
+    mount = Mount { ..parkes_mount, azimuth_rate: 2000 + rng.below(30_000) }
+    stance = Stance { free_at: now, pointing: toward(rng.below(360), 30 + rng.below(60)) }
+    var seconds = 0
+    while mount.turn_time(stance.pointing, track.direction(now + 1s * seconds)) > 1s * seconds {
+      seconds += 1
+    }
+
+    expect mount.first_scan(stance, track, 1m, now)?.start == now + 1s * seconds
   }
 }

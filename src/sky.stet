@@ -186,6 +186,17 @@ pub fn Track.time_to_move(self, from: Direction, azimuth: F64, elevation: F64) -
   time_for_sky_to_turn(min(degrees / @speed(), 360.0))
 }
 
+// The most that a source's azimuth and elevation can change within this time of its being in a
+// direction, in thousandths of a degree. One more allows for the rounding of directions.
+pub fn Track.most_movement(self, from: Direction, time: Duration) -> (Int, Int) {
+  arc = 360_000.0 * @speed() * time.float_seconds() / sidereal_day.float_seconds() + 1.0
+  highest = F64(from.elevation.abs()) + arc
+  swing = if highest < 90_000.0 { arc / radians(highest).cos() } else { 180_000.0 }
+
+  // No two directions are more than half a circle apart.
+  (swing.ceil().to_int_clamped(0, 180_000), arc.ceil().to_int_clamped(0, 180_000))
+}
+
 // How long before `at` something last happened, if it happens at `event` and every sidereal day.
 fn time_since_last(event: Moment, at: Moment) -> Duration {
   (at - event).micros().floor_mod(sidereal_day.micros()) * 1us
