@@ -245,3 +245,16 @@ pub fn Track.next_window(self, not_before: Moment, length: Duration) -> Window? 
     }
   }
 }
+
+// Returns the last moment up to `not_after` from which the source stays up for `length`, or none if
+// it's never up for that long.
+pub fn Track.last_start(self, not_after: Moment, length: Duration) -> Moment? {
+  match @visibility {
+    :always_down => none
+    :always_up => not_after
+    :daily(rise, up_for) => {
+      if up_for < length { return none }
+      min(not_after, not_after - time_since_last(rise, not_after) + up_for - length)
+    }
+  }
+}
