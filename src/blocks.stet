@@ -5,8 +5,9 @@ import ./search { Search }
 import ./site { Seconds, Site, Source }
 import ./sky { Track }
 
-// The scans of one observation. Both reference scans are of the same source.
-pub data Block { reference: Source, before: Scan, target: Scan, after: Scan }
+// The scans of one observation. Both reference scans are of the same source. If the target is held,
+// it doesn't move up when the first scan ends early, since that would break the second gap.
+pub data Block { reference: Source, before: Scan, target: Scan, after: Scan, is_held: Bool }
 
 // Free time on the dish. The target has to be within `dates` and finished by `deadline`, and the
 // dish has to be left time to turn to `next`.

@@ -677,6 +677,11 @@ fn Observer.recording_ended(edit self, job: Job, recording: Recording, now: Mome
   if recording.outcome is :succeeded {
     if job.role is :before { @book.clear_false_starts() }
     @job = match job.role {
+      :before if job.block.is_held => Job {
+        ..next,
+        role: :target,
+        earliest: job.block.target.start,
+      }
       :before => Job { ..next, role: :target }
       :target => Job { ..next, role: :after }
       :after => none

@@ -468,6 +468,16 @@ test "an observation that lasts until its reference source rises again is calibr
   expect night.story() == "1:before 1:target 1:after" and night.saved[1].state() == :calibrated
 }
 
+test "so is one that has to wait after its first scan, if it's to last until then" {
+  // The source is down for 12 hours and 9 minutes.
+  var night =
+    night_with([], site: Site { ..parkes_site(), references: [parkes_site().references[1]] })
+  night.submit(near_pole, (11h + 52m).seconds())
+  night.run_for(48h)
+  expect night.story() == "1:before 1:target 1:after" and night.saved[1].state() == :calibrated
+  expect night.made[1].step.scan.start - night.made[0].end > 5m
+}
+
 test "so is one that begins overhead, where a moment changes the turn by minutes" {
   place = Place { ..parkes, elevation_limit: 25.0 }
   site = Site { ..parkes_site(), place, allowed_gap_seconds: 302, overrun_seconds: 108 }

@@ -66,13 +66,14 @@ pub fn Search.first_block(self, source: Source) -> Block? {
 
     from = target.start + search_step
     before = @last_scan_before(first, target) else continue
-    if not @can_move_up(before, target) { continue }
+    is_held = not @keeps_gaps(before, target, @opening.dates.start_from(before.start))
+    if is_held and not @keeps_gaps(before, target, target.start) { continue }
 
     if @opening.next is some(next) and not @mount.has_time_to_turn(after.stance_after(), next) {
       return none
     }
 
-    return Block { reference: source, before, target, after }
+    return Block { reference: source, before, target, after, is_held }
   }
 }
 
@@ -149,12 +150,11 @@ fn Search.delay_for(self, last: Scan, next: Scan) -> Duration? {
   max(max(window.start - due, @mount.time_to_come_within(last, next.track, @pause)), search_step)
 }
 
-// Whether both gaps are kept if the recorders keep good time. Each scan then moves up, but no
-// rising or date does, so the dish may wait longer than was planned, and it turns from other
-// directions.
-fn Search.can_move_up(self, before: Scan, target: Scan) -> Bool {
+// Whether both gaps are kept if the recorders keep good time. Each scan then moves up, but not past
+// its rising or `target_from`, so the dish may wait longer, and it turns from other directions.
+fn Search.keeps_gaps(self, before: Scan, target: Scan, target_from: Moment) -> Bool {
   first = before.cut_by(@spare)
-  moved_up = @next_like(target, first, @opening.dates.start_from(first.end))
+  moved_up = @next_like(target, first, target_from)
   recorded = moved_up.cut_by(@spare)
   moved_up.start - first.end <= @pause
     and @next_like(before, recorded, recorded.end).start - recorded.end <= @pause
