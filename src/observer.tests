@@ -883,3 +883,16 @@ test "whatever timetable fits an empty dish, its request is accepted, and observ
     }
   }
 }
+
+test "a request that nearly fills a pass weeks ahead is either refused or observed" {
+  var night = night_with([])
+  night.now = moment("2027-01-07T16:00:00Z")
+  seconds = each(3610, 3300)
+  from = moment("2027-02-03T00:00:00Z")
+  request = request_for(position(12 * 60, -80), seconds)
+  night.submit_request(Request { ..request, above: 42.7, from, until: from + 72h })
+  if seconds == 3610 and night.saved.is_empty() { return }
+
+  night.run_for(from + (if seconds == 3610 { 72h } else { 24h }) - night.now)
+  expect night.saved[1].state() == :calibrated
+}
