@@ -5,7 +5,7 @@ import ./samples {
 }
 import ./series { Repeat }
 import ./sky { Place, Position }
-import ./timetables
+import ./timetables { Timetable }
 
 // What one command does.
 type Behavior =
@@ -895,4 +895,46 @@ test "a request that nearly fills a pass weeks ahead is either refused or observ
 
   night.run_for(from + (if seconds == 3610 { 72h } else { 24h }) - night.now)
   expect night.saved[1].state() == :calibrated
+}
+
+type Squeeze = longer | higher | shorter_gap | sooner
+
+// A night on which a timetable's request has been made harder by this much, and submitted.
+fn squeezed(timetable: Timetable, from: Moment?, squeeze: Squeeze, amount: Int) -> Night {
+  var site = timetable.site, request = Request { ..timetable.request, from }
+  match squeeze {
+    :longer => request.seconds = 1 + (86_399 * amount) / 1_000_000
+    :higher => request.above = 90.0 * F64(amount) / 1_000_000.0
+    :shorter_gap => site.allowed_gap_seconds = 1200 - (1150 * amount) / 1_000_000
+    :sooner => request.until = timetable.start + 25h - 200ms * amount
+  }
+
+  var night = night_with([], site: site)
+  night.submit_request(request)
+  night
+}
+
+test "if nothing fails, a lone request is observed, however narrowly it was accepted" (seed: u32) {
+  var rng = random.new(seed)
+  for squeeze in Squeeze.all {
+    ahead = if rng.below(3) == 0 { 0s } else { 1h * rng.below(24 * 60) }
+    now = night_with([]).now
+    timetable = timetables.draw(edit rng, now + ahead)
+    from = if ahead == 0s { none } else { some(now + ahead) }
+
+    var accepted = 0, refused = 1_000_000
+    while refused - accepted > 1 {
+      middle = (accepted + refused) / 2
+      is_refused = squeezed(timetable, from, squeeze, middle).saved.is_empty()
+      if is_refused { refused = middle } else { accepted = middle }
+    }
+
+    // It takes a moment to save the request, and only then is it planned.
+    var night = squeezed(timetable, from, squeeze, accepted)
+    night.now += 1ms * rng.below(1000)
+    night.run_for(ahead + 96h)
+    for _, observation in night.saved {
+      expect observation.last_setback is none and observation.state() == :calibrated
+    }
+  }
 }
