@@ -20,6 +20,7 @@ None.
 14. One observation's `--above` never changes the passes of another, even of the same target, or those of a reference source.
 15. An observation that can never start doesn't keep the others from starting.
 16. Swapping sources or places never costs a recording its height, its turning time or its allowed gaps.
+17. A request that fits an empty dish, with README.md's margin to spare, isn't refused for lack of room. If nothing fails, a lone one that's accepted is observed.
 
 ## Other rules
 - A source has to be 0.05° above the limit, and a target as far above its `--above`. That covers what the astronomy leaves out, and a clock that's two seconds off. So `--above` 89.95 or more is always refused.
@@ -33,7 +34,8 @@ None.
 - A cancel, a stop or a jump of the clock isn't a failure of the source, and nor is a failed second scan. The counts last until a restart, even if the source has worked since.
 - An observation is planned only where, if its recorders keep good time, each gap has `overrun_seconds + stop_seconds` to spare.
 - After a start, an idle spell, or a turn that failed or was given up, the dish could be anywhere, so it's given time for the longest turn. That includes a daemon that's held up for over 10 seconds between a scan and the next turn.
-- A request is refused if it couldn't be observed even on an empty dish, or if over 1,000 would be waiting, counting the one that's running if it has attempts left. It may last from 1 second to 24 hours, and its message may have 64 KiB.
+- A request that's refused for the margin gets the same reason as one that doesn't fit at all. The margin isn't asked of one that's already accepted, so it doesn't move any planned time.
+- A request is refused if over 1,000 would be waiting, counting the one that's running if it has attempts left. It may last from 1 second to 24 hours, and its message may have 64 KiB.
 - `show` gives dates to the second, though any fraction counts.
 - A series whose first visit's dates have already passed is refused, like any visit that couldn't be observed. A `--times` outside 2 to 1,000, or an `--every` under a second, is bad usage.
 - `cancel --later` is reported only once all of it is saved. If the disk fails or the daemon dies before that, some of the visits may be canceled at the next start, and repeating it cancels the rest.

@@ -39,6 +39,12 @@ Positions are J2000. An observation is `waiting` or `running`, and ends as `cali
 
 **The whole request is refused** if `until` isn't after `from`, a date is over 730 days ahead, a series' dates are longer than its interval, it or any visit couldn't be observed within its dates on an empty dish, or over 1,000 would be waiting.
 
+## What fits an empty dish
+
+A request fits if there are times for its three scans that keep every rule, whether its recorders keep good time or overrun, with each gap at least `overrun_seconds + stop_seconds` under the allowed one. The first turn is taken to be the longest. The dish may wait on either side of the target, as when the reference source sets just before it.
+
+**The margin.** The stars drift a little between a request and its time, so one that only just fits is too close to call. It's refused unless it would still fit with every source 0.005° lower, every turn 1 second longer, and the dish free 1 second later. One that has twice that to spare, and a second before `until`, is accepted. That's beyond the 0.05° by which every source has to clear its limit. For a target that's climbing or sinking, 0.005° is a second or two, but it can be minutes of a pass that barely clears the limit or `--above`.
+
 ## Choosing the elevation
 
     startime submit … --above 55 -- record

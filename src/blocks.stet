@@ -91,6 +91,14 @@ pub fn Fitter.fit(self, target: Track, seconds: Seconds, opening: Opening) -> Bl
   best
 }
 
+// Whether some block fits with enough to spare that it will still fit when its time comes.
+pub fn Fitter.fits_with_margin(self, target: Track, seconds: Seconds, opening: Opening) -> Bool {
+  @references.any(reference => {
+    search = @search(reference.track, target, seconds, opening).with_margin()
+    search.first_block(reference.source) is not none
+  })
+}
+
 fn Fitter.search(
   self,
   reference: Track,

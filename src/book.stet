@@ -1,11 +1,11 @@
 // All the observations, and which of them may be planned.
-import ./blocks { Block }
+import ./blocks { Block, Fitter, Opening }
 import ./dates { Dates }
 import ./mount { Stance }
 import ./observations { Observation, Request, Visit }
-import ./planner { Candidate, Plan }
+import ./planner { Candidate }
 import ./series { Repeat }
-import ./site { AttemptLimit, Site, Source }
+import ./site { AttemptLimit, Seconds, Site, Source }
 import ./sky { Above, Place, Track }
 
 // It keeps planning quick, and it's far more than a dish can observe in the days that are planned.
@@ -15,6 +15,9 @@ const max_days_ahead = 730
 
 // A track is accurate for this long after its date.
 const track_lifetime = 24h * 28
+
+// A request is judged before it's saved, and can only be planned after that.
+const saving_time = 1s
 
 pub type Refusal =
   | never_rises
@@ -210,7 +213,8 @@ fn refusal_of_dates(dates: Dates, repeat: Repeat?, now: Moment) -> Refusal? {
   if length > (try repeat).interval() { :visits_overlap } else { none }
 }
 
-// If a request doesn't fit on an empty dish, it never will.
+// If a request doesn't fit on an empty dish, it never will. One that only just fits is refused too,
+// since it might not when its time came.
 fn refusal_on_empty_dish(site: Site, request: Request, now: Moment) -> Refusal? {
   track = track_of(site, request, now)
   length = site.scan_length(request.seconds)
@@ -218,26 +222,28 @@ fn refusal_on_empty_dish(site: Site, request: Request, now: Moment) -> Refusal? 
     // This leaves out the dish's limit, which has its own refusals if it's the higher of the two.
     asked = request.target.track(Place { ..site.place, elevation_limit: 0.0 }, track.date, above)
     if asked.next_window(now, 0s) is none { return :never_that_high(above) }
-    if asked.next_window(now, length) is none { return :sinks_too_soon(above) }
+    if asked.allowing_for_drift().next_window(now, length) is none { return :sinks_too_soon(above) }
   }
 
   if track.next_window(now, 0s) is none { return :never_rises }
-  if track.next_window(now, length) is none { return :sets_too_soon }
+  if track.allowing_for_drift().next_window(now, length) is none { return :sets_too_soon }
 
   dates = request.dates()
-  alone = Candidate { id: 0, track, seconds: request.seconds, not_before: now, dates }
-  if fits_alone(site, alone, now) { return none }
+  if fits_alone(site, track, request.seconds, dates, now) { return none }
 
-  endless = Candidate { ..alone, dates: Dates { ..dates, until: none } }
-  if dates.until is not none and fits_alone(site, endless, now) {
+  endless = Dates { ..dates, until: none }
+  if dates.until is not none and fits_alone(site, track, request.seconds, endless, now) {
     :outside_dates
   } else {
     :no_reference
   }
 }
 
-fn fits_alone(site: Site, candidate: Candidate, now: Moment) -> Bool {
-  not Plan.new(site, Stance { free_at: now }, [candidate]).entries.is_empty()
+fn fits_alone(site: Site, track: Track, seconds: Seconds, dates: Dates, now: Moment) -> Bool {
+  stance = Stance { free_at: now + saving_time }
+  deadline = dates.start_from(now) + planner.horizon + site.scan_length(seconds)
+  opening = Opening { stance, not_before: now, deadline, dates }
+  Fitter.new(site, track.date).fits_with_margin(track, seconds, opening)
 }
 
 // A track that's accurate for what's left of a request's dates. Its own date moves in steps, so

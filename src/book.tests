@@ -1,3 +1,4 @@
+import ./planner { Plan }
 import ./samples { moment, parkes_site, polaris, position, request_for, source_at, vela }
 
 fn now() -> Moment { moment("2027-01-07T14:00:00Z") }
@@ -141,4 +142,14 @@ test "under the dish's limit, the elevation asked for is blamed only if it isn't
     (vela, 11, 20.0, :sets_too_soon),
   )
   expect refusal_of(Request { ..request_for(target, hours * 3600), above }) == expected
+}
+
+test "a recording that would all but fill its pass is refused for that" {
+  (above, expected): (Above?, Refusal) = each((none, :sets_too_soon), (55.0, :sinks_too_soon(55.0)))
+  site = Site { ..parkes_site(), references: [source_at(samples.south_pole)] }
+  track = Track.new(site.place, vela, now(), above)
+  pass = track.next_window(now() + 12h, 1s) else panic("it rises")
+  longest = (pass.set - pass.start).seconds() - 15
+  expect refusal_of(Request { ..request_for(vela, longest - 1), above }, site) == expected
+  expect refusal_of(Request { ..request_for(vela, longest - 10), above }, site) is none
 }

@@ -5,7 +5,7 @@ import ./sky { Direction, Track }
 pub type Rate = Int where 1 <= it <= 100_000_000
 
 // It's never zero, so there's a pause between any two recordings.
-pub type SettleTime = Duration where 1s <= it <= 1h
+pub type SettleTime = Duration where 1s <= it <= 2h
 
 pub data Mount { azimuth_rate: Rate, elevation_rate: Rate, settle: SettleTime }
 

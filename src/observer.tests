@@ -268,15 +268,15 @@ test "one that's behind gets its place back only if none of its first scans fail
 }
 
 test "the dish isn't taken away for one whose place is later, or that no longer has room" {
-  var night = night_with([], site: fast_site())
+  var night = night_with([], site: Site { ..fast_site(), retry_seconds: 4 })
   has_room = each(false, true)
-  until = night.now + if has_room { 10m } else { 28s }
+  until = night.now + if has_room { 10m } else { 32s }
   night.submit_request(Request { ..request_for(near_pole, 10), until })
   night.turns = [:breaks, :breaks, :breaks]
-  night.run_for(6s)
+  night.run_for(10s)
 
   // This one has no time for a second turn.
-  night.submit_request(Request { ..request_for(near_pole, 20), until: night.now + 33s })
+  night.submit_request(Request { ..request_for(near_pole, 20), until: night.now + 35s })
   night.run_for(5m)
   expect night.turns_run[..6].map(turn => turn.step.id) == [1, 1, 1, 2, 2, 2]
   expect night.targets() == if has_room { [2, 1] } else { [2] }
@@ -493,7 +493,12 @@ test "an observation that only fits for a few seconds each day is still made" {
   site = Site { ..parkes_site(), place, allowed_gap_seconds: 188, overrun_seconds: 81 }
   var night = night_with([], site: site)
   night.now = moment("2027-01-08T07:41:00Z")
-  night.submit(position(21 * 60 + 16, -34), 3366)
+
+  // That's too close to call, so it's refused, but an earlier version may have accepted it.
+  request = request_for(position(21 * 60 + 16, -34), 3366)
+  night.submit_request(request)
+  expect night.saved.is_empty()
+  night.put([Observation { id: 1, request, user: 0, submitted: night.now, max_attempts: 3 }])
   night.run_for(30h)
   expect night.saved[1].state() == :calibrated
 }

@@ -75,7 +75,7 @@ spec fn Chance.may_choose_before(self, other: Chance) -> Bool {
 data Room { index: Int, block: Block }
 
 // How long after its pass begins a target may start. It only limits those that never set.
-const horizon = 48h
+pub const horizon = 48h
 
 fn stance_before(first: Stance, entries: [Entry], index: Int) -> Stance {
   if index == 0 { first } else { entries[index - 1].block.after.stance_after() }

@@ -31,6 +31,17 @@ spec fn is_scan_of(scan: Scan, track: Track, length: Duration) -> Bool {
   identical(scan.track, track) and scan.end == scan.start + length
 }
 
+// A stricter search. If this finds a block, the usual one will too, though it's made weeks later
+// from other tracks, whose turns may be rounded up to another second.
+pub fn Search.with_margin(self) -> Search {
+  Search {
+    ..self,
+    mount: Mount { ..@mount, settle: @mount.settle + 1s },
+    reference: @reference.allowing_for_drift(),
+    target: @target.allowing_for_drift(),
+  }
+}
+
 // Returns the block whose target starts first. Its first scan is as late as that allows.
 pub fn Search.first_block(self, source: Source) -> Block? {
   claim if result is some(block) { block.fits(@mount, @opening) and block.reference == source }

@@ -9,6 +9,10 @@ pub const sidereal_day = 86_164_090_500us
 // here: nutation, aberration, the difference between UT1 and UTC, and two seconds of clock error.
 pub const limit_margin = 0.05
 
+// In degrees. Precession moves a source by up to a quarter of this in a month, and near the top of
+// a pass that can shorten it by minutes. The rest leaves it about a second to spare at each end.
+const drift_margin = 0.005
+
 pub type RightAscension = Text
   where right_ascension_degrees(it) is not none, "must be HH:MM:SS, as in 08:35:20.6"
 
@@ -134,7 +138,11 @@ fn track_of(place: Place, of_date: Equatorial, date: Moment, above: Above? = non
   transit = date - time_for_sky_to_turn(hour_angle)
   latitude = place.latitude.to_radians()
   declination = of_date.dec.to_radians()
+  visibility = visibility_of(latitude, declination, transit, limit)
+  Track { date, limit, latitude, declination, transit, visibility }
+}
 
+fn visibility_of(latitude: F64, declination: F64, transit: Moment, limit: F64) -> Visibility {
   // The sine of the elevation is `middle + swing * cos(hour angle)`.
   middle = latitude.sin() * declination.sin()
   swing = latitude.cos() * declination.cos()
@@ -142,7 +150,7 @@ fn track_of(place: Place, of_date: Equatorial, date: Moment, above: Above? = non
   needed = lowest.to_radians().sin() - middle
 
   // The margin can take it past the zenith, where the sine falls again.
-  visibility: Visibility = if lowest >= 90.0 or needed >= swing {
+  if lowest >= 90.0 or needed >= swing {
     :always_down
   } else if needed <= -swing {
     :always_up
@@ -150,8 +158,12 @@ fn track_of(place: Place, of_date: Equatorial, date: Moment, above: Above? = non
     half = time_for_sky_to_turn((needed / swing).acos().to_degrees())
     :daily(rise: transit - half, up_for: half * 2)
   }
+}
 
-  Track { date, limit, latitude, declination, transit, visibility }
+// The same path, with only as much of each pass as a track made a month later is sure to have.
+pub fn Track.allowing_for_drift(self) -> Track {
+  limit = @limit + drift_margin
+  Track { ..self, limit, visibility: visibility_of(@latitude, @declination, @transit, limit) }
 }
 
 fn thousandths(angle: F64) -> Int {
