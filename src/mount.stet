@@ -92,25 +92,21 @@ pub fn Mount.time_to_come_within(self, scan: Scan, other: Track, turn: Duration)
   )
 }
 
-// A turn to or from a source needs more time than it's allowed. Allowing more moves that end of the
-// turn along the source's track, which may shorten it, and by minutes near the zenith. Returns the
-// next whole number of seconds that could be enough.
-pub fn Mount.next_allowance(
-  self,
-  track: Track,
-  direction: Direction,
-  allowed: Duration,
-  needed: Duration,
-) -> Duration {
-  var step = needed - allowed
-  while step > 1s {
-    (azimuth, elevation) = track.most_movement(direction, step)
-    least = needed - (@time_to_move(azimuth, elevation) - @settle)
-    if least - allowed >= max(step / 2, 1s) { return min(least, allowed + step).round_down(1s) }
-    step = step / 2
+// A turn to or from a source is short of time. Moving that end of it along the source's track gives
+// it more, and may also shorten it, by minutes near the zenith. Returns the least move, in whole
+// seconds, that could be enough.
+pub fn Mount.least_move(self, track: Track, direction: Direction, shortfall: Duration) -> Duration {
+  claim result >= 1s
+
+  var move = shortfall
+  while move > 1s {
+    (azimuth, elevation) = track.most_movement(direction, move)
+    left = shortfall - (@time_to_move(azimuth, elevation) - @settle)
+    if left >= max(move / 2, 1s) { return min(left, move).round_down(1s) }
+    move = move / 2
   }
 
-  allowed.round_down(1s) + 1s
+  1s
 }
 
 pub fn Mount.longest_turn(self) -> Duration { @time_to_move(180_000, 90_000) }
@@ -149,11 +145,12 @@ pub fn Mount.first_scan(
     direction = track.direction(start)
     (allowed, needed) = (start - stance.free_at, @turn_time(stance.pointing, direction))
     if allowed >= needed { return Scan.of(track, start, start + length) }
-    start = stance.free_at
-      + if stance.pointing is none {
-        needed
-      } else {
-        @next_allowance(track, direction, allowed, needed)
-      }
+    turn = if stance.pointing is none {
+      needed
+    } else {
+      (allowed + @least_move(track, direction, needed - allowed)).round_down(1s)
+    }
+
+    start = stance.free_at + turn
   }
 }

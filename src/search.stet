@@ -3,7 +3,7 @@
 import ./blocks { Block, Opening }
 import ./mount { Mount, Scan, Stance }
 import ./site { Source }
-import ./sky { Track }
+import ./sky { Direction, Track }
 
 // The lengths are of whole scans, and a recorder that keeps good time ends `spare` sooner. `pause`
 // is the most that may be planned between two scans.
@@ -56,6 +56,8 @@ pub fn Search.first_block(self, source: Source) -> Block? {
   // No first scan that starts before `start` is of any use, and no target's scan before `from`.
   var start = @opening.not_before, from = @opening.dates.start_from(@opening.not_before)
   loop {
+    invariant if @opening.dates.from is some(date) { date <= from }
+
     start = max(start, from - @pause - @reference_length)
     first = try @mount.first_scan(@opening.stance, @reference, @reference_length, start)
     from = (try @target.next_window(max(from, first.end + @mount.settle), @target_length)).start
@@ -63,11 +65,12 @@ pub fn Search.first_block(self, source: Source) -> Block? {
     if from - first.end > @pause { continue }
 
     target = try @first_target(first, from)
-    if @is_too_late(target.start) { return none }
     if @delay_for(first, target) is some(needed) {
       start = first.start + needed
       continue
     }
+
+    if @is_too_late(target.start) { return none }
 
     after = try @mount.first_scan(target.stance_after(), @reference, @reference_length, target.end)
     if @delay_for(target, after) is some(needed) {
@@ -102,11 +105,22 @@ fn Search.first_target(self, first: Scan, from: Moment) -> Scan? {
   }
 
   var best = try @mount.first_scan(first.stance_after(), @target, @target_length, from)
-  while best.start > from {
-    start = max(try @target.last_start(best.start - search_step, @target_length), from)
+  best = try @mount.first_scan(@in_good_time(first), @target, @target_length, best.start)
+
+  // If that breaks the gap, the later scans get their own tries, unless the pass ends first.
+  due = first.end + @pause
+  if best.start > due and @target.is_up_throughout(due, due + @target_length) { return best }
+
+  var step = search_step
+  while best.start > from and step >= search_step {
+    start = max(try @target.last_start(best.start - step, @target_length), from)
     sooner = try Scan.of(@target, start, start + @target_length)
-    if @last_scan_before(first, sooner) is none { break }
-    best = sooner
+    if @last_scan_before(first, sooner) is none {
+      step = step / 2
+    } else {
+      best = sooner
+      step = step * 2
+    }
   }
 
   best
@@ -121,32 +135,34 @@ fn Search.last_scan_before(self, first: Scan, target: Scan) -> Scan? {
       and @mount.has_time_to_turn(scan.stance_after(), target)
   }
 
-  var turn: Duration = @mount.settle
+  var latest = target.start - @mount.settle - @reference_length
   loop {
-    latest =
-      @reference.last_start(target.start - turn - @reference_length, @reference_length + leeway)
-    start = max(latest else first.start, first.start)
-    end = start + @reference_length
-    direction = @reference.direction(end)
-    (allowed, needed) = (target.start - end, @mount.turn_time(direction, target.first))
-    if allowed >= needed {
-      scan = try Scan.of(@reference, start, end)
-
-      // Near the zenith, the turn can be longer after a recorder that keeps good time.
-      on_time = Stance {
-        free_at: end - @spare + leeway,
-        pointing: @reference.direction(end - @spare),
-      }
-
-      if @mount.has_time_to_turn(on_time, target)
-          and @mount.has_time_to_turn(@opening.stance, scan) {
-        return scan
-      }
-    }
-
+    while_up = @reference.last_start(latest, @reference_length + leeway) else first.start
+    start = max(while_up, first.start)
+    scan = try Scan.of(@reference, start, start + @reference_length)
+    move = @move_for(scan.stance_after(), target, scan.last)
+      else @move_for(@opening.stance, scan, scan.first)
+      else @move_for(@in_good_time(scan), target, scan.last)
+      else return scan
     if start == first.start { return none }
-    turn = @mount.next_allowance(@reference, direction, allowed, needed)
+    latest = start - move
   }
+}
+
+// Returns none if there's time for a turn to or from a first scan. Otherwise it returns how far
+// that scan would have to move, at the least, given where its source is.
+fn Search.move_for(self, stance: Stance, next: Scan, source: Direction) -> Duration? {
+  claim (result is none) == @mount.has_time_to_turn(stance, next)
+
+  (allowed, needed) = (next.start - stance.free_at, @mount.turn_time(stance.pointing, next.first))
+  if allowed >= needed { none } else { @mount.least_move(@reference, source, needed - allowed) }
+}
+
+// How a first scan leaves the dish if its recorder keeps good time. That's sooner than is planned,
+// but near the zenith the turn from there can take much longer.
+fn Search.in_good_time(self, scan: Scan) -> Stance {
+  end = scan.end - @spare
+  Stance { free_at: end + leeway, pointing: scan.track.direction(end) }
 }
 
 // Returns none if one scan follows another within the gap. Otherwise it returns how much later they
@@ -154,9 +170,9 @@ fn Search.last_scan_before(self, first: Scan, target: Scan) -> Scan? {
 fn Search.delay_for(self, last: Scan, next: Scan) -> Duration? {
   claim (result is none) == (next.start - last.end <= @pause)
 
-  due = last.end + @pause
-  if next.start <= due { return none }
+  if next.start - last.end <= @pause { return none }
 
+  due = last.end + @pause
   window = next.track.next_window(due, next.end - next.start) else panic("the scan is in one")
   max(max(window.start - due, @mount.time_to_come_within(last, next.track, @pause)), search_step)
 }

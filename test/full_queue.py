@@ -106,11 +106,11 @@ def fill(folder, longest, with_above=False):
     daemon.stop()
 
 
-def survey_one_field(folder):
-    """With a short gap, these only fit for part of each day, so most look for room in vain."""
-    site = {**SITE, "allowed_gap_seconds": 120}
+def survey_one_field(folder, dec, limit, **changes):
+    """These only fit for part of each day, so most look for room in vain."""
+    site = {**SITE, **changes}
     daemon = Daemon(folder, site)
-    target = {"name": "survey", "ra": "06:00:00", "dec": "-88:00:00"}
+    target = {"name": "survey", "ra": "06:00:00", "dec": dec}
     assert daemon.call("submit", target=target, seconds=600, command=["true"])["id"] == 1
     daemon.stop()
 
@@ -126,8 +126,8 @@ def survey_one_field(folder):
         daemon.call("cancel", id=id)
         plan = daemon.call("plan")
     each = (time.monotonic() - began) / 5
-    print(f"one field: planned {len(plan['blocks'])} in {each:.3f} s")
-    assert each < 1 and len(plan["blocks"]) >= 10
+    print(f"{folder}: planned {len(plan['blocks'])} in {each:.3f} s")
+    assert each < limit and len(plan["blocks"]) >= 10
     daemon.stop()
 
 
@@ -165,6 +165,9 @@ def monitor_for_two_years(folder, **options):
 fill("short", 60)
 fill("long", 4 * 3600)
 fill("high", 600, with_above=True)
-survey_one_field("field")
+survey_one_field("field", "-88:00:00", 1, allowed_gap_seconds=120)
+# The search is at its slowest for a slow dish whose target and reference source both go overhead.
+OVERHEAD = {"name": "overhead", "ra": "05:40:00", "dec": "-33:00:00"}
+survey_one_field("zenith", "-36:00:00", 5, references=[OVERHEAD], azimuth_degrees_per_minute=3)
 monitor_for_two_years("series")
 monitor_for_two_years("high-series", above=35.5)
