@@ -45,13 +45,20 @@ type Visibility =
   | always_up
   | daily(rise: Moment, up_for: Duration)  // `rise` is any one of its risings.
 
+// Planning spends most of its time on directions, so a track works these out just once.
+data Angle { sin: F64, cos: F64 }
+
+fn Angle.new(degrees: F64) -> Angle {
+  Angle { sin: degrees.to_radians().sin(), cos: degrees.to_radians().cos() }
+}
+
 // A source's path across the sky of one place. It's accurate for weeks around `date`.
 pub type Track {
   pub readonly date: Moment,
   // The elevation at which its passes begin and end, before the margin is added.
   pub readonly limit: F64,
-  latitude: F64,
-  declination: F64,
+  latitude: Angle,
+  declination: Angle,
   transit: Moment,
   visibility: Visibility,
 }
@@ -136,16 +143,16 @@ fn track_of(place: Place, of_date: Equatorial, date: Moment, above: Above? = non
   limit = max(place.elevation_limit, above else place.elevation_limit)
   hour_angle = (sidereal_time(date) + place.longitude - of_date.ra).floor_mod(360.0)
   transit = date - time_for_sky_to_turn(hour_angle)
-  latitude = place.latitude.to_radians()
-  declination = of_date.dec.to_radians()
+  latitude = Angle.new(place.latitude)
+  declination = Angle.new(of_date.dec)
   visibility = visibility_of(latitude, declination, transit, limit)
   Track { date, limit, latitude, declination, transit, visibility }
 }
 
-fn visibility_of(latitude: F64, declination: F64, transit: Moment, limit: F64) -> Visibility {
+fn visibility_of(latitude: Angle, declination: Angle, transit: Moment, limit: F64) -> Visibility {
   // The sine of the elevation is `middle + swing * cos(hour angle)`.
-  middle = latitude.sin() * declination.sin()
-  swing = latitude.cos() * declination.cos()
+  middle = latitude.sin * declination.sin
+  swing = latitude.cos * declination.cos
   lowest = limit + limit_margin
   needed = lowest.to_radians().sin() - middle
 
@@ -175,12 +182,12 @@ fn radians(angle: F64) -> F64 { (angle / 1000.0).to_radians() }
 pub fn Track.direction(self, at: Moment) -> Direction {
   turns = F64(time_since_last(@transit, at).micros()) / F64(sidereal_day.micros())
   hour_angle = (turns * 360.0).to_radians()
-  toward_pole = @declination.sin()
-  toward_meridian = @declination.cos() * hour_angle.cos()
+  toward_pole = @declination.sin
+  toward_meridian = @declination.cos * hour_angle.cos()
 
-  east = -@declination.cos() * hour_angle.sin()
-  north = toward_pole * @latitude.cos() - toward_meridian * @latitude.sin()
-  up = toward_pole * @latitude.sin() + toward_meridian * @latitude.cos()
+  east = -@declination.cos * hour_angle.sin()
+  north = toward_pole * @latitude.cos - toward_meridian * @latitude.sin
+  up = toward_pole * @latitude.sin + toward_meridian * @latitude.cos
   Direction {
     azimuth: thousandths(east.atan2(north)).floor_mod(360_000),
     elevation: thousandths(up.atan2(east.hypot(north))),
@@ -188,7 +195,7 @@ pub fn Track.direction(self, at: Moment) -> Direction {
 }
 
 // How fast a source crosses the sky, as a part of the speed of one on the equator.
-pub fn Track.speed(self) -> F64 { @declination.cos() }
+pub fn Track.speed(self) -> F64 { @declination.cos }
 
 // The least time in which a source could move from a direction by both of these angles, in
 // thousandths of a degree. Its azimuth can change faster the higher it is.
