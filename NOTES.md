@@ -1,7 +1,7 @@
 # Notes
 
 ## Open questions
-None.
+- Should an observation make way for one more try of another, even if its own dates then have no time for a second turn? The ticket says that it makes way, so it does. If that try fails too, both are lost. The one that makes way is always the one that would have chosen later.
 
 ## Rules that must always hold
 1. An observation is scheduled, and a recording is started, only if its source stays above the limit throughout. That includes the time to stop a recorder that overruns.
@@ -32,9 +32,8 @@ None.
 - The plan is made again when an observation's last day begins. One that has no `until` has no last day.
 - Each observation has two scans of its own, of one reference source. One that has failed it less is looked for only in the same pass of its target, though in any free time there.
 - A cancel, a stop or a jump of the clock isn't a failure of the source, and nor is a failed second scan. The counts last until a restart, even if the source has worked since.
-- An observation is planned only where, if its recorders keep good time, each gap has `overrun_seconds + stop_seconds` to spare.
 - After a start, an idle spell, or a turn that failed or was given up, the dish could be anywhere, so it's given time for the longest turn. That includes a daemon that's held up for over 10 seconds between a scan and the next turn.
-- A request that's refused for the margin gets the same reason as one that doesn't fit at all. The margin isn't asked of one that's already accepted, so it doesn't move any planned time.
+- A request that's refused for the margin gets the same reason as one that doesn't fit at all. That margin isn't asked of one that's already accepted, so it doesn't move any planned time.
 - A request is refused if over 1,000 would be waiting, counting the one that's running if it has attempts left. It may last from 1 second to 24 hours, and its message may have 64 KiB.
 - `show` gives dates to the second, though any fraction counts.
 - A series whose first visit's dates have already passed is refused, like any visit that couldn't be observed. A `--times` outside 2 to 1,000, or an `--every` under a second, is bad usage.

@@ -29,7 +29,7 @@ Positions are J2000. An observation is `waiting` or `running`, and ends as `cali
 
 **Dates.** `--from` and `--until` are each optional, and need a zone. The target's recording starts at `from` or later, and is over by `until`, including its time to overrun and be stopped. Its reference scans may lie outside them. `plan` covers the first two passes in what's left of the dates, however far off, and `show` gives the dates in UTC. An observation that's still waiting when `until` has passed is `expired`, or `uncalibrated` if it has data, and that's final. One that's running still gets its second scan.
 
-**Order.** A pass counts as setting at `until`, if that's sooner. An observation is on its last day when 24 hours or less of its dates are left, counted from now or `from`, whichever is later. Those choose their times before all others, unless they keep failing to start. Nothing interrupts an observation once its first scan has begun.
+**Order.** A pass counts as setting at `until`, if that's sooner. An observation is on its last day when 24 hours or less of its dates are left, counted from now or `from`, whichever is later. Those choose their times before all others, unless they keep failing to start. None interrupts the one that has the dish, except to take its place back, as below.
 
 **Choosing the reference source.** The daemon counts how often each source has failed an observation, in a first scan or the turn to one. It uses the source that has failed it least, among those that let it finish at most twice the allowed gap later than the soonest does, so it never waits hours for another to rise. A restart forgets the counts. Apart from that, the source that finishes soonest wins, even if the target then starts minutes after `from`, or minutes into its pass.
 
@@ -96,9 +96,12 @@ Send one line of JSON, and read one back. The `type` is `submit`, `status`, `pla
 
 - **Turning is up to `turn_command`.** The dish is taken to have an azimuth and an elevation drive that move together, with no cable wrap and no blind spot overhead. A dish that has to unwind needs a slower azimuth rate in its site file.
 - **A turn may begin before its source has risen,** so as to arrive at the rising. At the sample site the source may then be 2° under the limit, and the command has to allow for that. Nothing parks the dish after its last scan, and nothing here replaces its own limit switches.
-- **There's no watchdog.** While the daemon is suspended or stuck on a disk, a recorder can overrun, and it has still succeeded if it exits with 0 and is known to have run for long enough. The next one waits for it.
+- **There's no watchdog.** While the daemon is suspended or stuck on a disk, a recorder can overrun, and it has still succeeded if it exits with 0 and is known to have run for long enough. So data that overran while the daemon was suspended can count as calibrated, even if it ran past `until` or below `--above`. The next recorder waits for it.
 - **A daemon that's held up counts only the time that it knows of.** That includes the second or two that it may take to plan a full queue. Saving over 32 observations at once, as for a long series, also waits for all else that's being written to that disk. A recorder that ends meanwhile is taken to have ended within a second of when it was last seen, and the nine tenths go by the saved start and end. So a good recording can be called `ended early`, and one that's up to a second too short can pass. A gap may be up to a second longer than it's taken to be.
 - **Accepted dates aren't a booking.** Each request is only checked against an empty dish, so a visit can lose its time to others and expire. `plan` lists those that have no room.
+- **A planned time can be lost when the plan is made again,** even with nothing new submitted and nothing failing. Time that's saved may let in a target that sets sooner.
+- **A restart before the second scan loses that attempt's calibration,** however much of the gap is left. Its data is kept, and the observation is tried again from its start if it has attempts and time left.
+- **Only the daemon's account can read the logs.** They have mode 600, so being in `socket_group` isn't enough.
 - **There's no control group.** A recorder should leave descriptor 3 open, in all that it starts: it's the lock that keeps the next one waiting if this one can't be killed. One that has closed it can overlap the next, if its `stet-exec` watcher is killed or can't kill it.
 
 ## What's proved
@@ -123,12 +126,13 @@ A *scan* is the time set aside for one recording, including its time to overrun 
 - **Expiry.** Whenever the daemon looks, it expires exactly those observations that are still waiting once `until` has come, and saves that first. A running daemon never undoes an expiry, or starts a command for an expired observation. None that has data is called `expired`.
 - **Saving.** An observation is reported as accepted or canceled only after it has been saved, and its JSON reads back unchanged. A new one never takes the id of one that the daemon has, and a running daemon forgets none. Saving a single observation is proved to write its JSON durably. The file's name is only tested, and so are saving several at once, and saving each scan's result.
 
-**Nothing proves that a request that fits is accepted, or that one that's accepted is planned and run.** Nor is it proved that a target gets the earliest time that's left, such as right at `from` or as its pass begins. These are only tested, and REVIEWS.md has cases where they fail.
+**Nothing proves that a request that fits is accepted, or that one that's accepted is planned and run.** Nor is it proved that a target gets the earliest time that's left, such as right at `from` or as its pass begins. These are only tested, on drawn timetables and on requests that only just fit.
 
 These are only tested too:
 - Reading the command line, the socket and the clock, and sending and printing replies, including the times in `plan`.
 - Noticing that a command has ended, measuring its times, and stopping one that overruns or is canceled.
 - Retrying turns, scans and observations, and giving a repeated scan a new folder.
+- Choosing the reference source, and giving an observation its place back. The rules above hold whatever is chosen.
 - Looking for expiries on time, and planning again when a last day begins.
 - Restarting: loading the files, finding a series whole or not at all, and passing over ids that only have recordings left.
 

@@ -1,5 +1,7 @@
 # Reviews
 
+The bugs in both reviews of 2027-01-07 have been fixed, and README.md has the owner's answer to each question.
+
 ## 2027-01-07, a second look
 
 One more bug, in long recordings. This looked where the review below didn't, and didn't try its two bugs again.
