@@ -41,7 +41,7 @@
 - A command's program has to be an absolute path or a name in the daemon's PATH. There's no shell.
 - A command that's held up until it would be due for SIGTERM isn't started, and counts as failed.
 - If a recorder succeeds before its time is up, the next scan moves up. But the target waits for its planned time if moving up would break the second gap, as when the reference source has yet to rise again.
-- A first scan is as late as it can be without delaying its target. If its source is about to set, it's planned to be over a second before that, and the dish then waits on the target.
+- A first scan is as late as it can be without delaying its target. If its source is about to set, it's planned to end a second before that, and the dish then waits on the target.
 - If the target's recorder fails, the second scan is skipped, and the observation is planned again from its start.
 - A failed second scan is repeated while the gap allows, up to `max_attempts` scans in all. If none succeeds, the whole observation is tried again, and the earlier data is kept.
 - A reference scan is a repeat if one has failed in its place, even by not starting, and a first scan also is if `before.log` is already in the attempt's folder. A failed turn isn't a try. A repeat's number is above every one that's taken, so a stray `before-7` makes the next `before-8`.

@@ -4,7 +4,8 @@ import ./sky { Direction, Track }
 // In thousandths of a degree each minute.
 pub type Rate = Int where 1 <= it <= 100_000_000
 
-// It's never zero, so there's a pause between any two recordings.
+// It's never zero, so there's a pause between any two recordings. A site's is at most an hour, but
+// a search with a margin adds to that.
 pub type SettleTime = Duration where 1s <= it <= 2h
 
 pub data Mount { azimuth_rate: Rate, elevation_rate: Rate, settle: SettleTime }

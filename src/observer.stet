@@ -636,6 +636,7 @@ fn Observer.turn_ended(edit self, job: Job, turn: Recording, now: Moment) {
 // that went behind for them would have had this job's time, the job makes way, with no setback.
 fn Observer.give_places_back(edit self, job: Job, now: Moment) {
   proved require @dish.recording is none
+  claim identical(@book.observations, old @book.observations)
 
   reprieved = @book.grant_reprieves()
   if reprieved.is_empty() { return }
@@ -677,12 +678,10 @@ fn Observer.recording_ended(edit self, job: Job, recording: Recording, now: Mome
   if recording.outcome is :succeeded {
     if job.role is :before { @book.clear_false_starts() }
     @job = match job.role {
-      :before if job.block.is_held => Job {
-        ..next,
-        role: :target,
-        earliest: job.block.target.start,
+      :before => {
+        earliest = if job.block.is_held { job.block.target.start } else { now }
+        Job { ..next, role: :target, earliest }
       }
-      :before => Job { ..next, role: :target }
       :target => Job { ..next, role: :after }
       :after => none
     }
