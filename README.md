@@ -100,6 +100,7 @@ Send one line of JSON, and read one back. The `type` is `submit`, `status`, `pla
 - **A daemon that's held up counts only the time that it knows of.** That includes the second or two that it may take to plan a full queue. Saving over 32 observations at once, as for a long series, also waits for all else that's being written to that disk. A recorder that ends meanwhile is taken to have ended within a second of when it was last seen, and the nine tenths go by the saved start and end. So a good recording can be called `ended early`, and one that's up to a second too short can pass. A gap may be up to a second longer than it's taken to be.
 - **Accepted dates aren't a booking.** Each request is only checked against an empty dish, so a visit can lose its time to others and expire. `plan` lists those that have no room.
 - **A planned time can be lost when the plan is made again,** even with nothing new submitted and nothing failing. Time that's saved may let in a target that sets sooner.
+- **Giving a place back can lose two observations.** The one that the dish has just turned for makes way even if its own dates then have no time for a second turn. If the other's one more try fails too, both are lost.
 - **A restart before the second scan loses that attempt's calibration,** however much of the gap is left. Its data is kept, and the observation is tried again from its start if it has attempts and time left.
 - **Only the daemon's account can read the logs.** They have mode 600, so being in `socket_group` isn't enough.
 - **There's no control group.** A recorder should leave descriptor 3 open, in all that it starts: it's the lock that keeps the next one waiting if this one can't be killed. One that has closed it can overlap the next, if its `stet-exec` watcher is killed or can't kill it.
