@@ -8,22 +8,31 @@ import sim
 import tasks
 import time
 import ./observations { Observation }
-import ./samples { moment }
-import ./site { Site, Source }
-import ./sky
+import ./samples { fast_site, moment, parkes_site }
+import ./site { CommandLine, Site, Source }
+import ./sky { Place }
 import server/scenarios {
   CommandResult, HostProcess, becomes_true, move_clock, power_loss, read_file, remove_file,
   run_command, set_disk_fault, start_command, wait, write_file,
 }
 
-const site_file = """
-  \{"place": \{"latitude": -33, "longitude": 148.26, "elevation_limit": 30},
-   "azimuth_degrees_per_minute": 1080, "elevation_degrees_per_minute": 540, "settle_seconds": 2,
-   "references": [\{"name": "nearby", "ra": "08:00:00", "dec": "-50:00:00"}],
-   "turn_command": ["turn"], "reference_command": ["scan"], "reference_seconds": 5,
-   "allowed_gap_seconds": 30, "overrun_seconds": 2, "stop_seconds": 1,
-   "max_attempts": 2, "retry_seconds": 10}
-  """
+// Its longest turn takes 12 s, and its reference source is beside Vela.
+fn vela_site() -> Site {
+  Site {
+    ..parkes_site(),
+    place: Place { latitude: -33.0, longitude: 148.26, elevation_limit: 30.0 },
+    azimuth_degrees_per_minute: 1080.0,
+    elevation_degrees_per_minute: 540.0,
+    settle_seconds: 2,
+    references: [Source { name: "nearby", ra: "08:00:00", dec: "-50:00:00" }],
+    reference_seconds: 5,
+    allowed_gap_seconds: 30,
+    overrun_seconds: 2,
+    stop_seconds: 1,
+    max_attempts: 2,
+    retry_seconds: 10,
+  }
+}
 
 const vela = "--name Vela --ra 08:35:20.6 --dec -45:10:35"
 const polar = "--name polar --ra 02:00:00 --dec -88:00:00"
@@ -36,22 +45,32 @@ fn start_daemon() -> HostProcess {
   process
 }
 
-fn with_daemon(scene: fn(HostProcess)) { with_site(site_file, scene) }
-
-fn with_site(site_text: Str, scene: fn(HostProcess)) {
-  files: List<(Str, [u8])> = [("site.json", site_text)]
+// Runs a scene beside a daemon. The site's commands are replaced by the fakes `turn`, which
+// succeeds at once, and `scan`, which keeps good time.
+fn at_site(site: Site, scene: fn(HostProcess)) {
+  turn_command: CommandLine? = if site.turn_command is none { none } else { ["turn"] }
+  site_json = json.encode(Site { ..site, turn_command, reference_command: ["scan"] })
+  files: List<(Str, [u8])> = [("site.json", site_json)]
   scenarios.run(
     main,
     autostart: false,
     settings: ["STARTIME_SOCKET=dish.sock"],
     files: files,
     () => {
-      Exec.register("turn", Script { steps: [:sleep(1s)] })
-      Exec.register("scan", Script { steps: [:sleep(5s)] })
+      Exec.register("turn", Script {})
+      Exec.register("scan", lasting(1s * site.reference_seconds))
       Exec.register("record", Script { steps: [:stdout("recording\n"), :sleep(20s)] })
       scene(start_daemon())
     },
   )
+}
+
+// The turning command takes a second here, so that a test can act while it runs.
+fn at_vela_site(scene: fn(HostProcess)) {
+  at_site(vela_site(), process => {
+    Exec.register("turn", lasting(1s))
+    scene(process)
+  })
 }
 
 fn submit(target: Str = vela, program: Str = "record") -> CommandResult {
@@ -80,7 +99,7 @@ fn send_raw(pieces: [Str]) -> Text {
 }
 
 test "a submitted observation is listed" {
-  with_daemon(_ => {
+  at_vela_site(_ => {
     expect submit() == CommandResult { stdout: "1\n" }
     expect run_command("status").stdout.starts_with("ID  TARGET  STATE")
     expect status_of(1) == "1 Vela running 0"
@@ -88,7 +107,7 @@ test "a submitted observation is listed" {
 }
 
 test "a request that's wrong or impossible is refused, with the reason" {
-  with_daemon(_ => {
+  at_vela_site(_ => {
     refusal = "startime: the target never rises above the dish's limit\n"
     expect submit("--name Polaris --ra 02:31:49 --dec +89:15:51")
       == CommandResult { exit_code: 1, stderr: refusal }
@@ -100,7 +119,7 @@ test "a request that's wrong or impossible is refused, with the reason" {
 }
 
 test "the socket takes a message in pieces, and survives bad ones" {
-  with_daemon(_ => {
+  at_vela_site(_ => {
     expect send_raw([`{"type":`, `"status"}`, "\n"])
       == `{"type":"observations","observations":[]}` + "\n"
     expect send_raw(["hello\n"]).starts_with(`{"type":"refused"`)
@@ -110,14 +129,14 @@ test "the socket takes a message in pieces, and survives bad ones" {
 }
 
 test "astronomers who submit at the same time each get an id of their own" {
-  with_daemon(_ => simulate(only: [], () => {
+  at_vela_site(_ => simulate(only: [], () => {
     ids = tasks.map_index(4, _ => submit().stdout)
     expect ids.sorted() == ["1\n", "2\n", "3\n", "4\n"]
   }))
 }
 
 test "an accepted observation outlasts a power cut" {
-  with_daemon(_ => {
+  at_vela_site(_ => {
     expect submit().stdout == "1\n"
     power_loss()
     expect run_command("status").stderr.contains("can't reach the daemon")
@@ -127,7 +146,7 @@ test "an accepted observation outlasts a power cut" {
 }
 
 test "a request that can't be saved is refused" {
-  with_daemon(_ => {
+  at_vela_site(_ => {
     set_disk_fault(:full)
     expect submit().stderr.contains("couldn't be saved")
     set_disk_fault(:ok)
@@ -136,7 +155,7 @@ test "a request that can't be saved is refused" {
 }
 
 test "the daemon won't start beside another, or on a bad file" {
-  with_daemon(first => {
+  at_vela_site(first => {
     expect run_command("serve --site site.json --data kept").stderr.contains("another daemon")
     expect run_command("serve --site site.json --data other").stderr.contains("can't listen")
     expect run_command("serve --site missing.json --data other").exit_code == 2
@@ -148,7 +167,7 @@ test "the daemon won't start beside another, or on a bad file" {
 }
 
 test "nor on an observation's file under another's name, which the next request would replace" {
-  with_daemon(first => {
+  at_vela_site(first => {
     _ = submit()
     first.signal(:kill)
     write_file(
@@ -160,7 +179,7 @@ test "nor on an observation's file under another's name, which the next request 
 }
 
 test "an observation whose file was taken away keeps its id, and so its data" {
-  with_daemon(first => {
+  at_vela_site(first => {
     _ = submit()
     wait(1m)
     first.signal(:kill)
@@ -177,7 +196,7 @@ type Chore = observe | restart | remove_newest | remove_oldest
 test "whichever files are taken away, no two observations record in one folder" (
   chores: List<Chore>,
 ) {
-  with_daemon(first => {
+  at_vela_site(first => {
     var process = first, kept = List<Int>(), used = Set<Int>()
     for chore in chores.first_items(8) {
       if chore is :observe {
@@ -213,7 +232,7 @@ fn is_about(text: Str, degrees: F64) -> Bool {
 }
 
 test "an observation is run between two reference scans" {
-  with_daemon(_ => {
+  at_vela_site(_ => {
     _ = submit()
     wait(1m)
     expect status_of(1) == "1 Vela calibrated 1"
@@ -226,7 +245,7 @@ test "an observation is run between two reference scans" {
 }
 
 test "each command is told its own source, and where that is" {
-  with_daemon(_ => {
+  at_vela_site(_ => {
     _ = submit()
     wait(1m)
     for call in 0..6 {
@@ -245,7 +264,7 @@ test "each command is told its own source, and where that is" {
 }
 
 test "a target that's down waits for its rising" {
-  with_daemon(_ => {
+  at_vela_site(_ => {
     _ = submit("--name late --ra 10:50:00 --dec -45:00:00")  // It rises at about 09:07.
     wait(3m)
     expect status_of(1) == "1 late waiting 0" and programs_started() == ""
@@ -255,7 +274,7 @@ test "a target that's down waits for its rising" {
 }
 
 test "a recorder that fails is run again, in a new folder" {
-  with_daemon(_ => {
+  at_vela_site(_ => {
     Exec.register_once("record", Script { code: 3 })
     _ = submit()
     wait(2m)
@@ -265,7 +284,7 @@ test "a recorder that fails is run again, in a new folder" {
 }
 
 test "a recorder that hangs is killed, and the others go on" {
-  with_daemon(_ => {
+  at_vela_site(_ => {
     Exec.register("hang", Script { steps: [:sleep(24h)], ignores_signals: true })
     _ = submit(program: "hang")
     _ = submit()
@@ -282,11 +301,10 @@ fn scan_start(call: Int) -> Moment {
 }
 
 test "a recorder is told where its source is as the scan begins" {
-  with_daemon(_ => {
+  at_vela_site(_ => {
     _ = submit()
     start = scan_start(3)
-    place = sky.Place { latitude: -33.0, longitude: 148.26, elevation_limit: 30.0 }
-    direction = sky.Track.new(place, samples.vela, start).direction(start)
+    direction = sky.Track.new(vela_site().place, samples.vela, start).direction(start)
     expect variable(3, "STARTIME_AZIMUTH").replace(".", "") == "{direction.azimuth}"
     expect variable(3, "STARTIME_ELEVATION").replace(".", "") == "{direction.elevation}"
   })
@@ -295,7 +313,7 @@ test "a recorder is told where its source is as the scan begins" {
 fn wait_until(moment: Moment) { wait(moment - Clock.now()) }
 
 test "a stubborn recorder is killed by the end of its scan, even if it's canceled meanwhile" {
-  with_daemon(_ => {
+  at_vela_site(_ => {
     (program, call, length) = each(("scan", 1, 5s), ("record", 3, 20s))
     Exec.register_once(program, Script { steps: [:sleep(24h)], ignores_signals: true })
     _ = submit()
@@ -316,7 +334,7 @@ test "a stubborn recorder is killed by the end of its scan, even if it's cancele
 }
 
 test "a turn that hangs is stopped once it would break the gap" {
-  with_daemon(_ => {
+  at_vela_site(_ => {
     _ = submit()
     first_end = scan_start(1) + 5s
     Exec.register_once("turn", Script { steps: [:sleep(24h)] })
@@ -330,7 +348,7 @@ test "a turn that hangs is stopped once it would break the gap" {
 }
 
 test "a recorder that's missing fails only its own observation" {
-  with_daemon(_ => {
+  at_vela_site(_ => {
     Exec.only_scripts = true
     _ = submit(program: "absent")
     _ = submit()
@@ -341,8 +359,7 @@ test "a recorder that's missing fails only its own observation" {
 }
 
 test "nothing starts while another process has the dish" {
-  without_turns = site_file.replace(`"turn_command": ["turn"],`, "")
-  with_site(each(site_file, without_turns), _ => {
+  at_site(each(vela_site(), Site { ..vela_site(), turn_command: none }), _ => {
     scenarios.main_host().run_function(() => {
       _lock = io.lock("kept/dish.lock") catch e { panic("{e}") }
       _ = submit()
@@ -362,7 +379,7 @@ test "nothing starts while another process has the dish" {
 fn first_column(table: Str) -> List<Text> { table.lines().map(line => copy line.cut(' ').0) }
 
 test "the plan has the running observation, and then those that set soonest" {
-  with_daemon(_ => {
+  at_vela_site(_ => {
     _ = submit()
     _ = submit("--name east --ra 07:00:00 --dec -45:00:00")
     _ = submit("--name west --ra 02:00:00 --dec -45:00:00")
@@ -373,7 +390,7 @@ test "the plan has the running observation, and then those that set soonest" {
 }
 
 test "an observation's history says which attempt is calibrated" {
-  with_daemon(_ => {
+  at_vela_site(_ => {
     Exec.register_once("record", Script { code: 3 })
     _ = submit()
     wait(2m)
@@ -388,7 +405,7 @@ test "an observation's history says which attempt is calibrated" {
 }
 
 test "data whose second scans failed is shown as uncalibrated, with each scan in its place" {
-  with_daemon(_ => {
+  at_vela_site(_ => {
     _ = submit()
     for before in [1, 9] {
       // The first scan has started, and both tries at the second will fail.
@@ -416,7 +433,7 @@ test "data whose second scans failed is shown as uncalibrated, with each scan in
 }
 
 test "an observation that's canceled at any point gives up the dish, and isn't run again" {
-  with_daemon(_ => {
+  at_vela_site(_ => {
     _ = submit()
     _ = submit()
     wait(each(0s, 5s, 14s, 18s, 30s, 42s))
@@ -430,7 +447,7 @@ test "an observation that's canceled at any point gives up the dish, and isn't r
 }
 
 test "canceling one that's waiting leaves the running one alone" {
-  with_daemon(_ => {
+  at_vela_site(_ => {
     _ = submit()
     _ = submit()
     wait(25s)
@@ -441,7 +458,7 @@ test "canceling one that's waiting leaves the running one alone" {
 }
 
 test "SIGTERM stops the recorder, and the next daemon makes the observation again" {
-  with_daemon(first => {
+  at_vela_site(first => {
     _ = submit()
     wait(25s)
     first.signal(:term)
@@ -454,14 +471,14 @@ test "SIGTERM stops the recorder, and the next daemon makes the observation agai
 }
 
 test "an idle daemon stops at once" {
-  with_daemon(process => {
+  at_vela_site(process => {
     process.signal(each(:term, :int, :hup))
     expect process.wait_for_exit(100ms) == 0
   })
 }
 
 test "whenever SIGTERM comes, an astronomer has an id for each observation that was saved" {
-  with_daemon(process => {
+  at_vela_site(process => {
     late = "submit --name late --ra 12:00:00 --dec -45:00:00 --duration 20s -- record"
     clients = simulate(only: [], () => {
       started = List.filled_by(3, _ => start_command(late))
@@ -480,7 +497,7 @@ test "whenever SIGTERM comes, an astronomer has an id for each observation that 
 }
 
 test "after a kill at any point, the observation is made from its start" {
-  with_daemon(first => {
+  at_vela_site(first => {
     _ = submit()
     wait(each(5s, 14s, 18s, 30s, 42s))
     first.signal(:kill)
@@ -492,7 +509,7 @@ test "after a kill at any point, the observation is made from its start" {
 }
 
 test "a daemon that can't save what it has done stops before it records any more" {
-  with_daemon(process => {
+  at_vela_site(process => {
     _ = submit()
     wait(14s)
     set_disk_fault(:full)
@@ -502,7 +519,7 @@ test "a daemon that can't save what it has done stops before it records any more
 }
 
 test "a turn that a stuck disk holds up still gets all of its time" {
-  with_daemon(_ => {
+  at_vela_site(_ => {
     write_file("kept/dish.lock", "")
     set_disk_fault(:stalled("kept/dish.lock"))
     _ = submit()
@@ -516,7 +533,7 @@ test "a turn that a stuck disk holds up still gets all of its time" {
 }
 
 test "a recorder that a stuck disk holds up isn't started once its scan is over" {
-  with_daemon(_ => {
+  at_vela_site(_ => {
     _ = submit()
     wait_until(scan_start(2) - 500ms)  // The dish has turned, and is settling on the target.
     set_disk_fault(:stalled("kept/dish.lock"))
@@ -531,7 +548,7 @@ test "a recorder that a stuck disk holds up isn't started once its scan is over"
 }
 
 test "a gap counts from a recorder's real end, even if the daemon is stuck on a disk just then" {
-  with_daemon(_ => {
+  at_vela_site(_ => {
     // If it's stuck sooner, it doesn't know that the recorder ran for long enough.
     (stuck_after, setback) = each(
       (18.5s, "the second reference scan couldn't start in time"),
@@ -551,7 +568,7 @@ test "a gap counts from a recorder's real end, even if the daemon is stuck on a 
 }
 
 test "a jump of the clock spoils the attempt that it falls in" {
-  with_daemon(_ => {
+  at_vela_site(_ => {
     _ = submit()
     wait(each(18s, 30s, 42s))
     move_clock(each(-1h, -300ms, 300ms, 1s, 1h))
@@ -561,7 +578,7 @@ test "a jump of the clock spoils the attempt that it falls in" {
 }
 
 test "a recording stops if the clock jumps to when its target has set" {
-  with_daemon(_ => {
+  at_vela_site(_ => {
     _ = submit()
     wait(25s)
     move_clock(12h)
@@ -573,7 +590,7 @@ test "a recording stops if the clock jumps to when its target has set" {
 }
 
 test "a waiting observation starts if the clock jumps to when its target is up" {
-  with_daemon(_ => {
+  at_vela_site(_ => {
     _ = submit("--name late --ra 12:00:00 --dec -45:00:00")
     wait(1m)
     move_clock(3h)
@@ -583,7 +600,7 @@ test "a waiting observation starts if the clock jumps to when its target is up" 
 }
 
 test "whatever fails, an accepted observation is finished, and is calibrated only if it was bracketed" {
-  with_daemon(_ => {
+  at_vela_site(_ => {
     var reply = CommandResult {}
     simulate(() => {
       reply = submit()
@@ -605,24 +622,7 @@ test "whatever fails, an accepted observation is finished, and is calibrated onl
   })
 }
 
-// The sample site with quick drives, whose longest turn takes 3 s. Its sources never set.
-const polar_site = """
-  \{"place": \{"latitude": -32.9984, "longitude": 148.2635, "elevation_limit": 30.25},
-   "azimuth_degrees_per_minute": 5400, "elevation_degrees_per_minute": 2700, "settle_seconds": 1,
-   "references": [\{"name": "pole", "ra": "00:00:00", "dec": "-89:00:00"}],
-   "turn_command": ["point"], "reference_command": ["calibrate"], "reference_seconds": 2,
-   "allowed_gap_seconds": 20, "overrun_seconds": 1, "stop_seconds": 1, "retry_seconds": 2}
-  """
-
 fn lasting(time: Duration, code: Int = 0) -> Script { Script { steps: [:sleep(time)], code } }
-
-fn at_the_pole(site_text: Str, scene: fn(HostProcess)) {
-  with_site(site_text, process => {
-    Exec.register("point", Script {})
-    Exec.register("calibrate", lasting(2s))
-    scene(process)
-  })
-}
 
 fn submit_polar(recorder: Script = lasting(10s)) {
   Exec.register("observe", recorder)
@@ -638,7 +638,7 @@ fn outcomes() -> List<Text> {
 }
 
 test "a target's recorder that exits with 0 too soon has failed" {
-  at_the_pole(polar_site, _ => {
+  at_site(fast_site(), _ => {
     submit_polar(lasting(each(0s, 8.5s)))
     wait(2m)
     expect status_of(1) == "1 polar failed 3 the target's recording ended early"
@@ -647,7 +647,7 @@ test "a target's recorder that exits with 0 too soon has failed" {
 }
 
 test "one that's only a little early has succeeded" {
-  at_the_pole(polar_site, _ => {
+  at_site(fast_site(), _ => {
     submit_polar(lasting(9.5s))
     wait(1m)
     expect status_of(1) == "1 polar calibrated 1"
@@ -655,8 +655,8 @@ test "one that's only a little early has succeeded" {
 }
 
 test "a second scan that ends early is repeated" {
-  at_the_pole(polar_site, _ => {
-    for length in [2s, 0s] { Exec.register_once("calibrate", lasting(length)) }
+  at_site(fast_site(), _ => {
+    for length in [2s, 0s] { Exec.register_once("scan", lasting(length)) }
     submit_polar()
     wait(1m)
     expect status_of(1) == "1 polar calibrated 1"
@@ -665,7 +665,7 @@ test "a second scan that ends early is repeated" {
 }
 
 test "a disk that holds up a recorder's start doesn't make it look short" {
-  with_daemon(_ => {
+  at_vela_site(_ => {
     Exec.register("brief", lasting(950ms))
     _ = run_command("submit {vela} --duration 1s -- brief")
     start = scan_start(2)
@@ -679,7 +679,7 @@ test "a disk that holds up a recorder's start doesn't make it look short" {
 }
 
 test "a short recording that an earlier version saved keeps its outcome" {
-  at_the_pole(polar_site, first => {
+  at_site(fast_site(), first => {
     first.signal(:kill)
     at_once = `{"start":"2027-01-01T00:00:00Z","end":"2027-01-01T00:00:00Z","outcome":"succeeded"}`
     source = `{"name":"polar","ra":"02:00:00","dec":"-88:00:00"}`
@@ -696,8 +696,8 @@ test "a short recording that an earlier version saved keeps its outcome" {
 }
 
 test "the target isn't recorded after a first scan that ends early" {
-  at_the_pole(polar_site, _ => {
-    for _ in 0..100 { Exec.register_once("calibrate", Script {}) }
+  at_site(fast_site(), _ => {
+    for _ in 0..100 { Exec.register_once("scan", Script {}) }
     submit_polar()
     wait(1m)
     expect status_of(1).ends_with(" 0 the first reference scan ended early")
@@ -708,12 +708,12 @@ test "the target isn't recorded after a first scan that ends early" {
 // The first two turns work, and then this many fail.
 fn fail_turns_to_second_scan(count: Int) {
   for turn in 0..2 + count {
-    Exec.register_once("point", Script { code: if turn < 2 { 0 } else { 1 } })
+    Exec.register_once("turn", Script { code: if turn < 2 { 0 } else { 1 } })
   }
 }
 
 test "a failed turn to the second scan is tried again, after a rest" {
-  at_the_pole(polar_site, _ => {
+  at_site(fast_site(), _ => {
     fail_turns_to_second_scan(1)
     submit_polar()
     failed_at = scan_start(3) + 10s
@@ -721,25 +721,25 @@ test "a failed turn to the second scan is tried again, after a rest" {
     expect status_of(1) == "1 polar running 1" and Exec.calls.size == 5
     wait(1m)
     expect status_of(1) == "1 polar calibrated 1"
-    expect programs_started() == "point calibrate point observe point point calibrate"
+    expect programs_started() == "turn scan turn observe turn turn scan"
     expect scan_start(6) - failed_at >= 5s
     expect read_file("kept/recordings/1-1/after.log") is not none
   })
 }
 
 test "if that turn always fails, each attempt has as many tries at it as there are attempts" {
-  at_the_pole(polar_site, _ => {
+  at_site(fast_site(), _ => {
     for _ in 0..3 { fail_turns_to_second_scan(3) }
     submit_polar()
     wait(3m)
     expect status_of(1)
       == "1 polar uncalibrated 3 the turn to the second reference scan exited with code 1"
-    expect programs_started() + " " == "point calibrate point observe point point point ".repeat(3)
+    expect programs_started() + " " == "turn scan turn observe turn turn turn ".repeat(3)
   })
 }
 
 test "if the gap has no room for another turn, the attempt is given up at once" {
-  at_the_pole(polar_site.replace(`"retry_seconds": 2`, `"retry_seconds": 30`), _ => {
+  at_site(Site { ..fast_site(), retry_seconds: 30 }, _ => {
     fail_turns_to_second_scan(1)
     submit_polar()
     wait_until(scan_start(3) + 10.5s)
@@ -751,7 +751,7 @@ test "if the gap has no room for another turn, the attempt is given up at once" 
 }
 
 test "the rest before another turn doesn't hold up a cancel or a stop" {
-  at_the_pole(polar_site.replace(`"retry_seconds": 2`, `"retry_seconds": 15`), process => {
+  at_site(Site { ..fast_site(), retry_seconds: 15 }, process => {
     fail_turns_to_second_scan(1)
     submit_polar()
     wait_until(scan_start(3) + 11s)
@@ -773,9 +773,9 @@ test "the rest before another turn doesn't hold up a cancel or a stop" {
 // it has started, and checks that it's alone in the log that it should have.
 fn begin_try(scan: Str, number: Int, code: Int) -> Text {
   line = "try at {Clock.now()}\n"
-  scans = Exec.calls.count(call => call[0] == "calibrate")
-  Exec.register_once("calibrate", Script { steps: [:stdout(line), :sleep(2s)], code })
-  expect becomes_true(1m, () => Exec.calls.count(call => call[0] == "calibrate") > scans)
+  scans = Exec.calls.count(call => call[0] == "scan")
+  Exec.register_once("scan", Script { steps: [:stdout(line), :sleep(2s)], code })
+  expect becomes_true(1m, () => Exec.calls.count(call => call[0] == "scan") > scans)
   wait(100ms)
 
   folder = if number == 1 { "kept/recordings/1-1" } else { "kept/recordings/1-1/{scan}-{number}" }
@@ -785,8 +785,8 @@ fn begin_try(scan: Str, number: Int, code: Int) -> Text {
 }
 
 test "a new attempt's scans are first tries again, and turns stay in the attempt's folder" {
-  at_the_pole(polar_site, _ => {
-    for code in [1, 0, 1, 1, 1] { Exec.register_once("calibrate", lasting(2s, code)) }
+  at_site(fast_site(), _ => {
+    for code in [1, 0, 1, 1, 1] { Exec.register_once("scan", lasting(2s, code)) }
     submit_polar()
     wait(2m)
     folders = Exec.start_settings.map(start => start.folder?.display() else "")
@@ -797,7 +797,7 @@ test "a new attempt's scans are first tries again, and turns stay in the attempt
 }
 
 test "the numbers go on from an earlier version's failed scan, and stop before they overflow" {
-  at_the_pole(polar_site, _ => {
+  at_site(fast_site(), _ => {
     write_file("kept/recordings/1-1/before.log", "old\n")
     submit_polar()
     _ = begin_try("before", 2, code: 1)
@@ -815,49 +815,46 @@ test "whatever became of the earlier tries, a reference scan starts in a new fol
   first_scans: List<Mishap>,
   second_scans: List<Mishap>,
 ) {
-  at_the_pole(
-    polar_site.replace(`"allowed_gap_seconds": 20`, `"allowed_gap_seconds": 60`),
-    first => {
-      var process = first
-      submit_polar()
+  at_site(Site { ..fast_site(), allowed_gap_seconds: 60 }, first => {
+    var process = first
+    submit_polar()
 
-      // A restart would end the attempt that a second scan is in.
-      within_attempt = second_scans.filter(mishap => mishap is not :stop | :kill | :power_cut)
-      for (scan, mishaps) in [
-        ("before", first_scans.first_items(5)),
-        ("after", within_attempt.first_items(2)),
-      ] {
-        var number = 1
-        for mishap in mishaps {
-          log = begin_try(scan, number, code: 1)
-          number += 1
-          match mishap {
-            :nothing => {}
-            :turn_fails => Exec.register_once("point", Script { code: 1 })
-            :name_is_taken => {
-              write_file("kept/recordings/1-1/{scan}-{number + 8}", "")
-              number += 9
-            }
-            :log_is_removed => remove_file(log)
-            :stop => process.signal(:term)
-            :kill => process.signal(:kill)
-            :power_cut => power_loss()
+    // A restart would end the attempt that a second scan is in.
+    within_attempt = second_scans.filter(mishap => mishap is not :stop | :kill | :power_cut)
+    for (scan, mishaps) in [
+      ("before", first_scans.first_items(5)),
+      ("after", within_attempt.first_items(2)),
+    ] {
+      var number = 1
+      for mishap in mishaps {
+        log = begin_try(scan, number, code: 1)
+        number += 1
+        match mishap {
+          :nothing => {}
+          :turn_fails => Exec.register_once("turn", Script { code: 1 })
+          :name_is_taken => {
+            write_file("kept/recordings/1-1/{scan}-{number + 8}", "")
+            number += 9
           }
-
-          if mishap is :stop | :kill | :power_cut {
-            wait(1s)
-            process = start_daemon()
-          }
+          :log_is_removed => remove_file(log)
+          :stop => process.signal(:term)
+          :kill => process.signal(:kill)
+          :power_cut => power_loss()
         }
 
-        _ = begin_try(scan, number, code: 0)
+        if mishap is :stop | :kill | :power_cut {
+          wait(1s)
+          process = start_daemon()
+        }
       }
 
-      wait(5s)
-      expect status_of(1).starts_with("1 polar calibrated 1")
-      expect read_file("kept/recordings/1-1/target.log") is not none
-    },
-  )
+      _ = begin_try(scan, number, code: 0)
+    }
+
+    wait(5s)
+    expect status_of(1).starts_with("1 polar calibrated 1")
+    expect read_file("kept/recordings/1-1/target.log") is not none
+  })
 }
 
 // Submits the polar target, and returns what's printed.
@@ -872,7 +869,7 @@ fn saved_observation(id: Int) -> Observation {
 }
 
 test "a target starts right at `from`, after its first scan" {
-  at_the_pole(polar_site, _ => {
+  at_site(fast_site(), _ => {
     from = Clock.now().round_down(1s) + 30s
     expect submit_polar_with("--from {from}") == "1\n"
     wait(1m)
@@ -884,21 +881,21 @@ test "a target starts right at `from`, after its first scan" {
 }
 
 test "a target isn't started if a slow turn leaves it no time before `until`" {
-  at_the_pole(polar_site, _ => {
-    for time in [0s, 12s] { Exec.register_once("point", lasting(time)) }
+  at_site(fast_site(), _ => {
+    for time in [0s, 12s] { Exec.register_once("turn", lasting(time)) }
     _ = submit_polar_with("--until {Clock.now() + 25s}")
     wait(20s)
     expect status_of(1) == "1 polar waiting 1 the target's recording couldn't start in time"
-    expect programs_started() == "point calibrate point"
+    expect programs_started() == "turn scan turn"
   })
 }
 
-fn at_parkes(now: Str, scene: fn(HostProcess)) { at_site(samples.parkes_json, now, scene) }
+fn set_clock(now: Str) { move_clock(moment(now) - Clock.now()) }
 
-fn at_site(site_text: Str, now: Str, scene: fn(HostProcess)) {
-  with_site(site_text, process => {
-    Exec.register("sh", Script {})
-    move_clock(moment(now) - Clock.now())
+// The sample site, a month before the dates that most tests ask for.
+fn at_parkes(scene: fn(HostProcess)) {
+  at_site(parkes_site(), process => {
+    set_clock(february)
     scene(process)
   })
 }
@@ -922,7 +919,7 @@ fn is_planned_at(id: Int, expected: Str, tolerance: Duration = 1m) -> Bool {
 }
 
 test "dates that can't be met are refused, and add nothing" {
-  at_parkes(february, _ => {
+  at_parkes(_ => {
     for (options, reason) in [
       ("--from 2027-03-01T00:00:00Z --until 2027-03-01T06:00:00Z", "within its dates"),
       ("--from 2027-03-01T10:00:00Z --until 2027-03-01T10:30:10Z", "within its dates"),
@@ -941,7 +938,7 @@ test "dates that can't be met are refused, and add nothing" {
 }
 
 test "dates are shown in UTC" {
-  at_parkes(february, _ => {
+  at_parkes(_ => {
     (options, shown) = each(
       ("--from 2027-03-01T11:00:00+11:00", "from 2027-03-01T00:00:00Z"),
       ("--until 2027-03-01T00:00:00-03:30", "until 2027-03-01T03:30:00Z"),
@@ -959,7 +956,7 @@ fn send_vela(fields: Str) -> Text {
 }
 
 test "the socket takes dates, under the same rules" {
-  at_parkes(february, _ => {
+  at_parkes(_ => {
     for fields in [
       `"from":"2027-03-01T10:00:00"`,
       `"from":1803895200`,
@@ -975,7 +972,8 @@ test "the socket takes dates, under the same rules" {
 }
 
 test "an observation on its last day chooses its time before one that sets sooner" {
-  at_parkes("2027-03-01T12:00:00Z", _ => {
+  at_site(parkes_site(), _ => {
+    set_clock("2027-03-01T12:00:00Z")
     until = each("2027-03-01T17:30:00Z", "2027-03-03T00:00:00Z")
     dates = "--from 2027-03-01T14:00:00Z --until {until}"
     _ = run_command(
@@ -992,9 +990,9 @@ test "an observation on its last day chooses its time before one that sets soone
 }
 
 test "data that has no time for another attempt is uncalibrated once `until` has passed" {
-  at_the_pole(polar_site, _ => {
-    Exec.register_once("calibrate", lasting(2s))
-    for _ in 0..3 { Exec.register_once("calibrate", Script { code: 1 }) }
+  at_site(fast_site(), _ => {
+    Exec.register_once("scan", lasting(2s))
+    for _ in 0..3 { Exec.register_once("scan", Script { code: 1 }) }
     began = Clock.now().round_down(1s)
     _ = submit_polar_with("--until {began + 30s}")
     wait_until(began + 27s)
@@ -1008,7 +1006,7 @@ test "data that has no time for another attempt is uncalibrated once `until` has
 }
 
 test "dates that pass while no daemon runs expire an observation, even if the clock is then set back" {
-  at_the_pole(polar_site, first => {
+  at_site(fast_site(), first => {
     began = Clock.now().round_down(1s)
     for _ in 0..each(1, 3) { _ = submit_polar_with("--until {began + 30s}") }
     wait(1s)
@@ -1024,12 +1022,12 @@ test "dates that pass while no daemon runs expire an observation, even if the cl
     _ = start_daemon()
     wait(1m)
     expect run_command("status").stdout == status and not status.contains("waiting")
-    expect programs_started() == "point"
+    expect programs_started() == "turn"
   })
 }
 
 test "an observation isn't reported as waiting, or canceled, after a jump of the clock past `until`" {
-  at_the_pole(polar_site, _ => {
+  at_site(fast_site(), _ => {
     _ = submit_polar_with("--from {Clock.now() + 1h} --until {Clock.now() + 2h}")
     move_clock(3h)
     if each(false, true) {
@@ -1041,9 +1039,9 @@ test "an observation isn't reported as waiting, or canceled, after a jump of the
 }
 
 test "one that's running when `until` passes still gets its second scan, and each try at it" {
-  at_the_pole(polar_site, _ => {
+  at_site(fast_site(), _ => {
     last_code = each(0, 1)
-    for code in [0, 1, 1, last_code] { Exec.register_once("calibrate", lasting(2s, code)) }
+    for code in [0, 1, 1, last_code] { Exec.register_once("scan", lasting(2s, code)) }
     from = Clock.now() + 30s
     _ = submit_polar_with("--from {from} --until {from + 13s}")
     wait_until(from + 15s)
@@ -1055,7 +1053,7 @@ test "one that's running when `until` passes still gets its second scan, and eac
 }
 
 test "an observation that ran out of attempts in its dates stays failed" {
-  at_the_pole(polar_site, _ => {
+  at_site(fast_site(), _ => {
     _ = submit_polar_with("--until {Clock.now() + 2m}")
     Exec.register("observe", Script { code: 1 })
     wait(3m)
@@ -1069,7 +1067,7 @@ fn id_lines(first: Int, last: Int) -> Text {
 }
 
 test "each visit keeps its dates, whatever became of the one before" {
-  at_the_pole(polar_site, first => {
+  at_site(fast_site(), first => {
     began = Clock.now().round_down(1s)
     dates = "--from {began + 15s} --until {began + 25s}"
     expect submit_polar_with("{dates} --every 40s --times 3", seconds: 2) == "1\n2\n3\n"
@@ -1089,7 +1087,7 @@ test "each visit keeps its dates, whatever became of the one before" {
 const week_of_vela = "--from 2027-03-01T11:00:00+11:00 --every 1sd --times 7"
 
 test "a visit every star day is planned at each rising" {
-  at_parkes(february, _ => {
+  at_parkes(_ => {
     expect submit_vela(week_of_vela).stdout == id_lines(1, 7)
     for day in 1..=7 {
       expect is_planned_at(day, "{moment("2027-03-01T06:53:46Z") + sky.sidereal_day * (day - 1)}")
@@ -1102,7 +1100,7 @@ test "a visit every star day is planned at each rising" {
 }
 
 test "a series is refused for its first visit that couldn't be observed" {
-  at_parkes(february, _ => {
+  at_parkes(_ => {
     daily = "--from 2027-03-01T16:00:00Z --until 2027-03-01T17:00:00Z --every 1d"
     expect is_refused(submit_vela("{daily} --times {each(14, 30)}"), "visit 14: ")
     expect status_of(1) == ""
@@ -1114,7 +1112,7 @@ test "a series is refused for its first visit that couldn't be observed" {
 }
 
 test "a series that's malformed is refused, at the command line and on the socket" {
-  at_parkes(february, _ => {
+  at_parkes(_ => {
     dates = "--from 2027-03-01T10:00:00Z --until 2027-03-01T13:00:00Z"
     expect is_refused(submit_vela("{dates} --every 2h --times 2"), "more than its interval")
     for options in ["--every 1d", "--times 2", "--every 1.5s --times 2", "--every 1d --times 1"] {
@@ -1140,7 +1138,7 @@ test "a series that's malformed is refused, at the command line and on the socke
 }
 
 test "every visit counts among those that may wait" {
-  at_parkes(february, _ => {
+  at_parkes(_ => {
     series = "--from 2027-03-01T00:00:00Z --every 1sd"
     expect submit_vela("{series} --times 500").stdout == id_lines(1, 500)
     expect is_refused(submit_vela("{series} --times 501"), "too many")
@@ -1150,7 +1148,7 @@ test "every visit counts among those that may wait" {
 }
 
 test "series that are submitted at the same time each get ids that are consecutive" {
-  at_parkes(february, _ => simulate(only: [], () => {
+  at_parkes(_ => simulate(only: [], () => {
     replies =
       tasks.map_index(3, _ => submit_vela("--from 2027-03-01T00:00:00Z --every 1d --times 3"))
     expect replies.map(reply => reply.stdout).sorted().join("") == id_lines(1, 9)
@@ -1169,7 +1167,7 @@ fn places() -> List<Text> {
 const next_month = "--from 2027-04-01T00:00:00Z"
 
 test "whatever fails, the next daemon has all of a series or none, and all if it was accepted" {
-  with_daemon(_ => {
+  at_vela_site(_ => {
     _ = submit_vela("{next_month} --every 1sd --times 2")
     reply = simulate(() => submit_vela("{next_month} --every 1sd --times 3"))
     if each(false, true) { power_loss() } else { scenarios.main_host().kill() }
@@ -1182,7 +1180,7 @@ test "whatever fails, the next daemon has all of a series or none, and all if it
 }
 
 test "wherever the disk fails during a series, the next request isn't mixed up with it" {
-  with_daemon(_ => {
+  at_vela_site(_ => {
     // It syncs the marker, each of the three files, their folder, and the marker's removal.
     syncs = each(0..=6)
     set_disk_fault(:error_after(syncs), optional: true)
@@ -1198,7 +1196,7 @@ test "wherever the disk fails during a series, the next request isn't mixed up w
 }
 
 test "whatever fails as a daemon clears away half of a series, the next one finishes that" {
-  with_daemon(first => {
+  at_vela_site(first => {
     for times in [2, 4] { _ = submit_vela("{next_month} --every 1sd --times {times}") }
     first.signal(:kill)
     remove_file("kept/observations/6.json")
@@ -1215,7 +1213,7 @@ test "whatever fails as a daemon clears away half of a series, the next one fini
 }
 
 test "a visit whose file is taken away is forgotten, and the rest of its series isn't" {
-  with_daemon(first => {
+  at_vela_site(first => {
     _ = submit_vela("{next_month} --every 1sd --times 3")
     first.signal(:kill)
     remove_file("kept/observations/1.json")
@@ -1230,7 +1228,7 @@ fn waiting_ids() -> Text {
 }
 
 test "a visit is canceled alone, or with the later ones that haven't finished" {
-  at_parkes(february, _ => {
+  at_parkes(_ => {
     _ = submit_vela(week_of_vela)
     expect run_command("cancel 2") == CommandResult {}
     expect run_command("cancel 5 --later") == CommandResult {}
@@ -1246,7 +1244,7 @@ test "a visit is canceled alone, or with the later ones that haven't finished" {
 }
 
 test "canceling later visits stops at the end of the series, even if its last ids were given again" {
-  with_daemon(first => {
+  at_vela_site(first => {
     _ = submit_vela("{next_month} --every 1sd --times 5")
     first.signal(:kill)
     for id in 3..=5 { remove_file("kept/observations/{id}.json") }
@@ -1260,7 +1258,7 @@ test "canceling later visits stops at the end of the series, even if its last id
 }
 
 test "outside a series, that's a plain cancel" {
-  with_daemon(_ => {
+  at_vela_site(_ => {
     for _ in 0..2 { _ = submit_vela(next_month) }
     expect run_command("cancel 1 --later") == CommandResult {} and waiting_ids() == "2"
     expect run_command("cancel 1 --later") == run_command("cancel 1")
@@ -1269,7 +1267,7 @@ test "outside a series, that's a plain cancel" {
 }
 
 test "it stops a later visit that's running, and leaves one that's done as it is" {
-  at_the_pole(polar_site, _ => {
+  at_site(fast_site(), _ => {
     _ = submit_polar_with("--every 1m --times 3")
     wait(65s)
     expect status_of(2) == "2 polar running 1"
@@ -1282,7 +1280,7 @@ test "it stops a later visit that's running, and leaves one that's done as it is
 }
 
 test "whatever fails, the later visits stay canceled once that's reported, and none is lost" {
-  with_daemon(_ => {
+  at_vela_site(_ => {
     _ = submit_vela("{next_month} --every 1sd --times 4")
     reply = simulate(() => run_command("cancel 2 --later"))
     power_loss()
@@ -1295,7 +1293,7 @@ test "whatever fails, the later visits stay canceled once that's reported, and n
 const from_march = "--from 2027-03-01T00:00:00Z"
 
 test "a target is planned as it climbs through the elevation asked for, even after a restart" {
-  at_parkes(february, first => {
+  at_parkes(first => {
     expect submit_vela("{from_march} --above 55").stdout == "1\n"
     if each(false, true) {
       first.signal(:kill)
@@ -1308,7 +1306,7 @@ test "a target is planned as it climbs through the elevation asked for, even aft
 }
 
 test "with no elevation, or one that's under the dish's limit, it's planned as it rises" {
-  at_parkes(february, _ => {
+  at_parkes(_ => {
     option = each("", "--above 0", "--above 20", "--above 30.25")
     _ = submit_vela("{from_march} {option}")
     expect is_planned_at(1, "2027-03-01T06:53:46Z")
@@ -1317,7 +1315,7 @@ test "with no elevation, or one that's under the dish's limit, it's planned as i
 }
 
 test "each visit of a series has the elevation" {
-  at_parkes(february, _ => {
+  at_parkes(_ => {
     expect submit_vela("{from_march} --every 1sd --times 3 --above 60.5").stdout == id_lines(1, 3)
     expect is_planned_at(1, "2027-03-01T09:47:36Z") and is_planned_at(2, "2027-03-02T09:43:40Z")
     expect is_planned_at(3, "2027-03-03T09:39:44Z")
@@ -1326,7 +1324,7 @@ test "each visit of a series has the elevation" {
 }
 
 test "an elevation is a number from 0 to 90, at the command line and on the socket" {
-  at_parkes(february, _ => {
+  at_parkes(_ => {
     for degrees in ["91", "90.001", "-1", "high", "nan", "inf", "55d", "55:30:00"] {
       expect submit_vela("--above {degrees}").exit_code == 2
     }
@@ -1343,7 +1341,7 @@ test "an elevation is a number from 0 to 90, at the command line and on the sock
 }
 
 test "an elevation is shown as it was asked for, with all of its fraction" {
-  at_parkes(february, _ => {
+  at_parkes(_ => {
     (typed, shown) = each(
       ("55.0", "55"),
       ("60.123456789012", "60.123456789012"),
@@ -1356,7 +1354,7 @@ test "an elevation is shown as it was asked for, with all of its fraction" {
 }
 
 test "a target has to be high enough within its dates" {
-  at_parkes(february, _ => {
+  at_parkes(_ => {
     from = "--from 2027-03-01T08:00:00Z"
     refused = submit_vela("{from} --until 2027-03-01T09:30:00Z --above 55")
     expect is_refused(refused, "within its dates") and status_of(1) == ""
@@ -1375,7 +1373,7 @@ fn submit_for(target: Str, duration: Str, options: Str) -> CommandResult {
 }
 
 test "two observations of one target each have their own passes, and the order goes by those" {
-  at_parkes(february, _ => {
+  at_parkes(_ => {
     for option in ["", "--above 65"] {
       _ = submit_for(vela, "1h", "--from 2027-03-01T12:00:00Z {option}")
     }
@@ -1385,7 +1383,7 @@ test "two observations of one target each have their own passes, and the order g
 }
 
 test "a target that isn't high enough for long enough is refused, with the degrees asked for" {
-  at_parkes(february, _ => {
+  at_parkes(_ => {
     for (duration, options, reason) in [
       ("90m", "--above 75", "the target doesn't stay above 75 degrees for that long"),
       ("30m", "--above 80", "the target never gets above 80 degrees"),
@@ -1400,7 +1398,7 @@ test "a target that isn't high enough for long enough is refused, with the degre
 }
 
 test "the plan covers the first two passes above the elevation" {
-  at_parkes(february, _ => {
+  at_parkes(_ => {
     for _ in 0..3 { _ = submit_for(vela, "80m", "{from_march} --above 75") }
     expect is_planned_at(1, "2027-03-01T11:22:48Z") and is_planned_at(2, "2027-03-02T11:18:52Z")
     expect run_command("plan").stdout.ends_with("No room yet for: 3\n")
@@ -1408,7 +1406,7 @@ test "the plan covers the first two passes above the elevation" {
 }
 
 test "a target that never sets has passes above an elevation" {
-  at_parkes(february, _ => {
+  at_parkes(_ => {
     options = "--from 2027-03-01T12:00:00Z --above 34"
     expect is_refused(submit_for(polar, "9h", options), "doesn't stay above 34 degrees")
     expect submit_for(polar, "30m", options).stdout == "1\n"
@@ -1417,7 +1415,7 @@ test "a target that never sets has passes above an elevation" {
 }
 
 test "an attempt that has no room left in its pass waits for the next one" {
-  at_the_pole(polar_site, _ => {
+  at_site(fast_site(), _ => {
     began = moment("2027-03-01T12:48:00Z")
     move_clock(began - Clock.now())
     Exec.register("record", lasting(100s, code: 1))
@@ -1430,33 +1428,32 @@ test "an attempt that has no room left in its pass waits for the next one" {
 }
 
 test "a target isn't started if a slow turn leaves it no time before it sinks too low" {
-  at_the_pole(polar_site, _ => {
+  at_site(fast_site(), _ => {
     // The pass ends at 12:51:06.
-    move_clock(moment("2027-03-01T12:48:46Z") - Clock.now())
-    for time in [0s, 15s] { Exec.register_once("point", lasting(time)) }
+    set_clock("2027-03-01T12:48:46Z")
+    for time in [0s, 15s] { Exec.register_once("turn", lasting(time)) }
     _ = submit_for(vela, "2m", "--above 75")
     wait(1m)
     expect status_of(1) == "1 Vela waiting 1 the target's recording couldn't start in time"
-    expect programs_started() == "point calibrate point"
+    expect programs_started() == "turn scan turn"
   })
 }
 
 test "a short fault of the dish doesn't cost the most urgent observation its place" {
-  at_the_pole(polar_site, _ => {
-    for _ in 0..each(3, 10) { Exec.register_once("point", Script { code: 1 }) }
+  at_site(fast_site(), _ => {
+    for _ in 0..each(3, 10) { Exec.register_once("turn", Script { code: 1 }) }
     _ = submit_polar_with("--until {Clock.now() + 70s}")
     Exec.register("record", lasting(60s))
     _ = submit_for(polar, "60s", "")
     wait(3m)
     expect status_of(1).starts_with("1 polar calibrated 1")
     expect status_of(2).starts_with("2 polar calibrated 1")
-    expect programs_started().replace("point ", "")
-      == "calibrate observe calibrate calibrate record calibrate"
+    expect programs_started().replace("turn ", "") == "scan observe scan scan record scan"
   })
 }
 
 test "a long recording starts at `from`, though its reference source has set by then" {
-  at_parkes(february, _ => {
+  at_parkes(_ => {
     until = each("--until 2027-03-02T12:00:00Z", "")
     expect submit_for(polar, "13h", "--from 2027-03-01T13:35:00Z {until}").stdout == "1\n"
     expect is_planned_at(1, "2027-03-01T13:35:00Z", 0s)
@@ -1465,20 +1462,26 @@ test "a long recording starts at `from`, though its reference source has set by 
 }
 
 test "so does one as it rises" {
-  at_parkes(february, _ => {
+  at_parkes(_ => {
     expect submit_for("--name long --ra 16:38:00 --dec -76:35:00", "12h", "").stdout == "1\n"
     expect is_planned_at(1, "2027-02-01T15:32:25Z")
   })
 }
 
 test "a long recording is accepted if a slow dish can only just reach its reference source" {
-  slow_site = """
-    \{"place": \{"latitude": -16.15, "longitude": 113.79, "elevation_limit": 12},
-     "azimuth_degrees_per_minute": 10, "elevation_degrees_per_minute": 12, "settle_seconds": 1,
-     "references": [\{"name": "only", "ra": "20:12:36.8", "dec": "-01:43:10.0"}],
-     "reference_command": ["scan"], "reference_seconds": 600, "allowed_gap_seconds": 600}
-    """
-  at_site(slow_site, february, _ => {
+  slow_site = Site {
+    place: Place { latitude: -16.15, longitude: 113.79, elevation_limit: 12.0 },
+    azimuth_degrees_per_minute: 10.0,
+    elevation_degrees_per_minute: 12.0,
+    settle_seconds: 1,
+    references: [Source { name: "only", ra: "20:12:36.8", dec: "-01:43:10.0" }],
+    reference_command: ["scan"],
+    reference_seconds: 600,
+    allowed_gap_seconds: 600,
+  }
+
+  at_site(slow_site, _ => {
+    set_clock(february)
     expect submit_for("--name long --ra 16:11:02.8 --dec -17:32:16.7", "4h", "").stdout == "1\n"
     expect is_planned_at(1, "2027-02-01T23:47:55Z", 10m)
   })
@@ -1486,7 +1489,8 @@ test "a long recording is accepted if a slow dish can only just reach its refere
 
 test "a target starts at `from`, though its reference source goes overhead just before" {
   overhead = Source { name: "overhead", ra: "06:00:00", dec: "-33:00:00" }
-  at_site(json.encode(Site { ..samples.parkes_site(), references: [overhead] }), february, _ => {
+  at_site(Site { ..parkes_site(), references: [overhead] }, _ => {
+    set_clock(february)
     (target, from, until) = each(
       (vela, "2027-03-01T09:35:00Z", "--until 2027-03-01T09:47:00Z"),
       (vela, "2027-03-01T09:35:00Z", ""),

@@ -1,7 +1,8 @@
 import random
 import ./observations { Request }
 import ./samples {
-  DecDegrees, RaMinutes, moment, near_pole, parkes, parkes_site, position, request_for, vela,
+  DecDegrees, RaMinutes, fast_site, moment, near_pole, parkes, parkes_site, position, request_for,
+  vela,
 }
 import ./series { Repeat }
 import ./sky { Place, Position }
@@ -206,22 +207,6 @@ test "one that was sent to the back gets its place again once a first scan succe
   var night = night_with([early(), position(7 * 60, -45), vela], [:breaks, :breaks, :breaks])
   night.run_for(3h)
   expect night.targets() == [2, 1, 3]
-}
-
-// The sample site with quick drives, whose longest turn takes 3 s. Its source never sets.
-fn fast_site() -> Site {
-  Site {
-    ..parkes_site(),
-    azimuth_degrees_per_minute: 5400.0,
-    elevation_degrees_per_minute: 2700.0,
-    settle_seconds: 1,
-    references: [Source { name: "A", ra: "00:00:00", dec: "-89:00:00" }],
-    reference_seconds: 2,
-    allowed_gap_seconds: 20,
-    overrun_seconds: 1,
-    stop_seconds: 1,
-    retry_seconds: 2,
-  }
 }
 
 test "one that the dish can never turn for gets one more try, and then the others go on" {

@@ -28,9 +28,15 @@ pub type DecDegrees = Int where -90 <= it <= 90
 pub const parkes_mount = Mount { azimuth_rate: 24_000, elevation_rate: 12_000, settle: 10s }
 
 pub const parkes_json: Str = embed "../parkes.json"
+const fast_json: Str = embed "../fast.json"
 
 pub fn parkes_site() -> Site {
   json.try_decode<Site>(parkes_json) else panic("it's a site file")
+}
+
+// The sample site with quick drives, whose longest turn takes 3 s. Its one source, A, never sets.
+pub fn fast_site() -> Site {
+  json.try_decode<Site>(fast_json) else panic("it's a site file")
 }
 
 pub fn source_at(at: Position) -> Source { Source { name: "target", ra: at.ra, dec: at.dec } }

@@ -5,22 +5,9 @@ import time
 from concurrent.futures import ThreadPoolExecutor
 from datetime import datetime, timezone
 
-from harness import Daemon, wait_for
+from harness import Daemon, sample_site, wait_for
 
-SITE = {
-    "place": {"latitude": -32.9984, "longitude": 148.2635, "elevation_limit": 30.25},
-    "azimuth_degrees_per_minute": 5400,
-    "elevation_degrees_per_minute": 2700,
-    "settle_seconds": 1,
-    "turn_command": ["true"],
-    "references": [{"name": "pole", "ra": "00:00:00", "dec": "-89:00:00"}],
-    "reference_command": ["sleep", "2"],
-    "reference_seconds": 2,
-    "allowed_gap_seconds": 20,
-    "overrun_seconds": 1,
-    "stop_seconds": 1,
-    "retry_seconds": 2,
-}
+SITE = sample_site("fast.json")
 POLAR = ["--name", "polar", "--ra", "02:00:00", "--dec", "-88:00:00", "--duration", "2s"]
 RECORDER = ["--", "sh", "-c", "date +%s.%N; sleep 2"]
 

@@ -1,16 +1,14 @@
 #!/usr/bin/env python3
 """Fills the queue, and checks the plan against astronomy that's worked out another way."""
 import json
-import os
 import random
 import time
 from datetime import datetime, timezone
 from math import asin, atan2, cos, degrees, pi, radians, sin
 
-from harness import Daemon
+from harness import Daemon, sample_site
 
-with open(os.path.join(os.path.dirname(__file__), "..", "parkes.json")) as file:
-    SITE = json.load(file)
+SITE = sample_site("parkes.json")
 PLACE = SITE["place"]
 SLACK = 15  # The default overrun_seconds and stop_seconds.
 

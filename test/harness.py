@@ -9,6 +9,11 @@ import time
 PROGRAM = os.environ["PROGRAM"]
 
 
+def sample_site(name):
+    with open(os.path.join(os.path.dirname(__file__), "..", name)) as file:
+        return json.load(file)
+
+
 def wait_for(test, seconds=60):
     deadline = time.monotonic() + seconds
     while not test():

@@ -4,7 +4,7 @@ import os
 import stat
 from concurrent.futures import ThreadPoolExecutor
 
-from harness import Daemon, wait_for
+from harness import Daemon, sample_site, wait_for
 
 # Each try writes its number among all the scans so far. The tries in FAILING then fail.
 SCAN = """
@@ -19,20 +19,8 @@ sleep $STARTIME_SECONDS
 
 
 def site(folder, failing):
-    return {
-        "place": {"latitude": -32.9984, "longitude": 148.2635, "elevation_limit": 30.25},
-        "azimuth_degrees_per_minute": 5400,
-        "elevation_degrees_per_minute": 2700,
-        "settle_seconds": 1,
-        "turn_command": ["true"],
-        "references": [{"name": "pole", "ra": "00:00:00", "dec": "-89:00:00"}],
-        "reference_command": ["sh", "-c", SCAN.replace("FAILING", failing), os.path.abspath(folder)],
-        "reference_seconds": 2,
-        "allowed_gap_seconds": 20,
-        "overrun_seconds": 1,
-        "stop_seconds": 1,
-        "retry_seconds": 2,
-    }
+    scan = ["sh", "-c", SCAN.replace("FAILING", failing), os.path.abspath(folder)]
+    return {**sample_site("fast.json"), "turn_command": ["true"], "reference_command": scan}
 
 
 def submit(daemon):
@@ -65,7 +53,7 @@ def each_first_scan_has_its_own_folder_across_a_restart():
     check_first_attempt(daemon, ["before", "before-2/before", "before-3/before", "after"])
 
 
-def so_does_each_second_scan():
+def each_second_scan_has_its_own_folder():
     daemon = Daemon("second", site("second", "2"))
     submit(daemon)
     check_first_attempt(daemon, ["before", "after", "after-2/after"])
@@ -74,7 +62,7 @@ def so_does_each_second_scan():
 with ThreadPoolExecutor(2) as pool:
     cases = [
         pool.submit(each_first_scan_has_its_own_folder_across_a_restart),
-        pool.submit(so_does_each_second_scan),
+        pool.submit(each_second_scan_has_its_own_folder),
     ]
     for case in cases:
         case.result()
