@@ -59,7 +59,6 @@ fn at_site(site: Site, scene: fn(HostProcess)) {
     () => {
       Exec.register("turn", Script {})
       Exec.register("scan", lasting(1s * site.reference_seconds))
-      Exec.register("record", Script { steps: [:stdout("recording\n"), :sleep(20s)] })
       scene(start_daemon())
     },
   )
@@ -73,8 +72,16 @@ fn at_vela_site(scene: fn(HostProcess)) {
   })
 }
 
-fn submit(target: Str = vela, program: Str = "record") -> CommandResult {
-  run_command("submit {target} --duration 20s -- {program} --band L")
+// The fake `record` keeps good time. To have a recorder that doesn't, register it as `program`.
+fn submit(
+  target: Str = vela,
+  length: Duration = 20s,
+  options: Str = "",
+  program: Str = "record",
+) -> CommandResult {
+  seconds = "{length.seconds()}"
+  Exec.register("record", Script { steps: [:stdout("recording\n"), :sleep(length)] }, [seconds])
+  run_command("submit {target} --duration {length} {options} -- {program} --seconds {seconds}")
 }
 
 // Returns an observation's line in the status, with single spaces.
@@ -237,7 +244,7 @@ test "an observation is run between two reference scans" {
     wait(1m)
     expect status_of(1) == "1 Vela calibrated 1"
     expect programs_started() == "turn scan turn record turn scan"
-    expect Exec.calls[3] == ["record", "--band", "L"]
+    expect Exec.calls[3] == ["record", "--seconds", "20"]
     expect variable(1, "STARTIME_NAME") == "nearby" and variable(3, "STARTIME_DEC") == "-45:10:35"
     expect variable(3, "STARTIME_SECONDS") == "20" and variable(5, "STARTIME_SCAN") == "after"
     expect read_file("kept/recordings/1-1/target.log") == "recording\n"
@@ -557,7 +564,7 @@ test "a gap counts from a recorder's real end, even if the daemon is stuck on a 
     _ = submit()
     wait_until(scan_start(3) + stuck_after)
     set_disk_fault(:stalled("kept/observations"))
-    _ = start_command("submit {vela} --duration 20s -- record")
+    _ = start_command("submit {vela} --duration 20s -- record --seconds 20")
     wait(50s)
     set_disk_fault(:ok)
     wait(2s)
@@ -624,12 +631,6 @@ test "whatever fails, an accepted observation is finished, and is calibrated onl
 
 fn lasting(time: Duration, code: Int = 0) -> Script { Script { steps: [:sleep(time)], code } }
 
-fn submit_polar(recorder: Script = lasting(10s)) {
-  Exec.register("observe", recorder)
-  reply = run_command("submit --name polar --ra 02:00:00 --dec -88:00:00 --duration 10s -- observe")
-  expect reply.exit_code == 0
-}
-
 // The attempt, the scan and the outcome in each row of the first observation's history.
 fn outcomes() -> List<Text> {
   shown = run_command("show 1").stdout
@@ -639,7 +640,8 @@ fn outcomes() -> List<Text> {
 
 test "a target's recorder that exits with 0 too soon has failed" {
   at_site(fast_site(), _ => {
-    submit_polar(lasting(each(0s, 8.5s)))
+    Exec.register("quit", lasting(each(0s, 8.5s)))
+    expect submit(polar, 10s, program: "quit").exit_code == 0
     wait(2m)
     expect status_of(1) == "1 polar failed 3 the target's recording ended early"
     expect outcomes() == [1, 2, 3].flat_map(n => ["{n} before succeeded", "{n} target ended early"])
@@ -648,7 +650,8 @@ test "a target's recorder that exits with 0 too soon has failed" {
 
 test "one that's only a little early has succeeded" {
   at_site(fast_site(), _ => {
-    submit_polar(lasting(9.5s))
+    Exec.register("quit", lasting(9.5s))
+    expect submit(polar, 10s, program: "quit").exit_code == 0
     wait(1m)
     expect status_of(1) == "1 polar calibrated 1"
   })
@@ -657,7 +660,7 @@ test "one that's only a little early has succeeded" {
 test "a second scan that ends early is repeated" {
   at_site(fast_site(), _ => {
     for length in [2s, 0s] { Exec.register_once("scan", lasting(length)) }
-    submit_polar()
+    expect submit(polar, 10s).exit_code == 0
     wait(1m)
     expect status_of(1) == "1 polar calibrated 1"
     expect outcomes()[2..] == ["1 after ended early", "1 after succeeded"]
@@ -667,7 +670,7 @@ test "a second scan that ends early is repeated" {
 test "a disk that holds up a recorder's start doesn't make it look short" {
   at_vela_site(_ => {
     Exec.register("brief", lasting(950ms))
-    _ = run_command("submit {vela} --duration 1s -- brief")
+    _ = submit(vela, 1s, program: "brief")
     start = scan_start(2)
     wait_until(start - 500ms)
     set_disk_fault(:stalled("kept/dish.lock"))
@@ -698,10 +701,10 @@ test "a short recording that an earlier version saved keeps its outcome" {
 test "the target isn't recorded after a first scan that ends early" {
   at_site(fast_site(), _ => {
     for _ in 0..100 { Exec.register_once("scan", Script {}) }
-    submit_polar()
+    expect submit(polar, 10s).exit_code == 0
     wait(1m)
     expect status_of(1).ends_with(" 0 the first reference scan ended early")
-    expect not programs_started().contains("observe")
+    expect not programs_started().contains("record")
   })
 }
 
@@ -715,13 +718,13 @@ fn fail_turns_to_second_scan(count: Int) {
 test "a failed turn to the second scan is tried again, after a rest" {
   at_site(fast_site(), _ => {
     fail_turns_to_second_scan(1)
-    submit_polar()
+    expect submit(polar, 10s).exit_code == 0
     failed_at = scan_start(3) + 10s
     wait_until(failed_at + 1900ms)
     expect status_of(1) == "1 polar running 1" and Exec.calls.size == 5
     wait(1m)
     expect status_of(1) == "1 polar calibrated 1"
-    expect programs_started() == "turn scan turn observe turn turn scan"
+    expect programs_started() == "turn scan turn record turn turn scan"
     expect scan_start(6) - failed_at >= 5s
     expect read_file("kept/recordings/1-1/after.log") is not none
   })
@@ -730,18 +733,18 @@ test "a failed turn to the second scan is tried again, after a rest" {
 test "if that turn always fails, each attempt has as many tries at it as there are attempts" {
   at_site(fast_site(), _ => {
     for _ in 0..3 { fail_turns_to_second_scan(3) }
-    submit_polar()
+    expect submit(polar, 10s).exit_code == 0
     wait(3m)
     expect status_of(1)
       == "1 polar uncalibrated 3 the turn to the second reference scan exited with code 1"
-    expect programs_started() + " " == "turn scan turn observe turn turn turn ".repeat(3)
+    expect programs_started() + " " == "turn scan turn record turn turn turn ".repeat(3)
   })
 }
 
 test "if the gap has no room for another turn, the attempt is given up at once" {
   at_site(Site { ..fast_site(), retry_seconds: 30 }, _ => {
     fail_turns_to_second_scan(1)
-    submit_polar()
+    expect submit(polar, 10s).exit_code == 0
     wait_until(scan_start(3) + 10.5s)
     expect status_of(1).starts_with("1 polar waiting 1 the turn to the second reference scan")
     wait(2m)
@@ -753,7 +756,7 @@ test "if the gap has no room for another turn, the attempt is given up at once" 
 test "the rest before another turn doesn't hold up a cancel or a stop" {
   at_site(Site { ..fast_site(), retry_seconds: 15 }, process => {
     fail_turns_to_second_scan(1)
-    submit_polar()
+    expect submit(polar, 10s).exit_code == 0
     wait_until(scan_start(3) + 11s)
     expect status_of(1) == "1 polar running 1"
     if each(false, true) {
@@ -787,7 +790,7 @@ fn begin_try(scan: Str, number: Int, code: Int) -> Text {
 test "a new attempt's scans are first tries again, and turns stay in the attempt's folder" {
   at_site(fast_site(), _ => {
     for code in [1, 0, 1, 1, 1] { Exec.register_once("scan", lasting(2s, code)) }
-    submit_polar()
+    expect submit(polar, 10s).exit_code == 0
     wait(2m)
     folders = Exec.start_settings.map(start => start.folder?.display() else "")
     scans = ["1-1", "1-1/before-2", "1-1", "1-1", "1-1/after-2", "1-1/after-3", "1-2", "1-2", "1-2"]
@@ -799,7 +802,7 @@ test "a new attempt's scans are first tries again, and turns stay in the attempt
 test "the numbers go on from an earlier version's failed scan, and stop before they overflow" {
   at_site(fast_site(), _ => {
     write_file("kept/recordings/1-1/before.log", "old\n")
-    submit_polar()
+    expect submit(polar, 10s).exit_code == 0
     _ = begin_try("before", 2, code: 1)
     write_file("kept/recordings/1-1/before-{Int.max_value()}", "")
     wait(30s)
@@ -817,7 +820,7 @@ test "whatever became of the earlier tries, a reference scan starts in a new fol
 ) {
   at_site(Site { ..fast_site(), allowed_gap_seconds: 60 }, first => {
     var process = first
-    submit_polar()
+    expect submit(polar, 10s).exit_code == 0
 
     // A restart would end the attempt that a second scan is in.
     within_attempt = second_scans.filter(mishap => mishap is not :stop | :kill | :power_cut)
@@ -857,12 +860,6 @@ test "whatever became of the earlier tries, a reference scan starts in a new fol
   })
 }
 
-// Submits the polar target, and returns what's printed.
-fn submit_polar_with(options: Str, seconds: Int = 10) -> Text {
-  Exec.register("observe", lasting(1s * seconds))
-  run_command("submit {polar} --duration {seconds}s {options} -- observe").stdout
-}
-
 fn saved_observation(id: Int) -> Observation {
   saved = read_file("kept/observations/{id}.json") else panic("it was accepted")
   json.decode_saved<Observation>(saved) catch e { panic("{e}") }
@@ -871,7 +868,7 @@ fn saved_observation(id: Int) -> Observation {
 test "a target starts right at `from`, after its first scan" {
   at_site(fast_site(), _ => {
     from = Clock.now().round_down(1s) + 30s
-    expect submit_polar_with("--from {from}") == "1\n"
+    expect submit(polar, 10s, "--from {from}").stdout == "1\n"
     wait(1m)
     expect status_of(1) == "1 polar calibrated 1"
     attempt = saved_observation(1).attempts[0]
@@ -883,7 +880,7 @@ test "a target starts right at `from`, after its first scan" {
 test "a target isn't started if a slow turn leaves it no time before `until`" {
   at_site(fast_site(), _ => {
     for time in [0s, 12s] { Exec.register_once("turn", lasting(time)) }
-    _ = submit_polar_with("--until {Clock.now() + 25s}")
+    _ = submit(polar, 10s, "--until {Clock.now() + 25s}")
     wait(20s)
     expect status_of(1) == "1 polar waiting 1 the target's recording couldn't start in time"
     expect programs_started() == "turn scan turn"
@@ -901,10 +898,6 @@ fn at_parkes(scene: fn(HostProcess)) {
 }
 
 const february = "2027-02-01T00:00:00Z"
-
-fn submit_vela(options: Str) -> CommandResult {
-  run_command("submit {vela} --duration 30m {options} -- record")
-}
 
 fn is_refused(result: CommandResult, reason: Str) -> Bool {
   result.exit_code == 1 and result.stdout == "" and result.stderr.contains(reason)
@@ -926,13 +919,14 @@ test "dates that can't be met are refused, and add nothing" {
       ("--from 2027-03-01T10:00:00Z --until 2027-03-01T21:00:00+11:00", "after `from`"),
       ("--from 2029-03-01T00:00:00Z", "730 days"),
     ] {
-      expect is_refused(submit_vela(options), reason)
+      expect is_refused(submit(vela, 30m, options), reason)
     }
 
-    expect submit_vela("--from 2027-03-01T10:00:00").exit_code == 2
-    expect submit_vela("--until 2027-03-01").exit_code == 2
+    expect submit(vela, 30m, "--from 2027-03-01T10:00:00").exit_code == 2
+    expect submit(vela, 30m, "--until 2027-03-01").exit_code == 2
     expect status_of(1) == ""
-    expect submit_vela("--from 2027-03-01T10:00:00Z --until 2027-03-01T10:31:00Z").stdout == "1\n"
+    expect submit(vela, 30m, "--from 2027-03-01T10:00:00Z --until 2027-03-01T10:31:00Z").stdout
+      == "1\n"
     expect is_planned_at(1, "2027-03-01T10:00:00Z")
   })
 }
@@ -943,7 +937,7 @@ test "dates are shown in UTC" {
       ("--from 2027-03-01T11:00:00+11:00", "from 2027-03-01T00:00:00Z"),
       ("--until 2027-03-01T00:00:00-03:30", "until 2027-03-01T03:30:00Z"),
     )
-    _ = submit_vela(options)
+    _ = submit(vela, 30m, options)
     expect run_command("show 1").stdout.lines()[1] == "Its dates are {shown}"
   })
 }
@@ -976,10 +970,8 @@ test "an observation on its last day chooses its time before one that sets soone
     set_clock("2027-03-01T12:00:00Z")
     until = each("2027-03-01T17:30:00Z", "2027-03-03T00:00:00Z")
     dates = "--from 2027-03-01T14:00:00Z --until {until}"
-    _ = run_command(
-      "submit --name J1125 --ra 11:25:55.2 --dec -60:14:07 --duration 3h {dates} -- record"
-    )
-    _ = run_command("submit {vela} --duration 4h -- record")
+    _ = submit("--name J1125 --ra 11:25:55.2 --dec -60:14:07", 3h, dates)
+    _ = submit(vela, 4h)
     if until == "2027-03-01T17:30:00Z" {
       expect is_planned_at(1, "2027-03-01T14:00:00Z") and is_planned_at(2, "2027-03-02T06:49:50Z")
     } else {
@@ -994,7 +986,7 @@ test "data that has no time for another attempt is uncalibrated once `until` has
     Exec.register_once("scan", lasting(2s))
     for _ in 0..3 { Exec.register_once("scan", Script { code: 1 }) }
     began = Clock.now().round_down(1s)
-    _ = submit_polar_with("--until {began + 30s}")
+    _ = submit(polar, 10s, "--until {began + 30s}")
     wait_until(began + 27s)
     expect status_of(1).starts_with("1 polar waiting 1")
 
@@ -1008,7 +1000,7 @@ test "data that has no time for another attempt is uncalibrated once `until` has
 test "dates that pass while no daemon runs expire an observation, even if the clock is then set back" {
   at_site(fast_site(), first => {
     began = Clock.now().round_down(1s)
-    for _ in 0..each(1, 3) { _ = submit_polar_with("--until {began + 30s}") }
+    for _ in 0..each(1, 3) { _ = submit(polar, 10s, "--until {began + 30s}") }
     wait(1s)
     first.signal(:term)
     wait_until(began + 40s)
@@ -1028,7 +1020,7 @@ test "dates that pass while no daemon runs expire an observation, even if the cl
 
 test "an observation isn't reported as waiting, or canceled, after a jump of the clock past `until`" {
   at_site(fast_site(), _ => {
-    _ = submit_polar_with("--from {Clock.now() + 1h} --until {Clock.now() + 2h}")
+    _ = submit(polar, 10s, "--from {Clock.now() + 1h} --until {Clock.now() + 2h}")
     move_clock(3h)
     if each(false, true) {
       expect is_refused(run_command("cancel 1"), "has already finished")
@@ -1043,7 +1035,7 @@ test "one that's running when `until` passes still gets its second scan, and eac
     last_code = each(0, 1)
     for code in [0, 1, 1, last_code] { Exec.register_once("scan", lasting(2s, code)) }
     from = Clock.now() + 30s
-    _ = submit_polar_with("--from {from} --until {from + 13s}")
+    _ = submit(polar, 10s, "--from {from} --until {from + 13s}")
     wait_until(from + 15s)
     expect status_of(1) == "1 polar running 1"
     wait(1m)
@@ -1054,8 +1046,8 @@ test "one that's running when `until` passes still gets its second scan, and eac
 
 test "an observation that ran out of attempts in its dates stays failed" {
   at_site(fast_site(), _ => {
-    _ = submit_polar_with("--until {Clock.now() + 2m}")
-    Exec.register("observe", Script { code: 1 })
+    Exec.register("broken", Script { code: 1 })
+    _ = submit(polar, 10s, "--until {Clock.now() + 2m}", program: "broken")
     wait(3m)
     expect status_of(1).starts_with("1 polar failed 3")
   })
@@ -1070,7 +1062,7 @@ test "each visit keeps its dates, whatever became of the one before" {
   at_site(fast_site(), first => {
     began = Clock.now().round_down(1s)
     dates = "--from {began + 15s} --until {began + 25s}"
-    expect submit_polar_with("{dates} --every 40s --times 3", seconds: 2) == "1\n2\n3\n"
+    expect submit(polar, 2s, "{dates} --every 40s --times 3").stdout == "1\n2\n3\n"
     wait_until(began + 40s)
     first.signal(:kill)
     wait_until(began + 70s)
@@ -1088,7 +1080,7 @@ const week_of_vela = "--from 2027-03-01T11:00:00+11:00 --every 1sd --times 7"
 
 test "a visit every star day is planned at each rising" {
   at_parkes(_ => {
-    expect submit_vela(week_of_vela).stdout == id_lines(1, 7)
+    expect submit(vela, 30m, week_of_vela).stdout == id_lines(1, 7)
     for day in 1..=7 {
       expect is_planned_at(day, "{moment("2027-03-01T06:53:46Z") + sky.sidereal_day * (day - 1)}")
     }
@@ -1102,9 +1094,9 @@ test "a visit every star day is planned at each rising" {
 test "a series is refused for its first visit that couldn't be observed" {
   at_parkes(_ => {
     daily = "--from 2027-03-01T16:00:00Z --until 2027-03-01T17:00:00Z --every 1d"
-    expect is_refused(submit_vela("{daily} --times {each(14, 30)}"), "visit 14: ")
+    expect is_refused(submit(vela, 30m, "{daily} --times {each(14, 30)}"), "visit 14: ")
     expect status_of(1) == ""
-    expect submit_vela("{daily} --times 13").stdout == id_lines(1, 13)
+    expect submit(vela, 30m, "{daily} --times 13").stdout == id_lines(1, 13)
     for day in 1..=13 {
       expect is_planned_at(day, "2027-03-{day.zero_pad(2)}T16:00:00Z")
     }
@@ -1114,9 +1106,9 @@ test "a series is refused for its first visit that couldn't be observed" {
 test "a series that's malformed is refused, at the command line and on the socket" {
   at_parkes(_ => {
     dates = "--from 2027-03-01T10:00:00Z --until 2027-03-01T13:00:00Z"
-    expect is_refused(submit_vela("{dates} --every 2h --times 2"), "more than its interval")
+    expect is_refused(submit(vela, 30m, "{dates} --every 2h --times 2"), "more than its interval")
     for options in ["--every 1d", "--times 2", "--every 1.5s --times 2", "--every 1d --times 1"] {
-      expect submit_vela(options).exit_code == 2
+      expect submit(vela, 30m, options).exit_code == 2
     }
 
     for fields in [
@@ -1140,17 +1132,17 @@ test "a series that's malformed is refused, at the command line and on the socke
 test "every visit counts among those that may wait" {
   at_parkes(_ => {
     series = "--from 2027-03-01T00:00:00Z --every 1sd"
-    expect submit_vela("{series} --times 500").stdout == id_lines(1, 500)
-    expect is_refused(submit_vela("{series} --times 501"), "too many")
-    expect submit_vela("{series} --times 500").stdout == id_lines(501, 1000)
-    expect is_refused(submit_vela(""), "too many")
+    expect submit(vela, 30m, "{series} --times 500").stdout == id_lines(1, 500)
+    expect is_refused(submit(vela, 30m, "{series} --times 501"), "too many")
+    expect submit(vela, 30m, "{series} --times 500").stdout == id_lines(501, 1000)
+    expect is_refused(submit(vela, 30m), "too many")
   })
 }
 
 test "series that are submitted at the same time each get ids that are consecutive" {
   at_parkes(_ => simulate(only: [], () => {
     replies =
-      tasks.map_index(3, _ => submit_vela("--from 2027-03-01T00:00:00Z --every 1d --times 3"))
+      tasks.map_index(3, _ => submit(vela, 30m, "--from 2027-03-01T00:00:00Z --every 1d --times 3"))
     expect replies.map(reply => reply.stdout).sorted().join("") == id_lines(1, 9)
   }))
 }
@@ -1168,8 +1160,8 @@ const next_month = "--from 2027-04-01T00:00:00Z"
 
 test "whatever fails, the next daemon has all of a series or none, and all if it was accepted" {
   at_vela_site(_ => {
-    _ = submit_vela("{next_month} --every 1sd --times 2")
-    reply = simulate(() => submit_vela("{next_month} --every 1sd --times 3"))
+    _ = submit(vela, 30m, "{next_month} --every 1sd --times 2")
+    reply = simulate(() => submit(vela, 30m, "{next_month} --every 1sd --times 3"))
     if each(false, true) { power_loss() } else { scenarios.main_host().kill() }
     _ = start_daemon()
 
@@ -1184,10 +1176,10 @@ test "wherever the disk fails during a series, the next request isn't mixed up w
     // It syncs the marker, each of the three files, their folder, and the marker's removal.
     syncs = each(0..=6)
     set_disk_fault(:error_after(syncs), optional: true)
-    is_accepted = submit_vela("{next_month} --every 1sd --times 3").exit_code == 0
+    is_accepted = submit(vela, 30m, "{next_month} --every 1sd --times 3").exit_code == 0
     expect is_accepted == (syncs == 6)
     set_disk_fault(:ok)
-    expect submit_vela(next_month).stdout == if is_accepted { "4\n" } else { "1\n" }
+    expect submit(vela, 30m, next_month).stdout == if is_accepted { "4\n" } else { "1\n" }
 
     power_loss()
     _ = start_daemon()
@@ -1197,7 +1189,10 @@ test "wherever the disk fails during a series, the next request isn't mixed up w
 
 test "whatever fails as a daemon clears away half of a series, the next one finishes that" {
   at_vela_site(first => {
-    for times in [2, 4] { _ = submit_vela("{next_month} --every 1sd --times {times}") }
+    for times in [2, 4] {
+      _ = submit(vela, 30m, "{next_month} --every 1sd --times {times}")
+    }
+
     first.signal(:kill)
     remove_file("kept/observations/6.json")
     write_file("kept/observations/3-6.unfinished", "")
@@ -1214,7 +1209,7 @@ test "whatever fails as a daemon clears away half of a series, the next one fini
 
 test "a visit whose file is taken away is forgotten, and the rest of its series isn't" {
   at_vela_site(first => {
-    _ = submit_vela("{next_month} --every 1sd --times 3")
+    _ = submit(vela, 30m, "{next_month} --every 1sd --times 3")
     first.signal(:kill)
     remove_file("kept/observations/1.json")
     _ = start_daemon()
@@ -1229,7 +1224,7 @@ fn waiting_ids() -> Text {
 
 test "a visit is canceled alone, or with the later ones that haven't finished" {
   at_parkes(_ => {
-    _ = submit_vela(week_of_vela)
+    _ = submit(vela, 30m, week_of_vela)
     expect run_command("cancel 2") == CommandResult {}
     expect run_command("cancel 5 --later") == CommandResult {}
     expect waiting_ids() == "1 3 4"
@@ -1245,11 +1240,11 @@ test "a visit is canceled alone, or with the later ones that haven't finished" {
 
 test "canceling later visits stops at the end of the series, even if its last ids were given again" {
   at_vela_site(first => {
-    _ = submit_vela("{next_month} --every 1sd --times 5")
+    _ = submit(vela, 30m, "{next_month} --every 1sd --times 5")
     first.signal(:kill)
     for id in 3..=5 { remove_file("kept/observations/{id}.json") }
     _ = start_daemon()
-    expect submit_vela("{next_month} --every 1sd --times 5").stdout == id_lines(3, 7)
+    expect submit(vela, 30m, "{next_month} --every 1sd --times 5").stdout == id_lines(3, 7)
     expect send_raw([`{"type":"cancel","id":1,"later":true}`, "\n"])
       == `{"type":"canceled","id":1}` + "\n"
     expect send_raw([`{"type":"cancel","id":4,"later":false}`, "\n"]).contains("canceled")
@@ -1259,7 +1254,7 @@ test "canceling later visits stops at the end of the series, even if its last id
 
 test "outside a series, that's a plain cancel" {
   at_vela_site(_ => {
-    for _ in 0..2 { _ = submit_vela(next_month) }
+    for _ in 0..2 { _ = submit(vela, 30m, next_month) }
     expect run_command("cancel 1 --later") == CommandResult {} and waiting_ids() == "2"
     expect run_command("cancel 1 --later") == run_command("cancel 1")
     expect is_refused(run_command("cancel 3 --later"), "no such observation")
@@ -1268,7 +1263,7 @@ test "outside a series, that's a plain cancel" {
 
 test "it stops a later visit that's running, and leaves one that's done as it is" {
   at_site(fast_site(), _ => {
-    _ = submit_polar_with("--every 1m --times 3")
+    _ = submit(polar, 10s, "--every 1m --times 3")
     wait(65s)
     expect status_of(2) == "2 polar running 1"
     expect run_command("cancel 1 --later") == CommandResult {}
@@ -1281,7 +1276,7 @@ test "it stops a later visit that's running, and leaves one that's done as it is
 
 test "whatever fails, the later visits stay canceled once that's reported, and none is lost" {
   at_vela_site(_ => {
-    _ = submit_vela("{next_month} --every 1sd --times 4")
+    _ = submit(vela, 30m, "{next_month} --every 1sd --times 4")
     reply = simulate(() => run_command("cancel 2 --later"))
     power_loss()
     _ = start_daemon()
@@ -1294,7 +1289,7 @@ const from_march = "--from 2027-03-01T00:00:00Z"
 
 test "a target is planned as it climbs through the elevation asked for, even after a restart" {
   at_parkes(first => {
-    expect submit_vela("{from_march} --above 55").stdout == "1\n"
+    expect submit(vela, 30m, "{from_march} --above 55").stdout == "1\n"
     if each(false, true) {
       first.signal(:kill)
       _ = start_daemon()
@@ -1308,7 +1303,7 @@ test "a target is planned as it climbs through the elevation asked for, even aft
 test "with no elevation, or one that's under the dish's limit, it's planned as it rises" {
   at_parkes(_ => {
     option = each("", "--above 0", "--above 20", "--above 30.25")
-    _ = submit_vela("{from_march} {option}")
+    _ = submit(vela, 30m, "{from_march} {option}")
     expect is_planned_at(1, "2027-03-01T06:53:46Z")
     expect run_command("show 1").stdout.contains("above") == (option != "")
   })
@@ -1316,7 +1311,8 @@ test "with no elevation, or one that's under the dish's limit, it's planned as i
 
 test "each visit of a series has the elevation" {
   at_parkes(_ => {
-    expect submit_vela("{from_march} --every 1sd --times 3 --above 60.5").stdout == id_lines(1, 3)
+    expect submit(vela, 30m, "{from_march} --every 1sd --times 3 --above 60.5").stdout
+      == id_lines(1, 3)
     expect is_planned_at(1, "2027-03-01T09:47:36Z") and is_planned_at(2, "2027-03-02T09:43:40Z")
     expect is_planned_at(3, "2027-03-03T09:39:44Z")
     expect run_command("show 3").stdout.contains("above 60.5 degrees")
@@ -1326,7 +1322,7 @@ test "each visit of a series has the elevation" {
 test "an elevation is a number from 0 to 90, at the command line and on the socket" {
   at_parkes(_ => {
     for degrees in ["91", "90.001", "-1", "high", "nan", "inf", "55d", "55:30:00"] {
-      expect submit_vela("--above {degrees}").exit_code == 2
+      expect submit(vela, 30m, "--above {degrees}").exit_code == 2
     }
 
     for degrees in ["91", "90.001", "-1", "1e999", `"55"`, "true"] {
@@ -1348,7 +1344,7 @@ test "an elevation is shown as it was asked for, with all of its fraction" {
       ("0.00000001", "0.00000001"),
       ("-0", "0"),
     )
-    _ = submit_vela("--above {typed}")
+    _ = submit(vela, 30m, "--above {typed}")
     expect run_command("show 1").stdout.contains("above {shown} degrees")
   })
 }
@@ -1356,26 +1352,21 @@ test "an elevation is shown as it was asked for, with all of its fraction" {
 test "a target has to be high enough within its dates" {
   at_parkes(_ => {
     from = "--from 2027-03-01T08:00:00Z"
-    refused = submit_vela("{from} --until 2027-03-01T09:30:00Z --above 55")
+    refused = submit(vela, 30m, "{from} --until 2027-03-01T09:30:00Z --above 55")
     expect is_refused(refused, "within its dates") and status_of(1) == ""
 
     (options, expected) = each(
       ("--until 2027-03-01T09:30:00Z", "2027-03-01T08:00:00Z"),
       ("--until 2027-03-01T10:00:00Z --above 55", "2027-03-01T09:16:02Z"),
     )
-    expect submit_vela("{from} {options}").stdout == "1\n" and is_planned_at(1, expected)
+    expect submit(vela, 30m, "{from} {options}").stdout == "1\n" and is_planned_at(1, expected)
   })
-}
-
-// Asks for a target for this long, with these options too.
-fn submit_for(target: Str, duration: Str, options: Str) -> CommandResult {
-  run_command("submit {target} --duration {duration} {options} -- record")
 }
 
 test "two observations of one target each have their own passes, and the order goes by those" {
   at_parkes(_ => {
     for option in ["", "--above 65"] {
-      _ = submit_for(vela, "1h", "--from 2027-03-01T12:00:00Z {option}")
+      _ = submit(vela, 1h, "--from 2027-03-01T12:00:00Z {option}")
     }
 
     expect is_planned_at(2, "2027-03-01T12:00:00Z") and is_planned_at(1, "2027-03-01T13:19:34Z")
@@ -1385,12 +1376,12 @@ test "two observations of one target each have their own passes, and the order g
 test "a target that isn't high enough for long enough is refused, with the degrees asked for" {
   at_parkes(_ => {
     for (duration, options, reason) in [
-      ("90m", "--above 75", "the target doesn't stay above 75 degrees for that long"),
-      ("30m", "--above 80", "the target never gets above 80 degrees"),
-      ("30m", "--above 90", "the target never gets above 90 degrees"),
-      ("30m", "--above 77.9 --every 1sd --times 2", "visit 1: the target never gets above 77.9 "),
+      (90m, "--above 75", "the target doesn't stay above 75 degrees for that long"),
+      (30m, "--above 80", "the target never gets above 80 degrees"),
+      (30m, "--above 90", "the target never gets above 90 degrees"),
+      (30m, "--above 77.9 --every 1sd --times 2", "visit 1: the target never gets above 77.9 "),
     ] {
-      expect is_refused(submit_for(vela, duration, "{from_march} {options}"), reason)
+      expect is_refused(submit(vela, duration, "{from_march} {options}"), reason)
     }
 
     expect status_of(1) == ""
@@ -1399,7 +1390,7 @@ test "a target that isn't high enough for long enough is refused, with the degre
 
 test "the plan covers the first two passes above the elevation" {
   at_parkes(_ => {
-    for _ in 0..3 { _ = submit_for(vela, "80m", "{from_march} --above 75") }
+    for _ in 0..3 { _ = submit(vela, 80m, "{from_march} --above 75") }
     expect is_planned_at(1, "2027-03-01T11:22:48Z") and is_planned_at(2, "2027-03-02T11:18:52Z")
     expect run_command("plan").stdout.ends_with("No room yet for: 3\n")
   })
@@ -1408,8 +1399,8 @@ test "the plan covers the first two passes above the elevation" {
 test "a target that never sets has passes above an elevation" {
   at_parkes(_ => {
     options = "--from 2027-03-01T12:00:00Z --above 34"
-    expect is_refused(submit_for(polar, "9h", options), "doesn't stay above 34 degrees")
-    expect submit_for(polar, "30m", options).stdout == "1\n"
+    expect is_refused(submit(polar, 9h, options), "doesn't stay above 34 degrees")
+    expect submit(polar, 30m, options).stdout == "1\n"
     expect is_planned_at(1, "2027-03-02T01:22:00Z", 3m)
   })
 }
@@ -1418,8 +1409,8 @@ test "an attempt that has no room left in its pass waits for the next one" {
   at_site(fast_site(), _ => {
     began = moment("2027-03-01T12:48:00Z")
     move_clock(began - Clock.now())
-    Exec.register("record", lasting(100s, code: 1))
-    _ = submit_for(vela, "2m", "--above 75")
+    Exec.register("broken", lasting(100s, code: 1))
+    _ = submit(vela, 2m, "--above 75", program: "broken")
     wait_until(began + 4m)
     expect status_of(1) == "1 Vela waiting 1 the target's recording exited with code 1"
     expect saved_observation(1).attempts[0].target is some(target) and target.start <= began + 15s
@@ -1432,7 +1423,7 @@ test "a target isn't started if a slow turn leaves it no time before it sinks to
     // The pass ends at 12:51:06.
     set_clock("2027-03-01T12:48:46Z")
     for time in [0s, 15s] { Exec.register_once("turn", lasting(time)) }
-    _ = submit_for(vela, "2m", "--above 75")
+    _ = submit(vela, 2m, "--above 75")
     wait(1m)
     expect status_of(1) == "1 Vela waiting 1 the target's recording couldn't start in time"
     expect programs_started() == "turn scan turn"
@@ -1442,20 +1433,20 @@ test "a target isn't started if a slow turn leaves it no time before it sinks to
 test "a short fault of the dish doesn't cost the most urgent observation its place" {
   at_site(fast_site(), _ => {
     for _ in 0..each(3, 10) { Exec.register_once("turn", Script { code: 1 }) }
-    _ = submit_polar_with("--until {Clock.now() + 70s}")
-    Exec.register("record", lasting(60s))
-    _ = submit_for(polar, "60s", "")
+    _ = submit(polar, 10s, "--until {Clock.now() + 70s}")
+    _ = submit(polar, 60s)
     wait(3m)
     expect status_of(1).starts_with("1 polar calibrated 1")
     expect status_of(2).starts_with("2 polar calibrated 1")
-    expect programs_started().replace("turn ", "") == "scan observe scan scan record scan"
+    expect programs_started().replace("turn ", "") == "scan record scan scan record scan"
+    expect Exec.calls.filter(call => call[0] == "record").map(call => call[2]) == ["10", "60"]
   })
 }
 
 test "a long recording starts at `from`, though its reference source has set by then" {
   at_parkes(_ => {
     until = each("--until 2027-03-02T12:00:00Z", "")
-    expect submit_for(polar, "13h", "--from 2027-03-01T13:35:00Z {until}").stdout == "1\n"
+    expect submit(polar, 13h, "--from 2027-03-01T13:35:00Z {until}").stdout == "1\n"
     expect is_planned_at(1, "2027-03-01T13:35:00Z", 0s)
     expect run_command("plan").stdout.contains("0407-658")
   })
@@ -1463,7 +1454,7 @@ test "a long recording starts at `from`, though its reference source has set by 
 
 test "so does one as it rises" {
   at_parkes(_ => {
-    expect submit_for("--name long --ra 16:38:00 --dec -76:35:00", "12h", "").stdout == "1\n"
+    expect submit("--name long --ra 16:38:00 --dec -76:35:00", 12h).stdout == "1\n"
     expect is_planned_at(1, "2027-02-01T15:32:25Z")
   })
 }
@@ -1482,7 +1473,7 @@ test "a long recording is accepted if a slow dish can only just reach its refere
 
   at_site(slow_site, _ => {
     set_clock(february)
-    expect submit_for("--name long --ra 16:11:02.8 --dec -17:32:16.7", "4h", "").stdout == "1\n"
+    expect submit("--name long --ra 16:11:02.8 --dec -17:32:16.7", 4h).stdout == "1\n"
     expect is_planned_at(1, "2027-02-01T23:47:55Z", 10m)
   })
 }
@@ -1496,7 +1487,7 @@ test "a target starts at `from`, though its reference source goes overhead just 
       (vela, "2027-03-01T09:35:00Z", ""),
       ("--name high --ra 06:43:00 --dec -33:00:00", "2027-03-01T09:34:00Z", ""),
     )
-    expect submit_for(target, "10m", "--from {from} {until}").stdout == "1\n"
+    expect submit(target, 10m, "--from {from} {until}").stdout == "1\n"
     expect is_planned_at(1, from, 0s)
   })
 }
