@@ -144,7 +144,7 @@ test "under the dish's limit, the elevation asked for is blamed only if it isn't
   expect refusal_of(Request { ..request_for(target, hours * 3600), above }) == expected
 }
 
-test "a recording that would all but fill its pass is refused for that" {
+test "a recording that would all but fill its pass is refused as too long for it" {
   (above, expected): (Above?, Refusal) = each((none, :sets_too_soon), (55.0, :sinks_too_soon(55.0)))
   site = Site { ..parkes_site(), references: [source_at(samples.south_pole)] }
   track = Track.new(site.place, vela, now(), above)

@@ -173,7 +173,7 @@ test "the daemon won't start beside another, or on a bad file" {
   })
 }
 
-test "nor on an observation's file under another's name, which the next request would replace" {
+test "the daemon won't start if an observation's file is under another's name" {
   at_vela_site(first => {
     _ = submit()
     first.signal(:kill)
@@ -453,7 +453,7 @@ test "an observation that's canceled at any point gives up the dish, and isn't r
   })
 }
 
-test "canceling one that's waiting leaves the running one alone" {
+test "canceling an observation that's waiting leaves the running one alone" {
   at_vela_site(_ => {
     _ = submit()
     _ = submit()
@@ -648,7 +648,7 @@ test "a target's recorder that exits with 0 too soon has failed" {
   })
 }
 
-test "one that's only a little early has succeeded" {
+test "a recorder that ends only a little early has succeeded" {
   at_site(fast_site(), _ => {
     Exec.register("quit", lasting(9.5s))
     expect submit(polar, 10s, program: "quit").exit_code == 0
@@ -730,7 +730,7 @@ test "a failed turn to the second scan is tried again, after a rest" {
   })
 }
 
-test "if that turn always fails, each attempt has as many tries at it as there are attempts" {
+test "each attempt has `max_attempts` tries at the turn to its second scan" {
   at_site(fast_site(), _ => {
     for _ in 0..3 { fail_turns_to_second_scan(3) }
     expect submit(polar, 10s).exit_code == 0
@@ -799,7 +799,7 @@ test "a new attempt's scans are first tries again, and turns stay in the attempt
   })
 }
 
-test "the numbers go on from an earlier version's failed scan, and stop before they overflow" {
+test "repeats are numbered on from an earlier version's failed scan, and never overflow" {
   at_site(fast_site(), _ => {
     write_file("kept/recordings/1-1/before.log", "old\n")
     expect submit(polar, 10s).exit_code == 0
@@ -949,7 +949,7 @@ fn send_vela(fields: Str) -> Text {
   send_raw(["{head}{target},{fields}}\n"])
 }
 
-test "the socket takes dates, under the same rules" {
+test "the socket takes dates under the same rules as the command line" {
   at_parkes(_ => {
     for fields in [
       `"from":"2027-03-01T10:00:00"`,
@@ -1030,7 +1030,7 @@ test "an observation isn't reported as waiting, or canceled, after a jump of the
   })
 }
 
-test "one that's running when `until` passes still gets its second scan, and each try at it" {
+test "an observation that's running when `until` passes still gets each try at its second scan" {
   at_site(fast_site(), _ => {
     last_code = each(0, 1)
     for code in [0, 1, 1, last_code] { Exec.register_once("scan", lasting(2s, code)) }
@@ -1252,7 +1252,7 @@ test "canceling later visits stops at the end of the series, even if its last id
   })
 }
 
-test "outside a series, that's a plain cancel" {
+test "outside a series, `cancel --later` is a plain cancel" {
   at_vela_site(_ => {
     for _ in 0..2 { _ = submit(vela, 30m, next_month) }
     expect run_command("cancel 1 --later") == CommandResult {} and waiting_ids() == "2"
@@ -1261,7 +1261,7 @@ test "outside a series, that's a plain cancel" {
   })
 }
 
-test "it stops a later visit that's running, and leaves one that's done as it is" {
+test "`cancel --later` stops a later visit that's running, and leaves one that's done as it is" {
   at_site(fast_site(), _ => {
     _ = submit(polar, 10s, "--every 1m --times 3")
     wait(65s)
@@ -1300,7 +1300,7 @@ test "a target is planned as it climbs through the elevation asked for, even aft
   })
 }
 
-test "with no elevation, or one that's under the dish's limit, it's planned as it rises" {
+test "with no elevation, or one that's under the dish's limit, a target is planned as it rises" {
   at_parkes(_ => {
     option = each("", "--above 0", "--above 20", "--above 30.25")
     _ = submit(vela, 30m, "{from_march} {option}")
@@ -1452,7 +1452,7 @@ test "a long recording starts at `from`, though its reference source has set by 
   })
 }
 
-test "so does one as it rises" {
+test "a long recording starts as its target rises, though its reference source has set by then" {
   at_parkes(_ => {
     expect submit("--name long --ra 16:38:00 --dec -76:35:00", 12h).stdout == "1\n"
     expect is_planned_at(1, "2027-02-01T15:32:25Z")

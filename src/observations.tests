@@ -57,7 +57,7 @@ test "an observation waits until it's calibrated, canceled or out of attempts" {
   expect Observation { ..with_attempts([no_data]), is_canceled: true }.state() == :canceled
 }
 
-test "one whose dates have passed is expired, or uncalibrated if it has data" {
+test "an observation whose dates have passed is expired, or uncalibrated if it has data" {
   no_data = Attempt { ..good(), target: recording(100, 101, :exited(1)), after: [] }
   no_second_scan = Attempt { ..good(), after: [] }
   (attempts, state): (List<Attempt>, State) =

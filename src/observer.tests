@@ -196,20 +196,20 @@ test "an observation whose first scan keeps failing lets the others go first" {
     == "1:before 1:before 1:before 2:before 2:target 2:after 1:before 1:target 1:after"
 }
 
-test "so does one that the dish keeps failing to turn for, even at its one more try" {
+test "an observation whose turns keep failing, even at its one more try, lets the others go first" {
   var night = night_with([early(), vela])
   night.turns = [:breaks, :breaks, :breaks, :works, :breaks]
   night.run_for(2h)
   expect night.story() == "2:before 2:target 2:after 1:before 1:target 1:after"
 }
 
-test "one that was sent to the back gets its place again once a first scan succeeds" {
+test "an observation that went behind is in its own place again once a first scan succeeds" {
   var night = night_with([early(), position(7 * 60, -45), vela], [:breaks, :breaks, :breaks])
   night.run_for(3h)
   expect night.targets() == [2, 1, 3]
 }
 
-test "one that the dish can never turn for gets one more try, and then the others go on" {
+test "an observation that the dish can never turn for gets one more try, and then others go on" {
   var night = night_with([], site: fast_site())
   began = night.now
   night.faults = [:turns_for(1)]
@@ -223,7 +223,7 @@ test "one that the dish can never turn for gets one more try, and then the other
   expect night.saved[2].state() == :calibrated and night.saved[2].last_setback is none
 }
 
-test "however long the dish is down, those that it can turn for are recorded in order of urgency" (
+test "however long the dish is down, the targets that it can turn to are recorded by urgency" (
   seed: u32,
 ) {
   var rng = random.new(seed)
@@ -241,7 +241,7 @@ test "however long the dish is down, those that it can turn for are recorded in 
   for (_, id) in possible { expect night.saved[id].state() == :calibrated }
 }
 
-test "one that's behind gets its place back only if none of its first scans failed" {
+test "an observation that's behind gets its place back only if none of its first scans failed" {
   var night = night_with([early(), vela])
   has_scan_failed = each(false, true)
   night.turns = [if has_scan_failed { :works } else { :breaks }, :breaks, :breaks]
@@ -252,7 +252,7 @@ test "one that's behind gets its place back only if none of its first scans fail
   night.check_heights_and_turns()
 }
 
-test "the dish isn't taken away for one whose place is later, or that no longer has room" {
+test "no observation makes way for one whose place is later, or that no longer has room" {
   var night = night_with([], site: Site { ..fast_site(), retry_seconds: 4 })
   has_room = each(false, true)
   until = night.now + if has_room { 10m } else { 32s }
@@ -267,7 +267,7 @@ test "the dish isn't taken away for one whose place is later, or that no longer 
   expect night.targets() == if has_room { [2, 1] } else { [2] }
 }
 
-test "nor for one that has been submitted since the turn began" {
+test "no observation makes way for one that has been submitted since its turn began" {
   var night = night_with([], site: fast_site())
   night.submit(near_pole, 10)
   night.turns = [:breaks, :breaks, :breaks]
@@ -297,7 +297,7 @@ test "a reference source that fails is swapped for another" {
   expect night.sources().last_items(3) == [good, "target", good] and night.made.size <= 4
 }
 
-test "but an observation doesn't wait hours for another source to rise" {
+test "an observation whose reference source fails doesn't wait hours for another to rise" {
   var night = night_with([])
   night.now = moment("2027-02-01T00:00:00Z")
   always_fails = each(false, true)
@@ -435,7 +435,7 @@ test "nine tenths of a recorder's time is enough, and the next scan moves up" {
   expect night.made[2].turn.began == night.made[1].end
 }
 
-test "any less is a failure of that scan" {
+test "a recorder that runs for under nine tenths of its time has failed" {
   short = each(Behavior.quits, Behavior.is_too_quick)
   var night = night_with([vela], [short, :works, short, :works, :works, short])
   night.run_for(2h)
@@ -453,7 +453,7 @@ test "an observation that lasts until its reference source rises again is calibr
   expect night.story() == "1:before 1:target 1:after" and night.saved[1].state() == :calibrated
 }
 
-test "so is one that has to wait after its first scan, if it's to last until then" {
+test "a target waits after its first scan, if it has to last until its reference source rises again" {
   // The source is down for 12 hours and 9 minutes.
   var night =
     night_with([], site: Site { ..parkes_site(), references: [parkes_site().references[1]] })
@@ -463,7 +463,7 @@ test "so is one that has to wait after its first scan, if it's to last until the
   expect night.made[1].step.scan.start - night.made[0].end > 5m
 }
 
-test "so is one that begins overhead, where a moment changes the turn by minutes" {
+test "an observation that begins overhead, where a moment changes the turn by minutes, is calibrated" {
   place = Place { ..parkes, elevation_limit: 25.0 }
   site = Site { ..parkes_site(), place, allowed_gap_seconds: 302, overrun_seconds: 108 }
   var night = night_with([], site: site)
@@ -509,7 +509,7 @@ test "the plan is made again when a last day begins" {
   expect first.id == if begins == 10m { 2 } else { 1 }
 }
 
-test "one on its last day doesn't interrupt the one that has the dish" {
+test "an observation on its last day doesn't interrupt the one that has the dish" {
   var night = night_with([vela])
   night.run_for(1m)
   night.submit_request(Request { ..request_for(early(), 600), until: night.now + 2h })
@@ -561,7 +561,7 @@ test "after a turn that failed or was canceled, the dish could be anywhere" {
   expect night.made[1].step.role is :before and night.made[1].turning_time() >= longest_turn
 }
 
-test "so could one that stood idle while the daemon was held up" {
+test "a dish that stood idle while the daemon was held up could be anywhere" {
   var night = night_with([vela, early()])
   night.save_time = each(11s, 1m)
   night.run_for(3h)
@@ -570,7 +570,7 @@ test "so could one that stood idle while the daemon was held up" {
   expect night.saved.all((_, observation) => observation.last_setback is none)
 }
 
-test "and one that was left with nothing to do, however briefly" {
+test "a dish that was left with nothing to do, however briefly, could be anywhere" {
   var night = night_with([vela])
   while night.made.size < 3 { night.run_for(1s) }
   night.run_for(5s)

@@ -90,7 +90,7 @@ test "a pass counts as setting at `until`, if that's sooner" {
   expect order(plan) == if until == 2h { [2, 1] } else { [1, 2] }
 }
 
-test "those on their last day go first, by their setting, unless they keep failing to start" {
+test "targets on their last day go first, by their setting, unless they keep failing to start" {
   urgent = [(2, 8), (3, 7)].map(((id, hour)) => {
     Candidate { ..dated(id, position(hour * 60, -45), 20, none, 20h), is_on_last_day: true }
   })
@@ -163,7 +163,7 @@ test "on a free dish, a target starts as it climbs through its elevation, with n
   }
 }
 
-test "so does one whose reference source goes right overhead just before that" {
+test "a target starts as its pass begins, though its reference source goes overhead just before" {
   site = Site { ..parkes_site(), references: [samples.source_at(position(3 * 60 + 39, -33))] }
   for tenths in 740..=755 {
     track = Track.new(parkes, position(4 * 60 + 3, -19), now(), F64(tenths) / 10.0)
