@@ -1,5 +1,5 @@
-// These tests run the real main on a simulated machine, whose clock starts at 09:00 UTC on
-// 1 March 2027. Vela is then high in the east, and the reference source is beside it.
+// The helpers for the tests in scenes/, which run the real main on a simulated machine. Its clock
+// starts at 09:00 UTC on 1 March 2027, when Vela is high in the east.
 import exec { Script }
 import io
 import json
@@ -7,14 +7,22 @@ import net
 import sim
 import tasks
 import time
-import ./observations { Observation }
-import ./samples { fast_site, moment, parkes_site }
-import ./site { CommandLine, Site, Source }
-import ./sky { Place }
 import server/scenarios {
   CommandResult, HostProcess, becomes_true, move_clock, power_loss, read_file, remove_file,
   run_command, set_disk_fault, start_command, wait, write_file,
 }
+import ./observations { Observation }
+import ./samples { fast_site, moment, parkes_site }
+import ./site { CommandLine, Site, Source }
+import ./sky { Place }
+
+with scenarios
+
+pub const vela = "--name Vela --ra 08:35:20.6 --dec -45:10:35"
+pub const polar = "--name polar --ra 02:00:00 --dec -88:00:00"
+pub const february = "2027-02-01T00:00:00Z"
+pub const next_month = "--from 2027-04-01T00:00:00Z"
+pub const week_of_vela = "--from 2027-03-01T11:00:00+11:00 --every 1sd --times 7"
 
 // Its longest turn takes 12 s, and its reference source is beside Vela.
 fn vela_site() -> Site {
@@ -34,12 +42,9 @@ fn vela_site() -> Site {
   }
 }
 
-const vela = "--name Vela --ra 08:35:20.6 --dec -45:10:35"
-const polar = "--name polar --ra 02:00:00 --dec -88:00:00"
+fn lasting(time: Duration, code: Int = 0) -> Script { Script { steps: [:sleep(time)], code } }
 
-with scenarios
-
-fn start_daemon() -> HostProcess {
+pub fn start_daemon() -> HostProcess {
   process = start_command("serve --site site.json --data kept")
   expect becomes_true(5s, () => process.stderr().contains("listening"))
   process
@@ -47,7 +52,7 @@ fn start_daemon() -> HostProcess {
 
 // Runs a scene beside a daemon. The site's commands are replaced by the fakes `turn`, which
 // succeeds at once, and `scan`, which keeps good time.
-fn at_site(site: Site, scene: fn(HostProcess)) {
+pub fn at_site(site: Site, scene: fn(HostProcess)) {
   turn_command: CommandLine? = if site.turn_command is none { none } else { ["turn"] }
   site_json = json.encode(Site { ..site, turn_command, reference_command: ["scan"] })
   files: List<(Str, [u8])> = [("site.json", site_json)]
@@ -65,15 +70,27 @@ fn at_site(site: Site, scene: fn(HostProcess)) {
 }
 
 // The turning command takes a second here, so that a test can act while it runs.
-fn at_vela_site(scene: fn(HostProcess)) {
+pub fn at_vela_site(scene: fn(HostProcess)) {
   at_site(vela_site(), process => {
     Exec.register("turn", lasting(1s))
     scene(process)
   })
 }
 
+// The sample site, a month before the dates that most tests ask for.
+pub fn at_parkes(scene: fn(HostProcess)) {
+  at_site(parkes_site(), process => {
+    set_clock(february)
+    scene(process)
+  })
+}
+
+pub fn set_clock(now: Str) { move_clock(moment(now) - Clock.now()) }
+
+fn wait_until(moment: Moment) { wait(moment - Clock.now()) }
+
 // The fake `record` keeps good time. To have a recorder that doesn't, register it as `program`.
-fn submit(
+pub fn submit(
   target: Str = vela,
   length: Duration = 20s,
   options: Str = "",
@@ -84,15 +101,8 @@ fn submit(
   run_command("submit {target} --duration {length} {options} -- {program} --seconds {seconds}")
 }
 
-// Returns an observation's line in the status, with single spaces.
-fn status_of(id: Int) -> Text {
-  result = run_command("status")
-  line = result.stdout.lines().first_where(each => each.starts_with("{id} ")) else return ""
-  line.words().list().join(" ")
-}
-
 // Sends the pieces with a pause after each, as a client in another language might.
-fn send_raw(pieces: [Str]) -> Text {
+pub fn send_raw(pieces: [Str]) -> Text {
   scenarios.main_host().run_function(() => {
     connection = net.connect_at("dish.sock") catch e { panic("{e}") }
     for piece in pieces {
@@ -105,41 +115,71 @@ fn send_raw(pieces: [Str]) -> Text {
   })
 }
 
-test "a submitted observation is listed" {
-  at_vela_site(_ => {
-    expect submit() == CommandResult { stdout: "1\n" }
-    expect run_command("status").stdout.starts_with("ID  TARGET  STATE")
-    expect status_of(1) == "1 Vela running 0"
+// Asks for Vela for 30 minutes over the socket, with these fields too.
+fn send_vela(fields: Str) -> Text {
+  target = `{"name":"Vela","ra":"08:35:20.6","dec":"-45:10:35"}`
+  head = `{"type":"submit","seconds":1800,"command":["record"],"target":`
+  send_raw(["{head}{target},{fields}}\n"])
+}
+
+pub fn is_refused(result: CommandResult, reason: Str) -> Bool {
+  result.exit_code == 1 and result.stdout == "" and result.stderr.contains(reason)
+}
+
+pub fn first_column(table: Str) -> List<Text> { table.lines().map(line => copy line.cut(' ').0) }
+
+// Returns an observation's line in the status, with single spaces.
+pub fn status_of(id: Int) -> Text {
+  result = run_command("status")
+  line = result.stdout.lines().first_where(each => each.starts_with("{id} ")) else return ""
+  line.words().list().join(" ")
+}
+
+// Whether the plan has an observation on target at about this time.
+pub fn is_planned_at(id: Int, expected: Str, tolerance: Duration = 1m) -> Bool {
+  plan = run_command("plan").stdout
+  line = plan.lines().first_where(each => each.starts_with("{id} ")) else return false
+  words = line.words().list()
+  -tolerance <= moment(words[words.size - 2]) - moment(expected) <= tolerance
+}
+
+// The attempt, the scan and the outcome in each row of the first observation's history.
+fn outcomes() -> List<Text> {
+  shown = run_command("show 1").stdout
+  rows = shown.lines().map(line => line.words().list()).filter(row => row[0].to_int() is not none)
+  rows.map(row => "{row[0]} {row[1]} {row[5..].join(" ")}")
+}
+
+// What `submit` prints for these ids.
+pub fn id_lines(first: Int, last: Int) -> Text {
+  List.filled_by(last - first + 1, index => "{first + index}\n").join("")
+}
+
+pub fn saved_observation(id: Int) -> Observation {
+  saved = read_file("kept/observations/{id}.json") else panic("it was accepted")
+  json.decode_saved<Observation>(saved) catch e { panic("{e}") }
+}
+
+// Each observation's id, with its place if it's a visit.
+pub fn places() -> List<Text> {
+  ids = first_column(run_command("status").stdout)[1..].filter_map(word => word.to_int())
+  ids.map(id => match saved_observation(id).visit {
+    some(visit) => "{id}:{visit.number}/{visit.times}"
+    none => "{id}"
   })
 }
 
-test "a request that's wrong or impossible is refused, with the reason" {
-  at_vela_site(_ => {
-    refusal = "startime: the target never rises above the dish's limit\n"
-    expect submit("--name Polaris --ra 02:31:49 --dec +89:15:51")
-      == CommandResult { exit_code: 1, stderr: refusal }
-    expect submit("--name Vela --ra 128.8 --dec -45:10:35").stderr.contains("must be HH:MM:SS")
-    expect submit(program: "./record").exit_code == 2
-    expect run_command("submit {vela} --duration 1.5s -- record").exit_code == 2
-    expect status_of(1) == ""
-  })
+pub fn programs_started() -> Text { Exec.calls.map(call => call[0]).join(" ") }
+
+pub fn variable(call: Int, name: Str) -> Text {
+  setting = Exec.start_settings[call].settings.first_where(each => each.name == name)
+  "{(setting else panic("it isn't set")).value}"
 }
 
-test "the socket takes a message in pieces, and survives bad ones" {
-  at_vela_site(_ => {
-    expect send_raw([`{"type":`, `"status"}`, "\n"])
-      == `{"type":"observations","observations":[]}` + "\n"
-    expect send_raw(["hello\n"]).starts_with(`{"type":"refused"`)
-    expect send_raw([" ".repeat(70_000)]).contains("too long")
-    expect submit().stdout == "1\n"
-  })
-}
-
-test "astronomers who submit at the same time each get an id of their own" {
-  at_vela_site(_ => simulate(only: [], () => {
-    ids = tasks.map_index(4, _ => submit().stdout)
-    expect ids.sorted() == ["1\n", "2\n", "3\n", "4\n"]
-  }))
+// Waits for the command with this index to start, and returns when its scan begins.
+pub fn scan_start(call: Int) -> Moment {
+  expect becomes_true(1m, () => Exec.calls.size > call)
+  time.parse(variable(call, "STARTIME_START")) else panic("it's a time")
 }
 
 test "an accepted observation outlasts a power cut" {
@@ -226,13 +266,6 @@ test "whichever files are taken away, no two observations record in one folder" 
   })
 }
 
-fn programs_started() -> Text { Exec.calls.map(call => call[0]).join(" ") }
-
-fn variable(call: Int, name: Str) -> Text {
-  setting = Exec.start_settings[call].settings.first_where(each => each.name == name)
-  "{(setting else panic("it isn't set")).value}"
-}
-
 // A source moves by up to a quarter of a degree in a minute.
 fn is_about(text: Str, degrees: F64) -> Bool {
   text.to_float() is some(found) and (found - degrees).abs() <= 0.25
@@ -270,16 +303,6 @@ test "each command is told its own source, and where that is" {
   })
 }
 
-test "a target that's down waits for its rising" {
-  at_vela_site(_ => {
-    _ = submit("--name late --ra 10:50:00 --dec -45:00:00")  // It rises at about 09:07.
-    wait(3m)
-    expect status_of(1) == "1 late waiting 0" and programs_started() == ""
-    expect becomes_true(15m, () => Exec.calls.size == 4)
-    expect variable(3, "STARTIME_ELEVATION").starts_with("30.05")
-  })
-}
-
 test "a recorder that fails is run again, in a new folder" {
   at_vela_site(_ => {
     Exec.register_once("record", Script { code: 3 })
@@ -301,12 +324,6 @@ test "a recorder that hangs is killed, and the others go on" {
   })
 }
 
-// Waits for the command with this index to start, and returns when its scan begins.
-fn scan_start(call: Int) -> Moment {
-  expect becomes_true(1m, () => Exec.calls.size > call)
-  time.parse(variable(call, "STARTIME_START")) else panic("it's a time")
-}
-
 test "a recorder is told where its source is as the scan begins" {
   at_vela_site(_ => {
     _ = submit()
@@ -316,8 +333,6 @@ test "a recorder is told where its source is as the scan begins" {
     expect variable(3, "STARTIME_ELEVATION").replace(".", "") == "{direction.elevation}"
   })
 }
-
-fn wait_until(moment: Moment) { wait(moment - Clock.now()) }
 
 test "a stubborn recorder is killed by the end of its scan, even if it's canceled meanwhile" {
   at_vela_site(_ => {
@@ -380,87 +395,6 @@ test "nothing starts while another process has the dish" {
 
     wait(2m)
     expect status_of(1).starts_with("1 Vela calibrated 1")
-  })
-}
-
-fn first_column(table: Str) -> List<Text> { table.lines().map(line => copy line.cut(' ').0) }
-
-test "the plan has the running observation, and then those that set soonest" {
-  at_vela_site(_ => {
-    _ = submit()
-    _ = submit("--name east --ra 07:00:00 --dec -45:00:00")
-    _ = submit("--name west --ra 02:00:00 --dec -45:00:00")
-    plan = run_command("plan").stdout
-    expect first_column(plan) == ["ID", "1", "3", "2"]
-    expect plan.lines()[1].starts_with("1   Vela    nearby     2027-03-01T09:00:1")
-  })
-}
-
-test "an observation's history says which attempt is calibrated" {
-  at_vela_site(_ => {
-    Exec.register_once("record", Script { code: 3 })
-    _ = submit()
-    wait(2m)
-    lines = run_command("show 1").stdout.lines().map(line => copy line)
-    expect lines[0] == "1: Vela at 08:35:20.6 -45:10:35 is calibrated"
-    expect lines[1] == "Its calibrated data is in recordings/1-2"
-    expect first_column(lines[3..].join("\n")) == ["ATTEMPT", "1", "1", "2", "2", "2"]
-    expect lines[5].ends_with("exited with code 3")
-    expect run_command("show 2")
-      == CommandResult { exit_code: 1, stderr: "startime: there's no such observation\n" }
-  })
-}
-
-test "data whose second scans failed is shown as uncalibrated, with each scan in its place" {
-  at_vela_site(_ => {
-    _ = submit()
-    for before in [1, 9] {
-      // The first scan has started, and both tries at the second will fail.
-      _ = scan_start(before)
-      for code in [4, 5] { Exec.register_once("scan", Script { code }) }
-    }
-
-    wait(2m)
-    expect status_of(1).starts_with("1 Vela uncalibrated 2")
-    lines = run_command("show 1").stdout.lines().map(line => copy line)
-    expect lines[0].ends_with("is uncalibrated") and lines[1].starts_with("Last setback")
-    expect lines.size == 3 + 8
-    for index, line in lines[3..] {
-      (scan, source, length, outcome) = [
-        ("before", "nearby", 5s, "succeeded"),
-        ("target", "Vela", 20s, "succeeded"),
-        ("after", "nearby", 0s, "exited with code 4"),
-        ("after", "nearby", 0s, "exited with code 5"),
-      ][index % 4]
-      start = scan_start(index * 2 + 1).round_down(1s)
-      times = "{time.format(start)} {time.format(start + length)}"
-      expect line.words().list().join(" ") == "{index / 4 + 1} {scan} {source} {times} {outcome}"
-    }
-  })
-}
-
-test "an observation that's canceled at any point gives up the dish, and isn't run again" {
-  at_vela_site(_ => {
-    _ = submit()
-    _ = submit()
-    wait(each(0s, 5s, 14s, 18s, 30s, 42s))
-    expect run_command("cancel 1") == CommandResult {}
-    started = Exec.calls.size
-    wait(2m)
-    expect status_of(1).starts_with("1 Vela canceled") and status_of(2) == "2 Vela calibrated 1"
-    expect Exec.calls.size == started + 6 and variable(started, "STARTIME_ID") == "2"
-    expect run_command("cancel {each(1, 2)}").stderr.contains("has already finished")
-  })
-}
-
-test "canceling an observation that's waiting leaves the running one alone" {
-  at_vela_site(_ => {
-    _ = submit()
-    _ = submit()
-    wait(25s)
-    expect run_command("cancel 2") == CommandResult {}
-    wait(2m)
-    expect status_of(1) == "1 Vela calibrated 1" and status_of(2) == "2 Vela canceled 0"
   })
 }
 
@@ -627,15 +561,6 @@ test "whatever fails, an accepted observation is finished, and is calibrated onl
       expect programs_started().replace("turn ", "").contains("scan record scan")
     }
   })
-}
-
-fn lasting(time: Duration, code: Int = 0) -> Script { Script { steps: [:sleep(time)], code } }
-
-// The attempt, the scan and the outcome in each row of the first observation's history.
-fn outcomes() -> List<Text> {
-  shown = run_command("show 1").stdout
-  rows = shown.lines().map(line => line.words().list()).filter(row => row[0].to_int() is not none)
-  rows.map(row => "{row[0]} {row[1]} {row[5..].join(" ")}")
 }
 
 test "a target's recorder that exits with 0 too soon has failed" {
@@ -860,11 +785,6 @@ test "whatever became of the earlier tries, a reference scan starts in a new fol
   })
 }
 
-fn saved_observation(id: Int) -> Observation {
-  saved = read_file("kept/observations/{id}.json") else panic("it was accepted")
-  json.decode_saved<Observation>(saved) catch e { panic("{e}") }
-}
-
 test "a target starts right at `from`, after its first scan" {
   at_site(fast_site(), _ => {
     from = Clock.now().round_down(1s) + 30s
@@ -885,30 +805,6 @@ test "a target isn't started if a slow turn leaves it no time before `until`" {
     expect status_of(1) == "1 polar waiting 1 the target's recording couldn't start in time"
     expect programs_started() == "turn scan turn"
   })
-}
-
-fn set_clock(now: Str) { move_clock(moment(now) - Clock.now()) }
-
-// The sample site, a month before the dates that most tests ask for.
-fn at_parkes(scene: fn(HostProcess)) {
-  at_site(parkes_site(), process => {
-    set_clock(february)
-    scene(process)
-  })
-}
-
-const february = "2027-02-01T00:00:00Z"
-
-fn is_refused(result: CommandResult, reason: Str) -> Bool {
-  result.exit_code == 1 and result.stdout == "" and result.stderr.contains(reason)
-}
-
-// Whether the plan has an observation on target at about this time.
-fn is_planned_at(id: Int, expected: Str, tolerance: Duration = 1m) -> Bool {
-  plan = run_command("plan").stdout
-  line = plan.lines().first_where(each => each.starts_with("{id} ")) else return false
-  words = line.words().list()
-  -tolerance <= moment(words[words.size - 2]) - moment(expected) <= tolerance
 }
 
 test "dates that can't be met are refused, and add nothing" {
@@ -942,13 +838,6 @@ test "dates are shown in UTC" {
   })
 }
 
-// Asks for Vela for 30 minutes over the socket, with these fields too.
-fn send_vela(fields: Str) -> Text {
-  target = `{"name":"Vela","ra":"08:35:20.6","dec":"-45:10:35"}`
-  head = `{"type":"submit","seconds":1800,"command":["record"],"target":`
-  send_raw(["{head}{target},{fields}}\n"])
-}
-
 test "the socket takes dates under the same rules as the command line" {
   at_parkes(_ => {
     for fields in [
@@ -962,22 +851,6 @@ test "the socket takes dates under the same rules as the command line" {
     expect send_vela(`"from":"2027-03-01T21:00:00+11:00","until":"2027-03-01T10:31:00Z"`)
       == `{"type":"accepted","id":1}` + "\n"
     expect is_planned_at(1, "2027-03-01T10:00:00Z")
-  })
-}
-
-test "an observation on its last day chooses its time before one that sets sooner" {
-  at_site(parkes_site(), _ => {
-    set_clock("2027-03-01T12:00:00Z")
-    until = each("2027-03-01T17:30:00Z", "2027-03-03T00:00:00Z")
-    dates = "--from 2027-03-01T14:00:00Z --until {until}"
-    _ = submit("--name J1125 --ra 11:25:55.2 --dec -60:14:07", 3h, dates)
-    _ = submit(vela, 4h)
-    if until == "2027-03-01T17:30:00Z" {
-      expect is_planned_at(1, "2027-03-01T14:00:00Z") and is_planned_at(2, "2027-03-02T06:49:50Z")
-    } else {
-      plan = run_command("plan").stdout
-      expect first_column(plan) == ["ID", "2", "1"] and plan.lines()[1].count("2027-03-01T") == 3
-    }
   })
 }
 
@@ -1053,11 +926,6 @@ test "an observation that ran out of attempts in its dates stays failed" {
   })
 }
 
-// What `submit` prints for these ids.
-fn id_lines(first: Int, last: Int) -> Text {
-  List.filled_by(last - first + 1, index => "{first + index}\n").join("")
-}
-
 test "each visit keeps its dates, whatever became of the one before" {
   at_site(fast_site(), first => {
     began = Clock.now().round_down(1s)
@@ -1075,8 +943,6 @@ test "each visit keeps its dates, whatever became of the one before" {
     expect run_command("show 3").stdout.contains("visit 3 of 3")
   })
 }
-
-const week_of_vela = "--from 2027-03-01T11:00:00+11:00 --every 1sd --times 7"
 
 test "a visit every star day is planned at each rising" {
   at_parkes(_ => {
@@ -1147,17 +1013,6 @@ test "series that are submitted at the same time each get ids that are consecuti
   }))
 }
 
-// Each observation's id, with its place if it's a visit.
-fn places() -> List<Text> {
-  ids = first_column(run_command("status").stdout)[1..].filter_map(word => word.to_int())
-  ids.map(id => match saved_observation(id).visit {
-    some(visit) => "{id}:{visit.number}/{visit.times}"
-    none => "{id}"
-  })
-}
-
-const next_month = "--from 2027-04-01T00:00:00Z"
-
 test "whatever fails, the next daemon has all of a series or none, and all if it was accepted" {
   at_vela_site(_ => {
     _ = submit(vela, 30m, "{next_month} --every 1sd --times 2")
@@ -1214,74 +1069,6 @@ test "a visit whose file is taken away is forgotten, and the rest of its series 
     remove_file("kept/observations/1.json")
     _ = start_daemon()
     expect places() == ["2:2/3", "3:3/3"]
-  })
-}
-
-fn waiting_ids() -> Text {
-  lines = run_command("status").stdout.lines().map(line => copy line)
-  first_column(lines.filter(line => line.contains("waiting")).join("\n")).join(" ")
-}
-
-test "a visit is canceled alone, or with the later ones that haven't finished" {
-  at_parkes(_ => {
-    _ = submit(vela, 30m, week_of_vela)
-    expect run_command("cancel 2") == CommandResult {}
-    expect run_command("cancel 5 --later") == CommandResult {}
-    expect waiting_ids() == "1 3 4"
-
-    power_loss()
-    _ = start_daemon()
-    expect waiting_ids() == "1 3 4"
-    expect is_refused(run_command("cancel 5 --later"), "has already finished")
-    expect run_command("cancel 2 --later") == CommandResult {}
-    expect waiting_ids() == "1"
-  })
-}
-
-test "canceling later visits stops at the end of the series, even if its last ids were given again" {
-  at_vela_site(first => {
-    _ = submit(vela, 30m, "{next_month} --every 1sd --times 5")
-    first.signal(:kill)
-    for id in 3..=5 { remove_file("kept/observations/{id}.json") }
-    _ = start_daemon()
-    expect submit(vela, 30m, "{next_month} --every 1sd --times 5").stdout == id_lines(3, 7)
-    expect send_raw([`{"type":"cancel","id":1,"later":true}`, "\n"])
-      == `{"type":"canceled","id":1}` + "\n"
-    expect send_raw([`{"type":"cancel","id":4,"later":false}`, "\n"]).contains("canceled")
-    expect waiting_ids() == "3 5 6 7"
-  })
-}
-
-test "outside a series, `cancel --later` is a plain cancel" {
-  at_vela_site(_ => {
-    for _ in 0..2 { _ = submit(vela, 30m, next_month) }
-    expect run_command("cancel 1 --later") == CommandResult {} and waiting_ids() == "2"
-    expect run_command("cancel 1 --later") == run_command("cancel 1")
-    expect is_refused(run_command("cancel 3 --later"), "no such observation")
-  })
-}
-
-test "`cancel --later` stops a later visit that's running, and leaves one that's done as it is" {
-  at_site(fast_site(), _ => {
-    _ = submit(polar, 10s, "--every 1m --times 3")
-    wait(65s)
-    expect status_of(2) == "2 polar running 1"
-    expect run_command("cancel 1 --later") == CommandResult {}
-    wait(2m)
-    expect [1, 2, 3].map(id => status_of(id))
-      == ["1 polar calibrated 1", "2 polar canceled 1 it was canceled", "3 polar canceled 0"]
-    expect not saved_observation(1).is_canceled and Exec.signals.has(:term)
-  })
-}
-
-test "whatever fails, the later visits stay canceled once that's reported, and none is lost" {
-  at_vela_site(_ => {
-    _ = submit(vela, 30m, "{next_month} --every 1sd --times 4")
-    reply = simulate(() => run_command("cancel 2 --later"))
-    power_loss()
-    _ = start_daemon()
-    if reply.exit_code != 0 { _ = run_command("cancel 2 --later") }
-    expect waiting_ids() == "1" and places().size == 4
   })
 }
 
@@ -1440,54 +1227,5 @@ test "a short fault of the dish doesn't cost the most urgent observation its pla
     expect status_of(2).starts_with("2 polar calibrated 1")
     expect programs_started().replace("turn ", "") == "scan record scan scan record scan"
     expect Exec.calls.filter(call => call[0] == "record").map(call => call[2]) == ["10", "60"]
-  })
-}
-
-test "a long recording starts at `from`, though its reference source has set by then" {
-  at_parkes(_ => {
-    until = each("--until 2027-03-02T12:00:00Z", "")
-    expect submit(polar, 13h, "--from 2027-03-01T13:35:00Z {until}").stdout == "1\n"
-    expect is_planned_at(1, "2027-03-01T13:35:00Z", 0s)
-    expect run_command("plan").stdout.contains("0407-658")
-  })
-}
-
-test "a long recording starts as its target rises, though its reference source has set by then" {
-  at_parkes(_ => {
-    expect submit("--name long --ra 16:38:00 --dec -76:35:00", 12h).stdout == "1\n"
-    expect is_planned_at(1, "2027-02-01T15:32:25Z")
-  })
-}
-
-test "a long recording is accepted if a slow dish can only just reach its reference source" {
-  slow_site = Site {
-    place: Place { latitude: -16.15, longitude: 113.79, elevation_limit: 12.0 },
-    azimuth_degrees_per_minute: 10.0,
-    elevation_degrees_per_minute: 12.0,
-    settle_seconds: 1,
-    references: [Source { name: "only", ra: "20:12:36.8", dec: "-01:43:10.0" }],
-    reference_command: ["scan"],
-    reference_seconds: 600,
-    allowed_gap_seconds: 600,
-  }
-
-  at_site(slow_site, _ => {
-    set_clock(february)
-    expect submit("--name long --ra 16:11:02.8 --dec -17:32:16.7", 4h).stdout == "1\n"
-    expect is_planned_at(1, "2027-02-01T23:47:55Z", 10m)
-  })
-}
-
-test "a target starts at `from`, though its reference source goes overhead just before" {
-  overhead = Source { name: "overhead", ra: "06:00:00", dec: "-33:00:00" }
-  at_site(Site { ..parkes_site(), references: [overhead] }, _ => {
-    set_clock(february)
-    (target, from, until) = each(
-      (vela, "2027-03-01T09:35:00Z", "--until 2027-03-01T09:47:00Z"),
-      (vela, "2027-03-01T09:35:00Z", ""),
-      ("--name high --ra 06:43:00 --dec -33:00:00", "2027-03-01T09:34:00Z", ""),
-    )
-    expect submit(target, 10m, "--from {from} {until}").stdout == "1\n"
-    expect is_planned_at(1, from, 0s)
   })
 }
