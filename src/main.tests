@@ -1,7 +1,6 @@
 // The helpers for the tests in scenes/, which run the real main on a simulated machine. Its clock
 // starts at 09:00 UTC on 1 March 2027, when Vela is high in the east.
 import exec { Script }
-import io
 import json
 import net
 import sim
@@ -25,7 +24,7 @@ pub const next_month = "--from 2027-04-01T00:00:00Z"
 pub const week_of_vela = "--from 2027-03-01T11:00:00+11:00 --every 1sd --times 7"
 
 // Its longest turn takes 12 s, and its reference source is beside Vela.
-fn vela_site() -> Site {
+pub fn vela_site() -> Site {
   Site {
     ..parkes_site(),
     place: Place { latitude: -33.0, longitude: 148.26, elevation_limit: 30.0 },
@@ -42,7 +41,7 @@ fn vela_site() -> Site {
   }
 }
 
-fn lasting(time: Duration, code: Int = 0) -> Script { Script { steps: [:sleep(time)], code } }
+pub fn lasting(time: Duration, code: Int = 0) -> Script { Script { steps: [:sleep(time)], code } }
 
 pub fn start_daemon() -> HostProcess {
   process = start_command("serve --site site.json --data kept")
@@ -87,7 +86,7 @@ pub fn at_parkes(scene: fn(HostProcess)) {
 
 pub fn set_clock(now: Str) { move_clock(moment(now) - Clock.now()) }
 
-fn wait_until(moment: Moment) { wait(moment - Clock.now()) }
+pub fn wait_until(moment: Moment) { wait(moment - Clock.now()) }
 
 // The fake `record` keeps good time. To have a recorder that doesn't, register it as `program`.
 pub fn submit(
@@ -144,7 +143,7 @@ pub fn is_planned_at(id: Int, expected: Str, tolerance: Duration = 1m) -> Bool {
 }
 
 // The attempt, the scan and the outcome in each row of the first observation's history.
-fn outcomes() -> List<Text> {
+pub fn outcomes() -> List<Text> {
   shown = run_command("show 1").stdout
   rows = shown.lines().map(line => line.words().list()).filter(row => row[0].to_int() is not none)
   rows.map(row => "{row[0]} {row[1]} {row[5..].join(" ")}")
@@ -263,138 +262,6 @@ test "whichever files are taken away, no two observations record in one folder" 
 
       process = start_daemon()
     }
-  })
-}
-
-// A source moves by up to a quarter of a degree in a minute.
-fn is_about(text: Str, degrees: F64) -> Bool {
-  text.to_float() is some(found) and (found - degrees).abs() <= 0.25
-}
-
-test "an observation is run between two reference scans" {
-  at_vela_site(_ => {
-    _ = submit()
-    wait(1m)
-    expect status_of(1) == "1 Vela calibrated 1"
-    expect programs_started() == "turn scan turn record turn scan"
-    expect Exec.calls[3] == ["record", "--seconds", "20"]
-    expect variable(1, "STARTIME_NAME") == "nearby" and variable(3, "STARTIME_DEC") == "-45:10:35"
-    expect variable(3, "STARTIME_SECONDS") == "20" and variable(5, "STARTIME_SCAN") == "after"
-    expect read_file("kept/recordings/1-1/target.log") == "recording\n"
-  })
-}
-
-test "each command is told its own source, and where that is" {
-  at_vela_site(_ => {
-    _ = submit()
-    wait(1m)
-    for call in 0..6 {
-      // The directions at 09:00 were worked out with the astronomy in test/full_queue.py.
-      (ra, dec, azimuth, elevation) = if call / 2 == 1 {
-        ("08:35:20.6", "-45:10:35", 123.02, 52.24)
-      } else {
-        ("08:00:00", "-50:00:00", 132.95, 57.34)
-      }
-
-      expect variable(call, "STARTIME_RA") == ra and variable(call, "STARTIME_DEC") == dec
-      expect is_about(variable(call, "STARTIME_AZIMUTH"), azimuth)
-      expect is_about(variable(call, "STARTIME_ELEVATION"), elevation)
-    }
-  })
-}
-
-test "a recorder that fails is run again, in a new folder" {
-  at_vela_site(_ => {
-    Exec.register_once("record", Script { code: 3 })
-    _ = submit()
-    wait(2m)
-    expect status_of(1) == "1 Vela calibrated 2 the target's recording exited with code 3"
-    expect read_file("kept/recordings/1-2/target.log") == "recording\n"
-  })
-}
-
-test "a recorder that hangs is killed, and the others go on" {
-  at_vela_site(_ => {
-    Exec.register("hang", Script { steps: [:sleep(24h)], ignores_signals: true })
-    _ = submit(program: "hang")
-    _ = submit()
-    wait(4m)
-    expect status_of(1) == "1 Vela failed 2 the target's recording ran out of time"
-    expect status_of(2) == "2 Vela calibrated 1" and Exec.signals.has(:kill)
-  })
-}
-
-test "a recorder is told where its source is as the scan begins" {
-  at_vela_site(_ => {
-    _ = submit()
-    start = scan_start(3)
-    direction = sky.Track.new(vela_site().place, samples.vela, start).direction(start)
-    expect variable(3, "STARTIME_AZIMUTH").replace(".", "") == "{direction.azimuth}"
-    expect variable(3, "STARTIME_ELEVATION").replace(".", "") == "{direction.elevation}"
-  })
-}
-
-test "a stubborn recorder is killed by the end of its scan, even if it's canceled meanwhile" {
-  at_vela_site(_ => {
-    (program, call, length) = each(("scan", 1, 5s), ("record", 3, 20s))
-    Exec.register_once(program, Script { steps: [:sleep(24h)], ignores_signals: true })
-    _ = submit()
-
-    // The site allows 2 s to overrun, and then 1 s to stop.
-    due = scan_start(call) + length
-    wait_until(due + 1990ms)
-    expect Exec.signals.is_empty()
-    wait_until(due + 2010ms)
-    expect Exec.signals.has(:term)
-    wait_until(due + 2500ms)
-    if each(false, true) { expect run_command("cancel 1") == CommandResult {} }
-    wait_until(due + 2990ms)
-    expect not Exec.signals.has(:kill)
-    wait_until(due + 3010ms)
-    expect Exec.signals.has(:kill)
-  })
-}
-
-test "a turn that hangs is stopped once it would break the gap" {
-  at_vela_site(_ => {
-    _ = submit()
-    first_end = scan_start(1) + 5s
-    Exec.register_once("turn", Script { steps: [:sleep(24h)] })
-    wait_until(first_end + 29s)
-    expect Exec.signals.is_empty()
-    wait_until(first_end + 31s)
-    expect Exec.signals.has(:term)
-    wait(2m)
-    expect status_of(1) == "1 Vela calibrated 2 the turn to the target's recording ran out of time"
-  })
-}
-
-test "a recorder that's missing fails only its own observation" {
-  at_vela_site(_ => {
-    Exec.only_scripts = true
-    _ = submit(program: "absent")
-    _ = submit()
-    wait(3m)
-    expect status_of(1).starts_with("1 Vela failed 2 the target's recording couldn't start")
-    expect status_of(2) == "2 Vela calibrated 1"
-  })
-}
-
-test "nothing starts while another process has the dish" {
-  at_site(each(vela_site(), Site { ..vela_site(), turn_command: none }), _ => {
-    scenarios.main_host().run_function(() => {
-      _lock = io.lock("kept/dish.lock") catch e { panic("{e}") }
-      _ = submit()
-      wait(1m)
-      expect programs_started() == ""
-        and status_of(1).ends_with("another process still has the dish")
-
-      // That process may be recording, so even the turning time has to wait for the lock.
-      expect status_of(1).contains("the turn to")
-    })
-
-    wait(2m)
-    expect status_of(1).starts_with("1 Vela calibrated 1")
   })
 }
 
@@ -563,35 +430,6 @@ test "whatever fails, an accepted observation is finished, and is calibrated onl
   })
 }
 
-test "a target's recorder that exits with 0 too soon has failed" {
-  at_site(fast_site(), _ => {
-    Exec.register("quit", lasting(each(0s, 8.5s)))
-    expect submit(polar, 10s, program: "quit").exit_code == 0
-    wait(2m)
-    expect status_of(1) == "1 polar failed 3 the target's recording ended early"
-    expect outcomes() == [1, 2, 3].flat_map(n => ["{n} before succeeded", "{n} target ended early"])
-  })
-}
-
-test "a recorder that ends only a little early has succeeded" {
-  at_site(fast_site(), _ => {
-    Exec.register("quit", lasting(9.5s))
-    expect submit(polar, 10s, program: "quit").exit_code == 0
-    wait(1m)
-    expect status_of(1) == "1 polar calibrated 1"
-  })
-}
-
-test "a second scan that ends early is repeated" {
-  at_site(fast_site(), _ => {
-    for length in [2s, 0s] { Exec.register_once("scan", lasting(length)) }
-    expect submit(polar, 10s).exit_code == 0
-    wait(1m)
-    expect status_of(1) == "1 polar calibrated 1"
-    expect outcomes()[2..] == ["1 after ended early", "1 after succeeded"]
-  })
-}
-
 test "a disk that holds up a recorder's start doesn't make it look short" {
   at_vela_site(_ => {
     Exec.register("brief", lasting(950ms))
@@ -620,168 +458,6 @@ test "a short recording that an earlier version saved keeps its outcome" {
     _ = start_daemon()
     expect status_of(1) == "1 polar calibrated 1"
     expect outcomes() == ["1 before succeeded", "1 target succeeded", "1 after succeeded"]
-  })
-}
-
-test "the target isn't recorded after a first scan that ends early" {
-  at_site(fast_site(), _ => {
-    for _ in 0..100 { Exec.register_once("scan", Script {}) }
-    expect submit(polar, 10s).exit_code == 0
-    wait(1m)
-    expect status_of(1).ends_with(" 0 the first reference scan ended early")
-    expect not programs_started().contains("record")
-  })
-}
-
-// The first two turns work, and then this many fail.
-fn fail_turns_to_second_scan(count: Int) {
-  for turn in 0..2 + count {
-    Exec.register_once("turn", Script { code: if turn < 2 { 0 } else { 1 } })
-  }
-}
-
-test "a failed turn to the second scan is tried again, after a rest" {
-  at_site(fast_site(), _ => {
-    fail_turns_to_second_scan(1)
-    expect submit(polar, 10s).exit_code == 0
-    failed_at = scan_start(3) + 10s
-    wait_until(failed_at + 1900ms)
-    expect status_of(1) == "1 polar running 1" and Exec.calls.size == 5
-    wait(1m)
-    expect status_of(1) == "1 polar calibrated 1"
-    expect programs_started() == "turn scan turn record turn turn scan"
-    expect scan_start(6) - failed_at >= 5s
-    expect read_file("kept/recordings/1-1/after.log") is not none
-  })
-}
-
-test "each attempt has `max_attempts` tries at the turn to its second scan" {
-  at_site(fast_site(), _ => {
-    for _ in 0..3 { fail_turns_to_second_scan(3) }
-    expect submit(polar, 10s).exit_code == 0
-    wait(3m)
-    expect status_of(1)
-      == "1 polar uncalibrated 3 the turn to the second reference scan exited with code 1"
-    expect programs_started() + " " == "turn scan turn record turn turn turn ".repeat(3)
-  })
-}
-
-test "if the gap has no room for another turn, the attempt is given up at once" {
-  at_site(Site { ..fast_site(), retry_seconds: 30 }, _ => {
-    fail_turns_to_second_scan(1)
-    expect submit(polar, 10s).exit_code == 0
-    wait_until(scan_start(3) + 10.5s)
-    expect status_of(1).starts_with("1 polar waiting 1 the turn to the second reference scan")
-    wait(2m)
-    expect status_of(1).starts_with("1 polar calibrated 2")
-    expect outcomes()[..3] == ["1 before succeeded", "1 target succeeded", "2 before succeeded"]
-  })
-}
-
-test "the rest before another turn doesn't hold up a cancel or a stop" {
-  at_site(Site { ..fast_site(), retry_seconds: 15 }, process => {
-    fail_turns_to_second_scan(1)
-    expect submit(polar, 10s).exit_code == 0
-    wait_until(scan_start(3) + 11s)
-    expect status_of(1) == "1 polar running 1"
-    if each(false, true) {
-      expect run_command("cancel 1") == CommandResult {}
-      expect status_of(1) == "1 polar canceled 1 it was canceled"
-    } else {
-      process.signal(:term)
-      expect process.wait_for_exit(100ms) == 0
-    }
-
-    wait(1m)
-    expect Exec.calls.size == 5
-  })
-}
-
-// Has the next reference scan print a line, and exit with this code after its time. Returns once
-// it has started, and checks that it's alone in the log that it should have.
-fn begin_try(scan: Str, number: Int, code: Int) -> Text {
-  line = "try at {Clock.now()}\n"
-  scans = Exec.calls.count(call => call[0] == "scan")
-  Exec.register_once("scan", Script { steps: [:stdout(line), :sleep(2s)], code })
-  expect becomes_true(1m, () => Exec.calls.count(call => call[0] == "scan") > scans)
-  wait(100ms)
-
-  folder = if number == 1 { "kept/recordings/1-1" } else { "kept/recordings/1-1/{scan}-{number}" }
-  expect Exec.start_settings.last()?.folder?.display() == folder
-  expect read_file("{folder}/{scan}.log") == line
-  "{folder}/{scan}.log"
-}
-
-test "a new attempt's scans are first tries again, and turns stay in the attempt's folder" {
-  at_site(fast_site(), _ => {
-    for code in [1, 0, 1, 1, 1] { Exec.register_once("scan", lasting(2s, code)) }
-    expect submit(polar, 10s).exit_code == 0
-    wait(2m)
-    folders = Exec.start_settings.map(start => start.folder?.display() else "")
-    scans = ["1-1", "1-1/before-2", "1-1", "1-1", "1-1/after-2", "1-1/after-3", "1-2", "1-2", "1-2"]
-    expect folders
-      == scans.flat_map(scan => [scan[..3], scan].map(name => "kept/recordings/{name}"))
-  })
-}
-
-test "repeats are numbered on from an earlier version's failed scan, and never overflow" {
-  at_site(fast_site(), _ => {
-    write_file("kept/recordings/1-1/before.log", "old\n")
-    expect submit(polar, 10s).exit_code == 0
-    _ = begin_try("before", 2, code: 1)
-    write_file("kept/recordings/1-1/before-{Int.max_value()}", "")
-    wait(30s)
-    expect status_of(1).ends_with("couldn't start: there's no number after {Int.max_value()}")
-    expect read_file("kept/recordings/1-1/before.log") == "old\n"
-  })
-}
-
-// What else happens to a scan that doesn't succeed.
-type Mishap = nothing | turn_fails | name_is_taken | log_is_removed | stop | kill | power_cut
-
-test "whatever became of the earlier tries, a reference scan starts in a new folder" (
-  first_scans: List<Mishap>,
-  second_scans: List<Mishap>,
-) {
-  at_site(Site { ..fast_site(), allowed_gap_seconds: 60 }, first => {
-    var process = first
-    expect submit(polar, 10s).exit_code == 0
-
-    // A restart would end the attempt that a second scan is in.
-    within_attempt = second_scans.filter(mishap => mishap is not :stop | :kill | :power_cut)
-    for (scan, mishaps) in [
-      ("before", first_scans.first_items(5)),
-      ("after", within_attempt.first_items(2)),
-    ] {
-      var number = 1
-      for mishap in mishaps {
-        log = begin_try(scan, number, code: 1)
-        number += 1
-        match mishap {
-          :nothing => {}
-          :turn_fails => Exec.register_once("turn", Script { code: 1 })
-          :name_is_taken => {
-            write_file("kept/recordings/1-1/{scan}-{number + 8}", "")
-            number += 9
-          }
-          :log_is_removed => remove_file(log)
-          :stop => process.signal(:term)
-          :kill => process.signal(:kill)
-          :power_cut => power_loss()
-        }
-
-        if mishap is :stop | :kill | :power_cut {
-          wait(1s)
-          process = start_daemon()
-        }
-      }
-
-      _ = begin_try(scan, number, code: 0)
-    }
-
-    wait(5s)
-    expect status_of(1).starts_with("1 polar calibrated 1")
-    expect read_file("kept/recordings/1-1/target.log") is not none
   })
 }
 
@@ -1214,18 +890,5 @@ test "a target isn't started if a slow turn leaves it no time before it sinks to
     wait(1m)
     expect status_of(1) == "1 Vela waiting 1 the target's recording couldn't start in time"
     expect programs_started() == "turn scan turn"
-  })
-}
-
-test "a short fault of the dish doesn't cost the most urgent observation its place" {
-  at_site(fast_site(), _ => {
-    for _ in 0..each(3, 10) { Exec.register_once("turn", Script { code: 1 }) }
-    _ = submit(polar, 10s, "--until {Clock.now() + 70s}")
-    _ = submit(polar, 60s)
-    wait(3m)
-    expect status_of(1).starts_with("1 polar calibrated 1")
-    expect status_of(2).starts_with("2 polar calibrated 1")
-    expect programs_started().replace("turn ", "") == "scan record scan scan record scan"
-    expect Exec.calls.filter(call => call[0] == "record").map(call => call[2]) == ["10", "60"]
   })
 }
