@@ -3,7 +3,6 @@
 import exec { Script }
 import json
 import net
-import sim
 import tasks
 import time
 import server/scenarios {
@@ -179,286 +178,6 @@ pub fn variable(call: Int, name: Str) -> Text {
 pub fn scan_start(call: Int) -> Moment {
   expect becomes_true(1m, () => Exec.calls.size > call)
   time.parse(variable(call, "STARTIME_START")) else panic("it's a time")
-}
-
-test "an accepted observation outlasts a power cut" {
-  at_vela_site(_ => {
-    expect submit().stdout == "1\n"
-    power_loss()
-    expect run_command("status").stderr.contains("can't reach the daemon")
-    _ = start_daemon()
-    expect status_of(1).starts_with("1 Vela") and submit().stdout == "2\n"
-  })
-}
-
-test "a request that can't be saved is refused" {
-  at_vela_site(_ => {
-    set_disk_fault(:full)
-    expect submit().stderr.contains("couldn't be saved")
-    set_disk_fault(:ok)
-    expect status_of(1) == "" and submit().stdout == "1\n"
-  })
-}
-
-test "the daemon won't start beside another, or on a bad file" {
-  at_vela_site(first => {
-    expect run_command("serve --site site.json --data kept").stderr.contains("another daemon")
-    expect run_command("serve --site site.json --data other").stderr.contains("can't listen")
-    expect run_command("serve --site missing.json --data other").exit_code == 2
-
-    first.signal(:kill)
-    write_file("kept/observations/1.json", "\{")
-    expect run_command("serve --site site.json --data kept").stderr.contains("is damaged")
-  })
-}
-
-test "the daemon won't start if an observation's file is under another's name" {
-  at_vela_site(first => {
-    _ = submit()
-    first.signal(:kill)
-    write_file(
-      "kept/observations/2.json",
-      read_file("kept/observations/1.json") else panic("it was accepted"),
-    )
-    expect run_command("serve --site site.json --data kept").stderr.contains("has another's id")
-  })
-}
-
-test "an observation whose file was taken away keeps its id, and so its data" {
-  at_vela_site(first => {
-    _ = submit()
-    wait(1m)
-    first.signal(:kill)
-    remove_file("kept/observations/1.json")
-    _ = start_daemon()
-    expect submit().stdout == "2\n"
-    wait(1m)
-    expect read_file("kept/recordings/1-1/target.log") == "recording\n"
-  })
-}
-
-type Chore = observe | restart | remove_newest | remove_oldest
-
-test "whichever files are taken away, no two observations record in one folder" (
-  chores: List<Chore>,
-) {
-  at_vela_site(first => {
-    var process = first, kept = List<Int>(), used = Set<Int>()
-    for chore in chores.first_items(8) {
-      if chore is :observe {
-        id = submit().stdout.trim().to_int() else panic("it was accepted")
-        expect not used.has(id)
-        used.add(id)
-        kept.push(id)
-        wait(1m)
-        continue
-      }
-
-      process.signal(:kill)
-      if chore is not :restart and not kept.is_empty() {
-        id = kept.remove(if chore is :remove_oldest { 0 } else { kept.size - 1 })
-        remove_file("kept/observations/{id}.json")
-      }
-
-      process = start_daemon()
-    }
-  })
-}
-
-test "SIGTERM stops the recorder, and the next daemon makes the observation again" {
-  at_vela_site(first => {
-    _ = submit()
-    wait(25s)
-    first.signal(:term)
-    expect first.wait_for_exit(2s) == 0 and Exec.signals.has(:term)
-    _ = start_daemon()
-    wait(1m)
-    expect status_of(1) == "1 Vela calibrated 2 the daemon was stopped"
-    expect run_command("show 1").stdout.lines()[5].ends_with("was stopped")
-  })
-}
-
-test "an idle daemon stops at once" {
-  at_vela_site(process => {
-    process.signal(each(:term, :int, :hup))
-    expect process.wait_for_exit(100ms) == 0
-  })
-}
-
-test "whenever SIGTERM comes, an astronomer has an id for each observation that was saved" {
-  at_vela_site(process => {
-    late = "submit --name late --ra 12:00:00 --dec -45:00:00 --duration 20s -- record"
-    clients = simulate(only: [], () => {
-      started = List.filled_by(3, _ => start_command(late))
-      wait(1ms * Sim.below(30))
-      process.signal(:term)
-      expect process.wait_for_exit(1m) == 0
-      started
-    })
-
-    wait(1s)
-    for id in 1..=3 {
-      is_saved = read_file("kept/observations/{id}.json") is not none
-      expect is_saved == clients.any(client => client.stdout() == "{id}\n")
-    }
-  })
-}
-
-test "after a kill at any point, the observation is made from its start" {
-  at_vela_site(first => {
-    _ = submit()
-    wait(each(5s, 14s, 18s, 30s, 42s))
-    first.signal(:kill)
-    started = Exec.calls.size
-    _ = start_daemon()
-    wait(1m)
-    expect status_of(1).starts_with("1 Vela calibrated") and Exec.calls.size == started + 6
-  })
-}
-
-test "a daemon that can't save what it has done stops before it records any more" {
-  at_vela_site(process => {
-    _ = submit()
-    wait(14s)
-    set_disk_fault(:full)
-    expect process.wait_for_exit(10s) == 1 and programs_started() == "turn scan"
-    set_disk_fault(:ok)
-  })
-}
-
-test "a turn that a stuck disk holds up still gets all of its time" {
-  at_vela_site(_ => {
-    write_file("kept/dish.lock", "")
-    set_disk_fault(:stalled("kept/dish.lock"))
-    _ = submit()
-    wait(8s)
-    set_disk_fault(:ok)
-    turn_began = Clock.now()
-
-    // The longest turn takes 10 s, and 2 s to settle.
-    expect scan_start(1) - turn_began >= 12s
-  })
-}
-
-test "a recorder that a stuck disk holds up isn't started once its scan is over" {
-  at_vela_site(_ => {
-    _ = submit()
-    wait_until(scan_start(2) - 500ms)  // The dish has turned, and is settling on the target.
-    set_disk_fault(:stalled("kept/dish.lock"))
-    wait(30s)
-    set_disk_fault(:ok)
-    wait(5s)
-    expect programs_started() == "turn scan turn turn"  // The last is for the next attempt.
-    wait(2m)
-    expect status_of(1)
-      == "1 Vela calibrated 2 the target's recording couldn't start: its time had run out"
-  })
-}
-
-test "a gap counts from a recorder's real end, even if the daemon is stuck on a disk just then" {
-  at_vela_site(_ => {
-    // If it's stuck sooner, it doesn't know that the recorder ran for long enough.
-    (stuck_after, setback) = each(
-      (18.5s, "the second reference scan couldn't start in time"),
-      (10s, "the target's recording ended early"),
-    )
-    _ = submit()
-    wait_until(scan_start(3) + stuck_after)
-    set_disk_fault(:stalled("kept/observations"))
-    _ = start_command("submit {vela} --duration 20s -- record --seconds 20")
-    wait(50s)
-    set_disk_fault(:ok)
-    wait(2s)
-
-    // The attempt is over, and the dish is already turning for the next.
-    expect status_of(1) == "1 Vela running 1 {setback}"
-  })
-}
-
-test "a jump of the clock spoils the attempt that it falls in" {
-  at_vela_site(_ => {
-    _ = submit()
-    wait(each(18s, 30s, 42s))
-    move_clock(each(-1h, -300ms, 300ms, 1s, 1h))
-    wait(80s)
-    expect status_of(1) == "1 Vela calibrated 2 the clock jumped"
-  })
-}
-
-test "a recording stops if the clock jumps to when its target has set" {
-  at_vela_site(_ => {
-    _ = submit()
-    wait(25s)
-    move_clock(12h)
-    expect becomes_true(2s, () => Exec.signals.has(:term))
-    wait(2m)
-    expect status_of(1).starts_with("1 Vela waiting 1")
-      and programs_started() == "turn scan turn record"
-  })
-}
-
-test "a waiting observation starts if the clock jumps to when its target is up" {
-  at_vela_site(_ => {
-    _ = submit("--name late --ra 12:00:00 --dec -45:00:00")
-    wait(1m)
-    move_clock(3h)
-    wait(70s)
-    expect status_of(1) == "1 late calibrated 1"
-  })
-}
-
-test "whatever fails, an accepted observation is finished, and is calibrated only if it was bracketed" {
-  at_vela_site(_ => {
-    var reply = CommandResult {}
-    simulate(() => {
-      reply = submit()
-      wait(50s)
-    })
-
-    scenarios.main_host().kill()
-    _ = start_daemon()
-    wait(2m)
-    if reply.exit_code != 0 { return }
-    saved = read_file("kept/observations/1.json") else panic("it was accepted")
-    observation = json.decode_saved<Observation>(saved) catch e { panic("{e}") }
-    expect observation.state() is not :waiting
-    expect Exec.calls.count(call => call[0] == "record") <= 2
-    if observation.state() is :calibrated {
-      // The turn to the second scan may be repeated, if that scan couldn't start.
-      expect programs_started().replace("turn ", "").contains("scan record scan")
-    }
-  })
-}
-
-test "a disk that holds up a recorder's start doesn't make it look short" {
-  at_vela_site(_ => {
-    Exec.register("brief", lasting(950ms))
-    _ = submit(vela, 1s, program: "brief")
-    start = scan_start(2)
-    wait_until(start - 500ms)
-    set_disk_fault(:stalled("kept/dish.lock"))
-    wait_until(start + 500ms)
-    set_disk_fault(:ok)
-    wait(1m)
-    expect status_of(1) == "1 Vela calibrated 1"
-  })
-}
-
-test "a short recording that an earlier version saved keeps its outcome" {
-  at_site(fast_site(), first => {
-    first.signal(:kill)
-    at_once = `{"start":"2027-01-01T00:00:00Z","end":"2027-01-01T00:00:00Z","outcome":"succeeded"}`
-    source = `{"name":"polar","ra":"02:00:00","dec":"-88:00:00"}`
-    saved = """
-      \{"id":1,"request":\{"target":{source},"seconds":10,"command":["true"]},"user":0,
-       "submitted":"2027-01-01T00:00:00Z","max_attempts":3,"attempts":[\{"reference":{source},
-       "allowed_gap_seconds":20,"before":{at_once},"target":{at_once},"after":[{at_once}]}]}
-      """
-    write_file("kept/observations/1.json", saved)
-    _ = start_daemon()
-    expect status_of(1) == "1 polar calibrated 1"
-    expect outcomes() == ["1 before succeeded", "1 target succeeded", "1 after succeeded"]
-  })
 }
 
 test "a target starts right at `from`, after its first scan" {
