@@ -65,6 +65,9 @@ pub fn at_site(site: Site, scene: fn(HostProcess)) {
   )
 }
 
+// Runs a scene with no daemon, and no variable that names a socket.
+pub fn with_no_settings(scene: fn()) { scenarios.run(main, autostart: false, scene) }
+
 // The turning command takes a second here, so that a test can act while it runs.
 pub fn at_vela_site(scene: fn(HostProcess)) {
   at_site(vela_site(), process => {

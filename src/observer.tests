@@ -287,8 +287,7 @@ test "no observation makes way for one that has been submitted since its turn be
 fn Night.sources(self) -> List<Text> { @made.map(made => made.step.source.name) }
 
 test "a reference source that fails is swapped for another" {
-  b = Source { name: "B", ra: "12:00:00", dec: "-89:00:00" }
-  var night = night_with([], site: Site { ..fast_site(), references: fast_site().references + [b] })
+  var night = night_with([], site: samples.fast_site_with_two_sources())
   (bad, good) = each(("A", "B"), ("B", "A"))
   night.faults = [each(Fault.scans_of(bad), Fault.turns_to(bad))]
   night.submit_request(Request { ..request_for(near_pole, 5), until: night.now + 60s })

@@ -39,6 +39,11 @@ pub fn fast_site() -> Site {
   json.try_decode<Site>(fast_json) else panic("it's a site file")
 }
 
+pub fn fast_site_with_two_sources() -> Site {
+  second = Source { name: "B", ra: "12:00:00", dec: "-89:00:00" }
+  Site { ..fast_site(), references: fast_site().references + [second] }
+}
+
 pub fn source_at(at: Position) -> Source { Source { name: "target", ra: at.ra, dec: at.dec } }
 
 pub fn request_for(target: Position, seconds: Int, program: Str = "record") -> Request {

@@ -9,7 +9,7 @@ import stat
 import time
 from concurrent.futures import ThreadPoolExecutor
 
-from harness import Daemon, wait_for
+from harness import Daemon, sample_site, wait_for
 
 # Each recorder notes its own times, so that the check doesn't rest on what the daemon says.
 RECORD = """
@@ -109,6 +109,16 @@ def a_recorder_that_quits_at_once_has_not_succeeded():
     daemon.stop()
 
 
+def a_recorder_that_is_killed_fails_with_its_signal():
+    daemon = Daemon("signal", sample_site("fast.json"))
+    position = ["--name", "p", "--ra", "02:00:00", "--dec", "-88:00:00"]
+    id = int(daemon.run("submit", *position, "--duration", "2s", "--", "sh", "-c", "kill -9 $$"))
+    finished(daemon, id)
+    line = " ".join(daemon.run("status").splitlines()[1].split())
+    assert line == "1 p failed 3 the target's recording was killed by signal 9", line
+    daemon.stop()
+
+
 def no_recorder_outlives_the_daemon(how):
     site = {**SITE, "max_attempts": 2}
     daemon = Daemon(how.name, site)
@@ -154,12 +164,13 @@ def a_request_that_comes_with_sigterm_is_answered_if_it_is_carried_out():
             assert connection.recv(100) == b'{"type":"accepted","id":1}\n'
 
 
-with ThreadPoolExecutor(8) as pool:
+with ThreadPoolExecutor(9) as pool:
     cases = [
         pool.submit(recordings_are_bracketed_and_leave_turning_time),
         pool.submit(a_recorder_that_hangs_is_killed_with_all_that_it_started),
         pool.submit(a_recorder_that_goes_into_the_background_has_not_succeeded),
         pool.submit(a_recorder_that_quits_at_once_has_not_succeeded),
+        pool.submit(a_recorder_that_is_killed_fails_with_its_signal),
         pool.submit(no_recorder_outlives_the_daemon, signal.SIGTERM),
         pool.submit(no_recorder_outlives_the_daemon, signal.SIGKILL),
         pool.submit(a_stalled_daemon_does_not_call_a_long_gap_short),

@@ -1,10 +1,12 @@
 // What `plan` lists, and when a target is started.
-import server/scenarios { becomes_true, run_command, wait }
+import server/scenarios { becomes_true, run_command, wait, write_file }
 import ../main {
   at_parkes, at_site, at_vela_site, february, first_column, is_planned_at, polar, programs_started,
   set_clock, status_of, submit, variable, vela,
 }
-import ../samples { parkes_site }
+import json
+import time
+import ../samples { fast_site, parkes_site }
 import ../site { Site, Source }
 import ../sky { Place }
 
@@ -93,5 +95,19 @@ test "a target starts at `from`, though its reference source goes overhead just 
     )
     expect submit(target, 10m, "--from {from} {until}").stdout == "1\n"
     expect is_planned_at(1, from, 0s)
+  })
+}
+
+test "a dish may take up to an hour to settle" {
+  site = Site { ..fast_site(), settle_seconds: 3600, allowed_gap_seconds: 4000 }
+  at_site(site, _ => {
+    from = Clock.now().round_down(1s) + 25h
+    expect submit(polar, 10s, "--from {from}").stdout == "1\n"
+    expect run_command("plan").stdout
+      .ends_with("{time.format(from)}  {time.format(from + 1h + 17s)}\n")
+
+    write_file("slower.json", json.encode(site).replace("3600", "3601"))
+    refused = run_command("serve --site slower.json --data other")
+    expect refused.exit_code == 2 and refused.stderr.contains("settle_seconds must be 1 to 3600")
   })
 }

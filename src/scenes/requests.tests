@@ -1,11 +1,23 @@
 // The command line and the socket: asking for an observation, and seeing what came of it.
 import exec { Script }
+import net
 import tasks
 import time
+import time
 import server/scenarios { CommandResult, run_command, wait }
-import ../main { at_vela_site, first_column, scan_start, send_raw, status_of, submit, vela }
+import ../samples { fast_site }
+import ../main {
+  with_no_settings, at_site, polar, saved_observation, at_vela_site, first_column, scan_start,
+  send_raw, status_of, submit, vela,
+}
 
 with scenarios
+
+// Puts TIME in place of a time in UTC that ends a line.
+fn without_time(line: Str) -> Text {
+  (rest, some(last)) = line.cut_last(' ') else return line
+  if last.ends_with("Z") and time.parse(last) is not none { "{rest} TIME" } else { line }
+}
 
 test "a submitted observation is listed" {
   at_vela_site(_ => {
@@ -34,6 +46,24 @@ test "the socket takes a message in pieces, and survives bad ones" {
     expect send_raw(["hello\n"]).starts_with(`{"type":"refused"`)
     expect send_raw([" ".repeat(70_000)]).contains("too long")
     expect submit().stdout == "1\n"
+  })
+}
+
+test "a message that ends with no newline is refused" {
+  at_site(fast_site(), _ => scenarios.main_host().run_function(() => {
+    connection = net.connect_at("dish.sock") catch e { panic("{e}") }
+    connection.add(`{"type":"status"}`) catch e { panic("{e}") }
+    net.Net.shutdown(connection)
+    reply = connection.next() catch e { panic("{e}") }
+    expect (reply else []).utf8_lossy()
+      == `{"type":"refused","reason":"a message has to end with a newline"}` + "\n"
+  }))
+}
+
+test "a command that isn't told where the socket is exits with 2" {
+  with_no_settings(() => {
+    stderr = "startime: --socket or STARTIME_SOCKET is needed (see --help)\n"
+    expect run_command("status") == CommandResult { exit_code: 2, stderr }
   })
 }
 
@@ -84,5 +114,25 @@ test "data whose second scans failed is shown as uncalibrated, with each scan in
       times = "{time.format(start)} {time.format(start + length)}"
       expect line.words().list().join(" ") == "{index / 4 + 1} {scan} {source} {times} {outcome}"
     }
+  })
+}
+
+test "the log has a line for each step of an observation, and no others" {
+  at_site(fast_site(), process => {
+    _ = submit(polar.replace("polar", "p"), 2s)
+    wait(1m)
+    log = process.stderr()
+    expect log.lines()[1..].map(line => without_time(line)) == [
+      "1: user {saved_observation(1).user} submitted p",
+      "1: turning to A, to record at TIME",
+      "1: started the first reference scan at TIME",
+      "1: the first reference scan succeeded",
+      "1: turning to p, to record at TIME",
+      "1: started the target's recording at TIME",
+      "1: the target's recording succeeded",
+      "1: turning to A, to record at TIME",
+      "1: started the second reference scan at TIME",
+      "1: the second reference scan succeeded",
+    ]
   })
 }

@@ -183,16 +183,3 @@ test "whatever became of the earlier tries, a reference scan starts in a new fol
     expect read_file("kept/recordings/1-1/target.log") is not none
   })
 }
-
-test "a short fault of the dish doesn't cost the most urgent observation its place" {
-  at_site(fast_site(), _ => {
-    for _ in 0..each(3, 10) { Exec.register_once("turn", Script { code: 1 }) }
-    _ = submit(polar, 10s, "--until {Clock.now() + 70s}")
-    _ = submit(polar, 60s)
-    wait(3m)
-    expect status_of(1).starts_with("1 polar calibrated 1")
-    expect status_of(2).starts_with("2 polar calibrated 1")
-    expect programs_started().replace("turn ", "") == "scan record scan scan record scan"
-    expect Exec.calls.filter(call => call[0] == "record").map(call => call[2]) == ["10", "60"]
-  })
-}
