@@ -1,8 +1,8 @@
 import random
-import ./observations { Request }
+import ./observations { Attempt, Request }
 import ./samples {
-  DecDegrees, RaMinutes, fast_site, moment, near_pole, parkes, parkes_site, position, request_for,
-  vela,
+  DecDegrees, RaMinutes, fast_site_with_two_sources, source_at, fast_site, moment, near_pole,
+  parkes, parkes_site, position, request_for, vela,
 }
 import ./series { Repeat }
 import ./sky { Place, Position }
@@ -148,6 +148,14 @@ fn Night.targets(self) -> List<Int> {
   @made.filter(made => made.step.role is :target).map(made => made.step.id)
 }
 
+// Plans again, unless an observation has the dish.
+pub fn fresh_plan(edit observer: Observer, now: Moment) -> Plan? {
+  if observer.job is not none { return none }
+  observer.plan = none
+  observer.current_plan(now)
+}
+
+// At 14:00 it's up, and it sets before Vela.
 fn early() -> Position { position(6 * 60, -45) }
 
 test "each observation is bracketed, and the one that sets first goes first" {
@@ -287,7 +295,7 @@ test "no observation makes way for one that has been submitted since its turn be
 fn Night.sources(self) -> List<Text> { @made.map(made => made.step.source.name) }
 
 test "a reference source that fails is swapped for another" {
-  var night = night_with([], site: samples.fast_site_with_two_sources())
+  var night = night_with([], site: fast_site_with_two_sources())
   (bad, good) = each(("A", "B"), ("B", "A"))
   night.faults = [each(Fault.scans_of(bad), Fault.turns_to(bad))]
   night.submit_request(Request { ..request_for(near_pole, 5), until: night.now + 60s })
@@ -316,11 +324,11 @@ test "an observation whose reference source fails doesn't wait hours for another
 }
 
 // How often a source has failed in a first scan or the turn to one, if only `faults` fail.
-fn Night.failures_of(self, name: Str) -> Int {
-  if @faults.has(:turns_to(name)) {
-    @turns_run.count(turn => turn.step.source.name == name)
-  } else if @faults.has(:scans_of(name)) {
-    @sources().count(source => source == name)
+fn failures_of(night: Night, name: Str) -> Int {
+  if night.faults.has(:turns_to(name)) {
+    night.turns_run.count(turn => turn.step.source.name == name)
+  } else if night.faults.has(:scans_of(name)) {
+    night.sources().count(source => source == name)
   } else {
     0
   }
@@ -331,7 +339,7 @@ test "whichever sources fail, the next try uses the least failed of those that f
 ) {
   var rng = random.new(seed)
   references = List.filled_by(2 + rng.below(5), index => {
-    Source { ..samples.source_at(position(rng.below(1440), -rng.below(80))), name: "{index}" }
+    Source { ..source_at(position(rng.below(1440), -rng.below(80))), name: "{index}" }
   })
 
   site = Site { ..parkes_site(), references, allowed_gap_seconds: 200 + rng.below(1500) }
@@ -345,10 +353,7 @@ test "whichever sources fail, the next try uses the least failed of those that f
 
   for _ in 0..300 {
     night.run_for(5m)
-    if night.observer.job is not none { continue }
-
-    night.observer.plan = none
-    plan = night.observer.current_plan(night.now)
+    plan = fresh_plan(edit night.observer, night.now) else continue
     wanted = night.observer.book.candidates(site, night.now)
     blocks = references.filter_map(source => {
       Plan.new(Site { ..site, references: [source] }, plan.stance, wanted).entries.first()?.block
@@ -356,7 +361,7 @@ test "whichever sources fail, the next try uses the least failed of those that f
 
     soonest = blocks.map(block => block.after.end).min() else return
     in_time = blocks.filter(block => block.after.end - soonest <= 2s * site.allowed_gap_seconds)
-    best = in_time.min_by(block => (night.failures_of(block.reference.name), block.after.end))
+    best = in_time.min_by(block => (failures_of(night, block.reference.name), block.after.end))
     expect plan.entries[0].block.reference == best?.reference
   }
 }
@@ -407,7 +412,7 @@ test "failed turns add up over an attempt's second scans" {
 test "a turn isn't tried again if the reference source would have set" {
   // It sets at 14:48, which leaves room for a rest of a minute but not of half an hour.
   retry_seconds = each(60, 1800)
-  references = [samples.source_at(position(2 * 60 + 35, -45))]
+  references = [source_at(position(2 * 60 + 35, -45))]
   site = Site { ..parkes_site(), references, allowed_gap_seconds: 3600, retry_seconds }
   var night = night_with([early()], site: site)
   night.turns = [:works, :works, :breaks]
@@ -578,7 +583,7 @@ test "a dish that was left with nothing to do, however briefly, could be anywher
   expect night.made[3].turning_time() >= longest_turn
 }
 
-fn filed_in(attempt: observations.Attempt) -> List<(Role, Moment, Moment)> {
+fn filed_in(attempt: Attempt) -> List<(Role, Moment, Moment)> {
   var filed: List<(Role, Moment, Moment)> = [(:before, attempt.before.start, attempt.before.end)]
   if attempt.target is some(scan) { filed.push((:target, scan.start, scan.end)) }
   for scan in attempt.after { filed.push((:after, scan.start, scan.end)) }
@@ -598,6 +603,17 @@ fn Night.check_heights_and_turns(self) {
 
     if not made.turn.is_from_last_source { expect made.turning_time() >= longest_turn }
   }
+}
+
+// A night that begins at any hour, on which saves are slow and commands may do anything.
+fn draw_troubled_night(edit rng: random.Rng) -> Night {
+  var night = night_with([])
+  night.now += 1m * rng.below(1440)
+  night.save_time = 1s * rng.below(3)
+  behaviors = Behavior.all.list() + List.filled(12, Behavior.works)
+  night.recorders = List.filled_by(30, _ => behaviors[rng.below(behaviors.size)])
+  night.turns = List.filled_by(30, _ => behaviors[rng.below(behaviors.size)])
+  night
 }
 
 type SaveSeconds = Int where 0 <= it <= 15
@@ -643,37 +659,47 @@ fn draw_site(edit rng: random.Rng) -> Site {
   }
 }
 
+fn check_calibrated_at_first_try(night: Night) {
+  for _, observation in night.saved {
+    expect observation.last_setback is none and observation.state() == :calibrated
+  }
+}
+
+// A night that begins at any hour, at a drawn site, on which every command keeps good time.
+fn draw_good_night(edit rng: random.Rng) -> Night {
+  var night = night_with([], site: draw_site(edit rng))
+  night.now += 1m * rng.below(1440)
+  night
+}
+
 // The cases come from a seed, since generated numbers are mostly small, and these need every size.
 test "if every command keeps good time, whatever is accepted is calibrated at its first try" (
   seed: u32,
 ) {
   var rng = random.new(seed)
   for _ in 0..5 {
-    var night = night_with([], site: draw_site(edit rng))
-    night.now += 1m * rng.below(1440)
+    var night = draw_good_night(edit rng)
     for _ in 0..=rng.below(4) {
       longest = if rng.below(3) == 0 { 3600 } else { 86_400 }
       night.submit(position(rng.below(1440), rng.below(100) - 90), 1 + rng.below(longest))
     }
 
     night.run_for(48h * (1 + night.saved.size))
-    for _, observation in night.saved {
-      expect observation.last_setback is none and observation.state() == :calibrated
-    }
+    check_calibrated_at_first_try(night)
   }
 }
 
 // Whether there are tries and time left after a failed turn to the second scan.
-fn Night.may_turn_again(self, failed: TurnRun) -> Bool {
-  site = @observer.site
+fn may_turn_again(night: Night, failed: TurnRun) -> Bool {
+  site = night.observer.site
   Step { id, attempt, source, .. } = failed.step
-  failures = @turns_run.count(turn => {
+  failures = night.turns_run.count(turn => {
     (turn.step.id, turn.step.attempt, turn.step.role) == (id, attempt, :after)
       and turn.behavior is not :works
       and turn.end <= failed.end
   })
 
-  target = @saved[id].attempts[attempt - 1].target else panic("it came first")
+  target = night.saved[id].attempts[attempt - 1].target else panic("it came first")
   arrival = failed.end + 1s * site.retry_seconds + longest_turn
   length = 1s * (site.reference_seconds + site.overrun_seconds + site.stop_seconds)
   window = source.track(site.place, arrival).next_window(arrival, length) else return false
@@ -712,7 +738,7 @@ test "whichever turns fail, a good recording is given up only for lack of tries 
     if next is some(later) { expect later.start >= rested }
 
     is_retried = next is some(later) and later.step.role is not :before
-    expect is_retried == (turn.step.role is :after and night.may_turn_again(turn))
+    expect is_retried == (turn.step.role is :after and may_turn_again(night, turn))
     if is_retried {
       expect next?.step.id == turn.step.id and next?.start == rested + 1ms
     }
@@ -740,12 +766,7 @@ test "whatever the commands do, targets keep to their dates, and no other rule g
   seed: u32,
 ) {
   var rng = random.new(seed)
-  var night = night_with([])
-  night.now += 1m * rng.below(1440)
-  night.save_time = 1s * rng.below(3)
-  behaviors = Behavior.all.list() + List.filled(12, Behavior.works)
-  night.recorders = List.filled_by(30, _ => behaviors[rng.below(behaviors.size)])
-  night.turns = List.filled_by(30, _ => behaviors[rng.below(behaviors.size)])
+  var night = draw_troubled_night(edit rng)
   for _ in 0..16 {
     repeat = if rng.below(3) == 0 { Repeat { every_seconds: 86_164, times: 2 } } else { none }
     night.submit_request(night.draw_dated(edit rng), repeat)
@@ -767,13 +788,10 @@ test "whatever the commands do, targets keep to their dates, and no other rule g
 test "on a free dish, whatever dates are accepted are met at the first try" (seed: u32) {
   var rng = random.new(seed)
   for _ in 0..20 {
-    var night = night_with([], site: draw_site(edit rng))
-    night.now += 1m * rng.below(1440)
+    var night = draw_good_night(edit rng)
     night.submit_request(night.draw_dated(edit rng))
     night.run_for(24h)
-    for _, observation in night.saved {
-      expect observation.last_setback is none and observation.state() == :calibrated
-    }
+    check_calibrated_at_first_try(night)
   }
 }
 
@@ -781,8 +799,7 @@ test "on a busy dish, whatever is begun within its dates is calibrated, if comma
   seed: u32,
 ) {
   var rng = random.new(seed)
-  var night = night_with([], site: draw_site(edit rng))
-  night.now += 1m * rng.below(1440)
+  var night = draw_good_night(edit rng)
   for _ in 0..30 { night.submit_request(night.draw_dated(edit rng)) }
   planned = night.observer.blocks_ahead(night.now).size
   night.run_for(24h)
@@ -807,12 +824,7 @@ test "whatever the commands do, no target is recorded lower than it asked, even 
   seed: u32,
 ) {
   var rng = random.new(seed)
-  var night = night_with([])
-  night.now += 1m * rng.below(1440)
-  night.save_time = 1s * rng.below(3)
-  behaviors = Behavior.all.list() + List.filled(12, Behavior.works)
-  night.recorders = List.filled_by(30, _ => behaviors[rng.below(behaviors.size)])
-  night.turns = List.filled_by(30, _ => behaviors[rng.below(behaviors.size)])
+  var night = draw_troubled_night(edit rng)
 
   // Several requests share each target.
   targets = List.filled_by(3, _ => position(rng.below(1440), -rng.below(90)))
@@ -841,16 +853,13 @@ test "if commands keep good time, whatever elevation is accepted is met at the f
 ) {
   var rng = random.new(seed)
   for _ in 0..5 {
-    var night = night_with([], site: draw_site(edit rng))
-    night.now += 1m * rng.below(1440)
+    var night = draw_good_night(edit rng)
     for _ in 0..=rng.below(4) {
       night.submit_request(night.draw_raised(edit rng, position(rng.below(1440), -rng.below(90))))
     }
 
     night.run_for(48h * (1 + night.saved.size))
-    for _, observation in night.saved {
-      expect observation.last_setback is none and observation.state() == :calibrated
-    }
+    check_calibrated_at_first_try(night)
   }
 }
 
@@ -922,8 +931,6 @@ test "if nothing fails, a lone request is observed, however narrowly it was acce
     var night = squeezed(timetable, from, squeeze, accepted)
     night.now += 1ms * rng.below(1000)
     night.run_for(ahead + 96h)
-    for _, observation in night.saved {
-      expect observation.last_setback is none and observation.state() == :calibrated
-    }
+    check_calibrated_at_first_try(night)
   }
 }
