@@ -1,152 +1,15 @@
 import random
+import ./night {
+  Behavior, Fault, Night, TurnRun, draw_site, early, least_turn, longest_turn, night_with,
+}
 import ./observations { Attempt, Request }
 import ./samples {
-  DecDegrees, RaMinutes, fast_site_with_two_sources, source_at, fast_site, moment, near_pole,
-  parkes, parkes_site, position, request_for, vela,
+  DecDegrees, RaMinutes, fast_site, fast_site_with_two_sources, moment, near_pole, parkes,
+  parkes_site, position, request_for, source_at, vela,
 }
 import ./series { Repeat }
-import ./sky { Place, Position }
+import ./sky { Place }
 import ./timetables { Timetable }
-
-// What one command does.
-type Behavior =
-  | works
-  | breaks
-  | breaks_at_once
-  | quits
-  | is_quick
-  | is_too_quick
-  | is_slow
-  | hangs
-  | is_canceled
-
-// Commands that fail every time.
-type Fault = turns_for(Int) | turns_to(Text) | scans_of(Text)
-
-// The dish is on its last source if that was recorded, a moment ago, with no turn since.
-data Turn { began: Moment, is_from_last_source: Bool }
-
-data Made { step: Step, end: Moment, turn: Turn }
-
-data TurnRun { step: Step, start: Moment, end: Moment, behavior: Behavior }
-
-// Plays the daemon and its commands. Those that come after the listed behaviors work.
-type Night {
-  observer: Observer,
-  now: Moment,
-  recorders: List<Behavior> = [],
-  turns: List<Behavior> = [],
-  faults: List<Fault> = [],
-  // How long each save takes.
-  save_time: Duration = 0s,
-  made: List<Made> = [],
-  turns_run: List<TurnRun> = [],
-  // The latest turn, until a recording follows it.
-  turn: Turn? = none,
-  saved: Map<Int, Observation> = Map(),
-}
-
-fn night_with(
-  targets: [Position],
-  recorders: List<Behavior> = [],
-  site: Site = parkes_site(),
-) -> Night {
-  now = moment("2027-01-07T14:00:00Z")
-  var night = Night { observer: Observer.new(site, Book.of([]), now), now, recorders }
-  for target in targets { night.submit(target) }
-  night
-}
-
-fn Night.submit(edit self, target: Position, seconds: Seconds = 600) {
-  @submit_request(request_for(target, seconds))
-}
-
-fn Night.submit_request(edit self, request: Request, repeat: Repeat? = none) {
-  drafts = @observer.book.draft(@observer.site, request, 0, @now, repeat) catch _ { return }
-  @put(drafts)
-}
-
-fn Night.put(edit self, observations: [Observation]) {
-  for observation in observations { @saved[observation.id] = observation }
-  @observer.put(observations)
-}
-
-fn Night.play(edit self, step: Step, behavior: Behavior, usual: Duration, limit: Duration) {
-  (time, outcome): (Duration, Outcome) = match behavior {
-    :works => (usual, :succeeded)
-    :breaks => (usual / 2, :exited(1))
-    :breaks_at_once => (0s, :exited(1))
-    :quits => (0s, :succeeded)
-    :is_quick => (usual * 9 / 10, :succeeded)
-    :is_too_quick => (usual * 9 / 10 - 1us, :succeeded)
-    :is_slow => (limit, :succeeded)
-    :hangs => (limit, :overran)
-    :is_canceled => (usual / 2, :stopped)
-  }
-
-  ending = Recording { start: @now, end: @now + time, outcome }
-  @now += time
-  if behavior is :is_canceled { @cancel(step.id) }
-  @observer.command_ended(ending, @now)
-}
-
-// Cancels the observation whose command is running.
-fn Night.cancel(edit self, id: Int) {
-  @saved[id].is_canceled = true
-  @observer.put([@saved[id]])
-  var action = @observer.next_action(@now)
-  while action is :log(_) { action = @observer.next_action(@now) }
-  expect action is :stop
-}
-
-fn Night.begin_turn(edit self) {
-  is_fresh = @made.last() is some(last) and @now - last.end <= 10s
-  @turn = Turn { began: @now, is_from_last_source: @turn is none and is_fresh }
-}
-
-fn next_of(edit behaviors: List<Behavior>) -> Behavior {
-  if behaviors.is_empty() { :works } else { behaviors.remove(0) }
-}
-
-fn Night.run_for(edit self, time: Duration) {
-  end = @now + time
-  while @now < end {
-    expired = @observer.draft_expiries(@now)
-    if not expired.is_empty() { @put(expired) }
-    match @observer.next_action(@now) {
-      :save(observation) => {
-        @saved[observation.id] = observation
-        @now += @save_time
-      }
-      :log(_) => {}
-      :stop => panic("no command is running between actions")
-      :wait(until) => @now = min(until + 1ms, end)
-      :turn(step, deadline) => {
-        @begin_turn()
-        is_faulty = @faults.has(:turns_for(step.id)) or @faults.has(:turns_to(step.source.name))
-        (start, behavior) = (@now, if is_faulty { :breaks } else { next_of(edit @turns) })
-        @play(step, behavior, 1s, deadline - @now)
-        @turns_run.push(TurnRun { step, start, end: @now, behavior })
-      }
-      :record(step) => {
-        turn = @turn.take() else panic("every recording follows a turn")
-        is_faulty = @faults.has(:scans_of(step.source.name))
-        behavior = if is_faulty { Behavior.breaks_at_once } else { next_of(edit @recorders) }
-        @play(step, behavior, 1s * step.seconds, step.scan.end - @now)
-        @made.push(Made { step, end: @now, turn })
-      }
-    }
-  }
-}
-
-fn Night.story(self) -> Text {
-  @made.map(made => "{made.step.id}:{made.step.role.name}").join(" ")
-}
-
-// Whose target each recording was of.
-fn Night.targets(self) -> List<Int> {
-  @made.filter(made => made.step.role is :target).map(made => made.step.id)
-}
 
 // Plans again, unless an observation has the dish.
 pub fn fresh_plan(edit observer: Observer, now: Moment) -> Plan? {
@@ -155,8 +18,83 @@ pub fn fresh_plan(edit observer: Observer, now: Moment) -> Plan? {
   observer.current_plan(now)
 }
 
-// At 14:00 it's up, and it sets before Vela.
-fn early() -> Position { position(6 * 60, -45) }
+// Whether there are tries and time left after a failed turn to the second scan.
+fn may_turn_again(night: Night, failed: TurnRun) -> Bool {
+  site = night.observer.site
+  Step { id, attempt, source, .. } = failed.step
+  failures = night.turns_run.count(turn => {
+    (turn.step.id, turn.step.attempt, turn.step.role) == (id, attempt, :after)
+      and turn.behavior is not :works
+      and turn.end <= failed.end
+  })
+
+  target = night.saved[id].attempts[attempt - 1].target else panic("it came first")
+  arrival = failed.end + 1s * site.retry_seconds + longest_turn
+  length = 1s * (site.reference_seconds + site.overrun_seconds + site.stop_seconds)
+  window = source.track(site.place, arrival).next_window(arrival, length) else return false
+  failures < site.max_attempts and window.start < target.end + 1s * site.allowed_gap_seconds
+}
+
+type SaveSeconds = Int where 0 <= it <= 15
+
+// A night that begins at any hour, on which saves are slow and commands may do anything.
+fn draw_troubled_night(edit rng: random.Rng) -> Night {
+  var night = night_with([])
+  night.now += 1m * rng.below(1440)
+  night.save_time = 1s * rng.below(3)
+  behaviors = Behavior.all.list() + List.filled(12, Behavior.works)
+  night.recorders = List.filled_by(30, _ => behaviors[rng.below(behaviors.size)])
+  night.turns = List.filled_by(30, _ => behaviors[rng.below(behaviors.size)])
+  night
+}
+
+fn filed_in(attempt: Attempt) -> List<(Role, Moment, Moment)> {
+  var filed: List<(Role, Moment, Moment)> = [(:before, attempt.before.start, attempt.before.end)]
+  if attempt.target is some(scan) { filed.push((:target, scan.start, scan.end)) }
+  for scan in attempt.after { filed.push((:after, scan.start, scan.end)) }
+  filed
+}
+
+// A night that begins at any hour, at a drawn site, on which every command keeps good time.
+fn draw_good_night(edit rng: random.Rng) -> Night {
+  var night = night_with([], site: draw_site(edit rng))
+  night.now += 1m * rng.below(1440)
+  night
+}
+
+fn check_calibrated_at_first_try(night: Night) {
+  for _, observation in night.saved {
+    expect observation.last_setback is none and observation.state() == :calibrated
+  }
+}
+
+type Squeeze = longer | higher | shorter_gap | sooner
+
+// A night on which a timetable's request has been made harder by this much, and submitted.
+fn squeezed(timetable: Timetable, from: Moment?, squeeze: Squeeze, amount: Int) -> Night {
+  var site = timetable.site, request = Request { ..timetable.request, from }
+  match squeeze {
+    :longer => request.seconds = 1 + (86_399 * amount) / 1_000_000
+    :higher => request.above = 90.0 * F64(amount) / 1_000_000.0
+    :shorter_gap => site.allowed_gap_seconds = 1200 - (1150 * amount) / 1_000_000
+    :sooner => request.until = timetable.start + 25h - 200ms * amount
+  }
+
+  var night = night_with([], site: site)
+  night.submit_request(request)
+  night
+}
+
+// How often a source has failed in a first scan or the turn to one, if only `faults` fail.
+fn failures_of(night: Night, name: Str) -> Int {
+  if night.faults.has(:turns_to(name)) {
+    night.turns_run.count(turn => turn.step.source.name == name)
+  } else if night.faults.has(:scans_of(name)) {
+    night.sources().count(source => source == name)
+  } else {
+    0
+  }
+}
 
 test "each observation is bracketed, and the one that sets first goes first" {
   var night = night_with([vela, early()])
@@ -195,6 +133,434 @@ test "a failed first scan or turn costs no attempt, and the target isn't recorde
   night.run_for(2h)
   expect night.story() == "1:before 1:before 1:before 1:before 1:target 1:after"
   expect night.saved[1].attempts.size == 1 and night.saved[1].state() == :calibrated
+}
+
+test "a failed turn rests the whole dish" {
+  var night = night_with([early(), vela], site: Site { ..parkes_site(), retry_seconds: 1800 })
+  began = night.now
+  night.turns = [:breaks]
+  night.run_for(3h)
+  expect night.made[0].turn.began >= began + 30m
+}
+
+test "a failed second scan is tried again while the gap allows" {
+  var night = night_with([vela], [:works, :works, :breaks])
+  night.run_for(2h)
+  expect night.story() == "1:before 1:target 1:after 1:after"
+  expect night.saved[1].state() == :calibrated
+}
+
+test "the turns to the second scan and the scan itself each have their own tries" {
+  site = Site { ..parkes_site(), allowed_gap_seconds: 3600 }
+  var night = night_with([vela, vela], [:works, :works, :breaks, :breaks], site)
+  night.turns = [:works, :works, :breaks, :works, :breaks, :works]
+  night.run_for(4h)
+  expect night.story() == "1:before 1:target 1:after 1:after 1:after 2:before 2:target 2:after"
+  expect night.saved[1].state() == :calibrated
+}
+
+test "failed turns add up over an attempt's second scans" {
+  site = Site { ..parkes_site(), allowed_gap_seconds: 3600 }
+  var night = night_with([vela], [:works, :works, :breaks], site)
+  night.turns = [:works, :works, :breaks, :breaks, :works, :breaks]
+  night.run_for(4h)
+  expect night.story() == "1:before 1:target 1:after 1:before 1:target 1:after"
+}
+
+test "a turn isn't tried again if the reference source would have set" {
+  // It sets at 14:48, which leaves room for a rest of a minute but not of half an hour.
+  retry_seconds = each(60, 1800)
+  references = [source_at(position(2 * 60 + 35, -45))]
+  site = Site { ..parkes_site(), references, allowed_gap_seconds: 3600, retry_seconds }
+  var night = night_with([early()], site: site)
+  night.turns = [:works, :works, :breaks]
+  while night.turns_run.size < 3 { night.run_for(1s) }
+  night.run_for(1s)
+  expect night.observer.state_of(night.saved[1])
+    == if retry_seconds == 60 { :running } else { :waiting }
+}
+
+test "once the gap has passed, the data stays uncalibrated" {
+  site = Site { ..parkes_site(), allowed_gap_seconds: 200, max_attempts: each(1, 2) }
+  var night = night_with([vela], [:works, :works, :hangs], site)
+  night.run_for(2h)
+  expect night.story().starts_with("1:before 1:target 1:after")
+  expect night.saved[1].attempts[0].after.size == 1
+  expect night.saved[1].state() == if site.max_attempts == 1 { :uncalibrated } else { :calibrated }
+}
+
+test "whichever turns fail, a good recording is given up only for lack of tries or time" (
+  seed: u32,
+) {
+  var rng = random.new(seed)
+  site = Site {
+    ..draw_site(edit rng),
+    allowed_gap_seconds: 400 + rng.below(2000),
+    retry_seconds: 1 + rng.below(300),
+    max_attempts: 1 + rng.below(4),
+  }
+
+  var night = night_with([], site: site)
+  night.now += 1m * rng.below(1440)
+  night.recorders = List.filled_by(30, _ => if rng.below(4) == 0 { :breaks } else { :works })
+  night.turns = List.filled_by(60, _ => match rng.below(12) {
+    0 => :hangs
+    1..=4 => :breaks
+    else => :works
+  })
+
+  for _ in 0..6 {
+    night.submit(position(rng.below(1440), rng.below(70) - 90), 1 + rng.below(3600))
+  }
+
+  night.run_for(96h)
+  for index, turn in night.turns_run {
+    if turn.behavior is :works { continue }
+    next = night.turns_run.get(index + 1)
+    rested = turn.end + 1s * site.retry_seconds
+    if next is some(later) { expect later.start >= rested }
+
+    is_retried = next is some(later) and later.step.role is not :before
+    expect is_retried == (turn.step.role is :after and may_turn_again(night, turn))
+    if is_retried {
+      expect next?.step.id == turn.step.id and next?.start == rested + 1ms
+    }
+  }
+
+  for made in night.made {
+    expect made.step.scan.track.is_up_throughout(made.step.scan.start, made.end)
+    expect made.turn.is_from_last_source or made.turning_time() >= longest_turn
+  }
+}
+
+test "nine tenths of a recorder's time is enough, and the next scan moves up" {
+  var night = night_with([vela], [:is_quick, :is_quick, :is_quick])
+  night.run_for(2h)
+  expect night.saved[1].attempts.size == 1 and night.saved[1].state() == :calibrated
+  expect night.story() == "1:before 1:target 1:after"
+  expect night.made[2].turn.began == night.made[1].end
+}
+
+test "a recorder that runs for under nine tenths of its time has failed" {
+  short = each(Behavior.quits, Behavior.is_too_quick)
+  var night = night_with([vela], [short, :works, short, :works, :works, short])
+  night.run_for(2h)
+  expect night.story() == "1:before 1:before 1:target 1:before 1:target 1:after 1:after"
+  attempts = night.saved[1].attempts
+  expect attempts[0].target?.outcome == :ended_early
+  expect attempts[1].after.map(scan => scan.outcome) == [:ended_early, :succeeded]
+}
+
+test "a plan that's over an hour old is made again" {
+  var night = night_with([position(18 * 60, -45)])
+  night.run_for(1m)
+  night.now += 1h
+  expect night.observer.current_plan(night.now).stance.free_at == night.now
+}
+
+test "the plan is made again when a last day begins" {
+  // Both rise in about 45 minutes, and the first sets a little sooner.
+  var night = night_with([position(13 * 60, -45)])
+  begins = each(10m, 2h)
+  until = night.now + begins + 24h
+  night.submit_request(Request { ..request_for(position(13 * 60 + 1, -45), 600), until })
+  night.run_for(3h)
+  first = night.made[0].step
+
+  // The plan isn't yet old enough to be made again for that reason.
+  expect first.scan.start < moment("2027-01-07T15:00:00Z")
+  expect first.id == if begins == 10m { 2 } else { 1 }
+}
+
+test "an observation on its last day doesn't interrupt the one that has the dish" {
+  var night = night_with([vela])
+  night.run_for(1m)
+  night.submit_request(Request { ..request_for(early(), 600), until: night.now + 2h })
+  night.run_for(2h)
+  expect night.story() == "1:before 1:target 1:after 2:before 2:target 2:after"
+}
+
+test "a block whose time has gone by is planned again" {
+  var night = night_with([position(14 * 60, -45)])
+  night.run_for(1m)
+  night.now += 14h
+  night.run_for(1h)
+  expect night.story() == ""
+  night.run_for(24h)
+  expect night.saved[1].state() == :calibrated
+}
+
+test "a turn from the last source is timed from there" {
+  var night = night_with([vela])
+  night.run_for(2h)
+  expect night.made[0].turning_time() >= longest_turn
+  for index in 1..=2 {
+    made = night.made[index]
+    expect least_turn(night.made[index - 1], made) <= made.turning_time() < longest_turn
+  }
+}
+
+test "after a turn that failed or was canceled, the dish could be anywhere" {
+  // The save outlasts the dish's rest, so the next turn begins without an idle spell.
+  var night = night_with([early(), vela], site: Site { ..parkes_site(), retry_seconds: 1 })
+  night.save_time = 2s
+  night.turns = [:works, each(:breaks, :is_canceled)]
+  night.run_for(2h)
+  expect night.made[1].step.role is :before and night.made[1].turning_time() >= longest_turn
+}
+
+test "a dish that stood idle while the daemon was held up could be anywhere" {
+  var night = night_with([vela, early()])
+  night.save_time = each(11s, 1m)
+  night.run_for(3h)
+  expect night.story() == "2:before 2:target 2:after 1:before 1:target 1:after"
+  expect night.made.all(made => made.turning_time() >= longest_turn)
+  expect night.saved.all((_, observation) => observation.last_setback is none)
+}
+
+test "a dish that was left with nothing to do, however briefly, could be anywhere" {
+  var night = night_with([vela])
+  while night.made.size < 3 { night.run_for(1s) }
+  night.run_for(5s)
+  night.submit(vela)
+  night.run_for(1h)
+  expect night.made[3].turning_time() >= longest_turn
+}
+
+test "whatever the commands do, the rules hold and every observation is finished" (
+  targets: List<(RaMinutes, DecDegrees)>,
+  recorders: List<Behavior>,
+  turns: List<Behavior>,
+  save_seconds: SaveSeconds,
+) {
+  var night = night_with([], recorders)
+  night.save_time = 1s * save_seconds
+  night.turns = turns
+  for (ra, dec) in targets.first_items(8) {
+    night.submit(position(ra, dec))
+    night.run_for(7m)
+  }
+
+  night.run_for(24h * (2 + recorders.size + turns.size))
+  night.check_heights_and_turns()
+  for id, observation in night.saved {
+    expect observation == night.observer.book.observations[id]
+    expect (observation.state() is :calibrated | :uncalibrated | :failed) != observation.is_canceled
+    for index, attempt in observation.attempts {
+      // The folder has the data of these recorders, after that of any first scans that failed.
+      in_folder = night.made.filter(made => made.step.id == id and made.step.attempt == index + 1)
+      from = in_folder.find_last_where(made => made.step.role is :before) else panic("it began")
+      expect filed_in(attempt)
+        == in_folder[from..].map(made => (made.step.role, made.step.scan.start, made.end))
+    }
+
+    expect night.made.count(made => made.step.id == id and made.step.role is :target) <= 3
+  }
+}
+
+test "whatever the commands do, targets keep to their dates, and no other rule gives way" (
+  seed: u32,
+) {
+  var rng = random.new(seed)
+  var night = draw_troubled_night(edit rng)
+  for _ in 0..16 {
+    repeat = if rng.below(3) == 0 { Repeat { every_seconds: 86_164, times: 2 } } else { none }
+    night.submit_request(night.draw_dated(edit rng), repeat)
+    night.run_for(7m)
+  }
+
+  night.run_for(72h)
+  night.check_heights_and_turns()
+  for made in night.made.filter(made => made.step.role is :target) {
+    request = night.saved[made.step.id].request
+    start = made.step.scan.start
+    expect request.from is some(from) and from <= start
+    expect request.until is some(until) and start + 1s * request.seconds + 15s <= until
+  }
+
+  for _, observation in night.saved { expect observation.state() is not :waiting }
+}
+
+test "whatever the commands do, no target is recorded lower than it asked, even after a restart" (
+  seed: u32,
+) {
+  var rng = random.new(seed)
+  var night = draw_troubled_night(edit rng)
+
+  // Several requests share each target.
+  targets = List.filled_by(3, _ => position(rng.below(1440), -rng.below(90)))
+  for _ in 0..12 {
+    night.submit_request(night.draw_raised(edit rng, targets[rng.below(3)]))
+    night.run_for(7m)
+  }
+
+  night.run_for(1h * rng.below(24))
+  night.observer = Observer.new(parkes_site(), Book.of(night.saved.values()), night.now)
+  night.run_for(72h)
+  night.check_heights_and_turns()
+  for made in night.made.filter(made => made.step.role is :target) {
+    request = night.saved[made.step.id].request
+    start = made.step.scan.start
+    track = request.target.track(parkes, start)
+    for part in 0..=20 {
+      elevation = track.direction(start + (1s * request.seconds + 15s) * part / 20).elevation
+      expect request.above is some(above) and F64(elevation) / 1000.0 > above + 0.04
+    }
+  }
+}
+
+test "an observation that lasts until its reference source rises again is calibrated" {
+  var night = night_with([])
+  night.now = moment("2027-01-07T20:04:00Z")
+  night.submit(position(114, -88), 51_102)
+  night.run_for(120h)
+  expect night.story() == "1:before 1:target 1:after" and night.saved[1].state() == :calibrated
+}
+
+test "a target waits after its first scan, if it has to last until its reference source rises again" {
+  // The source is down for 12 hours and 9 minutes.
+  var night =
+    night_with([], site: Site { ..parkes_site(), references: [parkes_site().references[1]] })
+  night.submit(near_pole, (11h + 52m).seconds())
+  night.run_for(48h)
+  expect night.story() == "1:before 1:target 1:after" and night.saved[1].state() == :calibrated
+  expect night.made[1].step.scan.start - night.made[0].end > 5m
+}
+
+test "an observation that begins overhead, where a moment changes the turn by minutes, is calibrated" {
+  place = Place { ..parkes, elevation_limit: 25.0 }
+  site = Site { ..parkes_site(), place, allowed_gap_seconds: 302, overrun_seconds: 108 }
+  var night = night_with([], site: site)
+  night.now = moment("2027-01-07T16:24:00Z")
+  night.submit(position(673, -33), 4752)
+  night.run_for(48h)
+  expect night.story() == "1:before 1:target 1:after" and night.saved[1].state() == :calibrated
+}
+
+test "an observation that only fits for a few seconds each day is still made" {
+  place = Place { ..parkes, elevation_limit: 15.0 }
+  site = Site { ..parkes_site(), place, allowed_gap_seconds: 188, overrun_seconds: 81 }
+  var night = night_with([], site: site)
+  night.now = moment("2027-01-08T07:41:00Z")
+
+  // That's too close to call, so it's refused, but an earlier version may have accepted it.
+  request = request_for(position(21 * 60 + 16, -34), 3366)
+  night.submit_request(request)
+  expect night.saved.is_empty()
+  night.put([Observation { id: 1, request, user: 0, submitted: night.now, max_attempts: 3 }])
+  night.run_for(30h)
+  expect night.saved[1].state() == :calibrated
+}
+
+test "a request that nearly fills a pass weeks ahead is either refused or observed" {
+  var night = night_with([])
+  night.now = moment("2027-01-07T16:00:00Z")
+  seconds = each(3610, 3300)
+  from = moment("2027-02-03T00:00:00Z")
+  request = request_for(position(12 * 60, -80), seconds)
+  night.submit_request(Request { ..request, above: 42.7, from, until: from + 72h })
+  if seconds == 3610 and night.saved.is_empty() { return }
+
+  night.run_for(from + (if seconds == 3610 { 72h } else { 24h }) - night.now)
+  expect night.saved[1].state() == :calibrated
+}
+
+// The cases come from a seed, since generated numbers are mostly small, and these need every size.
+test "if every command keeps good time, whatever is accepted is calibrated at its first try" (
+  seed: u32,
+) {
+  var rng = random.new(seed)
+  for _ in 0..5 {
+    var night = draw_good_night(edit rng)
+    for _ in 0..=rng.below(4) {
+      longest = if rng.below(3) == 0 { 3600 } else { 86_400 }
+      night.submit(position(rng.below(1440), rng.below(100) - 90), 1 + rng.below(longest))
+    }
+
+    night.run_for(48h * (1 + night.saved.size))
+    check_calibrated_at_first_try(night)
+  }
+}
+
+test "on a free dish, whatever dates are accepted are met at the first try" (seed: u32) {
+  var rng = random.new(seed)
+  for _ in 0..20 {
+    var night = draw_good_night(edit rng)
+    night.submit_request(night.draw_dated(edit rng))
+    night.run_for(24h)
+    check_calibrated_at_first_try(night)
+  }
+}
+
+test "on a busy dish, whatever is begun within its dates is calibrated, if commands keep good time" (
+  seed: u32,
+) {
+  var rng = random.new(seed)
+  var night = draw_good_night(edit rng)
+  for _ in 0..30 { night.submit_request(night.draw_dated(edit rng)) }
+  planned = night.observer.blocks_ahead(night.now).size
+  night.run_for(24h)
+  expect night.made.is_empty() == (planned == 0)
+  for _, observation in night.saved {
+    expect observation.last_setback is none and observation.state() is :calibrated | :expired
+  }
+}
+
+test "if commands keep good time, whatever elevation is accepted is met at the first try" (
+  seed: u32,
+) {
+  var rng = random.new(seed)
+  for _ in 0..5 {
+    var night = draw_good_night(edit rng)
+    for _ in 0..=rng.below(4) {
+      night.submit_request(night.draw_raised(edit rng, position(rng.below(1440), -rng.below(90))))
+    }
+
+    night.run_for(48h * (1 + night.saved.size))
+    check_calibrated_at_first_try(night)
+  }
+}
+
+test "whatever timetable fits an empty dish, its request is accepted, and observed no later" (
+  seed: u32,
+) {
+  var rng = random.new(seed)
+  for _ in 0..20 {
+    timetable = timetables.draw(edit rng, night_with([]).now)
+    (site, start) = (timetable.site, timetable.start)
+    until = start + site.scan_length(timetable.request.seconds) + 1s
+    for dates in [Dates {}, Dates { from: start }, Dates { until }, Dates { from: start, until }] {
+      var night = night_with([], site: site)
+      night.submit_request(Request { ..timetable.request, from: dates.from, until: dates.until })
+      expect night.saved.size == 1
+      night.run_for(until + 2h - night.now)
+      expect night.saved[1].last_setback is none and night.saved[1].state() == :calibrated
+      expect night.made[1].step.scan.start <= start + 100ms
+    }
+  }
+}
+
+test "if nothing fails, a lone request is observed, however narrowly it was accepted" (seed: u32) {
+  var rng = random.new(seed)
+  for squeeze in Squeeze.all {
+    ahead = if rng.below(3) == 0 { 0s } else { 1h * rng.below(24 * 60) }
+    now = night_with([]).now
+    timetable = timetables.draw(edit rng, now + ahead)
+    from = if ahead == 0s { none } else { some(now + ahead) }
+
+    var accepted = 0, refused = 1_000_000
+    while refused - accepted > 1 {
+      middle = (accepted + refused) / 2
+      is_refused = squeezed(timetable, from, squeeze, middle).saved.is_empty()
+      if is_refused { refused = middle } else { accepted = middle }
+    }
+
+    // It takes a moment to save the request, and only then is it planned.
+    var night = squeezed(timetable, from, squeeze, accepted)
+    night.now += 1ms * rng.below(1000)
+    night.run_for(ahead + 96h)
+    check_calibrated_at_first_try(night)
+  }
 }
 
 test "an observation whose first scan keeps failing lets the others go first" {
@@ -291,9 +657,6 @@ test "no observation makes way for one that has been submitted since its turn be
   expect night.targets() == [2, 3, 1]
 }
 
-// The source of each recording.
-fn Night.sources(self) -> List<Text> { @made.map(made => made.step.source.name) }
-
 test "a reference source that fails is swapped for another" {
   var night = night_with([], site: fast_site_with_two_sources())
   (bad, good) = each(("A", "B"), ("B", "A"))
@@ -321,17 +684,6 @@ test "an observation whose reference source fails doesn't wait hours for another
   [attempt] = night.saved[1].attempts else panic("it takes one attempt")
   expect attempt.is_calibrated() and attempt.reference.name == source
   expect attempt.target is some(target) and target.start <= moment("2027-03-01T{latest}:00Z")
-}
-
-// How often a source has failed in a first scan or the turn to one, if only `faults` fail.
-fn failures_of(night: Night, name: Str) -> Int {
-  if night.faults.has(:turns_to(name)) {
-    night.turns_run.count(turn => turn.step.source.name == name)
-  } else if night.faults.has(:scans_of(name)) {
-    night.sources().count(source => source == name)
-  } else {
-    0
-  }
 }
 
 test "whichever sources fail, the next try uses the least failed of those that finish soon enough" (
@@ -366,14 +718,6 @@ test "whichever sources fail, the next try uses the least failed of those that f
   }
 }
 
-test "a failed turn rests the whole dish" {
-  var night = night_with([early(), vela], site: Site { ..parkes_site(), retry_seconds: 1800 })
-  began = night.now
-  night.turns = [:breaks]
-  night.run_for(3h)
-  expect night.made[0].turn.began >= began + 30m
-}
-
 test "a clock that's set back doesn't prolong a hold" {
   site = Site { ..parkes_site(), retry_seconds: 1800 }
   var night = night_with([position(0, -90)], [:breaks], site)
@@ -383,554 +727,4 @@ test "a clock that's set back doesn't prolong a hold" {
   night.observer.clock_jumped()
   night.run_for(3h)
   expect night.saved[1].state() == :calibrated
-}
-
-test "a failed second scan is tried again while the gap allows" {
-  var night = night_with([vela], [:works, :works, :breaks])
-  night.run_for(2h)
-  expect night.story() == "1:before 1:target 1:after 1:after"
-  expect night.saved[1].state() == :calibrated
-}
-
-test "the turns to the second scan and the scan itself each have their own tries" {
-  site = Site { ..parkes_site(), allowed_gap_seconds: 3600 }
-  var night = night_with([vela, vela], [:works, :works, :breaks, :breaks], site)
-  night.turns = [:works, :works, :breaks, :works, :breaks, :works]
-  night.run_for(4h)
-  expect night.story() == "1:before 1:target 1:after 1:after 1:after 2:before 2:target 2:after"
-  expect night.saved[1].state() == :calibrated
-}
-
-test "failed turns add up over an attempt's second scans" {
-  site = Site { ..parkes_site(), allowed_gap_seconds: 3600 }
-  var night = night_with([vela], [:works, :works, :breaks], site)
-  night.turns = [:works, :works, :breaks, :breaks, :works, :breaks]
-  night.run_for(4h)
-  expect night.story() == "1:before 1:target 1:after 1:before 1:target 1:after"
-}
-
-test "a turn isn't tried again if the reference source would have set" {
-  // It sets at 14:48, which leaves room for a rest of a minute but not of half an hour.
-  retry_seconds = each(60, 1800)
-  references = [source_at(position(2 * 60 + 35, -45))]
-  site = Site { ..parkes_site(), references, allowed_gap_seconds: 3600, retry_seconds }
-  var night = night_with([early()], site: site)
-  night.turns = [:works, :works, :breaks]
-  while night.turns_run.size < 3 { night.run_for(1s) }
-  night.run_for(1s)
-  expect night.observer.state_of(night.saved[1])
-    == if retry_seconds == 60 { :running } else { :waiting }
-}
-
-test "once the gap has passed, the data stays uncalibrated" {
-  site = Site { ..parkes_site(), allowed_gap_seconds: 200, max_attempts: each(1, 2) }
-  var night = night_with([vela], [:works, :works, :hangs], site)
-  night.run_for(2h)
-  expect night.story().starts_with("1:before 1:target 1:after")
-  expect night.saved[1].attempts[0].after.size == 1
-  expect night.saved[1].state() == if site.max_attempts == 1 { :uncalibrated } else { :calibrated }
-}
-
-test "nine tenths of a recorder's time is enough, and the next scan moves up" {
-  var night = night_with([vela], [:is_quick, :is_quick, :is_quick])
-  night.run_for(2h)
-  expect night.saved[1].attempts.size == 1 and night.saved[1].state() == :calibrated
-  expect night.story() == "1:before 1:target 1:after"
-  expect night.made[2].turn.began == night.made[1].end
-}
-
-test "a recorder that runs for under nine tenths of its time has failed" {
-  short = each(Behavior.quits, Behavior.is_too_quick)
-  var night = night_with([vela], [short, :works, short, :works, :works, short])
-  night.run_for(2h)
-  expect night.story() == "1:before 1:before 1:target 1:before 1:target 1:after 1:after"
-  attempts = night.saved[1].attempts
-  expect attempts[0].target?.outcome == :ended_early
-  expect attempts[1].after.map(scan => scan.outcome) == [:ended_early, :succeeded]
-}
-
-test "an observation that lasts until its reference source rises again is calibrated" {
-  var night = night_with([])
-  night.now = moment("2027-01-07T20:04:00Z")
-  night.submit(position(114, -88), 51_102)
-  night.run_for(120h)
-  expect night.story() == "1:before 1:target 1:after" and night.saved[1].state() == :calibrated
-}
-
-test "a target waits after its first scan, if it has to last until its reference source rises again" {
-  // The source is down for 12 hours and 9 minutes.
-  var night =
-    night_with([], site: Site { ..parkes_site(), references: [parkes_site().references[1]] })
-  night.submit(near_pole, (11h + 52m).seconds())
-  night.run_for(48h)
-  expect night.story() == "1:before 1:target 1:after" and night.saved[1].state() == :calibrated
-  expect night.made[1].step.scan.start - night.made[0].end > 5m
-}
-
-test "an observation that begins overhead, where a moment changes the turn by minutes, is calibrated" {
-  place = Place { ..parkes, elevation_limit: 25.0 }
-  site = Site { ..parkes_site(), place, allowed_gap_seconds: 302, overrun_seconds: 108 }
-  var night = night_with([], site: site)
-  night.now = moment("2027-01-07T16:24:00Z")
-  night.submit(position(673, -33), 4752)
-  night.run_for(48h)
-  expect night.story() == "1:before 1:target 1:after" and night.saved[1].state() == :calibrated
-}
-
-test "an observation that only fits for a few seconds each day is still made" {
-  place = Place { ..parkes, elevation_limit: 15.0 }
-  site = Site { ..parkes_site(), place, allowed_gap_seconds: 188, overrun_seconds: 81 }
-  var night = night_with([], site: site)
-  night.now = moment("2027-01-08T07:41:00Z")
-
-  // That's too close to call, so it's refused, but an earlier version may have accepted it.
-  request = request_for(position(21 * 60 + 16, -34), 3366)
-  night.submit_request(request)
-  expect night.saved.is_empty()
-  night.put([Observation { id: 1, request, user: 0, submitted: night.now, max_attempts: 3 }])
-  night.run_for(30h)
-  expect night.saved[1].state() == :calibrated
-}
-
-test "a plan that's over an hour old is made again" {
-  var night = night_with([position(18 * 60, -45)])
-  night.run_for(1m)
-  night.now += 1h
-  expect night.observer.current_plan(night.now).stance.free_at == night.now
-}
-
-test "the plan is made again when a last day begins" {
-  // Both rise in about 45 minutes, and the first sets a little sooner.
-  var night = night_with([position(13 * 60, -45)])
-  begins = each(10m, 2h)
-  until = night.now + begins + 24h
-  night.submit_request(Request { ..request_for(position(13 * 60 + 1, -45), 600), until })
-  night.run_for(3h)
-  first = night.made[0].step
-
-  // The plan isn't yet old enough to be made again for that reason.
-  expect first.scan.start < moment("2027-01-07T15:00:00Z")
-  expect first.id == if begins == 10m { 2 } else { 1 }
-}
-
-test "an observation on its last day doesn't interrupt the one that has the dish" {
-  var night = night_with([vela])
-  night.run_for(1m)
-  night.submit_request(Request { ..request_for(early(), 600), until: night.now + 2h })
-  night.run_for(2h)
-  expect night.story() == "1:before 1:target 1:after 2:before 2:target 2:after"
-}
-
-test "a block whose time has gone by is planned again" {
-  var night = night_with([position(14 * 60, -45)])
-  night.run_for(1m)
-  night.now += 14h
-  night.run_for(1h)
-  expect night.story() == ""
-  night.run_for(24h)
-  expect night.saved[1].state() == :calibrated
-}
-
-// The time to turn between two recordings, worked out afresh from the rates in parkes.json.
-fn least_turn(last: Made, next: Made) -> Duration {
-  start = next.step.scan.start
-  from = last.step.source.track(parkes, last.end).direction(last.end)
-  to = next.step.source.track(parkes, start).direction(start)
-  apart = (from.azimuth - to.azimuth).abs()
-  10s
-    + max(1s * min(apart, 360_000 - apart) / 400, 1s * (from.elevation - to.elevation).abs() / 200)
-}
-
-// Half a circle in azimuth, and the time to settle.
-const longest_turn = 7m + 30s + 10s
-
-fn Made.turning_time(self) -> Duration { @step.scan.start - @turn.began }
-
-test "a turn from the last source is timed from there" {
-  var night = night_with([vela])
-  night.run_for(2h)
-  expect night.made[0].turning_time() >= longest_turn
-  for index in 1..=2 {
-    made = night.made[index]
-    expect least_turn(night.made[index - 1], made) <= made.turning_time() < longest_turn
-  }
-}
-
-test "after a turn that failed or was canceled, the dish could be anywhere" {
-  // The save outlasts the dish's rest, so the next turn begins without an idle spell.
-  var night = night_with([early(), vela], site: Site { ..parkes_site(), retry_seconds: 1 })
-  night.save_time = 2s
-  night.turns = [:works, each(:breaks, :is_canceled)]
-  night.run_for(2h)
-  expect night.made[1].step.role is :before and night.made[1].turning_time() >= longest_turn
-}
-
-test "a dish that stood idle while the daemon was held up could be anywhere" {
-  var night = night_with([vela, early()])
-  night.save_time = each(11s, 1m)
-  night.run_for(3h)
-  expect night.story() == "2:before 2:target 2:after 1:before 1:target 1:after"
-  expect night.made.all(made => made.turning_time() >= longest_turn)
-  expect night.saved.all((_, observation) => observation.last_setback is none)
-}
-
-test "a dish that was left with nothing to do, however briefly, could be anywhere" {
-  var night = night_with([vela])
-  while night.made.size < 3 { night.run_for(1s) }
-  night.run_for(5s)
-  night.submit(vela)
-  night.run_for(1h)
-  expect night.made[3].turning_time() >= longest_turn
-}
-
-fn filed_in(attempt: Attempt) -> List<(Role, Moment, Moment)> {
-  var filed: List<(Role, Moment, Moment)> = [(:before, attempt.before.start, attempt.before.end)]
-  if attempt.target is some(scan) { filed.push((:target, scan.start, scan.end)) }
-  for scan in attempt.after { filed.push((:after, scan.start, scan.end)) }
-  filed
-}
-
-fn Night.check_heights_and_turns(self) {
-  for index, made in @made {
-    start = made.step.scan.start
-    track = made.step.source.track(parkes, start)
-    expect track.direction(start).elevation > 30_250
-      and track.direction(made.end).elevation > 30_250
-    if @made.get(index - 1) is some(last) {
-      needed = least_turn(last, made)
-      expect start - last.end >= needed and made.turning_time() >= needed
-    }
-
-    if not made.turn.is_from_last_source { expect made.turning_time() >= longest_turn }
-  }
-}
-
-// A night that begins at any hour, on which saves are slow and commands may do anything.
-fn draw_troubled_night(edit rng: random.Rng) -> Night {
-  var night = night_with([])
-  night.now += 1m * rng.below(1440)
-  night.save_time = 1s * rng.below(3)
-  behaviors = Behavior.all.list() + List.filled(12, Behavior.works)
-  night.recorders = List.filled_by(30, _ => behaviors[rng.below(behaviors.size)])
-  night.turns = List.filled_by(30, _ => behaviors[rng.below(behaviors.size)])
-  night
-}
-
-type SaveSeconds = Int where 0 <= it <= 15
-
-test "whatever the commands do, the rules hold and every observation is finished" (
-  targets: List<(RaMinutes, DecDegrees)>,
-  recorders: List<Behavior>,
-  turns: List<Behavior>,
-  save_seconds: SaveSeconds,
-) {
-  var night = night_with([], recorders)
-  night.save_time = 1s * save_seconds
-  night.turns = turns
-  for (ra, dec) in targets.first_items(8) {
-    night.submit(position(ra, dec))
-    night.run_for(7m)
-  }
-
-  night.run_for(24h * (2 + recorders.size + turns.size))
-  night.check_heights_and_turns()
-  for id, observation in night.saved {
-    expect observation == night.observer.book.observations[id]
-    expect (observation.state() is :calibrated | :uncalibrated | :failed) != observation.is_canceled
-    for index, attempt in observation.attempts {
-      // The folder has the data of these recorders, after that of any first scans that failed.
-      in_folder = night.made.filter(made => made.step.id == id and made.step.attempt == index + 1)
-      from = in_folder.find_last_where(made => made.step.role is :before) else panic("it began")
-      expect filed_in(attempt)
-        == in_folder[from..].map(made => (made.step.role, made.step.scan.start, made.end))
-    }
-
-    expect night.made.count(made => made.step.id == id and made.step.role is :target) <= 3
-  }
-}
-
-// Somewhere like Parkes, with limits of its own.
-fn draw_site(edit rng: random.Rng) -> Site {
-  Site {
-    ..parkes_site(),
-    place: Place { ..parkes, elevation_limit: F64(5 + rng.below(30)) },
-    allowed_gap_seconds: 140 + rng.below(700),
-    overrun_seconds: 1 + rng.below(120),
-  }
-}
-
-fn check_calibrated_at_first_try(night: Night) {
-  for _, observation in night.saved {
-    expect observation.last_setback is none and observation.state() == :calibrated
-  }
-}
-
-// A night that begins at any hour, at a drawn site, on which every command keeps good time.
-fn draw_good_night(edit rng: random.Rng) -> Night {
-  var night = night_with([], site: draw_site(edit rng))
-  night.now += 1m * rng.below(1440)
-  night
-}
-
-// The cases come from a seed, since generated numbers are mostly small, and these need every size.
-test "if every command keeps good time, whatever is accepted is calibrated at its first try" (
-  seed: u32,
-) {
-  var rng = random.new(seed)
-  for _ in 0..5 {
-    var night = draw_good_night(edit rng)
-    for _ in 0..=rng.below(4) {
-      longest = if rng.below(3) == 0 { 3600 } else { 86_400 }
-      night.submit(position(rng.below(1440), rng.below(100) - 90), 1 + rng.below(longest))
-    }
-
-    night.run_for(48h * (1 + night.saved.size))
-    check_calibrated_at_first_try(night)
-  }
-}
-
-// Whether there are tries and time left after a failed turn to the second scan.
-fn may_turn_again(night: Night, failed: TurnRun) -> Bool {
-  site = night.observer.site
-  Step { id, attempt, source, .. } = failed.step
-  failures = night.turns_run.count(turn => {
-    (turn.step.id, turn.step.attempt, turn.step.role) == (id, attempt, :after)
-      and turn.behavior is not :works
-      and turn.end <= failed.end
-  })
-
-  target = night.saved[id].attempts[attempt - 1].target else panic("it came first")
-  arrival = failed.end + 1s * site.retry_seconds + longest_turn
-  length = 1s * (site.reference_seconds + site.overrun_seconds + site.stop_seconds)
-  window = source.track(site.place, arrival).next_window(arrival, length) else return false
-  failures < site.max_attempts and window.start < target.end + 1s * site.allowed_gap_seconds
-}
-
-test "whichever turns fail, a good recording is given up only for lack of tries or time" (
-  seed: u32,
-) {
-  var rng = random.new(seed)
-  site = Site {
-    ..draw_site(edit rng),
-    allowed_gap_seconds: 400 + rng.below(2000),
-    retry_seconds: 1 + rng.below(300),
-    max_attempts: 1 + rng.below(4),
-  }
-
-  var night = night_with([], site: site)
-  night.now += 1m * rng.below(1440)
-  night.recorders = List.filled_by(30, _ => if rng.below(4) == 0 { :breaks } else { :works })
-  night.turns = List.filled_by(60, _ => match rng.below(12) {
-    0 => :hangs
-    1..=4 => :breaks
-    else => :works
-  })
-
-  for _ in 0..6 {
-    night.submit(position(rng.below(1440), rng.below(70) - 90), 1 + rng.below(3600))
-  }
-
-  night.run_for(96h)
-  for index, turn in night.turns_run {
-    if turn.behavior is :works { continue }
-    next = night.turns_run.get(index + 1)
-    rested = turn.end + 1s * site.retry_seconds
-    if next is some(later) { expect later.start >= rested }
-
-    is_retried = next is some(later) and later.step.role is not :before
-    expect is_retried == (turn.step.role is :after and may_turn_again(night, turn))
-    if is_retried {
-      expect next?.step.id == turn.step.id and next?.start == rested + 1ms
-    }
-  }
-
-  for made in night.made {
-    expect made.step.scan.track.is_up_throughout(made.step.scan.start, made.end)
-    expect made.turn.is_from_last_source or made.turning_time() >= longest_turn
-  }
-}
-
-// Its dates have from a second to some hours to spare.
-fn Night.draw_dated(self, edit rng: random.Rng) -> Request {
-  seconds = 1 + rng.below(3600)
-  from = @now + 1s * (rng.below(30_000) - 1000)
-  spare = 1s * (1 + rng.below([3, 60, 3600, 40_000][rng.below(4)]))
-  Request {
-    ..request_for(position(rng.below(1440), -rng.below(90)), seconds),
-    from,
-    until: from + 1s * seconds + @observer.site.spare_time() + spare,
-  }
-}
-
-test "whatever the commands do, targets keep to their dates, and no other rule gives way" (
-  seed: u32,
-) {
-  var rng = random.new(seed)
-  var night = draw_troubled_night(edit rng)
-  for _ in 0..16 {
-    repeat = if rng.below(3) == 0 { Repeat { every_seconds: 86_164, times: 2 } } else { none }
-    night.submit_request(night.draw_dated(edit rng), repeat)
-    night.run_for(7m)
-  }
-
-  night.run_for(72h)
-  night.check_heights_and_turns()
-  for made in night.made.filter(made => made.step.role is :target) {
-    request = night.saved[made.step.id].request
-    start = made.step.scan.start
-    expect request.from is some(from) and from <= start
-    expect request.until is some(until) and start + 1s * request.seconds + 15s <= until
-  }
-
-  for _, observation in night.saved { expect observation.state() is not :waiting }
-}
-
-test "on a free dish, whatever dates are accepted are met at the first try" (seed: u32) {
-  var rng = random.new(seed)
-  for _ in 0..20 {
-    var night = draw_good_night(edit rng)
-    night.submit_request(night.draw_dated(edit rng))
-    night.run_for(24h)
-    check_calibrated_at_first_try(night)
-  }
-}
-
-test "on a busy dish, whatever is begun within its dates is calibrated, if commands keep good time" (
-  seed: u32,
-) {
-  var rng = random.new(seed)
-  var night = draw_good_night(edit rng)
-  for _ in 0..30 { night.submit_request(night.draw_dated(edit rng)) }
-  planned = night.observer.blocks_ahead(night.now).size
-  night.run_for(24h)
-  expect night.made.is_empty() == (planned == 0)
-  for _, observation in night.saved {
-    expect observation.last_setback is none and observation.state() is :calibrated | :expired
-  }
-}
-
-// It fills some or nearly all of a pass above an elevation, if its target has one.
-fn Night.draw_raised(self, edit rng: random.Rng, target: Position) -> Request {
-  site = @observer.site
-  above = F64(rng.below(900)) / 10.0
-  track = sky.Track.new(site.place, target, @now, above)
-  pass = track.next_window(track.next_window(@now, 0s)?.set else @now, 1s)
-  longest = min(pass.map(window => window.set - window.start) else 0s, 8h) - site.spare_time()
-  seconds = longest.seconds() - 1 - rng.below([3, 60, 3600, 20_000][rng.below(4)])
-  Request { ..request_for(target, max(seconds, 1)), above }
-}
-
-test "whatever the commands do, no target is recorded lower than it asked, even after a restart" (
-  seed: u32,
-) {
-  var rng = random.new(seed)
-  var night = draw_troubled_night(edit rng)
-
-  // Several requests share each target.
-  targets = List.filled_by(3, _ => position(rng.below(1440), -rng.below(90)))
-  for _ in 0..12 {
-    night.submit_request(night.draw_raised(edit rng, targets[rng.below(3)]))
-    night.run_for(7m)
-  }
-
-  night.run_for(1h * rng.below(24))
-  night.observer = Observer.new(parkes_site(), Book.of(night.saved.values()), night.now)
-  night.run_for(72h)
-  night.check_heights_and_turns()
-  for made in night.made.filter(made => made.step.role is :target) {
-    request = night.saved[made.step.id].request
-    start = made.step.scan.start
-    track = request.target.track(parkes, start)
-    for part in 0..=20 {
-      elevation = track.direction(start + (1s * request.seconds + 15s) * part / 20).elevation
-      expect request.above is some(above) and F64(elevation) / 1000.0 > above + 0.04
-    }
-  }
-}
-
-test "if commands keep good time, whatever elevation is accepted is met at the first try" (
-  seed: u32,
-) {
-  var rng = random.new(seed)
-  for _ in 0..5 {
-    var night = draw_good_night(edit rng)
-    for _ in 0..=rng.below(4) {
-      night.submit_request(night.draw_raised(edit rng, position(rng.below(1440), -rng.below(90))))
-    }
-
-    night.run_for(48h * (1 + night.saved.size))
-    check_calibrated_at_first_try(night)
-  }
-}
-
-test "whatever timetable fits an empty dish, its request is accepted, and observed no later" (
-  seed: u32,
-) {
-  var rng = random.new(seed)
-  for _ in 0..20 {
-    timetable = timetables.draw(edit rng, night_with([]).now)
-    (site, start) = (timetable.site, timetable.start)
-    until = start + site.scan_length(timetable.request.seconds) + 1s
-    for dates in [Dates {}, Dates { from: start }, Dates { until }, Dates { from: start, until }] {
-      var night = night_with([], site: site)
-      night.submit_request(Request { ..timetable.request, from: dates.from, until: dates.until })
-      expect night.saved.size == 1
-      night.run_for(until + 2h - night.now)
-      expect night.saved[1].last_setback is none and night.saved[1].state() == :calibrated
-      expect night.made[1].step.scan.start <= start + 100ms
-    }
-  }
-}
-
-test "a request that nearly fills a pass weeks ahead is either refused or observed" {
-  var night = night_with([])
-  night.now = moment("2027-01-07T16:00:00Z")
-  seconds = each(3610, 3300)
-  from = moment("2027-02-03T00:00:00Z")
-  request = request_for(position(12 * 60, -80), seconds)
-  night.submit_request(Request { ..request, above: 42.7, from, until: from + 72h })
-  if seconds == 3610 and night.saved.is_empty() { return }
-
-  night.run_for(from + (if seconds == 3610 { 72h } else { 24h }) - night.now)
-  expect night.saved[1].state() == :calibrated
-}
-
-type Squeeze = longer | higher | shorter_gap | sooner
-
-// A night on which a timetable's request has been made harder by this much, and submitted.
-fn squeezed(timetable: Timetable, from: Moment?, squeeze: Squeeze, amount: Int) -> Night {
-  var site = timetable.site, request = Request { ..timetable.request, from }
-  match squeeze {
-    :longer => request.seconds = 1 + (86_399 * amount) / 1_000_000
-    :higher => request.above = 90.0 * F64(amount) / 1_000_000.0
-    :shorter_gap => site.allowed_gap_seconds = 1200 - (1150 * amount) / 1_000_000
-    :sooner => request.until = timetable.start + 25h - 200ms * amount
-  }
-
-  var night = night_with([], site: site)
-  night.submit_request(request)
-  night
-}
-
-test "if nothing fails, a lone request is observed, however narrowly it was accepted" (seed: u32) {
-  var rng = random.new(seed)
-  for squeeze in Squeeze.all {
-    ahead = if rng.below(3) == 0 { 0s } else { 1h * rng.below(24 * 60) }
-    now = night_with([]).now
-    timetable = timetables.draw(edit rng, now + ahead)
-    from = if ahead == 0s { none } else { some(now + ahead) }
-
-    var accepted = 0, refused = 1_000_000
-    while refused - accepted > 1 {
-      middle = (accepted + refused) / 2
-      is_refused = squeezed(timetable, from, squeeze, middle).saved.is_empty()
-      if is_refused { refused = middle } else { accepted = middle }
-    }
-
-    // It takes a moment to save the request, and only then is it planned.
-    var night = squeezed(timetable, from, squeeze, accepted)
-    night.now += 1ms * rng.below(1000)
-    night.run_for(ahead + 96h)
-    check_calibrated_at_first_try(night)
-  }
 }
