@@ -1,59 +1,14 @@
 // All the observations, and which of them may be planned.
-import ./blocks { Block, Fitter, Opening }
-import ./dates { Dates }
-import ./mount { Stance }
+import ./admission
+import ./blocks { Block }
 import ./observations { Observation, Request, Visit }
 import ./planner { Candidate }
+import ./refusals { Refusal }
 import ./series { Repeat }
-import ./site { AttemptLimit, Seconds, Site, Source }
-import ./sky { Above, Place, Track }
+import ./site { AttemptLimit, Site, Source }
 
 // It keeps planning quick, and it's far more than a dish can observe in the days that are planned.
 pub const max_waiting = 1000
-
-const max_days_ahead = 730
-
-// A track is accurate for this long after its date.
-const track_lifetime = 24h * 28
-
-// A request is judged before it's saved, and can only be planned after that.
-const saving_time = 1s
-
-pub type Refusal =
-  | never_rises
-  | sets_too_soon
-  | never_that_high(Above)
-  | sinks_too_soon(Above)
-  | no_reference
-  | ends_too_soon
-  | too_far_ahead
-  | visits_overlap
-  | outside_dates
-  | too_many
-  | unknown
-  | finished
-  | all_finished
-
-pub fn Refusal.message(self) -> Text {
-  match self {
-    :never_rises => "the target never rises above the dish's limit"
-    :sets_too_soon => "the target doesn't stay above the dish's limit for that long"
-    :never_that_high(above) => "the target never gets above {sky.in_degrees(above)}"
-    :sinks_too_soon(above) => "the target doesn't stay above {sky.in_degrees(above)} for that long"
-    :no_reference => "no reference source can be scanned within the allowed gap on both sides of it"
-    :ends_too_soon => "`until` has to be after `from`"
-    :too_far_ahead => "no date may be over 730 days ahead"
-    :visits_overlap => "a series' `until` can't be more than its interval after its `from`"
-    :outside_dates => "it couldn't be observed within its dates, even on an empty dish"
-    :too_many => "too many observations are waiting"
-    :unknown => "there's no such observation"
-    :finished => "that observation has already finished"
-    :all_finished => "that observation has already finished, and so have its later visits"
-  }
-}
-
-// The first visit of a series that couldn't be observed.
-pub data ImpossibleVisit { number: Int, refusal: Refusal }
 
 // Why an observation didn't get through its first reference scan.
 pub type FalseStart = failed_turn | failed_scan | interrupted
@@ -141,17 +96,7 @@ pub fn Book.draft(
     every observation in result { is_timely(observation.request, now) }
   }
 
-  requests = if repeat is some(series) { series.visits(request, now) } else { [request] }
-  for wanted in requests {
-    if refusal_of_dates(wanted.dates(), repeat, now) is some(refusal) { fail refusal }
-  }
-
-  for index, wanted in requests {
-    refusal = refusal_on_empty_dish(site, wanted, now) else continue
-    if repeat is none { fail refusal }
-    fail ImpossibleVisit { number: index + 1, refusal }
-  }
-
+  requests = admission.admit(site, request, repeat, now)
   if @waiting_count() + requests.size > max_waiting { fail Refusal.too_many }
 
   List.filled_by(requests.size, index => Observation {
@@ -202,57 +147,6 @@ spec fn is_timely(request: Request, now: Moment) -> Bool {
 
 pub fn Book.waiting_count(self) -> Int {
   @observations.count((_, each) => each.state() is :waiting)
-}
-
-fn refusal_of_dates(dates: Dates, repeat: Repeat?, now: Moment) -> Refusal? {
-  last = dates.start_from(dates.until else now)
-  if last > now + 24h * max_days_ahead { return :too_far_ahead }
-
-  length = (try dates.until) - (try dates.from)
-  if length <= 0s { return :ends_too_soon }
-  if length > (try repeat).interval() { :visits_overlap } else { none }
-}
-
-// If a request doesn't fit on an empty dish, it never will. One that only just fits is refused too,
-// since it might not when its time came.
-fn refusal_on_empty_dish(site: Site, request: Request, now: Moment) -> Refusal? {
-  track = track_of(site, request, now)
-  length = site.scan_length(request.seconds)
-  if request.above is some(above) {
-    // This leaves out the dish's limit, which has its own refusals if it's the higher of the two.
-    asked = request.target.track(Place { ..site.place, elevation_limit: 0.0 }, track.date, above)
-    if asked.next_window(now, 0s) is none { return :never_that_high(above) }
-    if asked.allowing_for_drift().next_window(now, length) is none { return :sinks_too_soon(above) }
-  }
-
-  if track.next_window(now, 0s) is none { return :never_rises }
-  if track.allowing_for_drift().next_window(now, length) is none { return :sets_too_soon }
-
-  dates = request.dates()
-  if fits_alone(site, track, request.seconds, dates, now) { return none }
-
-  endless = Dates { ..dates, until: none }
-  if dates.until is not none and fits_alone(site, track, request.seconds, endless, now) {
-    :outside_dates
-  } else {
-    :no_reference
-  }
-}
-
-fn fits_alone(site: Site, track: Track, seconds: Seconds, dates: Dates, now: Moment) -> Bool {
-  stance = Stance { free_at: now + saving_time }
-  deadline = dates.start_from(now) + planner.horizon + site.scan_length(seconds)
-  opening = Opening { stance, not_before: now, deadline, dates }
-  Fitter.new(site, track.date).fits_with_margin(track, seconds, opening)
-}
-
-// A track that's accurate for what's left of a request's dates. Its own date moves in steps, so
-// that requests for one target and elevation share a track, and so set together.
-fn track_of(site: Site, request: Request, now: Moment) -> Track {
-  claim request.has_track(site.place, result)
-
-  ahead = request.dates().start_from(now) - now
-  request.target.track(site.place, now + ahead.round_down(track_lifetime), request.above)
 }
 
 pub fn Book.hold(edit self, id: Int, until: Moment) { @holds[id] = until }
@@ -325,7 +219,7 @@ pub fn Book.candidates(self, site: Site, now: Moment) -> List<Candidate> {
   var candidates = List<Candidate>()
   for id, observation in @observations {
     if observation.state() is not :waiting { continue }
-    track = track_of(site, observation.request, now)
+    track = observation.request.track(site.place, now)
     not_before = @holds.get(id) else now
     demotion = @false_starts.get(id)?.demotion(observation.max_attempts) else 0
     seconds = observation.request.seconds

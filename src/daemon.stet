@@ -5,12 +5,13 @@ import system
 import tasks
 import unix
 import ./archive { Archive }
-import ./book { Book, ImpossibleVisit, Refusal }
+import ./book { Book }
 import ./clock_watch { ClockWatch }
 import ./commands { Commands }
 import ./control { Call, Control }
 import ./observer { Observer }
 import ./protocol { Id, Reason, Reply }
+import ./refusals { ImpossibleVisit, Refusal }
 import ./reports
 import ./site { Site }
 

@@ -21,6 +21,18 @@ pub fn Request.dates(self) -> Dates {
   Dates { from: @from, until: @until }
 }
 
+// A track is accurate for this long after its date.
+const track_lifetime = 24h * 28
+
+// A track that's accurate for what's left of a request's dates. Its own date moves in steps, so
+// that requests for one target and elevation share a track, and so set together.
+pub fn Request.track(self, place: Place, now: Moment) -> Track {
+  claim @has_track(place, result)
+
+  ahead = @dates().start_from(now) - now
+  @target.track(place, now + ahead.round_down(track_lifetime), @above)
+}
+
 // Whether a track is of this request's target, with the passes that this request asks for.
 pub spec fn Request.has_track(self, place: Place, track: Track) -> Bool {
   @target.has_track(place, track, @above) and @is_high_enough(place, track)

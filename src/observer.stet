@@ -1,13 +1,14 @@
 // Carries out the plan, one turn and one recording at a time. It's told the time and how each
 // command ended, and says what to do next. Each scan is timed from when the last one really ended.
 import ./blocks { Block }
-import ./book { Book, FalseStart, Refusal }
+import ./book { Book, FalseStart }
 import ./dates { Dates }
 import ./dish { Dish }
 import ./filing { Role, Slot }
 import ./mount { Scan, Stance }
 import ./observations { Observation, Outcome, Recording, Setback, State }
 import ./planner { Plan }
+import ./refusals { Refusal }
 import ./site { CommandLine, Seconds, Site, Source }
 
 // One scan of an observation, and the command that records it.
