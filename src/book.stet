@@ -1,39 +1,17 @@
 // All the observations, and which of them may be planned.
 import ./admission
 import ./blocks { Block }
+import ./failures { Failures }
 import ./observations { Observation, Request, Visit }
 import ./planner { Candidate }
 import ./refusals { Refusal }
 import ./series { Repeat }
-import ./site { AttemptLimit, Site, Source }
+import ./site { Site }
 
 // It keeps planning quick, and it's far more than a dish can observe in the days that are planned.
 pub const max_waiting = 1000
 
-// Why an observation didn't get through its first reference scan.
-pub type FalseStart = failed_turn | failed_scan | interrupted
-
-// One more try in its own place, for an observation that's behind for failed turns alone.
-type Reprieve = available | granted | gone
-
-data FalseStarts { count: Int = 0, reprieve: Reprieve = :available }
-
-// A false start costs no attempt, so without this one that can never start could keep the dish all
-// night.
-fn FalseStarts.demotion(self, max_attempts: AttemptLimit) -> Int {
-  if @reprieve is :granted { 0 } else { @count / max_attempts }
-}
-
-pub type Book {
-  pub readonly observations: Map<Int, Observation> = Map(),
-  // When each observation that has had a setback may be tried again.
-  holds: Map<Int, Moment> = Map(),
-  // How often each has failed to get through its first reference scan, since any last did.
-  false_starts: Map<Int, FalseStarts> = Map(),
-  // How often each reference source has failed each, in a first scan or the turn to one.
-  source_failures: Map<Int, Map<Source, Int>> = Map(),
-  last_id: Int = 0,
-}
+pub type Book { pub readonly observations: Map<Int, Observation> = Map(), last_id: Int = 0 }
   claim every id, observation in @observations { observation.id == id and id <= @last_id }
 
   // No observation is ever forgotten.
@@ -149,35 +127,6 @@ pub fn Book.waiting_count(self) -> Int {
   @observations.count((_, each) => each.state() is :waiting)
 }
 
-pub fn Book.hold(edit self, id: Int, until: Moment) { @holds[id] = until }
-
-pub fn Book.clear_holds(edit self) { @holds.clear() }
-
-pub fn Book.count_false_start(edit self, id: Int, reference: Source, cause: FalseStart) {
-  if cause is not :interrupted {
-    @source_failures.get_or_insert(id, Map()).increment(reference)
-  }
-
-  edit starts = @false_starts.get_or_insert(id, FalseStarts {})
-  starts.count += 1
-  if cause is not :failed_turn or starts.reprieve is :granted { starts.reprieve = :gone }
-}
-
-// Call this when a turn has succeeded. Returns the observations that get their places back.
-pub fn Book.grant_reprieves(edit self) -> Set<Int> {
-  var granted = Set<Int>()
-  for id, edit starts in @false_starts {
-    if starts.reprieve is :available and starts.demotion(@observations[id].max_attempts) > 0 {
-      starts.reprieve = :granted
-      granted.add(id)
-    }
-  }
-
-  granted
-}
-
-pub fn Book.clear_false_starts(edit self) { @false_starts.clear() }
-
 // Whether an observation is waiting, and a candidate has its target, its length and its dates.
 pub spec fn Book.wants(self, site: Site, candidate: Candidate) -> Bool {
   observation = @observations.get(candidate.id) else return false
@@ -196,7 +145,7 @@ pub spec fn Book.has_block(self, site: Site, id: Int, block: Block) -> Bool {
     and observation.request.dates().contain(block.target)
 }
 
-pub fn Book.candidates(self, site: Site, now: Moment) -> List<Candidate> {
+pub fn Book.candidates(self, site: Site, failures: Failures, now: Moment) -> List<Candidate> {
   claim every candidate in result { @wants(site, candidate) }
 
   // Each track is for now, or for less than four weeks before dates that are further off.
@@ -219,22 +168,16 @@ pub fn Book.candidates(self, site: Site, now: Moment) -> List<Candidate> {
   var candidates = List<Candidate>()
   for id, observation in @observations {
     if observation.state() is not :waiting { continue }
-    track = observation.request.track(site.place, now)
-    not_before = @holds.get(id) else now
-    demotion = @false_starts.get(id)?.demotion(observation.max_attempts) else 0
-    seconds = observation.request.seconds
-    dates = observation.request.dates()
-    is_on_last_day = dates.are_on_last_day(now)
-    source_failures = @source_failures.get(id) else Map()
+    request = observation.request
     candidates.push(Candidate {
       id,
-      track,
-      seconds,
-      not_before,
-      dates,
-      is_on_last_day,
-      demotion,
-      source_failures,
+      track: request.track(site.place, now),
+      seconds: request.seconds,
+      not_before: failures.retry_time(id) else now,
+      dates: request.dates(),
+      is_on_last_day: request.dates().are_on_last_day(now),
+      times_behind: failures.times_behind(id),
+      source_failures: failures.by_source(id),
     })
   }
 

@@ -7,6 +7,10 @@ fn vela_in(book: Book) -> Observation {
   book.draft(parkes_site(), request_for(vela, 600), 0, now())[0]
 }
 
+fn candidates_in(book: Book) -> List<Candidate> {
+  book.candidates(parkes_site(), Failures.new(), now())
+}
+
 test "ids go on from the highest that was saved" {
   first = vela_in(Book {})
   expect vela_in(Book.of([Observation { ..first, id: 7 }, first])).id == 8
@@ -20,13 +24,14 @@ test "only waiting observations are planned, or count toward the quota" {
 
   book.put(Observation { ..first, is_canceled: true })
   expect vela_in(book).id == max_waiting + 1
-  expect book.candidates(parkes_site(), now()).first()?.id == 2
+  expect candidates_in(book).first()?.id == 2
 }
 
-test "a hold delays a candidate" {
-  var book = Book.of([vela_in(Book {})])
-  book.hold(1, now() + 1m)
-  expect book.candidates(parkes_site(), now())[0].not_before == now() + 1m
+test "a candidate isn't planned before its time to be tried again" {
+  var failures = Failures.new()
+  failures.set_retry_time(1, now() + 1m)
+  book = Book.of([vela_in(Book {})])
+  expect book.candidates(parkes_site(), failures, now())[0].not_before == now() + 1m
 }
 
 test "requests for one target set together, though their dates begin at different times" {
@@ -36,7 +41,7 @@ test "requests for one target set together, though their dates begin at differen
     book.put(Observation { ..first, id: index + 1, request: vela_between(24h * 3 + from, none) })
   }
 
-  candidates = book.candidates(parkes_site(), now())
+  candidates = candidates_in(book)
   plan = Plan.new(parkes_site(), Stance { free_at: now() }, candidates)
   expect plan.entries.all(entry => entry.sets == plan.entries[0].sets)
   expect plan.entries.map(entry => entry.id) == [1, 2, 3, 4]
@@ -53,5 +58,5 @@ test "the last day is counted from now or `from`, whichever is later" {
     (100h, 124h + 1us, false),
   )
   book = Book.of([Observation { ..vela_in(Book {}), request: vela_between(from, until) }])
-  expect book.candidates(parkes_site(), now())[0].is_on_last_day == expected
+  expect candidates_in(book)[0].is_on_last_day == expected
 }

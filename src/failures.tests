@@ -1,14 +1,11 @@
-// Observations that fail to start: their places in the plan, and their reference sources.
 import random
 import ./night { Behavior, Fault, Night, early, night_with }
 import ./observations { Recording, Request }
 import ./observer { fresh_plan }
-import ./planner { Plan }
 import ./samples {
   fast_site, fast_site_with_two_sources, moment, near_pole, parkes_site, position, request_for,
   source_at, vela,
 }
-import ./site { Site, Source }
 
 // How often a source has failed in a first scan or the turn to one, if only `faults` fail.
 fn failures_of(night: Night, name: Str) -> Int {
@@ -164,7 +161,7 @@ test "whichever sources fail, the next try uses the least failed of those that f
   for _ in 0..300 {
     night.run_for(5m)
     plan = fresh_plan(edit night.observer, night.now) else continue
-    wanted = night.observer.book.candidates(site, night.now)
+    wanted = night.observer.book.candidates(site, night.observer.failures, night.now)
     blocks = references.filter_map(source => {
       Plan.new(Site { ..site, references: [source] }, plan.stance, wanted).entries.first()?.block
     })
@@ -176,7 +173,7 @@ test "whichever sources fail, the next try uses the least failed of those that f
   }
 }
 
-test "a clock that's set back doesn't prolong a hold" {
+test "a clock that's set back doesn't prolong the pause before a retry" {
   site = Site { ..parkes_site(), retry_seconds: 1800 }
   var night = night_with([position(0, -90)], [:breaks], site)
   night.run_for(15m)

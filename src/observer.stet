@@ -1,9 +1,10 @@
 // Carries out the plan, one turn and one recording at a time. It's told the time and how each
 // command ended, and says what to do next. Each scan is timed from when the last one really ended.
 import ./blocks { Block }
-import ./book { Book, FalseStart }
+import ./book { Book }
 import ./dates { Dates }
 import ./dish { Dish }
+import ./failures { Cause, Failures }
 import ./filing { Role, Slot }
 import ./mount { Scan, Stance }
 import ./observations { Observation, Outcome, Recording, Setback, State }
@@ -52,18 +53,19 @@ data Job {
 
 // What it comes to if the job is given up at its first scan. One that has turned and then can't
 // start in time counts as having failed to turn.
-fn Job.false_start(self) -> FalseStart {
-  if @interruption is not none { return :interrupted }
+fn Job.false_start(self) -> Cause {
+  if @interruption is not none { return :neither }
   match @phase {
-    :ready => :interrupted
-    :turning | :turned => :failed_turn
-    :recording => :failed_scan
+    :ready => :neither
+    :turning | :turned => :turn
+    :recording => :scan
   }
 }
 
 pub type Observer {
   pub readonly site: Site,
   pub readonly book: Book,
+  pub readonly failures: Failures = Failures.new(),
   dish: Dish,
   job: Job? = none,
   // It's dropped at every change, and made again when it's needed.
@@ -406,7 +408,7 @@ fn Observer.current_plan(edit self, now: Moment) -> Plan {
   if @plan is some(plan) and now < @replan_at { return plan }
 
   last = if @job is some(job) { job.block.after.stance_after() } else { @dish.stance }
-  candidates = @book.candidates(@site, now).filter(candidate => candidate.id != @job?.id)
+  candidates = @book.candidates(@site, @failures, now).filter(candidate => candidate.id != @job?.id)
   plan = Plan.new(@site, Stance { ..last, free_at: max(last.free_at, now) }, candidates)
   @plan = plan
 
@@ -438,7 +440,7 @@ fn Observer.begin_job(edit self, now: Moment) -> Moment {
   if @is_closing { return now }
   if replace(edit @has_clock_jumped, false) {
     @dish = Dish.new(@site.mount(), now)
-    @book.clear_holds()
+    @failures.clear_retry_times()
     @plan = none
   }
 
@@ -543,9 +545,14 @@ fn Observer.give_up(edit self, job: Job, reason: Str, now: Moment) {
   @job = none
   @update(Observation { ..@observation(job.id), last_setback: Setback { at: now, reason } })
   @unlogged.push_back("{job.id}: {reason}, so it's {@observation(job.id).state().name}")
-  @book.hold(job.id, now + 1s * @site.retry_seconds)
+  @failures.set_retry_time(job.id, now + 1s * @site.retry_seconds)
   if job.role is :before {
-    @book.count_false_start(job.id, job.block.reference, job.false_start())
+    @failures.start_failed(
+      job.id,
+      @observation(job.id).max_attempts,
+      job.block.reference,
+      job.false_start(),
+    )
   }
 }
 
@@ -639,17 +646,18 @@ fn Observer.give_places_back(edit self, job: Job, now: Moment) {
   proved require @dish.recording is none
   claim identical(@book.observations, old @book.observations)
 
-  reprieved = @book.grant_reprieves()
-  if reprieved.is_empty() { return }
+  given_back = @failures.give_places_back()
+  if given_back.is_empty() { return }
 
   @plan = none
   if job.role is not :before or job.interruption is not none { return }
 
-  rivals = planner.rivals_for(@site, now, @book.candidates(@site, now), job.id, job.block)
-  rival = rivals.first_where(id => reprieved.has(id)) else return
+  candidates = @book.candidates(@site, @failures, now)
+  other =
+    failures.who_to_make_way_for(@site, candidates, given_back, job.id, job.block, now) else return
   @dish.forget_pointing()
   @job = none
-  @unlogged.push_back("{job.id}: the dish turns again, so {rival} has its place back")
+  @unlogged.push_back("{job.id}: the dish turns again, so {other} has its place back")
 }
 
 fn Observer.recording_ended(edit self, job: Job, recording: Recording, now: Moment) {
@@ -677,7 +685,7 @@ fn Observer.recording_ended(edit self, job: Job, recording: Recording, now: Mome
   report = "{job.role.title} {recording.outcome.describe()}"
   next = Job { ..job, earliest: now, latest: recording.end + @site.allowed_gap(), phase: :ready }
   if recording.outcome is :succeeded {
-    if job.role is :before { @book.clear_false_starts() }
+    if job.role is :before { @failures.first_scan_succeeded() }
     @job = match job.role {
       :before => {
         earliest = if job.block.is_held { job.block.target.start } else { now }

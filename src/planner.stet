@@ -7,8 +7,8 @@ import ./mount { Mount, Stance }
 import ./site { Seconds, Site, Source }
 import ./sky { Track, Window }
 
-// An observation that wants time on the dish. It chooses after all those that have a lower
-// `demotion`, whenever they set, and even if it's on its last day.
+// An observation that wants time on the dish. It chooses after all those that have gone behind
+// fewer times, whenever they set, and even if it's on its last day.
 pub data Candidate {
   id: Int,
   track: Track,
@@ -16,7 +16,7 @@ pub data Candidate {
   not_before: Moment,
   dates: Dates = Dates {},
   is_on_last_day: Bool = false,
-  demotion: Int = 0,
+  times_behind: Int = 0,
   // How often each reference source has failed it, in a first scan or the turn to one.
   source_failures: Map<Source, Int> = Map(),
 }
@@ -31,8 +31,8 @@ pub spec fn Candidate.has_block(self, site: Site, block: Block) -> Bool {
 }
 
 // The lower this is, the sooner a candidate chooses its time in a pass that ends at `sets`.
-fn Candidate.rank(self, sets: Moment) -> (Int, Bool, Moment, Int) {
-  (@demotion, not @is_on_last_day, sets, @id)
+pub fn Candidate.rank(self, sets: Moment) -> (Int, Bool, Moment, Int) {
+  (@times_behind, not @is_on_last_day, sets, @id)
 }
 
 // `sets` is the end of the pass that the block is in.
@@ -62,8 +62,8 @@ pub type Plan {
 data Chance { candidate: Candidate, window: Window }
 
 spec fn Chance.may_choose_before(self, other: Chance) -> Bool {
-  if @candidate.demotion != other.candidate.demotion {
-    @candidate.demotion < other.candidate.demotion
+  if @candidate.times_behind != other.candidate.times_behind {
+    @candidate.times_behind < other.candidate.times_behind
   } else if @candidate.is_on_last_day != other.candidate.is_on_last_day {
     @candidate.is_on_last_day
   } else {
@@ -88,8 +88,8 @@ pub fn Plan.new(site: Site, stance: Stance, candidates: [Candidate]) -> Plan {
     any candidate in candidates { entry.is_for(site, candidate) }
   }
 
-  // Among those that have been demoted equally, no target on its last day is given its time after
-  // one that isn't. Apart from that, none is given its time after one that sets later.
+  // Among those that are equally far behind, no target on its last day is given its time after one
+  // that isn't. Apart from that, none is given its time after one that sets later.
   claim before Plan.place(_, _, _, later) {
     every Plan.place(_, _, _, earlier) returned _ { earlier.may_choose_before(later) }
   }
@@ -146,7 +146,7 @@ fn chances_of(site: Site, candidate: Candidate, now: Moment) -> List<Chance> {
 }
 
 // A pass counts as setting at `until`, if that's sooner.
-fn Candidate.next_pass(self, not_before: Moment, length: Duration) -> Window? {
+pub fn Candidate.next_pass(self, not_before: Moment, length: Duration) -> Window? {
   window = try @track.next_window(@dates.start_from(not_before), length)
   if not @dates.last_until(window.start + length) { return none }
   Window { ..window, set: @dates.end_by(window.set) }
@@ -241,23 +241,4 @@ fn Plan.first_room(self, site: Site, fitter: Fitter, chance: Chance) -> Room? {
 pub fn Plan.first_turn_at(self) -> Moment? {
   first = try @entries.first()
   max(@stance.free_at, first.block.before.start - @mount.longest_turn())
-}
-
-// Returns the candidates that would choose before the one with this id, and take some of the time
-// that its block needs, if the dish were free from now.
-pub fn rivals_for(
-  site: Site,
-  now: Moment,
-  candidates: [Candidate],
-  id: Int,
-  block: Block,
-) -> List<Int> {
-  by_id = Map.of(candidates, candidate => (candidate.id, candidate))
-  pass = by_id[id].next_pass(block.target.start, 0s) else return []
-  rank = by_id[id].rank(pass.set)
-  plan = Plan.new(site, Stance { free_at: now }, candidates)
-  plan.entries.filter_map(entry => {
-    can_follow = plan.mount.has_time_to_turn(block.after.stance_after(), entry.block.before)
-    if by_id[entry.id].rank(entry.sets) < rank and not can_follow { entry.id } else { none }
-  })
 }

@@ -97,7 +97,7 @@ test "targets on their last day go first, by their setting, unless they keep fai
 
   early = candidate(1, position(6 * 60, -45), 20)
   expect order(plan_of([early, urgent[0], urgent[1]])) == [3, 2, 1]
-  expect order(plan_of([early, urgent[0], Candidate { ..urgent[1], demotion: 1 }])) == [2, 1, 3]
+  expect order(plan_of([early, urgent[0], Candidate { ..urgent[1], times_behind: 1 }])) == [2, 1, 3]
 }
 
 test "the plan covers the first two passes in the dates, however far off" {
