@@ -5,9 +5,9 @@ import ./search { Search }
 import ./site { Seconds, Site, Source }
 import ./sky { Track }
 
-// The scans of one observation. Both reference scans are of the same source. If the target is held,
+// The scans of one observation. Both reference scans are of the same source. If the target waits,
 // it doesn't move up when the first scan ends early, since that would break the second gap.
-pub data Block { reference: Source, before: Scan, target: Scan, after: Scan, is_held: Bool }
+pub data Block { reference: Source, before: Scan, target: Scan, after: Scan, target_waits: Bool }
 
 // Free time on the dish. The target has to be within `dates` and finished by `deadline`, and the
 // dish has to be left time to turn to `next`.

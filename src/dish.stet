@@ -47,7 +47,7 @@ pub fn Dish.new(mount: Mount, now: Moment) -> Dish {
 }
 
 // Says that no turn begins before this, so the time until then doesn't count as turning time.
-pub fn Dish.hold_until(edit self, moment: Moment) {
+pub fn Dish.idle_until(edit self, moment: Moment) {
   require @recording is none
   claim @stance.free_at >= moment
 

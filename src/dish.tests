@@ -34,7 +34,7 @@ test "a turn that begins late ends late" {
   var dish = dish_recording_vela()
   dish.end_recording(midnight() + 5m)
   needed = parkes_mount.turn_time(dish.stance.pointing, scan_of(south_pole, 9m).first)
-  dish.hold_until(midnight() + 5m + 10s)
+  dish.idle_until(midnight() + 5m + 10s)
   expect not dish.begin_recording(scan_of(south_pole, 5m + 9s + needed))
   expect dish.begin_recording(scan_of(south_pole, 5m + 10s + needed))
 }
@@ -42,7 +42,7 @@ test "a turn that begins late ends late" {
 test "a dish that stood idle, or whose recorder was seen to end long after its scan, could be anywhere" {
   var dish = dish_recording_vela()
   dish.end_recording(midnight() + each(5m, 7m))
-  dish.hold_until(midnight() + 7m)
+  dish.idle_until(midnight() + 7m)
   expect not dish.begin_recording(scan_of(south_pole, 7m + 459s))
   expect dish.begin_recording(scan_of(south_pole, 7m + 460s))
 }

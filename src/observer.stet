@@ -444,7 +444,7 @@ fn Observer.begin_job(edit self, now: Moment) -> Moment {
     @plan = none
   }
 
-  @dish.hold_until(now)
+  @dish.idle_until(now)
   plan = @current_plan(now)
   due = plan.first_turn_at() else now + forever
   if now < due {
@@ -500,7 +500,7 @@ fn Observer.begin_turn(edit self, job: Job, now: Moment) -> Action {
   // The dish rests after a failed turn.
   if now < @dish.stance.free_at { return :wait(@dish.stance.free_at) }
 
-  @dish.hold_until(now)
+  @dish.idle_until(now)
   step = @next_step(job, now) else return @miss(job, now)
   @job = Job { ..job, phase: :turning }
   @unlogged.push_back("{job.id}: turning to {step.source.name}, to record at {step.scan.start}")
@@ -618,7 +618,7 @@ fn Observer.turn_ended(edit self, job: Job, turn: Recording, now: Moment) {
 
   if turn.outcome is :succeeded or job.interruption is not none {
     // The command may have started late, and may return while the dish is still moving.
-    @dish.hold_until(turn.start)
+    @dish.idle_until(turn.start)
     @job = Job { ..job, phase: :turned }
     if turn.outcome is :succeeded { @give_places_back(job, now) }
     return
@@ -626,7 +626,7 @@ fn Observer.turn_ended(edit self, job: Job, turn: Recording, now: Moment) {
 
   // The fault is probably the dish's, so it would be no use to try another observation at once.
   @dish.forget_pointing()
-  @dish.hold_until(now + 1s * @site.retry_seconds)
+  @dish.idle_until(now + 1s * @site.retry_seconds)
 
   report = "the turn to {job.role.title} {turn.outcome.describe()}"
   next = Job { ..job, phase: :ready, failed_turns: job.failed_turns + 1 }
@@ -688,7 +688,7 @@ fn Observer.recording_ended(edit self, job: Job, recording: Recording, now: Mome
     if job.role is :before { @failures.first_scan_succeeded() }
     @job = match job.role {
       :before => {
-        earliest = if job.block.is_held { job.block.target.start } else { now }
+        earliest = if job.block.target_waits { job.block.target.start } else { now }
         Job { ..next, role: :target, earliest }
       }
       :target => Job { ..next, role: :after }

@@ -44,7 +44,7 @@ test "a failed recorder gives up the rest of its block, and is tried again" {
   expect night.made[2].step.scan.start - night.made[1].end < 5m
 }
 
-test "others use the dish while a failed observation is held back" {
+test "others use the dish while a failed observation waits to be tried again" {
   site = Site { ..parkes_site(), retry_seconds: 1800 }
   var night = night_with([early(), vela], [:works, :breaks], site)
   night.run_for(2h)

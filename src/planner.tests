@@ -56,9 +56,9 @@ test "nothing is planned for no requests, or for a target that never rises" {
   expect order(plan_of([candidate(1, polaris, 1)])).is_empty()
 }
 
-test "an observation that's held back lets others go first" {
-  held = Candidate { ..candidate(1, position(5 * 60, -45), 20), not_before: now() + 1h }
-  plan = plan_of([held, candidate(2, position(8 * 60, -45), 20)])
+test "an observation that's waiting to be tried again lets others go first" {
+  paused = Candidate { ..candidate(1, position(5 * 60, -45), 20), not_before: now() + 1h }
+  plan = plan_of([paused, candidate(2, position(8 * 60, -45), 20)])
   expect order(plan) == [2, 1] and plan.entries[1].block.before.start >= now() + 1h
 }
 

@@ -80,14 +80,14 @@ pub fn Search.first_block(self, source: Source) -> Block? {
 
     from = target.start + search_step
     before = @last_scan_before(first, target) else continue
-    is_held = not @keeps_gaps(before, target, @opening.dates.start_from(before.start))
-    if is_held and not @keeps_gaps(before, target, target.start) { continue }
+    target_waits = not @keeps_gaps(before, target, @opening.dates.start_from(before.start))
+    if target_waits and not @keeps_gaps(before, target, target.start) { continue }
 
     if @opening.next is some(next) and not @mount.has_time_to_turn(after.stance_after(), next) {
       return none
     }
 
-    return Block { reference: source, before, target, after, is_held }
+    return Block { reference: source, before, target, after, target_waits }
   }
 }
 
