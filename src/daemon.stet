@@ -6,9 +6,11 @@ import tasks
 import unix
 import ./archive { Archive }
 import ./book { Book }
+import ./cancels
 import ./clock_watch { ClockWatch }
 import ./commands { Commands }
 import ./control { Call, Control }
+import ./expiries
 import ./observer { Observer }
 import ./protocol { Id, Reason, Reply }
 import ./refusals { ImpossibleVisit, Refusal }
@@ -75,7 +77,7 @@ fn Daemon.act(edit self) -> Moment {
       :turn(step, deadline) => @commands.start_turn(@observer.site.turn_command, step, deadline)
       :record(step) => @commands.start_recording(step)
       :stop => @commands.stop()
-      :wait(until) => return min(until, @observer.next_expiry() else until)
+      :wait(until) => return min(until, expiries.next_time(@observer) else until)
     }
   }
 }
@@ -87,7 +89,7 @@ fn Daemon.expire(edit self) {
   }
 
   now = @now()
-  expired = @observer.draft_expiries(now)
+  expired = expiries.draft(@observer, now)
   if expired.is_empty() { return }
 
   @archive.save_all(expired)
@@ -151,7 +153,7 @@ fn Daemon.answer(edit self, call: Call) -> Reply {
     call.message is :cancel(asked)
       and canceled.id == asked.id
       and any Archive.save_all(_, saved) returned _ {
-        (old @observer).are_cancels_of(saved, asked.id, asked.later == true)
+        cancels.are_drafts_of(old @observer, saved, asked.id, asked.later == true)
           and every observation in saved {
             @observer.book.observations.get(observation.id) == observation
           }
@@ -179,7 +181,7 @@ fn Daemon.answer(edit self, call: Call) -> Reply {
       :accepted(Id { id: drafts[0].id })
     }
     :cancel(asked) => {
-      drafts = @observer.draft_cancels(asked.id, asked.later == true)
+      drafts = cancels.draft(@observer, asked.id, asked.later == true)
       @archive.save_all(drafts)
       @observer.put(drafts)
       for observation in drafts { Log.line("{observation.id}: user {call.user} canceled it") }

@@ -1,6 +1,7 @@
 // Plays the daemon and its commands for an Observer, with no ports, so that days pass in a moment.
 import random
 import ./book { Book }
+import ./expiries
 import ./observations { Observation, Outcome, Recording, Request }
 import ./observer { Observer, Step }
 import ./samples { moment, parkes, parkes_site, position, request_for }
@@ -80,7 +81,7 @@ pub fn Night.put(edit self, observations: [Observation]) {
 pub fn Night.run_for(edit self, time: Duration) {
   end = @now + time
   while @now < end {
-    expired = @observer.draft_expiries(@now)
+    expired = expiries.draft(@observer, @now)
     if not expired.is_empty() { @put(expired) }
     match @observer.next_action(@now) {
       :save(observation) => {

@@ -9,7 +9,6 @@ import ./filing { Role, Slot }
 import ./mount { Scan, Stance }
 import ./observations { Observation, Outcome, Recording, Setback, State }
 import ./planner { Plan }
-import ./refusals { Refusal }
 import ./site { CommandLine, Seconds, Site, Source }
 
 // One scan of an observation, and the command that records it.
@@ -191,100 +190,6 @@ pub fn Observer.put(edit self, observations: [Observation]) {
 }
 
 pub spec fn Observer.has_dish(self, id: Int) -> Bool { @job is some(job) and job.id == id }
-
-// Returns what a cancel would change. That doesn't take effect until it's saved and `put`.
-pub fn Observer.draft_cancels(self, id: Int, with_later: Bool) -> List<Observation> {
-  claim if succeeds { @are_cancels_of(result, id, with_later) }
-
-  asked = @book.get(id)
-  canceled = @book.observations.filter_map((other_id, other) => {
-    is_meant = other_id == id or (with_later and other.follows(asked))
-    if is_meant and @state_of(other) is :waiting | :running {
-      Observation { ..other, is_canceled: true }
-    } else {
-      none
-    }
-  })
-
-  if canceled.is_empty() {
-    fail if with_later and asked.visit is not none {
-      Refusal.all_finished
-    } else {
-      Refusal.finished
-    }
-  }
-
-  canceled
-}
-
-// Whether a cancel covers an observation, which is one that it names and that hasn't finished.
-pub spec fn Observer.would_cancel(self, known: Observation, id: Int, with_later: Bool) -> Bool {
-  asked = @book.observations.get(id) else return false
-  is_later_visit = known.id > id
-    and known.visit is some(own)
-    and asked.visit is some(visit)
-    and known.id - id == own.number - visit.number
-
-  (known.id == id or (with_later and is_later_visit))
-    and (@has_dish(known.id) or known.state() is :waiting)
-}
-
-// Whether these are all that a cancel covers, and no others, and it covers something.
-pub spec fn Observer.are_cancels_of(
-  self,
-  drafts: [Observation],
-  id: Int,
-  with_later: Bool,
-) -> Bool {
-  not drafts.is_empty()
-    and every draft in drafts {
-      @book.observations.get(draft.id) is some(known)
-        and identical(draft, Observation { ..known, is_canceled: true })
-        and @would_cancel(known, id, with_later)
-    }
-    and every other, known in @book.observations {
-      if @would_cancel(known, id, with_later) {
-        any draft in drafts { draft.id == other }
-      }
-    }
-}
-
-// When an observation will expire, if it's still waiting by then.
-fn Observer.expiry_of(self, observation: Observation) -> Moment? {
-  until = try observation.request.until
-  if @state_of(observation) is :waiting { until } else { none }
-}
-
-pub fn Observer.next_expiry(self) -> Moment? {
-  @book.observations.filter_map((_, observation) => @expiry_of(observation)).min()
-}
-
-// Returns what those that are overdue would become. They still wait until they're saved and `put`.
-pub fn Observer.draft_expiries(self, now: Moment) -> List<Observation> {
-  claim every expired in result {
-    @book.observations.get(expired.id) is some(known)
-      and identical(expired, Observation { ..known, is_expired: true })
-      and @is_overdue(known, now)
-  }
-
-  claim every id, known in @book.observations {
-    if @is_overdue(known, now) {
-      any expired in result { expired.id == id }
-    }
-  }
-
-  @book.observations.filter_map((_, observation) => {
-    is_due = @expiry_of(observation) is some(expiry) and expiry <= now
-    if is_due { Observation { ..observation, is_expired: true } } else { none }
-  })
-}
-
-pub spec fn Observer.is_overdue(self, observation: Observation, now: Moment) -> Bool {
-  observation.state() is :waiting
-    and not @has_dish(observation.id)
-    and observation.request.until is some(until)
-    and until <= now
-}
 
 fn Observer.interrupt(edit self, reason: Str) {
   if edit @job is some(job) and job.interruption is none { job.interruption = reason }
