@@ -7,7 +7,7 @@ import ./dish { Dish }
 import ./failures { Cause, Failures }
 import ./filing { Role, Slot }
 import ./mount { Scan, Stance }
-import ./observations { Observation, Outcome, Recording, Setback, State }
+import ./observations { Observation, Outcome, Recording, Request, Setback, State }
 import ./planner { Plan }
 import ./site { CommandLine, Seconds, Site, Source }
 
@@ -33,6 +33,7 @@ pub type Action =
   | stop
   | wait(until: Moment)
 
+// A job is `ready` until its turn begins, and again if that fails.
 type Phase = ready | turning | turned | recording
 
 // The block that the dish is working on. The scan for `role` may start from `earliest` to `latest`.
@@ -50,15 +51,9 @@ data Job {
   is_stopping: Bool = false,
 }
 
-// What it comes to if the job is given up at its first scan. One that has turned and then can't
-// start in time counts as having failed to turn.
-fn Job.false_start(self) -> Cause {
-  if @interruption is not none { return :neither }
-  match @phase {
-    :ready => :neither
-    :turning | :turned => :turn
-    :recording => :scan
-  }
+// How long the job's current scan is to be recorded for.
+fn Job.seconds(self, site: Site, request: Request) -> Seconds {
+  if @role is :target { request.seconds } else { site.reference_seconds }
 }
 
 pub type Observer {
@@ -373,19 +368,19 @@ fn Observer.begin_job(edit self, now: Moment) -> Moment {
 
 // Returns the job's next step, or none if that can't start in time.
 fn Observer.next_step(self, job: Job, now: Moment) -> Step? {
-  proved require identical(@job, some(job))
+  proved require @book.has_block(@site, job.id, job.block)
   claim if result is some(step) { @is_asked_for(step) }
 
   observation = @observation(job.id)
   request = observation.request
-  (source, seconds, command, track) = if job.role is :target {
-    (request.target, request.seconds, request.command, job.block.target.track)
+  (source, command, track, dates) = if job.role is :target {
+    (request.target, request.command, job.block.target.track, request.dates())
   } else {
-    (job.block.reference, @site.reference_seconds, @site.reference_command, job.block.before.track)
+    (job.block.reference, @site.reference_command, job.block.before.track, Dates {})
   }
 
+  seconds = job.seconds(@site, request)
   length = @site.scan_length(seconds)
-  dates = if job.role is :target { request.dates() } else { Dates {} }
   earliest = dates.start_from(max(now, job.earliest))
   scan = try @dish.mount.first_scan(@dish.stance, track, length, earliest)
   if scan.start > job.latest or not dates.last_until(scan.end) { return none }
@@ -406,7 +401,7 @@ fn Observer.begin_turn(edit self, job: Job, now: Moment) -> Action {
   if now < @dish.stance.free_at { return :wait(@dish.stance.free_at) }
 
   @dish.idle_until(now)
-  step = @next_step(job, now) else return @miss(job, now)
+  step = @next_step(job, now) else return @miss(job, :neither, now)
   @job = Job { ..job, phase: :turning }
   @unlogged.push_back("{job.id}: turning to {step.source.name}, to record at {step.scan.start}")
   :turn(step, deadline: job.latest)
@@ -415,7 +410,8 @@ fn Observer.begin_turn(edit self, job: Job, now: Moment) -> Action {
 fn Observer.begin_recording(edit self, job: Job, now: Moment) -> Action {
   proved require identical(@job, some(job)) and job.phase is :turned
 
-  step = @next_step(job, now) else return @miss(job, now)
+  // A turn that leaves no time for its scan has failed, however its command ended.
+  step = @next_step(job, now) else return @miss(job, :turn, now)
   if step.scan.start != now { return :wait(step.scan.start) }
   if not @dish.begin_recording(step.scan) { panic("the step was timed by the dish's own stance") }
   @job = Job { ..job, phase: :recording }
@@ -428,7 +424,7 @@ fn Observer.wind_down(edit self, job: Job, reason: Str, now: Moment) -> Action {
 
   if job.phase is :ready | :turned {
     @dish.forget_pointing()
-    @give_up(job, reason, now)
+    @give_up(job, :neither, reason, now)
     return :wait(now)
   }
 
@@ -437,14 +433,14 @@ fn Observer.wind_down(edit self, job: Job, reason: Str, now: Moment) -> Action {
   :stop
 }
 
-fn Observer.miss(edit self, job: Job, now: Moment) -> Action {
+fn Observer.miss(edit self, job: Job, cause: Cause, now: Moment) -> Action {
   @dish.forget_pointing()
-  @give_up(job, "{job.role.title} couldn't start in time", now)
+  @give_up(job, cause, "{job.role.title} couldn't start in time", now)
   :wait(now)
 }
 
 // Ends the job, and lets the others have the dish before this observation is tried again.
-fn Observer.give_up(edit self, job: Job, reason: Str, now: Moment) {
+fn Observer.give_up(edit self, job: Job, cause: Cause, reason: Str, now: Moment) {
   proved require @dish.recording is none
 
   @job = none
@@ -452,12 +448,7 @@ fn Observer.give_up(edit self, job: Job, reason: Str, now: Moment) {
   @unlogged.push_back("{job.id}: {reason}, so it's {@observation(job.id).state().name}")
   @failures.set_retry_time(job.id, now + 1s * @site.retry_seconds)
   if job.role is :before {
-    @failures.start_failed(
-      job.id,
-      @observation(job.id).max_attempts,
-      job.block.reference,
-      job.false_start(),
-    )
+    @failures.start_failed(job.id, @observation(job.id).max_attempts, job.block.reference, cause)
   }
 }
 
@@ -508,8 +499,7 @@ pub fn Observer.command_ended(edit self, ending: Recording, now: Moment) {
     :recording => {
       @dish.end_recording(now)
       @job = none
-      request = @observation(job.id).request
-      seconds = if job.role is :target { request.seconds } else { @site.reference_seconds }
+      seconds = job.seconds(@site, @observation(job.id).request)
       outcome = if job.interruption is none { ending.outcome_for(seconds) } else { :stopped }
       @recording_ended(job, Recording { ..ending, outcome }, now)
     }
@@ -521,28 +511,23 @@ fn Observer.turn_ended(edit self, job: Job, turn: Recording, now: Moment) {
   proved require identical(@job, some(job)) and job.phase is :turning
   claim keeps_attempts(old @book, @book, none)
 
-  if turn.outcome is :succeeded or job.interruption is not none {
-    // The command may have started late, and may return while the dish is still moving.
-    @dish.idle_until(turn.start)
+  // The command may have started late, and may return while the dish is still moving.
+  @dish.idle_until(turn.start)
+  if turn.outcome is :succeeded {
     @job = Job { ..job, phase: :turned }
-    if turn.outcome is :succeeded { @give_places_back(job, now) }
-    return
+    return @give_places_back(job, now)
   }
+
+  failed = Job { ..job, phase: :ready, failed_turns: job.failed_turns + 1 }
+  @dish.forget_pointing()
+  @job = failed
+
+  // A turn that was stopped is no fault of the dish's, and `wind_down` will end its job.
+  if job.interruption is not none { return }
 
   // The fault is probably the dish's, so it would be no use to try another observation at once.
-  @dish.forget_pointing()
   @dish.idle_until(now + 1s * @site.retry_seconds)
-
-  report = "the turn to {job.role.title} {turn.outcome.describe()}"
-  next = Job { ..job, phase: :ready, failed_turns: job.failed_turns + 1 }
-  @job = next
-  has_tries_left = next.failed_turns < @observation(job.id).max_attempts
-  if job.role is :after and has_tries_left and @next_step(next, now) is not none {
-    // Another turn may still save the data.
-    @unlogged.push_back("{job.id}: {report}")
-  } else {
-    @give_up(job, report, now)
-  }
+  @retry_or_give_up(failed, :turn, "the turn to {job.role.title} {turn.outcome.describe()}", now)
 }
 
 // The dish can turn again, so the turns that failed may have been its own fault. If an observation
@@ -588,31 +573,52 @@ fn Observer.recording_ended(edit self, job: Job, recording: Recording, now: Mome
   @update(observation)
 
   report = "{job.role.title} {recording.outcome.describe()}"
-  next = Job { ..job, earliest: now, latest: recording.end + @site.allowed_gap(), phase: :ready }
   if recording.outcome is :succeeded {
     if job.role is :before { @failures.first_scan_succeeded() }
-    @job = match job.role {
-      :before => {
-        earliest = if job.block.target_waits { job.block.target.start } else { now }
-        Job { ..next, role: :target, earliest }
-      }
-      :target => Job { ..next, role: :after }
-      :after => none
-    }
-
+    @job = job.after_success(recording.end + @site.allowed_gap(), now)
     @unlogged.push_back("{job.id}: {report}")
   } else if job.interruption is some(reason) {
-    @give_up(job, reason, now)
-  } else if job.role is :after and @may_scan_again(job) {
-    // Another try may still save the data. The gap goes on counting from the target's end.
-    @job = Job { ..job, phase: :ready }
-    @unlogged.push_back("{job.id}: {report}")
+    @give_up(job, :neither, reason, now)
   } else {
-    @give_up(job, report, now)
+    @retry_or_give_up(job, :scan, report, now)
   }
 }
 
-fn Observer.may_scan_again(self, job: Job) -> Bool {
+// The job for the block's next scan, which has to start by `latest`, or none if that was its last.
+fn Job.after_success(self, latest: Moment, now: Moment) -> Job? {
+  next = Job { ..self, earliest: now, latest, phase: :ready }
+  match @role {
+    :before => {
+      earliest = if @block.target_waits { @block.target.start } else { now }
+      Job { ..next, role: :target, earliest }
+    }
+    :target => Job { ..next, role: :after }
+    :after => none
+  }
+}
+
+// A turn or a scan has failed by itself. If it was for the second scan, another try may still save
+// the data. That begins with a turn, and the gap goes on counting from the target's end.
+fn Observer.retry_or_give_up(edit self, job: Job, cause: Cause, report: Str, now: Moment) {
+  proved require @dish.recording is none
+
+  if job.role is :after and @may_retry(job, cause, now) {
+    @job = Job { ..job, phase: :ready }
+    @unlogged.push_back("{job.id}: {report}")
+  } else {
+    @give_up(job, cause, report, now)
+  }
+}
+
+// The second scan and the turn to it each have their own tries. After a failed turn there also has
+// to be time for another, or the job would keep the dish through its rest for nothing.
+fn Observer.may_retry(self, job: Job, cause: Cause, now: Moment) -> Bool {
+  proved require @book.has_block(@site, job.id, job.block)
+
   observation = @observation(job.id)
-  observation.attempts.last() is some(attempt) and attempt.after.size < observation.max_attempts
+  if cause is :turn {
+    job.failed_turns < observation.max_attempts and @next_step(job, now) is not none
+  } else {
+    observation.attempts.last() is some(attempt) and attempt.after.size < observation.max_attempts
+  }
 }
