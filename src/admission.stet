@@ -1,6 +1,7 @@
 // Judges a request by its dates, and by whether it would fit an empty dish.
-import ./blocks { Fitter, Opening }
+import ./blocks { Opening }
 import ./dates { Dates }
+import ./fitter { Fitter }
 import ./mount { Stance }
 import ./observations { Request }
 import ./planner

@@ -1,8 +1,9 @@
 // Plans each target's next two passes. The one that sets soonest takes the earliest time that it
 // can use, then the one that sets next takes the earliest that's left, and so on. Those that are on
 // the last day of their dates choose before the rest.
-import ./blocks { Block, Fitter, Opening }
+import ./blocks { Block, Opening }
 import ./dates { Dates }
+import ./fitter { Fitter }
 import ./mount { Mount, Stance }
 import ./site { Seconds, Site, Source }
 import ./sky { Track, Window }

@@ -1,4 +1,5 @@
 import random
+import ./mount { Scan, Stance }
 import ./samples { DecDegrees, RaMinutes, moment, parkes, parkes_site, position, source_at, vela }
 import ./sky { Position }
 
