@@ -18,11 +18,14 @@ pub data Search {
   opening: Opening,
 }
 
+// How far a search has got. No first scan or target's scan that starts sooner is of any use.
+data Earliest { first_scan: Moment, target: Moment }
+
 // If a gap is too long, the search moves on by at least this much.
 const search_step = 1s
 
 // A recorder starts a moment after it's due. If its dates had no room for that, it never would.
-const start_margin = 100ms
+const time_to_start = 100ms
 
 // How late a first scan may be, if it's been put off as long as its source and the turn allow.
 const leeway = 1s
@@ -43,6 +46,14 @@ pub fn Search.with_margin(self) -> Search {
 }
 
 // Returns the block whose target starts first. Its first scan is as late as that allows.
+//
+// The search ends, since neither of its earliest times goes back, each round that fails moves one
+// of them on, and the target has to follow the first scan and be over by the deadline.
+//
+// It skips nothing that fits, since a time only moves past starts that are ruled out: a source is
+// down, the dish can't have turned yet, or a gap is too long and the sky can't have mended that
+// yet. Where it can't tell, it moves by `search_step`. So it can miss a fit that lasts under a
+// second, but the margin refuses those. All of this is only tested, against timetables.tests.
 pub fn Search.first_block(self, source: Source) -> Block? {
   claim if result is some(block) { block.fits(@mount, @opening) and block.reference == source }
   claim if result is some(block) {
@@ -53,58 +64,81 @@ pub fn Search.first_block(self, source: Source) -> Block? {
       and block.after.start - block.target.end <= @pause
   }
 
-  // No first scan that starts before `start` is of any use, and no target's scan before `from`.
-  var start = @opening.not_before, from = @opening.dates.start_from(@opening.not_before)
+  not_before = @opening.not_before
+  var earliest = Earliest { first_scan: not_before, target: @opening.dates.start_from(not_before) }
   loop {
-    invariant if @opening.dates.from is some(date) { date <= from }
+    invariant if @opening.dates.from is some(from) { from <= earliest.target }
 
-    start = max(start, from - @pause - @reference_length)
-    first = try @mount.first_scan(@opening.stance, @reference, @reference_length, start)
-    from = (try @target.next_window(max(from, first.end + @mount.settle), @target_length)).start
-    if @is_too_late(from) { return none }
-    if from - first.end > @pause { continue }
-
-    target = try @first_target(first, from)
-    if @delay_for(first, target) is some(needed) {
-      start = first.start + needed
-      continue
-    }
-
-    if @is_too_late(target.start) { return none }
-
+    (first, target) = try @next_pair(edit earliest)
     after = try @mount.first_scan(target.stance_after(), @reference, @reference_length, target.end)
-    if @delay_for(target, after) is some(needed) {
-      from = target.start + needed
-      continue
+    delay = @delay_for(target, after)
+    if delay is none and @block_of(source, first, target, after) is some(block) {
+      // A later block would end later still, so the search doesn't go on.
+      return if @leaves_time_to_turn(after) { block } else { none }
     }
 
-    from = target.start + search_step
-    before = @last_scan_before(first, target) else continue
-    target_waits = not @keeps_gaps(before, target, @opening.dates.start_from(before.start))
-    if target_waits and not @keeps_gaps(before, target, target.start) { continue }
-
-    if @opening.next is some(next) and not @mount.has_time_to_turn(after.stance_after(), next) {
-      return none
-    }
-
-    return Block { reference: source, before, target, after, target_waits }
+    earliest.target = target.start + (delay else search_step)
   }
+}
+
+// Moves on to the earliest first scan and target's scan that keep the first gap, and returns them.
+fn Search.next_pair(self, edit earliest: Earliest) -> (Scan, Scan)? {
+  claim earliest.target >= old earliest.target
+  claim if result is some((_, target)) {
+    is_scan_of(target, @target, @target_length)
+      and target.start >= earliest.target
+      and not @is_too_late(target.start)
+  }
+
+  loop {
+    // Each scan limits the other. The first can't end over a gap before the target begins, and the
+    // target can't begin until the first is over.
+    earliest.first_scan = max(earliest.first_scan, earliest.target - @pause - @reference_length)
+    first =
+      try @mount.first_scan(@opening.stance, @reference, @reference_length, earliest.first_scan)
+    settled = max(earliest.target, first.end + @mount.settle)
+    earliest.target = (try @target.next_window(settled, @target_length)).start
+    if @is_too_late(earliest.target) { return none }
+
+    // The target had to wait for its next pass, so the next round brings the first scan up to it.
+    if earliest.target - first.end > @pause { continue }
+
+    target = try @first_target(first, earliest.target)
+    delay = @delay_for(first, target)
+      else return if @is_too_late(target.start) { none } else { (first, target) }
+    earliest.first_scan = first.start + delay
+  }
+}
+
+// Puts the first scan off for as long as the target allows. Returns none if no such scan leaves
+// time to turn, or if recorders that keep good time would break a gap even though the target waits.
+fn Search.block_of(self, source: Source, first: Scan, target: Scan, after: Scan) -> Block? {
+  before = try @last_scan_before(first, target)
+  target_waits = not @keeps_gaps(before, target, @opening.dates.start_from(before.start))
+  if target_waits and not @keeps_gaps(before, target, target.start) { return none }
+  Block { reference: source, before, target, after, target_waits }
+}
+
+// Whether the dish can get from a second scan to whatever follows the opening.
+fn Search.leaves_time_to_turn(self, after: Scan) -> Bool {
+  next = @opening.next else return true
+  @mount.has_time_to_turn(after.stance_after(), next)
 }
 
 fn Search.is_too_late(self, target_start: Moment) -> Bool {
   end = target_start + @target_length
-  end > @opening.deadline or not @opening.dates.last_until(end + start_margin)
+  end > @opening.deadline or not @opening.dates.last_until(end + time_to_start)
 }
 
-// The first scan of the target, from `from` on, that can follow `first` or a later scan of its
-// source. A later one can be better near the zenith, where the turn shrinks faster than time
+// The first scan of the target, from `not_before` on, that can follow `first` or a later scan of
+// its source. A later one can be better near the zenith, where the turn shrinks faster than time
 // passes.
-fn Search.first_target(self, first: Scan, from: Moment) -> Scan? {
+fn Search.first_target(self, first: Scan, not_before: Moment) -> Scan? {
   claim if result is some(scan) {
-    is_scan_of(scan, @target, @target_length) and scan.start >= from
+    is_scan_of(scan, @target, @target_length) and scan.start >= not_before
   }
 
-  var best = try @mount.first_scan(first.stance_after(), @target, @target_length, from)
+  var best = try @mount.first_scan(first.stance_after(), @target, @target_length, not_before)
   best = try @mount.first_scan(@in_good_time(first), @target, @target_length, best.start)
 
   // If that breaks the gap, the later scans get their own tries, unless the pass ends first.
@@ -112,8 +146,8 @@ fn Search.first_target(self, first: Scan, from: Moment) -> Scan? {
   if best.start > due and @target.is_up_throughout(due, due + @target_length) { return best }
 
   var step = search_step
-  while best.start > from and step >= search_step {
-    start = max(try @target.last_start(best.start - step, @target_length), from)
+  while best.start > not_before and step >= search_step {
+    start = max(try @target.last_start(best.start - step, @target_length), not_before)
     sooner = try Scan.of(@target, start, start + @target_length)
     if @last_scan_before(first, sooner) is none {
       step = step / 2
@@ -178,10 +212,10 @@ fn Search.delay_for(self, last: Scan, next: Scan) -> Duration? {
 }
 
 // Whether both gaps are kept if the recorders keep good time. Each scan then moves up, but not past
-// its rising or `target_from`, so the dish may wait longer, and it turns from other directions.
-fn Search.keeps_gaps(self, before: Scan, target: Scan, target_from: Moment) -> Bool {
+// its rising or `not_before`, so the dish may wait longer, and it turns from other directions.
+fn Search.keeps_gaps(self, before: Scan, target: Scan, not_before: Moment) -> Bool {
   first = before.cut_by(@spare)
-  moved_up = @next_like(target, first, target_from)
+  moved_up = @next_like(target, first, not_before)
   recorded = moved_up.cut_by(@spare)
   moved_up.start - first.end <= @pause
     and @next_like(before, recorded, recorded.end).start - recorded.end <= @pause
