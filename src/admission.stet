@@ -2,6 +2,7 @@
 import ./blocks { Opening }
 import ./dates { Dates }
 import ./fitter { Fitter }
+import ./margin
 import ./mount { Stance }
 import ./observations { Request }
 import ./planner
@@ -11,9 +12,6 @@ import ./site { Seconds, Site }
 import ./sky { Place, Track }
 
 const max_days_ahead = 730
-
-// A request is judged before it's saved, and can only be planned after that.
-const saving_time = 1s
 
 // Returns the request, or one for each of its visits. Fails if any of them is refused.
 pub fn admit(site: Site, request: Request, repeat: Repeat?, now: Moment) -> List<Request> {
@@ -49,11 +47,11 @@ fn refusal_on_empty_dish(site: Site, request: Request, now: Moment) -> Refusal? 
     // This leaves out the dish's limit, which has its own refusals if it's the higher of the two.
     asked = request.target.track(Place { ..site.place, elevation_limit: 0.0 }, track.date, above)
     if asked.next_window(now, 0s) is none { return :never_that_high(above) }
-    if asked.allowing_for_drift().next_window(now, length) is none { return :sinks_too_soon(above) }
+    if margin.lower(asked).next_window(now, length) is none { return :sinks_too_soon(above) }
   }
 
   if track.next_window(now, 0s) is none { return :never_rises }
-  if track.allowing_for_drift().next_window(now, length) is none { return :sets_too_soon }
+  if margin.lower(track).next_window(now, length) is none { return :sets_too_soon }
 
   dates = request.dates()
   if fits_alone(site, track, request.seconds, dates, now) { return none }
@@ -67,7 +65,7 @@ fn refusal_on_empty_dish(site: Site, request: Request, now: Moment) -> Refusal? 
 }
 
 fn fits_alone(site: Site, track: Track, seconds: Seconds, dates: Dates, now: Moment) -> Bool {
-  stance = Stance { free_at: now + saving_time }
+  stance = Stance { free_at: now }
   deadline = dates.start_from(now) + planner.horizon + site.scan_length(seconds)
   opening = Opening { stance, not_before: now, deadline, dates }
   Fitter.new(site, track.date).fits_with_margin(track, seconds, opening)

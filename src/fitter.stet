@@ -1,5 +1,6 @@
 // Fits one observation into an opening, by searching with each reference source in turn.
 import ./blocks { Block, Opening }
+import ./margin
 import ./mount { Mount }
 import ./search { Search }
 import ./site { Seconds, Site, Source }
@@ -53,7 +54,7 @@ pub fn Fitter.fit(self, target: Track, seconds: Seconds, opening: Opening) -> Bl
 // Whether some block fits with enough to spare that it will still fit when its time comes.
 pub fn Fitter.fits_with_margin(self, target: Track, seconds: Seconds, opening: Opening) -> Bool {
   @references.any(reference => {
-    search = @search(reference.track, target, seconds, opening).with_margin()
+    search = margin.stricter(@search(reference.track, target, seconds, opening))
     search.first_block(reference.source) is not none
   })
 }

@@ -4,11 +4,18 @@ import ./sky { Direction, Track }
 // In thousandths of a degree each minute.
 pub type Rate = Int where 1 <= it <= 100_000_000
 
-// It's never zero, so there's a pause between any two recordings. A site's is at most an hour, but
-// a search with a margin adds to that.
-pub type SettleTime = Duration where 1s <= it <= 2h
+// It's never zero, so there's a pause between any two recordings.
+pub type SettleTime = Duration where 1s <= it <= 1h
 
-pub data Mount { azimuth_rate: Rate, elevation_rate: Rate, settle: SettleTime }
+// Added to every turn, by a search that wants time to spare. The real dish has none.
+pub type Padding = Duration where 0s <= it <= 1s
+
+pub data Mount {
+  azimuth_rate: Rate,
+  elevation_rate: Rate,
+  settle: SettleTime,
+  padding: Padding = 0s,
+}
 
 // When the dish can begin a turn, and where from. If that isn't known, any turn may be the longest.
 pub data Stance { free_at: Moment, pointing: Direction? = none }
@@ -56,7 +63,7 @@ spec fn Mount.can_reach(self, from: Direction, to: Direction, seconds: Int) -> B
 }
 
 // The drives move together, so the slower one sets the time. It's a whole number of seconds more
-// than the time to settle.
+// than the shortest turn.
 pub fn Mount.turn_time(self, from: Direction?, to: Direction) -> Duration {
   claim result >= @settle
   claim if from is some(known) { @can_reach(known, to, (result - @settle).seconds()) }
@@ -81,7 +88,7 @@ fn azimuth_between(from: Direction, to: Direction) -> Int {
 // to another source in this time.
 pub fn Mount.time_to_come_within(self, scan: Scan, other: Track, turn: Duration) -> Duration {
   (from, to) = (scan.last, other.direction(scan.end + turn))
-  seconds = (turn - @settle).seconds()
+  seconds = (turn - @shortest_turn()).seconds()
   azimuth = F64(max(azimuth_between(from, to) - seconds * @azimuth_rate / 60, 0))
   elevation = F64(max((to.elevation - from.elevation).abs() - seconds * @elevation_rate / 60, 0))
 
@@ -102,7 +109,7 @@ pub fn Mount.least_move(self, track: Track, direction: Direction, shortfall: Dur
   var move = shortfall
   while move > 1s {
     (azimuth, elevation) = track.most_movement(direction, move)
-    left = shortfall - (@time_to_move(azimuth, elevation) - @settle)
+    left = shortfall - (@time_to_move(azimuth, elevation) - @shortest_turn())
     if left >= max(move / 2, 1s) { return min(left, move).round_down(1s) }
     move = move / 2
   }
@@ -110,11 +117,13 @@ pub fn Mount.least_move(self, track: Track, direction: Direction, shortfall: Dur
   1s
 }
 
+pub fn Mount.shortest_turn(self) -> Duration { @settle + @padding }
+
 pub fn Mount.longest_turn(self) -> Duration { @time_to_move(180_000, 90_000) }
 
 fn Mount.time_to_move(self, azimuth: Int, elevation: Int) -> Duration {
   seconds = max((azimuth * 60).ceil_div(@azimuth_rate), (elevation * 60).ceil_div(@elevation_rate))
-  Duration.from_seconds(seconds) + @settle
+  Duration.from_seconds(seconds) + @shortest_turn()
 }
 
 // Whether the dish has time to turn from a stance to the start of a scan.

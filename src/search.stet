@@ -34,17 +34,6 @@ spec fn is_scan_of(scan: Scan, track: Track, length: Duration) -> Bool {
   identical(scan.track, track) and scan.end == scan.start + length
 }
 
-// A stricter search. If this finds a block, the usual one will too, though it's made weeks later
-// from other tracks, whose turns may be rounded up to another second.
-pub fn Search.with_margin(self) -> Search {
-  Search {
-    ..self,
-    mount: Mount { ..@mount, settle: @mount.settle + 1s },
-    reference: @reference.allowing_for_drift(),
-    target: @target.allowing_for_drift(),
-  }
-}
-
 // Returns the block whose target starts first. Its first scan is as late as that allows.
 //
 // The search ends, since neither of its earliest times goes back, each round that fails moves one
@@ -96,7 +85,7 @@ fn Search.next_pair(self, edit earliest: Earliest) -> (Scan, Scan)? {
     earliest.first_scan = max(earliest.first_scan, earliest.target - @pause - @reference_length)
     first =
       try @mount.first_scan(@opening.stance, @reference, @reference_length, earliest.first_scan)
-    settled = max(earliest.target, first.end + @mount.settle)
+    settled = max(earliest.target, first.end + @mount.shortest_turn())
     earliest.target = (try @target.next_window(settled, @target_length)).start
     if @is_too_late(earliest.target) { return none }
 
@@ -169,7 +158,7 @@ fn Search.last_scan_before(self, first: Scan, target: Scan) -> Scan? {
       and @mount.has_time_to_turn(scan.stance_after(), target)
   }
 
-  var latest = target.start - @mount.settle - @reference_length
+  var latest = target.start - @mount.shortest_turn() - @reference_length
   loop {
     while_up = @reference.last_start(latest, @reference_length + leeway) else first.start
     start = max(while_up, first.start)

@@ -9,10 +9,6 @@ pub const sidereal_day = 86_164_090_500us
 // here: nutation, aberration, the difference between UT1 and UTC, and two seconds of clock error.
 pub const limit_margin = 0.05
 
-// In degrees. Precession moves a source by up to a quarter of this in a month, and near the top of
-// a pass that can shorten it by minutes. The rest leaves it about a second to spare at each end.
-const drift_margin = 0.005
-
 pub type RightAscension = Text
   where right_ascension_degrees(it) is not none, "must be HH:MM:SS, as in 08:35:20.6"
 
@@ -167,9 +163,9 @@ fn visibility_of(latitude: Angle, declination: Angle, transit: Moment, limit: F6
   }
 }
 
-// The same path, with only as much of each pass as a track made a month later is sure to have.
-pub fn Track.allowing_for_drift(self) -> Track {
-  limit = @limit + drift_margin
+// The same path, with passes that begin and end this many degrees higher.
+pub fn Track.with_limit_raised(self, degrees: F64) -> Track {
+  limit = @limit + degrees
   Track { ..self, limit, visibility: visibility_of(@latitude, @declination, @transit, limit) }
 }
 
