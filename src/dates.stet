@@ -9,8 +9,6 @@ pub spec fn Dates.contain(self, scan: Scan) -> Bool {
     and (if @until is some(until) { scan.end.micros() <= until.micros() })
 }
 
-pub fn Dates.are_given(self) -> Bool { @from is not none or @until is not none }
-
 // This moment or `from`, whichever is later.
 pub fn Dates.start_from(self, moment: Moment) -> Moment { max(moment, @from else moment) }
 

@@ -119,10 +119,8 @@ test "the search finds a block that ends as soon as any that's found by trying e
     last = play(site, tracks, start, 15s, most) else continue
     if play(site, tracks, start, 0s, most) is none { continue }
 
-    // One that's timed for its target's rising goes by the turn as it was a few minutes before.
     block = found else panic("a block was passed over")
-    is_rising = not block.target.track.is_up_throughout(block.target.start - 10s, block.target.end)
-    expect block.after.end <= last.end + if is_rising { 10s } else { 2s }
+    expect block.after.end <= last.end + 2s
     return
   }
 }
