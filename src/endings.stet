@@ -109,6 +109,14 @@ fn Observer.recording_ended(edit self, job: Job, recording: Recording, now: Mome
     recording.outcome is :stopped
   }
 
+  claim keeps_attempts(old @book, @book, job.id)
+  claim if @job is some(next) { next.phase is :ready }
+  claim {
+    was = (old @book).observations[job.id].attempts
+    slot = filing.next_slot(was, job.role, job.block.reference)
+    slot.has_gained(@site, recording, was, @book.observations[job.id].attempts)
+  }
+
   var observation = @observation(job.id)
   filing.file(edit observation.attempts, @site, job.role, job.block.reference, recording)
   if job.role is :before {
@@ -149,7 +157,15 @@ fn Job.after_success(self, latest: Moment, now: Moment) -> Job? {
 // A turn or a scan has failed by itself. If it was for the second scan, another try may still save
 // the data. That begins with a turn, and the gap goes on counting from the target's end.
 fn Observer.retry_or_give_up(edit self, job: Job, cause: Cause, report: Str, now: Moment) {
-  proved require @dish.recording is none
+  proved require @dish.recording is none and @book.has_block(@site, job.id, job.block)
+  proved require job.interruption is none and not @book.observations[job.id].is_canceled
+  proved require not @book.observations[job.id].is_expired
+  proved require if job.role is :after {
+    filing.is_due(@book.observations[job.id].attempts, job.role, job.block.reference)
+  }
+
+  claim keeps_attempts(old @book, @book, none) and identical(@dish, old @dish)
+  claim if @job is some(next) { next.phase is :ready }
 
   if job.role is :after and @may_retry(job, cause, now) {
     @job = Job { ..job, phase: :ready }
