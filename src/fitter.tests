@@ -98,9 +98,7 @@ fn play(
   last
 }
 
-test "the search finds a block that ends as soon as any that's found by trying every start" (
-  seed: u32,
-) {
+fn compare_with_every_start(seed: u32) {
   var rng = random.new(seed)
   now = moment("2027-01-07T00:00:00Z") + 1m * rng.below(1440)
   (ra, dec) = (rng.below(1440), -rng.below(90))
@@ -119,8 +117,23 @@ test "the search finds a block that ends as soon as any that's found by trying e
     last = play(site, tracks, start, 15s, most) else continue
     if play(site, tracks, start, 0s, most) is none { continue }
 
+    // The target's time has to work either way, and right overhead the turn to it can take longer
+    // after a first scan that keeps good time than after one that overruns.
+    target_starts = [0s, 15s].filter_map(late => play(site, tracks[..2], start, late, most)?.start)
+    if target_starts[0] > target_starts[1] { continue }
+
     block = found else panic("a block was passed over")
     expect block.after.end <= last.end + 2s
     return
   }
+}
+
+test "the search finds a block that ends as soon as any that's found by trying every start" (
+  seed: u32,
+) {
+  compare_with_every_start(seed)
+}
+
+test "the search is as good as trying every start when the first scan ends right overhead" {
+  compare_with_every_start(168_804_000)
 }
