@@ -23,7 +23,7 @@ pub fn stricter(search: Search) -> Search {
   later = Stance { ..stance, free_at: stance.free_at + dish_free_later }
   Search {
     ..search,
-    mount: Mount { ..search.mount, padding: turns_longer },
+    mount: Mount { ..search.mount, padding_seconds: turns_longer.seconds() },
     reference: lower(search.reference),
     target: lower(search.target),
     opening: Opening { ..search.opening, stance: later },

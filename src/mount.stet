@@ -8,13 +8,13 @@ pub type Rate = Int where 1 <= it <= 100_000_000
 pub type SettleTime = Duration where 1s <= it <= 1h
 
 // Added to every turn, by a search that wants time to spare. The real dish has none.
-pub type Padding = Duration where 0s <= it <= 1s
+pub type PaddingSeconds = Int where 0 <= it <= 1
 
 pub data Mount {
   azimuth_rate: Rate,
   elevation_rate: Rate,
   settle: SettleTime,
-  padding: Padding = 0s,
+  padding_seconds: PaddingSeconds = 0,
 }
 
 // When the dish can begin a turn, and where from. If that isn't known, any turn may be the longest.
@@ -109,7 +109,7 @@ pub fn Mount.least_move(self, track: Track, direction: Direction, shortfall: Dur
   var move = shortfall
   while move > 1s {
     (azimuth, elevation) = track.most_movement(direction, move)
-    left = shortfall - (@time_to_move(azimuth, elevation) - @shortest_turn())
+    left = shortfall - Duration.from_seconds(@drive_seconds(azimuth, elevation))
     if left >= max(move / 2, 1s) { return min(left, move).round_down(1s) }
     move = move / 2
   }
@@ -117,13 +117,16 @@ pub fn Mount.least_move(self, track: Track, direction: Direction, shortfall: Dur
   1s
 }
 
-pub fn Mount.shortest_turn(self) -> Duration { @settle + @padding }
+pub fn Mount.shortest_turn(self) -> Duration { Duration.from_seconds(@padding_seconds) + @settle }
 
 pub fn Mount.longest_turn(self) -> Duration { @time_to_move(180_000, 90_000) }
 
 fn Mount.time_to_move(self, azimuth: Int, elevation: Int) -> Duration {
-  seconds = max((azimuth * 60).ceil_div(@azimuth_rate), (elevation * 60).ceil_div(@elevation_rate))
-  Duration.from_seconds(seconds) + @shortest_turn()
+  Duration.from_seconds(@drive_seconds(azimuth, elevation) + @padding_seconds) + @settle
+}
+
+fn Mount.drive_seconds(self, azimuth: Int, elevation: Int) -> Int {
+  max((azimuth * 60).ceil_div(@azimuth_rate), (elevation * 60).ceil_div(@elevation_rate))
 }
 
 // Whether the dish has time to turn from a stance to the start of a scan.

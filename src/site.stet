@@ -78,7 +78,7 @@ pub spec fn Site.has_mount(self, of_dish: Mount) -> Bool {
   is_rate_of(of_dish.azimuth_rate, @azimuth_degrees_per_minute)
     and is_rate_of(of_dish.elevation_rate, @elevation_degrees_per_minute)
     and of_dish.settle.micros() == @settle_seconds * 1_000_000
-    and of_dish.padding == 0s
+    and of_dish.padding_seconds == 0
 }
 
 pub fn Site.mount(self) -> Mount {
