@@ -118,7 +118,7 @@ It runs in `recordings/ID-ATTEMPT/` under the data folder, where its output is l
 
 ## Dates and repeat visits
 
-startime submit … --from 2027-03-01T14:00:00Z --until 2027-03-02T04:30:00+11:00 -- record
+    startime submit … --from 2027-03-01T14:00:00Z --until 2027-03-02T04:30:00+11:00 -- record
     startime submit … --from 2027-03-01T00:00:00Z --every 1sd --times 7 -- record
     startime cancel 5 --later   # visit 5, and the later ones of its series
 
@@ -130,7 +130,7 @@ startime submit … --from 2027-03-01T14:00:00Z --until 2027-03-02T04:30:00+11:0
 
 ## Choosing the elevation
 
-startime submit … --above 55 -- record
+    startime submit … --above 55 -- record
 
 `--above` takes degrees from 0 to 90, with any fraction. For that observation, a pass begins when the target climbs through that elevation and ends when it sinks through it, with the usual margin of 0.05°. In every attempt, the target's whole recording lies within one such pass, including its time to overrun and be stopped, and on a free dish it starts as the pass begins, if its reference source allows. The plan's order and its two passes go by these passes. It goes together with dates, each visit of a series has it, and `show` gives it. It doesn't apply to reference scans, and it never lowers the dish's own limit.
 
